@@ -1,0 +1,41 @@
+// A picture in memory, whichever format it came from.
+
+// This is the most that PNG allows.
+pub type Side = Int where 1 <= it < 1 << 31
+
+pub table Color | channels: u8 | label: Str {
+  gray          | 1            | "gray"
+  gray_alpha    | 2            | "gray with alpha"
+  rgb           | 3            | "RGB"
+  rgb_alpha     | 4            | "RGB with alpha"
+}
+
+pub table Depth | bytes: u8 {
+  bits8         | 1
+  bits16        | 2
+}
+
+pub data Layout { width: Side, height: Side, color: Color, depth: Depth }
+
+pub fn Layout.pixel_bytes(self) -> Size { Int(@color.channels) * @depth.bytes }
+pub fn Layout.row_bytes(self) -> Size { @width * @pixel_bytes() }
+
+pub fn Layout.describe(self) -> Text {
+  "{@width}x{@height}, {8 * Int(@depth.bytes)}-bit {@color.label}"
+}
+
+// The rows run from the top down, with no padding. A 16-bit sample has its high byte first, as it
+// does in both PNG and PPM.
+pub data Picture { layout: Layout, bytes: List<u8> }
+  where i128(bytes.size) == i128(layout.row_bytes()) * layout.height
+
+pub fn Picture.row(self, y: Int) -> [u8] { @bytes.chunk(y, @layout.row_bytes()) }
+
+// Why a file can't be read as a picture.
+pub table Unreadable | message: Str {
+  unknown_format     | "it isn't a binary PGM or PPM file"
+  bad_header         | "its header is damaged"
+  truncated          | "it's cut short"
+  extra_data         | "it has more data than its header says"
+  odd_maximum        | "its largest sample value has to be 255 or 65535"
+}
