@@ -1,0 +1,50 @@
+// Slow and obvious versions of the merge's stages, for the tests to compare against. They share no
+// code with the real ones.
+import random
+import ./picture { Layout, Picture }
+
+// Every sample is random.
+pub fn noise(layout: Layout, seed: Int) -> Picture {
+  var rng = random.new(seed), bytes = List<u8>.filled(layout.row_bytes() * layout.height, 0)
+  for edit byte in bytes { byte = u8(rng.below(256)) }
+  Picture { layout, bytes }
+}
+
+pub fn sample(picture: Picture, x: Int, y: Int, channel: Int) -> Int {
+  at = (y * picture.layout.width + x) * picture.layout.color.channels + channel
+  match picture.layout.depth {
+    :bits8 => picture.bytes[at]
+    :bits16 => picture.bytes.load_be16(2 * at)
+  }
+}
+
+// From 0 to 4095. Outside the picture, it's that of the nearest pixel inside.
+fn brightness(picture: Picture, x: Int, y: Int) -> Int {
+  layout = picture.layout
+  (column, row) = (x.clamp(0, layout.width - 1), y.clamp(0, layout.height - 1))
+  weights: List<Int> = if layout.color.channels < 3 { [256] } else { [77, 150, 29] }
+  var sum = 0
+  for channel, weight in weights { sum += weight * sample(picture, column, row, channel) }
+  if layout.depth is :bits8 { sum / 16 } else { sum / 4096 }
+}
+
+// The modified Laplacian of the blurred brightness, for each pixel.
+pub fn detail(picture: Picture) -> List<Int> {
+  (width, height) = (picture.layout.width, picture.layout.height)
+  stride = width + 2
+  blurred = List.filled_by(stride * (height + 2), at => {
+    var sum = 0
+    for k in 0..9 {
+      sum += brightness(picture, at % stride + k % 3 - 2, at / stride + k / 3 - 2)
+    }
+
+    sum
+  })
+
+  List.filled_by(width * height, pixel => {
+    at = (pixel / width + 1) * stride + pixel % width + 1
+    across = 2 * blurred[at] - blurred[at - 1] - blurred[at + 1]
+    down = 2 * blurred[at] - blurred[at - stride] - blurred[at + stride]
+    across.abs() + down.abs()
+  })
+}

@@ -1,0 +1,126 @@
+// Measures how much fine detail there is at each pixel.
+//
+// The measure is the modified Laplacian, |d²/dx²| + |d²/dy²|, of the brightness after a 3x3 box
+// blur. The blur takes out most of a sensor's noise, which would otherwise look like detail.
+
+import ./picture { Layout, Picture }
+import ./window { Plane, Rows }
+
+// Brightness has 12 bits, so that the filter's sums fit in 16-bit lanes.
+pub type Level = i16 where 0 <= it < 4096
+
+// How far the filter reaches from its pixel.
+const reach = 2
+
+// The brightness of some rows. It has a border of `reach` pixels on every side, in which the
+// picture's edge is repeated.
+pub type Brightness { width: Size, rows: Rows, levels: List<Level> }
+
+pub fn Brightness.of(picture: Picture, rows: Rows) -> Brightness {
+  width = picture.layout.width
+  stride = width + 2 * reach
+  var levels = List<Level>.filled(stride * (rows.count() + 2 * reach), 0)
+  for y in rows.top - reach..rows.bottom + reach {
+    edit line = levels.chunk(y - rows.top + reach, stride)
+    source = picture.row(y.clamp(0, picture.layout.height - 1))
+    convert_row(picture.layout, source, edit line[reach..reach + width])
+    (left, right) = (line[reach], line[reach + width - 1])
+    line[..reach].fill(left)
+    line[reach + width..].fill(right)
+  }
+
+  Brightness { width, rows, levels }
+}
+
+fn Brightness.bordered_row(self, y: Int) -> [Level] {
+  @levels.chunk(y - @rows.top + reach, @width + 2 * reach)
+}
+
+pub fn Brightness.detail(self) -> Plane {
+  var plane = Plane.zeros(@width, @rows)
+  var smooth = List<Sum>.filled(@width + 2 * reach, 0)
+  var bend = List<Bend>.filled(@width + 2 * reach, 0)
+  for y in @rows.top..@rows.bottom {
+    filter_down(
+      @bordered_row(y - 2),
+      @bordered_row(y - 1),
+      @bordered_row(y),
+      @bordered_row(y + 1),
+      @bordered_row(y + 2),
+      edit smooth,
+      edit bend,
+    )
+    filter_across(smooth, bend, edit plane.row(y))
+  }
+
+  plane
+}
+
+// Each layout gets a loop of its own, since a pixel's size has to be a constant for vector code.
+simd fn convert_row(layout: Layout, row: [u8], edit out: [Level]) {
+  match (layout.color, layout.depth) {
+    (:gray, :bits8) => convert(row, 1, edit out, pixel => gray8(pixel[0]))
+    (:gray_alpha, :bits8) => convert(row, 2, edit out, pixel => gray8(pixel[0]))
+    (:rgb, :bits8) => convert(row, 3, edit out, pixel => rgb8(pixel))
+    (:rgb_alpha, :bits8) => convert(row, 4, edit out, pixel => rgb8(pixel))
+    (:gray, :bits16) => convert(row, 2, edit out, pixel => Level(sample16(pixel, 0) >> 4))
+    (:gray_alpha, :bits16) => convert(row, 4, edit out, pixel => Level(sample16(pixel, 0) >> 4))
+    (:rgb, :bits16) => convert(row, 6, edit out, pixel => rgb16(pixel))
+    (:rgb_alpha, :bits16) => convert(row, 8, edit out, pixel => rgb16(pixel))
+  }
+}
+
+inline fn convert(row: [u8], pixel_bytes: Size, edit out: [Level], level: fn([u8]) -> Level) {
+  require row.size == out.size * pixel_bytes
+
+  for x in 0..out.size { out[x] = level(row[x * pixel_bytes..(x + 1) * pixel_bytes]) }
+}
+
+inline fn gray8(sample: u8) -> Level { Level(i16(sample) * 16) }
+
+// These are the weights of Rec. 601, in 256ths.
+inline fn rgb8(pixel: [u8]) -> Level {
+  Level((77 * u16(pixel[0]) + 150 * u16(pixel[1]) + 29 * u16(pixel[2])) >> 4)
+}
+
+inline fn rgb16(pixel: [u8]) -> Level {
+  Level((77 * sample16(pixel, 0) + 150 * sample16(pixel, 1) + 29 * sample16(pixel, 2)) >> 12)
+}
+
+inline fn sample16(pixel: [u8], channel: Int) -> u32 {
+  u32(pixel[2 * channel]) * 256 + pixel[2 * channel + 1]
+}
+
+// The blur and a second difference together have the taps -1 1 0 1 -1 along the difference, and
+// 1 1 1 across it. So the filter splits into a pass down the columns and a pass along the row.
+type Sum = i16 where 0 <= it < 3 * 4096
+type Bend = i16 where -2 * 4096 < it < 2 * 4096
+
+simd fn filter_down(
+  far_above: [Level],
+  above: [Level],
+  middle: [Level],
+  below: [Level],
+  far_below: [Level],
+  edit smooth: [Sum],
+  edit bend: [Bend],
+) {
+  require far_above.size == middle.size, above.size == middle.size, below.size == middle.size
+  require far_below.size == middle.size, smooth.size == middle.size, bend.size == middle.size
+
+  for x in 0..middle.size {
+    near = above[x] + below[x]
+    smooth[x] = near + middle[x]
+    bend[x] = near - far_above[x] - far_below[x]
+  }
+}
+
+simd fn filter_across(smooth: [Sum], bend: [Bend], edit detail: [u16]) {
+  require smooth.size == detail.size + 2 * reach, bend.size == smooth.size
+
+  for x in 0..detail.size {
+    across = smooth[x + 1] + smooth[x + 3] - smooth[x] - smooth[x + 4]
+    down = bend[x + 1] + bend[x + 2] + bend[x + 3]
+    detail[x] = u16(across.abs()) + u16(down.abs())
+  }
+}
