@@ -48,3 +48,31 @@ pub fn detail(picture: Picture) -> List<Int> {
     across.abs() + down.abs()
   })
 }
+
+// Each pixel that isn't confident polls the confident ones in the 3x3 cells around it, with ever
+// larger cells.
+pub fn vote(width: Int, leaders: [u16], is_confident: [Bool]) -> List<u16> {
+  voters = List.filled_by(leaders.size, at => at).filter(at => is_confident[at])
+  List.filled_by(leaders.size, at => {
+    if is_confident[at] or voters.is_empty() { return leaders[at] }
+
+    var ballots = List<u16>(), cell = 8
+    while ballots.is_empty() {
+      for voter in voters {
+        across = voter % width / cell - at % width / cell
+        down = voter / width / cell - at / width / cell
+        if across.abs() <= 1 and down.abs() <= 1 { ballots.push(leaders[voter]) }
+      }
+
+      cell *= 2
+    }
+
+    var winner = ballots[0], most = 0
+    for shot in Set.of(ballots).keys().sorted() {
+      votes = ballots.count(ballot => ballot == shot)
+      if votes > most { (winner, most) = (shot, votes) }
+    }
+
+    winner
+  })
+}
