@@ -76,3 +76,33 @@ pub fn vote(width: Int, leaders: [u16], is_confident: [Bool]) -> List<u16> {
     winner
   })
 }
+
+// The positions of the pixels within `radius` of one, as far as the picture goes.
+pub fn window_around(layout: Layout, pixel: Int, radius: Int) -> List<Int> {
+  (x, y) = (pixel % layout.width, pixel / layout.width)
+  var found = List<Int>()
+  for row in max(y - radius, 0)..min(y + radius + 1, layout.height) {
+    for column in max(x - radius, 0)..min(x + radius + 1, layout.width) {
+      found.push(row * layout.width + column)
+    }
+  }
+
+  found
+}
+
+// Each neighbor of a pixel names a shot, and the pixel is the mean of what those shots have there.
+pub fn blend(shots: [Picture], map: [u16], radius: Int) -> Picture {
+  layout = shots[0].layout
+  var bytes = List<u8>()
+  for pixel in 0..map.size {
+    (x, y) = (pixel % layout.width, pixel / layout.width)
+    neighbors = window_around(layout, pixel, radius)
+    for channel in 0..Int(layout.color.channels) {
+      sum = neighbors.sum(neighbor => sample(shots[map[neighbor]], x, y, channel))
+      mean = (2 * sum + neighbors.size) / (2 * neighbors.size)
+      if layout.depth is :bits8 { bytes.push(u8(mean)) } else { bytes.put_be16(u16(mean)) }
+    }
+  }
+
+  Picture { layout, bytes }
+}

@@ -14,6 +14,15 @@ pub fn Rows.widened(self, margin: Size, height: Size) -> Rows {
   Rows { top: max(@top - margin, 0), bottom: min(@bottom + margin, height) }
 }
 
+// The work is done a strip of rows at a time, so that it stays in the cache and cores can share it.
+pub const strip_height = 64
+
+pub fn strips(height: Size) -> List<Rows> {
+  List.filled_by(height.ceil_div(strip_height), k => {
+    Rows { top: k * strip_height, bottom: min((k + 1) * strip_height, height) }
+  })
+}
+
 // A number for each pixel in some of a picture's rows.
 pub data Plane { width: Size, rows: Rows, values: List<u16> }
 

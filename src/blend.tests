@@ -1,0 +1,52 @@
+import random
+import ./model
+import ./picture { Color, Depth }
+
+// The long side crosses a run or a strip.
+type Long = Int where 1 <= it <= 140
+type Short = Int where 1 <= it <= 5
+type SmallRadius = Int where 0 <= it <= 4
+
+fn blend_of(shots: [Picture], map: [Shot], radius: Radius) -> Picture {
+  var blend = Blend.new(shots[0].layout, radius, map)
+  for shot, picture in shots { blend.add(Shot(shot), picture) }
+  blend.finish()
+}
+
+test "the blend agrees with the model" (
+  long: Long,
+  short: Short,
+  is_tall: Bool,
+  color: Color,
+  depth: Depth,
+  radius: SmallRadius,
+  seed: u32,
+) {
+  (width, height) = if is_tall { (Int(short), Int(long)) } else { (Int(long), Int(short)) }
+  shots = List.filled_by(3, k => model.noise(Layout { width, height, color, depth }, Int(seed) + k))
+  var rng = random.new(seed), map = List<Shot>(), shot = Shot(0)
+  for _ in 0..width * height {
+    if rng.below(30) == 0 { shot = Shot(rng.below(3)) }
+    map.push(shot)
+  }
+
+  expect blend_of(shots, map, radius) == model.blend(shots, map, radius)
+}
+
+test "a join is a straight ramp, and the rest is copied" {
+  layout = Layout { width: 10, height: 1, color: :gray, depth: :bits8 }
+  shots = [
+    Picture { layout, bytes: List.filled(10, 0) },
+    Picture { layout, bytes: List.filled(10, 100) },
+  ]
+  map: List<Shot> = [0, 0, 0, 0, 0, 1, 1, 1, 1, 1]
+  expect blend_of(shots, map, 2).bytes == [0, 0, 0, 20, 40, 60, 80, 100, 100, 100]
+  expect blend_of(shots, map, 0).bytes == [0, 0, 0, 0, 0, 100, 100, 100, 100, 100]
+}
+
+test "16-bit white stays white in the widest join" {
+  layout = Layout { width: 130, height: 130, color: :gray, depth: :bits16 }
+  white = Picture { layout, bytes: List.filled(2 * 130 * 130, 255) }
+  map = List.filled_by(130 * 130, at => Shot(at % 2))
+  expect blend_of([white, white], map, 64) == white
+}
