@@ -106,3 +106,26 @@ pub fn blend(shots: [Picture], map: [u16], radius: Int) -> Picture {
 
   Picture { layout, bytes }
 }
+
+// The sum of the detail in each pixel's window.
+pub fn scores(picture: Picture, radius: Int) -> List<Int> {
+  values = detail(picture)
+  List.filled_by(values.size, pixel => {
+    window_around(picture.layout, pixel, radius).sum(neighbor => values[neighbor])
+  })
+}
+
+// Returns each pixel's sharpest shot, and whether that's a confident choice.
+pub fn choices(shots: [Picture], radius: Int) -> (List<u16>, List<Bool>) {
+  by_shot = shots.map(shot => scores(shot, radius))
+  var leaders = List<u16>(), is_confident = List<Bool>()
+  for pixel in 0..by_shot[0].size {
+    rivals = by_shot.map(shot => shot[pixel])
+    (best, worst) = (rivals.max() else 0, rivals.min() else 0)
+    area = window_around(shots[0].layout, pixel, radius).size
+    leaders.push(u16(rivals.find(best) else panic("the best score is one of the scores")))
+    is_confident.push(best > 2 * worst + 32 * area or best > worst + worst / 4 + 288 * area)
+  }
+
+  (leaders, is_confident)
+}
