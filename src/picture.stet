@@ -33,9 +33,11 @@ pub fn Picture.row(self, y: Int) -> [u8] { @bytes.chunk(y, @layout.row_bytes()) 
 
 // Why a file can't be read as a picture.
 pub table Unreadable | message: Str {
-  unknown_format     | "it isn't a binary PGM or PPM file"
+  unknown_format     | "it isn't a PNG, or a binary PGM or PPM"
   bad_header         | "its header is damaged"
   truncated          | "it's cut short"
+  damaged            | "its data is damaged"
+  unsupported_png    | "a PNG has to be gray or RGB, 8 or 16 bits deep, and not interlaced"
   extra_data         | "it has more data than its header says"
   odd_maximum        | "its largest sample value has to be 255 or 65535"
 }

@@ -1,0 +1,141 @@
+// Reads and writes the kinds of PNG that photographs come in: gray or RGB, with or without alpha,
+// at 8 or 16 bits, and not interlaced.
+
+import crc
+import cursor
+import gzip
+import parallel
+import ./picture { Color, Depth, Layout, Picture, Side, Unreadable }
+import ./png_filters { Filter }
+
+pub const signature: [u8; 8] = [0x89, 'P', 'N', 'G', '\r', '\n', 0x1a, '\n']
+
+// These chunks say how to show the pixels, so a picture that lost them would change its colors,
+// its size in print or its orientation.
+const display_chunks: List<Text> = ["cHRM", "cICP", "eXIf", "gAMA", "iCCP", "pHYs", "sRGB", "tRNS"]
+
+// How much of the compressed data is written in each chunk.
+const data_chunk_size = 1 << 20
+
+pub data Chunk { name: List<u8>, body: List<u8> }
+
+// `display` has the file's `display_chunks`.
+pub data Photo { picture: Picture, display: List<Chunk> = [] }
+
+table color_code(color: Color) -> u8 {
+  :gray       => 0
+  :rgb        => 2
+  :gray_alpha => 4
+  :rgb_alpha  => 6
+}
+
+pub fn decode(file: [u8]) -> Photo {
+  var chunks = cursor.new(file.strip_prefix(signature) else fail Unreadable.unknown_format)
+  (first_name, header) = read_chunk(edit chunks)
+  if first_name != "IHDR".bytes { fail Unreadable.bad_header }
+  layout = read_header(header)
+
+  var compressed = List<u8>(), display = List<Chunk>()
+  loop {
+    (name, body) = read_chunk(edit chunks)
+    if name == "IEND".bytes { break }
+    if name == "IDAT".bytes {
+      compressed.extend(body)
+    } else if display_chunks.any(kept => kept.bytes == name) {
+      display.push(Chunk { name: copy name, body: copy body })
+    } else if name is ['A'..='Z', ..] and name != "PLTE".bytes {
+      // A capital marks a chunk that can't be skipped. In an RGB file, a palette is only a hint.
+      fail Unreadable.unsupported_png
+    }
+  }
+
+  Photo { picture: unpack(layout, compressed), display }
+}
+
+// Returns the chunk's name and its body.
+fn read_chunk(edit chunks: cursor.Cursor) -> ([u8], [u8]) {
+  size = chunks.be32() catch _ { fail Unreadable.truncated }
+  contents = chunks.bytes(4 + Int(size)) catch _ { fail Unreadable.truncated }
+  checksum = chunks.be32() catch _ { fail Unreadable.truncated }
+  if checksum != crc.crc32(0, contents) { fail Unreadable.damaged }
+  (contents[..4], contents[4..])
+}
+
+fn read_header(header: [u8]) -> Layout {
+  if header.size != 13 { fail Unreadable.bad_header }
+  width = Side.of(header.load_be32(0)) else fail Unreadable.bad_header
+  height = Side.of(header.load_be32(4)) else fail Unreadable.bad_header
+
+  // The zeros are the methods of compression, filtering and interlacing.
+  [bits, code, 0, 0, 0] = header[8..] else fail Unreadable.unsupported_png
+  depth =
+    Depth.all.first_where(it => 8 * Int(it.bytes) == bits) else fail Unreadable.unsupported_png
+  color = Color.all.first_where(it => color_code(it) == code) else fail Unreadable.unsupported_png
+  Layout { width, height, color, depth }
+}
+
+// Decompresses the rows, and then drops their filter bytes and undoes their filters in place.
+fn unpack(layout: Layout, compressed: [u8]) -> Picture {
+  row_bytes = layout.row_bytes()
+  size = Size.of(i128(row_bytes + 1) * layout.height) else fail Unreadable.bad_header
+  var bytes = gzip.decompress(compressed, size, :zlib) catch _ { fail Unreadable.damaged }
+  if bytes.size != size { fail Unreadable.truncated }
+
+  blank_row = List<u8>.filled(row_bytes, 0)
+  for y in 0..layout.height {
+    start = y * row_bytes
+    filter = Filter.all.get(bytes[start + y]) else fail Unreadable.damaged
+    bytes.copy_items(start + y + 1, start, row_bytes)
+    if y == 0 {
+      png_filters.undo(filter, layout.pixel_bytes(), blank_row, edit bytes[..row_bytes])
+    } else {
+      png_filters.undo(
+        filter,
+        layout.pixel_bytes(),
+        bytes[start - row_bytes..start],
+        edit bytes[start..start + row_bytes],
+      )
+    }
+  }
+
+  bytes.truncate(row_bytes * layout.height)
+  Picture { layout, bytes }
+}
+
+pub fn encode(picture: Picture, display: [Chunk]) -> List<u8> {
+  layout = picture.layout
+  var header = List<u8>()
+  header.put_be32(u32(layout.width))
+  header.put_be32(u32(layout.height))
+  header.extend([8 * layout.depth.bytes, color_code(layout.color), 0, 0, 0])
+
+  var file: List<u8> = copy signature[..]
+  write_chunk(edit file, "IHDR", header)
+  for chunk in display { write_chunk(edit file, chunk.name, chunk.body) }
+  compressed = gzip.compress(filtered(picture), :zlib, :fast)
+  for body in compressed.chunks(data_chunk_size) { write_chunk(edit file, "IDAT", body) }
+  write_chunk(edit file, "IEND", [])
+  file
+}
+
+fn filtered(picture: Picture) -> List<u8> {
+  layout = picture.layout
+  stride = layout.row_bytes() + 1
+  blank_row = List<u8>.filled(layout.row_bytes(), 0)
+  var bytes = List<u8>.filled(stride * layout.height, 0)
+  parallel.each_index(layout.height, y => {
+    edit line = bytes.chunk(y, stride)
+    above = if y == 0 { blank_row[..] } else { picture.row(y - 1) }
+    line[0] = u8(Int(Filter.paeth))
+    png_filters.apply_paeth(layout.pixel_bytes(), above, picture.row(y), edit line[1..])
+  })
+
+  bytes
+}
+
+fn write_chunk(edit file: List<u8>, name: [u8], body: [u8]) {
+  file.put_be32(u32(body.size))
+  file.extend(name)
+  file.extend(body)
+  file.put_be32(crc.crc32(crc.crc32(0, name), body))
+}

@@ -1,0 +1,99 @@
+import random
+import ./model
+
+type Extent = Int where 1 <= it <= 12
+
+// Filters the rows in the words of the PNG standard, each by a filter chosen at random.
+fn plainly_filtered(picture: Picture, seed: Int) -> List<u8> {
+  var rng = random.new(seed), out = List<u8>()
+  step = picture.layout.pixel_bytes()
+  for y in 0..picture.layout.height {
+    filter = rng.below(5)
+    out.push(u8(filter))
+    for at, byte in picture.row(y) {
+      a = if at >= step { Int(picture.row(y)[at - step]) } else { 0 }
+      b = if y > 0 { Int(picture.row(y - 1)[at]) } else { 0 }
+      c = if at >= step and y > 0 { Int(picture.row(y - 1)[at - step]) } else { 0 }
+      (pa, pb, pc) = ((b - c).abs(), (a - c).abs(), (a + b - 2 * c).abs())
+      paeth = if pa <= pb and pa <= pc { a } else if pb <= pc { b } else { c }
+      out.push(u8.wrap(Int(byte) - [0, a, b, (a + b) / 2, paeth][filter]))
+    }
+  }
+
+  out
+}
+
+// `kind` is the header's last five bytes. The data is split between two chunks.
+fn png_file(
+  width: Int,
+  height: Int,
+  kind: [u8],
+  rows: [u8],
+  extra_chunk: Str = "tEXt",
+) -> List<u8> {
+  var file: List<u8> = copy signature[..]
+  write_chunk(edit file, "IHDR", concat([u32(width).be_bytes(), u32(height).be_bytes(), kind]))
+  write_chunk(edit file, extra_chunk, "abc")
+  compressed = gzip.compress(rows, :zlib)
+  write_chunk(edit file, "IDAT", compressed[..3])
+  write_chunk(edit file, "IDAT", compressed[3..])
+  write_chunk(edit file, "IEND", [])
+  file
+}
+
+const gray8: List<u8> = [8, 0, 0, 0, 0]
+
+test "reads every filter in every layout" (
+  width: Extent,
+  height: Extent,
+  color: Color,
+  depth: Depth,
+  seed: u32,
+) {
+  picture = model.noise(Layout { width, height, color, depth }, seed)
+  kind: List<u8> = [8 * depth.bytes, [u8(0), 4, 2, 6][color.channels - 1], 0, 0, 0]
+  expect decode(png_file(width, height, kind, plainly_filtered(picture, seed))) == Photo { picture }
+}
+
+test "reads back what it writes" (
+  width: Extent,
+  height: Extent,
+  color: Color,
+  depth: Depth,
+  seed: u32,
+) {
+  picture = model.noise(Layout { width, height, color, depth }, seed)
+  display: List<Chunk> = [Chunk { name: "sRGB".bytes, body: [1] }]
+  expect decode(encode(picture, display)) == Photo { picture, display }
+}
+
+test "keeps a color profile, and skips a comment or a suggested palette" {
+  expect decode(png_file(1, 1, gray8, [0, 7], "iCCP")).display
+    == [Chunk { name: "iCCP".bytes, body: "abc".bytes }]
+  expect decode(png_file(1, 1, gray8, [0, 7], each("tEXt", "PLTE"))).display == []
+}
+
+test "refuses the kinds that it can't read" {
+  expect decode(png_file(1, 1, [8, 3, 0, 0, 0], [0, 7])) fails :unsupported_png  // a palette
+  expect decode(png_file(1, 1, [4, 0, 0, 0, 0], [0, 7])) fails :unsupported_png  // 4 bits
+  expect decode(png_file(1, 1, [8, 0, 0, 0, 1], [0, 7])) fails :unsupported_png  // interlaced
+  expect decode(png_file(1, 1, gray8, [0, 7], "NEWS")) fails :unsupported_png
+}
+
+test "refuses data that doesn't fit the header" {
+  expect decode(png_file(0, 1, gray8, [0])) fails :bad_header
+  expect decode(png_file(2_147_483_647, 2_147_483_647, [16, 6, 0, 0, 0], [0])) fails :bad_header
+  expect decode(png_file(1_000_000, 1_000_000, gray8, [0, 7])) fails :truncated
+  expect decode(png_file(1, 1, gray8, [0, 7, 7])) fails :damaged
+  expect decode(png_file(1, 1, gray8, [5, 7])) fails :damaged
+}
+
+test "notices a change to any byte, and a cut at any point" {
+  file = png_file(2, 1, gray8, [0, 7, 9])
+  for at in 0..file.size {
+    var changed = copy file
+    changed[at] ^= 0x10
+    expect decode(changed) fails _
+    expect decode(file[..at]) fails _
+  }
+}
