@@ -1,0 +1,28 @@
+// Writes the frame map as a PGM file, in which each sample is a shot's number, from 1. Its maximum
+// is the number of shots, so a viewer shows the stack from dark to white, and a script gets the
+// exact numbers.
+
+import ./contest { Shot }
+import ./picture { Layout }
+
+// PGM can't hold a larger number.
+pub const max_shots = 65_535
+
+pub fn encode(layout: Layout, map: [Shot], shot_count: Size) -> List<u8> {
+  require 1 <= shot_count <= max_shots
+
+  var file = concat(["P5\n{layout.width} {layout.height}\n{shot_count}\n"])
+  if shot_count < 256 {
+    for shot in map { file.push(u8(shot + 1)) }
+  } else {
+    for shot in map { file.put_be16(shot + 1) }
+  }
+
+  file
+}
+
+test "a sample takes two bytes once there are 256 shots" {
+  layout = Layout { width: 2, height: 1, color: :rgb, depth: :bits8 }
+  expect encode(layout, [0, 254], 255) == concat(["P5\n2 1\n255\n", [1, 255]])
+  expect encode(layout, [0, 255], 256) == concat(["P5\n2 1\n256\n", [0, 1, 1, 0]])
+}
