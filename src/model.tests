@@ -50,14 +50,15 @@ pub fn detail(picture: Picture) -> List<Int> {
 }
 
 // Each pixel that isn't confident polls the confident ones in the 3x3 cells around it, with ever
-// larger cells.
+// larger cells, until it has heard from 64 of them or from all.
 pub fn vote(width: Int, leaders: [u16], is_confident: [Bool]) -> List<u16> {
   voters = List.filled_by(leaders.size, at => at).filter(at => is_confident[at])
   List.filled_by(leaders.size, at => {
     if is_confident[at] or voters.is_empty() { return leaders[at] }
 
     var ballots = List<u16>(), cell = 8
-    while ballots.is_empty() {
+    while ballots.size < min(64, voters.size) {
+      ballots.clear()
       for voter in voters {
         across = voter % width / cell - at % width / cell
         down = voter / width / cell - at / width / cell

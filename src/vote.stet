@@ -1,13 +1,17 @@
 // Settles the pixels that have no confident choice, by a vote of the confident ones nearby.
 //
 // The picture is divided into square cells. The voters for a cell are the confident pixels in it
-// and in the eight cells around it. If there are none, the cells are doubled in size until there
-// are. The shot with the most votes wins, and the earlier one wins a tie.
+// and in the eight cells around it. If there are too few, the cells are doubled in size until there
+// are enough, or until one cell is the whole picture. The shot with the most votes wins, and the
+// earlier one wins a tie.
 
 import parallel
 import ./contest { Shot }
 
 const cell_size = 8
+
+// Noise makes a few pixels confident by chance, and one of them mustn't win a whole blank area.
+const quorum = 64
 
 data Count { shot: Shot, votes: Int }
 
@@ -100,6 +104,7 @@ fn Grid.winners(self) -> List<Shot?> {
   parallel.filled_by(@cells.size, cell => {
     (column, row) = (cell % @columns, cell / @columns)
     nearby = @square(column - 1, row - 1, 3)
-    nearby.winner() else wider_winners[row / 2 * wider.columns + column / 2]
+    has_quorum = nearby.counts.sum(count => count.votes) >= quorum
+    if has_quorum { nearby.winner() } else { wider_winners[row / 2 * wider.columns + column / 2] }
   })
 }

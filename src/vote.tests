@@ -2,7 +2,7 @@ import random
 import ./model
 
 type Extent = Int where 1 <= it <= 70
-type Voters = Int where 0 <= it <= 20
+type Voters = Int where 0 <= it <= 400
 
 test "the vote agrees with the model" (width: Extent, height: Extent, voters: Voters, seed: u32) {
   var rng = random.new(seed), leaders = List<Shot>.filled(width * height, 0)
@@ -21,11 +21,14 @@ test "the earlier shot wins a tie" {
   expect settle(3, [5, 9, 4], [true, false, true]) == [5, 4, 4]
 }
 
-test "a wide blank area is shared between the voters at its ends" {
-  var leaders = List<Shot>.filled(256, 0), is_confident = List.filled(256, false)
-  (leaders[0], leaders[255]) = (1, 2)
-  (is_confident[0], is_confident[255]) = (true, true)
-  expect settle(256, leaders, is_confident) == List<Shot>.filled(128, 1) + List<Shot>.filled(128, 2)
+test "a wide blank area is shared between the voters at its ends, and a stray one gets no say" {
+  var leaders = List<Shot>.filled(1024, 0)
+  leaders[..64].fill(1)
+  leaders[960..].fill(2)
+  leaders[300] = 3
+  var expected = List<Shot>.filled(512, 1) + List<Shot>.filled(512, 2)
+  expected[300] = 3
+  expect settle(1024, leaders, leaders.map(leader => leader != 0)) == expected
 }
 
 test "with no voters, each pixel keeps its sharpest shot" {
