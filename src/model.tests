@@ -130,3 +130,17 @@ pub fn choices(shots: [Picture], radius: Int) -> (List<u16>, List<Bool>) {
 
   (leaders, is_confident)
 }
+
+// A gray picture, in which each pixel has the mean brightness of a 4x4 block.
+pub fn shrunk(picture: Picture) -> Picture {
+  (width, height) = (picture.layout.width / 4, picture.layout.height / 4)
+  var bytes = List<u8>()
+  for pixel in 0..width * height {
+    (left, top) = (pixel % width * 4, pixel / width * 4)
+    var sum = 0
+    for k in 0..16 { sum += brightness(picture, left + k % 4, top + k / 4) }
+    bytes.put_be16(u16(sum / 16 * 16))
+  }
+
+  Picture { layout: Layout { width, height, color: :gray, depth: :bits16 }, bytes }
+}

@@ -12,18 +12,40 @@ pub type Level = i16 where 0 <= it < 4096
 // How far the filter reaches from its pixel.
 const reach = 2
 
+// Coarse detail is measured by the same filter, on a copy that's this many times smaller.
+pub const shrink_factor = 4
+
+// How many of the picture's rows the filter reaches across in that copy.
+pub const coarse_reach = reach * shrink_factor
+
 // The brightness of some rows. It has a border of `reach` pixels on every side, in which the
 // picture's edge is repeated.
 pub type Brightness { width: Size, rows: Rows, levels: List<Level> }
 
 pub fn Brightness.of(picture: Picture, rows: Rows) -> Brightness {
-  width = picture.layout.width
+  Brightness.filled_by(picture.layout.width, rows, (y, edit line) => {
+    convert_row(picture.layout, picture.row(y.clamp(0, picture.layout.height - 1)), edit line)
+  })
+}
+
+// Returns the mean of each whole block of `shrink_factor` pixels each way. There has to be one.
+pub fn Brightness.shrunk(self) -> Brightness {
+  require @width >= shrink_factor
+
+  rows = Rows { top: @rows.top.ceil_div(shrink_factor), bottom: @rows.bottom / shrink_factor }
+  Brightness.filled_by(@width / shrink_factor, rows, (y, edit line) => {
+    top = y.clamp(rows.top, rows.bottom - 1) * shrink_factor
+    shrink_rows(@row(top), @row(top + 1), @row(top + 2), @row(top + 3), edit line)
+  })
+}
+
+// Calls `fill` for each row, including those of the border.
+fn Brightness.filled_by(width: Size, rows: Rows, fill: fn(Int, edit [Level])) -> Brightness {
   stride = width + 2 * reach
   var levels = List<Level>.filled(stride * (rows.count() + 2 * reach), 0)
   for y in rows.top - reach..rows.bottom + reach {
     edit line = levels.chunk(y - rows.top + reach, stride)
-    source = picture.row(y.clamp(0, picture.layout.height - 1))
-    convert_row(picture.layout, source, edit line[reach..reach + width])
+    fill(y, edit line[reach..reach + width])
     (left, right) = (line[reach], line[reach + width - 1])
     line[..reach].fill(left)
     line[reach + width..].fill(right)
@@ -32,15 +54,19 @@ pub fn Brightness.of(picture: Picture, rows: Rows) -> Brightness {
   Brightness { width, rows, levels }
 }
 
+fn Brightness.row(self, y: Int) -> [Level] { @bordered_row(y)[reach..reach + @width] }
+
 fn Brightness.bordered_row(self, y: Int) -> [Level] {
   @levels.chunk(y - @rows.top + reach, @width + 2 * reach)
 }
 
-pub fn Brightness.detail(self) -> Plane {
-  var plane = Plane.zeros(@width, @rows)
+pub fn Brightness.detail(self, rows: Rows) -> Plane {
+  require @rows.top <= rows.top, rows.bottom <= @rows.bottom
+
+  var plane = Plane.zeros(@width, rows)
   var smooth = List<Sum>.filled(@width + 2 * reach, 0)
   var bend = List<Bend>.filled(@width + 2 * reach, 0)
-  for y in @rows.top..@rows.bottom {
+  for y in rows.top..rows.bottom {
     filter_down(
       @bordered_row(y - 2),
       @bordered_row(y - 1),
@@ -89,6 +115,18 @@ inline fn rgb16(pixel: [u8]) -> Level {
 
 inline fn sample16(pixel: [u8], channel: Int) -> u32 {
   u32(pixel[2 * channel]) * 256 + pixel[2 * channel + 1]
+}
+
+simd fn shrink_rows(a: [Level], b: [Level], c: [Level], d: [Level], edit out: [Level]) {
+  require a.size >= 4 * out.size, b.size == a.size, c.size == a.size, d.size == a.size
+
+  for x in 0..out.size {
+    out[x] = Level((sum_of_4(a, x) + sum_of_4(b, x) + sum_of_4(c, x) + sum_of_4(d, x)) / 16)
+  }
+}
+
+inline fn sum_of_4(row: [Level], x: Int) -> u16 {
+  u16(row[4 * x] + row[4 * x + 1] + row[4 * x + 2] + row[4 * x + 3])
 }
 
 // The blur and a second difference together have the taps -1 1 0 1 -1 along the difference, and

@@ -5,7 +5,7 @@ type Width = Int where 1 <= it <= 40
 type Height = Int where 1 <= it <= 8
 
 fn detail_of(picture: Picture, rows: Rows) -> List<Int> {
-  Brightness.of(picture, rows).detail().values.map(value => Int(value))
+  Brightness.of(picture, rows).detail(rows).values.map(value => Int(value))
 }
 
 test "any rows of any layout have the model's detail" (

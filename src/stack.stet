@@ -4,38 +4,53 @@
 import parallel
 import ./contest { Contest, Shot }
 import ./picture { Layout, Picture }
-import ./sharpness { Brightness }
+import ./sharpness { Brightness, coarse_reach }
+import ./tiles { Tile }
 import ./vote
-import ./window { Radius, strips }
+import ./window { Radius }
+
+type Strip { contest: Contest, tiles: List<Tile> }
 
 pub type Survey {
   pub readonly layout: Layout,
   radius: Radius,
   shot_count: Size = 0,
-  contests: List<Contest>,  // There's one for each strip.
+  strips: List<Strip>,
 }
 
 pub fn Survey.new(layout: Layout, radius: Radius) -> Survey {
-  contests = parallel.map(strips(layout.height), rows => Contest.new(layout.width, rows, radius))
-  Survey { layout, radius, contests }
+  strips = parallel.map(window.strips(layout.height), rows => {
+    Strip {
+      contest: Contest.new(layout.width, rows, radius),
+      tiles: tiles.cover(layout.width, rows),
+    }
+  })
+
+  Survey { layout, radius, strips }
 }
 
 // Adds the next shot in focus order.
 pub fn Survey.add(edit self, picture: Picture) {
   require picture.layout == @layout
 
-  (shot, radius) = (Shot(@shot_count), @radius)
-  @contests.parallel_each((_, edit contest) => {
-    brightness = Brightness.of(picture, contest.rows.widened(radius, picture.layout.height))
-    contest.enter(shot, brightness.detail())
+  (shot, radius, height) = (Shot(@shot_count), @radius, @layout.height)
+  @strips.parallel_each((_, edit strip) => {
+    rows = strip.contest.rows
+    brightness = Brightness.of(picture, rows.widened(max(radius, coarse_reach), height))
+    detail = brightness.detail(rows.widened(radius, height))
+    strip.contest.enter(shot, detail)
+    tiles.add_readings(edit strip.tiles, brightness, detail)
   })
 
   @shot_count += 1
 }
 
+// Returns all of the picture's tiles, row by row.
+pub fn Survey.tiles(self) -> List<Tile> { @strips.flat_map(strip => copy strip.tiles) }
+
 // Returns the shot that each pixel is to come from.
 pub fn Survey.into_map(take self) -> List<Shot> {
-  leaders = @contests.flat_map(contest => copy contest.leaders)
-  is_confident = parallel.map(@contests, contest => contest.confidence(@layout.height)).flatten()
+  leaders = @strips.flat_map(strip => copy strip.contest.leaders)
+  is_confident = parallel.map(@strips, strip => strip.contest.confidence(@layout.height)).flatten()
   vote.settle(@layout.width, leaders, is_confident)
 }

@@ -90,3 +90,32 @@ test "identical shots return the same picture" (
   expect map.all(shot => shot == 0)
   expect merged(shots, map, soften) == picture
 }
+
+fn mean_of_square(values: [Int], width: Int, tile: Tile, size: Int) -> F64 {
+  var sum = 0
+  for y in 0..size {
+    for x in 0..size {
+      sum += values[(tile.row * size + y) * width + tile.column * size + x]
+    }
+  }
+
+  F64(sum) / F64(size * size)
+}
+
+test "each whole tile records the mean of the model's detail, at both scales" {
+  layout = Layout { width: 71, height: each(96, 102, 133), color: :gray, depth: :bits8 }
+  shots = [model.noise(layout, 1), model.noise(layout, 2)]
+  var survey = Survey.new(layout, each(0, 11))
+  for picture in shots { survey.add(picture) }
+
+  found = survey.tiles()
+  expect found.map(tile => 2 * tile.row + tile.column)
+    == List.filled_by(layout.height / 32 * 2, k => k)
+  for shot, picture in shots {
+    (fine, coarse) = (model.detail(picture), model.detail(model.shrunk(picture)))
+    for tile in found {
+      expect tile.readings[shot].fine == mean_of_square(fine, 71, tile, 32)
+      expect tile.readings[shot].coarse == mean_of_square(coarse, 17, tile, 8)
+    }
+  }
+}
