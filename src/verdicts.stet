@@ -1,0 +1,82 @@
+// Judges each tile: which shot is its best, and is it still soft there?
+//
+// The amount of detail can't say, since a faint texture has little even in focus. So a tile is
+// judged by its crispness, which is its fine detail as a share of its coarse detail.
+
+import ./tiles { Reading, Tile }
+
+// A tile is soft if it has less than this share of the crispness of the stack's sharp tiles...
+const soft_share = 0.6
+
+// ...and is less crisp than a clean edge in perfect focus, which is the dullest kind of sharp
+// subject.
+const edge_crispness = 0.25
+
+// A tile with less than this share of a neighbor's coarse detail may only hold its blur.
+const halo_share = 0.4
+
+// `strengths` has the tile's detail in each shot, at both scales together.
+pub data Verdict {
+  column: Size,
+  row: Size,
+  best: Size,
+  strengths: List<F64>,
+  crispness: F64,
+  is_soft: Bool = false,
+}
+
+// Leaves out the tiles that say nothing about focus.
+pub fn judge(tiles: [Tile]) -> List<Verdict> {
+  most_coarse = Map.of(tiles, tile => ((tile.column, tile.row), coarsest(tile)))
+  var verdicts = tiles.filter_map(tile => {
+    is_halo = neighbors(tile.column, tile.row).any(place => {
+      most_coarse.get(place) is some(amount) and coarsest(tile) < halo_share * amount
+    })
+
+    if is_halo { none } else { first_verdict(tile) }
+  })
+
+  // This still finds a sharp tile if most of the subject is soft.
+  ranked = verdicts.map(verdict => verdict.crispness).sorted_by(crispness => crispness)
+  sharp = ranked.get(ranked.size * 4 / 5) else return []
+  for edit verdict in verdicts {
+    verdict.is_soft = verdict.crispness < min(soft_share * sharp, edge_crispness)
+  }
+
+  verdicts
+}
+
+// The columns and rows of the tiles that touch this one, if there's no edge in the way.
+pub fn neighbors(column: Size, row: Size) -> List<(Size, Size)> {
+  var places = List<(Size, Size)>()
+  for y in max(row - 1, 0)..=row + 1 {
+    for x in max(column - 1, 0)..=column + 1 {
+      if (x, y) != (column, row) { places.push((x, y)) }
+    }
+  }
+
+  places
+}
+
+fn coarsest(tile: Tile) -> F64 {
+  var most = 0.0
+  for reading in tile.readings { most = max(most, reading.coarse) }
+  most
+}
+
+// Returns none for a tile that doesn't change with focus, or that holds nothing but noise.
+fn first_verdict(tile: Tile) -> Verdict? {
+  strengths = tile.readings.map(reading => reading.fine + reading.coarse)
+  best = try strengths.find_max_by(strength => strength)
+  weakest = try strengths.min_by(strength => strength)
+
+  // What's left in the most blurred shot is taken to be noise. Noise has a quarter as much coarse
+  // detail as fine, and rounding to 8 bits accounts for about 32.
+  noise = (try tile.readings.min_by(reading => reading.fine)).fine
+  Reading { fine, coarse } = tile.readings[best]
+  if strengths[best] < 1.25 * weakest + 32.0 or coarse <= noise / 2.0 { return none }
+
+  // Noise and detail are independent, so it's their squares that add.
+  crispness = (fine * fine - noise * noise).sqrt() / coarse
+  Verdict { column: tile.column, row: tile.row, best, strengths, crispness }
+}
