@@ -5,12 +5,13 @@
 
 import ./tiles { Reading, Tile }
 
-// A tile is soft if it has less than this share of the crispness of the stack's sharp tiles...
+// A tile is soft if it has less than this share of the crispness of the stack's sharp tiles.
 const soft_share = 0.6
 
-// ...and is less crisp than a clean edge in perfect focus, which is the dullest kind of sharp
-// subject.
+// A clean edge in perfect focus is only this crisp. So a tile that reaches it is excused, unless it
+// has less than the second share.
 const edge_crispness = 0.25
+const very_soft_share = 0.3
 
 // A tile with less than this share of a neighbor's coarse detail may only hold its blur.
 const halo_share = 0.4
@@ -39,9 +40,8 @@ pub fn judge(tiles: [Tile]) -> List<Verdict> {
   // This still finds a sharp tile if most of the subject is soft.
   ranked = verdicts.map(verdict => verdict.crispness).sorted_by(crispness => crispness)
   sharp = ranked.get(ranked.size * 4 / 5) else return []
-  for edit verdict in verdicts {
-    verdict.is_soft = verdict.crispness < min(soft_share * sharp, edge_crispness)
-  }
+  limit = edge_crispness.clamp(very_soft_share * sharp, soft_share * sharp)
+  for edit verdict in verdicts { verdict.is_soft = verdict.crispness < limit }
 
   verdicts
 }

@@ -18,12 +18,16 @@ test "crispness is the fine detail, less the noise, as a share of the coarse" {
 
 test "a blurred tile is soft, but a faint one or a clean edge isn't" {
   tiles = [
-    tile(0, 2000.0, 2000.0),
+    tile(0, 1400.0, 2000.0),
     tile(2, 300.0, 2000.0),
-    tile(4, 200.0, 160.0),
+    tile(4, 200.0, 220.0),
     tile(6, 600.0, 2000.0),
   ]
   expect soft_columns(tiles) == [2]
+}
+
+test "beside a very crisp texture, a tile is soft even if it's as crisp as an edge" {
+  expect soft_columns([tile(0, 3000.0, 2000.0), tile(2, 600.0, 2000.0)]) == [2]
 }
 
 test "a soft lens doesn't make every tile soft" {

@@ -1,0 +1,134 @@
+// Works out where in the stack another shot would sharpen the soft tiles.
+//
+// A soft tile's focus is on one side or the other of its best shot. The tile can seldom tell which,
+// so that's decided by the tiles that lie midway between two shots, and are about as good in both.
+// If those are crisp then the two shots overlap, and if they're soft then there's a gap.
+
+import ./tiles { Tile, tile_size }
+import ./verdicts { Verdict, neighbors }
+
+// A tile is midway between two shots if the weaker has this share of the stronger one's detail. In
+// a narrow gap no tile may be, so two soft tiles that touch also count, if each favors one of the
+// shots.
+const midway_share = 0.9
+
+// With this share, a tile is taken to be between the two even if no other tile agrees.
+const tied_share = 0.95
+
+// It takes this many tiles to show anything, since one or two may just be odd.
+const min_tiles = 3
+
+// In pixels. `right` and `bottom` are the last ones inside.
+pub data Area { left: Int, top: Int, right: Int, bottom: Int }
+
+pub data Gap {
+  slot: Size,      // How many of the shots come before the missing one.
+  is_guess: Bool,  // It may instead be on the other side of the nearest shot.
+  soft_pixels: Int,
+  bounds: Area,
+}
+
+// What the tiles that are midway across a slot show.
+type Slot = covered | open | unknown
+
+// A soft tile, and the slot that its focus lies in.
+data Placed { verdict: Verdict, slot: Size, is_sure: Bool }
+
+// Returns the gaps in focus order, or none if no part of the picture changes with focus.
+pub fn find(tiles: [Tile], shot_count: Size) -> List<Gap>? {
+  judged = verdicts.judge(tiles)
+  if judged.is_empty() { return none }
+
+  soft = judged.filter(verdict => verdict.is_soft)
+  soft_bests = Map.of(soft, verdict => ((verdict.column, verdict.row), verdict.best))
+  slots = List.filled_by(shot_count + 1, slot => examine(slot, judged, soft_bests))
+  in_patches = soft.filter(verdict => soft_neighbors(verdict, soft_bests).size >= min_tiles - 1)
+  placed = in_patches.filter_map(verdict => place(verdict, slots))
+  var gaps = List<Gap>()
+  for slot in 0..=shot_count {
+    members = placed.filter(member => member.slot == slot)
+    if members.size >= min_tiles { gaps.push(gap_of(slot, members)) }
+  }
+
+  gaps
+}
+
+// Returns the best shot of each soft tile that touches this one.
+fn soft_neighbors(verdict: Verdict, soft_bests: Map<(Size, Size), Size>) -> List<Size> {
+  neighbors(verdict.column, verdict.row).filter_map(position => soft_bests.get(position))
+}
+
+// The shot on the far side of a slot from the tile's best. It's none if the slot isn't beside that
+// one, or is at an end of the stack.
+fn shot_across(verdict: Verdict, slot: Size) -> Size? {
+  if slot == verdict.best and slot > 0 { return slot - 1 }
+  if slot == verdict.best + 1 and slot < verdict.strengths.size { slot } else { none }
+}
+
+fn share(verdict: Verdict, shot: Size) -> F64 {
+  verdict.strengths[shot] / verdict.strengths[verdict.best]
+}
+
+fn examine(slot: Size, judged: [Verdict], soft_bests: Map<(Size, Size), Size>) -> Slot {
+  var crisp = 0, soft_before = 0, soft_after = 0
+  for verdict in judged {
+    other = shot_across(verdict, slot) else continue
+    is_midway = share(verdict, other) >= midway_share
+    if not verdict.is_soft {
+      crisp += Int(is_midway)
+    } else if is_midway or soft_neighbors(verdict, soft_bests).has(other) {
+      if verdict.best < slot { soft_before += 1 } else { soft_after += 1 }
+    }
+  }
+
+  // Something far outside the two shots is about equally blurred in both too, but it always favors
+  // the same one.
+  if soft_before > 0 and soft_after > 0 and 3 * (soft_before + soft_after) >= crisp { return :open }
+  if crisp >= min_tiles { :covered } else { :unknown }
+}
+
+// Returns none if the shots overlap on both sides of the tile's best. The subject itself is then
+// smooth there, and another shot wouldn't help.
+fn place(verdict: Verdict, slots: [Slot]) -> Placed? {
+  sides = [verdict.best, verdict.best + 1].filter(slot => slots[slot] is not :covered)
+  slot = try sides.max_by(side => likelihood(verdict, side, slots))
+  Placed { verdict, slot, is_sure: sides.size == 1 or slots[slot] is :open }
+}
+
+// Returns a rank, and then a share to break a tie. An end of the stack ranks below an inner slot
+// that has evidence for it, and above one that has none.
+fn likelihood(verdict: Verdict, slot: Size, slots: [Slot]) -> (Int, F64) {
+  other = shot_across(verdict, slot) else return (1, 0.0)
+  closeness = share(verdict, other)
+  if slots[slot] is :open { return (3, closeness) }
+
+  // With only two shots, a tile that's midway doesn't change with focus, so none is ever seen.
+  is_between = closeness >= tied_share or verdict.strengths.size == 2
+  (if is_between { 2 } else { 0 }, closeness)
+}
+
+fn gap_of(slot: Size, members: [Placed]) -> Gap {
+  var bounds = area_of(members[0].verdict)
+  for member in members { bounds = bounds.including(area_of(member.verdict)) }
+
+  Gap {
+    slot,
+    is_guess: not members.any(member => member.is_sure),
+    soft_pixels: members.size * tile_size * tile_size,
+    bounds,
+  }
+}
+
+fn area_of(verdict: Verdict) -> Area {
+  (left, top) = (verdict.column * tile_size, verdict.row * tile_size)
+  Area { left, top, right: left + tile_size - 1, bottom: top + tile_size - 1 }
+}
+
+fn Area.including(self, other: Area) -> Area {
+  Area {
+    left: min(@left, other.left),
+    top: min(@top, other.top),
+    right: max(@right, other.right),
+    bottom: max(@bottom, other.bottom),
+  }
+}

@@ -1,0 +1,55 @@
+// A pretend camera, whose subject slopes away from it. The depth rises by 1 every 64 columns, from
+// 0 to 7, and a shot has a box blur that grows with the distance from its focus.
+import random
+import ./picture { Layout, Picture }
+
+pub const slope = Layout { width: 448, height: 64, color: :gray, depth: :bits8 }
+
+// Like a real surface, it has detail at many scales.
+fn texture() -> List<Int> {
+  var rng = random.new(1), shades = List.filled(slope.width * slope.height, 28)
+  for size in [1, 2, 5, 11, 23] {
+    blocks = List.filled_by(shades.size, _ => rng.below(40))
+    for at in 0..shades.size {
+      shades[at] += blocks[at / slope.width / size * slope.width + at % slope.width / size]
+    }
+  }
+
+  shades
+}
+
+// Each entry is the sum of the texture above it and to its left.
+fn corner_sums() -> List<Int> {
+  stride = slope.width + 1
+  var sums = List.filled(stride * (slope.height + 1), 0)
+  for at, shade in texture() {
+    corner = (at / slope.width + 1) * stride + at % slope.width + 1
+    sums[corner] = shade + sums[corner - 1] + sums[corner - stride] - sums[corner - stride - 1]
+  }
+
+  sums
+}
+
+// Returns a shot focused at each of these depths. Each has noise of up to `noise` levels.
+pub fn shoot(depths: [Int], noise: Int) -> List<Picture> {
+  (sums, stride) = (corner_sums(), slope.width + 1)
+  var rng = random.new(2), shots = List<Picture>()
+  for depth in depths {
+    var bytes = List<u8>()
+    for at in 0..slope.width * slope.height {
+      (x, y) = (at % slope.width, at / slope.width)
+      blur = max((x - 64 * depth).abs() - 20, 0) / 16
+      (left, right) = (max(x - blur, 0), min(x + blur + 1, slope.width))
+      (top, bottom) = (max(y - blur, 0), min(y + blur + 1, slope.height))
+      sum = sums[bottom * stride + right]
+        - sums[bottom * stride + left]
+        - sums[top * stride + right]
+        + sums[top * stride + left]
+      bytes.push(u8(sum / ((right - left) * (bottom - top)) + rng.below(2 * noise + 1) - noise))
+    }
+
+    shots.push(Picture { layout: slope, bytes })
+  }
+
+  shots
+}
