@@ -2,16 +2,17 @@
 import cli
 import io
 import system
+import ./advice { advise }
 import ./frame_map { max_shots }
 import ./merge { Merged }
 import ./png
 import ./shot_files { BadShot }
 import ./window { Radius }
 
-// Merges aligned shots, given in focus order, into one sharp picture.
+// Merges aligned shots, given in focus order, into one sharp picture, and warns of gaps.
 data Options {
   shots: Shots,        // a PNG, PGM or PPM file
-  out: cli.File,       // where to write merged.png and map.pgm
+  out: cli.File,       // where to write merged.png, map.pgm and advice.txt
   radius: Radius = 4,  // measure sharpness this many pixels around each pixel
   soften: Radius = 2,  // blend this many pixels on each side of a join
 }
@@ -22,11 +23,12 @@ Options is cli.Cli { shots as "SHOT", out as "-o --out FOLDER" }
 
 const merged_name = "merged.png"
 const map_name = "map.pgm"
+const advice_name = "advice.txt"
 
 // A pattern such as *.png easily picks up an earlier run's result.
 fn refuse_overwriting(shots: [cli.File], folder: Path) {
   for shot in shots {
-    for name in [merged_name, map_name] {
+    for name in [merged_name, map_name, advice_name] {
       if io.is_same_file(shot.path(), "{folder}/{name}") {
         fail BadShot { name: shot.text(), problem: "the result would overwrite it" }
       }
@@ -39,11 +41,12 @@ fn merge_shots(options: Options) -> Merged {
   merge.merge(options.shots, options.radius, options.soften)
 }
 
-fn save(folder: Path, merged: Merged, shot_count: Size) {
+fn save(folder: Path, merged: Merged, shot_count: Size, advice: Str) {
   picture = merged.photo.picture
   io.make_folders(folder)
   io.save("{folder}/{merged_name}", png.encode(picture, merged.photo.display))
   io.save("{folder}/{map_name}", frame_map.encode(picture.layout, merged.map, shot_count))
+  io.save("{folder}/{advice_name}", advice)
 }
 
 fn main() -> u8 {
@@ -55,9 +58,12 @@ fn main() -> u8 {
     }
   }
 
-  save(options.out.path(), merged, options.shots.size) catch e {
+  names: List<Text> = options.shots.map(shot => copy shot.text())
+  advice = advise(merged.gaps, names, merged.photo.picture.layout)
+  save(options.out.path(), merged, options.shots.size, advice) catch e {
     return io.report(3, "focusstack: {e}")
   }
 
+  Stdout.write(advice)
   0
 }

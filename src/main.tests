@@ -3,6 +3,7 @@ import server/scenarios { CommandResult, read_file_bytes, run_command, write_fil
 import ./model
 import ./picture { Layout, Picture }
 import ./png { Chunk, Photo }
+import ./scenes
 
 const layout = Layout { width: 40, height: 4, color: :rgb, depth: :bits8 }
 const profile = Chunk { name: "iCCP".bytes, body: "wide gamut".bytes }
@@ -61,6 +62,25 @@ test "one shot, or the same shot again, comes back as it was" with scenarios {
   })
 }
 
+test "a gap is a warning, which is printed and saved, and which goes once it's filled"
+    with scenarios {
+  with_shots(() => {
+    for depth, picture in scenes.shoot([0, 1, 2, 3, 4, 5, 6, 7], 2) {
+      write_file("{depth}", png.encode(picture, []))
+    }
+
+    warned = run_command("-o out 0 1 2 6 7")
+    expect warned.exit_code == 0
+    expect warned.stdout.starts_with(
+      "Gap: take another shot focused between shot 3 (2) and shot 4 (6).\n"
+    )
+    expect saved("out/advice.txt") == warned.stdout.bytes
+
+    expect run_command("-o out 0 1 2 3 4 5 6 7") == CommandResult { stdout: "No gap found.\n" }
+    expect saved("out/advice.txt") == "No gap found.\n".bytes
+  })
+}
+
 test "a bad shot is refused by name, and nothing is written" with scenarios {
   with_shots(() => {
     write_file("small.pgm", "P5 1 1 255\na")
@@ -77,7 +97,7 @@ test "a bad shot is refused by name, and nothing is written" with scenarios {
 
 test "a shot is never overwritten" with scenarios {
   with_shots(() => {
-    name = each(merged_name, map_name)
+    name = each(merged_name, map_name, advice_name)
     write_file(name, saved("near.png"))
     expect run_command("-o . far.ppm {name}") == refusal("{name}: the result would overwrite it")
     expect saved(name) == saved("near.png")

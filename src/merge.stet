@@ -3,21 +3,28 @@
 import cli
 import ./blend { Blend }
 import ./contest { Shot }
+import ./gaps { Gap }
 import ./picture { Layout }
 import ./png { Chunk, Photo }
 import ./shot_files { BadShot, each_shot }
 import ./stack { Survey }
 import ./window { Radius }
 
-pub data Merged { photo: Photo, map: List<Shot> }
+pub data Merged { photo: Photo, map: List<Shot>, gaps: List<Gap>? }
 
 // What the first pass learns. `display` is the first shot's.
-data Plan { layout: Layout, display: List<Chunk>, checksums: List<u32>, map: List<Shot> }
+data Plan {
+  layout: Layout,
+  display: List<Chunk>,
+  checksums: List<u32>,
+  map: List<Shot>,
+  gaps: List<Gap>?,
+}
 
 pub fn merge(files: [cli.File], radius: Radius, soften: Radius) -> Merged {
   require files.size > 0
 
-  Plan { layout, display, checksums, map } = make_plan(files, radius)
+  Plan { layout, display, checksums, map, gaps } = make_plan(files, radius)
   var blend = Blend.new(layout, soften, map)
   each_shot(files, named_shots(map, files.size), (shot, loaded) => {
     picture = loaded.photo.picture
@@ -29,7 +36,7 @@ pub fn merge(files: [cli.File], radius: Radius, soften: Radius) -> Merged {
   })
 
   picture = blend.finish()
-  Merged { photo: Photo { picture, display }, map }
+  Merged { photo: Photo { picture, display }, map, gaps }
 }
 
 fn make_plan(files: [cli.File], radius: Radius) -> Plan {
@@ -53,7 +60,8 @@ fn make_plan(files: [cli.File], radius: Radius) -> Plan {
 
   survey = started.take() else panic("there's at least one shot")
   layout = survey.layout
-  Plan { layout, display, checksums, map: survey.into_map() }
+  found = gaps.find(survey.tiles(), files.size)
+  Plan { layout, display, checksums, map: survey.into_map(), gaps: found }
 }
 
 // A shot that the map never names needn't be read again.

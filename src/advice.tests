@@ -1,0 +1,30 @@
+const names: List<Text> = ["a.png", "b.png", "c.png"]
+const layout = Layout { width: 1000, height: 1000, color: :rgb, depth: :bits8 }
+
+test position {
+  0, names => "before shot 1 (a.png)"
+  1, names => "between shot 1 (a.png) and shot 2 (b.png)"
+  2, names => "between shot 2 (b.png) and shot 3 (c.png)"
+  3, names => "beyond shot 3 (c.png)"
+}
+
+test "each gap says where to focus and what's soft, and admits to a guess" {
+  bounds = Area { left: 32, top: 64, right: 95, bottom: 127 }
+  gaps: List<Gap> = [
+    Gap { slot: 1, is_guess: false, soft_pixels: 120_000, bounds },
+    Gap { slot: 3, is_guess: true, soft_pixels: 3072, bounds },
+  ]
+
+  expect advise(gaps, names, layout).lines() == [
+    "Gap: take another shot focused between shot 1 (a.png) and shot 2 (b.png).",
+    "  About 12% of the picture is soft, within x 32-95, y 64-127.",
+    "Gap: take another shot focused beyond shot 3 (c.png).",
+    "  About 1% of the picture is soft, within x 32-95, y 64-127.",
+    "  The direction is a guess. If it doesn't help, try the other side of that area's best shot.",
+  ]
+}
+
+test "a stack that couldn't be judged isn't called complete" {
+  expect advise(some([]), names, layout) == "No gap found.\n"
+  expect advise(none, names, layout).starts_with("Can't check for gaps")
+}
