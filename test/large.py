@@ -1,0 +1,93 @@
+#!/usr/bin/env python3
+"""Runs the built program on a stack of 24-megapixel shots, and on the most shots that it takes.
+
+Python's zlib makes and reads the PNG files, so this also checks them against another program.
+"""
+import os
+import random
+import struct
+import subprocess
+import zlib
+
+WIDTH, HEIGHT, SHOTS = 6000, 4000, 8
+ROW_BYTES = 3 * WIDTH
+BAND = HEIGHT // SHOTS
+JOIN = 8  # the filter's reach, the default radius and the default softening, added up
+NOISE = random.Random(1).randbytes(ROW_BYTES + 97 * HEIGHT)
+
+
+def subject_row(y):
+    return NOISE[97 * y : 97 * y + ROW_BYTES]
+
+
+def write_png(path, rows):
+    def chunk(name, body):
+        return struct.pack(">I", len(body)) + name + body + struct.pack(">I", zlib.crc32(name + body))
+
+    with open(path, "wb") as file:
+        file.write(b"\x89PNG\r\n\x1a\n")
+        file.write(chunk(b"IHDR", struct.pack(">IIBBBBB", WIDTH, HEIGHT, 8, 2, 0, 0, 0)))
+        file.write(chunk(b"IDAT", zlib.compress(b"".join(b"\0" + row for row in rows), 1)))
+        file.write(chunk(b"IEND", b""))
+
+
+def read(path):
+    with open(path, "rb") as file:
+        return file.read()
+
+
+def filtered_rows(path):
+    file, at, compressed = read(path), 8, []
+    while at < len(file):
+        (size,) = struct.unpack_from(">I", file, at)
+        contents = file[at + 4 : at + 8 + size]
+        assert struct.unpack_from(">I", file, at + 8 + size) == (zlib.crc32(contents),)
+        if contents.startswith(b"IDAT"):
+            compressed.append(contents[4:])
+        at += size + 12
+    data = zlib.decompress(b"".join(compressed))
+    return [data[at : at + ROW_BYTES + 1] for at in range(0, len(data), ROW_BYTES + 1)]
+
+
+def paeth_filtered(above, row):
+    out = [4]
+    for a, b, c, byte in zip(bytes(3) + row, above, bytes(3) + above, row):
+        out.append((byte - min((a, b, c), key=lambda guess: abs(a + b - c - guess))) % 256)
+    return bytes(out)
+
+
+def run(*arguments):
+    subprocess.run([os.environ["PROGRAM"], *arguments], check=True, stdout=subprocess.DEVNULL)
+
+
+def check_large_shots():
+    # Each shot shows one band of the subject, and is gray elsewhere.
+    gray = b"\x80" * ROW_BYTES
+    names = [f"{shot}.png" for shot in range(SHOTS)]
+    for shot, name in enumerate(names):
+        write_png(name, (subject_row(y) if y // BAND == shot else gray for y in range(HEIGHT)))
+    run("-o", "large", *names)
+
+    header, frame_map = f"P5\n{WIDTH} {HEIGHT}\n{SHOTS}\n".encode(), read("large/map.pgm")
+    assert frame_map.startswith(header) and len(frame_map) == len(header) + WIDTH * HEIGHT
+    merged = filtered_rows("large/merged.png")
+    assert len(merged) == HEIGHT
+    for y in range(HEIGHT):
+        if JOIN < y % BAND < BAND - JOIN:
+            start = len(header) + y * WIDTH
+            assert frame_map[start : start + WIDTH] == bytes([y // BAND + 1]) * WIDTH, y
+            # Python is too slow to filter every row.
+            if y % 31 == 0:
+                assert merged[y] == paeth_filtered(subject_row(y - 1), subject_row(y)), y
+
+
+def check_most_shots():
+    for name, samples in [("a", b"\x80\x80\x80"), ("b", b"\x00\xff\x00")]:
+        with open(name, "wb") as file:
+            file.write(b"P5 3 1 255\n" + samples)
+    run("-o", "deep", *["a"] * 65534, "b")
+    assert read("deep/map.pgm") == b"P5\n3 1\n65535\n" + b"\xff\xff" * 3
+
+
+check_large_shots()
+check_most_shots()
