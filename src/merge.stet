@@ -26,12 +26,9 @@ pub fn merge(files: [cli.File], radius: Radius, soften: Radius) -> Merged {
 
   Plan { layout, display, checksums, map, gaps } = make_plan(files, radius)
   var blend = Blend.new(layout, soften, map)
-  each_shot(files, named_shots(map, files.size), (shot, loaded) => {
+  each_shot(files, named_shots(map, files.size), checksums, (shot, loaded) => {
     picture = loaded.photo.picture
-    if loaded.checksum != checksums[shot] or picture.layout != layout {
-      fail BadShot { name: files[shot].text(), problem: "it changed during the merge" }
-    }
-
+    if picture.layout != layout { fail shot_files.changed(files[shot]) }
     blend.add(shot, picture)
   })
 
@@ -41,7 +38,7 @@ pub fn merge(files: [cli.File], radius: Radius, soften: Radius) -> Merged {
 
 fn make_plan(files: [cli.File], radius: Radius) -> Plan {
   var started: Survey? = none, display = List<Chunk>(), checksums = List<u32>()
-  each_shot(files, List.filled_by(files.size, k => Shot(k)), (shot, loaded) => {
+  each_shot(files, List.filled_by(files.size, k => Shot(k)), [], (shot, loaded) => {
     picture = loaded.photo.picture
     if shot == 0 {
       started = Survey.new(picture.layout, radius)

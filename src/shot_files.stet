@@ -6,7 +6,7 @@ import cores
 import crc
 import io
 import ./contest { Shot }
-import ./picture { Layout, Unreadable }
+import ./picture { Unreadable }
 import ./png { Photo }
 import ./pnm
 
@@ -23,9 +23,10 @@ fn decode(take bytes: List<u8>) -> Photo {
   }
 }
 
-fn load(file: cli.File) -> Loaded {
+fn load(file: cli.File, earlier_checksum: u32?) -> Loaded {
   bytes = io.read(file.path())
   checksum = crc.crc32(0, bytes)
+  if earlier_checksum is some(earlier) and earlier != checksum { fail changed(file) }
   photo = decode(bytes) catch Unreadable(reason) {
     fail BadShot { name: file.text(), problem: reason.message }
   }
@@ -33,9 +34,24 @@ fn load(file: cli.File) -> Loaded {
   Loaded { photo, checksum }
 }
 
-// Passes each of these shots to `visit`, in order.
-pub fn each_shot<E>(files: [cli.File], shots: [Shot], visit: fn(Shot, Loaded) fails E) {
+pub fn changed(file: cli.File) -> BadShot {
+  BadShot {
+    name: file.text(),
+    problem: "it changed during the merge, or is a pipe, which can't be read twice",
+  }
+}
+
+// Passes each of these shots to `visit`, in order. `checksums` has each file's from the first pass,
+// and is empty during that pass.
+pub fn each_shot<E>(
+  files: [cli.File],
+  shots: [Shot],
+  checksums: [u32],
+  visit: fn(Shot, Loaded) fails E,
+) {
   for batch in shots.chunks(cores.count()) {
-    for k, loaded in cores.map(batch, shot => load(files[shot])) { visit(batch[k], loaded) }
+    for k, loaded in cores.map(batch, shot => load(files[shot], checksums.get(shot))) {
+      visit(batch[k], loaded)
+    }
   }
 }

@@ -40,6 +40,9 @@ wait
 expect_text err 'it changed during the merge'
 test ! -e changed
 
+cat shot.pgm | expect_exit 2 "$PROGRAM" -o piped /dev/stdin
+expect_text err 'is a pipe'
+
 expect_exit 2 "$PROGRAM" -o result missing
 expect_text err 'no such file or folder'
 
