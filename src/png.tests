@@ -97,3 +97,19 @@ test "notices a change to any byte, and a cut at any point" {
     expect decode(file[..at]) fails _
   }
 }
+
+// Random damage seldom gets past a checksum, so these files are made with the right ones.
+test "any rows are read if they have the right size and known filters, and are refused if not" (
+  rows: List<u8>,
+  is_short: Bool,
+) {
+  width = max(rows.size - 1, 1) + Int(is_short)
+  file = png_file(width, 1, gray8, rows)
+  if rows.size != width + 1 {
+    expect decode(file) fails :truncated
+  } else if rows[0] > 4 {
+    expect decode(file) fails :damaged
+  } else {
+    expect decode(file).picture.bytes.size == width
+  }
+}
