@@ -29,7 +29,11 @@ pub fn Layout.describe(self) -> Text {
 pub data Picture { layout: Layout, bytes: List<u8> }
   where i128(bytes.size) == i128(layout.row_bytes()) * layout.height
 
-pub fn Picture.row(self, y: Int) -> [u8] { @bytes.chunk(y, @layout.row_bytes()) }
+pub fn Picture.row(self, y: Int) -> [u8] {
+  require 0 <= y < @layout.height
+
+  @bytes.chunk(y, @layout.row_bytes())
+}
 
 // Why a file can't be read as a picture.
 pub table Unreadable | message: Str {
