@@ -3,6 +3,7 @@ import server/scenarios { CommandResult, read_file_bytes, run_command, write_fil
 import ./model
 import ./picture { Layout, Picture }
 import ./png { Chunk, Photo }
+import ./pnm
 import ./scenes
 
 const layout = Layout { width: 40, height: 4, color: :rgb, depth: :bits8 }
@@ -114,5 +115,69 @@ test "a result that can't be saved exits with 3" with scenarios {
   with_shots(() => {
     write_file("out/merged.png/in-the-way", "")
     expect run_command("-o out near.png").exit_code == 3
+  })
+}
+
+// A subject above a plain backdrop. 1.pgm to 5.pgm are a complete stack, and dim.pgm is a failed
+// shot of it. near.pgm and far.pgm are another stack, which has a gap.
+const backdrop_shots = embed "../test/backdrop/"
+
+fn with_backdrop_shots(width: Int, scene: fn()) {
+  scenarios.run(main, autostart: false, () => {
+    for (name, bytes) in backdrop_shots { write_file("{name}", bytes) }
+    write_file("black.pgm", concat(["P5 {width} 128 255\n", List.filled(width * 128, u8(9))]))
+    scene()
+  })
+}
+
+test "dark shots raise no warning, and leave the picture as it was" with scenarios {
+  with_backdrop_shots(160, () => {
+    no_gap = CommandResult { stdout: "No gap found.\n" }
+    expect run_command("--out good 1.pgm 2.pgm 3.pgm 4.pgm 5.pgm") == no_gap
+
+    shots = each(
+      "1.pgm 2.pgm black.pgm 3.pgm 4.pgm 5.pgm",
+      "1.pgm 2.pgm dim.pgm 3.pgm 4.pgm 5.pgm",
+      "black.pgm 1.pgm 2.pgm dim.pgm 3.pgm 4.pgm 5.pgm black.pgm",
+    )
+    expect run_command("--out dark {shots}") == no_gap
+    expect saved("dark/merged.png") == saved("good/merged.png")
+  })
+}
+
+test "a dark shot hides no gap, and the good shots on either side are named" with scenarios {
+  with_backdrop_shots(192, () => {
+    area = "  About 17% of the picture is soft, within x 64-127, y 0-63.\n"
+    warning = "Gap: take another shot focused between shot"
+    expect run_command("--out gap near.pgm far.pgm")
+      == CommandResult { stdout: "{warning} 1 (near.pgm) and shot 2 (far.pgm).\n{area}" }
+
+    (shots, near, far) =
+      each(("black.pgm near.pgm far.pgm", 2, 3), ("near.pgm black.pgm far.pgm", 1, 3))
+    expect run_command("--out dark {shots}")
+      == CommandResult { stdout: "{warning} {near} (near.pgm) and shot {far} (far.pgm).\n{area}" }
+    expect saved("dark/merged.png") == saved("gap/merged.png")
+  })
+}
+
+test "identical shots come back as they were, however dark" with scenarios {
+  with_backdrop_shots(160, () => {
+    write_file("zero.pgm", concat(["P5 160 128 255\n", List.filled(160 * 128, u8(0))]))
+    name = each("dim.pgm", "black.pgm", "zero.pgm")
+    expect run_command("--out alike {name} {name} {name}") == CommandResult {
+      stdout: "Can't check for gaps: no part of the picture is clearly sharper in one shot than in another.\n",
+    }
+
+    expect png.decode(saved("alike/merged.png")).picture == pnm.decode(saved(name))
+  })
+}
+
+test "a dark shot that's damaged or mismatched is still refused" with scenarios {
+  with_backdrop_shots(192, () => {
+    write_file("cut.pgm", saved("dim.pgm")[..100])
+    expect run_command("-o out 1.pgm cut.pgm 2.pgm") == refusal("cut.pgm: it's cut short")
+    expect run_command("-o out 1.pgm black.pgm 2.pgm")
+      == refusal("black.pgm: it's 192x128, 8-bit gray, but the first shot is 160x128, 8-bit gray")
+    expect read_file_bytes("out/merged.png") is none
   })
 }

@@ -1,0 +1,4 @@
+P5
+160 128
+255
+ !!  ! !!""!!  !!!!!"$$%$&%"!  "$$&'((&%%%$'''$   $$"$! #%  !$%$"  !!  "!    !! "" !!!   !!! !"!"!"!!!"!!"!##$#$$#"!! !#$&&''&$#$$%'&%  !"""#$!!#  !#%$# #!   "!   ! "!!!!"! !    ! " !!! "!!"  ""!$$#%#"   "#%'('&%"%$%&%$! !! !""!#$#! " #%###"      " "!"!#""      ! !!" !      !""$###%#""  !!!%%%&'%$"""%&$$""! !" !###"%!!! ###"!!!  !! #####!    !  #"""!"!"" """""#!"!!  !""$$%&%$"!##%##!!"#""""!!   """  ! """"  !!!"""""#!!  !" ! !!""!!  "$""""$###" ! !!%"#%$#"!"!""" ! #$&&# !  !""!# "  "! !"!   """ "#"!!"      ! #!"!"" "!$"#"#$$#""!  !!"""#""!"!!!  !!#%&##!""%   !"!  ! "#!###"!#!""!" ! "#"""$!""$"$$$$$%%$$"!"!     ! !"!" ! !  !"#"#&#   !"   "" $!   !    !!"""$#"#""!!  !! ""!!"##"!#"""#%%$&''&&$$#! !!!   !$#$"$&%" ##%$$!"!  !  !#"" $"#"# "!!!!! "!!!!!  !!" !""#""##"!!"       "!"!"#$$$$##$%%&&('&%$$" #"   "$$###'$#!!$'&%'! "!"!"%%#"#$$#!!#"$""#!   !" !!#"!#!"####%" "!     "!#$##$#"$##%%&&'('''%$$! !   ! !"$$$%'&$""$&&# !  # !   "$%&##%&&$"""##"$##"      ! !"!""$#$"$#" !!      "   "##$$"##$$%$$%%('((&&#!     !!$%$$&&&%####$! !!"! !!"#" !""!#%%%$#""$"""#"""!!!#"#$$"#####""#!!!  ! !  "!$$$#$$"##$$$%$$&(''$$$      ###$%'%$!$#"#&&#%"# !!!  "$%&%#%##""$"!  !"!###$"#"$$"##""! !    !!   !!!#"#$#$$"#$$##%$%&'&&$%"   !  "&'&%%%$$##$ $&(&$"    #%&&&&$%!#"" !!!#""#!#"""#"#"#! "       !#"$#$"$######$%$$$'$#!!   !   "&%%%$%$$""! ""#"!$$ !! #$&&'%$"""!  !!!$"#"!###"##!"#!! !!      !    !""#$$##""""%$"$#%%$$$#! !"" "  !!    " !######""!!#%# "!"" $% !!  "$$&%&#!     !!!""!###"""!"!"!     !  !!!  !! !!"$"#$%#$"#""###$##$"#!"   !!"##" !! #!"!"#"##%$##"!"'&#"#!!"$ !" "!$! !"!#""        ! "!"!#"###"#!!! "!  ""  !   !""#"$#$#"#""#""##!""!"!  "!"$##"!!!"$#$#%'&&'%$!"#&(&## $$!" !$"!     !! !"!!!"#""$#"! "! ! !! !!  !! ! ! "!!#"$$##$###"""#""#" !    ! "#"%$$#""#"$#&&&)(&#"   !$%%  ##  '&!#! "#"    ! ! "!" !!!"""#""!! !!!""!!"  "# !"!""""#$%###""##"#!#"""       ! !#""######%&&&)(((%"! $#! ""$#""(&$#!"#"      !  !""! "# "##"#!#! !"!!!"!!!      !  "######"##"##""!!     !     ""##%#%&%%'%&'(&'$" "#!! $$#%#!'"#$!!%$"  !""!!!!    " !!!"   "" " !! "!  !!!!  !    !   !#"!$###"$""#"!!"!   ! !  ""&&%%'''&&'(''$! !#" #$&#%!#&$"# $ !"#"    #!!""# !!  " !""!!!!" !!!" "!!" !  !  !   !!!"!%!$"##$"!"""#!! !  !  !#$&&'''''((''&#! !"#"""&'$$$##$$!  #%"  !! !#"#""""""!!! !   !  ! !""#!""!   !  !  ! ! !"!#!""#"$$!"#!!!""      #$&&'(&'&&''(&%#"!!######'&&&"" #$"  #%#  !"  !  !""!# #"#"!! !   !!!"  ""      ! ""#"#!!$!$"#"$! ! ! !  $&)*('(&&%&'%%#! "#&&&&$##&$''#   ! #($"!#!!!!"$$$#"!!!!!     !!!!##"     !!!""! "#""!#!"!!! !!!   !$%'()''&%%%'&&##""$'*,(&%$!$&%$"# !$%"  ##!!  "$"#""#   "!  !!   ! "!  ! ! !! ! "!# !""!   ! "! !#&()'('%%%$&%##"!!!&))*+%#$#$&#%## !!!$%'""! !"!#"#"! "!!! ! !! !!!!!     ! !!""""! " !  $#(''%($"$&"$#"#"##$%'((#"######"!!!!$$%%!#! !"#!#"# " !"! !    !!   !!!    !"$%$%#$$###$##$$&#%#$&$%%&&" !"#!! #"""!&'&$# !" ! !!!! !!!"""##"!          "!       "!$"$#"""!# !"#$&&&%$##"$%$%$!""$"!""!!! $''&"! "$# ! "!""""#"###""#!  !!   !    !#!"###"! #%&&%&$$$!##"%$# ! "%$$##$&'&! !"$$$#!! "!""""#$##""#"    !"!!   !"!"""$#"!  "#%''%%%"!  !&$"!""#$#%#$  %'% #"##%" !!""##$$#$%$%$"!!!    ! "!  !  !!!###   !""#$&)&$  #"#%&$!!!##"%''# #""$$!! !"!"#%$%%%$##!  "    "!" !      !!!""#" ! ##&'$"" !"%&(&! !#!"#(%%" ##&$"" !"  !""##&&'%%$%$!!  !    "!   ! ! #"!! "!#!"""#%&'""   !$&''  %%#"&%& #%%%$!##!!!!!!""#%$&%'%%$"#   ! !!""!    !   !!! !  !!!"""""###"##%%##"""   %''% $$##$$"!!"$%&####"! !""!!"$%%$&$$""!!!!!   !! "!   "!  !! ! !!! !"""#"##$"#"$"$#$#""!!!"$%%!!"$' !! ! " ""$!"  ""#$"%$$$$#" "!   !  ! !#"    !! !!"  !!!"""##"#$%%"!!#!!! "##$$##! !!%&   ! !"""!  !""##$$%%###! !  ! !! #"!!!" !  !   !!!"!  !!!!#"###$""""#"   !! !#!# !   #('&#!"#  !!"! ! !#$#%#$""      !  !"" "!"!!!       !""""       ""!$#"%##"!!!!""$!!  !"! !#)'$!$!!    "#""!   !"#%%$!"!!    "!!!  !!"""$"!    !"#"####!  "!     !###"!!! #%'&& !!"!! !! !  ""#"! "$"$!""   " !"#"##!!     ""#"!#" !  #!#"!!   !"!!"!!   !"&''$"""! $"!"! ###"  ##$" !     !!   !"!!     ""###"#"$"!  !!#$$"!    " !!! !$%%"!#""&$! ! ""   "#!"   !  #!#"!     "$$$####"!!  !$!#$$#"  !!  ! !"#!  !##&% #  !   !""!   ! !! """ ! "$"##""##!" !!""#&##""  "" !"     #$$!!!"$$ ! "!#"   !"#!!   "#"""#!"""! !$##%##"#  !! "#! "#"! #!!#%'%%!  !  !"" "! !          !!##"" #"!!  "#%$%"" ! ! !!!""!  !"!!%%%&('!" !" !!!        !   !! """""!  ! !""##"!!     "!! !#""!    "##%$'" # !    !"              "!!""!!!   ! !! !#$%###!#! ! "! #$#!"""#$$ !"!!!!   "!" !  ! !      " ! !!!      $'(%%##!  !"#$# # "#"%&&# #!##!"   !"#$$#!!           !   !!!   !$$%%%# ! !" &$!#  ! !$#$! $''%!! !! !  !""$$$$#!       !     !"! !    #&'&$$!"!!"  ##!! %&#$ !"$$"$ #$%$!  !  ! #%%$&#""         !!!!!""!   #$'&$##"!""!"!!"&#!!" !"&&&+&%$!""$!# !"#!        ! "#%%%%&#!      ! !!"!!!"      "%(%#" !##!"#$$$&# #!#!#""))*)#!! #%""  !!  ! !  ##%$%&"#!           !    !!!!! "   "#$&$#!!!!!!!$$%%%$! !!""" #&$&*&!$&'&#! !!!   " "$%&%%# !    !  !"""  !!!     !###  ! !!"$"$$$ "#""  ###### $$&&##   "   !#$#$$#$#!"             !#"!!!   !! !   !" !#!"%" $  $!"  #!!#"!"$"! ! !  !!"  ! !!"%#%$!"!! !   ! !! !"#"!!  !!! !  ! "!#$"  !! """$"!  "##!       ! !#"!! "####"#!"!#!     !!!"##!#!   """#"   !"#!!! ! ! %"$#!  "#  ! !" !!!!"!!""$#$!"" !#"!!!!   !"!"!!!    " # !  "!! !!!   $! ! ## ! !" !!""# !  !""""#!"!!!! !   !!"!! !!! !! !  !"$##$# #""!!! ##$"   !    !!"# "###$#"!!!""  !   ! ! "!  !  !""""!!  !#"!#"#" % !!#!!#! !!  !! !""" #"#"!!   !   ! ! "!!    !  !!!!!! "! !"  !"  $  ""  ! !!#"""""!"!#"  "   !! "    "!!#!  !   !#! !"! !!!" ! "     ! !!!"#!" "            ! !!  "! !!  "" "!!  "  ! !  !!    !   !   !   !!!      " !"#""! !!   !      !   !!   !   !"!   !" !"!!         "     " !  ! !!   !!  !"          !!    !  !! ! !!!     !!   !  "  !   !       "    ! !!      "!  !           ! ! ! !  !! !  !!!   !!!   !!!!!!  "!!     !!!!   !!    !  !!  ! !   !  "     ! !    !       !!   ! !    !  !       !!!!!   "!"     !!          !!!"!    "!     !  !!   "  !!  !!   !   !     !     !     !  ! !  ! "     !    !! !! "   !!  !  !" !!   "   !!    ! !  !  !     ! !  ! !! !  !  !  ! ! ! !           !   "  !!!   !    ! ! ! !" !!       !!!! !!  !!!    !!   ! !      !  !   !!     !  !   !! "    !!!!!   !!   !! ! !! ! !! ! !  !         "!!!           !!!!!  !" !           ! ! !  !   " ! !!  ! ! ! ""   !  !! !      !!     ! !  """   !  !! !! !!  !  !!   !     !   !"  !!    !   !!  !     !!!! !  !!  !  " !!   !"!   ! !!!   !  !   !  "!      !  ! !"  !"    !  ! !  !  !     !    !!! !!  "  !"        !  ! !    !  !  ! ! !"   !     !!  ! !!        !! ! !  !!!! !       !     !  !!   !  "!         !  !!! !"" " !!!!!  !! "  !   !    "    !   !  !  !     " !!!  ! !!  !  !   !! ! ! !!      !    !  !!!   !!  !     !  !!!  !!   " !"  "  !        !   !!!  !!  !! !"    !!!   !     !!     !     !    !!  !   !    !!      "!   !    !!     !!  !!  !  !! !   !     "    ! !        !!          ! !! " !!        "!  ! !! "  !!  !!  !"  !!!!      ! !   " ! !!      !          !   !  !!      !! !    ! !!   !! !"  !  !!  ! !   !    !! !       !!     !!     !!!! !  !!"!!     !! ! !   ! "!" !! !  !  !! !  !!  !! !!      !!!!!!     !!    ! !  !  !      ! !   !  !       !! !!   ! !    ! " !!   " ! "!     !      !        " !! !   !"!  !  !!   !     !       ! !!! !!    "!  !!  !!  ! " !  ! "!   !       ! !"!  !  !"  !  ! ! "!  !! !!!  !    !! ! !    !  !  !  !  !!  !!  !  ! !!! ! !       !!     "  !   ! !!"!    !!!  ! !        !!    ""! ! !     !          "!  !     !  !! !!   ! !!  ! !  ! ! !"! !  !!!   ! !!!    !   !  ! !    "!!   !     " ! !!      ! ! !!    ! !!! ! !     !"!!  !!     !  ! !      ! !  !  !!   "  ! !   !! !!!   !   !  ! !  !     ! !! !! ! !!  !!       ! !   " !  !!! !   !!!           ! ! !!!     ! ! !  !!!  ! "            ! !   ! !   ! ! !      !   ! ! !!!!!! "!! !!!    ! !!!       !       !       !  !!      ! !" "   ! !! !    !!    "!    !! !! !!   ! !! !!   !   "  !!!!    !! !  ! !!  !!   ! !  " !     ! !    !!!" !  "   #   !   !    " !! ! ! !!!!!!! !   ! !    !   ! ! ! !!    ! ! "" !  !!    !!  !!        !    " !   ! !     !     !!"        "!!         !!!  !    !"    ! "!!  !!    !"" !! !  !!!  !   "  !   !! "     ! ! !    ! !!      ! ! !   !!! !!!  ! !  !!! !     ! !!!!  !    !   !  !"      ! !! " !!"!!    !!  ! !!          !   ! ! !   ! !  ! ! !  !"       !! !   !     ! !  !! ! "!  !  ! "  !! ! !! " !!  !  !  !! !   !!! !  " ! ! ! !   !  !    !"  !  !! ! !       !!! !    !  !!  !!         !  !     !!! !  !""! !   !!!        !  !   " !!  !  !! !   !  !    !    ! !!! !!!!  !   ! !!  !! !  !!   "  !        !  !"!!      ! !  ! ! "!  !  !!  !   !     !!!! !!          ! !      !   ! !  !!  !    !  !    !   ! !!! !  !     !!  !    "    !"  !!   ! !    !  !   !! !" !!""! !"" !!      !         !      !!!  !! !!   !     !     !!!!  "!         !  ! !  !! #"!!!!!   !!! !  !! "    !      !  "   !  !    !! !     !!  " !!!!! ! !       !!     !  !  !!!   !"!! !     "     !!     !     "  !!   ! !           !!     !     !!   !!!!              !! ! !    # ! !  !    !   !  "      !! !    !!   "   ! !      !      !! !! ! !     "    !    !  !     "  ! !!"!     !     !    !!   !   !  !!           ! ! ! !!   !   !!!  ! !   !  ! !!   "! ! "!  !! !  ! " ! !  ! !      !!   ! !  !!!!!    ! !      ! ! "    "    !         "  !"   ! !! !! !"!    !! ! !!  !"   !!!!    !!   ! "!  !  !   !       !  "! !!"!!        " !!    ! !     !   !   !!      !!      !    !  !!!    !!!  !  !  !   !! ! "     !   !    "! !  " !!! "   !! ! ! !!      !   !  ! !!          !"    !    !   !   !    !  !    !!!   !   !!!!    ! !   !  "   ! !!! !!!  ! ! !  ! !!!  ! !      !  ! !        !!       !  !       !      !             "  !!    !    !  !   !!  ! " !!    !    !      !  ! !!         !   !    "   "!  !"    !!     ! !!!!   "   !  !" !   ! !!!!     ! !"!  ! !!!  !  !       !   !      !       !!! !   !! !!    ! !!"!!"! !! "!!   !!!  !   !    !          !     !  !  ! !  ! !     !!   !  !          !! !!"     !     ! ! !   !!     !  "  "! !   !   ! !        !!!      ! ! !" !!!  ! !       !!     ! "!  ! !       "! !   !     !!!  ! !     !"!!!   !     ! !!!!!     !!      !! !    !! ! !  !"!      !!    " ! !  ! !      "!        !!!      ! !  !   !!!!!   ! ! ! !!  !   ! "!  !!   ! !" !!  !!  !    ! !       !"! ! !   !    !       ! !  !  ! !! ! !  !    !  !        !        !  ! !   !"! !!  ! !! !!  "        !       !  !  !     "!!! !         !  !!  ! ! ! ! !  "    !  !! !!"  "  !    !!"   !   "  !!     !!  !     !  !! !! !  ! ! " !!   !   ! !  !  !!   !"! !!      !!   ! !! !     !   "!  "  !" ! !!!!   !  !   !  !! !!!   !   ! !  !!!  !!  !!!  ! !!! !  !      !! !  ! "    !  !  !  !""  !!   !    !   !!!  !!!! !    !!"! ! !   !  ! !!    !! !!     ! !      !! !  !      ! !!    #!!" !      !  !    !      !! !!    !!"  ! ! "! !    !!       !!!   !    !!    !  !  !  ! "!! !    !  ! !        !!!  !  !  "!"!     !  !!    !  !     !    !    ! "!   !"!!         !    !  ! ! !  !"!       !    ""     !!      !!!!   !!!   ! !   ! " !! ! !  !      !!   !  ""!!       !   !   !    !   !! !  !    !  !!  ! !!  !  !  !   "            ! !!! !!  ! !  !!! ! !    !  !!! !"   !!! !   !    ! ! !    ! ! !" !   !        !  ! ! ""  !!!    !!     ! !"     !  !    !!!  !"  !   "!!    !!! ! "  " !!  " !!   !"  !  ! !     ! !!!"! !    !! !!! ! !"    !!  !   !!    ! !!!   "!! !      ! !   !!  ! !     !      !! ! ! !!   !    !  !     !!!!    " !   "        !   !!"    "  !     ! !    !    !!!  !  !  "     !"!""  !   !"    !!!! ! !    !!   !!!!! !    !    !!   ""   "! !"    !!    !!!!! !" ! ! # !        !!    !!   !   ! !!  "!"!!! !!  !  !  ! !  ! ! !   "!   !!!  !!!    !    !!    !! ! ! " ! !                !     " !          !!!! !    ! !  !     " !    !!!  !!!!!" ! !        !      "!       ! !" !      !       !! !  !    !!   !   !!! ! " "!  !   !"!!  !     ! ! !   !   !! !  !!! !                 ! ! !   !!!   !! !#     ! !! !      !! !!! !    !     !! ! !    !!       !   !!! ! ! !         !  !! ! "!  "  ! ! !   !" ! !"!    !!!  ! !!    " !!  !! !! ! ! !      !!   !! ! !!   !      "!!      "         ! !!! !  !! !  !!   "!  !         !! ! "!         "  !     !  !   ! !!  ! !! !         !    !  ! !!  !  ! ! !!! !!       "!    ! ! !    ! ! !! !           !    !  !!"      !   !  "! !! !  !  !  !!   "!    ! ! ! !!!  ! ! ! !!!!!  !!   !!   " """!    ! !  ! !   !   !        !   !!!! !!!!  !    !! ! ! !  "!!  !   ! !  !" !!        !  !  !!! !   !!!"  ! ! ! ! !   !  "! !      !! !    ! !! !!!!"!     ! !!  "!! "! ! !   !   "    !  "!!!       !    !!! !    !  !!! !  !  !   !     !! !!      "!!! !         !        ! !   !      !      !#    !    !   !   !!  !  !  ! !!! ! !"   "!!!!!!  !    ! !  !   !!   ! !   !"   !  ! !"      !  !!!     !  "  !! !    !   !!! !  !  !" !  !!  !!         !  !  !!!  "!! !      "      !" !        ! !  !!!"!  ! ""   !        ! !! ! !  ! ! ! ! !    ! !       !"!  ! "!      !  !  !  ! ! !  !  !      "    !!   ! ! !!! !   ! !      !!!      !!   ! !   !!  !!! "! ! !     !!    !   !!!    !  "! !! ! " !!!!!    !!"     !!    ! !  !"      !!! !!    ! !! " !    " !  !    ! "       !   !      !   !   "!! !!     !!  
