@@ -5,6 +5,7 @@ import ./picture { Layout, Picture }
 import ./png { Chunk, Photo }
 import ./pnm
 import ./scenes
+import ./stack { Survey }
 
 const layout = Layout { width: 40, height: 4, color: :rgb, depth: :bits8 }
 const profile = Chunk { name: "iCCP".bytes, body: "wide gamut".bytes }
@@ -180,4 +181,117 @@ test "a dark shot that's damaged or mismatched is still refused" with scenarios 
       == refusal("black.pgm: it's 192x128, 8-bit gray, but the first shot is 160x128, 8-bit gray")
     expect read_file_bytes("out/merged.png") is none
   })
+}
+
+// `numbers` is the frame map.
+data Results { photo: Photo, numbers: List<u8>, advice: Text }
+
+// Merges the shots that have these names.
+fn results_of(names: [Text]) -> Results {
+  outcome = run_command("-o out {names.join(" ")}")
+  expect (outcome.exit_code, outcome.stderr) == (0, "")
+
+  photo = png.decode(saved("out/merged.png"))
+  Layout { width, height, .. } = photo.picture.layout
+  numbers = saved("out/map.pgm").strip_prefix("P5\n{width} {height}\n{names.size}\n")
+    else panic("wrong header")
+  Results { photo, numbers, advice: outcome.stdout }
+}
+
+// Each file gets a profile of its own, so that the result shows whose it kept.
+fn write_shot(name: Str, picture: Picture) {
+  write_file(name, png.encode(picture, [Chunk { name: "iCCP".bytes, body: name.bytes }]))
+}
+
+type FailedPercent = Int where 0 <= it <= 60
+
+// A failed try at one of the good shots, which may be anywhere in the list.
+data Misfire { source: u8, place: u8, percent: FailedPercent }
+
+// Only the numbering may show that the misfires were there. It leaves out as many of them as it
+// takes for most shots to be good.
+fn expect_no_harm(good: [Picture], misfires: [Misfire]) {
+  scenarios.run(main, autostart: false, () => {
+    good_names = List.filled_by(good.size, k => "good{k}")
+    for k, picture in good { write_shot(good_names[k], picture) }
+
+    var names = copy good_names
+    for k, misfire in misfires.first_items(good.size - 1) {
+      write_shot("dark{k}", scenes.dimmed(good[misfire.source % good.size], misfire.percent))
+      names.insert(misfire.place % (names.size + 1), "dark{k}")
+    }
+
+    var expected = results_of(good_names)
+    numbers = good_names.map(name => 1 + (names.find(name) else panic("no good shot is removed")))
+    for edit number in expected.numbers { number = u8(numbers[number - 1]) }
+    for k, name in good_names {
+      expected.advice = expected.advice.replace("{k + 1} ({name})", "{numbers[k]} ({name})")
+    }
+
+    expect results_of(names) == expected
+  })
+}
+
+type Depths = List<Depth> where 2 <= it.size <= 5
+type Depth = Int where 0 <= it <= 7
+type Shade = Int where 0 <= it <= 250
+
+test "failed shots change nothing but the numbering, wherever they are" (
+  depths: Depths,
+  backdrop: Shade,
+  first: Misfire,
+  others: List<Misfire>,
+) with scenarios {
+  shots = scenes.shoot(depths.sorted(), 2)
+  good = List.filled_by(shots.size, k => scenes.above_backdrop(shots[k], backdrop, k))
+  expect_no_harm(good, [first] + others)
+}
+
+type SpotSide = Int where 3 <= it <= 12
+type Blur = Int where 0 <= it <= 8
+type Blurs = List<Blur> where 1 <= it.size <= 6
+
+test "failed shots do no harm to a small bright subject on black" (
+  side: SpotSide,
+  blurs: Blurs,
+  misfires: List<Misfire>,
+) with scenarios {
+  expect_no_harm(blurs.map(blur => scenes.spot(side, blur, :linear)), misfires)
+}
+
+// With this curve, blur makes a shot brighter on average, so a blurred one at 60% can pass as good.
+test "with a camera's curve, nor does a black shot or a failed try at the sharpest" (
+  side: SpotSide,
+  blurs: Blurs,
+  sharpest: Misfire,
+  black: Misfire,
+) with scenarios {
+  good = blurs.sorted().map(blur => scenes.spot(side, blur, :square_root))
+  expect_no_harm(good, [Misfire { ..sharpest, source: 0 }, Misfire { ..black, percent: 0 }])
+}
+
+fn expect_every_shot_counts(shots: [Picture]) {
+  scenarios.run(main, autostart: false, () => {
+    names = List.filled_by(shots.size, k => "shot{k}")
+    var survey = Survey.new(shots[0].layout, 4)
+    for k, picture in shots {
+      write_shot(names[k], picture)
+      survey.add(picture)
+    }
+
+    expect results_of(names).numbers == survey.into_map().map(shot => u8(shot + 1))
+  })
+}
+
+test "every shot of a small bright subject on black counts, however it's blurred" (
+  side: SpotSide,
+  blurs: Blurs,
+  curve: scenes.Curve,
+) with scenarios {
+  expect_every_shot_counts(blurs.map(blur => scenes.spot(side, blur, curve)))
+}
+
+test "every shot counts in a stack that's dim throughout" with scenarios {
+  percent = each(1, 2, 10, 40)
+  expect_every_shot_counts(scenes.shoot([0, 2, 4, 6], 2).map(shot => scenes.dimmed(shot, percent)))
 }

@@ -53,3 +53,34 @@ pub fn shoot(depths: [Int], noise: Int) -> List<Picture> {
 
   shots
 }
+
+// Adds 32 rows of plain backdrop, with a little noise, below a shot of the slope.
+pub fn above_backdrop(picture: Picture, shade: Int, seed: Int) -> Picture {
+  var rng = random.new(seed), bytes = picture.bytes
+  for _ in 0..32 * slope.width { bytes.push(u8(shade + rng.below(5))) }
+  Picture { layout: Layout { ..slope, height: slope.height + 32 }, bytes }
+}
+
+// The same 8-bit shot, with this much of its brightness.
+pub fn dimmed(picture: Picture, percent: Int) -> Picture {
+  Picture { layout: picture.layout, bytes: picture.bytes.map(byte => u8(byte * percent / 100)) }
+}
+
+// How a file's samples stand for light. A camera's curve is close to the square root.
+pub type Curve = linear | square_root
+
+// A bright square on black, whose light is spread over `blur` pixels on every side.
+pub fn spot(side: Int, blur: Int, curve: Curve) -> Picture {
+  bytes = List.filled_by(40 * 40, at => {
+    lit = overlap(at % 40, side, blur) * overlap(at / 40, side, blur)
+    area = (2 * blur + 1) * (2 * blur + 1)
+    u8(if curve is :linear { 250 * lit / area } else { (250 * 250 * lit / area).isqrt() })
+  })
+
+  Picture { layout: Layout { ..slope, width: 40, height: 40 }, bytes }
+}
+
+// How many of the square's columns are within `blur` of this one.
+fn overlap(column: Int, side: Int, blur: Int) -> Int {
+  max(min(column + blur + 1, 16 + side) - max(column - blur, 16), 0)
+}
