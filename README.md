@@ -12,7 +12,7 @@ A shell sorts `10.png` before `2.png`, so pad longer numbers with zeros. It writ
 
 | File | What it holds |
 |-|-|
-| merged.png | The picture, with the shots' bit depth and channels, and the first shot's color profile |
+| merged.png | The picture, with the shots' bit depth and channels, and the first good shot's color profile |
 | map.pgm | The frame map. Each sample is the number of that pixel's shot, from 1, so a viewer shows the stack from dark to white |
 | advice.txt | The advice that was printed. Positions are in pixels from the top left |
 
@@ -25,12 +25,24 @@ Shots are PNG (gray or RGB, with or without alpha, not interlaced) or binary PGM
 
 On four cores, twelve 24-megapixel shots take about 1 s as PPM and 2.5 s as PNG. Each shot is read twice instead of being kept, so 300 of them take 23 s and still need only about 1 GB. More cores need more memory, as each holds a shot.
 
+## Dark shots
+A shot whose flash failed can stay among the files, anywhere in the list, so long as most shots are good. It's left out without a message, and you get the picture, map and advice that you'd get without it. It still counts in the numbering, and the advice names the good shots on either side of it. A stack that has one takes about half as long again, since the good shots are read once more.
+
+**A shot is dark if it has less than 80% of the stack's brightness, however that's averaged:** its mean is under 80% of the median shot's, and its root mean square is under 80% of the highest. It takes both because on a small bright subject, focus alone can change either. A stack that's dim throughout has no dark shot.
+
+That's a guess from the whole frame, so it has limits:
+- A shot at 80% or more is used like any other, as is one that's dark in only a small part of the frame. So are dark shots that make up most of the stack.
+- With a small subject on black, a failed shot can be missed if most of the frame's light is noise or room light, or if the shot is badly blurred and only partly dark.
+- On black, a good shot can be left out if it loses over a fifth of the subject's light, to blown highlights or to blur that fades to pure black.
+
 ## How it works
 1. Vector filters measure the fine detail at each pixel (src/sharpness.stet), and a sliding window adds it up (src/window.stet).
 2. The sharpest shot leads at each pixel. That's a confident choice if it beats the dullest by more than noise would (src/contest.stet).
 3. Every other pixel takes the shot that most of the nearest confident pixels chose (src/vote.stet).
 4. Near a join, the shots are mixed by how much of the neighborhood each one has (src/blend.stet).
 5. Patches that are soft even in their best shot (src/verdicts.stet) show where a shot is missing (src/gaps.stet).
+
+Step 1 also adds up each shot's light. If that shows dark shots (src/exposure.stet), the work starts again without them.
 
 ## What's proved, and what isn't
 Proved, for every input:
@@ -42,7 +54,9 @@ Proved, for every input:
 Tested on generated pictures, against slow and plain versions:
 - Away from a join, every pixel is copied exactly from the shot that the map names, and at a join it's within the range of the shots that meet there.
 - A stack of identical shots returns that same picture.
-- The filters, the sliding sums, the choices, the vote, the blend, and reading and writing PNG.
+- The filters, the sliding sums, each shot's light, the choices, the vote, the blend, and reading and writing PNG.
+
+Tested on generated stacks, through the whole command: shots at up to 60% brightness change nothing but the numbering, and no shot of a small bright subject on black is left out.
 
 Tested on examples: the gap advice, and that a bad shot is refused and no shot is overwritten. Indexes and sums that aren't proved are checked at run time, apart from the sliding and weighted sums, which are tested at their largest.
 

@@ -4,21 +4,22 @@ import printf
 import ./gaps { Area, Gap }
 import ./picture { Layout }
 
-// `found` is none if nothing could be judged. `names` has each shot's file name.
-pub fn advise(found: List<Gap>?, names: [Text], layout: Layout) -> Text {
+// `found` is none if nothing could be judged. `labels` has the `label` of each shot that the gaps
+// were found among.
+pub fn advise(found: List<Gap>?, labels: [Text], layout: Layout) -> Text {
   gaps = found
     else return "Can't check for gaps: no part of the picture is clearly sharper in one shot than in another.\n"
 
   if gaps.is_empty() { return "No gap found.\n" }
-  gaps.map(gap => describe(gap, names, layout)).join("")
+  gaps.map(gap => describe(gap, labels, layout)).join("")
 }
 
-fn describe(gap: Gap, names: [Text], layout: Layout) -> Text {
+fn describe(gap: Gap, labels: [Text], layout: Layout) -> Text {
   Area { left, top, right, bottom } = gap.bounds
 
   // Rounding up keeps a small patch from being called 0%.
   percent = (100 * gap.soft_pixels).ceil_div(layout.width * layout.height)
-  var text = "Gap: take another shot focused {position(gap.slot, names)}.\n"
+  var text = "Gap: take another shot focused {position(gap.slot, labels)}.\n"
   text.add(
     "  About {percent}% of the picture is soft, within x {left}-{right}, y {top}-{bottom}.\n"
   )
@@ -31,12 +32,12 @@ fn describe(gap: Gap, names: [Text], layout: Layout) -> Text {
   text
 }
 
-fn position(slot: Size, names: [Text]) -> Text {
-  if slot == 0 { return "before {label(0, names)}" }
-  if slot == names.size { return "beyond {label(slot - 1, names)}" }
-  "between {label(slot - 1, names)} and {label(slot, names)}"
+fn position(slot: Size, labels: [Text]) -> Text {
+  if slot == 0 { return "before {labels[0]}" }
+  if slot == labels.size { return "beyond {labels[slot - 1]}" }
+  "between {labels[slot - 1]} and {labels[slot]}"
 }
 
-fn label(shot: Size, names: [Text]) -> Text {
-  "shot {shot + 1} ({printf.replace_control_chars(names[shot])})"
+pub fn label(shot: Size, name: Str) -> Text {
+  "shot {shot + 1} ({printf.replace_control_chars(name)})"
 }

@@ -1,11 +1,11 @@
-const names: List<Text> = ["a.png", "b.png", "c.png"]
+const labels: List<Text> = [label(0, "a.png"), label(1, "b.png"), label(2, "c.png")]
 const layout = Layout { width: 1000, height: 1000, color: :rgb, depth: :bits8 }
 
 test position {
-  0, names => "before shot 1 (a.png)"
-  1, names => "between shot 1 (a.png) and shot 2 (b.png)"
-  2, names => "between shot 2 (b.png) and shot 3 (c.png)"
-  3, names => "beyond shot 3 (c.png)"
+  0, labels => "before shot 1 (a.png)"
+  1, labels => "between shot 1 (a.png) and shot 2 (b.png)"
+  2, labels => "between shot 2 (b.png) and shot 3 (c.png)"
+  3, labels => "beyond shot 3 (c.png)"
 }
 
 test "each gap says where to focus and what's soft, and admits to a guess" {
@@ -15,7 +15,7 @@ test "each gap says where to focus and what's soft, and admits to a guess" {
     Gap { slot: 3, is_guess: true, soft_pixels: 3072, bounds },
   ]
 
-  expect advise(gaps, names, layout).lines() == [
+  expect advise(gaps, labels, layout).lines() == [
     "Gap: take another shot focused between shot 1 (a.png) and shot 2 (b.png).",
     "  About 12% of the picture is soft, within x 32-95, y 64-127.",
     "Gap: take another shot focused beyond shot 3 (c.png).",
@@ -25,6 +25,6 @@ test "each gap says where to focus and what's soft, and admits to a guess" {
 }
 
 test "a stack that couldn't be judged isn't called complete" {
-  expect advise(some([]), names, layout) == "No gap found.\n"
-  expect advise(none, names, layout).starts_with("Can't check for gaps")
+  expect advise(some([]), labels, layout) == "No gap found.\n"
+  expect advise(none, labels, layout).starts_with("Can't check for gaps")
 }

@@ -2,7 +2,7 @@
 import cli
 import io
 import system
-import ./advice { advise }
+import ./advice { advise, label }
 import ./frame_map { max_shots }
 import ./merge { Merged }
 import ./png
@@ -58,8 +58,8 @@ fn main() -> u8 {
     }
   }
 
-  names: List<Text> = options.shots.map(shot => copy shot.text())
-  advice = advise(merged.gaps, names, merged.photo.picture.layout)
+  labels = merged.good_shots.map(shot => label(shot, options.shots[shot].text()))
+  advice = advise(merged.gaps, labels, merged.photo.picture.layout)
   save(options.out.path(), merged, options.shots.size, advice) catch e {
     return io.report(3, "focusstack: {e}")
   }

@@ -1,8 +1,10 @@
 // Merges a stack's files in two passes. The first chooses the shots, and the second blends them.
+// If the first finds dark shots, it's made again without them.
 
 import cli
 import ./blend { Blend }
 import ./contest { Shot }
+import ./exposure
 import ./gaps { Gap }
 import ./picture { Layout }
 import ./png { Chunk, Photo }
@@ -10,21 +12,26 @@ import ./shot_files { BadShot, each_shot }
 import ./stack { Survey }
 import ./window { Radius }
 
-pub data Merged { photo: Photo, map: List<Shot>, gaps: List<Gap>? }
+// The map numbers the shots among all the files, but a gap's slot counts only `good_shots`.
+pub data Merged { photo: Photo, good_shots: List<Shot>, map: List<Shot>, gaps: List<Gap>? }
 
-// What the first pass learns. `display` is the first shot's.
+// What the first pass learns. `display` is the first good shot's.
 data Plan {
   layout: Layout,
   display: List<Chunk>,
   checksums: List<u32>,
+  good_shots: List<Shot>,
   map: List<Shot>,
   gaps: List<Gap>?,
 }
 
+// One reading of some of the shots. The survey numbers them from 0.
+data Pass { survey: Survey, display: List<Chunk>, checksums: List<u32> }
+
 pub fn merge(files: [cli.File], radius: Radius, soften: Radius) -> Merged {
   require files.size > 0
 
-  Plan { layout, display, checksums, map, gaps } = make_plan(files, radius)
+  Plan { layout, display, checksums, good_shots, map, gaps } = make_plan(files, radius)
   var blend = Blend.new(layout, soften, map)
   each_shot(files, named_shots(map, files.size), checksums, (shot, loaded) => {
     picture = loaded.photo.picture
@@ -33,14 +40,36 @@ pub fn merge(files: [cli.File], radius: Radius, soften: Radius) -> Merged {
   })
 
   picture = blend.finish()
-  Merged { photo: Photo { picture, display }, map, gaps }
+  Merged { photo: Photo { picture, display }, good_shots, map, gaps }
 }
 
 fn make_plan(files: [cli.File], radius: Radius) -> Plan {
+  var pass = survey_shots(files, List.filled_by(files.size, k => Shot(k)), [], radius)
+  checksums = pass.checksums
+  good_shots = exposure.good_shots(pass.survey.lights())
+
+  // Which shots are dark isn't known until all have been seen, and a survey can't forget one.
+  if good_shots.size < files.size { pass = survey_shots(files, good_shots, checksums, radius) }
+
+  Pass { survey, display, .. } = take pass
+  layout = survey.layout
+  found = gaps.find(survey.tiles(), good_shots.size)
+  var map = survey.into_map()
+  for edit shot in map { shot = good_shots[shot] }
+  Plan { layout, display, checksums, good_shots, map, gaps: found }
+}
+
+// `earlier_checksums` is empty unless the files have been read before.
+fn survey_shots(
+  files: [cli.File],
+  shots: [Shot],
+  earlier_checksums: [u32],
+  radius: Radius,
+) -> Pass {
   var started: Survey? = none, display = List<Chunk>(), checksums = List<u32>()
-  each_shot(files, List.filled_by(files.size, k => Shot(k)), [], (shot, loaded) => {
+  each_shot(files, shots, earlier_checksums, (shot, loaded) => {
     picture = loaded.photo.picture
-    if shot == 0 {
+    if shot == shots[0] {
       started = Survey.new(picture.layout, radius)
       display = loaded.photo.display
     }
@@ -55,10 +84,7 @@ fn make_plan(files: [cli.File], radius: Radius) -> Plan {
     checksums.push(loaded.checksum)
   })
 
-  survey = started.take() else panic("there's at least one shot")
-  layout = survey.layout
-  found = gaps.find(survey.tiles(), files.size)
-  Plan { layout, display, checksums, map: survey.into_map(), gaps: found }
+  Pass { survey: started.take() else panic("there's at least one shot"), display, checksums }
 }
 
 // A shot that the map never names needn't be read again.

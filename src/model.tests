@@ -19,7 +19,7 @@ pub fn sample(picture: Picture, x: Int, y: Int, channel: Int) -> Int {
 }
 
 // From 0 to 4095. Outside the picture, it's that of the nearest pixel inside.
-fn brightness(picture: Picture, x: Int, y: Int) -> Int {
+pub fn brightness(picture: Picture, x: Int, y: Int) -> Int {
   layout = picture.layout
   (column, row) = (x.clamp(0, layout.width - 1), y.clamp(0, layout.height - 1))
   weights: List<Int> = if layout.color.channels < 3 { [256] } else { [77, 150, 29] }

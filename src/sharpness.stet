@@ -54,7 +54,7 @@ fn Brightness.filled_by(width: Size, rows: Rows, fill: fn(Int, edit [Level])) ->
   Brightness { width, rows, levels }
 }
 
-fn Brightness.row(self, y: Int) -> [Level] { @bordered_row(y)[reach..reach + @width] }
+pub fn Brightness.row(self, y: Int) -> [Level] { @bordered_row(y)[reach..reach + @width] }
 
 fn Brightness.bordered_row(self, y: Int) -> [Level] {
   @levels.chunk(y - @rows.top + reach, @width + 2 * reach)

@@ -3,13 +3,15 @@
 
 import parallel
 import ./contest { Contest, Shot }
+import ./exposure { Light }
 import ./picture { Layout, Picture }
 import ./sharpness { Brightness, coarse_reach }
 import ./tiles { Tile }
 import ./vote
 import ./window { Radius }
 
-type Strip { contest: Contest, tiles: List<Tile> }
+// `lights` has the light in the strip's rows for each shot.
+type Strip { contest: Contest, tiles: List<Tile>, lights: List<Light> = [] }
 
 pub type Survey {
   pub readonly layout: Layout,
@@ -40,9 +42,19 @@ pub fn Survey.add(edit self, picture: Picture) {
     detail = brightness.detail(rows.widened(radius, height))
     strip.contest.enter(shot, detail)
     tiles.add_readings(edit strip.tiles, brightness, detail)
+    strip.lights.push(Light.of(brightness, rows))
   })
 
   @shot_count += 1
+}
+
+// Returns each shot's light.
+pub fn Survey.lights(self) -> List<Light> {
+  List.filled_by(@shot_count, shot => {
+    var light = Light {}
+    for strip in @strips { light.add(strip.lights[shot]) }
+    light
+  })
 }
 
 // Returns all of the picture's tiles, row by row.

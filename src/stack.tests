@@ -91,6 +91,20 @@ test "identical shots return the same picture" (
   expect merged(shots, map, soften) == picture
 }
 
+test "a shot's light counts each pixel once" (sample: Sample, count: ShotCount, radius: Radius) {
+  (shots, layout) = (sample.shots(count), sample.layout())
+  var survey = Survey.new(layout, radius)
+  for picture in shots { survey.add(picture) }
+
+  expect survey.lights() == shots.map(picture => {
+    levels = List.filled_by(layout.width * layout.height, at => {
+      model.brightness(picture, at % layout.width, at / layout.width)
+    })
+
+    Light { sum: u64(levels.sum()), squares: u64(levels.sum(level => level * level)) }
+  })
+}
+
 fn mean_of_square(values: [Int], width: Int, tile: Tile, size: Int) -> F64 {
   var sum = 0
   for y in 0..size {

@@ -1,0 +1,58 @@
+// Tells the good shots from the dark ones, whose flash failed.
+//
+// Focus spreads light around without changing how much there is. So it leaves a shot's mean
+// brightness alone if the samples are linear, and its root mean square if they follow a camera's
+// curve. On a small bright subject it can change the other measure a lot, so a dark shot is one
+// that falls short in both.
+
+import ./contest { Shot }
+import ./sharpness { Brightness, Level }
+import ./window { Rows }
+
+// The vote and the gap advice take a rise in detail of a quarter for a change of focus. So a shot
+// with less than this much of the others' brightness makes them all look sharper.
+const min_percent = 80
+
+// The sum of the pixels' brightness, and of its square.
+pub data Light { sum: u64 = 0, squares: u64 = 0 }
+
+pub fn Light.of(brightness: Brightness, rows: Rows) -> Light {
+  var light = Light {}
+  for y in rows.top..rows.bottom { light.add(row_light(brightness.row(y))) }
+  light
+}
+
+pub fn Light.add(edit self, other: Light) {
+  @sum += other.sum
+  @squares += other.squares
+}
+
+// A row has under 2^31 levels, each with a square under 2^24, so these sums never really wrap.
+simd fn row_light(levels: [Level]) -> Light {
+  var sum = u64(0), squares = u64(0)
+  for level in levels {
+    sum = sum +% u64(level)
+    squares = squares +% u64(u32(level) * u32(level))
+  }
+
+  Light { sum, squares }
+}
+
+// Returns the shots that aren't dark, in order. `lights` has each shot's.
+pub fn good_shots(lights: [Light]) -> List<Shot> {
+  require lights.size > 0
+
+  // Blur lowers the squares of linear samples, so beside their median a sharp but dark shot could
+  // pass.
+  usual = Light {
+    sum: lights.map(light => light.sum).sorted()[lights.size / 2],
+    squares: lights.map(light => light.squares).max() else panic("there's at least one shot"),
+  }
+
+  List.filled_by(lights.size, k => Shot(k)).filter(shot => not is_dark(lights[shot], usual))
+}
+
+fn is_dark(light: Light, usual: Light) -> Bool {
+  100 * i128(light.sum) < min_percent * i128(usual.sum)
+    and 100 * 100 * i128(light.squares) < min_percent * min_percent * i128(usual.squares)
+}

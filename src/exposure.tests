@@ -1,0 +1,27 @@
+// Shots that each have one shade all over.
+fn flat(shades: [u8]) -> List<Light> {
+  shades.map(shade => Light { sum: shade, squares: u64(shade) * shade })
+}
+
+test "a shot is dark under 80% of the median" {
+  expect good_shots(flat([100, 79, 100, 80, 100])) == [0, 2, 3, 4]
+}
+
+test "of two middle shots, the brighter is the median" {
+  expect good_shots(flat([0, 100])) == [1]
+  expect good_shots(flat([100, 50, 50, 100])) == [0, 3]
+}
+
+test "a few bright shots don't make the rest dark" {
+  expect good_shots(flat([100, 250, 100, 0, 100])) == [0, 1, 2, 4]
+}
+
+test "a stack that's black throughout has no dark shot" {
+  expect good_shots(flat([0, 0, 0])) == [0, 1, 2]
+}
+
+test "a shot whose light is only gathered in fewer pixels isn't dark" {
+  spread = Light { sum: 400, squares: 10_000 }
+  expect good_shots([spread, Light { sum: 100, squares: 6400 }, spread]) == [0, 1, 2]
+  expect good_shots([spread, Light { sum: 100, squares: 6399 }, spread]) == [0, 2]
+}
