@@ -49,6 +49,7 @@ Proved, for every input:
 - The vote never changes a choice that's marked confident. Which choices are marked, and who wins the vote, are only tested.
 - When a row of scores is compared with the best so far, a shot takes the lead exactly where it scores higher. Working out the scores is only tested.
 - The blend's last step, which divides and rounds, can't leave the range of what was averaged, so equal samples come back exactly. Adding up the weighted samples is only tested.
+- Given each shot's mean and root mean square brightness, a shot is left out if both are at most 60% of those of most shots, and those aren't 0. No shot is left out if by either measure the dimmest has 80% of the brightest, and never are all. Measuring the brightness, and merging just the shots that were kept, are only tested.
 - No file can crash the PGM and PPM reader, unless memory runs out.
 
 Tested on generated pictures, against slow and plain versions:

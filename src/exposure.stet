@@ -42,17 +42,67 @@ simd fn row_light(levels: [Level]) -> Light {
 pub fn good_shots(lights: [Light]) -> List<Shot> {
   require lights.size > 0
 
+  // There's always something left to merge.
+  claim result.size > 0
+
+  // An evenly lit stack keeps every shot, however dim it is.
+  claim if is_evenly_lit(lights) { result.size == lights.size }
+
+  // A shot is never used if it has at most 60% of the brightness of most of the shots.
+  claim every shot in result {
+    2 * lights.count(other => outshines(other, lights[shot])) <= lights.size
+  }
+
   // Blur lowers the squares of linear samples, so beside their median a sharp but dark shot could
   // pass.
   usual = Light {
-    sum: lights.map(light => light.sum).sorted()[lights.size / 2],
+    sum: median(lights.map(light => light.sum)),
     squares: lights.map(light => light.squares).max() else panic("there's at least one shot"),
+  }
+
+  // Two majorities overlap, so if most shots outshine one, then so does one at or below the median.
+  prove 2 * lights.count(other => other.sum <= usual.sum) > lights.size
+  prove every light in lights {
+    if 2 * lights.count(other => outshines(other, light)) > lights.size { is_dark(light, usual) }
+  } by {
+    counts_overlap(lights, other => outshines(other, light), other => other.sum <= usual.sum)
   }
 
   List.filled_by(lights.size, k => Shot(k)).filter(shot => not is_dark(lights[shot], usual))
 }
 
+// Of two middle values, it's the higher.
+fn median(values: [u64]) -> u64 {
+  require values.size > 0
+  claim values.has(result)
+  claim 2 * values.count(value => value <= result) > values.size
+
+  sorted = values.sorted()
+  middle = values.size / 2
+  prove sorted[..middle + 1].count(value => value <= sorted[middle]) == middle + 1
+  prove sorted == sorted[..middle + 1] + sorted[middle + 1..]
+  proof count_join(sorted[..middle + 1], sorted[middle + 1..], value => value <= sorted[middle])
+  sorted[middle]
+}
+
 fn is_dark(light: Light, usual: Light) -> Bool {
   100 * i128(light.sum) < min_percent * i128(usual.sum)
     and 100 * 100 * i128(light.squares) < min_percent * min_percent * i128(usual.squares)
+}
+
+// By either measure, no shot is over a fifth darker than another.
+spec fn is_evenly_lit(lights: [Light]) -> Bool {
+  (every a in lights {
+    every b in lights { 5 * a.sum >= 4 * b.sum }
+  })
+    or (every a in lights {
+      every b in lights { 25 * a.squares >= 16 * b.squares }
+    })
+}
+
+spec fn outshines(good: Light, failed: Light) -> Bool {
+  good.sum > 0
+    and good.squares > 0
+    and 10 * failed.sum <= 6 * good.sum
+    and 100 * failed.squares <= 36 * good.squares
 }
