@@ -64,8 +64,6 @@ pub fn good_shots(lights: [Light]) -> List<Shot> {
   prove 2 * lights.count(other => other.sum <= usual.sum) > lights.size
   prove every light in lights {
     if 2 * lights.count(other => outshines(other, light)) > lights.size { is_dark(light, usual) }
-  } by {
-    counts_overlap(lights, other => outshines(other, light), other => other.sum <= usual.sum)
   }
 
   List.filled_by(lights.size, k => Shot(k)).filter(shot => not is_dark(lights[shot], usual))
@@ -77,12 +75,7 @@ fn median(values: [u64]) -> u64 {
   claim values.has(result)
   claim 2 * values.count(value => value <= result) > values.size
 
-  sorted = values.sorted()
-  middle = values.size / 2
-  prove sorted[..middle + 1].count(value => value <= sorted[middle]) == middle + 1
-  prove sorted == sorted[..middle + 1] + sorted[middle + 1..]
-  proof count_join(sorted[..middle + 1], sorted[middle + 1..], value => value <= sorted[middle])
-  sorted[middle]
+  values.sorted()[values.size / 2]
 }
 
 fn is_dark(light: Light, usual: Light) -> Bool {
