@@ -80,13 +80,25 @@ def check_large_shots():
             if y % 31 == 0:
                 assert merged[y] == paeth_filtered(subject_row(y - 1), subject_row(y)), y
 
+    # A try at the first band, with 60% of the light, comes first and only changes the numbers.
+    dim = bytes(level * 60 // 100 for level in range(256))
+    write_png("dark.png", ((subject_row(y) if y < BAND else gray).translate(dim) for y in range(HEIGHT)))
+    run("-o", "retaken", "dark.png", *names)
+    assert read("retaken/merged.png") == read("large/merged.png")
+    numbers = frame_map[len(header) :].translate(bytes(range(1, 256)) + b"\0")
+    assert read("retaken/map.pgm") == f"P5\n{WIDTH} {HEIGHT}\n{SHOTS + 1}\n".encode() + numbers
+
 
 def check_most_shots():
-    for name, samples in [("a", b"\x80\x80\x80"), ("b", b"\x00\xff\x00")]:
+    for name, samples in [("a", b"\x80\x80\x80"), ("b", b"\x00\xff\x00"), ("c", bytes(3))]:
         with open(name, "wb") as file:
             file.write(b"P5 3 1 255\n" + samples)
     run("-o", "deep", *["a"] * 65534, "b")
     assert read("deep/map.pgm") == b"P5\n3 1\n65535\n" + b"\xff\xff" * 3
+
+    # The most black shots that leave most good. The first good one, number 32,768, wins the tie.
+    run("-o", "deep", *["c"] * 32767, *["a"] * 32768)
+    assert read("deep/map.pgm") == b"P5\n3 1\n65535\n" + b"\x80\x00" * 3
 
 
 check_large_shots()
