@@ -26,7 +26,7 @@ Shots are PNG (gray or RGB, with or without alpha, not interlaced) or binary PGM
 On four cores, twelve 24-megapixel shots take about 1 s as PPM and 2.5 s as PNG. Each shot is read twice instead of being kept, so 300 of them take 23 s and still need only about 1 GB. More cores need more memory, as each holds a shot.
 
 ## Dark shots
-A shot whose flash failed can stay among the files, anywhere in the list, so long as most shots are good. It's left out without a message, and you get the picture, map and advice that you'd get without it. It still counts in the numbering, and the advice names the good shots on either side of it. A stack that has one takes about half as long again, since the good shots are read once more.
+A shot whose flash failed can stay among the files, anywhere in the list, so long as most shots are good. It's left out without a message, and you get the picture, map and advice that you'd get without it. It still counts in the numbering, and the advice names the good shots on either side of it. A stack that has one takes up to twice as long and some more memory, since the good shots are read once more.
 
 **A shot is dark if it has less than 80% of the stack's brightness, however that's averaged:** its mean is under 80% of the median shot's, and its root mean square is under 80% of the highest. It takes both because on a small bright subject, focus alone can change either. A stack that's dim throughout has no dark shot.
 
