@@ -1,0 +1,345 @@
+// Decodes a stretch of a deflate block in many vector lanes at once.
+//
+// Each lane starts at a guess, which is seldom where a code begins. But Huffman codes fall into
+// step by themselves, so after a few wrong tokens it's almost always reading the real ones. Nothing
+// here is trusted: the inflater only uses a lane's tokens from a bit that it has itself reached.
+
+import hint
+import masks
+import cpu/simd
+import cpu/simd512
+import ./huffman {
+  Codes, Entry, Table, Token, bits_of, bits_shift, distance_of, joined, length_of, literals_of,
+  max_quick_bits, one_literal, root_size, second_index,
+}
+import ./picture { Unreadable }
+
+// A lookup takes so long that it takes two vectors to keep the processor busy.
+pub const lane_count = 32
+
+// Lanes take this many steps to fall into step, and cover about this many bits meanwhile.
+const warm_up_steps = 12
+const warm_up_bits = 160
+
+// The fewest and most bits that are worth giving to a lane.
+pub const min_stride = 256
+pub const max_stride = 8192
+
+// A lane can read this many bytes past the end of its stretch.
+pub const input_margin = 128
+pub const input_size = 1 << 17
+pub type Input = [u8; input_size + input_margin]
+
+// The buffer has the output, and then each lane's tokens. So a literal is copied just as a match
+// is.
+pub const max_steps = 768
+const lane_bytes = 4 * (max_steps + 16)
+pub const buffer_size = 1 << 18
+const tokens_start = buffer_size - lane_count * lane_bytes
+pub type Buffer = [u8; buffer_size + 64]
+type Offset = u32 where it < buffer_size
+
+// Most tokens are carried out by copying this many bytes, and the next overwrites any too many.
+const copy_size = 16
+const batch_size = 256
+
+// Output can be started anywhere before this.
+pub const output_size = tokens_start - (batch_size + 1) * copy_size - 258
+
+type Row = [u32; lane_count]
+
+// Each lane's tokens cover the input's bits from its start up to its end.
+pub data Lanes { starts: Row, ends: Row, steps: Row }
+
+// `low` and `high` are the input's 32-bit word that has the bit `at`, and the word after it.
+data Cursors { at: Row, low: Row, high: Row }
+
+// Decodes about `stride` bits in each lane, beginning with the code at the bit `first`.
+pub simd fn decode(
+  codes: Codes,
+  input: Input,
+  first: u32,
+  stride: u32,
+  edit buffer: Buffer,
+) -> Lanes {
+  require min_stride <= stride <= max_stride, Int(first) + lane_count * stride <= 8 * input_size
+
+  simd512.enable()
+  simd.enable_gathers()
+  last = first + lane_count * stride
+  var starts = [first; lane_count], limits = [last; lane_count], steps = [u32(0); lane_count]
+  for k in 1..lane_count { starts[k] = first + u32(k) * stride - warm_up_bits }
+  var cursors = Cursors.of(input, starts)
+  for _ in 0..warm_up_steps { _ = cursors.step(codes.table, input, limits) }
+
+  for k in 0..lane_count {
+    starts[k] = if k == 0 { first } else { cursors.at[k] }
+  }
+
+  for k in 0..lane_count - 1 { limits[k] = max(starts[k], starts[k + 1]) }
+  var ends = starts, tokens = [[Token(0); lane_count]; 16], taken = 0
+  while taken < max_steps and masks.bitmask_x32(k => ends[k] != limits[k]) != 0 {
+    take_steps(codes.table, input, limits, edit ends, edit tokens)
+
+    var stuck = u64(masks.bitmask_x32(k => (tokens[15][k] == 0) & (ends[k] != limits[k])))
+    while stuck != 0 {
+      k = masks.first_set_bit(stuck)
+      stuck = masks.clear_first_set_bit(stuck)
+      if codes.decode(bits_at(input, ends[k])) is :token(token) {
+        tokens[15][k] = token
+        ends[k] += bits_of(token)
+        limits[k] = max(limits[k], ends[k])
+      } else {
+        limits[k] = ends[k]
+      }
+    }
+
+    store_by_lane(tokens, taken, edit steps, edit buffer)
+    taken += 16
+  }
+
+  // `copy_out` reads whole vectors of tokens.
+  for lane in 0..lane_count { buffer[token_offset(lane, taken)..][..64].fill(0) }
+  Lanes { starts, ends, steps }
+}
+
+// Returns at least 57 bits.
+pub inline fn bits_at(input: Input, bit: Size) -> u64 { input.load_le64(bit >> 3) >> (bit & 7) }
+
+inline fn token_offset(lane: Size, step: Size) -> Size {
+  tokens_start + lane * lane_bytes + 4 * step
+}
+
+pub inline fn token_at(buffer: Buffer, lane: Size, step: Size) -> Token {
+  buffer.load_le32(token_offset(lane, step))
+}
+
+simd fn take_steps(table: Table, input: Input, limits: Row, edit at: Row, edit tokens: [Row; 16]) {
+  hint.no_inline()
+  simd512.enable()
+  simd.enable_gathers()
+  var cursors = Cursors.of(input, at)
+  var step = 0
+  while step < 16 {
+    tokens[step] = cursors.step(table, input, limits)
+    step += 1
+  }
+
+  at = cursors.at
+}
+
+inline fn Cursors.of(input: Input, at: Row) -> Cursors {
+  Cursors { at, low: words(input, at, 0), high: words(input, at, 1) }
+}
+
+inline fn words(input: Input, at: Row, ahead: Int) -> Row {
+  later = input[4 * ahead..]
+  var found = [u32(0); lane_count]
+  for k in 0..lane_count {
+    found[k] = later.load_le32(Int((at[k] >> 3) & (input_size - 4)))
+  }
+
+  found
+}
+
+// Decodes a match or up to three literals in each lane. A lane gives 0 and stays where it is if its
+// next symbol is a rare one, or would take it past its limit.
+inline fn Cursors.step(edit self, table: Table, input: Input, limits: Row) -> Row {
+  var bits = [u32(0); lane_count], rest = [u32(0); lane_count], index = [u32(0); lane_count]
+  var first = [Entry(0); lane_count], second = [Entry(0); lane_count]
+  var third = [Entry(0); lane_count], tokens = [Token(0); lane_count]
+  for k in 0..lane_count {
+    bits[k] = (@low[k] >> Int(@at[k] & 31)) | ((@high[k] <<% 1) <<% Int(~@at[k] & 31))
+  }
+
+  for k in 0..lane_count { first[k] = table[bits[k] & (root_size - 1)] }
+  next = words(input, @at, 2)
+  for k in 0..lane_count { rest[k] = bits[k] >> Int(bits_of(first[k])) }
+  for k in 0..lane_count {
+    is_literal = first[k] & one_literal != 0
+    index[k] = if is_literal { rest[k] & (root_size - 1) } else { second_index(first[k], rest[k]) }
+    second[k] = table[index[k]]
+  }
+
+  for k in 0..lane_count {
+    third[k] = table[(rest[k] >> Int(bits_of(second[k]))) & (root_size - 1)]
+  }
+
+  for k in 0..lane_count {
+    room = min(limits[k] -% @at[k], max_quick_bits)
+    tokens[k] = longest_token(first[k], second[k], third[k], rest[k], room)
+  }
+
+  for k in 0..lane_count {
+    moved = @at[k] +% bits_of(tokens[k])
+    is_next_word = (moved ^ @at[k]) & 32 != 0
+    @low[k] = if is_next_word { @high[k] } else { @low[k] }
+    @high[k] = if is_next_word { next[k] } else { @high[k] }
+    @at[k] = moved
+  }
+
+  tokens
+}
+
+// Returns the token for as many of the entries as go together and fit in `room` bits.
+inline fn longest_token(first: Entry, second: Entry, third: Entry, rest: u32, room: u32) -> Token {
+  largest = (room << bits_shift) | ((1 << bits_shift) - 1)
+  literal = first & 0xff00_00ff
+  one = if first & one_literal != 0 { literal } else { joined(first, second, rest) }
+  two = literal +% (second & 0xff00_ff00)
+  three = two +% (third & 0xffff_0000)
+  both = first & second & one_literal
+  up_to_one = if one <= largest { one } else { 0 }
+  up_to_two = if (both != 0) & (two <= largest) { two } else { up_to_one }
+  if (both & third != 0) & (three <= largest) { three } else { up_to_two }
+}
+
+// Also sets `steps` to how many steps each lane has needed so far.
+simd fn store_by_lane(tokens: [Row; 16], taken: Int, edit steps: Row, edit buffer: Buffer) {
+  require 0 <= taken < max_steps
+
+  hint.no_inline()
+  simd512.enable()
+  for half in 0..lane_count / 16 {
+    var rows = [[Token(0); 16]; 16], needed = [u32(0); 16]
+    for k in 0..16 { needed[k] = steps[16 * half + k] }
+    for step in 0..16 {
+      for k in 0..16 { rows[step][k] = tokens[step][16 * half + k] }
+      for k in 0..16 {
+        needed[k] = if rows[step][k] != 0 { u32(taken + step + 1) } else { needed[k] }
+      }
+    }
+
+    for k in 0..16 { steps[16 * half + k] = needed[k] }
+    rows = zipped(zipped(zipped(zipped(rows))))
+    for lane in 0..16 {
+      for k in 0..16 {
+        buffer.store_le32(token_offset(16 * half + lane, taken) + 4 * k, rows[lane][k])
+      }
+    }
+  }
+}
+
+// Doing this four times swaps the rows with the columns.
+inline fn zipped(rows: [[u32; 16]; 16]) -> [[u32; 16]; 16] {
+  var out = [[u32(0); 16]; 16]
+  for row in 0..16 {
+    for k in 0..16 {
+      column = row % 2 * 8 + k / 2
+      out[row][k] = if k % 2 == 0 { rows[row / 2][column] } else { rows[row / 2 + 8][column] }
+    }
+  }
+
+  out
+}
+
+// Where each token of a batch is copied from, and to.
+pub type Copies { from: [Offset; batch_size], to: [Offset; batch_size] }
+
+pub fn Copies.new() -> Copies { Copies { from: [0; batch_size], to: [0; batch_size] } }
+
+// Carries out a lane's tokens from `first` up to `end`, and returns the step that it stopped at. It
+// stops early if the output is full.
+pub simd fn Copies.copy_out(
+  edit self,
+  lane: Size,
+  first: Size,
+  end: Size,
+  edit buffer: Buffer,
+  edit filled: Size,
+) -> Size {
+  require lane < lane_count, end <= max_steps
+
+  simd512.enable()
+  var step = first
+  while step < end and filled < output_size {
+    var count = 0, awkward = u16(0), to: Offset = Offset(filled)
+    while count <= batch_size - 16 and step + count < end {
+      awkward = @plan(buffer, Offset(token_offset(lane, step + count)), count, edit to)
+      if awkward != 0 {
+        count += awkward.trailing_zeros()
+        break
+      }
+
+      count += 16
+    }
+
+    for k in 0..min(count, end - step) {
+      (from, target) = (Int(@from[k]), Int(@to[k]))
+      var bytes = [u8(0); copy_size]
+      for at in 0..copy_size { bytes[at] = buffer[from + at] }
+      for at in 0..copy_size { buffer[target + at] = bytes[at] }
+    }
+
+    step += count
+    filled = if awkward == 0 { to } else { @to[count] }
+    if awkward != 0 {
+      copy_token(token_at(buffer, lane, step), edit buffer, edit filled)
+      step += 1
+    }
+  }
+
+  min(step, end)
+}
+
+// Plans the copies for the 16 tokens at `start`. Returns a mask of those that one copy won't do
+// for, since they're long, overlap their own output or begin before the stream does.
+inline fn Copies.plan(
+  edit self,
+  buffer: Buffer,
+  start: Offset,
+  count: Size,
+  edit to: Offset,
+) -> u16 {
+  require count <= batch_size - 16
+
+  var tokens = [Token(0); 16], sizes = [u32(0); 16], backs = [u32(0); 16], targets = [u32(0); 16]
+  for k in 0..16 { tokens[k] = buffer.load_le32(Int(start) + 4 * k) }
+  for k in 0..16 {
+    literals = literals_of(tokens[k])
+    sizes[k] = if literals == 0 { length_of(tokens[k]) } else { literals }
+    backs[k] = distance_of(tokens[k])
+  }
+
+  ends = add_shifted(add_shifted(add_shifted(add_shifted(sizes, 1), 2), 4), 8)
+  for k in 0..16 { targets[k] = to +% ends[k] -% sizes[k] }
+  for k in 0..16 { @to[count + k] = targets[k] & (buffer_size - 1) }
+  for k in 0..16 {
+    is_match = (literals_of(tokens[k]) == 0) & (tokens[k] != 0)
+    from = if is_match { targets[k] -% backs[k] } else { start + u32(4 * k) }
+    @from[count + k] = from & (buffer_size - 1)
+  }
+
+  to += ends[15]
+  masks.bitmask_x16(k => {
+    (literals_of(tokens[k]) == 0)
+      & ((sizes[k] > min(backs[k], copy_size)) | (backs[k] > targets[k]))
+  })
+}
+
+inline fn add_shifted(row: [u32; 16], by: Int) -> [u32; 16] {
+  var shifted = [u32(0); 16], sums = [u32(0); 16]
+  for k in 0..16 {
+    shifted[k] = if k >= by { row[(k + 16 - by) % 16] } else { 0 }
+  }
+
+  for k in 0..16 { sums[k] = row[k] +% shifted[k] }
+  sums
+}
+
+// Carries out any one token.
+pub inline fn copy_token(token: Token, edit buffer: Buffer, edit filled: Size) {
+  if literals_of(token) != 0 or token == 0 {
+    buffer.store_le32(filled, token)
+    filled += literals_of(token)
+    return
+  }
+
+  (from, end) = (filled - distance_of(token), filled + length_of(token))
+  if from < 0 { fail Unreadable.damaged }
+  while filled < end {
+    count = min(filled - from, end - filled)
+    buffer.copy_items(from, filled, count)
+    filled += count
+  }
+}
