@@ -10,6 +10,9 @@ import ./png_filters { Filter }
 
 pub const signature: [u8; 8] = [0x89, 'P', 'N', 'G', '\r', '\n', 0x1a, '\n']
 
+// The size of the signature and the header chunk.
+pub const head_size = 33
+
 // These chunks say how to show the pixels, so a picture that lost them would change its colors,
 // its size in print or its orientation.
 const display_chunks: List<Text> = ["cHRM", "cICP", "eXIf", "gAMA", "iCCP", "pHYs", "sRGB", "tRNS"]
@@ -29,27 +32,47 @@ table color_code(color: Color) -> u8 {
   :rgb_alpha  => 6
 }
 
-pub fn decode(file: [u8]) -> Photo {
-  var chunks = cursor.new(file.strip_prefix(signature) else fail Unreadable.unknown_format)
-  (first_name, header) = read_chunk(edit chunks)
-  if first_name != "IHDR".bytes { fail Unreadable.bad_header }
-  layout = read_header(header)
+// What a chunk after the header is for.
+pub type Role = pixels | display | end | skipped
 
-  var compressed = List<u8>(), display = List<Chunk>()
+pub fn role_of(name: [u8]) -> Role {
+  if name == "IDAT".bytes { return :pixels }
+  if name == "IEND".bytes { return :end }
+  if display_chunks.any(kept => kept.bytes == name) { return :display }
+
+  // A capital marks a chunk that can't be skipped. In an RGB file, a palette is only a hint.
+  if name is ['A'..='Z', ..] and name != "PLTE".bytes { fail Unreadable.unsupported_png }
+  :skipped
+}
+
+// This is the plain reader, which says what's wrong with a file. The merge uses png_rows.stet.
+pub fn decode(file: [u8]) -> Photo {
+  layout = read_layout(file)
+  var chunks = cursor.new(file[head_size..]), compressed = List<u8>(), display = List<Chunk>()
   loop {
     (name, body) = read_chunk(edit chunks)
-    if name == "IEND".bytes { break }
-    if name == "IDAT".bytes {
-      compressed.extend(body)
-    } else if display_chunks.any(kept => kept.bytes == name) {
-      display.push(Chunk { name: copy name, body: copy body })
-    } else if name is ['A'..='Z', ..] and name != "PLTE".bytes {
-      // A capital marks a chunk that can't be skipped. In an RGB file, a palette is only a hint.
-      fail Unreadable.unsupported_png
+    match role_of(name) {
+      :pixels => compressed.extend(body)
+      :display => display.push(Chunk { name: copy name, body: copy body })
+      :end => break
+      :skipped => {}
     }
   }
 
   Photo { picture: unpack(layout, compressed), display }
+}
+
+pub fn read_layout(file: [u8]) -> Layout {
+  first = whole_chunk(file.strip_prefix(signature) else fail Unreadable.unknown_format)
+  if first.name != "IHDR".bytes { fail Unreadable.bad_header }
+  read_header(first.body)
+}
+
+// Returns the chunk that these bytes begin with.
+pub fn whole_chunk(bytes: [u8]) -> Chunk {
+  var chunks = cursor.new(bytes)
+  (name, body) = read_chunk(edit chunks)
+  Chunk { name: copy name, body: copy body }
 }
 
 // Returns the chunk's name and its body.

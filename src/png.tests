@@ -1,5 +1,6 @@
 import random
 import ./model
+import ./png_rows { Reader }
 
 type Extent = Int where 1 <= it <= 12
 
@@ -41,6 +42,34 @@ fn png_file(
   file
 }
 
+// Reads up to 20 rows at a time, and reads each lot a second time from a copy of the reader.
+fn by_rows(file: [u8]) -> Photo {
+  var reader = Reader.new(file.first_items(head_size), file.size), bytes = List<u8>()
+  layout = reader.layout
+  for y in 0..layout.height by 20 {
+    var again = copy reader
+    var rows = List<u8>.filled(min(20, layout.height - y) * layout.row_bytes(), 0)
+    reader.read(edit rows, (at, edit into) => into.copy_from(file[at..at + into.size]))
+    bytes.extend(rows)
+    again.read(edit rows, (at, edit into) => into.copy_from(file[at..at + into.size]))
+    expect bytes.ends_with(rows)
+  }
+
+  display = reader.display((at, edit into) => into.copy_from(file[at..at + into.size]))
+  Photo { picture: Picture { layout, bytes }, display }
+}
+
+// Decodes a file plainly, and checks that reading it by rows comes to the same.
+fn by_both(file: [u8]) -> Photo {
+  photo = decode(file) catch reason {
+    expect by_rows(file) fails _
+    fail reason
+  }
+
+  expect (some(by_rows(file)) catch _ { none }) == photo
+  photo
+}
+
 const gray8: List<u8> = [8, 0, 0, 0, 0]
 
 test "reads every filter in every layout" (
@@ -52,7 +81,8 @@ test "reads every filter in every layout" (
 ) {
   picture = model.noise(Layout { width, height, color, depth }, seed)
   kind: List<u8> = [8 * depth.bytes, [u8(0), 4, 2, 6][color.channels - 1], 0, 0, 0]
-  expect decode(png_file(width, height, kind, plainly_filtered(picture, seed))) == Photo { picture }
+  expect by_both(png_file(width, height, kind, plainly_filtered(picture, seed)))
+    == Photo { picture }
 }
 
 test "reads back what it writes" (
@@ -64,28 +94,28 @@ test "reads back what it writes" (
 ) {
   picture = model.noise(Layout { width, height, color, depth }, seed)
   display: List<Chunk> = [Chunk { name: "sRGB".bytes, body: [1] }]
-  expect decode(encode(picture, display)) == Photo { picture, display }
+  expect by_both(encode(picture, display)) == Photo { picture, display }
 }
 
 test "keeps a color profile, and skips a comment or a suggested palette" {
-  expect decode(png_file(1, 1, gray8, [0, 7], "iCCP")).display
+  expect by_both(png_file(1, 1, gray8, [0, 7], "iCCP")).display
     == [Chunk { name: "iCCP".bytes, body: "abc".bytes }]
-  expect decode(png_file(1, 1, gray8, [0, 7], each("tEXt", "PLTE"))).display == []
+  expect by_both(png_file(1, 1, gray8, [0, 7], each("tEXt", "PLTE"))).display == []
 }
 
 test "refuses the kinds that it can't read" {
-  expect decode(png_file(1, 1, [8, 3, 0, 0, 0], [0, 7])) fails :unsupported_png  // a palette
-  expect decode(png_file(1, 1, [4, 0, 0, 0, 0], [0, 7])) fails :unsupported_png  // 4 bits
-  expect decode(png_file(1, 1, [8, 0, 0, 0, 1], [0, 7])) fails :unsupported_png  // interlaced
-  expect decode(png_file(1, 1, gray8, [0, 7], "NEWS")) fails :unsupported_png
+  expect by_both(png_file(1, 1, [8, 3, 0, 0, 0], [0, 7])) fails :unsupported_png  // a palette
+  expect by_both(png_file(1, 1, [4, 0, 0, 0, 0], [0, 7])) fails :unsupported_png  // 4 bits
+  expect by_both(png_file(1, 1, [8, 0, 0, 0, 1], [0, 7])) fails :unsupported_png  // interlaced
+  expect by_both(png_file(1, 1, gray8, [0, 7], "NEWS")) fails :unsupported_png
 }
 
 test "refuses data that doesn't fit the header" {
-  expect decode(png_file(0, 1, gray8, [0])) fails :bad_header
-  expect decode(png_file(2_147_483_647, 2_147_483_647, [16, 6, 0, 0, 0], [0])) fails :bad_header
-  expect decode(png_file(1_000_000, 1_000_000, gray8, [0, 7])) fails :truncated
-  expect decode(png_file(1, 1, gray8, [0, 7, 7])) fails :damaged
-  expect decode(png_file(1, 1, gray8, [5, 7])) fails :damaged
+  expect by_both(png_file(0, 1, gray8, [0])) fails :bad_header
+  expect by_both(png_file(2_147_483_647, 2_147_483_647, [16, 6, 0, 0, 0], [0])) fails :bad_header
+  expect by_both(png_file(1_000_000, 1_000_000, gray8, [0, 7])) fails :truncated
+  expect by_both(png_file(1, 1, gray8, [0, 7, 7])) fails :damaged
+  expect by_both(png_file(1, 1, gray8, [5, 7])) fails :damaged
 }
 
 test "notices a change to any byte, and a cut at any point" {
@@ -93,8 +123,8 @@ test "notices a change to any byte, and a cut at any point" {
   for at in 0..file.size {
     var changed = copy file
     changed[at] ^= 0x10
-    expect decode(changed) fails _
-    expect decode(file[..at]) fails _
+    expect by_both(changed) fails _
+    expect by_both(file[..at]) fails _
   }
 }
 
@@ -106,10 +136,33 @@ test "any rows are read if they have the right size and known filters, and are r
   width = max(rows.size - 1, 1) + Int(is_short)
   file = png_file(width, 1, gray8, rows)
   if rows.size != width + 1 {
-    expect decode(file) fails :truncated
+    expect by_both(file) fails :truncated
   } else if rows[0] > 4 {
-    expect decode(file) fails :damaged
+    expect by_both(file) fails :damaged
   } else {
-    expect decode(file).picture.bytes.size == width
+    expect by_both(file).picture.bytes.size == width
   }
+}
+
+test "reads a long file in chunks of any size, and keeps a chunk that follows the rows" (
+  seed: u32,
+) {
+  var rng = random.new(seed)
+  picture = model.noise(Layout { width: 500, height: 50, color: :rgb, depth: :bits8 }, seed)
+  (before, after) = (
+    Chunk { name: "iCCP".bytes, body: List.filled(rng.below(70_000), 1) },
+    Chunk { name: "eXIf".bytes, body: [2] },
+  )
+
+  var file = copy png_file(500, 50, [8, 2, 0, 0, 0], [])[..head_size]
+  write_chunk(edit file, before.name, before.body)
+  compressed = gzip.compress(plainly_filtered(picture, seed), :zlib, :fast)
+  for body in compressed.chunks(1 + rng.below(1 << rng.below(18))) {
+    write_chunk(edit file, "IDAT", body)
+    if rng.below(9) == 0 { write_chunk(edit file, "IDAT", []) }
+  }
+
+  write_chunk(edit file, after.name, after.body)
+  write_chunk(edit file, "IEND", [])
+  expect by_both(file + "ignored".bytes) == Photo { picture, display: [before, after] }
 }
