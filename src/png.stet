@@ -4,7 +4,8 @@
 import crc
 import cursor
 import gzip
-import parallel
+import ./adler
+import ./deflate
 import ./picture { Color, Depth, Layout, Picture, Side, Unreadable }
 import ./png_filters { Filter }
 
@@ -16,9 +17,6 @@ pub const head_size = 33
 // These chunks say how to show the pixels, so a picture that lost them would change its colors,
 // its size in print or its orientation.
 const display_chunks: List<Text> = ["cHRM", "cICP", "eXIf", "gAMA", "iCCP", "pHYs", "sRGB", "tRNS"]
-
-// How much of the compressed data is written in each chunk.
-const data_chunk_size = 1 << 20
 
 pub data Chunk { name: List<u8>, body: List<u8> }
 
@@ -126,7 +124,13 @@ fn unpack(layout: Layout, compressed: [u8]) -> Picture {
 }
 
 pub fn encode(picture: Picture, display: [Chunk]) -> List<u8> {
-  layout = picture.layout
+  var joiner = Joiner.new(picture.layout)
+  band = Band.of(picture.layout, picture.bytes)
+  concat([head(picture.layout, display), joiner.lead_in(band), band.chunks, joiner.tail()])
+}
+
+// A file is its head, then each band after its lead-in, and then the tail.
+pub fn head(layout: Layout, display: [Chunk]) -> List<u8> {
   var header = List<u8>()
   header.put_be32(u32(layout.width))
   header.put_be32(u32(layout.height))
@@ -135,25 +139,75 @@ pub fn encode(picture: Picture, display: [Chunk]) -> List<u8> {
   var file: List<u8> = copy signature[..]
   write_chunk(edit file, "IHDR", header)
   for chunk in display { write_chunk(edit file, chunk.name, chunk.body) }
-  compressed = gzip.compress(filtered(picture), :zlib, :fast)
-  for body in compressed.chunks(data_chunk_size) { write_chunk(edit file, "IDAT", body) }
-  write_chunk(edit file, "IEND", [])
+  write_chunk(edit file, "IDAT", zlib_header)
   file
 }
 
-fn filtered(picture: Picture) -> List<u8> {
-  layout = picture.layout
-  stride = layout.row_bytes() + 1
-  blank_row = List<u8>.filled(layout.row_bytes(), 0)
-  var bytes = List<u8>.filled(stride * layout.height, 0)
-  parallel.each_index(layout.height, y => {
-    edit line = bytes.chunk(y, stride)
-    above = if y == 0 { blank_row[..] } else { picture.row(y - 1) }
-    line[0] = u8(Int(Filter.paeth))
-    png_filters.apply_paeth(layout.pixel_bytes(), above, picture.row(y), edit line[1..])
-  })
+const zlib_header: [u8; 2] = [0x78, 1]
 
-  bytes
+// Some rows, compressed without the rest of the picture. The first is only kept, since its filter
+// needs the row above. `checksum` and `size` are those of the others, once they're filtered.
+pub type Band {
+  pub readonly chunks: List<u8> = [],
+  checksum: u32 = adler.start,
+  size: Size = 0,
+  first_row: List<u8>,
+  last_row: List<u8>,
+}
+
+pub fn Band.of(layout: Layout, rows: [u8]) -> Band {
+  size = layout.row_bytes()
+  (count, batch) = (rows.size / size, max(deflate.block_size / (size + 1), 1))
+  var band = Band { first_row: copy rows[..size], last_row: copy rows.last_items(size) }
+  var lines = List<u8>.filled(min(batch, count - 1) * (size + 1), u8(Int(Filter.paeth)))
+  band.chunks.reserve(rows.size)
+  for first in 1..count by batch {
+    end = min(first + batch, count)
+    for y in first..end {
+      edit line = lines.chunk(y - first, size + 1)
+      png_filters.apply_paeth(
+        layout.pixel_bytes(),
+        rows.chunk(y - 1, size),
+        rows.chunk(y, size),
+        edit line[1..],
+      )
+    }
+
+    for block in lines[..(end - first) * (size + 1)].chunks(deflate.block_size) { band.add(block) }
+  }
+
+  band
+}
+
+fn Band.add(edit self, filtered: [u8]) {
+  start = @chunks.size
+  @chunks.put_be32(0)
+  @chunks.extend("IDAT")
+  deflate.compress(filtered, edit @chunks)
+  @chunks.store_be32(start, u32(@chunks.size - start - 8))
+  @chunks.put_be32(crc.crc32(0, @chunks[start + 4..]))
+  (@checksum, @size) = (adler.update(@checksum, filtered), @size + filtered.size)
+}
+
+pub type Joiner { layout: Layout, last_row: List<u8>, checksum: u32 = adler.start }
+
+pub fn Joiner.new(layout: Layout) -> Joiner {
+  Joiner { layout, last_row: List.filled(layout.row_bytes(), 0) }
+}
+
+// Returns the chunks for the next band's first row.
+pub fn Joiner.lead_in(edit self, band: Band) -> List<u8> {
+  seam = Band.of(@layout, @last_row + band.first_row)
+  @checksum = adler.join(adler.join(@checksum, seam.checksum, seam.size), band.checksum, band.size)
+  @last_row.copy_from(band.last_row)
+  seam.chunks
+}
+
+pub fn Joiner.tail(self) -> List<u8> {
+  var file = List<u8>()
+  write_chunk(edit file, "IDAT", concat([deflate.stream_end, @checksum.be_bytes()]))
+  write_chunk(edit file, "IEND", [])
+  file
 }
 
 fn write_chunk(edit file: List<u8>, name: [u8], body: [u8]) {

@@ -1,5 +1,8 @@
 // PNG's row filters, which store each byte as its difference from a guess, modulo 256.
 
+import cpu/simd512
+import ./png_wavefront
+
 // These are in the order of their codes.
 pub type Filter = unfiltered | sub | up | average | paeth
 
@@ -7,10 +10,11 @@ pub type Filter = unfiltered | sub | up | average | paeth
 pub simd fn apply_paeth(pixel_bytes: Size, above: [u8], row: [u8], edit out: [u8]) {
   require above.size == row.size, out.size == row.size, pixel_bytes <= row.size
 
+  simd512.enable()
   for at in 0..pixel_bytes { out[at] = row[at] -% above[at] }
   for left in 0..row.size - pixel_bytes {
     at = left + pixel_bytes
-    out[at] = row[at] -% u8.wrap(paeth(row[left], above[at], above[left]))
+    out[at] = row[at] -% png_wavefront.paeth(row[left], above[at], above[left])
   }
 }
 
