@@ -89,3 +89,13 @@ simd fn sum_across(columns: [u32], radius: Radius, edit running: [u32], edit sum
   ahead = running[2 * radius + 1..]
   for x in 0..sums.size { sums[x] = ahead[x] -% running[x] }
 }
+
+// Returns the vector that starts `by` lanes into `first`, and runs on into `second`.
+pub inline fn slid<T: Plain, n>(first: [T; n], second: [T; n], by: Int) -> [T; n] {
+  var out = first
+  for k in 0..n {
+    out[k] = if k + by < n { first[(k + by) % n] } else { second[(k + by) % n] }
+  }
+
+  out
+}

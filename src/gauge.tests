@@ -1,0 +1,77 @@
+import ./model
+import ./picture { Color, Depth, Picture }
+
+type Width = Int where 1 <= it <= 70
+type Height = Int where 1 <= it <= 8
+
+fn gauge_of(picture: Picture, depth: Size) -> Gauge {
+  var gauge = Gauge.new(picture.layout, 4, depth)
+  for y in 0..picture.layout.height { gauge.add_row(picture.row(y)) }
+  gauge
+}
+
+// Returns the detail from the row `top` down.
+fn detail_of(picture: Picture, top: Size) -> List<Int> {
+  Layout { width, height, .. } = picture.layout
+  gauge = gauge_of(picture, height - top)
+  List.filled_by(
+    width * (height - top),
+    at => Int(gauge.detail[gauge.detail_start(top + at / width) + at % width]),
+  )
+}
+
+test "any rows of any layout have the model's detail" (
+  width: Width,
+  height: Height,
+  skipped: u8,
+  color: Color,
+  depth: Depth,
+  seed: u32,
+) {
+  picture = model.noise(Layout { width, height, color, depth }, seed)
+  top = Int(skipped) % height
+  expect detail_of(picture, top) == model.detail(picture)[top * width..]
+}
+
+test "a flat picture has no detail" {
+  layout = Layout { width: 9, height: 3, color: each(Color.all), depth: each(Depth.all) }
+  white = Picture { layout, bytes: List.filled(layout.row_bytes() * 3, 255) }
+  expect detail_of(white, 0).all(value => value == 0)
+}
+
+test "the strongest detail fits in its lane" {
+  layout = Layout { width: 5, height: 5, color: :gray, depth: :bits16 }
+  bytes =
+    List<u8>.filled_by(50, at => if 1 <= at / 10 <= 3 and 1 <= at / 2 % 5 <= 3 { 255 } else { 0 })
+  expect detail_of(Picture { layout, bytes }, 2)[2] == 12 * 4095
+}
+
+test "the light of a long white row is added up without wrapping" {
+  layout = Layout { width: 9001, height: 1, color: :gray, depth: :bits16 }
+  expect gauge_of(Picture { layout, bytes: List.filled(2 * 9001, 255) }, 1).light
+    == Light { sum: 9001 * 4095, squares: 9001 * 4095 * 4095 }
+}
+
+fn mean_of_square(values: [Int], width: Int, tile: Size, size: Int) -> F64 {
+  var sum = 0
+  for y in 0..size {
+    for x in 0..size {
+      sum += values[(tile / 2 * size + y) * width + tile % 2 * size + x]
+    }
+  }
+
+  F64(sum) / F64(size * size)
+}
+
+test "each whole tile records the mean of the model's detail, at both scales" {
+  layout = Layout { width: 71, height: each(96, 102, 133), color: :gray, depth: :bits8 }
+  picture = model.noise(layout, each(1, 2))
+  found = gauge_of(picture, 3).tiles
+  expect found.count() == layout.height / 32 * 2
+
+  (fine, coarse) = (model.detail(picture), model.detail(model.shrunk(picture)))
+  for tile in 0..found.count() {
+    expect found.reading(tile).fine == mean_of_square(fine, 71, tile, 32)
+    expect found.reading(tile).coarse == mean_of_square(coarse, 17, tile, 8)
+  }
+}
