@@ -1,129 +1,131 @@
-// Builds the merged picture from the frame map, and softens the joins.
+// Builds a block of the merged picture from the frame map, and softens the joins.
 //
 // Each pixel is an average of the shots, in which a shot's weight is the number of pixels within
 // the radius for which the map names it. Away from a join one shot has all of the weight, and since
 // the arithmetic is in whole numbers, its pixel comes out exactly.
 
-import parallel
+import cpu/simd512
+import ./block { Block, block_height, block_width }
+import ./chart { Chart }
 import ./contest { Shot }
-import ./picture { Layout, Picture }
-import ./window { Plane, Radius, Rows, span, strip_height, strips }
+import ./picture { Layout }
+import ./window { Radius, span }
 
-// Most of a row has no weight for a given shot, so it's tested in runs of this many pixels.
-const run_length = 64
+// `totals` has the weighted sum for each sample of the block.
+pub type Blend { layout: Layout, block: Block, totals: List<u32> }
 
-// `totals` has the weighted sum for each sample of the rows.
-type Strip { rows: Rows, totals: List<u32> }
+type Weights = [[u16; block_width]; block_height]
 
-pub type Blend { layout: Layout, radius: Radius, map: [Shot], strips: List<Strip> }
-
-pub fn Blend.new(layout: Layout, radius: Radius, map: [Shot]) -> Blend {
-  require map.size == layout.width * layout.height
-
-  row_samples = layout.width * layout.color.channels
+pub fn Blend.new(layout: Layout, block: Block) -> Blend {
   Blend {
     layout,
-    radius,
-    map,
-    strips: parallel.map(strips(layout.height), rows => {
-      Strip { rows, totals: List.filled(rows.count() * row_samples, 0) }
-    }),
+    block,
+    totals: List.filled(block.width * block.height * layout.color.channels, 0),
   }
 }
 
-// Call this once for each shot that the map names, in any order.
-pub fn Blend.add(edit self, shot: Shot, picture: Picture) {
-  require picture.layout == @layout
-
-  (layout, radius, map) = (@layout, @radius, @map)
-  @strips.parallel_each((_, edit strip) => {
-    nearby = strip.rows.widened(radius, layout.height)
-    named = map[nearby.top * layout.width..nearby.bottom * layout.width]
-    var mask = Plane.zeros(layout.width, nearby)
-    if not mark(shot, named, edit mask.values) { return }
-
-    rows = strip.rows
-    mask.slide(rows, radius, (y, weights) => {
-      edit totals = strip.totals.chunk(y - rows.top, layout.width * layout.color.channels)
-      add_row(layout, picture.row(y), weights, edit totals)
-    })
-  })
-}
-
-pub fn Blend.finish(self) -> Picture {
-  row_bytes = @layout.row_bytes()
-  row_samples = @layout.width * @layout.color.channels
-  var bytes = List<u8>.filled(row_bytes * @layout.height, 0)
-  bytes.parallel_chunks(row_bytes, (start, edit row) => {
-    y = start / row_bytes
-    totals = @strips[y / strip_height].totals.chunk(y % strip_height, row_samples)
-    finish_row(@layout, @radius, y, totals, edit row)
-  })
-
-  Picture { layout: @layout, bytes }
-}
-
-// Sets the mask to 1 where the map names this shot, and returns whether it does anywhere.
-simd fn mark(shot: Shot, map: [Shot], edit mask: [u16]) -> Bool {
-  require mask.size == map.size
-
-  var found = u16(0)
-  for at in 0..map.size {
-    is_named = if map[at] == shot { u16(1) } else { u16(0) }
-    mask[at] = is_named
-    found |= is_named
+// Call this once for each shot that's named near the block, in any order. Each row of `pixels`
+// begins `stride` bytes after the one before it.
+pub simd fn Blend.add(edit self, chart: Chart, shot: Shot, pixels: [u8], stride: Size) {
+  simd512.enable()
+  for y in 0..@block.height {
+    for at in 0..=@block.width * @layout.pixel_bytes() by 64 { pixels.prefetch(y * stride + at) }
   }
 
-  found != 0
+  weights = weigh(chart, @block, shot)
+  match (@layout.color, @layout.depth) {
+    (:gray, :bits8) => @add_weighted<1, 1>(pixels, stride, weights)
+    (:gray_alpha, :bits8) => @add_weighted<2, 1>(pixels, stride, weights)
+    (:rgb, :bits8) => @add_weighted<3, 1>(pixels, stride, weights)
+    (:rgb_alpha, :bits8) => @add_weighted<4, 1>(pixels, stride, weights)
+    (:gray, :bits16) => @add_weighted<1, 2>(pixels, stride, weights)
+    (:gray_alpha, :bits16) => @add_weighted<2, 2>(pixels, stride, weights)
+    (:rgb, :bits16) => @add_weighted<3, 2>(pixels, stride, weights)
+    (:rgb_alpha, :bits16) => @add_weighted<4, 2>(pixels, stride, weights)
+  }
 }
 
-simd fn add_row(layout: Layout, row: [u8], weights: [u32], edit totals: [u32]) {
-  match (layout.color, layout.depth) {
-    (:gray, :bits8) => add_weighted<1, 1>(row, weights, edit totals)
-    (:gray_alpha, :bits8) => add_weighted<2, 1>(row, weights, edit totals)
-    (:rgb, :bits8) => add_weighted<3, 1>(row, weights, edit totals)
-    (:rgb_alpha, :bits8) => add_weighted<4, 1>(row, weights, edit totals)
-    (:gray, :bits16) => add_weighted<1, 2>(row, weights, edit totals)
-    (:gray_alpha, :bits16) => add_weighted<2, 2>(row, weights, edit totals)
-    (:rgb, :bits16) => add_weighted<3, 2>(row, weights, edit totals)
-    (:rgb_alpha, :bits16) => add_weighted<4, 2>(row, weights, edit totals)
+// A weight is at most 129 * 129, so it never really wraps.
+inline fn weigh(chart: Chart, block: Block, shot: Shot) -> Weights {
+  (reach, stride) = (2 * chart.radius, chart.stride)
+  shots = chart.from(block.left - chart.radius, block.top - chart.radius)
+
+  // Each row's weights are the difference of two running totals.
+  var weights = [[u16(0); block_width]; block_height], running = [u16(0); block_width]
+  for y in 0..block_height + reach {
+    if y < block_height { weights[y] = running }
+    line = shots[y * stride..][..block_width + reach]
+    for across in 0..=reach {
+      for x in 0..block_width {
+        running[x] = running[x] +% (if line[across + x] == shot { u16(1) } else { u16(0) })
+      }
+    }
+
+    if y >= reach {
+      for x in 0..block_width { weights[y - reach][x] = running[x] -% weights[y - reach][x] }
+    }
   }
+
+  weights
 }
 
 // A pixel's weights add up to at most 129 * 129, so its totals stay below 2^31 and never really
 // wrap.
-inline fn add_weighted<channels, sample_bytes>(row: [u8], weights: [u32], edit totals: [u32]) {
-  require totals.size == weights.size * channels, row.size == totals.size * sample_bytes
-
-  for start in 0..weights.size by run_length {
-    end = min(start + run_length, weights.size)
-    var any_weight = u32(0)
-    for weight in weights[start..end] { any_weight |= weight }
-    if any_weight == 0 { continue }
-
-    for x in start..end {
+inline fn Blend.add_weighted<channels, sample_bytes>(
+  edit self,
+  pixels: [u8],
+  stride: Size,
+  weights: Weights,
+) {
+  Block { width, height, .. } = @block
+  for y in 0..height {
+    row = pixels[y * stride..][..width * channels * sample_bytes]
+    edit totals = @totals.chunk(y, width * channels)
+    for x in 0..width {
       for channel in 0..channels {
         at = x * channels + channel
-        sample = if sample_bytes == 1 { u32(row[at]) } else { u32(row.load_be16(2 * at)) }
-        totals[at] = totals[at] +% weights[x] *% sample
+        sample = if sample_bytes == 1 {
+          u32(row[at])
+        } else {
+          u32(row[2 * at]) * 256 + row[2 * at + 1]
+        }
+
+        totals[at] = totals[at] +% u32(weights[y][x]) * sample
       }
     }
   }
 }
 
-fn finish_row(layout: Layout, radius: Radius, y: Size, totals: [u32], edit row: [u8]) {
+// Returns the block's pixels.
+pub simd fn Blend.finish(edit self, radius: Radius) -> List<u8> {
+  simd512.enable()
+  (layout, block) = (@layout, @block)
   channels = Int(layout.color.channels)
-  window_height = span(y, radius, layout.height)
-  for x in 0..layout.width {
-    area = u16(window_height * span(x, radius, layout.width))
-    for at in x * channels..(x + 1) * channels {
-      sample = average(totals[at], area)
-      match layout.depth {
-        :bits8 => row[at] = u8(sample)
-        :bits16 => row.store_be16(2 * at, u16(sample))
-      }
+  is_clear_of_sides = block.left >= radius and block.left + block.width + radius <= layout.width
+  for y in 0..block.height {
+    edit totals = @totals.chunk(y, block.width * channels)
+    window_height = span(block.top + y, radius, layout.height)
+
+    // Vectors can only divide by a constant, so the usual window has a loop of its own.
+    if is_clear_of_sides and radius == 2 and window_height == 5 {
+      for edit total in totals { total = average(total, 25) }
+      continue
+    }
+
+    for x in 0..block.width {
+      area = u16(window_height * span(block.left + x, radius, layout.width))
+      for edit total in totals.chunk(x, channels) { total = average(total, area) }
     }
   }
+
+  samples = @totals[..]
+  var bytes = List<u8>.filled(samples.size * layout.depth.bytes, 0)
+  match layout.depth {
+    :bits8 => for at in 0..samples.size { bytes[at] = u8(samples[at]) }
+    :bits16 => for at in 0..samples.size { bytes.store_be16(2 * at, u16(samples[at])) }
+  }
+
+  bytes
 }
 
 // Divides, and rounds to the nearest whole number.

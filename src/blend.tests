@@ -1,16 +1,38 @@
 import random
 import ./model
-import ./picture { Color, Depth }
+import ./picture { Color, Depth, Picture }
 
-// The long side crosses a run or a strip.
+// The long side crosses several blocks.
 type Long = Int where 1 <= it <= 140
 type Short = Int where 1 <= it <= 5
 type SmallRadius = Int where 0 <= it <= 4
 
 fn blend_of(shots: [Picture], map: [Shot], radius: Radius) -> Picture {
-  var blend = Blend.new(shots[0].layout, radius, map)
-  for shot, picture in shots { blend.add(Shot(shot), picture) }
-  blend.finish()
+  layout = shots[0].layout
+  (columns, rows) = (block.columns(layout), window.Rows { top: 0, bottom: layout.height })
+  chart = Chart.filled_by(layout, 0, columns, rows, radius, (column, y) => {
+    var named = [Shot(0); block_width]
+    for x, shot in map.chunk(y, layout.width).chunk_up_to(column, block_width) { named[x] = shot }
+    named
+  })
+
+  var bytes = List<u8>.filled(shots[0].bytes.size, 0)
+  for at in 0..columns * layout.height.ceil_div(block_height) {
+    part = Block.at(layout, at % columns, at / columns)
+    var blend = Blend.new(layout, part)
+    for shot, picture in shots {
+      blend.add(
+        chart,
+        Shot(shot),
+        picture.bytes[part.start_in(layout, bytes.size)..],
+        layout.row_bytes(),
+      )
+    }
+
+    part.paste(layout, blend.finish(radius), part.width * layout.pixel_bytes(), edit bytes)
+  }
+
+  Picture { layout, bytes }
 }
 
 test "the blend agrees with the model" (

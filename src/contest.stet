@@ -1,7 +1,12 @@
 // Finds each pixel's sharpest shot, and decides whether that choice is confident. A pixel's score
 // in a shot is the sum of the detail in a window around it.
 
-import ./window { Plane, Radius, Rows, span }
+import masks
+import cpu/simd512
+import ./block { Block, block_height, block_width }
+import ./choices { Choices }
+import ./picture { Layout }
+import ./window { Radius, slid, span }
 
 // A shot's position in the stack, from 0.
 pub type Shot = u16
@@ -17,49 +22,109 @@ inline fn is_clear_lead(sharpest: u32, dullest: u32, area: u16) -> Bool {
   // Where every shot scores the same, there's nothing to be confident about.
   claim if result { sharpest > dullest }
 
-  low = Int(dullest)
-  needed = rounding_noise * Int(area) + min(low, low / 4 + sensor_noise * Int(area))
-  Int(sharpest) - low > needed
+  needed = rounding_noise * u32(area) + min(dullest, dullest / 4 + sensor_noise * u32(area))
+  max(sharpest, dullest) - dullest > needed
 }
 
-// The standings for some of a picture's rows.
-pub type Contest {
-  pub readonly rows: Rows,
-  width: Size,
-  radius: Radius,
-  pub readonly leaders: List<Shot>,
-  sharpest: List<u32>,
-  dullest: List<u32>,
+// The standings in one row of a block.
+data Line {
+  leaders: [Shot; block_width],
+  sharpest: [u32; block_width],
+  dullest: [u32; block_width],
 }
 
-pub fn Contest.new(width: Size, rows: Rows, radius: Radius) -> Contest {
-  pixels = width * rows.count()
-  Contest {
-    rows,
-    width,
-    radius,
-    leaders: List.filled(pixels, 0),
-    sharpest: List.filled(pixels, 0),
-    dullest: List.filled(pixels, u32.max_value()),
+// The standings for some rows of one column of blocks, which is little enough to stay in the cache.
+pub type Contest { radius: Radius, lines: List<Line> }
+
+// `first` is the first shot to enter, which leads even where it scores 0.
+pub fn Contest.new(first: Shot, height: Size, radius: Radius) -> Contest {
+  line = Line {
+    leaders: [first; block_width],
+    sharpest: [0; block_width],
+    dullest: [u32.max_value(); block_width],
   }
+
+  Contest { radius, lines: List.filled(height, line) }
 }
 
-// `detail` has to have all of the picture's rows that are within the radius of the contest's.
-pub fn Contest.enter(edit self, shot: Shot, detail: Plane) {
-  (rows, width) = (@rows, @width)
-  detail.slide(rows, @radius, (y, scores) => {
-    line = y - rows.top
-    enter_row(
-      shot,
-      scores,
-      edit @leaders.chunk(line, width),
-      edit @sharpest.chunk(line, width),
-      edit @dullest.chunk(line, width),
-    )
+// `detail` has a row at each of `starts`, with a border of the radius on every side. `upcoming` is
+// the next shot's, which is fetched from memory meanwhile.
+pub fn Contest.enter(edit self, shot: Shot, detail: [u16], starts: [Size], upcoming: [u16]) {
+  if @radius == 4 {
+    return enter_nines(shot, detail, starts, upcoming, edit @lines)
+  }
+
+  edit lines = @lines
+  window.slide(detail, starts, block_width, @radius, (y, scores) => {
+    for x in 0..=block_width by 32 { upcoming.prefetch(starts[y] + x) }
+    enter_line(shot, scores, edit lines[y])
   })
 }
 
-simd fn enter_row(
+simd fn enter_line(shot: Shot, scores: [u32], edit line: Line) {
+  enter_row(shot, scores, edit line.leaders, edit line.sharpest, edit line.dullest)
+}
+
+// The usual window, 9 pixels each way, is added up in registers. Its sums never really wrap.
+simd fn enter_nines(
+  shot: Shot,
+  detail: [u16],
+  starts: [Size],
+  upcoming: [u16],
+  edit lines: [Line],
+) {
+  require starts.size == lines.size + 8
+
+  simd512.enable()
+  var columns = [[u32(0); 16]; 5]
+  for start in starts[..8] {
+    entering = detail[start..start + 80]
+    for x in 0..3 { upcoming.prefetch(start + 32 * x + 8) }
+    for part in 0..5 {
+      for k in 0..16 {
+        columns[part][k] = columns[part][k] +% u32(entering[16 * part + k])
+      }
+    }
+  }
+
+  for y in 0..lines.size {
+    (entering, leaving) = (detail[starts[y + 8]..][..80], detail[starts[y]..][..80])
+    for x in 0..3 { upcoming.prefetch(starts[y + 8] + 32 * x + 8) }
+    for part in 0..5 {
+      for k in 0..16 {
+        columns[part][k] = columns[part][k] +% u32(entering[16 * part + k])
+      }
+    }
+
+    var threes = [[u32(0); 16]; 5], scores = [u32(0); block_width]
+    for part in 0..5 {
+      threes[part] = sum_of_3(columns[part], columns[(part + 1) % 5], 1)
+    }
+
+    for part in 0..4 {
+      nines = sum_of_3(threes[part], threes[part + 1], 3)
+      for k in 0..16 { scores[16 * part + k] = nines[k] }
+    }
+
+    edit line = lines[y]
+    enter_row(shot, scores, edit line.leaders, edit line.sharpest, edit line.dullest)
+    for part in 0..5 {
+      for k in 0..16 {
+        columns[part][k] = columns[part][k] -% u32(leaving[16 * part + k])
+      }
+    }
+  }
+}
+
+// Adds to each lane the next two that are `apart` from it.
+inline fn sum_of_3(first: [u32; 16], second: [u32; 16], apart: Int) -> [u32; 16] {
+  (near, far) = (slid(first, second, apart), slid(first, second, 2 * apart))
+  var sums = [u32(0); 16]
+  for k in 0..16 { sums[k] = first[k] +% near[k] +% far[k] }
+  sums
+}
+
+inline fn enter_row(
   shot: Shot,
   scores: [u32],
   edit leaders: [Shot],
@@ -83,17 +148,23 @@ simd fn enter_row(
   }
 }
 
-// Returns whether each pixel's leader is a confident choice. `height` is the whole picture's.
-pub fn Contest.confidence(self, height: Size) -> List<Bool> {
-  var is_confident = List.filled(@leaders.size, false)
-  for y in @rows.top..@rows.bottom {
-    window_height = span(y, @radius, height)
-    for x in 0..@width {
-      at = (y - @rows.top) * @width + x
-      area = u16(window_height * span(x, @radius, @width))
-      is_confident[at] = is_clear_lead(@sharpest[at], @dullest[at], area)
-    }
+// Returns the choices in one of the blocks. `top` is the first of the contest's rows.
+pub simd fn Contest.result(self, layout: Layout, block: Block, top: Size) -> Choices {
+  simd512.enable()
+  var widths = [u8(2 * @radius + 1); block_width]
+  if block.left < @radius or block.left + block_width + @radius > layout.width {
+    for x in 0..block.width { widths[x] = u8(span(block.left + x, @radius, layout.width)) }
   }
 
-  is_confident
+  var leaders = [[Shot(0); block_width]; block_height], confident = [u64(0); block_height]
+  for y in 0..block.height {
+    line = @lines[block.top - top + y]
+    height = u8(span(block.top + y, @radius, layout.height))
+    leaders[y] = line.leaders
+    confident[y] = masks.bitmask_x64(
+      x => is_clear_lead(line.sharpest[x], line.dullest[x], u16(height) * widths[x])
+    )
+  }
+
+  Choices.new(block.width, leaders[..block.height], confident[..block.height])
 }

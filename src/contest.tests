@@ -10,29 +10,38 @@ test is_clear_lead {
   81 * 32 + 1, 0, 81 => true
 }
 
-const one_row = Rows { top: 0, bottom: 1 }
+data Outcome { leaders: List<Shot>, is_confident: List<Bool> }
 
-fn contest_of(shots: [List<u16>], radius: Radius) -> Contest {
-  var contest = Contest.new(shots[0].size, one_row, radius)
+// Each shot has one row of detail.
+fn contest_of(shots: [List<u16>], radius: Radius) -> Outcome {
+  (width, stride) = (shots[0].size, 2 * block_width)
+  var contest = Contest.new(0, 1, radius)
   for shot, values in shots {
-    contest.enter(Shot(shot), Plane { width: values.size, rows: one_row, values })
+    var detail = List<u16>.filled((2 * radius + 1) * stride, 0)
+    detail[radius * stride + radius..][..width].copy_from(values)
+    contest.enter(Shot(shot), detail, List.filled_by(2 * radius + 1, y => y * stride), detail)
   }
 
-  contest
+  layout = Layout { width, height: 1, color: :gray, depth: :bits8 }
+  found = contest.result(layout, Block.at(layout, 0, 0), 0)
+  Outcome {
+    leaders: copy found.row(0)[..width],
+    is_confident: List.filled_by(width, x => (found.confident[0] >> x) & 1 == 1),
+  }
 }
 
 test "the sharpest shot leads, and the earlier of two that tie" {
   contest = contest_of([[900, 10, 10, 0, 500], [10, 900, 900, 0, 510], [10, 10, 900, 0, 490]], 0)
   expect contest.leaders == [0, 1, 1, 0, 1]
-  expect contest.confidence(1) == [true, true, true, false, false]
+  expect contest.is_confident == [true, true, true, false, false]
 }
 
 test "detail counts for every pixel within the radius" {
   contest = contest_of([[0, 0, 0, 0, 0, 0], [0, 0, 900, 0, 0, 0]], 1)
   expect contest.leaders == [0, 1, 1, 1, 0, 0]
-  expect contest.confidence(1) == [false, true, true, true, false, false]
+  expect contest.is_confident == [false, true, true, true, false, false]
 }
 
 test "a window that the edge cuts off needs a smaller lead" {
-  expect contest_of([[0, 0, 0, 0], [0, 70, 0, 0]], 1).confidence(1) == [true, false, false, false]
+  expect contest_of([[0, 0, 0, 0], [0, 70, 0, 0]], 1).is_confident == [true, false, false, false]
 }

@@ -7,8 +7,7 @@
 
 import cpu/simd512
 import ./contest { Shot }
-import ./sharpness { Brightness, Level }
-import ./window { Rows }
+import ./sharpness { Level }
 
 // The vote and the gap advice take a rise in detail of a quarter for a change of focus. So a shot
 // with less than this much of the others' brightness makes them all look sharper.
@@ -16,12 +15,6 @@ const min_percent = 80
 
 // The sum of the pixels' brightness, and of its square.
 pub data Light { sum: u64 = 0, squares: u64 = 0 }
-
-pub fn Light.of(brightness: Brightness, rows: Rows) -> Light {
-  var light = Light {}
-  for y in rows.top..rows.bottom { light.add(row_light(brightness.row(y))) }
-  light
-}
 
 pub fn Light.add(edit self, other: Light) {
   @sum += other.sum

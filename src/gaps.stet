@@ -4,7 +4,7 @@
 // so that's decided by the tiles that lie midway between two shots, and are about as good in both.
 // If those are crisp then the two shots overlap, and if they're soft then there's a gap.
 
-import ./tiles { Tile, tile_size }
+import ./tiles { tile_size }
 import ./verdicts { Verdict, neighbors }
 
 // A tile is midway between two shots if the weaker has this share of the stronger one's detail. In
@@ -35,8 +35,7 @@ type Slot = covered | open | unknown
 data Placed { verdict: Verdict, slot: Size, is_sure: Bool }
 
 // Returns the gaps in focus order, or none if no part of the picture changes with focus.
-pub fn find(tiles: [Tile], shot_count: Size) -> List<Gap>? {
-  judged = verdicts.judge(tiles)
+pub fn find(judged: [Verdict], shot_count: Size) -> List<Gap>? {
   if judged.is_empty() { return none }
 
   soft = judged.filter(verdict => verdict.is_soft)

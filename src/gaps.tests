@@ -1,11 +1,15 @@
+import ./merge
+import ./rig
 import ./scenes
 import ./stack { Survey }
-import ./tiles { Reading }
+import ./tiles { Reading, Tile }
 
 fn gaps_of(depths: [Int], noise: Int) -> List<Gap>? {
-  var survey = Survey.new(scenes.slope, 4)
-  for picture in scenes.shoot(depths, noise) { survey.add(picture) }
-  find(survey.tiles(), depths.size)
+  merge.find_gaps(Survey.of(rig.job_of(scenes.shoot(depths, noise), 4, 2)))
+}
+
+fn find_among(tiles: [Tile], shot_count: Size) -> List<Gap>? {
+  find(verdicts.judge(tiles.map(verdicts.examine)), shot_count)
 }
 
 fn slots_of(depths: [Int]) -> List<Size>? {
@@ -57,15 +61,15 @@ fn patch(column: Size, depth: F64, crispness: F64) -> List<Tile> {
 test "a smooth surface is only taken for a gap if the shots aren't seen to overlap" {
   (smooth, overlap_before, overlap_after) =
     (patch(0, 2.0, 0.1), patch(3, 1.5, 0.5), patch(6, 2.5, 0.5))
-  expect find(smooth + overlap_before + overlap_after, 5) == some([])
+  expect find_among(smooth + overlap_before + overlap_after, 5) == some([])
 
   bounds = Area { left: 0, top: 0, right: 63, bottom: 63 }
-  expect find(smooth + overlap_before, 5)
+  expect find_among(smooth + overlap_before, 5)
     == some([Gap { slot: 3, is_guess: false, soft_pixels: 4096, bounds }])
-  expect find(patch(0, 1.9, 0.1) + patch(3, 0.0, 0.5), 5)
+  expect find_among(patch(0, 1.9, 0.1) + patch(3, 0.0, 0.5), 5)
     == some([Gap { slot: 2, is_guess: true, soft_pixels: 4096, bounds }])
 }
 
 test "a soft tile or two isn't a gap" {
-  expect find(patch(0, 1.5, 0.1)[..2].list() + patch(3, 0.0, 0.5), 5) == some([])
+  expect find_among(patch(0, 1.5, 0.1)[..2].list() + patch(3, 0.0, 0.5), 5) == some([])
 }

@@ -4,7 +4,7 @@ import ./exposure { Light }
 import ./picture { Layout }
 import ./sharpness { Filter, shrink_factor }
 import ./tiles { TileSums, tile_size }
-import ./window { Radius }
+import ./window { Radius, Rows }
 
 // `detail` has the latest `depth` rows, and then a row of zeros. Each row has `margin` zeros before
 // it, and enough after it for a vector that starts near its end.
@@ -17,7 +17,7 @@ pub type Gauge {
   stride: Size,
   pub readonly detail: List<u16>,
   coarse_detail: List<u16>,
-  pub tiles: TileSums,
+  tiles: TileSums,
   pub readonly light: Light = Light {},
 }
 
@@ -44,10 +44,17 @@ pub fn Gauge.new(layout: Layout, radius: Radius, depth: Size) -> Gauge {
 }
 
 // Where a row's first pixel is in `detail`. A row outside the picture has zeros.
-pub fn Gauge.detail_start(self, y: Int) -> Size {
+fn Gauge.detail_start(self, y: Int) -> Size {
   slot = if 0 <= y < @layout.height { y % @depth } else { @depth }
   slot * @stride + @margin
 }
+
+// Where each row starts in `detail`, for these rows with a border of `radius` on every side.
+pub fn Gauge.window_starts(self, rows: Rows, radius: Radius) -> List<Size> {
+  List.filled_by(rows.count() + 2 * radius, k => @detail_start(rows.top - radius + k) - radius)
+}
+
+pub fn Gauge.into_tiles(take self) -> TileSums { take @tiles }
 
 // A row's detail is known once two more have been added, or the last has.
 pub fn Gauge.add_row(edit self, row: [u8]) {

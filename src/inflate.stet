@@ -51,7 +51,7 @@ pub type Bookmark {
   is_last_block: Bool = false,
   sizes: Sizes = Sizes {},
   pace: Pace = Pace {},
-  checksum: u32 = adler.start,
+  pub readonly checksum: u32 = adler.start,
   recent: List<u8> = [],
   unread: Size = 0,
 }

@@ -1,11 +1,11 @@
 // focusstack --out FOLDER SHOT...
 import cli
+import file_changes { save_by_writer }
 import io
 import system
 import ./advice { advise, label }
 import ./frame_map { max_shots }
-import ./merge { Merged }
-import ./png
+import ./merge { Plan }
 import ./shot_files { BadShot }
 import ./window { Radius }
 
@@ -36,32 +36,43 @@ fn refuse_overwriting(shots: [cli.File], folder: Path) {
   }
 }
 
-fn merge_shots(options: Options) -> Merged {
+fn plan_merge(options: Options) -> Plan {
   refuse_overwriting(options.shots, options.out.path())
-  merge.merge(options.shots, options.radius, options.soften)
+  merge.make_plan(options.shots, options.radius, options.soften)
 }
 
-fn save(folder: Path, merged: Merged, shot_count: Size, advice: Str) {
-  picture = merged.photo.picture
+fn save(folder: Path, plan: Plan, shots: [cli.File], advice: Str) {
   io.make_folders(folder)
-  io.save("{folder}/{merged_name}", png.encode(picture, merged.photo.display))
-  io.save("{folder}/{map_name}", frame_map.encode(picture.layout, merged.map, shot_count))
+  save_by_writer("{folder}/{map_name}", (edit map) => {
+    save_by_writer(
+      "{folder}/{merged_name}",
+      (edit picture) => plan.write(shots, edit picture, edit map),
+    )
+  })
+
   io.save("{folder}/{advice_name}", advice)
+}
+
+fn refuse(bad: BadShot) -> u8 {
+  io.report(2, "focusstack: {bad.name}: {system.unquoted_line(bad.problem)}")
 }
 
 fn main() -> u8 {
   options = cli.read<Options>("focusstack") catch e { return cli.report(e) }
-  merged = merge_shots(options) catch e {
+  plan = plan_merge(options) catch e {
     return match e {
-      BadShot(bad) => io.report(2, "focusstack: {bad.name}: {system.unquoted_line(bad.problem)}")
+      BadShot(bad) => refuse(bad)
       io.Error(reason) => io.report(2, "focusstack: {reason}")
     }
   }
 
-  labels = merged.good_shots.map(shot => label(shot, options.shots[shot].text()))
-  advice = advise(merged.gaps, labels, merged.photo.picture.layout)
-  save(options.out.path(), merged, options.shots.size, advice) catch e {
-    return io.report(3, "focusstack: {e}")
+  labels = plan.survey.good_shots.map(shot => label(shot, options.shots[shot].text()))
+  advice = advise(plan.gaps, labels, plan.job.layout)
+  save(options.out.path(), plan, options.shots, advice) catch e {
+    return match e {
+      BadShot(bad) => refuse(bad)
+      io.Error(reason) => io.report(3, "focusstack: {reason}")
+    }
   }
 
   Stdout.write(advice)

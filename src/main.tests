@@ -4,8 +4,8 @@ import ./model
 import ./picture { Layout, Picture }
 import ./png { Chunk, Photo }
 import ./pnm
+import ./rig
 import ./scenes
-import ./stack { Survey }
 
 const layout = Layout { width: 40, height: 4, color: :rgb, depth: :bits8 }
 const profile = Chunk { name: "iCCP".bytes, body: "wide gamut".bytes }
@@ -273,13 +273,11 @@ test "with a camera's curve, nor does a black shot or a failed try at the sharpe
 fn expect_every_shot_counts(shots: [Picture]) {
   scenarios.run(main, autostart: false, () => {
     names = List.filled_by(shots.size, k => "shot{k}")
-    var survey = Survey.new(shots[0].layout, 4)
-    for k, picture in shots {
-      write_shot(names[k], picture)
-      survey.add(picture)
-    }
+    for k, picture in shots { write_shot(names[k], picture) }
 
-    expect results_of(names).numbers == survey.into_map().map(shot => u8(shot + 1))
+    merged = rig.merged(rig.job_of(shots, 4, 2))
+    expect merged.good_shots.size == shots.size
+    expect results_of(names).numbers == merged.map.map(shot => u8(shot + 1))
   })
 }
 

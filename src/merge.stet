@@ -1,95 +1,95 @@
-// Merges a stack's files in two passes. The first chooses the shots, and the second blends them.
-// If the first finds dark shots, it's made again without them.
+// Merges a stack's files in two passes. The first chooses the shots, and the second writes the
+// picture and the map.
 
 import cli
-import ./blend { Blend }
-import ./contest { Shot }
-import ./exposure
+import cores
+import file_changes { Writer }
+import parallel
+import ./frame_map
 import ./gaps { Gap }
-import ./picture { Layout }
-import ./png { Chunk, Photo }
-import ./shot_files { BadShot, each_shot }
-import ./stack { Survey }
-import ./window { Radius }
+import ./png { Chunk, Joiner }
+import ./render
+import ./schedule { Schedule }
+import ./shot_files { BadShot }
+import ./source { Unusable }
+import ./stack { Job, Survey }
+import ./tiles { Tile }
+import ./vote { Winners }
+import ./window { Radius, Rows }
+import ./verdicts
 
-// The map numbers the shots among all the files, but a gap's slot counts only `good_shots`.
-pub data Merged { photo: Photo, good_shots: List<Shot>, map: List<Shot>, gaps: List<Gap>? }
+// The map numbers the shots among all the files, but a gap's slot counts only the good ones.
+pub data Plan { job: Job, survey: Survey, winners: Winners, display: List<Chunk>, gaps: List<Gap>? }
 
-// What the first pass learns. `display` is the first good shot's.
-data Plan {
-  layout: Layout,
-  display: List<Chunk>,
-  checksums: List<u32>,
-  good_shots: List<Shot>,
-  map: List<Shot>,
-  gaps: List<Gap>?,
-}
-
-// One reading of some of the shots. The survey numbers them from 0.
-data Pass { survey: Survey, display: List<Chunk>, checksums: List<u32> }
-
-pub fn merge(files: [cli.File], radius: Radius, soften: Radius) -> Merged {
+// Reads and checks every shot.
+pub fn make_plan(files: [cli.File], radius: Radius, soften: Radius) -> Plan {
   require files.size > 0
 
-  Plan { layout, display, checksums, good_shots, map, gaps } = make_plan(files, radius)
-  var blend = Blend.new(layout, soften, map)
-  each_shot(files, named_shots(map, files.size), checksums, (shot, loaded) => {
-    picture = loaded.photo.picture
-    if picture.layout != layout { fail shot_files.changed(files[shot]) }
-    blend.add(shot, picture)
+  sources = shot_files.open(files)
+  layout = sources[0].layout
+  has_png = sources.any(source => source.start is :in_png(_))
+  schedule = Schedule.best(layout, radius, soften, files.size, has_png)
+  job = Job { sources, layout, radius, soften, schedule }
+  survey = Survey.of(job) catch Unusable(fault) { fail refusal(files, job, fault) }
+  display = survey.display(job) catch Unusable(fault) { fail refusal(files, job, fault) }
+  for shot in survey.good_shots {
+    shot_files.refuse_if_changed(files[shot], job.sources[shot].origin)
+  }
+
+  (winners, gaps) = (Winners.of(layout.width, survey.choices), find_gaps(survey))
+  Plan { job, survey, winners, display, gaps }
+}
+
+// If no file is at fault now, the shot must have changed while it was read.
+fn refusal(files: [cli.File], job: Job, fault: Unusable) -> BadShot {
+  shot_files.refuse_first_bad(files, job.sources[..=fault.shot].map(source => source.origin))
+  shot_files.changed(files[fault.shot])
+}
+
+pub fn find_gaps(survey: Survey) -> List<Gap>? {
+  columns = survey.tiles[0].columns
+  findings = parallel.filled_by(survey.tiles[0].count(), tile => {
+    readings = survey.good_shots.map(shot => survey.tiles[shot].reading(tile))
+    verdicts.examine(Tile { column: tile % columns, row: tile / columns, readings })
   })
 
-  picture = blend.finish()
-  Merged { photo: Photo { picture, display }, good_shots, map, gaps }
+  gaps.find(verdicts.judge(findings), survey.good_shots.size)
 }
 
-fn make_plan(files: [cli.File], radius: Radius) -> Plan {
-  var pass = survey_shots(files, List.filled_by(files.size, k => Shot(k)), [], radius)
-  checksums = pass.checksums
-  good_shots = exposure.good_shots(pass.survey.lights())
+// A band of each file.
+data Part { picture: png.Band, map: List<u8> }
+data Outputs { picture: Writer, map: Writer, joiner: Joiner }
 
-  // Which shots are dark isn't known until all have been seen, and a survey can't forget one.
-  if good_shots.size < files.size { pass = survey_shots(files, good_shots, checksums, radius) }
+pub fn Plan.write(self, files: [cli.File], edit picture: Writer, edit map: Writer) {
+  layout = @job.layout
+  picture.add(png.head(layout, @display))
+  map.add(frame_map.header(layout, files.size))
+  outputs = cores.fold(
+    @job.schedule.bands(),
+    :in_order,
+    Outputs { picture: picture.take(), map: map.take(), joiner: Joiner.new(layout) },
+    rows => @part(rows),
+    (edit out, take part) => {
+      out.picture.add(out.joiner.lead_in(part.picture))
+      out.picture.add(part.picture.chunks)
+      out.map.add(part.map)
+    },
+  ) catch Unusable(fault) {
+    fail refusal(files, @job, fault)
+  }
 
-  Pass { survey, display, .. } = take pass
-  layout = survey.layout
-  found = gaps.find(survey.tiles(), good_shots.size)
-  var map = survey.into_map()
-  for edit shot in map { shot = good_shots[shot] }
-  Plan { layout, display, checksums, good_shots, map, gaps: found }
+  Outputs { picture: picture_out, map: map_out, joiner } = take outputs
+  (picture, map) = (picture_out, map_out)
+  picture.add(joiner.tail())
 }
 
-// `earlier_checksums` is empty unless the files have been read before.
-fn survey_shots(
-  files: [cli.File],
-  shots: [Shot],
-  earlier_checksums: [u32],
-  radius: Radius,
-) -> Pass {
-  var started: Survey? = none, display = List<Chunk>(), checksums = List<u32>()
-  each_shot(files, shots, earlier_checksums, (shot, loaded) => {
-    picture = loaded.photo.picture
-    if shot == shots[0] {
-      started = Survey.new(picture.layout, radius)
-      display = loaded.photo.display
-    }
+fn Plan.part(self, rows: Rows) -> Part {
+  (rendered, layout) = (render.band(@job, @survey, @winners, rows), @job.layout)
+  var map = List<u8>()
+  map.reserve(rows.count() * layout.width)
+  for y in rows.top..rows.bottom {
+    frame_map.add_row(rendered.chart.from(0, y)[..layout.width], @job.sources.size, edit map)
+  }
 
-    edit survey = started else panic("the first shot starts the survey")
-    if picture.layout != survey.layout {
-      problem = "it's {picture.layout.describe()}, but the first shot is {survey.layout.describe()}"
-      fail BadShot { name: files[shot].text(), problem }
-    }
-
-    survey.add(picture)
-    checksums.push(loaded.checksum)
-  })
-
-  Pass { survey: started.take() else panic("there's at least one shot"), display, checksums }
-}
-
-// A shot that the map never names needn't be read again.
-fn named_shots(map: [Shot], shot_count: Size) -> List<Shot> {
-  var is_named = List.filled(shot_count, false)
-  for shot in map { is_named[shot] = true }
-  List.filled_by(shot_count, k => Shot(k)).filter(shot => is_named[shot])
+  Part { picture: png.Band.of(layout, rendered.pixels), map }
 }

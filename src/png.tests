@@ -1,6 +1,7 @@
 import random
 import ./model
 import ./png_rows { Reader }
+import ./window { Rows }
 
 type Extent = Int where 1 <= it <= 12
 
@@ -46,13 +47,22 @@ fn png_file(
 fn by_rows(file: [u8]) -> Photo {
   var reader = Reader.new(file.first_items(head_size), file.size), bytes = List<u8>()
   layout = reader.layout
-  for y in 0..layout.height by 20 {
-    var again = copy reader
-    var rows = List<u8>.filled(min(20, layout.height - y) * layout.row_bytes(), 0)
-    reader.read(edit rows, (at, edit into) => into.copy_from(file[at..at + into.size]))
-    bytes.extend(rows)
-    again.read(edit rows, (at, edit into) => into.copy_from(file[at..at + into.size]))
-    expect bytes.ends_with(rows)
+  for top in 0..layout.height by 20 {
+    rows = Rows { top, bottom: min(top + 20, layout.height) }
+    var again = copy reader, ring = List<u8>.filled(24 * layout.row_bytes(), 0), repeat = List<u8>()
+    checksum = reader.read(
+      rows,
+      edit ring,
+      (at, edit into) => into.copy_from(file[at..at + into.size]),
+      group => bytes.extend(group),
+    )
+    expect again.read(
+      rows,
+      edit ring,
+      (at, edit into) => into.copy_from(file[at..at + into.size]),
+      group => repeat.extend(group),
+    ) == checksum
+    expect bytes.ends_with(repeat)
   }
 
   display = reader.display((at, edit into) => into.copy_from(file[at..at + into.size]))

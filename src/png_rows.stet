@@ -9,6 +9,7 @@ import ./picture { Layout, Unreadable }
 import ./png { Chunk, Role, head_size }
 import ./png_filters { Filter }
 import ./png_wavefront
+import ./window { Rows }
 
 // The chunk that a walk through the file is in. `checksum` is that of its bytes so far.
 data Inside { role: Role, left: Size, checksum: u32 }
@@ -21,13 +22,7 @@ data Place { offset: Size, data_offset: Size = 0, inside: Inside? = none, is_at_
 data Walk { file_size: Size, place: Place, places: List<Place> = [], display: List<Size> = [] }
 
 // A copy carries on from the same row.
-pub type Reader {
-  pub readonly layout: Layout,
-  walk: Walk,
-  mark: Bookmark,
-  above: List<u8>,
-  rows_left: Size,
-}
+pub type Reader { pub readonly layout: Layout, walk: Walk, mark: Bookmark, above: List<u8> }
 
 pub fn Reader.new(head: [u8], file_size: Size) -> Reader {
   layout = png.read_layout(head)
@@ -42,45 +37,52 @@ pub fn Reader.new(head: [u8], file_size: Size) -> Reader {
     walk: Walk { file_size, place: Place { offset: head_size } },
     mark: Bookmark.new(),
     above: List.filled(layout.row_bytes(), 0),
-    rows_left: layout.height,
   }
 }
 
-// Fills `rows` with the next rows. After the last, it checks the rest of the file.
-pub fn Reader.read<E>(edit self, edit rows: [u8], read_at: fn(Size, edit [u8]) fails E) {
+// Reads the next rows as `Source.read` does. After the last, it checks the rest of the file.
+pub fn Reader.read<E>(
+  edit self,
+  rows: Rows,
+  edit ring: [u8],
+  read_at: fn(Size, edit [u8]) fails E,
+  visit: fn([u8]),
+) -> u32 {
   size = @above.size
-  count = rows.size / size
   edit walk = @walk
   walk.rewind(@mark.offset())
   mark = replace(edit @mark, Bookmark.new())
-  var inflater = Inflater.resume(mark, walk.place.data_offset, rows.size + count)
+  var inflater = Inflater.resume(mark, walk.place.data_offset, rows.count() * (size + 1))
   var filters = List<Filter>(), code = [u8(0)]
+  rows.each_group(
+    png_wavefront.rows_at_once(@layout.pixel_bytes()),
+    size,
+    edit ring,
+    (_, edit group) => {
+      filters.clear()
+      for y in 0..group.size / size {
+        inflater.read(edit code, (edit into) => walk.next_data(edit into, read_at))
+        filters.push(Filter.all.get(code[0]) else fail Unreadable.damaged)
+        inflater.read(edit group.chunk(y, size), (edit into) => walk.next_data(edit into, read_at))
+      }
 
-  // The filters are undone while the rows are still in the cache.
-  for first in 0..count by 16 {
-    edit group = rows[first * size..min(first + 16, count) * size]
-    filters.clear()
-    for y in 0..group.size / size {
-      inflater.read(edit code, (edit into) => walk.next_data(edit into, read_at))
-      filters.push(Filter.all.get(code[0]) else fail Unreadable.damaged)
-      inflater.read(edit group.chunk(y, size), (edit into) => walk.next_data(edit into, read_at))
-    }
+      png_wavefront.undo(filters, @layout.pixel_bytes(), @above, edit group)
+      @above.copy_from(group.last_items(size))
+      visit(group)
+    },
+  )
 
-    png_wavefront.undo(filters, @layout.pixel_bytes(), @above, edit group)
-    @above.copy_from(group.last_items(size))
-  }
-
-  @rows_left -= count
-  if @rows_left == 0 {
+  if rows.bottom == @layout.height {
     inflater.finish((edit into) => walk.next_data(edit into, read_at))
   }
 
   @mark = inflater.into_bookmark()
+  @mark.checksum
 }
 
 // Returns the chunks that say how to show the pixels. Some may come after the last row.
 pub fn Reader.display<E>(self, read_at: fn(Size, edit [u8]) fails E) -> List<Chunk> {
-  require @rows_left == 0
+  require @walk.place.is_at_end
 
   @walk.display.map(offset => {
     var bytes = List<u8>.filled(4, 0)

@@ -22,11 +22,15 @@ data Front {
   corner: Vector = [0; 64],
 }
 
+pub fn rows_at_once(pixel_bytes: Size) -> Size {
+  if pixel_bytes <= 4 { 16 } else { 8 }
+}
+
 // `rows` has a row for each filter, and `above` is the finished row before them.
 pub fn undo(filters: [Filter], pixel_bytes: Size, above: [u8], edit rows: [u8]) {
   require rows.size == filters.size * above.size
 
-  lanes = if pixel_bytes <= 4 { 16 } else { 8 }
+  lanes = rows_at_once(pixel_bytes)
   var y: Size = 0
   while y < filters.size {
     count = if y + lanes <= filters.size { lanes } else { 1 }

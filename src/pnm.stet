@@ -9,6 +9,17 @@ const line_ends = ascii_set("\r\n")
 
 // Takes the file, so that its memory can become the picture's.
 pub fn decode(take file: List<u8>) -> Picture {
+  (layout, header_size) = read_header(file, file.size)
+  file.remove_range(0, header_size)
+  Picture { layout, bytes: file }
+}
+
+// Returns the layout and the size of the header. `file` needs only the first of the file's bytes.
+pub fn read_header(file: [u8], file_size: Size) -> (Layout, Size) {
+  claim if succeeds {
+    result.1 <= file.size and file_size - result.1 == i128(result.0.row_bytes()) * result.0.height
+  }
+
   color: Color = match file[..] {
     ['P', '5', ..] => :gray
     ['P', '6', ..] => :rgb
@@ -27,13 +38,12 @@ pub fn decode(take file: List<u8>) -> Picture {
   // Exactly one blank ends the header, since the first sample may look like another.
   separator = file.get(at) else fail Unreadable.truncated
   if not blanks.has(separator) { fail Unreadable.bad_header }
-  file.remove_range(0, at + 1)
 
   layout = Layout { width, height, color, depth }
-  expected = i128(layout.row_bytes()) * height
-  if file.size < expected { fail Unreadable.truncated }
-  if file.size > expected { fail Unreadable.extra_data }
-  Picture { layout, bytes: file }
+  expected = i128(layout.row_bytes()) * height + at + 1
+  if file_size < expected { fail Unreadable.truncated }
+  if file_size > expected { fail Unreadable.extra_data }
+  (layout, at + 1)
 }
 
 // Reads the header's next number, after any blanks and comments.

@@ -4,84 +4,17 @@
 // blur. The blur takes out most of a sensor's noise, which would otherwise look like detail.
 
 import cpu/simd512
-import ./picture { Layout, Picture }
-import ./window { Plane, Rows, slid }
+import ./picture { Layout }
+import ./window { slid }
 
 // Brightness has 12 bits, so that the filter's sums fit in 16-bit lanes.
 pub type Level = i16 where 0 <= it < 4096
 
 // How far the filter reaches from its pixel.
-const reach = 2
+pub const reach = 2
 
 // Coarse detail is measured by the same filter, on a copy that's this many times smaller.
 pub const shrink_factor = 4
-
-// How many of the picture's rows the filter reaches across in that copy.
-pub const coarse_reach = reach * shrink_factor
-
-// The brightness of some rows. It has a border of `reach` pixels on every side, in which the
-// picture's edge is repeated.
-pub type Brightness { width: Size, rows: Rows, levels: List<Level> }
-
-pub fn Brightness.of(picture: Picture, rows: Rows) -> Brightness {
-  Brightness.filled_by(picture.layout.width, rows, (y, edit line) => {
-    convert_row(picture.layout, picture.row(y.clamp(0, picture.layout.height - 1)), edit line)
-  })
-}
-
-// Returns the mean of each whole block of `shrink_factor` pixels each way. There has to be one.
-pub fn Brightness.shrunk(self) -> Brightness {
-  require @width >= shrink_factor
-
-  rows = Rows { top: @rows.top.ceil_div(shrink_factor), bottom: @rows.bottom / shrink_factor }
-  Brightness.filled_by(@width / shrink_factor, rows, (y, edit line) => {
-    top = y.clamp(rows.top, rows.bottom - 1) * shrink_factor
-    shrink_rows(@row(top), @row(top + 1), @row(top + 2), @row(top + 3), edit line)
-  })
-}
-
-// Calls `fill` for each row, including those of the border.
-fn Brightness.filled_by(width: Size, rows: Rows, fill: fn(Int, edit [Level])) -> Brightness {
-  stride = width + 2 * reach
-  var levels = List<Level>.filled(stride * (rows.count() + 2 * reach), 0)
-  for y in rows.top - reach..rows.bottom + reach {
-    edit line = levels.chunk(y - rows.top + reach, stride)
-    fill(y, edit line[reach..reach + width])
-    (left, right) = (line[reach], line[reach + width - 1])
-    line[..reach].fill(left)
-    line[reach + width..].fill(right)
-  }
-
-  Brightness { width, rows, levels }
-}
-
-pub fn Brightness.row(self, y: Int) -> [Level] { @bordered_row(y)[reach..reach + @width] }
-
-fn Brightness.bordered_row(self, y: Int) -> [Level] {
-  @levels.chunk(y - @rows.top + reach, @width + 2 * reach)
-}
-
-pub fn Brightness.detail(self, rows: Rows) -> Plane {
-  require @rows.top <= rows.top, rows.bottom <= @rows.bottom
-
-  var plane = Plane.zeros(@width, rows)
-  var smooth = List<Sum>.filled(@width + 2 * reach, 0)
-  var bend = List<Bend>.filled(@width + 2 * reach, 0)
-  for y in rows.top..rows.bottom {
-    filter_down(
-      @bordered_row(y - 2),
-      @bordered_row(y - 1),
-      @bordered_row(y),
-      @bordered_row(y + 1),
-      @bordered_row(y + 2),
-      edit smooth,
-      edit bend,
-    )
-    filter_across(smooth, bend, edit plane.row(y))
-  }
-
-  plane
-}
 
 // Each layout gets a loop of its own, since a pixel's size has to be a constant for vector code.
 pub simd fn convert_row(layout: Layout, row: [u8], edit out: [Level]) {
@@ -131,40 +64,6 @@ pub simd fn shrink_rows(a: [Level], b: [Level], c: [Level], d: [Level], edit out
 
 inline fn sum_of_4(row: [Level], x: Int) -> u16 {
   u16(row[4 * x] + row[4 * x + 1] + row[4 * x + 2] + row[4 * x + 3])
-}
-
-// The blur and a second difference together have the taps -1 1 0 1 -1 along the difference, and
-// 1 1 1 across it. So the filter splits into a pass down the columns and a pass along the row.
-type Sum = i16 where 0 <= it < 3 * 4096
-type Bend = i16 where -2 * 4096 < it < 2 * 4096
-
-simd fn filter_down(
-  far_above: [Level],
-  above: [Level],
-  middle: [Level],
-  below: [Level],
-  far_below: [Level],
-  edit smooth: [Sum],
-  edit bend: [Bend],
-) {
-  require far_above.size == middle.size, above.size == middle.size, below.size == middle.size
-  require far_below.size == middle.size, smooth.size == middle.size, bend.size == middle.size
-
-  for x in 0..middle.size {
-    near = above[x] + below[x]
-    smooth[x] = near + middle[x]
-    bend[x] = near - far_above[x] - far_below[x]
-  }
-}
-
-simd fn filter_across(smooth: [Sum], bend: [Bend], edit detail: [u16]) {
-  require smooth.size == detail.size + 2 * reach, bend.size == smooth.size
-
-  for x in 0..detail.size {
-    across = smooth[x + 1] + smooth[x + 3] - smooth[x] - smooth[x + 4]
-    down = bend[x + 1] + bend[x + 2] + bend[x + 3]
-    detail[x] = u16(across.abs()) + u16(down.abs())
-  }
 }
 
 // Measures a picture whose rows are added in order. `levels` has the brightness of the latest ones,
@@ -222,6 +121,11 @@ pub fn Filter.write_detail(edit self, edit out: [u16]) {
   out[@width..padded].fill(0)
   @measured += 1
 }
+
+// The blur and a second difference together have the taps -1 1 0 1 -1 along the difference, and
+// 1 1 1 across it. So the filter splits into a pass down the columns and a pass along the row.
+type Sum = i16 where 0 <= it < 3 * 4096
+type Bend = i16 where -2 * 4096 < it < 2 * 4096
 
 // The pass down the columns runs one vector ahead of the pass along the row.
 simd fn filter_rows(

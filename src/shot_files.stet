@@ -1,57 +1,90 @@
-// Reads the shots. A deep stack doesn't fit in memory, so each pass reads the files afresh, and
-// only one for each core is held at a time.
+// Opens the shots, and says what's wrong with any that can't be used.
 
 import cli
 import cores
-import crc
 import io
-import ./contest { Shot }
-import ./picture { Unreadable }
-import ./png { Photo }
+import ./picture { Layout, Unreadable }
+import ./png
 import ./pnm
+import ./source { Origin, Source }
 
 // Says which shot can't be used, and why.
 pub data BadShot { name: Text, problem: Text }
 
-pub data Loaded { photo: Photo, checksum: u32 }
+// The sources all have the same layout.
+pub fn open(files: [cli.File]) -> List<Source> {
+  var sources = List<Source>()
+  for file in files {
+    origin = origin_of(file) catch error {
+      refuse_first_bad(files, sources.map(source => source.origin))
+      fail error
+    }
 
-fn decode(take bytes: List<u8>) -> Photo {
-  if bytes.starts_with(png.signature) {
-    png.decode(bytes)
+    opened: Source? = some(Source.of(origin)) catch _ { none }
+    if opened is some(source) and source.layout == (sources.first()?.layout else source.layout) {
+      sources.push(source)
+    } else {
+      refuse_first_bad(files, sources.map(source => source.origin) + [origin])
+      fail changed(file)
+    }
+  }
+
+  sources
+}
+
+fn origin_of(file: cli.File) -> Origin {
+  if io.stat(file.path()) is some(stat) and stat.kind is :file {
+    :on_disk(file, stat)
   } else {
-    Photo { picture: pnm.decode(bytes) }
+    :held(io.read(file.path()))
   }
 }
 
-fn load(file: cli.File, earlier_checksum: u32?) -> Loaded {
-  bytes = io.read(file.path())
-  checksum = crc.crc32(0, bytes)
-  if earlier_checksum is some(earlier) and earlier != checksum { fail changed(file) }
-  photo = decode(bytes) catch Unreadable(reason) {
+// The merge reads the shots side by side, so the first fault that it meets may not be the first in
+// the stack, or even in its file. This reads the files whole and in order, and fails at that one.
+pub fn refuse_first_bad(files: [cli.File], origins: [Origin]) {
+  var first: Layout? = none
+  for batch in List.filled_by(origins.size, shot => shot).chunks(cores.count()) {
+    for k, layout in cores.map(batch, shot => checked_layout(files[shot], origins[shot])) {
+      expected = first else layout
+      if layout != expected {
+        problem = "it's {layout.describe()}, but the first shot is {expected.describe()}"
+        fail BadShot { name: files[batch[k]].text(), problem }
+      }
+
+      first = expected
+    }
+  }
+}
+
+fn checked_layout(file: cli.File, origin: Origin) -> Layout {
+  bytes = if origin is :held(held) { copy held } else { io.read(file.path()) }
+  layout_of(bytes) catch Unreadable(reason) {
     fail BadShot { name: file.text(), problem: reason.message }
   }
+}
 
-  Loaded { photo, checksum }
+fn layout_of(take bytes: List<u8>) -> Layout {
+  if bytes.starts_with(png.signature) {
+    png.decode(bytes).picture.layout
+  } else {
+    pnm.decode(bytes).layout
+  }
+}
+
+// A pipe is read again, and a file has to have its old size and time.
+pub fn refuse_if_changed(file: cli.File, origin: Origin) {
+  is_same = match origin {
+    :on_disk(_, stat) => io.stat(file.path()) == stat
+    :held(bytes) => io.read(file.path()) == bytes
+  }
+
+  if not is_same { fail changed(file) }
 }
 
 pub fn changed(file: cli.File) -> BadShot {
   BadShot {
     name: file.text(),
     problem: "it changed during the merge, or is a pipe, which can't be read twice",
-  }
-}
-
-// Passes each of these shots to `visit`, in order. `checksums` has each file's from the first pass,
-// and is empty during that pass.
-pub fn each_shot<E>(
-  files: [cli.File],
-  shots: [Shot],
-  checksums: [u32],
-  visit: fn(Shot, Loaded) fails E,
-) {
-  for batch in shots.chunks(cores.count()) {
-    for k, loaded in cores.map(batch, shot => load(files[shot], checksums.get(shot))) {
-      visit(batch[k], loaded)
-    }
   }
 }

@@ -1,12 +1,14 @@
 import random
-import ./blend { Blend }
 import ./model
-import ./picture { Color, Depth }
+import ./picture { Color, Depth, Picture }
+import ./render
+import ./rig { Cuts }
+import ./vote { Winners }
 
 // The long side crosses a strip, or several cells of the vote.
 type Long = Int where 1 <= it <= 80
 type Short = Int where 1 <= it <= 4
-type SmallRadius = Int where 0 <= it <= 3
+type SmallRadius = Int where 0 <= it <= 4
 type ShotCount = Int where 1 <= it <= 4
 
 data Sample { long: Long, short: Short, is_tall: Bool, color: Color, depth: Depth, seed: u32 }
@@ -24,33 +26,35 @@ fn Sample.shots(self, count: Int) -> List<Picture> {
     size = bytes.size
     for edit byte in bytes {
       if rng.below(size) < 2 { is_flat = not is_flat }
-      if is_flat { byte = u8(60 * shot) }
+      if is_flat { byte = u8(100 + 20 * shot) }
     }
 
     Picture { layout: @layout(), bytes }
   })
 }
 
-fn map_of(shots: [Picture], radius: Radius) -> List<Shot> {
-  var survey = Survey.new(shots[0].layout, radius)
-  for picture in shots { survey.add(picture) }
-  survey.into_map()
+// The model's choices among the good shots, numbered among all of them.
+fn model_choices(shots: [Picture], radius: Radius) -> (List<Shot>, List<Bool>) {
+  good = exposure.good_shots(shots.map(model_light))
+  (leaders, is_confident) = model.choices(good.map(shot => copy shots[shot]), radius)
+  (leaders.map(leader => good[leader]), is_confident)
 }
 
-fn merged(shots: [Picture], map: [Shot], soften: Radius) -> Picture {
-  var blend = Blend.new(shots[0].layout, soften, map)
-  for shot, picture in shots { blend.add(Shot(shot), picture) }
-  blend.finish()
+fn model_light(picture: Picture) -> exposure.Light {
+  Layout { width, height, .. } = picture.layout
+  levels = List.filled_by(width * height, at => model.brightness(picture, at % width, at / width))
+  exposure.Light { sum: u64(levels.sum()), squares: u64(levels.sum(level => level * level)) }
 }
 
 test "confident pixels get their sharpest shot, and the rest get the vote's" (
   sample: Sample,
   count: ShotCount,
   radius: SmallRadius,
+  cuts: Cuts,
 ) {
   shots = sample.shots(count)
-  map = map_of(shots, radius)
-  (leaders, is_confident) = model.choices(shots, radius)
+  map = rig.merged(rig.job_of(shots, radius, 2, cuts)).map
+  (leaders, is_confident) = model_choices(shots, radius)
   for pixel, shot in map {
     if is_confident[pixel] { expect shot == leaders[pixel] }
   }
@@ -63,10 +67,10 @@ test "a pixel is within the range of the shots that are named near it" (
   sample: Sample,
   count: ShotCount,
   soften: SmallRadius,
+  cuts: Cuts,
 ) {
   (shots, layout) = (sample.shots(count), sample.layout())
-  map = map_of(shots, 2)
-  picture = merged(shots, map, soften)
+  rig.Merged { map, picture, .. } = rig.merged(rig.job_of(shots, 2, soften, cuts))
   for pixel in 0..map.size {
     (x, y) = (pixel % layout.width, pixel / layout.width)
     named = model.window_around(layout, pixel, soften).map(neighbor => map[neighbor])
@@ -83,53 +87,70 @@ test "identical shots return the same picture" (
   count: ShotCount,
   radius: Radius,
   soften: Radius,
+  cuts: Cuts,
 ) {
   picture = model.noise(sample.layout(), sample.seed)
-  shots = List.filled(count, picture)
-  map = map_of(shots, radius)
-  expect map.all(shot => shot == 0)
-  expect merged(shots, map, soften) == picture
+  merged = rig.merged(rig.job_of(List.filled(count, picture), radius, soften, cuts))
+  expect merged.map.all(shot => shot == 0)
+  expect merged.picture == picture
 }
 
-test "a shot's light counts each pixel once" (sample: Sample, count: ShotCount, radius: Radius) {
-  (shots, layout) = (sample.shots(count), sample.layout())
-  var survey = Survey.new(layout, radius)
-  for picture in shots { survey.add(picture) }
+test "a shot's light counts each pixel once" (
+  sample: Sample,
+  count: ShotCount,
+  radius: Radius,
+  cuts: Cuts,
+) {
+  shots = sample.shots(count)
+  expect Survey.of(rig.job_of(shots, radius, 2, cuts)).lights == shots.map(model_light)
+}
 
-  expect survey.lights() == shots.map(picture => {
-    levels = List.filled_by(layout.width * layout.height, at => {
-      model.brightness(picture, at % layout.width, at / layout.width)
-    })
+// Each shot shows its own slanting slices of a subject, which has a plain backdrop above it and to
+// its right. Of the last two, one is only seen to be dark some way down, and the other starts dark.
+fn sliced_stack(color: Color, depth: Depth, seed: Int) -> List<Picture> {
+  layout = Layout { width: 170, height: 45, color, depth }
+  List.filled_by(5, shot => {
+    var bytes = model.noise(layout, seed + shot).bytes
+    for at in 0..bytes.size {
+      (x, y) = (at % layout.row_bytes() / layout.pixel_bytes(), at / layout.row_bytes())
+      if y < 10 or x > 140 or (x + y + seed) / 20 % 4 != min(shot, 3) { bytes[at] = 128 }
+      if (shot == 3 and y > seed % 20) or (shot == 4 and y < seed % 7) { bytes[at] /= 4 }
+    }
 
-    Light { sum: u64(levels.sum()), squares: u64(levels.sum(level => level * level)) }
+    Picture { layout, bytes }
   })
 }
 
-fn mean_of_square(values: [Int], width: Int, tile: Tile, size: Int) -> F64 {
-  var sum = 0
-  for y in 0..size {
-    for x in 0..size {
-      sum += values[(tile.row * size + y) * width + tile.column * size + x]
-    }
-  }
-
-  F64(sum) / F64(size * size)
+test "the whole merge agrees with the model, however the work is divided" (
+  color: Color,
+  depth: Depth,
+  soften: SmallRadius,
+  cuts: Cuts,
+  seed: u16,
+) {
+  shots = sliced_stack(color, depth, seed)
+  merged = rig.merged(rig.job_of(shots, 4, soften, cuts))
+  (leaders, is_confident) = model_choices(shots, 4)
+  expect merged.good_shots == [0, 1, 2, 4]
+  expect merged.map == model.vote(170, leaders, is_confident)
+  expect merged.picture == model.blend(shots, merged.map, soften)
 }
 
-test "each whole tile records the mean of the model's detail, at both scales" {
-  layout = Layout { width: 71, height: each(96, 102, 133), color: :gray, depth: :bits8 }
-  shots = [model.noise(layout, 1), model.noise(layout, 2)]
-  var survey = Survey.new(layout, each(0, 11))
-  for picture in shots { survey.add(picture) }
+test "a block is blended in the first pass if all around it is confident" {
+  survey = Survey.of(rig.job_of(sliced_stack(:rgb, :bits8, 0), 4, 2))
+  expect survey.kept[3][1] is :blended(_)
+}
 
-  found = survey.tiles()
-  expect found.map(tile => 2 * tile.row + tile.column)
-    == List.filled_by(layout.height / 32 * 2, k => k)
-  for shot, picture in shots {
-    (fine, coarse) = (model.detail(picture), model.detail(model.shrunk(picture)))
-    for tile in found {
-      expect tile.readings[shot].fine == mean_of_square(fine, 71, tile, 32)
-      expect tile.readings[shot].coarse == mean_of_square(coarse, 17, tile, 8)
-    }
-  }
+test "a shot that's different when it's read again is unusable" {
+  (shots, cuts) =
+    (sliced_stack(:gray, :bits8, 0), Cuts { batch_size: 1, is_png: each(false, true) })
+  survey = Survey.of(rig.job_of(shots, 4, 2, cuts))
+  var job = rig.job_of(shots, 4, 2, cuts)
+  if edit job.sources[1].origin is :held(bytes) { bytes[100] ^= 1 }
+  expect render.band(
+    job,
+    survey,
+    Winners.of(170, survey.choices),
+    job.schedule.bands()[0],
+  ) fails Unusable { shot: 1 }
 }

@@ -26,16 +26,30 @@ pub data Verdict {
   is_soft: Bool = false,
 }
 
+// What a tile shows by itself. `coarsest` is the most coarse detail that it has in any shot.
+pub type Finding { column: Size, row: Size, coarsest: F64, verdict: Verdict? }
+
+pub fn examine(tile: Tile) -> Finding {
+  Finding {
+    column: tile.column,
+    row: tile.row,
+    coarsest: coarsest(tile),
+    verdict: first_verdict(tile),
+  }
+}
+
 // Leaves out the tiles that say nothing about focus.
-pub fn judge(tiles: [Tile]) -> List<Verdict> {
-  most_coarse = Map.of(tiles, tile => ((tile.column, tile.row), coarsest(tile)))
-  var verdicts = tiles.filter_map(tile => {
+pub fn judge(take findings: List<Finding>) -> List<Verdict> {
+  most_coarse = Map.of(findings, tile => ((tile.column, tile.row), tile.coarsest))
+  var verdicts = List<Verdict>()
+  for edit tile in findings {
+    verdict = tile.verdict.take() else continue
     is_halo = neighbors(tile.column, tile.row).any(place => {
-      most_coarse.get(place) is some(amount) and coarsest(tile) < halo_share * amount
+      most_coarse.get(place) is some(amount) and tile.coarsest < halo_share * amount
     })
 
-    if is_halo { none } else { first_verdict(tile) }
-  })
+    if not is_halo { verdicts.push(verdict) }
+  }
 
   // This still finds a sharp tile if most of the subject is soft.
   ranked = verdicts.map(verdict => verdict.crispness).sorted_by(crispness => crispness)

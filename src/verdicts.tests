@@ -7,12 +7,14 @@ fn tile(column: Size, fine: F64, coarse: F64) -> Tile {
   }
 }
 
+fn judged(tiles: [Tile]) -> List<Verdict> { judge(tiles.map(examine)) }
+
 fn soft_columns(tiles: [Tile]) -> List<Size> {
-  judge(tiles).filter(verdict => verdict.is_soft).map(verdict => verdict.column)
+  judged(tiles).filter(verdict => verdict.is_soft).map(verdict => verdict.column)
 }
 
 test "crispness is the fine detail, less the noise, as a share of the coarse" {
-  expect judge([tile(0, 200.0, 320.0)])
+  expect judged([tile(0, 200.0, 320.0)])
     == [Verdict { column: 0, row: 0, best: 1, strengths: [150.0, 520.0], crispness: 0.5 }]
 }
 
@@ -35,8 +37,8 @@ test "a soft lens doesn't make every tile soft" {
 }
 
 test "noise, and a tile that doesn't change with focus, aren't judged" {
-  expect judge([tile(0, 200.0, 50.0), tile(2, 130.0, 70.0)]) == []
-  expect judge([]) == []
+  expect judged([tile(0, 200.0, 50.0), tile(2, 130.0, 70.0)]) == []
+  expect judged([]) == []
 }
 
 test "the blur that spills from a strong tile isn't judged" {

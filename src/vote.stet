@@ -6,105 +6,161 @@
 // earlier one wins a tie.
 
 import parallel
+import ./block { block_width }
+import ./choices { Choices, cell_size, cells_per_block }
 import ./contest { Shot }
-
-const cell_size = 8
 
 // Noise makes a few pixels confident by chance, and one of them mustn't win a whole blank area.
 const quorum = 64
 
 data Count { shot: Shot, votes: Int }
 
-// A cell's votes. It's a list because a cell seldom has votes for more than a few shots.
+// It's a list because a cell seldom has votes for more than a few shots.
 type Tally { counts: List<Count> = [] }
 
-fn Tally.add(edit self, shot: Shot, votes: Int) {
-  if edit @counts.first_where(count => count.shot == shot) is some(count) {
-    count.votes += votes
-  } else {
-    @counts.push(Count { shot, votes })
+fn Tally.add(edit self, counts: [Count]) {
+  for more in counts {
+    if edit @counts.first_where(count => count.shot == more.shot) is some(count) {
+      count.votes += more.votes
+    } else {
+      @counts.push(more)
+    }
   }
 }
 
-fn Tally.winner(self) -> Shot? { @counts.min_by(count => (-count.votes, count.shot))?.shot }
+fn total(counts: [Count]) -> Int { counts.sum(count => count.votes) }
 
-type Grid { columns: Size, rows: Size, cells: List<Tally> }
+fn winner(counts: [Count]) -> Shot {
+  counts.min_by(count => (-count.votes, count.shot))?.shot else panic("somebody has voted")
+}
 
-// Returns the shot for every pixel. If no pixel at all is confident, each keeps its leader.
-pub fn settle(width: Size, leaders: [Shot], is_confident: [Bool]) -> List<Shot> {
-  require width > 0, leaders.size % width == 0, is_confident.size == leaders.size
-  claim result.size == leaders.size
+// The votes in a row of cells. Each cell's counts end where the next one's start.
+type Line { starts: List<Size> = [0], counts: List<Count> = [] }
 
-  // A confident choice is never overruled.
-  claim every at in 0..leaders.size {
-    if is_confident[at] { result[at] == leaders[at] }
+fn Line.cells(self, first: Int, end: Int) -> [Count] {
+  @counts[@starts[max(first, 0)]..@starts[min(end, @starts.size - 1)]]
+}
+
+fn Line.of(blocks: [Choices], columns: Size) -> Line {
+  var line = Line {}
+  for column in 0..columns {
+    for ballots in blocks[column / cells_per_block].ballots {
+      votes = ballots.votes[column % cells_per_block]
+      if votes > 0 { line.counts.push(Count { shot: ballots.shot, votes }) }
+    }
+
+    line.starts.push(line.counts.size)
   }
 
-  grid = Grid.of(width, leaders, is_confident)
-  winners = grid.winners()
-  var shots = copy leaders
-  for y in 0..leaders.size / width {
-    row_winners = winners.chunk(y / cell_size, grid.columns)
-    for x in 0..width {
-      at = y * width + x
-      if not is_confident[at] and row_winners[x / cell_size] is some(winner) { shots[at] = winner }
-    }
+  line
+}
+
+// Joins one or two lines into one, whose cells are twice as large.
+fn Line.doubled(lines: [Line], columns: Size) -> Line {
+  var doubled = Line {}, tally = Tally {}
+  for column in 0..columns by 2 {
+    tally.counts.clear()
+    for line in lines { tally.add(line.cells(column, column + 2)) }
+    doubled.counts.extend(tally.counts)
+    doubled.starts.push(doubled.counts.size)
+  }
+
+  doubled
+}
+
+// Each cell's winner, row by row. It's empty if no pixel at all is confident.
+pub type Winners { rows: List<List<Shot>> }
+
+// The smallest cells are many, so their lines are made this many at a time and not kept.
+const lines_at_once = 16
+
+// `blocks` has each row of blocks.
+pub fn Winners.of(width: Size, blocks: [List<Choices>]) -> Winners {
+  if blocks.all(row => row.all(choices => choices.ballots.is_empty())) {
+    return Winners { rows: [] }
+  }
+
+  columns = width.ceil_div(cell_size)
+  doubled = parallel.map(
+    blocks.chunks(2).list(),
+    pair => Line.doubled(pair.map(row => Line.of(row, columns)), columns),
+  )
+  wider = all_winners(doubled, columns.ceil_div(2), 2 * cell_size)
+  parts = parallel.filled_by(blocks.size.ceil_div(lines_at_once), part => {
+    (first, end) = (part * lines_at_once, min((part + 1) * lines_at_once, blocks.size))
+    top = max(first - 1, 0)
+    lines = blocks[top..min(end + 1, blocks.size)].map(row => Line.of(row, columns))
+    List.filled_by(
+      end - first,
+      k => line_winners(lines, first + k - top, cell_size, wider[(first + k) / 2]),
+    )
+  })
+
+  Winners { rows: parts.flatten() }
+}
+
+// `side` is a cell's, in pixels.
+fn all_winners(lines: [Line], columns: Size, side: Int) -> List<List<Shot>> {
+  if lines.size == 1 and columns == 1 { return [[winner(lines[0].counts)]] }
+
+  doubled = parallel.map(lines.chunks(2).list(), pair => Line.doubled(pair, columns))
+  wider = all_winners(doubled, columns.ceil_div(2), 2 * side)
+  parallel.filled_by(lines.size, row => line_winners(lines, row, side, wider[row / 2]))
+}
+
+// `wider` has the winners of the doubled cells that the line is in.
+fn line_winners(lines: [Line], row: Size, side: Int, wider: [Shot]) -> List<Shot> {
+  nearby = lines[max(row - 1, 0)..min(row + 2, lines.size)]
+  var winners = List.filled_by(lines[row].starts.size - 1, column => wider[column / 2])
+  var tally = Tally {}
+  for column in 0..winners.size {
+    // Where every pixel is confident, it doesn't matter who wins.
+    if total(lines[row].cells(column, column + 1)) == side * side { continue }
+    tally.counts.clear()
+    for line in nearby { tally.add(line.cells(column - 1, column + 2)) }
+    if total(tally.counts) >= quorum { winners[column] = winner(tally.counts) }
+  }
+
+  winners
+}
+
+// Returns the shot for each pixel in the row `y` of a column of blocks. If no pixel at all is
+// confident, each keeps its leader.
+pub inline fn Winners.shots_at(
+  self,
+  blocks: [List<Choices>],
+  column: Size,
+  y: Size,
+) -> [Shot; block_width] {
+  choices = blocks[y / cell_size][column]
+  (leaders, confident) = (choices.row(y % cell_size), choices.confident[y % cell_size])
+  if @rows.is_empty() or confident == u64.max_value() { return leaders }
+
+  var cells = [Shot(0); cells_per_block]
+  found = @rows[y / cell_size].chunk_up_to(column, cells_per_block)
+  if found.size == cells_per_block {
+    for k in 0..cells_per_block { cells[k] = found[k] }
+  } else {
+    cells[..found.size].copy_from(found)
+  }
+
+  settle(leaders, confident, cells)
+}
+
+pub inline fn settle(
+  leaders: [Shot; block_width],
+  confident: u64,
+  winners: [Shot; cells_per_block],
+) -> [Shot; block_width] {
+  // A confident choice is never overruled.
+  tested claim every x in 0..block_width {
+    if (confident >> x) & 1 == 1 { result[x] == leaders[x] }
+  }
+
+  var shots = [Shot(0); block_width]
+  for x in 0..block_width {
+    shots[x] = if (confident >> x) & 1 == 1 { leaders[x] } else { winners[x / cell_size] }
   }
 
   shots
-}
-
-fn Grid.of(width: Size, leaders: [Shot], is_confident: [Bool]) -> Grid {
-  require width > 0
-
-  height = leaders.size / width
-  (columns, rows) = (width.ceil_div(cell_size), height.ceil_div(cell_size))
-  cells = parallel.filled_by(columns * rows, cell => {
-    (left, top) = (cell % columns * cell_size, cell / columns * cell_size)
-    var tally = Tally {}
-    for y in top..min(top + cell_size, height) {
-      for at in y * width + left..y * width + min(left + cell_size, width) {
-        if is_confident[at] { tally.add(leaders[at], 1) }
-      }
-    }
-
-    tally
-  })
-
-  Grid { columns, rows, cells }
-}
-
-// Adds up the cells in a square, as far as it's inside the grid.
-fn Grid.square(self, left: Int, top: Int, side: Int) -> Tally {
-  var tally = Tally {}
-  for row in max(top, 0)..min(top + side, @rows) {
-    for column in max(left, 0)..min(left + side, @columns) {
-      for count in @cells[row * @columns + column].counts { tally.add(count.shot, count.votes) }
-    }
-  }
-
-  tally
-}
-
-fn Grid.with_doubled_cells(self) -> Grid {
-  (columns, rows) = (@columns.ceil_div(2), @rows.ceil_div(2))
-  cells = parallel.filled_by(columns * rows, cell => {
-    @square(cell % columns * 2, cell / columns * 2, 2)
-  })
-
-  Grid { columns, rows, cells }
-}
-
-// Returns each cell's winner. They're only none if the whole grid has no votes.
-fn Grid.winners(self) -> List<Shot?> {
-  if @cells.size <= 1 { return @cells.map(tally => tally.winner()) }
-
-  wider = @with_doubled_cells()
-  wider_winners = wider.winners()
-  parallel.filled_by(@cells.size, cell => {
-    (column, row) = (cell % @columns, cell / @columns)
-    nearby = @square(column - 1, row - 1, 3)
-    has_quorum = nearby.counts.sum(count => count.votes) >= quorum
-    if has_quorum { nearby.winner() } else { wider_winners[row / 2 * wider.columns + column / 2] }
-  })
 }

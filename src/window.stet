@@ -14,23 +14,23 @@ pub fn Rows.widened(self, margin: Size, height: Size) -> Rows {
   Rows { top: max(@top - margin, 0), bottom: min(@bottom + margin, height) }
 }
 
-// The work is done a strip of rows at a time, so that it stays in the cache and cores can share it.
-pub const strip_height = 64
-
-pub fn strips(height: Size) -> List<Rows> {
-  List.filled_by(height.ceil_div(strip_height), k => {
-    Rows { top: k * strip_height, bottom: min((k + 1) * strip_height, height) }
-  })
+// A ring holds each row at its number, modulo the rows that fit. This gives `visit` the place for
+// up to `most` of these rows at a time, along with the number of the first.
+pub fn Rows.each_group<E>(
+  self,
+  most: Size,
+  row_bytes: Size,
+  edit ring: [u8],
+  visit: fn(Size, edit [u8]) fails E,
+) {
+  capacity = ring.size / row_bytes
+  var y = @top
+  while y < @bottom {
+    count = min(min(most, @bottom - y), capacity - y % capacity)
+    visit(y, edit ring[y % capacity * row_bytes..][..count * row_bytes])
+    y += count
+  }
 }
-
-// A number for each pixel in some of a picture's rows.
-pub data Plane { width: Size, rows: Rows, values: List<u16> }
-
-pub fn Plane.zeros(width: Size, rows: Rows) -> Plane {
-  Plane { width, rows, values: List.filled(width * rows.count(), 0) }
-}
-
-pub fn Plane.row(self, y: Int) -> edit [u16] { @values.chunk(y - @rows.top, @width) }
 
 // How many of the positions in `0..size` are within `radius` of `at`.
 pub fn span(at: Size, radius: Radius, size: Size) -> Size {
@@ -40,22 +40,18 @@ pub fn span(at: Size, radius: Radius, size: Size) -> Size {
   min(at + radius + 1, size) - max(at - radius, 0)
 }
 
-// Calls `visit` for each of `rows`, with the sum of the values within `radius` of each pixel.
-// Whatever is outside the plane counts as 0.
-pub fn Plane.slide(self, rows: Rows, radius: Radius, visit: fn(Int, [u32])) {
-  require @rows.top <= rows.top, rows.bottom <= @rows.bottom
-
-  var columns = List<u32>.filled(@width, 0), sums = List<u32>.filled(@width, 0)
-  var running = List<u32>.filled(@width + 2 * radius + 1, 0)
-  for y in max(rows.top - radius, @rows.top)..min(rows.top + radius, @rows.bottom) {
-    add_row(edit columns, @row(y))
-  }
-
-  for y in rows.top..rows.bottom {
-    if y + radius < @rows.bottom { add_row(edit columns, @row(y + radius)) }
-    sum_across(columns, radius, edit running, edit sums)
+// Calls `visit` for each row of windows, with the sums of `width` of them. The values have a row at
+// each of `starts`, and a border of `radius` on every side.
+pub fn slide(values: [u16], starts: [Size], width: Size, radius: Radius, visit: fn(Size, [u32])) {
+  bordered = width + 2 * radius
+  var columns = List<u32>.filled(bordered, 0), sums = List<u32>.filled(width, 0)
+  var running = List<u32>.filled(bordered + 1, 0)
+  for start in starts[..2 * radius] { add_row(edit columns, values[start..][..bordered]) }
+  for y in 0..starts.size - 2 * radius {
+    add_row(edit columns, values[starts[y + 2 * radius]..][..bordered])
+    sum_across(columns, edit running, edit sums)
     visit(y, sums)
-    if y - radius >= @rows.top { remove_row(edit columns, @row(y - radius)) }
+    remove_row(edit columns, values[starts[y]..][..bordered])
   }
 }
 
@@ -73,20 +69,18 @@ simd fn remove_row(edit columns: [u32], row: [u16]) {
   for x in 0..columns.size { columns[x] = columns[x] -% u32(row[x]) }
 }
 
-// A window's sum is the difference of two running totals. On a wide picture the totals do wrap, and
-// their difference is still right. The first `radius + 1` of them stay 0.
-simd fn sum_across(columns: [u32], radius: Radius, edit running: [u32], edit sums: [u32]) {
-  require sums.size == columns.size, running.size == columns.size + 2 * radius + 1
+// A window's sum is the difference of two running totals. On a wide row the totals do wrap, and
+// their difference is still right. The first of them stays 0.
+simd fn sum_across(columns: [u32], edit running: [u32], edit sums: [u32]) {
+  require sums.size <= columns.size, running.size == columns.size + 1
 
   var total = u32(0)
-  edit inside = running[radius + 1..]
   for x, column in columns {
     total = total +% column
-    inside[x] = total
+    running[x + 1] = total
   }
 
-  inside[columns.size..].fill(total)
-  ahead = running[2 * radius + 1..]
+  ahead = running[running.size - sums.size..]
   for x in 0..sums.size { sums[x] = ahead[x] -% running[x] }
 }
 

@@ -2,41 +2,35 @@ import random
 
 type Small = Int where 1 <= it <= 20
 
-fn plain_sum(plane: Plane, x: Int, y: Int, radius: Int) -> Int {
-  var sum = 0
-  for at, value in plane.values {
-    (dx, dy) = (at % plane.width - x, at / plane.width + plane.rows.top - y)
-    if dx.abs() <= radius and dy.abs() <= radius { sum += value }
-  }
-
-  sum
+fn plain_sum(values: [u16], starts: [Size], x: Int, y: Int, radius: Int) -> Int {
+  starts[y..=y + 2 * radius].sum(
+    start => values[start + x..=start + x + 2 * radius].sum(value => Int(value))
+  )
 }
 
 test "sliding gives the sums that adding up each window does" (
   width: Small,
   height: Small,
-  skipped: Small,
   radius: Radius,
   seed: u32,
 ) {
-  var rng = random.new(seed), plane = Plane.zeros(width, Rows { top: 5, bottom: 5 + height })
-  for edit value in plane.values { value = u16(rng.below(65_536)) }
+  var rng = random.new(seed), values = List<u16>.filled(500, 0), starts = List<Size>()
+  for edit value in values { value = u16(rng.below(65_536)) }
+  for _ in 0..height + 2 * radius { starts.push(rng.below(300)) }
 
-  rows = Rows { top: 5 + (skipped - 1) % height, bottom: 5 + height }
   var visited = List<Int>()
-  plane.slide(rows, radius, (y, sums) => {
+  slide(values, starts, width, radius, (y, sums) => {
     visited.push(y)
-    expect sums.map(sum => Int(sum)) == List.filled_by(width, x => plain_sum(plane, x, y, radius))
+    expect sums.map(sum => Int(sum))
+      == List.filled_by(width, x => plain_sum(values, starts, x, y, radius))
   })
 
-  expect visited == List.filled_by(rows.count(), k => rows.top + k)
+  expect visited == List.filled_by(height, y => y)
 }
 
-test "the largest sums are right, on a plane so wide that the running totals wrap" {
-  var plane = Plane.zeros(700, Rows { top: 0, bottom: 129 })
-  plane.values.fill(65_535)
-  plane.slide(Rows { top: 64, bottom: 65 }, 64, (_, sums) => {
-    for x, sum in sums { expect Int(sum) == 65_535 * 129 * span(x, 64, 700) }
+test "the largest sums are right, on a row so wide that the running totals wrap" {
+  slide(List.filled(700 + 128, 65_535), List.filled(129, 0), 700, 64, (_, sums) => {
+    for sum in sums { expect Int(sum) == 65_535 * 129 * 129 }
   })
 }
 

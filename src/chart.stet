@@ -1,0 +1,76 @@
+// A part of the frame map, with enough of a border for its blocks to be blended.
+
+import cpu/simd512
+import ./block { Block, block_height, block_width }
+import ./contest { Shot }
+import ./picture { Layout }
+import ./window { Radius, Rows }
+
+// Stands for a pixel that's outside the picture, or isn't settled yet. No shot has this number.
+pub const no_shot: Shot = 65_535
+
+// `left` and `top` are the position of the first pixel, which may be outside the picture.
+pub type Chart {
+  pub readonly radius: Radius,
+  left: Int,
+  top: Int,
+  pub readonly stride: Size,
+  shots: List<Shot>,
+}
+
+// Covers these rows of the columns of blocks from `first` up to `end`. `shots_at` is given a column
+// and a row of pixels.
+pub inline fn Chart.filled_by(
+  layout: Layout,
+  first: Size,
+  end: Size,
+  rows: Rows,
+  radius: Radius,
+  shots_at: fn(Size, Size) -> [Shot; block_width],
+) -> Chart {
+  (left, top) = ((first - 1) * block_width, rows.top - radius)
+  stride = (end - first + 2) * block_width
+  var shots = List.filled(stride * (rows.count().round_up(block_height) + 2 * radius), no_shot)
+  inside = rows.widened(radius, layout.height)
+  for y in inside.top..inside.bottom {
+    edit line = shots.chunk(y - top, stride)
+    for column in max(first - 1, 0)..min(end + 1, block.columns(layout)) {
+      found = shots_at(column, y)
+      edit part = line.chunk(column + 1 - first, block_width)
+      for k in 0..block_width { part[k] = found[k] }
+    }
+
+    line[min(layout.width - left, stride)..].fill(no_shot)
+  }
+
+  Chart { radius, left, top, stride, shots }
+}
+
+// The map from this pixel on, in rows that are `stride` apart.
+pub fn Chart.from(self, x: Int, y: Int) -> [Shot] { @shots[(y - @top) * @stride + x - @left..] }
+
+// Returns the shots that are named within the radius of a block, in order. The last may be
+// `no_shot`.
+pub simd fn Chart.shots_near(self, block: Block) -> List<Shot> {
+  simd512.enable()
+  var found = List<Shot>(), least = Shot(0)
+  loop {
+    // Subtracting wraps the shots that have been found round to the top.
+    var lows = [no_shot; 32], highs = [Shot(0); 32]
+    for y in 0..block_height + 2 * @radius {
+      line = @from(block.left - @radius, block.top - @radius + y)[..block_width + 2 * @radius]
+      for start in 0..line.size by 32 {
+        part = line[min(start, line.size - 32)..][..32]
+        for k in 0..32 {
+          (lows[k], highs[k]) = (min(lows[k], part[k] -% least), max(highs[k], part[k]))
+        }
+      }
+    }
+
+    var low = no_shot, high = Shot(0)
+    for k in 0..32 { (low, high) = (min(low, lows[k]), max(high, highs[k])) }
+    found.push(least + low)
+    if least + low == high { return found }
+    least += low + 1
+  }
+}

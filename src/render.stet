@@ -1,0 +1,125 @@
+// The second pass. It puts a band of the merged picture together from what the first pass kept, and
+// reads again only the shots that the band still lacks.
+
+import cpu/simd512
+import ./blend { Blend }
+import ./block { Block, block_height }
+import ./chart { Chart, no_shot }
+import ./contest { Shot }
+import ./source { Unusable }
+import ./stack { Job, Survey }
+import ./vote { Winners }
+import ./window { Rows }
+import ./keep
+
+pub data Rendered { chart: Chart, pixels: List<u8> }
+
+// A block that's waiting for `missing` more shots. It has no blend if it's a copy of one.
+data Unfinished { block: Block, blend: Blend?, missing: Size }
+
+// `wants` has each shot that's missing, with the position of a block that wants it.
+data Canvas {
+  chart: Chart,
+  pixels: List<u8>,
+  unfinished: List<Unfinished> = [],
+  wants: List<(Shot, Size)> = [],
+}
+
+// `rows` has to be one of the schedule's bands.
+pub fn band(job: Job, survey: Survey, winners: Winners, rows: Rows) -> Rendered {
+  layout = job.layout
+  var canvas = Canvas {
+    chart: final_chart(job, survey, winners, rows),
+    pixels: List.filled(job.schedule.band_height * layout.row_bytes(), 0),
+  }
+
+  for row in rows.top / block_height..rows.bottom.ceil_div(block_height) {
+    for column, kept in survey.kept[row] {
+      block = Block.at(layout, column, row)
+      match kept {
+        :blended(pixels) =>
+          block.paste(layout, pixels, pixels.size / block.height, edit canvas.pixels)
+        :patches(patches) => canvas.start(job, block, patches)
+      }
+    }
+  }
+
+  var wants = replace(edit canvas.wants, []), strip = List<u8>()
+  wants.sort_by_int(want => want.0)
+  for group in wants.chunks_by(want => want.0) {
+    strip.grow_to(job.schedule.strip_height * layout.row_bytes(), 0)
+    canvas.read_again(job, survey, rows, group, edit strip)
+  }
+
+  canvas.pixels.truncate(rows.count() * layout.row_bytes())
+  Canvas { chart, pixels, .. } = take canvas
+  Rendered { chart, pixels }
+}
+
+simd fn final_chart(job: Job, survey: Survey, winners: Winners, rows: Rows) -> Chart {
+  simd512.enable()
+  Chart.filled_by(job.layout, 0, block.columns(job.layout), rows, job.soften, (column, y) => {
+    winners.shots_at(survey.choices, column, y)
+  })
+}
+
+fn Canvas.start(edit self, job: Job, block: Block, patches: [keep.Patch]) {
+  shots = @chart.shots_near(block).filter(shot => shot != no_shot)
+  blend: Blend? = if shots.size > 1 { Blend.new(job.layout, block) } else { none }
+  at = @unfinished.size
+  @unfinished.push(Unfinished { block, blend, missing: shots.size })
+  for shot in shots {
+    if patches.first_where(patch => patch.shot == shot) is some(patch) {
+      @supply(job, at, shot, patch.pixels, patch.pixels.size / block.height)
+    } else {
+      @wants.push((shot, at))
+    }
+  }
+}
+
+fn Canvas.supply(edit self, job: Job, at: Size, shot: Shot, pixels: [u8], stride: Size) {
+  edit waiting = @unfinished[at]
+  block = waiting.block
+  edit blend = waiting.blend else return block.paste(job.layout, pixels, stride, edit @pixels)
+  blend.add(@chart, shot, pixels, stride)
+  if waiting.missing == 1 {
+    blended = blend.finish(job.soften)
+    block.paste(job.layout, blended, blended.size / block.height, edit @pixels)
+    waiting.blend = none
+  }
+
+  waiting.missing -= 1
+}
+
+// Reads one shot from the top of the band, as far as the last block that wants it.
+fn Canvas.read_again(
+  edit self,
+  job: Job,
+  survey: Survey,
+  rows: Rows,
+  wants: [(Shot, Size)],
+  edit ring: [u8],
+) {
+  (shot, schedule) = (wants[0].0, job.schedule)
+  trail = survey.trails[shot]
+  var position = copy trail.bookmarks[rows.top / schedule.band_height]
+  var strip = rows.top / schedule.strip_height
+  for (_, at) in wants {
+    block = @unfinished[at].block
+    while strip * schedule.strip_height <= block.top {
+      checksum = job.sources[shot].read(
+        edit position,
+        schedule.read_rows(strip),
+        edit ring,
+        _ => {},
+      ) catch _ {
+        fail Unusable { shot }
+      }
+
+      if checksum != trail.checksums[strip] { fail Unusable { shot } }
+      strip += 1
+    }
+
+    @supply(job, at, shot, ring[block.start_in(job.layout, ring.size)..], job.layout.row_bytes())
+  }
+}

@@ -1,0 +1,111 @@
+// How the work is divided up. None of this changes the results.
+
+import ./block { block_height }
+import ./picture { Layout }
+import ./window { Radius, Rows }
+import ./sharpness
+
+// The first pass reads `batch_size` shots side by side, a strip at a time. The second works on
+// bands, each of which is a whole number of strips.
+pub type Schedule {
+  height: Size,
+  radius: Radius,
+  soften: Radius,
+  pub readonly strip_height: Size,
+  pub readonly band_height: Size,
+  pub readonly batch_size: Size,
+}
+
+// A strip of all the shots has at least this many pixels, so that it's worth sharing among cores.
+const min_strip_pixels = 1 << 20
+const min_strip_height = 32
+const max_strip_height = 1024
+
+// Each band of a PNG costs a bookmark, which holds 32 KB and a row.
+const min_png_band_bytes = 1 << 21
+const min_png_band_height = 128
+
+// Shots are read in several batches if their latest rows would take more memory than this.
+const max_batch_bytes = 1 << 29
+
+pub fn Schedule.new(
+  height: Size,
+  radius: Radius,
+  soften: Radius,
+  strip_height: Size,
+  strips_per_band: Size,
+  batch_size: Size,
+) -> Schedule {
+  require strip_height > 0, strip_height % block_height == 0, strips_per_band > 0, batch_size > 0
+
+  Schedule {
+    height,
+    radius,
+    soften,
+    strip_height,
+    band_height: strips_per_band * strip_height,
+    batch_size,
+  }
+}
+
+pub fn Schedule.best(
+  layout: Layout,
+  radius: Radius,
+  soften: Radius,
+  shot_count: Size,
+  has_png: Bool,
+) -> Schedule {
+  Layout { width, height, .. } = layout
+  strip_height = min(min_strip_pixels.ceil_div(shot_count * width), min(height, max_strip_height))
+    .round_up(min_strip_height)
+  band_height = if has_png {
+    max(min_png_band_bytes / layout.row_bytes(), min_png_band_height)
+  } else {
+    strip_height
+  }
+
+  var schedule = Schedule.new(
+    height,
+    radius,
+    soften,
+    strip_height,
+    min(band_height, height).ceil_div(strip_height),
+    1,
+  )
+
+  // Between batches, the whole picture's contest has to be kept, which is cheap if it's small.
+  budget = min(i128(width) * height * 32 + (1 << 24), max_batch_bytes)
+  shot_bytes =
+    schedule.ring_rows() * layout.row_bytes() + (schedule.detail_rows() + 8) * 2 * (width + 128)
+  schedule.batch_size = Size(budget).ceil_div(shot_bytes)
+  schedule
+}
+
+pub fn Schedule.strip_count(self) -> Size { @height.ceil_div(@strip_height) }
+
+// Once a strip has been read, the contest can be held for rows a little above it, and pixels can be
+// kept for rows a little above those.
+pub fn Schedule.read_rows(self, strip: Size) -> Rows { @rows(strip, 0) }
+pub fn Schedule.contest_rows(self, strip: Size) -> Rows { @rows(strip, @contest_lag()) }
+pub fn Schedule.kept_rows(self, strip: Size) -> Rows { @rows(strip, @keep_lag()) }
+
+fn Schedule.contest_lag(self) -> Size { (@radius + sharpness.reach).round_up(block_height) }
+fn Schedule.keep_lag(self) -> Size { @contest_lag() + @soften.round_up(block_height) }
+
+fn Schedule.rows(self, strip: Size, lag: Size) -> Rows {
+  end = (strip + 1) * @strip_height
+  Rows {
+    top: max(end - @strip_height - lag, 0),
+    bottom: if end < @height { max(end - lag, 0) } else { @height },
+  }
+}
+
+// How many of a shot's latest rows are needed, and how many rows of its detail.
+pub fn Schedule.ring_rows(self) -> Size { min(@strip_height + @keep_lag(), @height) }
+pub fn Schedule.detail_rows(self) -> Size { min(@strip_height + @contest_lag() + @radius, @height) }
+
+pub fn Schedule.bands(self) -> List<Rows> {
+  List.filled_by(@height.ceil_div(@band_height), band => {
+    Rows { top: band * @band_height, bottom: min((band + 1) * @band_height, @height) }
+  })
+}
