@@ -5,7 +5,9 @@ import masks
 import cpu/simd512
 import ./block { Block, block_height, block_width }
 import ./choices { Choices }
+import ./gauge { group_height, overhang }
 import ./picture { Layout }
+import ./sharpness { Detail, lanes }
 import ./window { Radius, slid, span }
 
 // A shot's position in the stack, from 0.
@@ -47,73 +49,115 @@ pub fn Contest.new(first: Shot, height: Size, radius: Radius) -> Contest {
   Contest { radius, lines: List.filled(height, line) }
 }
 
-// `detail` has a row at each of `starts`, with a border of the radius on every side. `upcoming` is
-// the next shot's, which is fetched from memory meanwhile.
-pub fn Contest.enter(edit self, shot: Shot, detail: [u16], starts: [Size], upcoming: [u16]) {
-  if @radius == 4 {
-    return enter_nines(shot, detail, starts, upcoming, edit @lines)
+// A shot's detail, laid out as its gauge has it.
+pub data Entrant { shot: Shot, detail: [Detail] }
+
+// The entrants have to be in order. `starts` has where each row begins in their detail, from the
+// radius above the contest's rows to the radius below.
+pub fn Contest.enter(edit self, entrants: [Entrant], starts: [Size], layout: Layout, column: Size) {
+  if @radius != overhang {
+    for entrant in entrants { @enter_any(entrant, starts, layout, column) }
+    return
   }
 
+  // Entering the last shot twice changes nothing.
+  (last, offset) = (entrants.size - 1, column * block_width / lanes * group_height)
+  for k in 0..entrants.size by 2 {
+    enter_nines(entrants[k], entrants[min(k + 1, last)], starts, offset, edit @lines)
+  }
+}
+
+simd fn Contest.enter_any(
+  edit self,
+  entrant: Entrant,
+  starts: [Size],
+  layout: Layout,
+  column: Size,
+) {
+  left = column * block_width - @radius + overhang
+  (first, end) = (left.floor_div(lanes), (left + block_width + 2 * @radius).ceil_div(lanes))
+  var values = List<u16>.filled(starts.size * (end - first) * lanes, 0)
+  for vector in max(first, 0)..min(end, (layout.width + overhang).ceil_div(lanes)) {
+    for y, start in starts {
+      edit part = values.chunk(y * (end - first) + vector - first, lanes)
+      for k in 0..lanes { part[k] = entrant.detail[start + vector * group_height][k] }
+    }
+  }
+
+  rows = List.filled_by(starts.size, y => Size(y * (end - first) * lanes + left.floor_mod(lanes)))
   edit lines = @lines
-  window.slide(detail, starts, block_width, @radius, (y, scores) => {
-    for x in 0..=block_width by 32 { upcoming.prefetch(starts[y] + x) }
-    enter_line(shot, scores, edit lines[y])
-  })
+  window.slide(
+    values,
+    rows,
+    block_width,
+    @radius,
+    (y, scores) => enter_line(entrant.shot, scores, edit lines[y]),
+  )
 }
 
 simd fn enter_line(shot: Shot, scores: [u32], edit line: Line) {
   enter_row(shot, scores, edit line.leaders, edit line.sharpest, edit line.dullest)
 }
 
-// The usual window, 9 pixels each way, is added up in registers. Its sums never really wrap.
+// The usual window, 9 pixels each way, is added up in registers. Two shots share each trip to the
+// standings, and the detail of the next column is fetched from memory meanwhile.
 simd fn enter_nines(
-  shot: Shot,
-  detail: [u16],
+  first: Entrant,
+  second: Entrant,
   starts: [Size],
-  upcoming: [u16],
+  offset: Size,
   edit lines: [Line],
 ) {
   require starts.size == lines.size + 8
 
   simd512.enable()
-  var columns = [[u32(0); 16]; 5]
-  for start in starts[..8] {
-    entering = detail[start..start + 80]
-    for x in 0..3 { upcoming.prefetch(start + 32 * x + 8) }
-    for part in 0..5 {
-      for k in 0..16 {
-        columns[part][k] = columns[part][k] +% u32(entering[16 * part + k])
-      }
+  var one = Nines {}, other = Nines {}
+  for y, start in starts {
+    at = start + offset
+    for vector in 3..5 {
+      first.detail.prefetch(at + vector * group_height)
+      second.detail.prefetch(at + vector * group_height)
+    }
+
+    one.move(first.detail, at, (sum, value) => sum +% value)
+    other.move(second.detail, at, (sum, value) => sum +% value)
+    if y < 8 { continue }
+
+    var line = lines[y - 8]
+    enter_row(first.shot, one.scores(), edit line.leaders, edit line.sharpest, edit line.dullest)
+    enter_row(second.shot, other.scores(), edit line.leaders, edit line.sharpest, edit line.dullest)
+    lines[y - 8] = line
+    one.move(first.detail, starts[y - 8] + offset, (sum, value) => sum -% value)
+    other.move(second.detail, starts[y - 8] + offset, (sum, value) => sum -% value)
+  }
+}
+
+// The sums of up to nine rows, from four pixels left of the block. They never really wrap.
+data Nines { columns: [[u32; 16]; 5] = [[0; 16]; 5] }
+
+inline fn Nines.move(edit self, detail: [Detail], at: Int, change: fn(u32, u32) -> u32) {
+  require 0 <= at, at + 2 * group_height < detail.size
+
+  for part in 0..5 {
+    for k in 0..16 {
+      @columns[part][k] =
+        change(@columns[part][k], detail[at + part / 2 * group_height][part % 2 * 16 + k])
     }
   }
+}
 
-  for y in 0..lines.size {
-    (entering, leaving) = (detail[starts[y + 8]..][..80], detail[starts[y]..][..80])
-    for x in 0..3 { upcoming.prefetch(starts[y + 8] + 32 * x + 8) }
-    for part in 0..5 {
-      for k in 0..16 {
-        columns[part][k] = columns[part][k] +% u32(entering[16 * part + k])
-      }
-    }
-
-    var threes = [[u32(0); 16]; 5], scores = [u32(0); block_width]
-    for part in 0..5 {
-      threes[part] = sum_of_3(columns[part], columns[(part + 1) % 5], 1)
-    }
-
-    for part in 0..4 {
-      nines = sum_of_3(threes[part], threes[part + 1], 3)
-      for k in 0..16 { scores[16 * part + k] = nines[k] }
-    }
-
-    edit line = lines[y]
-    enter_row(shot, scores, edit line.leaders, edit line.sharpest, edit line.dullest)
-    for part in 0..5 {
-      for k in 0..16 {
-        columns[part][k] = columns[part][k] -% u32(leaving[16 * part + k])
-      }
-    }
+inline fn Nines.scores(self) -> [u32; block_width] {
+  var threes = [[u32(0); 16]; 5], scores = [u32(0); block_width]
+  for part in 0..5 {
+    threes[part] = sum_of_3(@columns[part], @columns[(part + 1) % 5], 1)
   }
+
+  for part in 0..4 {
+    nines = sum_of_3(threes[part], threes[part + 1], 3)
+    for k in 0..16 { scores[16 * part + k] = nines[k] }
+  }
+
+  scores
 }
 
 // Adds to each lane the next two that are `apart` from it.

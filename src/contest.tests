@@ -14,15 +14,20 @@ data Outcome { leaders: List<Shot>, is_confident: List<Bool> }
 
 // Each shot has one row of detail.
 fn contest_of(shots: [List<u16>], radius: Radius) -> Outcome {
-  (width, stride) = (shots[0].size, 2 * block_width)
+  width = shots[0].size
+  layout = Layout { width, height: 1, color: :gray, depth: :bits8 }
   var contest = Contest.new(0, 1, radius)
   for shot, values in shots {
-    var detail = List<u16>.filled((2 * radius + 1) * stride, 0)
-    detail[radius * stride + radius..][..width].copy_from(values)
-    contest.enter(Shot(shot), detail, List.filled_by(2 * radius + 1, y => y * stride), detail)
+    var detail = List<Detail>.filled(2 * radius + 1, [0; lanes])
+    detail[radius][overhang..][..width].copy_from(values)
+    contest.enter(
+      [Entrant { shot: Shot(shot), detail }],
+      List.filled_by(detail.size, y => y),
+      layout,
+      0,
+    )
   }
 
-  layout = Layout { width, height: 1, color: :gray, depth: :bits8 }
   found = contest.result(layout, Block.at(layout, 0, 0), 0)
   Outcome {
     leaders: copy found.row(0)[..width],

@@ -5,9 +5,7 @@
 // curve. On a small bright subject it can change the other measure a lot, so a dark shot is one
 // that falls short in both.
 
-import cpu/simd512
 import ./contest { Shot }
-import ./sharpness { Level }
 
 // The vote and the gap advice take a rise in detail of a quarter for a change of focus. So a shot
 // with less than this much of the others' brightness makes them all look sharper.
@@ -19,36 +17,6 @@ pub data Light { sum: u64 = 0, squares: u64 = 0 }
 pub fn Light.add(edit self, other: Light) {
   @sum += other.sum
   @squares += other.squares
-}
-
-// A lane gets at most 256 squares from a run, each under 2^24, so its sums never really wrap.
-pub simd fn row_light(levels: [Level]) -> Light {
-  simd512.enable()
-  var light = Light {}
-  for run in levels.chunks(4096) {
-    var sums = [u32(0); 16], squares = [u32(0); 16], values = [Level(0); 32]
-    for vector in 0..run.size / 32 {
-      for k in 0..32 { values[k] = run[32 * vector + k] }
-      for k in 0..16 {
-        (even, odd) = (i32(values[2 * k]), i32(values[2 * k + 1]))
-        sums[k] = sums[k] +% u32(even + odd)
-        squares[k] = squares[k] +% u32(even * even + odd * odd)
-      }
-    }
-
-    var sum = u64(0), sum_of_squares = u64(0)
-    for k in 0..16 {
-      (sum, sum_of_squares) = (sum +% u64(sums[k]), sum_of_squares +% u64(squares[k]))
-    }
-
-    light.add(Light { sum, squares: sum_of_squares })
-  }
-
-  for level in levels.last_items(levels.size % 32) {
-    light.add(Light { sum: u64(level), squares: u64(level) * u64(level) })
-  }
-
-  light
 }
 
 // Returns the shots that aren't dark, in order. `lights` has each shot's.

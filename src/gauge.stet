@@ -1,87 +1,248 @@
 // Measures one shot as its rows go by: the detail at each pixel, that of each tile, and the light.
+//
+// It takes a group of eight rows at a time, and goes down each vector's width of them with
+// everything in registers, since it's the trips to memory that take the time.
 
+import hint
+import cpu/simd512
+import ./block
 import ./exposure { Light }
 import ./picture { Layout }
-import ./sharpness { Filter, shrink_factor }
+import ./sharpness { Columns, Detail, Filter, Level, Levels, lanes, reach, shrink_factor }
 import ./tiles { TileSums, tile_size }
 import ./window { Radius, Rows }
 
-// `detail` has the latest `depth` rows, and then a row of zeros. Each row has `margin` zeros before
-// it, and enough after it for a vector that starts near its end.
+pub const group_height = 8
+
+// The first vector of detail begins this many pixels left of the picture, as the usual window does.
+pub const overhang = 4
+
+// `detail` has the latest groups, and then one of zeros. In a group, each vector of a row is
+// followed by the one below it. Whatever is outside the picture's width is 0.
 pub type Gauge {
   layout: Layout,
-  fine: Filter,
+  groups_kept: Size,
+  groups_added: Size = 0,
+  stripes: List<Stripe>,
+  pub readonly detail: List<Detail>,
   coarse: Filter?,
-  depth: Size,
-  margin: Size,
-  stride: Size,
-  pub readonly detail: List<u16>,
   coarse_detail: List<u16>,
   tiles: TileSums,
   pub readonly light: Light = Light {},
 }
 
-pub fn Gauge.new(layout: Layout, radius: Radius, depth: Size) -> Gauge {
+// What a vector's width of the picture carries from one group to the next: its latest brightness,
+// and the detail so far in this row of tiles, with two pixels to a lane.
+data Stripe { levels: [Levels; 2 * reach], sums: [u32; 16] }
+
+// What a group leaves besides its detail. `tile_sums` is each stripe's sums as far as the group's
+// top, and `eights` has two rows of the brightness in blocks of 2x4 pixels.
+data Harvest { tile_sums: List<u32>, eights: List<u16>, light: Light = Light {} }
+
+// It keeps the detail of at least the latest `depth` rows.
+pub fn Gauge.new(layout: Layout, depth: Size) -> Gauge {
   Layout { width, height, .. } = layout
-  margin = radius.round_up(32)
-  stride = width.round_up(64) + 2 * margin
+  stripes = width.round_up(block.block_width) / lanes + 2
+  groups_kept = min(depth, height).ceil_div(group_height) + 1
   has_tiles = min(width, height) >= tile_size
   Gauge {
     layout,
-    fine: Filter.new(width, height),
+    groups_kept,
+    stripes: List.filled(stripes, Stripe { levels: [[0; lanes]; 2 * reach], sums: [0; 16] }),
+    detail: List.filled((groups_kept + 1) * stripes * group_height, [0; lanes]),
     coarse: if has_tiles {
       Filter.new(width / shrink_factor, height / shrink_factor)
     } else {
       none
     },
-    depth,
-    margin,
-    stride,
-    detail: List.filled((depth + 1) * stride, 0),
-    coarse_detail: List.filled((width / shrink_factor).round_up(32), 0),
+    coarse_detail: List.filled((width / shrink_factor).round_up(lanes), 0),
     tiles: TileSums.new(width, height),
   }
 }
 
-// Where a row's first pixel is in `detail`. A row outside the picture has zeros.
-fn Gauge.detail_start(self, y: Int) -> Size {
-  slot = if 0 <= y < @layout.height { y % @depth } else { @depth }
-  slot * @stride + @margin
+// Where each row's first vector is in `detail`, for these rows and `radius` more above and below. A
+// row outside the picture has zeros.
+pub fn Gauge.row_starts(self, rows: Rows, radius: Radius) -> List<Size> {
+  List.filled_by(rows.count() + 2 * radius, k => {
+    y = rows.top - radius + k
+    if 0 <= y < @layout.height {
+      @group_start((y + reach) / group_height % @groups_kept)
+        + (y + reach) % group_height
+        + group_height
+    } else {
+      @group_start(@groups_kept)
+    }
+  })
 }
 
-// Where each row starts in `detail`, for these rows with a border of `radius` on every side.
-pub fn Gauge.window_starts(self, rows: Rows, radius: Radius) -> List<Size> {
-  List.filled_by(rows.count() + 2 * radius, k => @detail_start(rows.top - radius + k) - radius)
-}
+fn Gauge.group_start(self, slot: Size) -> Size { slot * @stripes.size * group_height }
 
 pub fn Gauge.into_tiles(take self) -> TileSums { take @tiles }
 
-// A row's detail is known once two more have been added, or the last has.
-pub fn Gauge.add_row(edit self, row: [u8]) {
-  layout = @layout
-  y = @fine.add((edit levels) => sharpness.convert_row(layout, row, edit levels))
-  @light.add(exposure.row_light(@fine.row(y)))
-  while @fine.next_ready() is some(ready) {
-    edit detail = @detail[@detail_start(ready)..]
-    @fine.write_detail(edit detail)
-    @tiles.add_fine(ready, detail)
+// Until the picture's last, the rows have to come in whole groups.
+pub fn Gauge.add_rows(edit self, rows: [u8]) {
+  size = @layout.row_bytes()
+
+  // Above and below the picture, its edge is repeated.
+  if @groups_added == 0 { _ = @measure(rows[..size], 0) }
+  for group in rows.chunks(group_height * size) { @add_group(group, group.size / size) }
+  if 0 <= @groups_added * group_height - @layout.height < reach {
+    @add_group(rows.last_items(size), 0)
+  }
+}
+
+fn Gauge.add_group(edit self, rows: [u8], new_rows: Size) {
+  top = @groups_added * group_height
+  harvest = @measure(rows, new_rows)
+  @groups_added += 1
+  @light.add(harvest.light)
+  if top > 0 and top % tile_size == 0 {
+    @tiles.set_fine(top / tile_size - 1, harvest.tile_sums[16 + overhang / 2..])
   }
 
-  if y % shrink_factor != shrink_factor - 1 { return }
   edit coarse = @coarse else return
-  fine = @fine
-  _ = coarse.add((edit levels) => {
-    sharpness.shrink_rows(
-      fine.row(y - 3),
-      fine.row(y - 2),
-      fine.row(y - 1),
-      fine.row(y),
-      edit levels,
-    )
-  })
+  for half in 0..new_rows / shrink_factor {
+    eights = harvest.eights.chunk(half, 16 * @stripes.size)[(overhang + reach) / 2..]
+    coarse.add((edit levels) => shrink(eights, edit levels))
+    while coarse.next_ready() is some(ready) {
+      coarse.write_detail(edit @coarse_detail)
+      @tiles.add_coarse(ready, @coarse_detail)
+    }
+  }
+}
 
-  while coarse.next_ready() is some(ready) {
-    coarse.write_detail(edit @coarse_detail)
-    @tiles.add_coarse(ready, @coarse_detail)
+simd fn shrink(eights: [u16], edit out: [Level]) {
+  require eights.size >= 2 * out.size
+
+  for x in 0..out.size { out[x] = Level((eights[2 * x] +% eights[2 * x + 1]) / 16) }
+}
+
+// A short group has its last row repeated, and only `new_rows` count for light. The detail that
+// comes out is `reach` rows above the rows that go in, and a stripe to their left.
+simd fn Gauge.measure(edit self, rows: [u8], new_rows: Size) -> Harvest {
+  simd512.enable()
+  (layout, count) = (@layout, @stripes.size)
+  starts_tiles = @groups_added * group_height % tile_size == 0
+  var harvest = Harvest {
+    tile_sums: List.filled(if starts_tiles { 16 * count } else { 0 }, 0),
+    eights: List.filled(32 * count, 0),
+  }
+
+  var padded = List<u8>(), sums = [u32(0); 16], squares = [u32(0); 16]
+  edit detail = @detail.chunk(@groups_added % @groups_kept, count * group_height)
+  edit stripes = @stripes[..]
+  is_whole = rows.size == group_height * layout.row_bytes()
+  var before = [Columns {}; group_height]
+  for number in 0..count {
+    left = number * lanes - overhang - reach
+    is_inside = is_whole and left >= 0 and left + lanes <= layout.width
+    if not is_inside { pad(layout, rows, left, edit padded) }
+    pixels = if is_inside { rows[left * layout.pixel_bytes()..] } else { padded[..] }
+    fresh = sharpness.brightness(
+      layout,
+      pixels,
+      if is_inside { layout.row_bytes() } else { lanes * layout.pixel_bytes() },
+    )
+
+    stripes.prefetch(number + 3)
+    edit stripe = stripes[number]
+    var levels = [[Level(0); lanes]; group_height + 2 * reach], tile = stripe.sums
+    for y in 0..2 * reach { levels[y] = stripe.levels[y] }
+    for y in 0..group_height { levels[2 * reach + y] = fresh[y] }
+    for y in 0..2 * reach { stripe.levels[y] = levels[group_height + y] }
+
+    // A lane's sums are moved on before they could wrap.
+    lit = inside_mask(left, layout.width)
+    for half in 0..2 {
+      var fours = [i16(0); lanes]
+      for y in 4 * half..4 * half + 4 {
+        var counted = [i16(0); lanes]
+        if y < new_rows {
+          for k in 0..lanes { counted[k] = fresh[y][k] & lit[k] }
+          for k in 0..lanes { fours[k] = fours[k] +% counted[k] }
+          for k in 0..16 {
+            (even, odd) = (i32(counted[2 * k]), i32(counted[2 * k + 1]))
+            squares[k] = squares[k] +% u32.wrap(even * even +% odd * odd)
+          }
+        }
+      }
+
+      var pairs = [u32(0); 16]
+      for k in 0..16 {
+        pairs[k] = u32.wrap(i32(fours[2 * k]) + i32(fours[2 * k + 1]))
+      }
+
+      for k in 0..16 { sums[k] = sums[k] +% pairs[k] }
+      edit eights = harvest.eights.chunk(half * count + number, 16)
+      for k in 0..16 { eights[k] = u16.wrap(pairs[k]) }
+    }
+
+    shown = inside_mask(left + reach - lanes, layout.width)
+    for y in 0..group_height { detail.prefetch((number + 2) * group_height + y) }
+    edit out = detail.chunk(number, group_height)
+    for y in 0..group_height {
+      if y == reach and starts_tiles {
+        edit finished = harvest.tile_sums.chunk(number, 16)
+        for k in 0..16 { finished[k] = tile[k] }
+        tile = [0; 16]
+      }
+
+      columns = Columns.of(levels[y], levels[y + 1], levels[y + 2], levels[y + 3], levels[y + 4])
+      var values = before[y].detail(columns)
+      for k in 0..lanes { values[k] &= u16.wrap(shown[k]) }
+      for k in 0..16 {
+        tile[k] = tile[k] +% u32(values[2 * k]) +% u32(values[2 * k + 1])
+      }
+
+      (out[y], before[y]) = (values, columns)
+    }
+
+    stripe.sums = tile
+    if number % 16 == 15 or number == count - 1 {
+      harvest.light.add(Light { sum: total(sums), squares: total(squares) })
+      (sums, squares) = ([0; 16], [0; 16])
+    }
+  }
+
+  harvest
+}
+
+// It's all ones in the lanes whose pixels are inside the picture.
+inline fn inside_mask(left: Int, width: Size) -> [i16; lanes] {
+  (first, end) = (i16((-left).clamp(0, lanes)), i16((width - left).clamp(0, lanes)))
+  var mask = [i16(0); lanes]
+  for k in 0..lanes {
+    mask[k] = if (first <= i16(k)) & (i16(k) < end) { -1 } else { 0 }
+  }
+
+  mask
+}
+
+inline fn total(sums: [u32; 16]) -> u64 {
+  var sum = u64(0)
+  for k in 0..16 { sum = sum +% u64(sums[k]) }
+  sum
+}
+
+// Copies a stripe of the rows, with the nearest pixel in place of any that's outside them.
+fn pad(layout: Layout, rows: [u8], left: Int, edit out: List<u8>) {
+  hint.no_inline()
+  size = layout.pixel_bytes()
+  (first, end) = ((-left).clamp(0, lanes), (layout.width - left).clamp(0, lanes))
+  out.clear()
+  for row in rows.chunks(layout.row_bytes()) {
+    start = out.size
+    for _ in 0..first { out.extend(row[..size]) }
+    if first < end { out.extend(row[(left + first) * size..(left + end) * size]) }
+
+    // The filter reaches no further.
+    for _ in end..min(end + reach, lanes) { out.extend(row.last_items(size)) }
+    out.grow_to(start + lanes * size, 0)
+  }
+
+  last = out.size - lanes * size
+  out.grow_to(group_height * lanes * size, 0)
+  for start in last + lanes * size..out.size by lanes * size {
+    out.copy_items(last, start, lanes * size)
   }
 }

@@ -2,11 +2,14 @@ import ./model
 import ./picture { Color, Depth, Picture }
 
 type Width = Int where 1 <= it <= 70
-type Height = Int where 1 <= it <= 8
+type Height = Int where 1 <= it <= 18
 
 fn gauge_of(picture: Picture, depth: Size) -> Gauge {
-  var gauge = Gauge.new(picture.layout, 4, depth)
-  for y in 0..picture.layout.height { gauge.add_row(picture.row(y)) }
+  var gauge = Gauge.new(picture.layout, depth)
+  for rows in picture.bytes.chunks(group_height * picture.layout.row_bytes()) {
+    gauge.add_rows(rows)
+  }
+
   gauge
 }
 
@@ -14,10 +17,12 @@ fn gauge_of(picture: Picture, depth: Size) -> Gauge {
 fn detail_of(picture: Picture, top: Size) -> List<Int> {
   Layout { width, height, .. } = picture.layout
   gauge = gauge_of(picture, height - top)
-  List.filled_by(
-    width * (height - top),
-    at => Int(gauge.detail[gauge.detail_start(top + at / width) + at % width]),
-  )
+  gauge.row_starts(Rows { top, bottom: height }, 0).flat_map(start => {
+    List.filled_by(
+      width,
+      x => Int(gauge.detail[start + (x + overhang) / lanes * group_height][(x + overhang) % lanes]),
+    )
+  })
 }
 
 test "any rows of any layout have the model's detail" (

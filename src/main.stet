@@ -1,5 +1,6 @@
 // focusstack --out FOLDER SHOT...
 import cli
+import cores
 import file_changes { save_by_writer }
 import io
 import system
@@ -58,6 +59,7 @@ fn refuse(bad: BadShot) -> u8 {
 }
 
 fn main() -> u8 {
+  cores.use_huge_pages()
   options = cli.read<Options>("focusstack") catch e { return cli.report(e) }
   plan = plan_merge(options) catch e {
     return match e {

@@ -16,54 +16,121 @@ pub const reach = 2
 // Coarse detail is measured by the same filter, on a copy that's this many times smaller.
 pub const shrink_factor = 4
 
-// Each layout gets a loop of its own, since a pixel's size has to be a constant for vector code.
-pub simd fn convert_row(layout: Layout, row: [u8], edit out: [Level]) {
-  simd512.enable()
+// The pixels in a vector.
+pub const lanes = 32
+pub type Levels = [Level; lanes]
+pub type Detail = [u16; lanes]
+
+// Returns the brightness of the first pixels in eight rows, which are `stride` bytes apart. Each
+// layout gets code of its own, since a pixel's size has to be a constant for vector code.
+pub inline fn brightness(layout: Layout, pixels: [u8], stride: Size) -> [Levels; 8] {
   match (layout.color, layout.depth) {
-    (:gray, :bits8) => convert(row, 1, edit out, pixel => gray8(pixel[0]))
-    (:gray_alpha, :bits8) => convert(row, 2, edit out, pixel => gray8(pixel[0]))
-    (:rgb, :bits8) => convert(row, 3, edit out, pixel => rgb8(pixel))
-    (:rgb_alpha, :bits8) => convert(row, 4, edit out, pixel => rgb8(pixel))
-    (:gray, :bits16) => convert(row, 2, edit out, pixel => Level(sample16(pixel, 0) >> 4))
-    (:gray_alpha, :bits16) => convert(row, 4, edit out, pixel => Level(sample16(pixel, 0) >> 4))
-    (:rgb, :bits16) => convert(row, 6, edit out, pixel => rgb16(pixel))
-    (:rgb_alpha, :bits16) => convert(row, 8, edit out, pixel => rgb16(pixel))
+    (:gray, :bits8) => convert<1, 1>(pixels, stride)
+    (:gray_alpha, :bits8) => convert<2, 1>(pixels, stride)
+    (:rgb, :bits8) => convert<3, 1>(pixels, stride)
+    (:rgb_alpha, :bits8) => convert<4, 1>(pixels, stride)
+    (:gray, :bits16) => convert<2, 2>(pixels, stride)
+    (:gray_alpha, :bits16) => convert<4, 2>(pixels, stride)
+    (:rgb, :bits16) => convert<6, 2>(pixels, stride)
+    (:rgb_alpha, :bits16) => convert<8, 2>(pixels, stride)
   }
 }
 
-inline fn convert(row: [u8], pixel_bytes: Size, edit out: [Level], level: fn([u8]) -> Level) {
-  require row.size == out.size * pixel_bytes
+inline fn convert<size, sample_bytes>(pixels: [u8], stride: Size) -> [Levels; 8] {
+  require pixels.size >= 7 * stride + lanes * size
 
-  for x in 0..out.size { out[x] = level(row[x * pixel_bytes..(x + 1) * pixel_bytes]) }
-}
+  var levels = [[Level(0); lanes]; 8]
+  for y in 0..8 {
+    pixels.prefetch(y * stride + 3 * lanes * size)
+    high = weighted<size, sample_bytes>(pixels, y * stride, 0)
+    low = if sample_bytes == 2 {
+      weighted<size, sample_bytes>(pixels, y * stride, 1)
+    } else {
+      [u16(0); lanes]
+    }
 
-inline fn gray8(sample: u8) -> Level { Level(i16(sample) * 16) }
-
-// These are the weights of Rec. 601, in 256ths.
-inline fn rgb8(pixel: [u8]) -> Level {
-  Level((77 * u16(pixel[0]) + 150 * u16(pixel[1]) + 29 * u16(pixel[2])) >> 4)
-}
-
-inline fn rgb16(pixel: [u8]) -> Level {
-  Level((77 * sample16(pixel, 0) + 150 * sample16(pixel, 1) + 29 * sample16(pixel, 2)) >> 12)
-}
-
-inline fn sample16(pixel: [u8], channel: Int) -> u32 {
-  u32(pixel[2 * channel]) * 256 + pixel[2 * channel + 1]
-}
-
-// Writes the mean of each block of `shrink_factor` pixels each way.
-pub simd fn shrink_rows(a: [Level], b: [Level], c: [Level], d: [Level], edit out: [Level]) {
-  require a.size >= 4 * out.size, b.size == a.size, c.size == a.size, d.size == a.size
-
-  simd512.enable()
-  for x in 0..out.size {
-    out[x] = Level((sum_of_4(a, x) + sum_of_4(b, x) + sum_of_4(c, x) + sum_of_4(d, x)) / 16)
+    for k in 0..lanes { levels[y][k] = Level((high[k] +% (low[k] >> 8)) >> 4) }
   }
+
+  levels
 }
 
-inline fn sum_of_4(row: [Level], x: Int) -> u16 {
-  u16(row[4 * x] + row[4 * x + 1] + row[4 * x + 2] + row[4 * x + 3])
+// Mixes one byte of each sample, with weights that add up to 256. For color they're those of
+// Rec. 601, with green's 150 split so that each half is one instruction.
+inline fn weighted<size, sample_bytes>(pixels: [u8], start: Size, byte: Size) -> [u16; lanes] {
+  var sums = [u16(0); lanes]
+  if size < 3 * sample_bytes {
+    for k in 0..lanes { sums[k] = u16(pixels[start + size * k + byte]) * 256 }
+    return sums
+  }
+
+  var red_green = [u8(0); 2 * lanes], green_blue = [u8(0); 2 * lanes]
+  for k in 0..2 * lanes {
+    red_green[k] = pixels[start + (k / 2 * size + k % 2 * sample_bytes + byte)]
+  }
+
+  for k in 0..2 * lanes {
+    green_blue[k] = pixels[start + (k / 2 * size + (k % 2 + 1) * sample_bytes + byte)]
+  }
+
+  (first, second) = (mixed(red_green, 77, 51), mixed(green_blue, 99, 29))
+  for k in 0..lanes { sums[k] = u16.wrap(first[k]) +% u16.wrap(second[k]) }
+  sums
+}
+
+// The weights add up to 128, so the clamp never acts. It's there because the instruction has one.
+inline fn mixed(pairs: [u8; 2 * lanes], first: i8, second: i8) -> [i16; lanes] {
+  var weights = [first; 2 * lanes], sums = [i16(0); lanes]
+  for k in 0..2 * lanes {
+    weights[k] = if k % 2 == 0 { first } else { second }
+  }
+
+  for k in 0..lanes {
+    sum = i32(pairs[2 * k]) * i32(weights[2 * k]) + i32(pairs[2 * k + 1]) * i32(weights[2 * k + 1])
+    sums[k] = i16(sum.clamp(-32_768, 32_767))
+  }
+
+  sums
+}
+
+// The blur and a second difference together have the taps -1 1 0 1 -1 along the difference, and
+// 1 1 1 across it. So the filter splits into a pass down the columns and a pass along the row.
+type Sum = i16 where 0 <= it < 3 * 4096
+type Bend = i16 where -2 * 4096 < it < 2 * 4096
+
+pub data Columns { smooth: [Sum; lanes] = [0; lanes], bend: [Bend; lanes] = [0; lanes] }
+
+pub inline fn Columns.of(
+  far_above: Levels,
+  above: Levels,
+  middle: Levels,
+  below: Levels,
+  far_below: Levels,
+) -> Columns {
+  var smooth = [Sum(0); lanes], bend = [Bend(0); lanes]
+  for k in 0..lanes {
+    near = above[k] + below[k]
+    smooth[k] = near + middle[k]
+    bend[k] = near - far_above[k] - far_below[k]
+  }
+
+  Columns { smooth, bend }
+}
+
+// Returns the detail from `reach` pixels into these columns. `next` has those to their right.
+pub inline fn Columns.detail(self, next: Columns) -> Detail {
+  (smooth1, smooth3, smooth4) =
+    (slid(@smooth, next.smooth, 1), slid(@smooth, next.smooth, 3), slid(@smooth, next.smooth, 4))
+  (bend1, bend2, bend3) =
+    (slid(@bend, next.bend, 1), slid(@bend, next.bend, 2), slid(@bend, next.bend, 3))
+  var detail = [u16(0); lanes]
+  for k in 0..lanes {
+    across = smooth1[k] + smooth3[k] - @smooth[k] - smooth4[k]
+    down = bend1[k] + bend2[k] + bend3[k]
+    detail[k] = u16(across.abs()) + u16(down.abs())
+  }
+
+  detail
 }
 
 // Measures a picture whose rows are added in order. `levels` has the brightness of the latest ones,
@@ -84,17 +151,14 @@ pub fn Filter.new(width: Size, height: Size) -> Filter {
   Filter { width, height, stride, levels: List.filled(min(rows_kept, height) * stride, 0) }
 }
 
-// Has `fill` write the next row's brightness, and returns that row's number.
-pub fn Filter.add(edit self, fill: fn(edit [Level])) -> Size {
+// Has `fill` write the next row's brightness.
+pub fn Filter.add(edit self, fill: fn(edit [Level])) {
   edit line = @levels.chunk(@added % rows_kept, @stride)
   end = reach + @width
   fill(edit line[reach..end])
   for k in 0..reach { (line[k], line[end + k]) = (line[reach], line[end - 1]) }
   @added += 1
-  @added - 1
 }
-
-pub fn Filter.row(self, y: Int) -> [Level] { @bordered_row(y)[reach..reach + @width] }
 
 // Above and below the picture, its edge is repeated.
 fn Filter.bordered_row(self, y: Int) -> [Level] {
@@ -107,59 +171,36 @@ pub fn Filter.next_ready(self) -> Size? {
   if @measured < ready { @measured } else { none }
 }
 
-// Measures that row, and pads it with zeros to a multiple of 32.
-pub fn Filter.write_detail(edit self, edit out: [u16]) {
-  (y, padded) = (@measured, @stride - 32)
-  filter_rows(
-    @bordered_row(y - 2),
-    @bordered_row(y - 1),
-    @bordered_row(y),
-    @bordered_row(y + 1),
-    @bordered_row(y + 2),
-    edit out[..padded],
-  )
-  out[@width..padded].fill(0)
+// Measures that row. `out` has to have room for whole vectors.
+pub simd fn Filter.write_detail(edit self, edit out: [u16]) {
+  simd512.enable()
+  y = @measured
+  (far_above, above, middle) = (@bordered_row(y - 2), @bordered_row(y - 1), @bordered_row(y))
+  (below, far_below) = (@bordered_row(y + 1), @bordered_row(y + 2))
+  var before = Columns {}
+  for at in 0..@stride by lanes {
+    columns = Columns.of(
+      load(far_above, at),
+      load(above, at),
+      load(middle, at),
+      load(below, at),
+      load(far_below, at),
+    )
+    if at > 0 {
+      detail = before.detail(columns)
+      edit part = out[at - lanes..at]
+      for k in 0..lanes { part[k] = detail[k] }
+    }
+
+    before = columns
+  }
+
   @measured += 1
 }
 
-// The blur and a second difference together have the taps -1 1 0 1 -1 along the difference, and
-// 1 1 1 across it. So the filter splits into a pass down the columns and a pass along the row.
-type Sum = i16 where 0 <= it < 3 * 4096
-type Bend = i16 where -2 * 4096 < it < 2 * 4096
-
-// The pass down the columns runs one vector ahead of the pass along the row.
-simd fn filter_rows(
-  far_above: [Level],
-  above: [Level],
-  middle: [Level],
-  below: [Level],
-  far_below: [Level],
-  edit detail: [u16],
-) {
-  require far_above.size == middle.size, above.size == middle.size, below.size == middle.size
-  require far_below.size == middle.size, detail.size + 32 == middle.size
-
-  simd512.enable()
-  var smooth = [Sum(0); 32], bend = [Bend(0); 32]
-  for vector in 0..middle.size / 32 {
-    var next_smooth = [Sum(0); 32], next_bend = [Bend(0); 32]
-    for k in 0..32 {
-      x = 32 * vector + k
-      near = above[x] + below[x]
-      next_smooth[k] = near + middle[x]
-      next_bend[k] = near - far_above[x] - far_below[x]
-    }
-
-    if vector > 0 {
-      (s1, s3, s4) =
-        (slid(smooth, next_smooth, 1), slid(smooth, next_smooth, 3), slid(smooth, next_smooth, 4))
-      (b1, b2, b3) = (slid(bend, next_bend, 1), slid(bend, next_bend, 2), slid(bend, next_bend, 3))
-      for k in 0..32 {
-        (across, down) = (s1[k] + s3[k] - smooth[k] - s4[k], b1[k] + b2[k] + b3[k])
-        detail[32 * (vector - 1) + k] = u16(across.abs()) + u16(down.abs())
-      }
-    }
-
-    (smooth, bend) = (next_smooth, next_bend)
-  }
+inline fn load(row: [Level], at: Size) -> Levels {
+  part = row[at..at + lanes]
+  var levels = [Level(0); lanes]
+  for k in 0..lanes { levels[k] = part[k] }
+  levels
 }

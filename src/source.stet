@@ -52,8 +52,8 @@ fn read_header(origin: Origin) -> (Layout, Position) {
 }
 
 // Reads the rows that come next. Each goes in `ring` at its number, modulo the rows that fit there,
-// and is passed to `visit` along with a few others. Returns a checksum, which is the same whenever
-// the same rows are read from the same position.
+// and is passed to `visit` in a group of eight or more. Returns a checksum, which is the same
+// whenever the same rows are read from the same position.
 pub fn Source.read(
   self,
   edit position: Position,
@@ -67,7 +67,7 @@ pub fn Source.read(
       reader.read(rows, edit ring, (at, edit into) => opened.read_at(at, edit into), visit)
     :in_pnm(header_size) => {
       var checksum = u32(0)
-      rows.each_group(group_bytes.ceil_div(size), size, edit ring, (y, edit group) => {
+      rows.each_group(group_bytes.ceil_div(size).round_up(8), size, edit ring, (y, edit group) => {
         opened.read_at(header_size + y * size, edit group)
         checksum = crc.crc32(checksum, group)
         visit(group)

@@ -5,7 +5,7 @@ import cores
 import parallel
 import ./block { Block, block_height }
 import ./choices { Choices }
-import ./contest { Contest, Shot }
+import ./contest { Contest, Entrant, Shot }
 import ./exposure
 import ./gauge { Gauge }
 import ./keep { Kept }
@@ -15,6 +15,9 @@ import ./schedule { Schedule }
 import ./source { Position, Source, Unusable }
 import ./tiles { TileSums }
 import ./window { Radius, Rows }
+
+const columns_per_job = 8
+const shots_at_once = 4
 
 pub data Job {
   sources: List<Source>,
@@ -122,7 +125,7 @@ fn Track.new(job: Job, shot: Shot) -> Track {
     shot,
     position: job.sources[shot].start,
     ring: List.filled(job.schedule.ring_rows() * job.layout.row_bytes(), 0),
-    gauge: Gauge.new(job.layout, job.radius, job.schedule.detail_rows()),
+    gauge: Gauge.new(job.layout, job.schedule.detail_rows()),
   }
 }
 
@@ -147,7 +150,7 @@ fn Track.advanced(take self, job: Job, strip: Size) -> Track {
   if rows.top % job.schedule.band_height == 0 { track.trail.bookmarks.push(track.position) }
   edit gauge = track.gauge
   checksum = job.sources[track.shot].read(edit track.position, rows, edit track.ring, group => {
-    for row in group.chunks(job.layout.row_bytes()) { gauge.add_row(row) }
+    gauge.add_rows(group)
   }) catch _ {
     fail Unusable { shot: track.shot }
   }
@@ -186,29 +189,31 @@ fn Pass.hold_contests(
   }
 
   var results = List<List<Choices>>.filled(columns, [])
-  starts = tracks[0].gauge.window_starts(rows, job.radius)
-  parallel.each_index(columns, column => {
-    var contest =
-      contests[column].take() else Contest.new(tracks[entrants[0]].shot, rows.count(), job.radius)
-    left = column * block.block_width
-    for k, entrant in entrants {
-      next = tracks[entrants[min(k + 1, entrants.size - 1)]]
-      contest.enter(
-        tracks[entrant].shot,
-        tracks[entrant].gauge.detail[left..],
-        starts,
-        next.gauge.detail[left..],
-      )
+  starts = tracks[0].gauge.row_starts(rows, job.radius)
+  field = entrants.map(k => Entrant { shot: tracks[k].shot, detail: tracks[k].gauge.detail })
+  parallel.each_index(columns.ceil_div(columns_per_job), part => {
+    (first, count) =
+      (part * columns_per_job, min(columns_per_job, columns - part * columns_per_job))
+    edit waiting = contests.chunk_up_to(part, columns_per_job)
+    edit found = results.chunk_up_to(part, columns_per_job)
+    var held = List<Contest>()
+    for edit slot in waiting {
+      held.push(slot.take() else Contest.new(field[0].shot, rows.count(), job.radius))
     }
 
-    if is_last {
-      for row in reverse rows.top / block_height..rows.bottom.ceil_div(block_height) {
-        results[column].push(
-          contest.result(job.layout, Block.at(job.layout, column, row), rows.top)
-        )
+    for few in field.chunks(shots_at_once) {
+      for k in 0..count { held[k].enter(few, starts, job.layout, first + k) }
+    }
+
+    for k, contest in take held {
+      if not is_last {
+        waiting[k] = contest
+        continue
       }
-    } else {
-      contests[column] = contest
+
+      for row in reverse rows.top / block_height..rows.bottom.ceil_div(block_height) {
+        found[k].push(contest.result(job.layout, Block.at(job.layout, first + k, row), rows.top))
+      }
     }
   })
 

@@ -1,7 +1,6 @@
 // Records how the detail in each square tile of the picture changes from shot to shot. Gaps are
 // found from this, so it's all that has to be kept of each shot.
 
-import cpu/simd512
 import ./sharpness { shrink_factor }
 
 // Part of a tile at the right or the bottom is left out.
@@ -20,7 +19,6 @@ pub type TileSums {
   pub readonly columns: Size,
   fine: List<u32>,
   coarse: List<u32>,
-  fine_lanes: List<[u32; 16]>,
   coarse_lanes: List<u32>,
 }
 
@@ -30,7 +28,6 @@ pub fn TileSums.new(width: Size, height: Size) -> TileSums {
     columns,
     fine: List.filled(columns * rows, 0),
     coarse: List.filled(columns * rows, 0),
-    fine_lanes: List.filled(columns, [0; 16]),
     coarse_lanes: List.filled(columns * shrunk_tile_size, 0),
   }
 }
@@ -44,22 +41,11 @@ pub fn TileSums.reading(self, tile: Size) -> Reading {
   }
 }
 
-pub simd fn TileSums.add_fine(edit self, y: Size, detail: [u16]) {
-  require detail.size >= tile_size * @fine_lanes.size
-
-  simd512.enable()
-  edit lanes = @fine_lanes[..]
-  for column in 0..lanes.size {
-    var values = [u16(0); tile_size]
-    for k in 0..tile_size { values[k] = detail[column * tile_size + k] }
-    for k in 0..16 {
-      lanes[column][k] = lanes[column][k] +% u32(values[2 * k]) +% u32(values[2 * k + 1])
-    }
+// `pairs` has the detail in every two columns of this row of tiles.
+pub simd fn TileSums.set_fine(edit self, row: Size, pairs: [u32]) {
+  for column in 0..@columns {
+    @fine[row * @columns + column] = total<16>(pairs.chunk(column, 16))
   }
-
-  if y % tile_size != tile_size - 1 { return }
-  for column, sums in lanes { @fine[y / tile_size * @columns + column] = total<16>(sums) }
-  lanes.fill([0; 16])
 }
 
 // `y` counts the rows of the shrunk picture.
