@@ -21,26 +21,26 @@ pub fn Block.at(layout: Layout, column: Size, row: Size) -> Block {
 
 pub fn columns(layout: Layout) -> Size { layout.width.ceil_div(block_width) }
 
-// Where the block's first pixel is in a ring of rows, which holds a whole number of blocks.
-pub fn Block.start_in(self, layout: Layout, ring_size: Size) -> Size {
-  @top * layout.row_bytes() % ring_size + @left * layout.pixel_bytes()
+// Where the block's first pixel is in the strip or the band that has it.
+pub fn Block.start_in(self, layout: Layout, strip_bytes: Size) -> Size {
+  @top * layout.row_bytes() % strip_bytes + @left * layout.pixel_bytes()
 }
 
-pub fn Block.cut_from(self, layout: Layout, ring: [u8]) -> List<u8> {
-  (start, size) = (@start_in(layout, ring.size), @width * layout.pixel_bytes())
+pub fn Block.cut_from(self, layout: Layout, strip: [u8]) -> List<u8> {
+  (start, size) = (@start_in(layout, strip.size), @width * layout.pixel_bytes())
   var pixels = List<u8>()
   pixels.reserve(size * @height)
   for y in 0..@height {
-    pixels.extend(ring[start + y * layout.row_bytes()..][..size])
+    pixels.extend(strip[start + y * layout.row_bytes()..][..size])
   }
 
   pixels
 }
 
 // Each row of `pixels` begins `stride` bytes after the one before it.
-pub fn Block.paste(self, layout: Layout, pixels: [u8], stride: Size, edit ring: [u8]) {
-  (start, size) = (@start_in(layout, ring.size), @width * layout.pixel_bytes())
+pub fn Block.paste(self, layout: Layout, pixels: [u8], stride: Size, edit strip: [u8]) {
+  (start, size) = (@start_in(layout, strip.size), @width * layout.pixel_bytes())
   for y in 0..@height {
-    ring[start + y * layout.row_bytes()..][..size].copy_from(pixels[y * stride..][..size])
+    strip[start + y * layout.row_bytes()..][..size].copy_from(pixels[y * stride..][..size])
   }
 }

@@ -77,12 +77,20 @@ inline fn ones_in_each_byte(bits: u64) -> u64 {
   (fours + (fours >> 4)) & 0x0f0f_0f0f_0f0f_0f0f
 }
 
-// Leaders that aren't confident only matter if no pixel of the picture is.
-pub fn drop_unneeded_leaders(edit blocks: [Choices]) {
-  if blocks.all(choices => choices.ballots.is_empty()) { return }
-  for edit choices in blocks {
-    if choices.ballots.is_empty() { choices.leaders = [] }
+// A row of blocks.
+pub type Line = Frozen<List<Choices>>
+
+pub fn line_of(take found: List<Choices>) -> Line {
+  var blocks = found
+
+  // Leaders that aren't confident only matter if no pixel of the picture is.
+  if blocks.any(choices => not choices.ballots.is_empty()) {
+    for edit choices in blocks {
+      if choices.ballots.is_empty() { choices.leaders = [] }
+    }
   }
+
+  Frozen.of(blocks)
 }
 
 // Returns a row's leaders, or zeros if they were dropped.

@@ -5,7 +5,7 @@ import masks
 import cpu/simd512
 import ./block { Block, block_height, block_width }
 import ./choices { Choices }
-import ./gauge { group_height, overhang }
+import ./gauge { RowStart, group_height, overhang }
 import ./picture { Layout }
 import ./sharpness { Detail, lanes }
 import ./window { Radius, slid, span }
@@ -49,12 +49,27 @@ pub fn Contest.new(first: Shot, height: Size, radius: Radius) -> Contest {
   Contest { radius, lines: List.filled(height, line) }
 }
 
-// A shot's detail, laid out as its gauge has it.
-pub data Entrant { shot: Shot, detail: [Detail] }
+// A shot's detail in the latest strip and in the one above it.
+pub data Entrant { shot: Shot, detail: [Detail], earlier: [Detail] }
+
+// Passes on the detail that has this row, and where the row is in it.
+inline fn Entrant.with_row(self, start: RowStart, visit: fn([Detail], Size)) {
+  match start {
+    :in_strip(at) | :in_earlier(at) =>
+      visit(if start is :in_strip(_) { @detail } else { @earlier }, at)
+    :outside => {}
+  }
+}
 
 // The entrants have to be in order. `starts` has where each row begins in their detail, from the
 // radius above the contest's rows to the radius below.
-pub fn Contest.enter(edit self, entrants: [Entrant], starts: [Size], layout: Layout, column: Size) {
+pub fn Contest.enter(
+  edit self,
+  entrants: [Entrant],
+  starts: [RowStart],
+  layout: Layout,
+  column: Size,
+) {
   if @radius != overhang {
     for entrant in entrants { @enter_any(entrant, starts, layout, column) }
     return
@@ -70,7 +85,7 @@ pub fn Contest.enter(edit self, entrants: [Entrant], starts: [Size], layout: Lay
 simd fn Contest.enter_any(
   edit self,
   entrant: Entrant,
-  starts: [Size],
+  starts: [RowStart],
   layout: Layout,
   column: Size,
 ) {
@@ -80,7 +95,10 @@ simd fn Contest.enter_any(
   for vector in max(first, 0)..min(end, (layout.width + overhang).ceil_div(lanes)) {
     for y, start in starts {
       edit part = values.chunk(y * (end - first) + vector - first, lanes)
-      for k in 0..lanes { part[k] = entrant.detail[start + vector * group_height][k] }
+      entrant.with_row(start, (detail, at) => {
+        detail.prefetch(at + (vector + 2) * group_height)
+        for k in 0..lanes { part[k] = detail[at + vector * group_height][k] }
+      })
     }
   }
 
@@ -104,7 +122,7 @@ simd fn enter_line(shot: Shot, scores: [u32], edit line: Line) {
 simd fn enter_nines(
   first: Entrant,
   second: Entrant,
-  starts: [Size],
+  starts: [RowStart],
   offset: Size,
   edit lines: [Line],
 ) {
@@ -113,27 +131,30 @@ simd fn enter_nines(
   simd512.enable()
   var one = Nines {}, other = Nines {}
   for y, start in starts {
-    at = start + offset
-    for vector in 3..5 {
-      first.detail.prefetch(at + vector * group_height)
-      second.detail.prefetch(at + vector * group_height)
-    }
-
-    one.move(first.detail, at, (sum, value) => sum +% value)
-    other.move(second.detail, at, (sum, value) => sum +% value)
+    first.with_row(start, (detail, at) => one.add(detail, at + offset))
+    second.with_row(start, (detail, at) => other.add(detail, at + offset))
     if y < 8 { continue }
 
     var line = lines[y - 8]
     enter_row(first.shot, one.scores(), edit line.leaders, edit line.sharpest, edit line.dullest)
     enter_row(second.shot, other.scores(), edit line.leaders, edit line.sharpest, edit line.dullest)
     lines[y - 8] = line
-    one.move(first.detail, starts[y - 8] + offset, (sum, value) => sum -% value)
-    other.move(second.detail, starts[y - 8] + offset, (sum, value) => sum -% value)
+    first.with_row(starts[y - 8], (detail, at) => one.remove(detail, at + offset))
+    second.with_row(starts[y - 8], (detail, at) => other.remove(detail, at + offset))
   }
 }
 
 // The sums of up to nine rows, from four pixels left of the block. They never really wrap.
 data Nines { columns: [[u32; 16]; 5] = [[0; 16]; 5] }
+
+inline fn Nines.add(edit self, detail: [Detail], at: Int) {
+  for vector in 3..5 { detail.prefetch(at + vector * group_height) }
+  @move(detail, at, (sum, value) => sum +% value)
+}
+
+inline fn Nines.remove(edit self, detail: [Detail], at: Int) {
+  @move(detail, at, (sum, value) => sum -% value)
+}
 
 inline fn Nines.move(edit self, detail: [Detail], at: Int, change: fn(u32, u32) -> u32) {
   require 0 <= at, at + 2 * group_height < detail.size

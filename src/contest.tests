@@ -16,16 +16,12 @@ data Outcome { leaders: List<Shot>, is_confident: List<Bool> }
 fn contest_of(shots: [List<u16>], radius: Radius) -> Outcome {
   width = shots[0].size
   layout = Layout { width, height: 1, color: :gray, depth: :bits8 }
-  var contest = Contest.new(0, 1, radius)
+  var contest = Contest.new(0, 1, radius), starts = List.filled(2 * radius + 1, RowStart.outside)
+  starts[radius] = :in_strip(0)
   for shot, values in shots {
-    var detail = List<Detail>.filled(2 * radius + 1, [0; lanes])
-    detail[radius][overhang..][..width].copy_from(values)
-    contest.enter(
-      [Entrant { shot: Shot(shot), detail }],
-      List.filled_by(detail.size, y => y),
-      layout,
-      0,
-    )
+    var detail = List<Detail>.filled(1, [0; lanes])
+    detail[0][overhang..][..width].copy_from(values)
+    contest.enter([Entrant { shot: Shot(shot), detail, earlier: [] }], starts, layout, 0)
   }
 
   found = contest.result(layout, Block.at(layout, 0, 0), 0)

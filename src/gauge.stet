@@ -17,14 +17,14 @@ pub const group_height = 8
 // The first vector of detail begins this many pixels left of the picture, as the usual window does.
 pub const overhang = 4
 
-// `detail` has the latest groups, and then one of zeros. In a group, each vector of a row is
-// followed by the one below it. Whatever is outside the picture's width is 0.
+// It writes a strip's detail a group at a time, beginning `reach` rows above the strip. In a group,
+// each vector of a row is followed by the one below it. Whatever is outside the picture's width
+// is 0.
 pub type Gauge {
   layout: Layout,
-  groups_kept: Size,
+  first_group: Size = 0,
   groups_added: Size = 0,
   stripes: List<Stripe>,
-  pub readonly detail: List<Detail>,
   coarse: Filter?,
   coarse_detail: List<u16>,
   tiles: TileSums,
@@ -39,17 +39,15 @@ data Stripe { levels: [Levels; 2 * reach], sums: [u32; 16] }
 // top, and `eights` has two rows of the brightness in blocks of 2x4 pixels.
 data Harvest { tile_sums: List<u32>, eights: List<u16>, light: Light = Light {} }
 
-// It keeps the detail of at least the latest `depth` rows.
-pub fn Gauge.new(layout: Layout, depth: Size) -> Gauge {
+pub fn Gauge.new(layout: Layout) -> Gauge {
   Layout { width, height, .. } = layout
-  stripes = width.round_up(block.block_width) / lanes + 2
-  groups_kept = min(depth, height).ceil_div(group_height) + 1
   has_tiles = min(width, height) >= tile_size
   Gauge {
     layout,
-    groups_kept,
-    stripes: List.filled(stripes, Stripe { levels: [[0; lanes]; 2 * reach], sums: [0; 16] }),
-    detail: List.filled((groups_kept + 1) * stripes * group_height, [0; lanes]),
+    stripes: List.filled(stripe_count(layout), Stripe {
+      levels: [[0; lanes]; 2 * reach],
+      sums: [0; 16],
+    }),
     coarse: if has_tiles {
       Filter.new(width / shrink_factor, height / shrink_factor)
     } else {
@@ -60,40 +58,64 @@ pub fn Gauge.new(layout: Layout, depth: Size) -> Gauge {
   }
 }
 
-// Where each row's first vector is in `detail`, for these rows and `radius` more above and below. A
-// row outside the picture has zeros.
-pub fn Gauge.row_starts(self, rows: Rows, radius: Radius) -> List<Size> {
+fn stripe_count(layout: Layout) -> Size { layout.width.round_up(block.block_width) / lanes + 2 }
+
+// Makes room for the detail of these rows, which come next.
+pub fn Gauge.start_strip(edit self, rows: Rows, edit detail: List<Detail>) {
+  count = if rows.bottom == @layout.height { rows.count() + reach } else { rows.count() }
+  size = count.round_up(group_height) * @stripes.size
+  if detail.size < size { detail = List.filled(size, [0; lanes]) }
+  @first_group = @groups_added
+}
+
+// Where a row's first vector of detail is.
+pub type RowStart = in_strip(Size) | in_earlier(Size) | outside
+
+// Returns the starts for these rows and `radius` more above and below, given the latest strip's
+// top.
+pub fn row_starts(
+  layout: Layout,
+  top: Size,
+  strip_height: Size,
+  rows: Rows,
+  radius: Radius,
+) -> List<RowStart> {
   List.filled_by(rows.count() + 2 * radius, k => {
     y = rows.top - radius + k
-    if 0 <= y < @layout.height {
-      @group_start((y + reach) / group_height % @groups_kept)
-        + (y + reach) % group_height
-        + group_height
+    line = y + reach - top
+    if y < 0 or y >= layout.height { return RowStart.outside }
+    if line >= 0 {
+      :in_strip(line_start(layout, line))
     } else {
-      @group_start(@groups_kept)
+      :in_earlier(line_start(layout, line + strip_height))
     }
   })
 }
 
-fn Gauge.group_start(self, slot: Size) -> Size { slot * @stripes.size * group_height }
+fn line_start(layout: Layout, line: Size) -> Size {
+  (line / group_height * stripe_count(layout) + 1) * group_height + line % group_height
+}
 
 pub fn Gauge.into_tiles(take self) -> TileSums { take @tiles }
 
 // Until the picture's last, the rows have to come in whole groups.
-pub fn Gauge.add_rows(edit self, rows: [u8]) {
+pub fn Gauge.add_rows(edit self, rows: [u8], edit detail: [Detail]) {
   size = @layout.row_bytes()
 
   // Above and below the picture, its edge is repeated.
-  if @groups_added == 0 { _ = @measure(rows[..size], 0) }
-  for group in rows.chunks(group_height * size) { @add_group(group, group.size / size) }
+  if @groups_added == 0 { _ = @measure(rows[..size], 0, edit detail) }
+  for group in rows.chunks(group_height * size) {
+    @add_group(group, group.size / size, edit detail)
+  }
+
   if 0 <= @groups_added * group_height - @layout.height < reach {
-    @add_group(rows.last_items(size), 0)
+    @add_group(rows.last_items(size), 0, edit detail)
   }
 }
 
-fn Gauge.add_group(edit self, rows: [u8], new_rows: Size) {
+fn Gauge.add_group(edit self, rows: [u8], new_rows: Size, edit detail: [Detail]) {
   top = @groups_added * group_height
-  harvest = @measure(rows, new_rows)
+  harvest = @measure(rows, new_rows, edit detail)
   @groups_added += 1
   @light.add(harvest.light)
   if top > 0 and top % tile_size == 0 {
@@ -119,7 +141,7 @@ simd fn shrink(eights: [u16], edit out: [Level]) {
 
 // A short group has its last row repeated, and only `new_rows` count for light. The detail that
 // comes out is `reach` rows above the rows that go in, and a stripe to their left.
-simd fn Gauge.measure(edit self, rows: [u8], new_rows: Size) -> Harvest {
+simd fn Gauge.measure(edit self, rows: [u8], new_rows: Size, edit strip: [Detail]) -> Harvest {
   simd512.enable()
   (layout, count) = (@layout, @stripes.size)
   starts_tiles = @groups_added * group_height % tile_size == 0
@@ -129,7 +151,7 @@ simd fn Gauge.measure(edit self, rows: [u8], new_rows: Size) -> Harvest {
   }
 
   var padded = List<u8>(), sums = [u32(0); 16], squares = [u32(0); 16]
-  edit detail = @detail.chunk(@groups_added % @groups_kept, count * group_height)
+  edit detail = strip.chunk(@groups_added - @first_group, count * group_height)
   edit stripes = @stripes[..]
   is_whole = rows.size == group_height * layout.row_bytes()
   var before = [Columns {}; group_height]

@@ -4,23 +4,25 @@ import ./picture { Color, Depth, Picture }
 type Width = Int where 1 <= it <= 70
 type Height = Int where 1 <= it <= 18
 
-fn gauge_of(picture: Picture, depth: Size) -> Gauge {
-  var gauge = Gauge.new(picture.layout, depth)
+fn measured(picture: Picture) -> (Gauge, List<Detail>) {
+  var gauge = Gauge.new(picture.layout), detail = List<Detail>()
+  gauge.start_strip(Rows { top: 0, bottom: picture.layout.height }, edit detail)
   for rows in picture.bytes.chunks(group_height * picture.layout.row_bytes()) {
-    gauge.add_rows(rows)
+    gauge.add_rows(rows, edit detail)
   }
 
-  gauge
+  (gauge, detail)
 }
 
 // Returns the detail from the row `top` down.
 fn detail_of(picture: Picture, top: Size) -> List<Int> {
   Layout { width, height, .. } = picture.layout
-  gauge = gauge_of(picture, height - top)
-  gauge.row_starts(Rows { top, bottom: height }, 0).flat_map(start => {
+  (_, detail) = measured(picture)
+  row_starts(picture.layout, 0, height, Rows { top, bottom: height }, 0).flat_map(start => {
+    :in_strip(at) = start else panic("there's only one strip")
     List.filled_by(
       width,
-      x => Int(gauge.detail[start + (x + overhang) / lanes * group_height][(x + overhang) % lanes]),
+      x => Int(detail[at + (x + overhang) / lanes * group_height][(x + overhang) % lanes]),
     )
   })
 }
@@ -53,7 +55,7 @@ test "the strongest detail fits in its lane" {
 
 test "the light of a long white row is added up without wrapping" {
   layout = Layout { width: 9001, height: 1, color: :gray, depth: :bits16 }
-  expect gauge_of(Picture { layout, bytes: List.filled(2 * 9001, 255) }, 1).light
+  expect measured(Picture { layout, bytes: List.filled(2 * 9001, 255) }).0.light
     == Light { sum: 9001 * 4095, squares: 9001 * 4095 * 4095 }
 }
 
@@ -71,7 +73,7 @@ fn mean_of_square(values: [Int], width: Int, tile: Size, size: Int) -> F64 {
 test "each whole tile records the mean of the model's detail, at both scales" {
   layout = Layout { width: 71, height: each(96, 102, 133), color: :gray, depth: :bits8 }
   picture = model.noise(layout, each(1, 2))
-  found = gauge_of(picture, 3).tiles
+  found = measured(picture).0.tiles
   expect found.count() == layout.height / 32 * 2
 
   (fine, coarse) = (model.detail(picture), model.detail(model.shrunk(picture)))

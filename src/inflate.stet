@@ -1,6 +1,7 @@
 // Decompresses a zlib stream (RFC 1950 and 1951) a piece at a time. It can stop anywhere, and carry
 // on from a small bookmark as often as it's asked to.
 
+import hint
 import ./adler
 import ./huffman { Alphabet, CodeBits, Codes, Entry, bits_of, end_of_block, max_symbols }
 import ./inflate_lanes {
@@ -65,7 +66,7 @@ pub fn Bookmark.offset(self) -> Size { @bit / 8 }
 // of output, of which `handed` have been read. `wanted` is how many more are expected to be.
 pub type Inflater {
   mark: Bookmark,
-  space: Space,
+  space: Box<Space>,
   input_offset: Size,
   input_count: Size = 0,
   is_drained: Bool = false,
@@ -82,30 +83,45 @@ data Space {
   header: Alphabet,
 }
 
-// The source has to carry on from the stream's byte `offset`.
-pub fn Inflater.resume(take mark: Bookmark, offset: Size, wanted: Size) -> Inflater {
-  require offset <= mark.offset()
+// Holds an inflater's working memory between one use and the next.
+pub type Scratch { space: Box<Space>? = none }
 
-  (filled, handed) = (mark.recent.size, mark.recent.size - mark.unread)
-  var space = Space {
+pub fn Scratch.new() -> Scratch { Scratch {} }
+
+fn new_space() -> Box<Space> {
+  hint.no_inline()
+  Box.of(Space {
     input: Box.of([u8(0); input_size + input_margin]),
     buffer: Box.of([u8(0); buffer_size + 64]),
     codes: Codes.new(),
     copies: Copies.new(),
     header: Alphabet.new(),
-  }
+  })
+}
 
+// The source has to carry on from the stream's byte `offset`.
+pub fn Inflater.resume(
+  take mark: Bookmark,
+  offset: Size,
+  wanted: Size,
+  edit scratch: Scratch,
+) -> Inflater {
+  require offset <= mark.offset()
+
+  (filled, handed) = (mark.recent.size, mark.recent.size - mark.unread)
+  var space = scratch.space.take() else new_space()
   space.buffer[..filled].copy_from(mark.recent)
   var inflater = Inflater { mark, space, input_offset: offset, filled, handed, wanted }
   if inflater.mark.stage is :coded { inflater.build_codes() }
   inflater
 }
 
-pub fn Inflater.into_bookmark(take self) -> Bookmark {
+pub fn Inflater.into_bookmark(take self, edit scratch: Scratch) -> Bookmark {
   var mark = take @mark
   mark.recent.clear()
   mark.recent.extend(@space.buffer[min(@handed, max(@filled - window_size, 0))..@filled])
   mark.unread = @filled - @handed
+  scratch.space = take @space
   mark
 }
 

@@ -4,11 +4,12 @@ import random
 // Reads `size` bytes, in pieces of any size, going back to a bookmark after each.
 fn inflated(stream: [u8], size: Size, seed: Int) -> List<u8> {
   var rng = random.new(seed), out = List<u8>.filled(size, 0), done = 0, mark = Bookmark.new()
+  var scratch = Scratch.new()
   loop {
     count = min(rng.below(1 << (4 + rng.below(15))), size - done)
     piece = 1 + rng.below(piece_size)
     var at: Size = rng.below(mark.offset() + 1)
-    var inflater = Inflater.resume(mark, at, count)
+    var inflater = Inflater.resume(mark, at, count, edit scratch)
     inflater.read(
       edit out[done..done + count],
       (edit into) => feed(stream, edit at, edit into[..piece]),
@@ -19,7 +20,7 @@ fn inflated(stream: [u8], size: Size, seed: Int) -> List<u8> {
       return out
     }
 
-    mark = inflater.into_bookmark()
+    mark = inflater.into_bookmark(edit scratch)
   }
 }
 

@@ -1,7 +1,7 @@
 import random
+import ./inflate { Scratch }
 import ./model
 import ./png_rows { Reader }
-import ./window { Rows }
 
 type Extent = Int where 1 <= it <= 12
 
@@ -47,26 +47,27 @@ fn png_file(
 fn by_rows(file: [u8]) -> Photo {
   var reader = Reader.new(file.first_items(head_size), file.size), bytes = List<u8>()
   layout = reader.layout
+  var scratch = Scratch.new()
   for top in 0..layout.height by 20 {
-    rows = Rows { top, bottom: min(top + 20, layout.height) }
-    var again = copy reader, ring = List<u8>.filled(24 * layout.row_bytes(), 0), repeat = List<u8>()
-    checksum = reader.read(
-      rows,
-      edit ring,
-      (at, edit into) => into.copy_from(file[at..at + into.size]),
-      group => bytes.extend(group),
-    )
-    expect again.read(
-      rows,
-      edit ring,
-      (at, edit into) => into.copy_from(file[at..at + into.size]),
-      group => repeat.extend(group),
-    ) == checksum
-    expect bytes.ends_with(repeat)
+    var again = copy reader
+    var rows = List<u8>.filled(min(20, layout.height - top) * layout.row_bytes(), 0)
+    checksum = read_rows(edit reader, file, edit rows, edit scratch)
+    bytes.extend(rows)
+    expect read_rows(edit again, file, edit rows, edit scratch) == checksum
+    expect bytes.ends_with(rows)
   }
 
   display = reader.display((at, edit into) => into.copy_from(file[at..at + into.size]))
   Photo { picture: Picture { layout, bytes }, display }
+}
+
+fn read_rows(edit reader: Reader, file: [u8], edit rows: [u8], edit scratch: Scratch) -> u32 {
+  reader.read(
+    edit rows,
+    edit scratch,
+    (at, edit into) => into.copy_from(file[at..at + into.size]),
+    _ => {},
+  )
 }
 
 // Decodes a file plainly, and checks that reading it by rows comes to the same.

@@ -4,12 +4,11 @@
 // A `read_at` argument fills its slice from an offset in the file.
 
 import crc
-import ./inflate { Bookmark, Inflater }
+import ./inflate { Bookmark, Inflater, Scratch }
 import ./picture { Layout, Unreadable }
 import ./png { Chunk, Role, head_size }
 import ./png_filters { Filter }
 import ./png_wavefront
-import ./window { Rows }
 
 // The chunk that a walk through the file is in. `checksum` is that of its bytes so far.
 data Inside { role: Role, left: Size, checksum: u32 }
@@ -22,7 +21,13 @@ data Place { offset: Size, data_offset: Size = 0, inside: Inside? = none, is_at_
 data Walk { file_size: Size, place: Place, places: List<Place> = [], display: List<Size> = [] }
 
 // A copy carries on from the same row.
-pub type Reader { pub readonly layout: Layout, walk: Walk, mark: Bookmark, above: List<u8> }
+pub type Reader {
+  pub readonly layout: Layout,
+  walk: Walk,
+  mark: Bookmark,
+  above: List<u8>,
+  rows_read: Size = 0,
+}
 
 pub fn Reader.new(head: [u8], file_size: Size) -> Reader {
   layout = png.read_layout(head)
@@ -40,43 +45,41 @@ pub fn Reader.new(head: [u8], file_size: Size) -> Reader {
   }
 }
 
-// Reads the next rows as `Source.read` does. After the last, it checks the rest of the file.
+// Fills `rows` as `Source.read` does. After the last row, it checks the rest of the file.
 pub fn Reader.read<E>(
   edit self,
-  rows: Rows,
-  edit ring: [u8],
+  edit rows: [u8],
+  edit scratch: Scratch,
   read_at: fn(Size, edit [u8]) fails E,
   visit: fn([u8]),
 ) -> u32 {
   size = @above.size
+  (count, step) = (rows.size / size, png_wavefront.rows_at_once(@layout.pixel_bytes()) * size)
   edit walk = @walk
   walk.rewind(@mark.offset())
   mark = replace(edit @mark, Bookmark.new())
-  var inflater = Inflater.resume(mark, walk.place.data_offset, rows.count() * (size + 1))
+  var inflater = Inflater.resume(mark, walk.place.data_offset, rows.size + count, edit scratch)
   var filters = List<Filter>(), code = [u8(0)]
-  rows.each_group(
-    png_wavefront.rows_at_once(@layout.pixel_bytes()),
-    size,
-    edit ring,
-    (_, edit group) => {
-      filters.clear()
-      for y in 0..group.size / size {
-        inflater.read(edit code, (edit into) => walk.next_data(edit into, read_at))
-        filters.push(Filter.all.get(code[0]) else fail Unreadable.damaged)
-        inflater.read(edit group.chunk(y, size), (edit into) => walk.next_data(edit into, read_at))
-      }
+  for start in 0..rows.size by step {
+    edit group = rows[start..].first_items(step)
+    filters.clear()
+    for y in 0..group.size / size {
+      inflater.read(edit code, (edit into) => walk.next_data(edit into, read_at))
+      filters.push(Filter.all.get(code[0]) else fail Unreadable.damaged)
+      inflater.read(edit group.chunk(y, size), (edit into) => walk.next_data(edit into, read_at))
+    }
 
-      png_wavefront.undo(filters, @layout.pixel_bytes(), @above, edit group)
-      @above.copy_from(group.last_items(size))
-      visit(group)
-    },
-  )
+    png_wavefront.undo(filters, @layout.pixel_bytes(), @above, edit group)
+    @above.copy_from(group.last_items(size))
+    visit(group)
+  }
 
-  if rows.bottom == @layout.height {
+  @rows_read += count
+  if @rows_read == @layout.height {
     inflater.finish((edit into) => walk.next_data(edit into, read_at))
   }
 
-  @mark = inflater.into_bookmark()
+  @mark = inflater.into_bookmark(edit scratch)
   @mark.checksum
 }
 

@@ -10,6 +10,7 @@ import ./source { Unusable }
 import ./stack { Job, Survey }
 import ./vote { Winners }
 import ./window { Rows }
+import ./inflate { Scratch }
 import ./keep
 
 pub data Rendered { chart: Chart, pixels: List<u8> }
@@ -44,11 +45,11 @@ pub fn band(job: Job, survey: Survey, winners: Winners, rows: Rows) -> Rendered 
     }
   }
 
-  var wants = replace(edit canvas.wants, []), strip = List<u8>()
+  var wants = replace(edit canvas.wants, []), strip = List<u8>(), scratch = Scratch.new()
   wants.sort_by_int(want => want.0)
   for group in wants.chunks_by(want => want.0) {
     strip.grow_to(job.schedule.strip_height * layout.row_bytes(), 0)
-    canvas.read_again(job, survey, rows, group, edit strip)
+    canvas.read_again(job, survey, rows, group, edit strip, edit scratch)
   }
 
   canvas.pixels.truncate(rows.count() * layout.row_bytes())
@@ -98,7 +99,8 @@ fn Canvas.read_again(
   survey: Survey,
   rows: Rows,
   wants: [(Shot, Size)],
-  edit ring: [u8],
+  edit pixels: [u8],
+  edit scratch: Scratch,
 ) {
   (shot, schedule) = (wants[0].0, job.schedule)
   trail = survey.trails[shot]
@@ -110,7 +112,8 @@ fn Canvas.read_again(
       checksum = job.sources[shot].read(
         edit position,
         schedule.read_rows(strip),
-        edit ring,
+        edit pixels,
+        edit scratch,
         _ => {},
       ) catch _ {
         fail Unusable { shot }
@@ -120,6 +123,12 @@ fn Canvas.read_again(
       strip += 1
     }
 
-    @supply(job, at, shot, ring[block.start_in(job.layout, ring.size)..], job.layout.row_bytes())
+    @supply(
+      job,
+      at,
+      shot,
+      pixels[block.start_in(job.layout, pixels.size)..],
+      job.layout.row_bytes(),
+    )
   }
 }

@@ -33,7 +33,7 @@ pub fn job_of(shots: [Picture], radius: Radius, soften: Radius, cuts: Cuts = Cut
     radius,
     soften,
     8 * cuts.blocks_per_strip,
-    cuts.strips_per_band,
+    8 * cuts.blocks_per_strip * cuts.strips_per_band,
     batch_size,
   )
   Job { sources, layout, radius, soften, schedule }

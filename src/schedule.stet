@@ -1,6 +1,6 @@
 // How the work is divided up. None of this changes the results.
 
-import ./block { block_height }
+import ./block { block_height, block_width }
 import ./picture { Layout }
 import ./window { Radius, Rows }
 import ./sharpness
@@ -14,6 +14,7 @@ pub type Schedule {
   pub readonly strip_height: Size,
   pub readonly band_height: Size,
   pub readonly batch_size: Size,
+  pub readonly is_small: Bool = false,  // It isn't worth starting more cores.
 }
 
 // A strip of all the shots has at least this many pixels, so that it's worth sharing among cores.
@@ -28,24 +29,22 @@ const min_png_band_height = 128
 // Shots are read in several batches if their latest rows would take more memory than this.
 const max_batch_bytes = 1 << 29
 
+// Strips are made taller if that's too little, since only the latest two are at hand.
 pub fn Schedule.new(
   height: Size,
   radius: Radius,
   soften: Radius,
-  strip_height: Size,
-  strips_per_band: Size,
+  least_strip_height: Size,
+  least_band_height: Size,
   batch_size: Size,
 ) -> Schedule {
-  require strip_height > 0, strip_height % block_height == 0, strips_per_band > 0, batch_size > 0
+  require least_strip_height % block_height == 0, least_band_height > 0, batch_size > 0
 
-  Schedule {
-    height,
-    radius,
-    soften,
-    strip_height,
-    band_height: strips_per_band * strip_height,
-    batch_size,
-  }
+  var schedule = Schedule { height, radius, soften, strip_height: 0, band_height: 0, batch_size }
+  needed = max(schedule.keep_lag(), (schedule.contest_lag() + radius).round_up(block_height))
+  schedule.strip_height = max(least_strip_height, needed)
+  schedule.band_height = least_band_height.round_up(schedule.strip_height)
+  schedule
 }
 
 pub fn Schedule.best(
@@ -56,32 +55,24 @@ pub fn Schedule.best(
   has_png: Bool,
 ) -> Schedule {
   Layout { width, height, .. } = layout
-  strip_height = min(min_strip_pixels.ceil_div(shot_count * width), min(height, max_strip_height))
-    .round_up(min_strip_height)
+  worth_sharing = min_strip_pixels.ceil_div(shot_count * width.round_up(block_width))
+  strip_height = min(worth_sharing, min(height, max_strip_height)).round_up(min_strip_height)
   band_height = if has_png {
     max(min_png_band_bytes / layout.row_bytes(), min_png_band_height)
   } else {
-    strip_height
+    1
   }
 
-  var schedule = Schedule.new(
-    height,
-    radius,
-    soften,
-    strip_height,
-    min(band_height, height).ceil_div(strip_height),
-    1,
-  )
+  var schedule = Schedule.new(height, radius, soften, strip_height, min(band_height, height), 1)
 
   // Between batches, the whole picture's contest has to be kept, which is cheap if it's small.
   budget = min(i128(width) * height * 32 + (1 << 24), max_batch_bytes)
-  shot_bytes =
-    schedule.ring_rows() * layout.row_bytes() + (schedule.detail_rows() + 8) * 2 * (width + 128)
-  schedule.batch_size = Size(budget).ceil_div(shot_bytes)
+  rows_held = min(2 * schedule.strip_height, height + 2 * block_height)
+  schedule.batch_size =
+    Size(budget).ceil_div(rows_held * (layout.row_bytes() + 2 * (width + 2 * block_width)))
+  schedule.is_small = height < worth_sharing
   schedule
 }
-
-pub fn Schedule.strip_count(self) -> Size { @height.ceil_div(@strip_height) }
 
 // Once a strip has been read, the contest can be held for rows a little above it, and pixels can be
 // kept for rows a little above those.
@@ -99,10 +90,6 @@ fn Schedule.rows(self, strip: Size, lag: Size) -> Rows {
     bottom: if end < @height { max(end - lag, 0) } else { @height },
   }
 }
-
-// How many of a shot's latest rows are needed, and how many rows of its detail.
-pub fn Schedule.ring_rows(self) -> Size { min(@strip_height + @keep_lag(), @height) }
-pub fn Schedule.detail_rows(self) -> Size { min(@strip_height + @contest_lag() + @radius, @height) }
 
 pub fn Schedule.bands(self) -> List<Rows> {
   List.filled_by(@height.ceil_div(@band_height), band => {

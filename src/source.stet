@@ -3,6 +3,7 @@
 import cli
 import crc
 import io
+import ./inflate { Scratch }
 import ./picture { Layout, Unreadable }
 import ./png { Chunk }
 import ./png_rows
@@ -51,27 +52,34 @@ fn read_header(origin: Origin) -> (Layout, Position) {
   }
 }
 
-// Reads the rows that come next. Each goes in `ring` at its number, modulo the rows that fit there,
-// and is passed to `visit` in a group of eight or more. Returns a checksum, which is the same
-// whenever the same rows are read from the same position.
+// Reads the rows that come next to the start of `into`, and passes them to `visit` in multiples of
+// eight. Returns a checksum, which is the same whenever the same rows are read from that position.
 pub fn Source.read(
   self,
   edit position: Position,
   rows: Rows,
-  edit ring: [u8],
+  edit into: [u8],
+  edit scratch: Scratch,
   visit: fn([u8]),
 ) -> u32 {
   (opened, size) = (@origin.open(), @layout.row_bytes())
+  edit bytes = into[..rows.count() * size]
   match edit position {
-    :in_png(reader) =>
-      reader.read(rows, edit ring, (at, edit into) => opened.read_at(at, edit into), visit)
+    :in_png(reader) => reader.read(
+      edit bytes,
+      edit scratch,
+      (at, edit piece) => opened.read_at(at, edit piece),
+      visit,
+    )
     :in_pnm(header_size) => {
       var checksum = u32(0)
-      rows.each_group(group_bytes.ceil_div(size).round_up(8), size, edit ring, (y, edit group) => {
-        opened.read_at(header_size + y * size, edit group)
+      step = group_bytes.ceil_div(size).round_up(8) * size
+      for start in 0..bytes.size by step {
+        edit group = bytes[start..].first_items(step)
+        opened.read_at(header_size + rows.top * size + start, edit group)
         checksum = crc.crc32(checksum, group)
         visit(group)
-      })
+      }
 
       checksum
     }

@@ -154,3 +154,37 @@ test "a shot that's different when it's read again is unusable" {
     job.schedule.bands()[0],
   ) fails Unusable { shot: 1 }
 }
+
+// Has several workers take steps, and finishes those in any order.
+fn progress_of(job: Job, workers: Size, seed: Int) -> Progress {
+  orders = agenda.Orders {
+    schedule: job.schedule,
+    parts: steps.part_count(job.layout),
+    until: job.layout.height,
+    is_guessing: true,
+    is_last_batch: true,
+    workers,
+  }
+
+  var board = Agenda.new(
+    orders,
+    List.filled_by(job.sources.size, shot => Track.new(job, Shot(shot))),
+    Progress {},
+  )
+  var rng = random.new(seed), scratch = Scratch.new(), outcomes = List<Done?>.filled(workers, none)
+  loop {
+    // The last worker is the slowest.
+    edit done = outcomes[rng.below(1 + rng.below(workers))]
+    match take board.next(done.take()) {
+      :step(step) => done = step.run(job, edit scratch)
+      :wait(_) => expect outcomes.any(other => other is not none)
+      :over => return board.take_results().0
+    }
+  }
+}
+
+test "it doesn't matter in which order the cores finish their steps" (cuts: Cuts, seed: u32) {
+  layout = Layout { width: 1030, height: 50, color: :gray, depth: :bits8 }
+  job = rig.job_of(List.filled_by(3, shot => model.noise(layout, shot)), 4, 2, cuts)
+  expect progress_of(job, 2 + seed % 5, seed) == progress_of(job, 1, 0)
+}

@@ -75,7 +75,7 @@ pub type Winners { rows: List<List<Shot>> }
 const lines_at_once = 16
 
 // `blocks` has each row of blocks.
-pub fn Winners.of(width: Size, blocks: [List<Choices>]) -> Winners {
+pub fn Winners.of(width: Size, blocks: [choices.Line]) -> Winners {
   if blocks.all(row => row.all(choices => choices.ballots.is_empty())) {
     return Winners { rows: [] }
   }
@@ -128,7 +128,7 @@ fn line_winners(lines: [Line], row: Size, side: Int, wider: [Shot]) -> List<Shot
 // confident, each keeps its leader.
 pub inline fn Winners.shots_at(
   self,
-  blocks: [List<Choices>],
+  blocks: [choices.Line],
   column: Size,
   y: Size,
 ) -> [Shot; block_width] {

@@ -7,7 +7,7 @@ type Voters = Int where 0 <= it <= 400
 fn settled(width: Size, leaders: [Shot], is_confident: [Bool]) -> List<Shot> {
   (height, columns) = (leaders.size / width, width.ceil_div(block_width))
   blocks = List.filled_by(height.ceil_div(cell_size), row => {
-    var line = List.filled_by(columns, column => {
+    line = List.filled_by(columns, column => {
       (left, top) = (column * block_width, row * cell_size)
       (across, down) = (min(block_width, width - left), min(cell_size, height - top))
       var rows = List.filled(down, [Shot(0); block_width]), confident = List<u64>.filled(down, 0)
@@ -20,8 +20,7 @@ fn settled(width: Size, leaders: [Shot], is_confident: [Bool]) -> List<Shot> {
       Choices.new(across, rows, confident)
     })
 
-    choices.drop_unneeded_leaders(edit line)
-    line
+    choices.line_of(line)
   })
 
   winners = Winners.of(width, blocks)

@@ -14,24 +14,6 @@ pub fn Rows.widened(self, margin: Size, height: Size) -> Rows {
   Rows { top: max(@top - margin, 0), bottom: min(@bottom + margin, height) }
 }
 
-// A ring holds each row at its number, modulo the rows that fit. This gives `visit` the place for
-// up to `most` of these rows at a time, along with the number of the first.
-pub fn Rows.each_group<E>(
-  self,
-  most: Size,
-  row_bytes: Size,
-  edit ring: [u8],
-  visit: fn(Size, edit [u8]) fails E,
-) {
-  capacity = ring.size / row_bytes
-  var y = @top
-  while y < @bottom {
-    count = min(min(most, @bottom - y), capacity - y % capacity)
-    visit(y, edit ring[y % capacity * row_bytes..][..count * row_bytes])
-    y += count
-  }
-}
-
 // How many of the positions in `0..size` are within `radius` of `at`.
 pub fn span(at: Size, radius: Radius, size: Size) -> Size {
   require at < size

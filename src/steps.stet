@@ -1,0 +1,142 @@
+// The steps of the first pass, which any core can take. Each strip is read from every shot, then
+// its contest is held, and then its pixels are kept.
+
+import ./block { Block, block_height }
+import ./choices { Choices }
+import ./contest { Contest, Entrant, Shot }
+import ./exposure { Light }
+import ./gauge { Gauge }
+import ./inflate { Scratch }
+import ./keep { Kept, Nearby }
+import ./picture { Layout }
+import ./sharpness { Detail }
+import ./source { Position, Unusable }
+import ./stack { Job }
+
+// What's learned from reading a shot through. It has the position at the top of each band and then
+// at the end, and the checksum of each strip.
+pub data Trail { bookmarks: List<Position> = [], checksums: List<u32> = [] }
+
+// A shot that's being read.
+pub data Track { shot: Shot, position: Position, gauge: Gauge, trail: Trail = Trail {} }
+
+pub fn Track.new(job: Job, shot: Shot) -> Track {
+  Track { shot, position: job.sources[shot].start, gauge: Gauge.new(job.layout) }
+}
+
+pub fn Track.strips_read(self) -> Size { @trail.checksums.size }
+
+// One shot's part of a strip. `light` includes that of the strips above.
+pub data Slab {
+  shot: Shot = 0,
+  pixels: List<u8> = [],
+  detail: List<Detail> = [],
+  light: Light = Light {},
+}
+
+// `earlier` has the slabs of the strip above. `entrants` has the positions of those that aren't
+// dark.
+pub data Strip { number: Size, slabs: List<Slab>, earlier: List<Slab>, entrants: List<Shot> }
+
+// A part is some of a strip's columns of blocks. Its contests are given if an earlier batch of
+// shots began them, and are handed back unless this batch ends them.
+pub type Step =
+  | read(Track, Slab)
+  | contest(Frozen<Strip>, part: Size, begun: List<Contest>, is_final: Bool)
+  | keep(Frozen<Strip>, part: Size, Frozen<Nearby>)
+
+// Blocks are listed a column at a time.
+pub type Done =
+  | read(Track, Slab)
+  | contested(part: Size, unfinished: List<Contest>, List<Choices>)
+  | kept(part: Size, List<Kept>)
+
+// The processor fetches ahead well if it reads long runs from only a few shots.
+const columns_per_part = 8
+const shots_at_once = 4
+
+pub fn part_count(layout: Layout) -> Size { block.columns(layout).ceil_div(columns_per_part) }
+
+fn columns_of(layout: Layout, part: Size) -> (Size, Size) {
+  (part * columns_per_part, min((part + 1) * columns_per_part, block.columns(layout)))
+}
+
+pub fn Step.run(take self, job: Job, edit scratch: Scratch) -> Done {
+  match take self {
+    :read(track, slab) => read_slab(job, track, slab, edit scratch)
+    :contest(strip, part, begun, is_final) => hold_contests(job, strip, part, begun, is_final)
+    :keep(strip, part, nearby) => {
+      (first, end) = columns_of(job.layout, part)
+      :kept(part, keep.from_columns(job, strip, nearby, first, end))
+    }
+  }
+}
+
+fn read_slab(job: Job, take started: Track, take spare: Slab, edit scratch: Scratch) -> Done {
+  var track = started, slab = spare
+  rows = job.schedule.read_rows(track.strips_read())
+  if rows.top % job.schedule.band_height == 0 { track.trail.bookmarks.push(track.position) }
+  slab.pixels.grow_to(min(job.schedule.strip_height, job.layout.height) * job.layout.row_bytes(), 0)
+  track.gauge.start_strip(rows, edit slab.detail)
+
+  edit gauge = track.gauge
+  edit detail = slab.detail
+  checksum = job.sources[track.shot].read(
+    edit track.position,
+    rows,
+    edit slab.pixels,
+    edit scratch,
+    group => { gauge.add_rows(group, edit detail) },
+  ) catch _ {
+    fail Unusable { shot: track.shot }
+  }
+
+  track.trail.checksums.push(checksum)
+  (slab.shot, slab.light) = (track.shot, track.gauge.light)
+  :read(track, slab)
+}
+
+fn hold_contests(
+  job: Job,
+  strip: Strip,
+  part: Size,
+  take begun: List<Contest>,
+  is_final: Bool,
+) -> Done {
+  (layout, rows) = (job.layout, job.schedule.contest_rows(strip.number))
+  (first, end) = columns_of(layout, part)
+  starts = gauge.row_starts(
+    layout,
+    job.schedule.read_rows(strip.number).top,
+    job.schedule.strip_height,
+    rows,
+    job.radius,
+  )
+  field = strip.entrants.map(k => Entrant {
+    shot: strip.slabs[k].shot,
+    detail: strip.slabs[k].detail,
+    earlier: if strip.earlier.get(k) is some(slab) {
+      slab.detail[..]
+    } else {
+      strip.slabs[k].detail[..0]
+    },
+  })
+
+  var contests = begun, results = List<Choices>()
+  while contests.size < end - first {
+    contests.push(Contest.new(field[0].shot, rows.count(), job.radius))
+  }
+
+  for few in field.chunks(shots_at_once) {
+    for column in first..end { contests[column - first].enter(few, starts, layout, column) }
+  }
+
+  if not is_final { return :contested(part, contests, []) }
+  for column in first..end {
+    for row in rows.top / block_height..rows.bottom.ceil_div(block_height) {
+      results.push(contests[column - first].result(layout, Block.at(layout, column, row), rows.top))
+    }
+  }
+
+  :contested(part, [], results)
+}
