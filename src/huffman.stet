@@ -40,8 +40,8 @@ pub type Table = [Entry; table_size]
 pub const max_quick_bits = 31
 
 // This stands for the end of the block, and for the rare matches that don't fit in the table. It
-// makes any token too long. It also fills the first subtable, which it points to.
-const rare: Entry = (max_quick_bits << bits_shift) | (2 * root_size)
+// makes any token too long, whether it comes first or second.
+const rare: Entry = (max_quick_bits << bits_shift) | (max_code_bits << length_shift) | root_size
 
 pub const max_code_bits = 15
 pub const end_of_block = 256
@@ -131,7 +131,15 @@ fn Alphabet.search(self, bits: u64) -> (Int, Int)? {
   none
 }
 
-pub type Codes { pub readonly table: Table, literals: Alphabet, distances: Alphabet }
+// `short_literals` has the top half of the entry for each literal of up to six bits, and fits in
+// registers. It's only worth using if it has most of the literals.
+pub type Codes {
+  pub readonly table: Table,
+  pub readonly short_literals: [u16; 64] = [0; 64],
+  pub readonly has_short_literals: Bool = false,
+  literals: Alphabet,
+  distances: Alphabet,
+}
 
 pub fn Codes.new() -> Codes {
   Codes { table: [rare; table_size], literals: Alphabet {}, distances: Alphabet {} }
@@ -144,7 +152,19 @@ pub simd fn Codes.assign(edit self, literal_sizes: [CodeBits], distance_sizes: [
   _ = @distances.fill(edit @table[root_size..2 * root_size], root_bits, distance_entry)
   @add_extra_bits()
   @add_long_codes(short_codes)
+
+  var long_literals = 0
+  for bits in 0..64 {
+    entry = @table[bits]
+    is_literal = entry & one_literal != 0
+    @short_literals[bits] = if is_literal & (bits_of(entry) <= 6) { u16(entry >> 16) } else { 0 }
+    long_literals += Int(is_literal & (bits_of(entry) > 6))
+  }
+
+  @has_short_literals = long_literals <= 16
 }
+
+pub inline fn widened(short_literal: u16) -> Entry { u32(short_literal & 0x7fff) << 16 }
 
 inline fn first_entry(symbol: u16, size: CodeBits) -> Entry {
   if symbol < end_of_block {
@@ -210,17 +230,19 @@ fn Codes.add_long_codes(edit self, short_codes: Int) {
   }
 }
 
-// Where to find the entry that completes `first`, which isn't a literal. `bits` come after it.
+// Where to find the entry that follows `first`, given the bits after it.
 pub inline fn second_index(first: Entry, bits: u32) -> u32 {
-  mask: u32 = if first & (511 << length_shift) == 0 { subtable_size - 1 } else { root_size - 1 }
-  (first & (table_size - 1)) | (bits & mask)
+  is_long_code = first & (one_literal | (511 << length_shift)) == 0
+  mask: u32 = if is_long_code { subtable_size - 1 } else { root_size - 1 }
+  start = if first & one_literal == 0 { first & (table_size - 1) } else { 0 }
+  start | (bits & mask)
 }
 
 // The token for a length and a distance, or for the two parts of a long code.
 pub inline fn joined(first: Entry, second: Entry, bits: u32) -> Token {
   used = bits & ~(u32.max_value() <<% Int(bits_of(second)))
-  extra = (used >> Int((second >> length_shift) & 15)) & 0x1fff
-  (first & 0x7fff_8000) + (second & 0x7f00_7fff) + extra
+  extra = used >> Int((second >> length_shift) & 15)
+  (first & 0x7fff_8000) +% (second & 0x7f00_7fff) +% extra
 }
 
 pub type Symbol = token(Token) | end(bits: Int) | invalid

@@ -19,6 +19,9 @@ pub const max_ratio = 1032
 // A source is asked for this many bytes at a time.
 pub const piece_size = 1 << 15
 
+// Less output than this isn't worth stopping for.
+const min_output = 4096
+
 // No block's header is longer.
 const max_header_bits = 8 * 1024
 
@@ -117,43 +120,71 @@ pub fn Inflater.resume(
 }
 
 pub fn Inflater.into_bookmark(take self, edit scratch: Scratch) -> Bookmark {
+  first = @first_needed()
   var mark = take @mark
   mark.recent.clear()
-  mark.recent.extend(@space.buffer[min(@handed, max(@filled - window_size, 0))..@filled])
+  mark.recent.extend(@space.buffer[first..@filled])
   mark.unread = @filled - @handed
   scratch.space = take @space
   mark
 }
 
-// Fills `into` with the next bytes. `source` puts more of the stream at the start of the slice that
-// it's given, and returns how many bytes, or none at the end.
-pub fn Inflater.read<E>(edit self, edit into: [u8], source: fn(edit [u8]) -> Size? fails E) {
-  var done = 0
-  while done < into.size {
-    if @handed == @filled {
-      if @mark.stage is :at_end { fail Unreadable.truncated }
-      @advance(source)
+// The most that can be read without a copy.
+const max_read = 300_000
+
+// Passes the next `count` bytes to `visit`. `source` puts more of the stream at the start of the
+// slice that it's given, and returns how many bytes, or none at the end.
+pub fn Inflater.read<E>(
+  edit self,
+  count: Size,
+  source: fn(edit [u8]) -> Size? fails E,
+  visit: fn([u8]) fails Unreadable,
+) {
+  if count > max_read {
+    var whole = List<u8>()
+    while whole.size < count {
+      whole.extend(@next(min(count - whole.size, max_read), source))
     }
 
-    count = min(into.size - done, @filled - @handed)
-    into[done..done + count].copy_from(@space.buffer[@handed..@handed + count])
-    (done, @handed, @wanted) = (done + count, @handed + count, @wanted - count)
+    visit(whole)
+  } else {
+    visit(@next(count, source))
   }
+}
+
+fn Inflater.next<E>(edit self, count: Size, source: fn(edit [u8]) -> Size? fails E) -> edit [u8]
+    fails E | Unreadable {
+  @make_room(count)
+  while @filled - @handed < count {
+    if @mark.stage is :at_end { fail Unreadable.truncated }
+    @advance(source)
+  }
+
+  (@handed, @wanted) = (@handed + count, @wanted - count)
+  @space.buffer[@handed - count..@handed]
+}
+
+// Where the output that's still needed begins.
+fn Inflater.first_needed(self) -> Size { min(@handed, max(@filled - window_size, 0)) }
+
+fn Inflater.make_room(edit self, count: Size) {
+  if @handed + count <= max_read + window_size { return }
+
+  first = @first_needed()
+  @space.buffer.copy_items(first, 0, @filled - first)
+  (@filled, @handed) = (@filled - first, @handed - first)
 }
 
 // Fails unless the stream ends here, with the right checksum.
 pub fn Inflater.finish<E>(edit self, source: fn(edit [u8]) -> Size? fails E) {
+  @make_room(1)
   while @handed == @filled and @mark.stage is not :at_end { @advance(source) }
   @refill(8, source)
   if @handed < @filled or @bits_left() > 0 { fail Unreadable.damaged }
 }
 
 fn Inflater.advance<E>(edit self, source: fn(edit [u8]) -> Size? fails E) {
-  if @filled > output_size / 2 {
-    @space.buffer.copy_items(@filled - window_size, 0, window_size)
-    (@filled, @handed) = (window_size, window_size)
-  }
-
+  start = @filled
   stretch = if @mark.stage is :coded { @next_stretch() } else { max_header_bits }
   @refill(stretch + 8 * input_margin, source)
   match @mark.stage {
@@ -165,7 +196,7 @@ fn Inflater.advance<E>(edit self, source: fn(edit [u8]) -> Size? fails E) {
   }
 
   if @bits_left() < 0 { fail Unreadable.damaged }
-  @mark.checksum = adler.update(@mark.checksum, @space.buffer[@handed..@filled])
+  @mark.checksum = adler.update(@mark.checksum, @space.buffer[start..@filled])
 }
 
 // The position of the next bit in `input`.
@@ -297,7 +328,7 @@ fn Inflater.build_codes(edit self) {
 }
 
 fn Inflater.copy_stored(edit self, left: Size) {
-  count = min(left, min(@bits_left() / 8, output_size - @filled))
+  count = min(min(left, max(@wanted, min_output)), min(@bits_left() / 8, output_size - @filled))
   if count == 0 and left > 0 { fail Unreadable.damaged }
   (from, to) = (@input_bit() / 8, @filled)
   edit space = @space
@@ -313,7 +344,7 @@ fn Inflater.next_stretch(self) -> Size {
   likely = pace.last_block_bits + pace.last_block_bits / 32 - (@mark.bit - pace.block_start)
   in_block = max(likely.abs(), pace.last_block_bits / 8)
   least = lane_count * min_stride
-  for_reader = max(@wanted.clamp(0, output_size) * pace.bits / pace.bytes * 33 / 32, least)
+  for_reader = @wanted.clamp(min_output, output_size) * pace.bits / pace.bytes * 33 / 32 + 1
   for_room = (output_size - @filled) * pace.bits / pace.bytes * 7 / 8
   min(min(max(in_block, least), for_reader), min(for_room + 1, lane_count * pace.stride))
 }
@@ -361,14 +392,14 @@ simd fn Inflater.decode_until(edit self, end: Size) {
 fn Inflater.decode_in_lanes(edit self, stride: Size) {
   first = u32(@input_bit())
   lanes = inflate_lanes.decode(@space.codes, @space.input, first, u32(stride), edit @space.buffer)
-  busiest = max(lanes.steps.max() else 0, 1)
+  busiest = max(lanes.most_steps, 1)
   @mark.pace.stride =
     (stride * inflate_lanes.max_steps * 7 / 8 / busiest).clamp(min_stride, max_stride)
 
   for lane in 0..lane_count {
     // Whichever is behind, the stream or the lane, moves on until the two meet.
-    var at: Size = lanes.starts[lane], step: Size = 0
-    steps = Size(lanes.steps[lane])
+    inflate_lanes.Lane { start, end, steps } = lanes.get(lane)
+    var at: Size = start, step: Size = 0
     while at != @input_bit() and step < steps {
       if at < @input_bit() {
         at += bits_of(token_at(@space.buffer, lane, step))
@@ -386,6 +417,9 @@ fn Inflater.decode_in_lanes(edit self, stride: Size) {
       return
     }
 
-    @mark.bit = 8 * @input_offset + lanes.ends[lane]
+    @mark.bit = 8 * @input_offset + end
   }
+
+  // The last lane has often stopped at the end of the block.
+  @decode_until(@input_bit() + 1)
 }

@@ -6,13 +6,14 @@ fn inflated(stream: [u8], size: Size, seed: Int) -> List<u8> {
   var rng = random.new(seed), out = List<u8>.filled(size, 0), done = 0, mark = Bookmark.new()
   var scratch = Scratch.new()
   loop {
-    count = min(rng.below(1 << (4 + rng.below(15))), size - done)
+    count = min(rng.below(1 << (4 + rng.below(17))), size - done)
     piece = 1 + rng.below(piece_size)
     var at: Size = rng.below(mark.offset() + 1)
     var inflater = Inflater.resume(mark, at, count, edit scratch)
     inflater.read(
-      edit out[done..done + count],
+      count,
       (edit into) => feed(stream, edit at, edit into[..piece]),
+      bytes => out[done..done + count].copy_from(bytes),
     )
     done += count
     if done == size {

@@ -13,9 +13,10 @@ import ./huffman {
   max_quick_bits, one_literal, root_size, second_index,
 }
 import ./picture { Unreadable }
+import ./window { slid }
 
-// A lookup takes so long that it takes two vectors to keep the processor busy.
-pub const lane_count = 32
+// A lookup takes so long that it takes three vectors to keep the processor busy.
+pub const lane_count = 48
 
 // Lanes take this many steps to fall into step, and cover about this many bits meanwhile.
 const warm_up_steps = 12
@@ -32,9 +33,9 @@ pub type Input = [u8; input_size + input_margin]
 
 // The buffer has the output, and then each lane's tokens. So a literal is copied just as a match
 // is.
-pub const max_steps = 768
+pub const max_steps = 512
 const lane_bytes = 4 * (max_steps + 16)
-pub const buffer_size = 1 << 18
+pub const buffer_size = 1 << 19
 const tokens_start = buffer_size - lane_count * lane_bytes
 pub type Buffer = [u8; buffer_size + 64]
 type Offset = u32 where it < buffer_size
@@ -46,13 +47,32 @@ const batch_size = 256
 // Output can be started anywhere before this.
 pub const output_size = tokens_start - (batch_size + 1) * copy_size - 258
 
-type Row = [u32; lane_count]
+type Vector = [u32; 16]
+type Row = [Vector; 3]
 
-// Each lane's tokens cover the input's bits from its start up to its end.
-pub data Lanes { starts: Row, ends: Row, steps: Row }
+pub type Lanes { starts: Row, ends: Row, steps: Row, pub readonly most_steps: Size }
 
-// `low` and `high` are the input's 32-bit word that has the bit `at`, and the word after it.
-data Cursors { at: Row, low: Row, high: Row }
+// A lane's tokens cover the input's bits from its start up to its end.
+pub data Lane { start: Size, end: Size, steps: Size }
+
+pub fn Lanes.get(self, lane: Size) -> Lane {
+  (part, k) = (lane / 16, lane % 16)
+  Lane { start: @starts[part][k], end: @ends[part][k], steps: @steps[part][k] }
+}
+
+// Sixteen lanes, part way through a step. `low`, `high` and `next` are the input's 32-bit word that
+// has the bit `at`, and the two after it. `rest` has the bits after those of the first entry.
+data Cursors {
+  at: Vector,
+  limits: Vector,
+  low: Vector,
+  high: Vector,
+  next: Vector = [0; 16],
+  rest: Vector = [0; 16],
+  first: [Entry; 16] = [0; 16],
+  second: [Entry; 16] = [0; 16],
+  third: [Entry; 16] = [0; 16],
+}
 
 // Decodes about `stride` bits in each lane, beginning with the code at the bit `first`.
 pub simd fn decode(
@@ -65,33 +85,38 @@ pub simd fn decode(
   require min_stride <= stride <= max_stride, Int(first) + lane_count * stride <= 8 * input_size
 
   simd512.enable()
-  simd.enable_gathers()
-  last = first + lane_count * stride
-  var starts = [first; lane_count], limits = [last; lane_count], steps = [u32(0); lane_count]
-  for k in 1..lane_count { starts[k] = first + u32(k) * stride - warm_up_bits }
-  var cursors = Cursors.of(input, starts)
-  for _ in 0..warm_up_steps { _ = cursors.step(codes.table, input, limits) }
-
-  for k in 0..lane_count {
-    starts[k] = if k == 0 { first } else { cursors.at[k] }
+  last = [first + lane_count * stride; 16]
+  var starts = [last; 3], limits = [last; 3], steps = [[u32(0); 16]; 3], tokens = [steps; 16]
+  for part in 0..3 {
+    for k in 0..16 {
+      starts[part][k] = first + (max(u32(16 * part + k) * stride, warm_up_bits) - warm_up_bits)
+    }
   }
 
-  for k in 0..lane_count - 1 { limits[k] = max(starts[k], starts[k + 1]) }
-  var ends = starts, tokens = [[Token(0); lane_count]; 16], taken = 0
-  while taken < max_steps and masks.bitmask_x32(k => ends[k] != limits[k]) != 0 {
-    take_steps(codes.table, input, limits, edit ends, edit tokens)
+  take_steps(codes, input, limits, edit starts, edit tokens[..warm_up_steps])
+  for k in 0..16 {
+    starts[0][k] = if k == 0 { first } else { starts[0][k] }
+  }
 
-    var stuck = u64(masks.bitmask_x32(k => (tokens[15][k] == 0) & (ends[k] != limits[k])))
+  for part in 0..3 {
+    next = slid(starts[part], if part < 2 { starts[(part + 1) % 3] } else { last }, 1)
+    for k in 0..16 { limits[part][k] = max(starts[part][k], next[k]) }
+  }
+
+  var ends = starts, taken = 0
+  while taken < max_steps and lanes_where((part, k) => ends[part][k] != limits[part][k]) != 0 {
+    take_steps(codes, input, limits, edit ends, edit tokens)
+
+    // A lane that has met a rare symbol is helped past it, or else ends there.
+    var stuck =
+      lanes_where((part, k) => (tokens[15][part][k] == 0) & (ends[part][k] != limits[part][k]))
     while stuck != 0 {
-      k = masks.first_set_bit(stuck)
+      (part, k) = (masks.first_set_bit(stuck) / 16, masks.first_set_bit(stuck) % 16)
       stuck = masks.clear_first_set_bit(stuck)
-      if codes.decode(bits_at(input, ends[k])) is :token(token) {
-        tokens[15][k] = token
-        ends[k] += bits_of(token)
-        limits[k] = max(limits[k], ends[k])
-      } else {
-        limits[k] = ends[k]
-      }
+      token = if codes.decode(bits_at(input, ends[part][k])) is :token(found) { found } else { 0 }
+      tokens[15][part][k] = token
+      ends[part][k] += bits_of(token)
+      if token == 0 or ends[part][k] > limits[part][k] { limits[part][k] = ends[part][k] }
     }
 
     store_by_lane(tokens, taken, edit steps, edit buffer)
@@ -100,7 +125,7 @@ pub simd fn decode(
 
   // `copy_out` reads whole vectors of tokens.
   for lane in 0..lane_count { buffer[token_offset(lane, taken)..][..64].fill(0) }
-  Lanes { starts, ends, steps }
+  Lanes { starts, ends, steps, most_steps: taken }
 }
 
 // Returns at least 57 bits.
@@ -114,67 +139,123 @@ pub inline fn token_at(buffer: Buffer, lane: Size, step: Size) -> Token {
   buffer.load_le32(token_offset(lane, step))
 }
 
-simd fn take_steps(table: Table, input: Input, limits: Row, edit at: Row, edit tokens: [Row; 16]) {
+inline fn lanes_where(is_set: fn(Int, Int) -> Bool) -> u64 {
+  var mask = u64(0)
+  for part in 0..3 {
+    mask |= u64(masks.bitmask_x16(k => is_set(part, k))) << (16 * part)
+  }
+
+  mask
+}
+
+// A step decodes a match or up to three literals in each lane. A lane gives 0 and stays where it is
+// if its next symbol is a rare one, or would take it past its limit.
+simd fn take_steps(codes: Codes, input: Input, limits: Row, edit at: Row, edit tokens: [Row]) {
   hint.no_inline()
   simd512.enable()
   simd.enable_gathers()
-  var cursors = Cursors.of(input, at)
-  var step = 0
-  while step < 16 {
-    tokens[step] = cursors.step(table, input, limits)
-    step += 1
+  if codes.has_short_literals {
+    short = codes.short_literals
+    interleave(
+      codes.table,
+      input,
+      limits,
+      edit at,
+      edit tokens,
+      bits => huffman.widened(short[bits & 63]),
+    )
+  } else {
+    interleave(
+      codes.table,
+      input,
+      limits,
+      edit at,
+      edit tokens,
+      bits => codes.table[bits & (root_size - 1)],
+    )
+  }
+}
+
+// A step has three lookups, each of which waits for the last. So each vector is kept at a different
+// one.
+inline fn interleave(
+  table: Table,
+  input: Input,
+  limits: Row,
+  edit at: Row,
+  edit tokens: [Row],
+  third: fn(u32) -> Entry,
+) {
+  var a = Cursors.of(input, at[0], limits[0])
+  var b = Cursors.of(input, at[1], limits[1])
+  var c = Cursors.of(input, at[2], limits[2])
+  a.look_up_first(table)
+  b.look_up_first(table)
+  a.look_up_second(table, input)
+  for edit row in tokens {
+    c.look_up_first(table)
+    b.look_up_second(table, input)
+    a.look_up_third(third)
+
+    c.look_up_second(table, input)
+    b.look_up_third(third)
+    row[0] = a.move_on()
+    a.look_up_first(table)
+
+    c.look_up_third(third)
+    row[1] = b.move_on()
+    b.look_up_first(table)
+    a.look_up_second(table, input)
+    row[2] = c.move_on()
   }
 
-  at = cursors.at
+  at = [a.at, b.at, c.at]
 }
 
-inline fn Cursors.of(input: Input, at: Row) -> Cursors {
-  Cursors { at, low: words(input, at, 0), high: words(input, at, 1) }
+inline fn Cursors.of(input: Input, at: Vector, limits: Vector) -> Cursors {
+  Cursors { at, limits, low: words(input, at, 0), high: words(input, at, 1) }
 }
 
-inline fn words(input: Input, at: Row, ahead: Int) -> Row {
+inline fn words(input: Input, at: Vector, ahead: Int) -> Vector {
   later = input[4 * ahead..]
-  var found = [u32(0); lane_count]
-  for k in 0..lane_count {
+  var found = [u32(0); 16]
+  for k in 0..16 {
     found[k] = later.load_le32(Int((at[k] >> 3) & (input_size - 4)))
   }
 
   found
 }
 
-// Decodes a match or up to three literals in each lane. A lane gives 0 and stays where it is if its
-// next symbol is a rare one, or would take it past its limit.
-inline fn Cursors.step(edit self, table: Table, input: Input, limits: Row) -> Row {
-  var bits = [u32(0); lane_count], rest = [u32(0); lane_count], index = [u32(0); lane_count]
-  var first = [Entry(0); lane_count], second = [Entry(0); lane_count]
-  var third = [Entry(0); lane_count], tokens = [Token(0); lane_count]
-  for k in 0..lane_count {
-    bits[k] = (@low[k] >> Int(@at[k] & 31)) | ((@high[k] <<% 1) <<% Int(~@at[k] & 31))
+inline fn Cursors.look_up_first(edit self, table: Table) {
+  for k in 0..16 {
+    @rest[k] = (@low[k] >> Int(@at[k] & 31)) | ((@high[k] +% @high[k]) <<% Int(~@at[k] & 31))
   }
 
-  for k in 0..lane_count { first[k] = table[bits[k] & (root_size - 1)] }
-  next = words(input, @at, 2)
-  for k in 0..lane_count { rest[k] = bits[k] >> Int(bits_of(first[k])) }
-  for k in 0..lane_count {
-    is_literal = first[k] & one_literal != 0
-    index[k] = if is_literal { rest[k] & (root_size - 1) } else { second_index(first[k], rest[k]) }
-    second[k] = table[index[k]]
+  for k in 0..16 { @first[k] = table[@rest[k] & (root_size - 1)] }
+}
+
+inline fn Cursors.look_up_second(edit self, table: Table, input: Input) {
+  for k in 0..16 { @rest[k] = @rest[k] >> Int(bits_of(@first[k])) }
+  for k in 0..16 { @second[k] = table[second_index(@first[k], @rest[k])] }
+  @next = words(input, @at, 2)
+}
+
+inline fn Cursors.look_up_third(edit self, entry: fn(u32) -> Entry) {
+  for k in 0..16 { @third[k] = entry(@rest[k] >> Int(bits_of(@second[k]))) }
+}
+
+inline fn Cursors.move_on(edit self) -> Vector {
+  var tokens = [Token(0); 16]
+  for k in 0..16 {
+    room = min(@limits[k] -% @at[k], max_quick_bits)
+    tokens[k] = longest_token(@first[k], @second[k], @third[k], @rest[k], room)
   }
 
-  for k in 0..lane_count {
-    third[k] = table[(rest[k] >> Int(bits_of(second[k]))) & (root_size - 1)]
-  }
-
-  for k in 0..lane_count {
-    room = min(limits[k] -% @at[k], max_quick_bits)
-    tokens[k] = longest_token(first[k], second[k], third[k], rest[k], room)
-  }
-
-  for k in 0..lane_count {
+  for k in 0..16 {
     moved = @at[k] +% bits_of(tokens[k])
-    is_next_word = (moved ^ @at[k]) & 32 != 0
+    is_next_word = moved > (@at[k] | 31)
     @low[k] = if is_next_word { @high[k] } else { @low[k] }
-    @high[k] = if is_next_word { next[k] } else { @high[k] }
+    @high[k] = if is_next_word { @next[k] } else { @high[k] }
     @at[k] = moved
   }
 
@@ -200,21 +281,20 @@ simd fn store_by_lane(tokens: [Row; 16], taken: Int, edit steps: Row, edit buffe
 
   hint.no_inline()
   simd512.enable()
-  for half in 0..lane_count / 16 {
-    var rows = [[Token(0); 16]; 16], needed = [u32(0); 16]
-    for k in 0..16 { needed[k] = steps[16 * half + k] }
+  for part in 0..3 {
+    var rows = [[Token(0); 16]; 16], needed = steps[part]
     for step in 0..16 {
-      for k in 0..16 { rows[step][k] = tokens[step][16 * half + k] }
+      rows[step] = tokens[step][part]
       for k in 0..16 {
         needed[k] = if rows[step][k] != 0 { u32(taken + step + 1) } else { needed[k] }
       }
     }
 
-    for k in 0..16 { steps[16 * half + k] = needed[k] }
+    steps[part] = needed
     rows = zipped(zipped(zipped(zipped(rows))))
     for lane in 0..16 {
       for k in 0..16 {
-        buffer.store_le32(token_offset(16 * half + lane, taken) + 4 * k, rows[lane][k])
+        buffer.store_le32(token_offset(16 * part + lane, taken) + 4 * k, rows[lane][k])
       }
     }
   }
@@ -253,6 +333,11 @@ pub simd fn Copies.copy_out(
   simd512.enable()
   var step = first
   while step < end and filled < output_size {
+    if copy_if_full(token_offset(lane, step), edit buffer, edit filled) {
+      step += 16
+      continue
+    }
+
     var count = 0, awkward = u16(0), to: Offset = Offset(filled)
     while count <= batch_size - 16 and step + count < end {
       awkward = @plan(buffer, Offset(token_offset(lane, step + count)), count, edit to)
@@ -264,12 +349,11 @@ pub simd fn Copies.copy_out(
       count += 16
     }
 
-    for k in 0..min(count, end - step) {
-      (from, target) = (Int(@from[k]), Int(@to[k]))
-      var bytes = [u8(0); copy_size]
-      for at in 0..copy_size { bytes[at] = buffer[from + at] }
-      for at in 0..copy_size { buffer[target + at] = bytes[at] }
+    for four in 0..count / 4 {
+      for k in 0..4 { @copy_one(4 * four + k, edit buffer) }
     }
+
+    for k in count / 4 * 4..count { @copy_one(k, edit buffer) }
 
     step += count
     filled = if awkward == 0 { to } else { @to[count] }
@@ -280,6 +364,26 @@ pub simd fn Copies.copy_out(
   }
 
   min(step, end)
+}
+
+inline fn Copies.copy_one(self, k: Int, edit buffer: Buffer) {
+  (from, to) = (Int(@from[k]), Int(@to[k]))
+  var bytes = [u8(0); copy_size]
+  for at in 0..copy_size { bytes[at] = buffer[from + at] }
+  for at in 0..copy_size { buffer[to + at] = bytes[at] }
+}
+
+// Carries out the 16 tokens at `start` if each has three literals, as most do in a 16-bit photo.
+inline fn copy_if_full(start: Size, edit buffer: Buffer, edit filled: Size) -> Bool {
+  var bytes = [u8(0); 64], packed = [u8(0); 64]
+  for k in 0..64 { bytes[k] = buffer[start + k] }
+  if masks.bitmask_x16(k => literals_of(bytes.load_le32(4 * k)) != 3) != 0 { return false }
+
+  for k in 0..64 { packed[k] = bytes[(k / 3 * 4 + k % 3) % 64] }
+  edit out = buffer[filled..filled + 64]
+  for k in 0..64 { out[k] = packed[k] }
+  filled += 48
+  true
 }
 
 // Plans the copies for the 16 tokens at `start`. Returns a mask of those that one copy won't do

@@ -7,7 +7,6 @@ import crc
 import ./inflate { Bookmark, Inflater, Scratch }
 import ./picture { Layout, Unreadable }
 import ./png { Chunk, Role, head_size }
-import ./png_filters { Filter }
 import ./png_wavefront
 
 // The chunk that a walk through the file is in. `checksum` is that of its bytes so far.
@@ -59,17 +58,16 @@ pub fn Reader.read<E>(
   walk.rewind(@mark.offset())
   mark = replace(edit @mark, Bookmark.new())
   var inflater = Inflater.resume(mark, walk.place.data_offset, rows.size + count, edit scratch)
-  var filters = List<Filter>(), code = [u8(0)]
   for start in 0..rows.size by step {
     edit group = rows[start..].first_items(step)
-    filters.clear()
-    for y in 0..group.size / size {
-      inflater.read(edit code, (edit into) => walk.next_data(edit into, read_at))
-      filters.push(Filter.all.get(code[0]) else fail Unreadable.damaged)
-      inflater.read(edit group.chunk(y, size), (edit into) => walk.next_data(edit into, read_at))
-    }
+    inflater.read(
+      group.size + group.size / size,
+      (edit into) => walk.next_data(edit into, read_at),
+      lines => {
+        png_wavefront.undo(lines, @layout.pixel_bytes(), @above, edit group)
+      },
+    )
 
-    png_wavefront.undo(filters, @layout.pixel_bytes(), @above, edit group)
     @above.copy_from(group.last_items(size))
     visit(group)
   }

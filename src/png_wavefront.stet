@@ -5,6 +5,7 @@
 
 import hint
 import cpu/simd512
+import ./picture { Unreadable }
 import ./png_filters { Filter }
 
 type Vector = [u8; 64]
@@ -26,39 +27,39 @@ pub fn rows_at_once(pixel_bytes: Size) -> Size {
   if pixel_bytes <= 4 { 16 } else { 8 }
 }
 
-// `rows` has a row for each filter, and `above` is the finished row before them.
-pub fn undo(filters: [Filter], pixel_bytes: Size, above: [u8], edit rows: [u8]) {
-  require rows.size == filters.size * above.size
-
-  lanes = rows_at_once(pixel_bytes)
-  var y: Size = 0
-  while y < filters.size {
-    count = if y + lanes <= filters.size { lanes } else { 1 }
-    rows.edit_split(y * above.size, (edit done, edit rest) => {
-      last = if y == 0 { above } else { done.last_items(above.size) }
-      undo_group(filters[y..y + count], pixel_bytes, last, edit rest[..count * above.size])
-    })
-
-    y += count
-  }
-}
-
-fn undo_group(filters: [Filter], pixel_bytes: Size, above: [u8], edit rows: [u8]) {
+// `lines` has each row after its filter's code, and `above` is the finished row before them.
+pub fn undo(lines: [u8], pixel_bytes: Size, above: [u8], edit rows: [u8]) {
+  size = above.size
+  filters =
+    lines.chunks(size + 1).list().map(line => Filter.all.get(line[0]) else fail Unreadable.damaged)
   match pixel_bytes {
-    _ if filters.size == 1 => png_filters.undo(filters[0], pixel_bytes, above, edit rows)
-    1 => undo_rows<1, 16>(filters, above, edit rows)
-    2 => undo_rows<2, 16>(filters, above, edit rows)
-    3 => undo_rows<3, 16>(filters, above, edit rows)
-    4 => undo_rows<4, 16>(filters, above, edit rows)
-    6 => undo_rows<6, 8>(filters, above, edit rows)
-    8 => undo_rows<8, 8>(filters, above, edit rows)
+    _ if filters.size != rows_at_once(pixel_bytes) => for y, filter in filters {
+      start = y * size
+      rows.chunk(y, size).copy_from(lines.chunk(y, size + 1)[1..])
+      if y == 0 {
+        png_filters.undo(filter, pixel_bytes, above, edit rows[..size])
+      } else {
+        png_filters.undo(
+          filter,
+          pixel_bytes,
+          rows[start - size..start],
+          edit rows[start..start + size],
+        )
+      }
+    }
+    1 => undo_rows<1, 16>(filters, lines[1..], above, edit rows)
+    2 => undo_rows<2, 16>(filters, lines[1..], above, edit rows)
+    3 => undo_rows<3, 16>(filters, lines[1..], above, edit rows)
+    4 => undo_rows<4, 16>(filters, lines[1..], above, edit rows)
+    6 => undo_rows<6, 8>(filters, lines[1..], above, edit rows)
+    8 => undo_rows<8, 8>(filters, lines[1..], above, edit rows)
     else => panic("no layout has pixels of this size")
   }
 }
 
 // The front moves by leaps of `lanes` pixels. Where it hangs over an end of the rows, it works on a
 // copy that has zeros there.
-fn undo_rows<pixel, lanes>(filters: [Filter], above: [u8], edit rows: [u8]) {
+fn undo_rows<pixel, lanes>(filters: [Filter], lines: [u8], above: [u8], edit rows: [u8]) {
   var front = Front {
     has_paeth: filters.has(:paeth),
     is_all_paeth: filters.all(filter => filter is :paeth),
@@ -79,60 +80,70 @@ fn undo_rows<pixel, lanes>(filters: [Filter], above: [u8], edit rows: [u8]) {
   while at < size + (lanes - 1) * pixel {
     if at > 0 and at + 64 <= size {
       leaps = (size - 64 - at) / leap + 1
-      advance<pixel, lanes>(edit front, leaps, above[at..], size - pixel, edit rows[at..])
+      advance<pixel, lanes>(
+        edit front,
+        leaps,
+        above[at..],
+        lines[at..],
+        size - pixel,
+        edit rows[at..],
+      )
       at += leaps * leap
       continue
     }
 
-    var top = [u8(0); 64], edge = [u8(0); 16 * 64]
+    var top = [u8(0); 64], edge = [u8(0); 16 * 65], done = [u8(0); 16 * 64]
     inside = above[min(at, size)..].first_items(leap)
     top[..inside.size].copy_from(inside)
-    each_part<pixel, lanes>(size, at, (from, to, count) => {
-      edge[to..to + count].copy_from(rows[from..from + count])
+    each_part<pixel, lanes>(size, at, (lane, from, to, count) => {
+      edge[lane + to..][..count].copy_from(lines[lane + from..][..count])
     })
 
-    advance<pixel, lanes>(edit front, 1, top, 64, edit edge)
-    each_part<pixel, lanes>(size, at, (to, from, count) => {
-      rows[to..to + count].copy_from(edge[from..from + count])
+    advance<pixel, lanes>(edit front, 1, top, edge, 64, edit done)
+    each_part<pixel, lanes>(size, at, (_, to, from, count) => {
+      rows[to..to + count].copy_from(done[from..from + count])
     })
 
     at += leap
   }
 }
 
-// For each lane's part of a leap that's inside its row, gives where it is in the rows, where it is
-// in the copy, and its size.
-inline fn each_part<pixel, lanes>(size: Size, at: Size, visit: fn(Int, Int, Int)) {
+// For each lane's part of a leap that's inside its row, gives the lane, where the part is in the
+// rows, where it is in the copy, and its size.
+inline fn each_part<pixel, lanes>(size: Size, at: Size, visit: fn(Int, Int, Int, Int)) {
   for lane in 0..lanes {
     start = at - lane * pixel
     (first, end) = (max(start, 0), min(start + lanes * pixel, size))
     if first < end {
-      visit(lane * size + first, lane * 64 + first - start, end - first)
+      visit(lane, lane * size + first, lane * 64 + first - start, end - first)
     }
   }
 }
 
-// Each lane's bytes begin `stride` after the last one's.
+// Each lane's bytes begin `stride` after the last one's, and one more than that in `lines`. Up to
+// 64 bytes are written for a leap, and the next overwrites any too many.
 simd fn advance<pixel, lanes>(
   edit front: Front,
   leaps: Size,
   above: [u8],
+  lines: [u8],
   stride: Size,
   edit bytes: [u8],
 ) {
   require above.size >= (leaps - 1) * lanes * pixel + 64
+  require lines.size >= (leaps - 1) * lanes * pixel + 64 + (lanes - 1) * (stride + 1)
   require bytes.size >= (leaps - 1) * lanes * pixel + 64 + (lanes - 1) * stride
 
   hint.no_inline()
   simd512.enable()
-  width = 64 / lanes
   var state = copy front
   for leap in 0..leaps {
     at = leap * lanes * pixel
     top = spread<pixel, lanes>(above, at)
     var block = [[u8(0); 64]; lanes]
     for lane in 0..lanes {
-      block[lane] = spread<pixel, lanes>(bytes, at + lane * stride)
+      block[lane] = spread<pixel, lanes>(lines, at + lane * stride + lane)
+      lines.prefetch(at + lane * stride + 160)
     }
 
     block = transposed<lanes>(block)
@@ -150,10 +161,11 @@ simd fn advance<pixel, lanes>(
     for lane in 0..lanes {
       var packed = [u8(0); 64]
       for k in 0..64 {
-        packed[k] = block[lane][(k / pixel * width + k % pixel) % 64]
+        packed[k] = block[lane][(k / pixel * (64 / lanes) + k % pixel) % 64]
       }
 
-      for k in 0..lanes * pixel { bytes[at + lane * stride + k] = packed[k] }
+      for k in 0..64 { bytes[at + lane * stride + k] = packed[k] }
+      bytes.prefetch(at + lane * stride + 192)
     }
   }
 
