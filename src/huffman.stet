@@ -131,12 +131,15 @@ fn Alphabet.search(self, bits: u64) -> (Int, Int)? {
   none
 }
 
+// What a block is made of, apart from rare symbols. It only decides which code is quickest.
+pub type Mix = only_literals | short_literals | anything
+
 // `short_literals` has the top half of the entry for each literal of up to six bits, and fits in
-// registers. It's only worth using if it has most of the literals.
+// registers.
 pub type Codes {
   pub readonly table: Table,
   pub readonly short_literals: [u16; 64] = [0; 64],
-  pub readonly has_short_literals: Bool = false,
+  pub readonly mix: Mix = :anything,
   literals: Alphabet,
   distances: Alphabet,
 }
@@ -161,7 +164,15 @@ pub simd fn Codes.assign(edit self, literal_sizes: [CodeBits], distance_sizes: [
     long_literals += Int(is_literal & (bits_of(entry) > 6))
   }
 
-  @has_short_literals = long_literals <= 16
+  var others = u32(0)
+  for entry in @table[..root_size] { others = others +% (1 -% literals_of(entry)) }
+  @mix = if others <= 2 {
+    :only_literals
+  } else if long_literals <= 16 {
+    :short_literals
+  } else {
+    :anything
+  }
 }
 
 pub inline fn widened(short_literal: u16) -> Entry { u32(short_literal & 0x7fff) << 16 }

@@ -154,24 +154,34 @@ simd fn take_steps(codes: Codes, input: Input, limits: Row, edit at: Row, edit t
   hint.no_inline()
   simd512.enable()
   simd.enable_gathers()
-  if codes.has_short_literals {
-    short = codes.short_literals
-    interleave(
-      codes.table,
+  (table, short) = (codes.table, codes.short_literals)
+  match codes.mix {
+    :only_literals => interleave(
+      table,
       input,
       limits,
       edit at,
       edit tokens,
+      false,
+      bits => table[bits & (root_size - 1)],
+    )
+    :short_literals => interleave(
+      table,
+      input,
+      limits,
+      edit at,
+      edit tokens,
+      true,
       bits => huffman.widened(short[bits & 63]),
     )
-  } else {
-    interleave(
-      codes.table,
+    :anything => interleave(
+      table,
       input,
       limits,
       edit at,
       edit tokens,
-      bits => codes.table[bits & (root_size - 1)],
+      true,
+      bits => table[bits & (root_size - 1)],
     )
   }
 }
@@ -184,6 +194,7 @@ inline fn interleave(
   limits: Row,
   edit at: Row,
   edit tokens: [Row],
+  has_pairs: Bool,
   third: fn(u32) -> Entry,
 ) {
   var a = Cursors.of(input, at[0], limits[0])
@@ -191,22 +202,28 @@ inline fn interleave(
   var c = Cursors.of(input, at[2], limits[2])
   a.look_up_first(table)
   b.look_up_first(table)
-  a.look_up_second(table, input)
-  for edit row in tokens {
+  a.look_up_second(table, input, has_pairs)
+  for step in 0..tokens.size {
+    var row = [[Token(0); 16]; 3]
     c.look_up_first(table)
-    b.look_up_second(table, input)
+    b.look_up_second(table, input, has_pairs)
     a.look_up_third(third)
 
-    c.look_up_second(table, input)
+    c.look_up_second(table, input, has_pairs)
     b.look_up_third(third)
-    row[0] = a.move_on()
+    row[0] = a.move_on(has_pairs)
     a.look_up_first(table)
 
     c.look_up_third(third)
-    row[1] = b.move_on()
+    row[1] = b.move_on(has_pairs)
     b.look_up_first(table)
-    a.look_up_second(table, input)
-    row[2] = c.move_on()
+    a.look_up_second(table, input, has_pairs)
+    row[2] = c.move_on(has_pairs)
+    tokens[step] = row
+    if masks.bitmask_x16(k => (row[0][k] | row[1][k] | row[2][k]) != 0) == 0 {
+      for edit rest in tokens[step..] { rest = row }
+      break
+    }
   }
 
   at = [a.at, b.at, c.at]
@@ -234,9 +251,13 @@ inline fn Cursors.look_up_first(edit self, table: Table) {
   for k in 0..16 { @first[k] = table[@rest[k] & (root_size - 1)] }
 }
 
-inline fn Cursors.look_up_second(edit self, table: Table, input: Input) {
+inline fn Cursors.look_up_second(edit self, table: Table, input: Input, has_pairs: Bool) {
   for k in 0..16 { @rest[k] = @rest[k] >> Int(bits_of(@first[k])) }
-  for k in 0..16 { @second[k] = table[second_index(@first[k], @rest[k])] }
+  for k in 0..16 {
+    @second[k] =
+      table[if has_pairs { second_index(@first[k], @rest[k]) } else { @rest[k] & (root_size - 1) }]
+  }
+
   @next = words(input, @at, 2)
 }
 
@@ -244,11 +265,12 @@ inline fn Cursors.look_up_third(edit self, entry: fn(u32) -> Entry) {
   for k in 0..16 { @third[k] = entry(@rest[k] >> Int(bits_of(@second[k]))) }
 }
 
-inline fn Cursors.move_on(edit self) -> Vector {
+inline fn Cursors.move_on(edit self, has_pairs: Bool) -> Vector {
   var tokens = [Token(0); 16]
   for k in 0..16 {
     room = min(@limits[k] -% @at[k], max_quick_bits)
-    tokens[k] = longest_token(@first[k], @second[k], @third[k], @rest[k], room)
+    pair = if has_pairs { joined(@first[k], @second[k], @rest[k]) } else { 0 }
+    tokens[k] = longest_token(@first[k], @second[k], @third[k], pair, room)
   }
 
   for k in 0..16 {
@@ -262,11 +284,18 @@ inline fn Cursors.move_on(edit self) -> Vector {
   tokens
 }
 
-// Returns the token for as many of the entries as go together and fit in `room` bits.
-inline fn longest_token(first: Entry, second: Entry, third: Entry, rest: u32, room: u32) -> Token {
+// Returns the token for as many of the entries as go together and fit in `room` bits. `pair` is the
+// token for the first two, if the first isn't a literal.
+inline fn longest_token(
+  first: Entry,
+  second: Entry,
+  third: Entry,
+  pair: Token,
+  room: u32,
+) -> Token {
   largest = (room << bits_shift) | ((1 << bits_shift) - 1)
   literal = first & 0xff00_00ff
-  one = if first & one_literal != 0 { literal } else { joined(first, second, rest) }
+  one = if first & one_literal != 0 { literal } else { pair }
   two = literal +% (second & 0xff00_ff00)
   three = two +% (third & 0xffff_0000)
   both = first & second & one_literal
