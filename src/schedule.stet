@@ -19,7 +19,7 @@ pub type Schedule {
 
 // A strip of all the shots has at least this many pixels, so that it's worth sharing among cores.
 const min_strip_pixels = 1 << 20
-const min_strip_height = 32
+const min_strip_height = 16
 const max_strip_height = 1024
 
 // Each band of a PNG costs a bookmark, which holds 32 KB and a row.
