@@ -32,7 +32,12 @@ pub simd fn Blend.add(edit self, chart: Chart, shot: Shot, pixels: [u8], stride:
     for at in 0..=@block.width * @layout.pixel_bytes() by 64 { pixels.prefetch(y * stride + at) }
   }
 
-  weights = weigh(chart, @block, shot)
+  weights = if chart.radius <= 8 {
+    weigh(chart, @block, shot)
+  } else {
+    weigh_wide(chart, @block, shot)
+  }
+
   match (@layout.color, @layout.depth) {
     (:gray, :bits8) => @add_weighted<1, 1>(pixels, stride, weights)
     (:gray_alpha, :bits8) => @add_weighted<2, 1>(pixels, stride, weights)
@@ -65,6 +70,31 @@ inline fn weigh(chart: Chart, block: Block, shot: Shot) -> Weights {
       for x in 0..block_width { weights[y - reach][x] = running[x] -% weights[y - reach][x] }
     }
   }
+
+  weights
+}
+
+// It gives the same weights, and is quicker for a wide join.
+inline fn weigh_wide(chart: Chart, block: Block, shot: Shot) -> Weights {
+  (width, height) = (block_width + 2 * chart.radius, block_height + 2 * chart.radius)
+  var marks = List<u16>.filled(width * height, 0), weights = [[u16(0); block_width]; block_height]
+  for y in 0..height {
+    shots = chart.from(block.left - chart.radius, block.top - chart.radius + y)[..width]
+    edit line = marks.chunk(y, width)
+    for x in 0..width {
+      line[x] = if shots[x] == shot { 1 } else { 0 }
+    }
+  }
+
+  window.slide(
+    marks,
+    List.filled_by(height, y => Size(y * width)),
+    block_width,
+    chart.radius,
+    (y, sums) => {
+      for x in 0..block_width { weights[y][x] = u16(sums[x]) }
+    },
+  )
 
   weights
 }

@@ -5,7 +5,7 @@ import ./picture { Color, Depth, Picture }
 // The long side crosses several blocks.
 type Long = Int where 1 <= it <= 140
 type Short = Int where 1 <= it <= 5
-type SmallRadius = Int where 0 <= it <= 4
+type SmallRadius = Int where 0 <= it <= 11
 
 fn blend_of(shots: [Picture], map: [Shot], radius: Radius) -> Picture {
   layout = shots[0].layout
