@@ -3,7 +3,6 @@
 // It takes a group of eight rows at a time, and goes down each vector's width of them with
 // everything in registers, since it's the trips to memory that take the time.
 
-import hint
 import cpu/simd512
 import ./block
 import ./exposure { Light }
@@ -248,7 +247,6 @@ inline fn total(sums: [u32; 16]) -> u64 {
 
 // Copies a stripe of the rows, with the nearest pixel in place of any that's outside them.
 fn pad(layout: Layout, rows: [u8], left: Int, edit out: List<u8>) {
-  hint.no_inline()
   size = layout.pixel_bytes()
   (first, end) = ((-left).clamp(0, lanes), (layout.width - left).clamp(0, lanes))
   out.clear()

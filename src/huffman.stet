@@ -1,6 +1,5 @@
 // The Huffman codes of one deflate block (RFC 1951), as a table that turns bits into tokens.
 
-import hint
 import ./picture { Unreadable }
 
 // A token is what some of the stream's bits stand for. From the top down, it has:
@@ -270,7 +269,6 @@ pub inline fn Codes.decode(self, bits: u64) -> Symbol {
 
 // Decodes without the table.
 fn Codes.search(self, bits: u64) -> Symbol {
-  hint.no_inline()
   (symbol, size) = @literals.search(bits) else return :invalid
   if symbol < end_of_block {
     return :token(Token((size << bits_shift) + one_literal + symbol))

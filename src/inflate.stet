@@ -1,7 +1,6 @@
 // Decompresses a zlib stream (RFC 1950 and 1951) a piece at a time. It can stop anywhere, and carry
 // on from a small bookmark as often as it's asked to.
 
-import hint
 import ./adler
 import ./huffman { Alphabet, CodeBits, Codes, Entry, bits_of, end_of_block, max_symbols }
 import ./inflate_lanes {
@@ -92,7 +91,6 @@ pub type Scratch { space: Box<Space>? = none }
 pub fn Scratch.new() -> Scratch { Scratch {} }
 
 fn new_space() -> Box<Space> {
-  hint.no_inline()
   Box.of(Space {
     input: Box.of([u8(0); input_size + input_margin]),
     buffer: Box.of([u8(0); buffer_size + 64]),

@@ -4,7 +4,6 @@
 // step by themselves, so after a few wrong tokens it's almost always reading the real ones. Nothing
 // here is trusted: the inflater only uses a lane's tokens from a bit that it has itself reached.
 
-import hint
 import masks
 import cpu/simd
 import cpu/simd512
@@ -151,7 +150,6 @@ inline fn lanes_where(is_set: fn(Int, Int) -> Bool) -> u64 {
 // A step decodes a match or up to three literals in each lane. A lane gives 0 and stays where it is
 // if its next symbol is a rare one, or would take it past its limit.
 simd fn take_steps(codes: Codes, input: Input, limits: Row, edit at: Row, edit tokens: [Row]) {
-  hint.no_inline()
   simd512.enable()
   simd.enable_gathers()
   (table, short) = (codes.table, codes.short_literals)
@@ -308,7 +306,6 @@ inline fn longest_token(
 simd fn store_by_lane(tokens: [Row; 16], taken: Int, edit steps: Row, edit buffer: Buffer) {
   require 0 <= taken < max_steps
 
-  hint.no_inline()
   simd512.enable()
   for part in 0..3 {
     var rows = [[Token(0); 16]; 16], needed = steps[part]

@@ -3,7 +3,6 @@
 // A pixel needs the one to its left and the two above, so a row can't be spread over a vector.
 // Instead each lane takes a row of its own, one pixel behind the lane above it.
 
-import hint
 import cpu/simd512
 import ./picture { Unreadable }
 import ./png_filters { Filter }
@@ -134,7 +133,6 @@ simd fn advance<pixel, lanes>(
   require lines.size >= (leaps - 1) * lanes * pixel + 64 + (lanes - 1) * (stride + 1)
   require bytes.size >= (leaps - 1) * lanes * pixel + 64 + (lanes - 1) * stride
 
-  hint.no_inline()
   simd512.enable()
   var state = copy front
   for leap in 0..leaps {
