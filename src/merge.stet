@@ -71,8 +71,8 @@ pub fn Plan.write(self, files: [cli.File], edit picture: Writer, edit map: Write
     rows => @part(rows),
     (edit out, take part) => {
       out.picture.add(out.joiner.lead_in(part.picture))
-      out.picture.add(part.picture.chunks)
-      out.map.add(part.map)
+      add_and_sync(edit out.picture, part.picture.chunks)
+      add_and_sync(edit out.map, part.map)
     },
   ) catch Unusable(fault) {
     fail refusal(files, @job, fault)
@@ -81,6 +81,14 @@ pub fn Plan.write(self, files: [cli.File], edit picture: Writer, edit map: Write
   Outputs { picture: picture_out, map: map_out, joiner } = take outputs
   (picture, map) = (picture_out, map_out)
   picture.add(joiner.tail())
+}
+
+// Syncing this often lets the disk work while the other cores do, and not after them.
+const sync_bytes = 1 << 22
+
+fn add_and_sync(edit file: Writer, bytes: [u8]) {
+  file.add(bytes)
+  if file.position() % sync_bytes < bytes.size { file.sync() }
 }
 
 fn Plan.part(self, rows: Rows) -> Part {

@@ -92,7 +92,7 @@ fn Canvas.supply(edit self, job: Job, at: Size, shot: Shot, pixels: [u8], stride
   waiting.missing -= 1
 }
 
-// Reads one shot from the top of the band, as far as the last block that wants it.
+// Reads the strips of one shot that blocks want. A PNG has to be read from the top of the band.
 fn Canvas.read_again(
   edit self,
   job: Job,
@@ -108,6 +108,7 @@ fn Canvas.read_again(
   var strip = rows.top / schedule.strip_height
   for (_, at) in wants {
     block = @unfinished[at].block
+    if position is :in_pnm(_) { strip = max(strip, block.top / schedule.strip_height) }
     while strip * schedule.strip_height <= block.top {
       checksum = job.sources[shot].read(
         edit position,

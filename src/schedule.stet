@@ -22,6 +22,9 @@ const min_strip_pixels = 1 << 20
 const min_strip_height = 16
 const max_strip_height = 1024
 
+// With less than this, the cores run out of bands to work on while a file is synced.
+const min_band_height = 32
+
 // Each band of a PNG costs a bookmark, which holds 32 KB and a row.
 const min_png_band_bytes = 1 << 21
 const min_png_band_height = 128
@@ -60,7 +63,7 @@ pub fn Schedule.best(
   band_height = if has_png {
     max(min_png_band_bytes / layout.row_bytes(), min_png_band_height)
   } else {
-    1
+    min_band_height
   }
 
   var schedule = Schedule.new(height, radius, soften, strip_height, min(band_height, height), 1)
