@@ -117,7 +117,7 @@ fn Gauge.add_group(edit self, rows: [u8], new_rows: Size, edit detail: [Detail])
   harvest = @measure(rows, new_rows, edit detail)
   @groups_added += 1
   @light.add(harvest.light)
-  if top > 0 and top % tile_size == 0 {
+  if 0 < top <= @layout.height and top % tile_size == 0 {
     @tiles.set_fine(top / tile_size - 1, harvest.tile_sums[16 + overhang / 2..])
   }
 

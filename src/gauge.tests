@@ -71,7 +71,7 @@ fn mean_of_square(values: [Int], width: Int, tile: Size, size: Int) -> F64 {
 }
 
 test "each whole tile records the mean of the model's detail, at both scales" {
-  layout = Layout { width: 71, height: each(96, 102, 133), color: :gray, depth: :bits8 }
+  layout = Layout { width: 71, height: each(31, 95, 96, 102, 133), color: :gray, depth: :bits8 }
   picture = model.noise(layout, each(1, 2))
   found = measured(picture).0.tiles
   expect found.count() == layout.height / 32 * 2

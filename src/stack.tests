@@ -95,6 +95,11 @@ test "identical shots return the same picture" (
   expect merged.picture == picture
 }
 
+test "a picture may end at any row of a tile" {
+  picture = model.noise(Layout { width: 33, height: each(30..=65), color: :gray, depth: :bits8 }, 1)
+  expect rig.merged(rig.job_of([picture], 4, 2)).picture == picture
+}
+
 test "a shot's light counts each pixel once" (
   sample: Sample,
   count: ShotCount,
