@@ -153,7 +153,7 @@ pub inline fn settle(
   winners: [Shot; cells_per_block],
 ) -> [Shot; block_width] {
   // A confident choice is never overruled.
-  tested claim every x in 0..block_width {
+  claim every x in 0..block_width {
     if (confident >> x) & 1 == 1 { result[x] == leaders[x] }
   }
 
