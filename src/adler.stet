@@ -33,22 +33,22 @@ pub fn join(first: u32, second: u32, second_size: Size) -> u32 {
 
 fn packed(low: Int, high: Int) -> u32 { u32(high % modulus * 65_536 + low % modulus) }
 
-// Each lane has the two sums for one column of the rows. None of them really wraps.
+// Each lane has the two sums for one column of the rows.
 simd fn of_batch(bytes: [u8]) -> u32 {
+  require bytes.size <= batch_bytes
+
   var lows = [u32(0); 64], highs = [u32(0); 64]
   for number in 0..bytes.size / run_bytes {
     run = bytes.chunk(number, run_bytes)
     var run_lows = [u16(0); 64], run_highs = [u16(0); 64]
     for row in 0..run_rows {
-      for k in 0..64 { run_lows[k] = run_lows[k] +% u16(run[64 * row + k]) }
-      for k in 0..64 { run_highs[k] = run_highs[k] +% run_lows[k] }
+      for k in 0..64 { run_lows[k] += u16(run[64 * row + k]) }
+      for k in 0..64 { run_highs[k] += run_lows[k] }
     }
 
-    for k in 0..64 {
-      highs[k] = highs[k] +% lows[k] *% run_rows +% u32(run_highs[k])
-    }
+    for k in 0..64 { highs[k] += lows[k] * run_rows + u32(run_highs[k]) }
 
-    for k in 0..64 { lows[k] = lows[k] +% u32(run_lows[k]) }
+    for k in 0..64 { lows[k] += u32(run_lows[k]) }
   }
 
   var low = 1, high: Int = bytes.size

@@ -50,7 +50,6 @@ pub simd fn Blend.add(edit self, chart: Chart, shot: Shot, pixels: [u8], stride:
   }
 }
 
-// A weight is at most 129 * 129, so it never really wraps.
 inline fn weigh(chart: Chart, block: Block, shot: Shot) -> Weights {
   (reach, stride) = (2 * chart.radius, chart.stride)
   shots = chart.from(block.left - chart.radius, block.top - chart.radius)
@@ -62,12 +61,12 @@ inline fn weigh(chart: Chart, block: Block, shot: Shot) -> Weights {
     line = shots[y * stride..][..block_width + reach]
     for across in 0..=reach {
       for x in 0..block_width {
-        running[x] = running[x] +% (if line[across + x] == shot { u16(1) } else { u16(0) })
+        running[x] += if line[across + x] == shot { u16(1) } else { u16(0) }
       }
     }
 
     if y >= reach {
-      for x in 0..block_width { weights[y - reach][x] = running[x] -% weights[y - reach][x] }
+      for x in 0..block_width { weights[y - reach][x] = running[x] - weights[y - reach][x] }
     }
   }
 

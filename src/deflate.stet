@@ -139,7 +139,7 @@ type Spare = Int where 0 <= it < 8
 inline fn Writer.put(edit self, value: u64, bits: Int, edit room: [u8]) {
   require 0 <= bits <= 56
 
-  (word, total) = (@pending | (value <<% @count), @count + bits)
+  (word, total) = (@pending | (value << @count), @count + bits)
   room.store_le64(@at, word)
   (@at, @pending, @count) = (@at + (total >> 3), word >> (total & 56), total & 7)
 }
@@ -170,7 +170,7 @@ simd fn Writer.put_literals(edit self, code: Code, bytes: [u8], edit room: [u8])
       var word = u64(0), bits = 0
       for k in 0..4 {
         byte = bytes[at + 4 * four + k]
-        word |= u64(code.words[byte]) <<% bits
+        word |= u64(code.words[byte]) << bits
         bits += code.sizes[byte]
       }
 

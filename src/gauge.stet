@@ -135,7 +135,7 @@ fn Gauge.add_group(edit self, rows: [u8], new_rows: Size, edit detail: [Detail])
 simd fn shrink(eights: [u16], edit out: [Level]) {
   require eights.size >= 2 * out.size
 
-  for x in 0..out.size { out[x] = Level((eights[2 * x] +% eights[2 * x + 1]) / 16) }
+  for x in 0..out.size { out[x] = Level((eights[2 * x] + eights[2 * x + 1]) / 16) }
 }
 
 // A short group has its last row repeated, and only `new_rows` count for light. The detail that
@@ -172,7 +172,7 @@ simd fn Gauge.measure(edit self, rows: [u8], new_rows: Size, edit strip: [Detail
     for y in 0..group_height { levels[2 * reach + y] = fresh[y] }
     for y in 0..2 * reach { stripe.levels[y] = levels[group_height + y] }
 
-    // A lane's sums are moved on before they could wrap.
+    // A lane's sums are moved to the light every 16 stripes, before they could wrap.
     lit = inside_mask(left, layout.width)
     for half in 0..2 {
       var fours = [i16(0); lanes]
@@ -180,7 +180,7 @@ simd fn Gauge.measure(edit self, rows: [u8], new_rows: Size, edit strip: [Detail
         var counted = [i16(0); lanes]
         if y < new_rows {
           for k in 0..lanes { counted[k] = fresh[y][k] & lit[k] }
-          for k in 0..lanes { fours[k] = fours[k] +% counted[k] }
+          for k in 0..lanes { fours[k] += counted[k] }
           for k in 0..16 {
             (even, odd) = (i32(counted[2 * k]), i32(counted[2 * k + 1]))
             squares[k] = squares[k] +% u32.wrap(even * even +% odd * odd)
@@ -189,13 +189,11 @@ simd fn Gauge.measure(edit self, rows: [u8], new_rows: Size, edit strip: [Detail
       }
 
       var pairs = [u32(0); 16]
-      for k in 0..16 {
-        pairs[k] = u32.wrap(i32(fours[2 * k]) + i32(fours[2 * k + 1]))
-      }
+      for k in 0..16 { pairs[k] = u32(i32(fours[2 * k]) + i32(fours[2 * k + 1])) }
 
       for k in 0..16 { sums[k] = sums[k] +% pairs[k] }
       edit eights = harvest.eights.chunk(half * count + number, 16)
-      for k in 0..16 { eights[k] = u16.wrap(pairs[k]) }
+      for k in 0..16 { eights[k] = u16(pairs[k]) }
     }
 
     shown = inside_mask(left + reach - lanes, layout.width)
@@ -241,7 +239,7 @@ inline fn inside_mask(left: Int, width: Size) -> [i16; lanes] {
 
 inline fn total(sums: [u32; 16]) -> u64 {
   var sum = u64(0)
-  for k in 0..16 { sum = sum +% u64(sums[k]) }
+  for k in 0..16 { sum += u64(sums[k]) }
   sum
 }
 

@@ -53,10 +53,11 @@ test "the strongest detail fits in its lane" {
   expect detail_of(Picture { layout, bytes }, 2)[2] == 12 * 4095
 }
 
-test "the light of a long white row is added up without wrapping" {
-  layout = Layout { width: 9001, height: 1, color: :gray, depth: :bits16 }
-  expect measured(Picture { layout, bytes: List.filled(2 * 9001, 255) }).0.light
-    == Light { sum: 9001 * 4095, squares: 9001 * 4095 * 4095 }
+test "the light of long white rows is added up without wrapping" {
+  layout = Layout { width: 9001, height: each(1, 9), color: :gray, depth: :bits16 }
+  pixels = 9001 * layout.height
+  expect measured(Picture { layout, bytes: List.filled(2 * pixels, 255) }).0.light
+    == Light { sum: u64(pixels * 4095), squares: u64(pixels * 4095 * 4095) }
 }
 
 fn mean_of_square(values: [Int], width: Int, tile: Size, size: Int) -> F64 {

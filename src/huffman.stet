@@ -163,9 +163,9 @@ pub simd fn Codes.assign(edit self, literal_sizes: [CodeBits], distance_sizes: [
     long_literals += Int(is_literal & (bits_of(entry) > 6))
   }
 
-  var others = u32(0)
-  for entry in @table[..root_size] { others = others +% (1 -% literals_of(entry)) }
-  @mix = if others <= 2 {
+  var literals = u32(0)
+  for bits in 0..root_size { literals += literals_of(@table[bits]) }
+  @mix = if literals >= root_size - 2 {
     :only_literals
   } else if long_literals <= 16 {
     :short_literals
@@ -248,11 +248,12 @@ pub inline fn second_index(first: Entry, bits: u32) -> u32 {
   start | (bits & mask)
 }
 
-// The token for a length and a distance, or for the two parts of a long code.
+// The token for a length and a distance, or for the two parts of a long code. A lane whose first
+// entry is a literal works this out too, and throws it away. Only there can it wrap.
 pub inline fn joined(first: Entry, second: Entry, bits: u32) -> Token {
   used = bits & ~(u32.max_value() <<% Int(bits_of(second)))
   extra = used >> Int((second >> length_shift) & 15)
-  (first & 0x7fff_8000) +% (second & 0x7f00_7fff) +% extra
+  (first & 0x7fff_8000) + (second & 0x7f00_7fff) +% extra
 }
 
 pub type Symbol = token(Token) | end(bits: Int) | invalid

@@ -266,13 +266,13 @@ inline fn Cursors.look_up_third(edit self, entry: fn(u32) -> Entry) {
 inline fn Cursors.move_on(edit self, has_pairs: Bool) -> Vector {
   var tokens = [Token(0); 16]
   for k in 0..16 {
-    room = min(@limits[k] -% @at[k], max_quick_bits)
+    room = min(@limits[k] - @at[k], max_quick_bits)
     pair = if has_pairs { joined(@first[k], @second[k], @rest[k]) } else { 0 }
     tokens[k] = longest_token(@first[k], @second[k], @third[k], pair, room)
   }
 
   for k in 0..16 {
-    moved = @at[k] +% bits_of(tokens[k])
+    moved = @at[k] + bits_of(tokens[k])
     is_next_word = moved > (@at[k] | 31)
     @low[k] = if is_next_word { @high[k] } else { @low[k] }
     @high[k] = if is_next_word { @next[k] } else { @high[k] }
@@ -294,8 +294,8 @@ inline fn longest_token(
   largest = (room << bits_shift) | ((1 << bits_shift) - 1)
   literal = first & 0xff00_00ff
   one = if first & one_literal != 0 { literal } else { pair }
-  two = literal +% (second & 0xff00_ff00)
-  three = two +% (third & 0xffff_0000)
+  two = literal + (second & 0xff00_ff00)
+  three = two +% (third & 0xffff_0000)  // It may wrap unless all are literals, and is then unused.
   both = first & second & one_literal
   up_to_one = if one <= largest { one } else { 0 }
   up_to_two = if (both != 0) & (two <= largest) { two } else { up_to_one }
@@ -432,7 +432,7 @@ inline fn Copies.plan(
   }
 
   ends = add_shifted(add_shifted(add_shifted(add_shifted(sizes, 1), 2), 4), 8)
-  for k in 0..16 { targets[k] = to +% ends[k] -% sizes[k] }
+  for k in 0..16 { targets[k] = to + ends[k] - sizes[k] }
   for k in 0..16 { @to[count + k] = targets[k] & (buffer_size - 1) }
   for k in 0..16 {
     is_match = (literals_of(tokens[k]) == 0) & (tokens[k] != 0)
@@ -453,7 +453,7 @@ inline fn add_shifted(row: [u32; 16], by: Int) -> [u32; 16] {
     shifted[k] = if k >= by { row[(k + 16 - by) % 16] } else { 0 }
   }
 
-  for k in 0..16 { sums[k] = row[k] +% shifted[k] }
+  for k in 0..16 { sums[k] = row[k] + shifted[k] }
   sums
 }
 

@@ -49,7 +49,7 @@ inline fn convert<size, sample_bytes>(pixels: [u8], stride: Size) -> [Levels; 8]
       [u16(0); lanes]
     }
 
-    for k in 0..lanes { levels[y][k] = Level((high[k] +% (low[k] >> 8)) >> 4) }
+    for k in 0..lanes { levels[y][k] = Level((high[k] + (low[k] >> 8)) >> 4) }
   }
 
   levels
@@ -74,7 +74,7 @@ inline fn weighted<size, sample_bytes>(pixels: [u8], start: Size, byte: Size) ->
   }
 
   (first, second) = (mixed(red_green, 77, 51), mixed(green_blue, 99, 29))
-  for k in 0..lanes { sums[k] = u16.wrap(first[k]) +% u16.wrap(second[k]) }
+  for k in 0..lanes { sums[k] = u16(first[k]) + u16(second[k]) }
   sums
 }
 

@@ -65,6 +65,6 @@ pub simd fn TileSums.add_coarse(edit self, y: Size, detail: [u16]) {
 
 inline fn total<count>(lanes: [u32]) -> u32 {
   var sum = u32(0)
-  for k in 0..count { sum = sum +% lanes[k] }
+  for k in 0..count { sum += lanes[k] }
   sum
 }
