@@ -24,7 +24,7 @@
 - One shot is a stack too. The most is 65,535, which is the largest number that a PGM map can hold.
 - A PGM or PPM shot's maximum has to be 255 or 65535.
 - merged.png also keeps the first good shot's print size, Exif data and transparent color. The other shots' profiles aren't compared with it.
-- A shot that's different when it's read again is refused, so a shot can't be a pipe.
+- A shot is refused if its size or time changes during the first pass, or a part that's read again is different, so a shot can't be a pipe. That saves no result, but may leave a new, empty folder.
 - A background that's still soft at an end of the stack counts as a gap there, even if it was meant to be soft.
 - If the shots don't show which side of the best shot a gap is on, the advice says that it's a guess. With two shots, the guess is between them.
 - If nothing changes with focus, or the picture is under 32 pixels either way, the advice says that it can't check, and not that there's no gap.

@@ -23,10 +23,18 @@ A shell sorts `10.png` before `2.png`, so pad longer numbers with zeros. It writ
 
 Shots are PNG (gray or RGB, with or without alpha, not interlaced) or binary PGM or PPM, at 8 or 16 bits. They all need the same size, channels and depth. Convert JPEG, TIFF and raw files first, and crop off any border that aligning left, since its edge looks sharp. The exit code is 0 even if there's a gap, 2 for a bad shot or command line, and 3 if the results can't be saved.
 
-On four cores, twelve 24-megapixel shots take about 1 s as PPM and 2.5 s as PNG. Each shot is read twice instead of being kept, so 300 of them take 23 s and still need only about 1 GB. More cores need more memory, as each holds a shot.
+These are for 24-megapixel RGB shots, on four cores with AVX-512:
+
+| Stack | Time | Memory |
+|-|-|-|
+| 40 8-bit PPM | 0.8 s | 150 MB |
+| 31 16-bit PPM, one dark | 0.9 s | 200 MB |
+| 41 8-bit PNG, one dark | 2.7 s | 230 MB |
+| 60 16-bit PNG | 5.2 s | 410 MB |
+| 300 8-bit PPM | 4.4 s | 550 MB |
 
 ## Dark shots
-A shot whose flash failed can stay among the files, anywhere in the list, so long as most shots are good. It's left out without a message, and you get the picture, map and advice that you'd get without it. It still counts in the numbering, and the advice names the good shots on either side of it. A stack that has one takes up to twice as long and some more memory, since the good shots are read once more.
+A shot whose flash failed can stay among the files, anywhere in the list, so long as most shots are good. It's left out without a message, and you get the picture, map and advice that you'd get without it. It still counts in the numbering, and the advice names the good shots on either side of it. It usually costs no extra time, but if its top rows don't show that it's dark, those are read again from the good shots.
 
 **A shot is dark if it has less than 80% of the stack's brightness, however that's averaged:** its mean is under 80% of the median shot's, and its root mean square is under 80% of the highest. It takes both because on a small bright subject, focus alone can change either. A stack that's dim throughout has no dark shot.
 
@@ -42,15 +50,15 @@ That's a guess from the whole frame, so it has limits:
 4. Near a join, the shots are mixed by how much of the neighborhood each one has (src/blend.stet).
 5. Patches that are soft even in their best shot (src/verdicts.stet) show where a shot is missing (src/gaps.stet).
 
-Step 1 also adds up each shot's light. If that shows dark shots (src/exposure.stet), the work starts again without them.
+The shots are read side by side, a strip at a time (src/stack.stet), and only the parts that the vote needs are read again (src/render.stet). Step 1 also adds up each shot's light, which shows the dark shots (src/exposure.stet).
 
 ## What's proved, and what isn't
 Proved, for every input:
-- The vote never changes a choice that's marked confident. Which choices are marked, and who wins the vote, are only tested.
+- Settling a row by the vote never changes a choice that's marked confident. Which choices are marked, storing them until then, and who wins the vote, are only tested.
 - When a row of scores is compared with the best so far, a shot takes the lead exactly where it scores higher. Working out the scores is only tested.
 - The blend's last step, which divides and rounds, can't leave the range of what was averaged, so equal samples come back exactly. Adding up the weighted samples is only tested.
 - Given each shot's mean and root mean square brightness, a shot is left out if both are at most 60% of those of most shots, and those aren't 0. No shot is left out if by either measure the dimmest has 80% of the brightest, and never are all. Measuring the brightness, and merging just the shots that were kept, are only tested.
-- No file can crash the PGM and PPM reader, unless memory runs out.
+- No file can crash the reading of a PGM or PPM header. Fetching the file's bytes and rows is only tested.
 
 Tested on generated pictures, against slow and plain versions:
 - Away from a join, every pixel is copied exactly from the shot that the map names, and at a join it's within the range of the shots that meet there.
@@ -59,6 +67,6 @@ Tested on generated pictures, against slow and plain versions:
 
 Tested on generated stacks, through the whole command: shots at up to 60% brightness change nothing but the numbering, and no shot of a small bright subject on black is left out.
 
-Tested on examples: the gap advice, and that a bad shot is refused and no shot is overwritten. Indexes and sums that aren't proved are checked at run time, apart from the sliding and weighted sums, which are tested at their largest.
+Tested on examples: the gap advice, and that a bad shot is refused and no shot is overwritten. Indexes and sums that aren't proved are checked at run time, apart from the sliding, tile, light and weighted sums and the offsets in the PNG decompressor's vector lanes, which are only tested.
 
 The gap advice is an estimate. It was tuned on simulated stacks, and hasn't been tried on a real camera's. It can miss a gap that blurs by less than about two pixels, or that's smaller than three tiles of 32x32 pixels, and it can take a smooth surface for a gap.
