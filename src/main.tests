@@ -97,6 +97,38 @@ test "a bad shot is refused by name, and nothing is written" with scenarios {
   })
 }
 
+// These are met at different times: on opening a shot, in its first rows, or after its last.
+table Damage | message: Str {
+  missing    | "no such file or folder"
+  foreign    | "it isn't a PNG, or a binary PGM or PPM"
+  mismatched | "it's 1x1, 8-bit gray, but the first shot is 40x4, 8-bit RGB"
+  scrambled  | "its data is damaged"
+  cut        | "it's cut short"
+}
+
+fn write_damaged(name: Str, damage: Damage) {
+  good = saved("near.png")
+  match damage {
+    :missing => {}
+    :foreign => write_file(name, "hello")
+    :mismatched => write_file(name, "P5 1 1 255\na")
+    :scrambled => write_file(name, concat([good[..100], [~good[100]], good[101..]]))
+    :cut => write_file(name, good[..good.size - 1])
+  }
+}
+
+test "of two damaged shots, the first is named" with scenarios {
+  with_shots(() => {
+    damage = each(Damage.all)
+    write_damaged("first", damage)
+    write_damaged("second", each(Damage.all))
+    name = if damage is :missing { "\"first\"" } else { "first" }
+    expect simulate(only: [], () => run_command("-o out near.png first second far.ppm"))
+      == refusal("{name}: {damage.message}")
+    expect read_file_bytes("out/merged.png") is none
+  })
+}
+
 test "a shot is never overwritten" with scenarios {
   with_shots(() => {
     name = each(merged_name, map_name, advice_name)

@@ -45,11 +45,18 @@ fn origin_of(file: cli.File) -> Origin {
 pub fn refuse_first_bad(files: [cli.File], origins: [Origin]) {
   var first: Layout? = none
   for batch in List.filled_by(origins.size, shot => shot).chunks(cores.count()) {
-    for k, layout in cores.map(batch, shot => checked_layout(files[shot], origins[shot])) {
+    for k, checked in cores.map(batch, shot => check_whole(files[shot], origins[shot])) {
+      name = files[batch[k]].text()
+      layout = match checked {
+        :sound(found) => found
+        :damaged(reason) => fail BadShot { name, problem: reason.message }
+        :unread(error) => fail error
+      }
+
       expected = first else layout
       if layout != expected {
         problem = "it's {layout.describe()}, but the first shot is {expected.describe()}"
-        fail BadShot { name: files[batch[k]].text(), problem }
+        fail BadShot { name, problem }
       }
 
       first = expected
@@ -57,11 +64,17 @@ pub fn refuse_first_bad(files: [cli.File], origins: [Origin]) {
   }
 }
 
-fn checked_layout(file: cli.File, origin: Origin) -> Layout {
-  bytes = if origin is :held(held) { copy held } else { io.read(file.path()) }
-  layout_of(bytes) catch Unreadable(reason) {
-    fail BadShot { name: file.text(), problem: reason.message }
+type Checked = sound(Layout) | damaged(Unreadable) | unread(io.Error)
+
+// It mustn't fail, since that would cancel the reading of the earlier shots and hide their faults.
+fn check_whole(file: cli.File, origin: Origin) -> Checked {
+  bytes = match origin {
+    :held(held) => copy held
+    :on_disk(_, _) => io.read(file.path()) catch error { return :unread(error) }
   }
+
+  layout = layout_of(bytes) catch Unreadable(reason) { return :damaged(reason) }
+  :sound(layout)
 }
 
 fn layout_of(take bytes: List<u8>) -> Layout {

@@ -89,6 +89,18 @@ def check_large_shots():
     assert read("retaken/map.pgm") == f"P5\n{WIDTH} {HEIGHT}\n{SHOTS + 1}\n".encode() + numbers
 
 
+def check_first_damaged_shot_is_named():
+    # The second is found out while the first is still being read.
+    for name, contents in [("long.png", read("0.png")[:33] + bytes(30_000_000)), ("notes", b"hello")]:
+        with open(name, "wb") as file:
+            file.write(contents)
+    for _ in range(10):
+        command = [os.environ["PROGRAM"], "-o", "damaged", "long.png", "notes"]
+        outcome = subprocess.run(command, capture_output=True)
+        assert outcome.returncode == 2 and outcome.stderr.startswith(b"focusstack: long.png: "), outcome
+    assert not os.path.exists("damaged")
+
+
 def check_most_shots():
     for name, samples in [("a", b"\x80\x80\x80"), ("b", b"\x00\xff\x00"), ("c", bytes(3))]:
         with open(name, "wb") as file:
@@ -102,4 +114,5 @@ def check_most_shots():
 
 
 check_large_shots()
+check_first_damaged_shot_is_named()
 check_most_shots()
