@@ -1,4 +1,5 @@
 // These tests run the real main on a simulated machine.
+import sim
 import server/scenarios { CommandResult, read_file_bytes, run_command, write_file }
 import ./model
 import ./picture { Layout, Picture }
@@ -126,6 +127,87 @@ test "of two damaged shots, the first is named" with scenarios {
     expect simulate(only: [], () => run_command("-o out near.png first second far.ppm"))
       == refusal("{name}: {damage.message}")
     expect read_file_bytes("out/merged.png") is none
+  })
+}
+
+// Runs a merge again and again, and changes the shot `name` just before each file operation in
+// turn. Returns the pictures that come out, with none for a refusal, and leaves out repeats.
+fn merged_while_changing(shots: Str, name: Str, change: concurrent fn()) -> List<List<u8>?> {
+  original = saved(name)
+  var pictures = List<List<u8>?>()
+  loop {
+    operation = pictures.size + 1
+    write_file(name, original)
+    (outcome, changed) = sim.pause_at_file_operation(
+      operation,
+      1m,
+      () => run_command("-o out{operation} {shots}"),
+      _ => change(),
+    )
+
+    if changed is none { break }
+    picture = read_file_bytes("out{operation}/merged.png")
+    if picture is none {
+      expect outcome
+        == refusal("{name}: it changed during the merge, or is a pipe, which can't be read twice")
+      expect read_file_bytes("out{operation}/map.pgm") is none
+    } else {
+      expect outcome.exit_code == 0
+    }
+
+    pictures.push(picture)
+  }
+
+  pictures.dedup()
+  pictures
+}
+
+fn merged_from(shots: Str) -> List<u8>? {
+  expect run_command("-o out {shots}").exit_code == 0
+  saved("out/merged.png")
+}
+
+fn write_keeping_time(name: Str, bytes: [u8]) {
+  scenarios.main_host().edit_disk((edit disk) => disk.files[name] = copy bytes)
+}
+
+// No pixel changes, so no checksum can notice.
+test "a shot is refused if its size or time changes during the first pass, even if it's dark"
+    with scenarios {
+  with_shots(() => {
+    (name, is_longer) = (each("near.png", "dark.png"), each(false, true))
+    write_file("dark.png", png.encode(scenes.dimmed(shot(0, 20), 30), []))
+    shots = "near.png dark.png far.ppm"
+    usual = merged_from(shots)
+    pictures = merged_while_changing(shots, name, () => if is_longer {
+      write_keeping_time(name, saved(name) + [0])
+    } else {
+      scenarios.wait(1s)
+      write_file(name, saved(name))
+    })
+
+    expect pictures == [usual, none, usual]
+  })
+}
+
+// The failed shot looks good throughout the first strip, so that strip's contest is held again.
+test "two versions of a shot aren't mixed when the first pass is made again" with scenarios {
+  with_shots(() => {
+    tall = Layout { width: 2, height: 2100, color: :gray, depth: :bits8 }
+    (header, gray) = ("P5 2 2100 255\n", List<u8>.filled(2100, 128))
+    (before, after) =
+      (concat([header, model.noise(tall, 1).bytes]), concat([header, model.noise(tall, 2).bytes]))
+    write_file("flat", concat([header, gray, gray]))
+    write_file("failed", concat([header, gray, List<u8>.filled(2100, 0)]))
+    write_file("sharp", before)
+    write_file("retaken", after)
+
+    (original, retaken) = (merged_from("failed flat sharp"), merged_from("failed flat retaken"))
+    expect merged_while_changing(
+      "failed flat sharp",
+      "sharp",
+      () => write_keeping_time("sharp", after),
+    ) == [retaken, none, original]
   })
 }
 

@@ -32,9 +32,9 @@ pub fn make_plan(files: [cli.File], radius: Radius, soften: Radius) -> Plan {
   job = Job { sources, layout, radius, soften, schedule }
   survey = Survey.of(job) catch Unusable(fault) { fail refusal(files, job, fault) }
   display = survey.display(job) catch Unusable(fault) { fail refusal(files, job, fault) }
-  for shot in survey.good_shots {
-    shot_files.refuse_if_changed(files[shot], job.sources[shot].origin)
-  }
+
+  // Dark shots are checked too, since one may only have looked dark because it was changing.
+  for shot, source in job.sources { shot_files.refuse_if_changed(files[shot], source.origin) }
 
   (winners, gaps) = (Winners.of(layout.width, survey.choices), find_gaps(survey))
   Plan { job, survey, winners, display, gaps }
