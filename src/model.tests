@@ -55,27 +55,31 @@ pub fn vote(width: Int, leaders: [u16], is_confident: [Bool]) -> List<u16> {
   voters = List.filled_by(leaders.size, at => at).filter(at => is_confident[at])
   List.filled_by(leaders.size, at => {
     if is_confident[at] or voters.is_empty() { return leaders[at] }
-
-    var ballots = List<u16>(), cell = 8
-    while ballots.size < min(64, voters.size) {
-      ballots.clear()
-      for voter in voters {
-        across = voter % width / cell - at % width / cell
-        down = voter / width / cell - at / width / cell
-        if across.abs() <= 1 and down.abs() <= 1 { ballots.push(leaders[voter]) }
-      }
-
-      cell *= 2
-    }
-
-    var winner = ballots[0], most = 0
-    for shot in Set.of(ballots).keys().sorted() {
-      votes = ballots.count(ballot => ballot == shot)
-      if votes > most { (winner, most) = (shot, votes) }
-    }
-
-    winner
+    poll(width, leaders, voters, at)
   })
+}
+
+// `voters` has the positions of the confident pixels.
+pub fn poll(width: Int, leaders: [u16], voters: [Int], at: Int) -> u16 {
+  var ballots = List<u16>(), cell = 8
+  while ballots.size < min(64, voters.size) {
+    ballots.clear()
+    for voter in voters {
+      across = voter % width / cell - at % width / cell
+      down = voter / width / cell - at / width / cell
+      if across.abs() <= 1 and down.abs() <= 1 { ballots.push(leaders[voter]) }
+    }
+
+    cell *= 2
+  }
+
+  var winner = ballots[0], most = 0
+  for shot in Set.of(ballots).keys().sorted() {
+    votes = ballots.count(ballot => ballot == shot)
+    if votes > most { (winner, most) = (shot, votes) }
+  }
+
+  winner
 }
 
 // The positions of the pixels within `radius` of one, as far as the picture goes.
@@ -119,11 +123,17 @@ pub fn scores(picture: Picture, radius: Int) -> List<Int> {
 // Returns each pixel's sharpest shot, and whether that's a confident choice.
 pub fn choices(shots: [Picture], radius: Int) -> (List<u16>, List<Bool>) {
   by_shot = shots.map(shot => scores(shot, radius))
+  areas =
+    List.filled_by(by_shot[0].size, at => Int(window_around(shots[0].layout, at, radius).size))
+  choices_by(by_shot, areas)
+}
+
+// `by_shot` has each shot's scores, and `areas` the size of each pixel's window.
+pub fn choices_by(by_shot: [List<Int>], areas: [Int]) -> (List<u16>, List<Bool>) {
   var leaders = List<u16>(), is_confident = List<Bool>()
-  for pixel in 0..by_shot[0].size {
+  for pixel, area in areas {
     rivals = by_shot.map(shot => shot[pixel])
     (best, worst) = (rivals.max() else 0, rivals.min() else 0)
-    area = window_around(shots[0].layout, pixel, radius).size
     leaders.push(u16(rivals.find(best) else panic("the best score is one of the scores")))
     is_confident.push(best > 2 * worst + 32 * area or best > worst + worst / 4 + 288 * area)
   }

@@ -1,9 +1,10 @@
 import random
 import ./model
-import ./picture { Color, Depth, Picture }
+import ./picture { Color, Depth, Picture, Side }
 import ./render
 import ./rig { Cuts }
 import ./vote { Winners }
+import ./wide_model
 
 // The long side crosses a strip, or several cells of the vote.
 type Long = Int where 1 <= it <= 80
@@ -139,6 +140,84 @@ test "the whole merge agrees with the model, however the work is divided" (
   expect merged.good_shots == [0, 1, 2, 4]
   expect merged.map == model.vote(170, leaders, is_confident)
   expect merged.picture == model.blend(shots, merged.map, soften)
+}
+
+test "the wide model agrees with the plain one" (sample: Sample, count: ShotCount, radius: Radius) {
+  (shots, width) = (sample.shots(count), sample.layout().width)
+  (leaders, is_confident) = model.choices(shots, radius)
+  expect wide_model.choices(shots, radius) == (leaders, is_confident)
+  expect wide_model.vote(width, leaders, is_confident) == model.vote(width, leaders, is_confident)
+  expect wide_model.blend(shots, leaders, radius) == model.blend(shots, leaders, radius)
+}
+
+// Three good shots show slanting slices of a subject, which ends two thirds of the way down. The
+// last shot is the sharpest throughout, but fails below the row `lit_rows`. With much over a third
+// of its rows lit, it wouldn't count as dark.
+fn late_failing_stack(layout: Layout, lit_rows: Int, seed: Int) -> List<Picture> {
+  List.filled_by(4, shot => {
+    var bytes = model.noise(layout, seed + shot).bytes
+    for at in 0..bytes.size {
+      (x, y) = (at % layout.row_bytes() / layout.pixel_bytes(), at / layout.row_bytes())
+      bytes[at] = if shot == 3 {
+        if y < lit_rows { bytes[at] } else { bytes[at] / 3 }
+      } else if (x + y + seed) / 50 % 3 == shot and 3 * y < 2 * layout.height {
+        96 + bytes[at] / 4
+      } else {
+        u8(124 + 4 * shot)
+      }
+    }
+
+    Picture { layout, bytes }
+  })
+}
+
+fn expect_first_three_merged(shots: [Picture], radius: Radius, soften: Radius, cuts: Cuts) {
+  merged = rig.merged(rig.job_of(shots, radius, soften, cuts))
+  (leaders, is_confident) = wide_model.choices(shots[..3], radius)
+  expect merged.good_shots == [0, 1, 2]
+  expect merged.map == wide_model.vote(shots[0].layout.width, leaders, is_confident)
+  expect merged.picture == wide_model.blend(shots[..3], merged.map, soften)
+}
+
+// At the largest options, a strip is 136 rows high, and only the last of these has blocks that are
+// far enough from the edges to be blended in the first pass.
+table Shape   | width: Side | height: Side {
+  four_strips | 20          | 420
+  two_parts   | 580         | 14
+  roomy       | 200         | 240
+}
+
+fn Shape.layout(self, color: Color, depth: Depth) -> Layout {
+  Layout { width: @width, height: @height, color, depth }
+}
+
+test "a shot that's only seen to be dark further down leaves no trace in a wide join" {
+  set_time_limit(120s)
+  shots = late_failing_stack(Shape.roomy.layout(:gray, :bits8), 50, 0)
+  expect_first_three_merged(shots, 4, each(16, 33, 64), Cuts { blocks_per_strip: 1 })
+}
+
+test "the whole merge agrees with the model at any radius and softening" (
+  color: Color,
+  depth: Depth,
+  cuts: Cuts,
+  seed: u32,
+) {
+  set_time_limit(120s)
+
+  // Generated numbers lean toward the small ones, so these are drawn evenly.
+  var rng = random.new(seed)
+  layout = Shape.all[rng.below(3)].layout(color, depth)
+  shots = late_failing_stack(layout, rng.below(layout.height / 3), seed)
+  expect_first_three_merged(shots, rng.below(65), rng.below(65), cuts)
+}
+
+test "the whole merge agrees with the model at the options' limits" {
+  set_time_limit(120s)
+  layout = each(Shape.all).layout(:gray, :bits16)
+  (radius, soften) = each((0, 64), (64, 0), (64, 64))
+  shots = late_failing_stack(layout, layout.height / 3, 0)
+  expect_first_three_merged(shots, radius, soften, Cuts { blocks_per_strip: 1 })
 }
 
 test "a block is blended in the first pass if all around it is confident" {
