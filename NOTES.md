@@ -25,7 +25,7 @@
 - A PGM or PPM shot's maximum has to be 255 or 65535.
 - merged.png also keeps the first good shot's print size, Exif data and transparent color. The other shots' profiles aren't compared with it.
 - A shot is refused if its size or time changes during the first pass, or a part that's read again is different, so a shot can't be a pipe. That saves no result, but may leave a new, empty folder.
-- A background that's still soft at an end of the stack counts as a gap there, even if it was meant to be soft.
+- A background that's still soft at an end of the stack counts as a gap there, even if it was meant to be soft. A few faint tiles of it that favor the next shot don't move that gap to between the two.
 - If the shots don't show which side of the best shot a gap is on, the advice says that it's a guess. With two shots, the guess is between them.
 - If nothing changes with focus, or the picture is under 32 pixels either way, the advice says that it can't check, and not that there's no gap.
 - The folder is created if it's missing, and earlier results are replaced. Each file is saved whole or not at all, but a run that fails while saving may leave some old and some new.

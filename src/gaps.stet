@@ -80,10 +80,34 @@ fn examine(slot: Size, judged: [Verdict], soft_bests: Map<(Size, Size), Size>) -
     }
   }
 
-  // Something far outside the two shots is about equally blurred in both too, but it always favors
-  // the same one.
-  if soft_before > 0 and soft_after > 0 and 3 * (soft_before + soft_after) >= crisp { return :open }
+  // Something far outside the two shots is about equally blurred in both too, but apart from
+  // strays, it favors the same one.
+  favors_both = soft_before > 0 and soft_after > 0 and not has_only_strays(slot, judged)
+  if favors_both and 3 * (soft_before + soft_after) >= crisp { return :open }
   if crisp >= min_tiles { :covered } else { :unknown }
+}
+
+// Far beyond an end of the stack, a tile is so blurred that it may favor the next shot by chance.
+// Such strays are much fewer and fainter than the soft tiles that favor the end shot.
+fn has_only_strays(slot: Size, judged: [Verdict]) -> Bool {
+  last = judged[0].strengths.size - 1
+  (slot == 1 and are_strays(soft_strengths(1, judged), soft_strengths(0, judged)))
+    or (slot == last and are_strays(soft_strengths(last - 1, judged), soft_strengths(last, judged)))
+}
+
+fn are_strays(inner: [F64], outer: [F64]) -> Bool {
+  4 * inner.size <= outer.size and 2.0 * strongest(inner) <= strongest(outer)
+}
+
+fn strongest(strengths: [F64]) -> F64 {
+  strengths.max_by(strength => strength) else panic("soft tiles favor both shots")
+}
+
+// The strength of each soft tile that's best in this shot.
+fn soft_strengths(shot: Size, judged: [Verdict]) -> List<F64> {
+  judged.filter_map(verdict => {
+    if verdict.is_soft and verdict.best == shot { verdict.strengths[shot] } else { none }
+  })
 }
 
 // Returns none if the shots overlap on both sides of the tile's best. The subject itself is then

@@ -1,3 +1,4 @@
+import random
 import ./merge
 import ./rig
 import ./scenes
@@ -45,6 +46,70 @@ test "two shots that are far apart need one between them" { expect slots_of([0, 
 test "one shot, or one focus, says nothing about gaps" {
   expect slots_of([3]) is none
   expect slots_of([3, 3, 3]) is none
+}
+
+// A stack of the slope, with its own texture and uneven steps of focus.
+data Session { noise: Noise, is_far_to_near: Bool, seed: u32 }
+type Noise = Int where 0 <= it <= 4
+
+// A shot is sharp for 35 columns on each side of its focus, so with these steps, shots overlap.
+const least_step = 20
+const most_step = 70
+
+// Returns `start` and overlapping focuses from there to an edge. `direction` is 1 or -1.
+fn Session.sweep(self, start: Int, direction: Int) -> List<Int> {
+  var rng = random.new(Int(@seed) + direction), focuses: List<Int> = [start], focus = start
+  edge = if direction > 0 { scenes.slope.width - 1 } else { 0 }
+  while scenes.blur_at(edge, focus) > 0 {
+    focus += direction * (least_step + rng.below(most_step - least_step + 1))
+    focuses.push(focus)
+  }
+
+  focuses.sorted()
+}
+
+// The slots are counted from the near end, whichever way the shots are taken.
+fn Session.slots(self, focuses: [Int]) -> List<Int>? {
+  order = if @is_far_to_near { focuses.reversed() } else { copy focuses }
+  shots = scenes.shoot_columns(order, @noise, 192, @seed)
+  found = try merge.find_gaps(Survey.of(rig.job_of(shots, 4, 2)))
+  found.map(gap => if @is_far_to_near { shots.size - gap.slot } else { Int(gap.slot) }).sorted()
+}
+
+test "a stack whose shots overlap gets no warning" (session: Session) {
+  set_time_limit(120s)
+  expect session.slots(session.sweep(session.seed % 36, 1)) == some([])
+}
+
+// These blur the worst column by 4 to 8 pixels, and by 6 to 14.
+type Skip = Int where 168 <= it < 320
+type Shortfall = Int where 116 <= it <= 245
+
+test "a skipped slice is named, and nothing else is" (session: Session, skip: Skip) {
+  set_time_limit(120s)
+  start = random.new(session.seed).below(scenes.slope.width - skip)
+  (near, far) = (session.sweep(start, -1), session.sweep(start + skip, 1))
+  expect session.slots(near + far) == some([near.size])
+}
+
+test "a slice that's left off an end is named, and nothing else is" (
+  session: Session,
+  start: Shortfall,
+) {
+  set_time_limit(120s)
+  expect session.slots(session.sweep(start, 1)) == some([0])
+}
+
+test "stray tiles far beyond an end don't move its gap to between two shots" {
+  expect Session { noise: 2, is_far_to_near: false, seed: 127 }.slots([240, 302, 335, 377, 423])
+    == some([0])
+  expect Session { noise: 2, is_far_to_near: true, seed: 192 }.slots([193, 216, 252, 317, 347, 416])
+    == some([0])
+}
+
+test "a gap beside the end shot is still named if the subject goes on beyond that" {
+  session = Session { noise: 2, is_far_to_near: each(false, true), seed: 1 }
+  expect session.slots([200, 380, 430]) is some(slots) and slots.has(1)
 }
 
 // A 2x2 patch of tiles at this depth, in shots at depths 0 to 4. Its fine detail is `crispness` of

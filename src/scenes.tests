@@ -1,13 +1,13 @@
 // A pretend camera, whose subject slopes away from it. The depth rises by 1 every 64 columns, from
 // 0 to 7, and a shot has a box blur that grows with the distance from its focus.
 import random
-import ./picture { Layout, Picture }
+import ./picture { Layout, Picture, Side }
 
 pub const slope = Layout { width: 448, height: 64, color: :gray, depth: :bits8 }
 
 // Like a real surface, it has detail at many scales.
-fn texture() -> List<Int> {
-  var rng = random.new(1), shades = List.filled(slope.width * slope.height, 28)
+fn texture(height: Int, seed: Int) -> List<Int> {
+  var rng = random.new(seed), shades = List.filled(slope.width * height, 28)
   for size in [1, 2, 5, 11, 23] {
     blocks = List.filled_by(shades.size, _ => rng.below(40))
     for at in 0..shades.size {
@@ -19,10 +19,10 @@ fn texture() -> List<Int> {
 }
 
 // Each entry is the sum of the texture above it and to its left.
-fn corner_sums() -> List<Int> {
+fn corner_sums(height: Int, seed: Int) -> List<Int> {
   stride = slope.width + 1
-  var sums = List.filled(stride * (slope.height + 1), 0)
-  for at, shade in texture() {
+  var sums = List.filled(stride * (height + 1), 0)
+  for at, shade in texture(height, seed) {
     corner = (at / slope.width + 1) * stride + at % slope.width + 1
     sums[corner] = shade + sums[corner - 1] + sums[corner - stride] - sums[corner - stride - 1]
   }
@@ -32,15 +32,23 @@ fn corner_sums() -> List<Int> {
 
 // Returns a shot focused at each of these depths. Each has noise of up to `noise` levels.
 pub fn shoot(depths: [Int], noise: Int) -> List<Picture> {
-  (sums, stride) = (corner_sums(), slope.width + 1)
-  var rng = random.new(2), shots = List<Picture>()
-  for depth in depths {
+  shoot_columns(depths.map(depth => 64 * depth), noise, slope.height, 1)
+}
+
+// How many pixels a column is blurred by, in a shot that's focused on another.
+pub fn blur_at(column: Int, focus: Int) -> Int { max((column - focus).abs() - 20, 0) / 16 }
+
+// Returns a shot focused on each of these columns. The seed chooses the texture and the noise.
+pub fn shoot_columns(focuses: [Int], noise: Int, height: Side, seed: Int) -> List<Picture> {
+  (sums, stride) = (corner_sums(height, seed), slope.width + 1)
+  var rng = random.new(seed + 1), shots = List<Picture>()
+  for focus in focuses {
     var bytes = List<u8>()
-    for at in 0..slope.width * slope.height {
+    for at in 0..slope.width * height {
       (x, y) = (at % slope.width, at / slope.width)
-      blur = max((x - 64 * depth).abs() - 20, 0) / 16
+      blur = blur_at(x, focus)
       (left, right) = (max(x - blur, 0), min(x + blur + 1, slope.width))
-      (top, bottom) = (max(y - blur, 0), min(y + blur + 1, slope.height))
+      (top, bottom) = (max(y - blur, 0), min(y + blur + 1, height))
       sum = sums[bottom * stride + right]
         - sums[bottom * stride + left]
         - sums[top * stride + right]
@@ -48,7 +56,7 @@ pub fn shoot(depths: [Int], noise: Int) -> List<Picture> {
       bytes.push(u8(sum / ((right - left) * (bottom - top)) + rng.below(2 * noise + 1) - noise))
     }
 
-    shots.push(Picture { layout: slope, bytes })
+    shots.push(Picture { layout: Layout { ..slope, height }, bytes })
   }
 
   shots
