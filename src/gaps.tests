@@ -69,11 +69,26 @@ fn Session.sweep(self, start: Int, direction: Int) -> List<Int> {
 }
 
 // The slots are counted from the near end, whichever way the shots are taken.
-fn Session.slots(self, focuses: [Int]) -> List<Int>? {
+fn Session.gaps(self, focuses: [Int]) -> List<Gap>? {
   order = if @is_far_to_near { focuses.reversed() } else { copy focuses }
   shots = scenes.shoot_columns(order, @noise, 192, @seed)
   found = try merge.find_gaps(Survey.of(rig.job_of(shots, 4, 2)))
-  found.map(gap => if @is_far_to_near { shots.size - gap.slot } else { Int(gap.slot) }).sorted()
+  if not @is_far_to_near { return found }
+  found.reversed().map(gap => Gap { ..gap, slot: shots.size - gap.slot })
+}
+
+fn Session.slots(self, focuses: [Int]) -> List<Size>? {
+  @gaps(focuses).map(gaps => gaps.map(gap => gap.slot))
+}
+
+// There has to be a warning, and each has to name this slot. One that says it's a guess may be on
+// the other side of a shot, as NOTES.md allows.
+fn Session.expect_gap(self, focuses: [Int], slot: Size) {
+  found = @gaps(focuses) else panic("the slope changes with focus")
+  expect not found.is_empty()
+  for gap in found {
+    expect gap.slot == slot or (gap.is_guess and (gap.slot - slot).abs() == 1)
+  }
 }
 
 test "a stack whose shots overlap gets no warning" (session: Session) {
@@ -89,7 +104,7 @@ test "a skipped slice is named, and nothing else is" (session: Session, skip: Sk
   set_time_limit(120s)
   start = random.new(session.seed).below(scenes.slope.width - skip)
   (near, far) = (session.sweep(start, -1), session.sweep(start + skip, 1))
-  expect session.slots(near + far) == some([near.size])
+  session.expect_gap(near + far, near.size)
 }
 
 test "a slice that's left off an end is named, and nothing else is" (
@@ -98,6 +113,15 @@ test "a slice that's left off an end is named, and nothing else is" (
 ) {
   set_time_limit(120s)
   expect session.slots(session.sweep(start, 1)) == some([0])
+}
+
+// Its soft tiles are in one column, and all favor the first shot.
+test "a narrow gap beside an end shot may be put on its other side, but only as a guess" {
+  session = Session { noise: 0, is_far_to_near: false, seed: 9 }
+  start = random.new(9).below(280)
+  found = session.gaps(session.sweep(start, -1) + session.sweep(start + 168, 1))
+  some([gap]) = found else panic("expected one gap")
+  expect (gap.slot, gap.is_guess, gap.bounds.right - gap.bounds.left) == (0, true, 31)
 }
 
 test "stray tiles far beyond an end don't move its gap to between two shots" {
