@@ -13,6 +13,13 @@ import ./window { Radius, slid, span }
 // A shot's position in the stack, from 0.
 pub type Shot = u16
 
+// That leaves no room for a repeat.
+pub spec fn is_in_order(shots: [Shot]) -> Bool {
+  every later in 0..shots.size {
+    every earlier in 0..later { shots[earlier] < shots[later] }
+  }
+}
+
 // These are amounts of detail for each pixel of a window. Rounding to 8 bits gives about the first,
 // and the noise of a poor sensor varies from shot to shot by about the second.
 const rounding_noise = 32

@@ -5,7 +5,7 @@
 // curve. On a small bright subject it can change the other measure a lot, so a dark shot is one
 // that falls short in both.
 
-import ./contest { Shot }
+import ./contest { Shot, is_in_order }
 
 // The vote and the gap advice take a rise in detail of a quarter for a change of focus. So a shot
 // with less than this much of the others' brightness makes them all look sharper.
@@ -29,6 +29,22 @@ pub fn good_shots(lights: [Light]) -> List<Shot> {
   // An evenly lit stack keeps every shot, however dim it is.
   claim if is_evenly_lit(lights) { result.size == lights.size }
 
+  // The shots are in order, and none is there twice.
+  claim every shot in result { shot < lights.size }
+  claim is_in_order(result)
+
+  // A shot is kept if by either measure it has 80% of the brightest, however many are dark.
+  claim every shot, light in lights {
+    if is_well_lit(light, lights) { is_among(shot, result) }
+  }
+
+  // So is one that has 80% of the mean of most of the shots, however bright the rest are.
+  claim every shot, light in lights {
+    if 2 * lights.count(other => 5 * light.sum >= 4 * other.sum) > lights.size {
+      is_among(shot, result)
+    }
+  }
+
   // A shot is never used if it has at most 60% of the brightness of most of the shots.
   claim every shot in result {
     2 * lights.count(other => outshines(other, lights[shot])) <= lights.size
@@ -47,7 +63,34 @@ pub fn good_shots(lights: [Light]) -> List<Shot> {
     if 2 * lights.count(other => outshines(other, light)) > lights.size { is_dark(light, usual) }
   }
 
-  List.filled_by(lights.size, k => Shot(k)).filter(shot => not is_dark(lights[shot], usual))
+  // Likewise, if it's nearly as bright as most, then one of those is at or above the median.
+  prove 2 * lights.count(other => other.sum >= usual.sum) >= lights.size
+  prove every light in lights {
+    if 2 * lights.count(other => 5 * light.sum >= 4 * other.sum) > lights.size {
+      not is_dark(light, usual)
+    }
+  }
+
+  shots_not_dark(lights, usual)
+}
+
+fn shots_not_dark(lights: [Light], usual: Light) -> List<Shot> {
+  claim is_in_order(result)
+  claim result.size == lights.count(light => not is_dark(light, usual))
+  claim every shot in result { shot < lights.size and not is_dark(lights[shot], usual) }
+  claim every shot, light in lights { is_dark(light, usual) or is_among(shot, result) }
+
+  var shots = List<Shot>()
+  for shot, light in lights {
+    invariant is_in_order(shots)
+    invariant shots.size == lights[..shot].count(other => not is_dark(other, usual))
+    invariant every kept in shots { kept < shot and not is_dark(lights[kept], usual) }
+    invariant every k in 0..shot { is_dark(lights[k], usual) or is_among(k, shots) }
+
+    if not is_dark(light, usual) { shots.push(Shot(shot)) }
+  }
+
+  shots
 }
 
 // Of two middle values, it's the higher.
@@ -55,6 +98,7 @@ fn median(values: [u64]) -> u64 {
   require values.size > 0
   claim values.has(result)
   claim 2 * values.count(value => value <= result) > values.size
+  claim 2 * values.count(value => value >= result) >= values.size
 
   values.sorted()[values.size / 2]
 }
@@ -62,6 +106,10 @@ fn median(values: [u64]) -> u64 {
 fn is_dark(light: Light, usual: Light) -> Bool {
   100 * i128(light.sum) < min_percent * i128(usual.sum)
     and 100 * 100 * i128(light.squares) < min_percent * min_percent * i128(usual.squares)
+}
+
+spec fn is_among(shot: Int, shots: [Shot]) -> Bool {
+  any other in shots { other == shot }
 }
 
 // By either measure, no shot is over a fifth darker than another.
@@ -72,6 +120,11 @@ spec fn is_evenly_lit(lights: [Light]) -> Bool {
     or (every a in lights {
       every b in lights { 25 * a.squares >= 16 * b.squares }
     })
+}
+
+spec fn is_well_lit(light: Light, lights: [Light]) -> Bool {
+  (every other in lights { 5 * light.sum >= 4 * other.sum })
+    or (every other in lights { 25 * light.squares >= 16 * other.squares })
 }
 
 spec fn outshines(good: Light, failed: Light) -> Bool {
