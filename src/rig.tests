@@ -2,6 +2,7 @@
 import ./contest { Shot }
 import ./picture { Picture }
 import ./png
+import ./pnm_rows
 import ./render
 import ./schedule { Schedule }
 import ./source { Source }
@@ -24,7 +25,11 @@ pub fn job_of(shots: [Picture], radius: Radius, soften: Radius, cuts: Cuts = Cut
   sources = shots.map(shot => if cuts.is_png {
     Source.of(:held(png.encode(shot, [])))
   } else {
-    Source { origin: :held(shot.bytes), layout, start: :in_pnm(0) }
+    Source {
+      origin: :held(shot.bytes),
+      layout,
+      start: :in_pnm(pnm_rows.Reader { layout, header_size: 0 }),
+    }
   })
 
   batch_size = if cuts.batch_size is some(size) { Int(size) } else { shots.size }

@@ -3,10 +3,11 @@
 import cli
 import cores
 import io
+import ./origin { Origin }
 import ./picture { Layout, Unreadable }
 import ./png
 import ./pnm
-import ./source { Origin, Source }
+import ./source { Source }
 
 // Says which shot can't be used, and why.
 pub data BadShot { name: Text, problem: Text }
