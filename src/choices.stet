@@ -17,31 +17,63 @@ pub data Ballots { shot: Shot, votes: [u8; cells_per_block] }
 pub type Choices {
   pub readonly confident: [u64; block_height],
   pub readonly ballots: List<Ballots>,
-  width: u8,
-  height: u8,
+  pub readonly width: u8,
+  pub readonly height: u8,
   leaders: List<u8>,
+}
+  claim 0 < @width <= block_width and @height <= block_height
+  claim @leaders.is_empty()
+    or @leaders.size == @width * @height
+    or @leaders.size == 2 * @width * @height
+  claim @ballots.is_empty() == every y in 0..block_height { @confident[y] == 0 }
+
+pub spec fn has_bit(bits: u64, x: Int) -> Bool { 0 <= x < 64 and (bits >> x) & 1 == 1 }
+
+// These two take a position in the block.
+pub spec fn Choices.is_confident(self, x: Int, y: Int) -> Bool {
+  x < @width and 0 <= y < min(@height, block_height) and has_bit(@confident[y], x)
+}
+
+pub spec fn Choices.leader(self, x: Int, y: Int) -> Int {
+  at = y * @width + x
+  (@leaders.get(at) else 0) + 256 * (@leaders.get(@width * @height + at) else 0)
 }
 
 // `rows` and `confident` may have anything beyond the block's width.
 pub simd fn Choices.new(width: Size, rows: [[Shot; block_width]], confident: [u64]) -> Choices {
   require 0 < width <= block_width, rows.size <= block_height, confident.size == rows.size
 
-  simd512.enable()
-  var inside = [u64(0); block_height], all_bits = Shot(0)
-  for y, row in rows {
-    inside[y] = confident[y] & (u64.max_value() >> (block_width - width))
-    for k in 0..block_width { all_bits |= row[k] }
+  // Each pixel's leader and mark are stored as they're given.
+  claim result.width == width and result.height == rows.size
+  claim every y in 0..rows.size {
+    every x in 0..width { result.leader(x, y) == rows[y][x] }
   }
 
-  planes = if all_bits < 256 { 1 } else { 2 }
-  var leaders = List<u8>(), bytes = [u8(0); block_width]
-  leaders.reserve(planes * rows.size * width)
-  for plane in 0..planes {
-    for row in rows {
-      for k in 0..block_width { bytes[k] = u8.wrap(row[k] >> (8 * plane)) }
-      leaders.extend(bytes[..width])
-    }
+  claim every y in 0..rows.size {
+    every x in 0..width { result.is_confident(x, y) == has_bit(confident[y], x) }
   }
+
+  simd512.enable()
+  var inside = [u64(0); block_height], highest = Shot(0)
+  for y, row in rows {
+    invariant every j in 0..block_height {
+      inside[j] == if j < y { first_bits(confident[j], width) } else { 0 }
+    }
+
+    invariant every j in 0..y {
+      every x in 0..block_width { rows[j][x] <= highest }
+    }
+
+    inside[y] = first_bits(confident[y], width)
+    highest = max(highest, highest_of(row))
+  }
+
+  planes = if highest < 256 { 1 } else { 2 }
+  var leaders = List<u8>()
+  leaders.reserve(planes * rows.size * width)
+  add_plane(rows, width, false, edit leaders)
+  if planes == 2 { add_plane(rows, width, true, edit leaders) }
+  prove every y in 0..rows.size { y * width + width <= rows.size * width }
 
   Choices {
     confident: inside,
@@ -52,10 +84,67 @@ pub simd fn Choices.new(width: Size, rows: [[Shot; block_width]], confident: [u6
   }
 }
 
+inline fn first_bits(bits: u64, width: Size) -> u64 {
+  require 0 < width <= block_width
+  claim every x in 0..64 { has_bit(result, x) == (x < width and has_bit(bits, x)) }
+
+  bits & (u64.max_value() >> (block_width - width))
+}
+
+inline fn highest_of(row: [Shot; block_width]) -> Shot {
+  claim every x in 0..block_width { row[x] <= result }
+
+  var highest = Shot(0)
+  for x in 0..block_width { highest = max(highest, row[x]) }
+  highest
+}
+
+inline fn byte_of(shot: Shot, is_high: Bool) -> u8 {
+  u8(if is_high { shot / 256 } else { shot % 256 })
+}
+
+// Adds the low or the high byte of each leader.
+inline fn add_plane(rows: [[Shot; block_width]], width: Size, is_high: Bool, edit out: List<u8>) {
+  require width <= block_width
+  claim out.size == old out.size + rows.size * width
+  claim every at in 0..old out.size { out[at] == (old out)[at] }
+  claim every y in 0..rows.size {
+    every x in 0..width {
+      out.get(old out.size + y * width + x) == byte_of(rows[y][x], is_high)
+    }
+  }
+
+  var bytes = [u8(0); block_width]
+  for y, row in rows {
+    invariant out.size == old out.size + y * width
+    invariant every at in 0..old out.size { out[at] == (old out)[at] }
+    invariant every j in 0..y {
+      every x in 0..width {
+        out.get(old out.size + j * width + x) == byte_of(rows[j][x], is_high)
+      }
+    }
+
+    for x in 0..block_width { bytes[x] = byte_of(row[x], is_high) }
+    out.extend(bytes[..width])
+  }
+}
+
 inline fn count(rows: [[Shot; block_width]], confident: [u64; block_height]) -> List<Ballots> {
+  require rows.size <= block_height
+  claim result.is_empty() == every y in 0..rows.size { confident[y] == 0 }
+
   var ballots = List<Ballots>(), uncounted = copy confident
   for first in 0..rows.size {
+    invariant ballots.is_empty() == every y in 0..first { confident[y] == 0 }
+    invariant if ballots.is_empty() { uncounted == confident }
+
     while uncounted[first] != 0 {
+      invariant if ballots.is_empty() {
+        uncounted == confident and every y in 0..first { confident[y] == 0 }
+      } else {
+        any y in 0..first + 1 { confident[y] != 0 }
+      }
+
       shot = rows[first][masks.first_set_bit(uncounted[first])]
       var votes = u64(0)
       for y in first..rows.size {
@@ -81,6 +170,20 @@ inline fn ones_in_each_byte(bits: u64) -> u64 {
 pub type Line = Frozen<List<Choices>>
 
 pub fn line_of(take found: List<Choices>) -> Line {
+  // No mark is lost, and nor is the leader of a confident pixel.
+  claim result.size == found.size
+  claim every k in 0..found.size {
+    every y in 0..block_height {
+      every x in 0..block_width {
+        result[k].is_confident(x, y) == found[k].is_confident(x, y)
+          and if found[k].is_confident(x, y) { result[k].leader(x, y) == found[k].leader(x, y) }
+      }
+    }
+  }
+
+  // Without a confident pixel, nothing at all is.
+  claim if every choices in found { choices.ballots.is_empty() } { result[..] == found[..] }
+
   var blocks = found
 
   // Leaders that aren't confident only matter if no pixel of the picture is.
@@ -95,6 +198,10 @@ pub fn line_of(take found: List<Choices>) -> Line {
 
 // Returns a row's leaders, or zeros if they were dropped.
 pub inline fn Choices.row(self, y: Size) -> [Shot; block_width] {
+  claim if y < @height {
+    every x in 0..Int(@width) { result[x] == @leader(x, y) }
+  }
+
   (width, size) = (Int(@width), Int(@width) * @height)
   var shots = [Shot(0); block_width]
   if @leaders.size == size and width == block_width {
@@ -108,9 +215,16 @@ pub inline fn Choices.row(self, y: Size) -> [Shot; block_width] {
 }
 
 fn Choices.any_row(self, y: Size) -> [Shot; block_width] {
+  claim every x in 0..Int(@width) { result[x] == @leader(x, y) }
+
+  size = Int(@width) * @height
   var shots = [Shot(0); block_width]
-  for plane, bytes in @leaders.chunks(Int(@width) * @height).list() {
-    for x, byte in bytes.chunk(y, @width) { shots[x] |= Shot(byte) << (8 * plane) }
+  low = @leaders[..size].chunk(y, @width)
+  if @leaders.size == size {
+    for x in 0..low.size { shots[x] = low[x] }
+  } else {
+    high = @leaders[size..].chunk(y, @width)
+    for x in 0..low.size { shots[x] = 256 * Shot(high[x]) + low[x] }
   }
 
   shots

@@ -4,7 +4,7 @@
 import masks
 import cpu/simd512
 import ./block { Block, block_height, block_width }
-import ./choices { Choices }
+import ./choices { Choices, has_bit }
 import ./gauge { RowStart, group_height, overhang }
 import ./picture { Layout }
 import ./sharpness { Detail, lanes }
@@ -27,7 +27,14 @@ const sensor_noise = 256
 
 // Whether the sharpest shot leads the dullest by more than noise could explain. A faint score has
 // to double, while a strong one only has to rise by a quarter.
+spec fn beats_noise(sharpest: Int, dullest: Int, area: Int) -> Bool {
+  rise = sharpest - dullest - rounding_noise * area
+  rise > dullest or rise > dullest / 4 + sensor_noise * area
+}
+
 inline fn is_clear_lead(sharpest: u32, dullest: u32, area: u16) -> Bool {
+  claim result == beats_noise(sharpest, dullest, area)
+
   // Where every shot scores the same, there's nothing to be confident about.
   claim if result { sharpest > dullest }
 
@@ -222,14 +229,52 @@ inline fn enter_row(
 
 // Returns the choices in one of the blocks. `top` is the first of the contest's rows.
 pub simd fn Contest.result(self, layout: Layout, block: Block, top: Size) -> Choices {
+  require block.left + block.width <= layout.width, block.top + block.height <= layout.height
+  require top <= block.top, block.top + block.height <= top + @lines.size
+
+  // Each pixel's leader is stored, and is marked as confident just if its lead beats the noise.
+  claim every y in 0..block.height {
+    every x in 0..block.width {
+      result.leader(x, y) == @lines[block.top - top + y].leaders[x]
+    }
+  }
+
+  claim every y in 0..block.height {
+    every x in 0..block.width {
+      result.is_confident(x, y) == beats_noise(
+        @lines[block.top - top + y].sharpest[x],
+        @lines[block.top - top + y].dullest[x],
+        window.area(layout, block.left + x, block.top + y, @radius),
+      )
+    }
+  }
+
   simd512.enable()
   var widths = [u8(2 * @radius + 1); block_width]
   if block.left < @radius or block.left + block_width + @radius > layout.width {
     for x in 0..block.width { widths[x] = u8(span(block.left + x, @radius, layout.width)) }
   }
 
+  prove every x in 0..block.width {
+    widths[x] == window.extent(block.left + x, @radius, layout.width)
+  }
+
   var leaders = [[Shot(0); block_width]; block_height], confident = [u64(0); block_height]
   for y in 0..block.height {
+    invariant every j in 0..y {
+      every x in 0..block.width { leaders[j][x] == @lines[block.top - top + j].leaders[x] }
+    }
+
+    invariant every j in 0..y {
+      every x in 0..block.width {
+        has_bit(confident[j], x) == beats_noise(
+          @lines[block.top - top + j].sharpest[x],
+          @lines[block.top - top + j].dullest[x],
+          window.area(layout, block.left + x, block.top + j, @radius),
+        )
+      }
+    }
+
     line = @lines[block.top - top + y]
     height = u8(span(block.top + y, @radius, layout.height))
     leaders[y] = line.leaders

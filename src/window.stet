@@ -1,6 +1,8 @@
 // Sums over a square window that slides across a plane. The cost for each pixel is the same at any
 // radius.
 
+import ./picture { Layout }
+
 // At the largest radius, a window of 16-bit values still adds up to less than 2^32.
 pub type Radius = Int where 0 <= it <= 64
 
@@ -15,8 +17,18 @@ pub fn Rows.widened(self, margin: Size, height: Size) -> Rows {
 }
 
 // How many of the positions in `0..size` are within `radius` of `at`.
+pub spec fn extent(at: Int, radius: Int, size: Int) -> Int {
+  1 + min(radius, at) + min(radius, size - 1 - at)
+}
+
+// How many of the picture's pixels are within `radius` of this one.
+pub spec fn area(layout: Layout, x: Int, y: Int, radius: Int) -> Int {
+  extent(y, radius, layout.height) * extent(x, radius, layout.width)
+}
+
 pub fn span(at: Size, radius: Radius, size: Size) -> Size {
   require at < size
+  claim result == extent(at, radius, size)
   claim 1 <= result <= 2 * radius + 1
 
   min(at + radius + 1, size) - max(at - radius, 0)
