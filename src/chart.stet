@@ -28,26 +28,106 @@ pub inline fn Chart.filled_by(
   radius: Radius,
   shots_at: fn(Size, Size) -> [Shot; block_width],
 ) -> Chart {
+  claim result.radius == radius
+  claim every y in rows.top - radius..rows.bottom + radius {
+    every x in (first - 1) * block_width..(end + 1) * block_width {
+      if layout.has(x, y) {
+        ask(shots_at, x / block_width, y) returns _
+          and result.at(x, y) == ask(shots_at, x / block_width, y)[x % block_width]
+      } else {
+        result.at(x, y) == no_shot
+      }
+    }
+  }
+
   (left, top) = ((first - 1) * block_width, rows.top - radius)
   stride = (end - first + 2) * block_width
   var shots = List.filled(stride * (rows.count().round_up(block_height) + 2 * radius), no_shot)
   inside = rows.widened(radius, layout.height)
   for y in inside.top..inside.bottom {
-    edit line = shots.chunk(y - top, stride)
-    for column in max(first - 1, 0)..min(end + 1, block.columns(layout)) {
-      found = shots_at(column, y)
-      edit part = line.chunk(column + 1 - first, block_width)
-      for k in 0..block_width { part[k] = found[k] }
+    invariant every at in 0..shots.size {
+      if at < (inside.top - top) * stride or at >= (y - top) * stride { shots[at] == no_shot }
     }
 
-    line[min(layout.width - left, stride)..].fill(no_shot)
+    invariant every j in inside.top..y {
+      every x in left..left + stride {
+        if 0 <= x < layout.width {
+          ask(shots_at, x / block_width, j) returns _
+            and cell(shots, stride, x - left, j - top)
+              == ask(shots_at, x / block_width, j)[x % block_width]
+        } else {
+          cell(shots, stride, x - left, j - top) == no_shot
+        }
+      }
+    }
+
+    fill_line(layout, first, end, y, edit shots.chunk(y - top, stride), shots_at)
   }
 
   Chart { radius, left, top, stride, shots }
 }
 
+inline fn fill_line(
+  layout: Layout,
+  first: Size,
+  end: Size,
+  y: Size,
+  edit line: [Shot],
+  shots_at: fn(Size, Size) -> [Shot; block_width],
+) {
+  proved require line.size == (end - first + 2) * block_width
+  proved require every shot in line { shot == no_shot }
+  claim every x in (first - 1) * block_width..(end + 1) * block_width {
+    if 0 <= x < layout.width {
+      ask(shots_at, x / block_width, y) returns _
+        and line[x - (first - 1) * block_width]
+          == ask(shots_at, x / block_width, y)[x % block_width]
+    } else {
+      line[x - (first - 1) * block_width] == no_shot
+    }
+  }
+
+  left = (first - 1) * block_width
+  for column in max(first - 1, 0)..min(end + 1, block.columns(layout)) {
+    invariant every x in left..left + line.size {
+      if 0 <= x < column * block_width {
+        ask(shots_at, x / block_width, y) returns _
+          and line[x - left] == ask(shots_at, x / block_width, y)[x % block_width]
+      } else {
+        line[x - left] == no_shot
+      }
+    }
+
+    found = ask(shots_at, column, y)
+    edit part = line.chunk(column + 1 - first, block_width)
+    for k in 0..block_width { part[k] = found[k] }
+  }
+
+  line[min(layout.width - left, line.size)..].fill(no_shot)
+}
+
+// A claim can say that a call of this returns, which it can't say of a closure's.
+inline fn ask(
+  shots_at: fn(Size, Size) -> [Shot; block_width],
+  column: Size,
+  y: Size,
+) -> [Shot; block_width] {
+  shots_at(column, y)
+}
+
+spec fn cell(shots: [Shot], stride: Int, across: Int, down: Int) -> Shot {
+  shots.get(down * stride + across) else no_shot
+}
+
+// The shot that's named at this pixel of the picture.
+pub spec fn Chart.at(self, x: Int, y: Int) -> Shot { cell(@shots, @stride, x - @left, y - @top) }
+
 // The map from this pixel on, in rows that are `stride` apart.
-pub fn Chart.from(self, x: Int, y: Int) -> [Shot] { @shots[(y - @top) * @stride + x - @left..] }
+pub fn Chart.from(self, x: Int, y: Int) -> [Shot] {
+  claim every k in 0..result.size { result[k] == @at(x + k, y) }
+
+  @shots[(y - @top) * @stride + x - @left..]
+}
 
 // Returns the shots that are named within the radius of a block, in order. The last may be
 // `no_shot`.

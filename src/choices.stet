@@ -169,6 +169,14 @@ inline fn ones_in_each_byte(bits: u64) -> u64 {
 // A row of blocks.
 pub type Line = Frozen<List<Choices>>
 
+// The leader at this pixel of the picture, if it's a confident choice.
+pub spec fn confident_choice(lines: [Line], x: Int, y: Int) -> Int? {
+  if x < 0 or y < 0 or y / block_height >= lines.size { return none }
+  found = try lines[y / block_height].get(x / block_width)
+  (across, down) = (x % block_width, y % block_height)
+  if found.is_confident(across, down) { found.leader(across, down) } else { none }
+}
+
 pub fn line_of(take found: List<Choices>) -> Line {
   // No mark is lost, and nor is the leader of a confident pixel.
   claim result.size == found.size

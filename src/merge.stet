@@ -5,6 +5,7 @@ import cli
 import cores
 import file_changes { Writer }
 import parallel
+import ./choices { confident_choice }
 import ./frame_map
 import ./gaps { Gap }
 import ./png { Chunk, Joiner }
@@ -92,12 +93,19 @@ fn add_and_sync(edit file: Writer, bytes: [u8]) {
 }
 
 fn Plan.part(self, rows: Rows) -> Part {
-  (rendered, layout) = (render.band(@job, @survey, @winners, rows), @job.layout)
-  var map = List<u8>()
-  map.reserve(rows.count() * layout.width)
-  for y in rows.top..rows.bottom {
-    frame_map.add_row(rendered.chart.from(0, y)[..layout.width], @job.sources.size, edit map)
+  // In the bytes of the map, every confident pixel has its leader's number, whoever won the vote.
+  claim if succeeds {
+    every y in rows.top..min(rows.bottom, @job.layout.height) {
+      every x in 0..@job.layout.width {
+        if confident_choice(@survey.choices, x, y) is some(leader) {
+          frame_map.number_at(result.map, @job.sources.size, (y - rows.top) * @job.layout.width + x)
+            == leader + 1
+        }
+      }
+    }
   }
 
+  (rendered, layout) = (render.band(@job, @survey, @winners, rows), @job.layout)
+  map = frame_map.samples_of(rendered.chart, layout.width, rows, @job.sources.size)
   Part { picture: png.Band.of(layout, rendered.pixels), map }
 }

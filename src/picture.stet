@@ -20,6 +20,8 @@ pub data Layout { width: Side, height: Side, color: Color, depth: Depth }
 pub fn Layout.pixel_bytes(self) -> Size { Int(@color.channels) * @depth.bytes }
 pub fn Layout.row_bytes(self) -> Size { @width * @pixel_bytes() }
 
+pub spec fn Layout.has(self, x: Int, y: Int) -> Bool { 0 <= x < @width and 0 <= y < @height }
+
 pub fn Layout.describe(self) -> Text {
   "{@width}x{@height}, {8 * Int(@depth.bytes)}-bit {@color.label}"
 }

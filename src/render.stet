@@ -5,7 +5,9 @@ import cpu/simd512
 import ./blend { Blend }
 import ./block { Block, block_height }
 import ./chart { Chart, no_shot }
+import ./choices { Line, confident_choice }
 import ./contest { Shot }
+import ./picture { Layout }
 import ./source { Unusable }
 import ./stack { Job, Survey }
 import ./vote { Winners }
@@ -26,8 +28,19 @@ data Canvas {
   wants: List<(Shot, Size)> = [],
 }
 
+// Every confident pixel in these rows has its leader.
+pub spec fn upholds(chart: Chart, lines: [Line], layout: Layout, rows: Rows) -> Bool {
+  every y in rows.top..min(rows.bottom, layout.height) {
+    every x in 0..layout.width {
+      if confident_choice(lines, x, y) is some(leader) { chart.at(x, y) == leader }
+    }
+  }
+}
+
 // `rows` has to be one of the schedule's bands.
 pub fn band(job: Job, survey: Survey, winners: Winners, rows: Rows) -> Rendered {
+  claim if succeeds { upholds(result.chart, survey.choices, job.layout, rows) }
+
   layout = job.layout
   var canvas = Canvas {
     chart: final_chart(job, survey, winners, rows),
@@ -58,6 +71,8 @@ pub fn band(job: Job, survey: Survey, winners: Winners, rows: Rows) -> Rendered 
 }
 
 simd fn final_chart(job: Job, survey: Survey, winners: Winners, rows: Rows) -> Chart {
+  claim upholds(result, survey.choices, job.layout, rows)
+
   simd512.enable()
   Chart.filled_by(job.layout, 0, block.columns(job.layout), rows, job.soften, (column, y) => {
     winners.shots_at(survey.choices, column, y)

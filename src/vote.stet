@@ -7,7 +7,7 @@
 
 import parallel
 import ./block { block_width }
-import ./choices { Choices, cell_size, cells_per_block }
+import ./choices { Choices, cell_size, cells_per_block, confident_choice }
 import ./contest { Shot }
 
 // Noise makes a few pixels confident by chance, and one of them mustn't win a whole blank area.
@@ -132,6 +132,11 @@ pub inline fn Winners.shots_at(
   column: Size,
   y: Size,
 ) -> [Shot; block_width] {
+  // A confident choice is never overruled.
+  claim every x in 0..block_width {
+    if confident_choice(blocks, column * block_width + x, y) is some(leader) { result[x] == leader }
+  }
+
   choices = blocks[y / cell_size][column]
   (leaders, confident) = (choices.row(y % cell_size), choices.confident[y % cell_size])
   if @rows.is_empty() or confident == u64.max_value() { return leaders }
