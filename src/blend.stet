@@ -5,16 +5,15 @@
 // the arithmetic is in whole numbers, its pixel comes out exactly.
 
 import cpu/simd512
-import ./block { Block, block_height, block_width }
+import ./block { Block }
 import ./chart { Chart }
 import ./contest { Shot }
 import ./picture { Layout }
+import ./weighing { Weights }
 import ./window { Radius, span }
 
 // `totals` has the weighted sum for each sample of the block.
 pub type Blend { layout: Layout, block: Block, totals: List<u32> }
-
-type Weights = [[u16; block_width]; block_height]
 
 pub fn Blend.new(layout: Layout, block: Block) -> Blend {
   Blend {
@@ -32,12 +31,7 @@ pub simd fn Blend.add(edit self, chart: Chart, shot: Shot, pixels: [u8], stride:
     for at in 0..=@block.width * @layout.pixel_bytes() by 64 { pixels.prefetch(y * stride + at) }
   }
 
-  weights = if chart.radius <= 8 {
-    weigh(chart, @block, shot)
-  } else {
-    weigh_wide(chart, @block, shot)
-  }
-
+  weights = weighing.weights_of(chart, @block, shot)
   match (@layout.color, @layout.depth) {
     (:gray, :bits8) => @add_weighted<1, 1>(pixels, stride, weights)
     (:gray_alpha, :bits8) => @add_weighted<2, 1>(pixels, stride, weights)
@@ -48,54 +42,6 @@ pub simd fn Blend.add(edit self, chart: Chart, shot: Shot, pixels: [u8], stride:
     (:rgb, :bits16) => @add_weighted<3, 2>(pixels, stride, weights)
     (:rgb_alpha, :bits16) => @add_weighted<4, 2>(pixels, stride, weights)
   }
-}
-
-inline fn weigh(chart: Chart, block: Block, shot: Shot) -> Weights {
-  (reach, stride) = (2 * chart.radius, chart.stride)
-  shots = chart.from(block.left - chart.radius, block.top - chart.radius)
-
-  // Each row's weights are the difference of two running totals.
-  var weights = [[u16(0); block_width]; block_height], running = [u16(0); block_width]
-  for y in 0..block_height + reach {
-    if y < block_height { weights[y] = running }
-    line = shots[y * stride..][..block_width + reach]
-    for across in 0..=reach {
-      for x in 0..block_width {
-        running[x] += if line[across + x] == shot { u16(1) } else { u16(0) }
-      }
-    }
-
-    if y >= reach {
-      for x in 0..block_width { weights[y - reach][x] = running[x] - weights[y - reach][x] }
-    }
-  }
-
-  weights
-}
-
-// It gives the same weights, and is quicker for a wide join.
-inline fn weigh_wide(chart: Chart, block: Block, shot: Shot) -> Weights {
-  (width, height) = (block_width + 2 * chart.radius, block_height + 2 * chart.radius)
-  var marks = List<u16>.filled(width * height, 0), weights = [[u16(0); block_width]; block_height]
-  for y in 0..height {
-    shots = chart.from(block.left - chart.radius, block.top - chart.radius + y)[..width]
-    edit line = marks.chunk(y, width)
-    for x in 0..width {
-      line[x] = if shots[x] == shot { 1 } else { 0 }
-    }
-  }
-
-  window.slide(
-    marks,
-    List.filled_by(height, y => Size(y * width)),
-    block_width,
-    chart.radius,
-    (y, sums) => {
-      for x in 0..block_width { weights[y][x] = u16(sums[x]) }
-    },
-  )
-
-  weights
 }
 
 // A pixel's weights add up to at most 129 * 129, so its totals stay below 2^31 and never really

@@ -1,4 +1,5 @@
 import random
+import ./block { block_height, block_width }
 import ./model
 import ./picture { Color, Depth, Picture }
 

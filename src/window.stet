@@ -34,18 +34,119 @@ pub fn span(at: Size, radius: Radius, size: Size) -> Size {
   min(at + radius + 1, size) - max(at - radius, 0)
 }
 
+pub spec fn column_sum(values: [u16], starts: [Size], x: Int, top: Int, bottom: Int) -> Int {
+  decreases bottom - top
+  claim result >= 0
+
+  if bottom <= top { return 0 }
+  column_sum(values, starts, x, top, bottom - 1) + value_at(values, starts, x, bottom - 1)
+}
+
+pub spec fn value_at(values: [u16], starts: [Size], x: Int, y: Int) -> Int {
+  values.get((starts.get(y) else 0) + x) else 0
+}
+
+pub spec fn box_sum(
+  values: [u16],
+  starts: [Size],
+  left: Int,
+  right: Int,
+  top: Int,
+  bottom: Int,
+) -> Int {
+  decreases right - left
+  claim result >= 0
+
+  if right <= left { return 0 }
+  box_sum(values, starts, left, right - 1, top, bottom)
+    + column_sum(values, starts, right - 1, top, bottom)
+}
+
+proof fn column_loses_its_top(values: [u16], starts: [Size], x: Int, top: Int, bottom: Int) {
+  require top < bottom
+  decreases bottom - top
+  claim column_sum(values, starts, x, top + 1, bottom)
+    == column_sum(values, starts, x, top, bottom) - value_at(values, starts, x, top)
+
+  if top + 1 < bottom { column_loses_its_top(values, starts, x, top, bottom - 1) }
+}
+
+proof fn box_is_a_difference(
+  values: [u16],
+  starts: [Size],
+  left: Int,
+  right: Int,
+  top: Int,
+  bottom: Int,
+) {
+  require 0 <= left <= right
+  decreases right - left
+  claim box_sum(values, starts, left, right, top, bottom)
+    == box_sum(values, starts, 0, right, top, bottom)
+      - box_sum(values, starts, 0, left, top, bottom)
+
+  if left < right {
+    box_is_a_difference(values, starts, left, right - 1, top, bottom)
+  }
+}
+
+proof fn wraps_cancel(a: u32, b: u32, exact_a: Int, exact_b: Int) {
+  require a == exact_a % (1 << 32), b == exact_b % (1 << 32), 0 <= exact_b <= exact_a
+  claim a -% b == (exact_a - exact_b) % (1 << 32)
+}
+
 // Calls `visit` for each row of windows, with the sums of `width` of them. The values have a row at
 // each of `starts`, and a border of `radius` on every side.
 pub fn slide(values: [u16], starts: [Size], width: Size, radius: Radius, visit: fn(Size, [u32])) {
   bordered = width + 2 * radius
   var columns = List<u32>.filled(bordered, 0), sums = List<u32>.filled(width, 0)
   var running = List<u32>.filled(bordered + 1, 0)
-  for start in starts[..2 * radius] { add_row(edit columns, values[start..][..bordered]) }
+  for y in 0..2 * radius {
+    invariant every x in 0..bordered {
+      columns[x] == column_sum(values, starts, x, 0, y) % (1 << 32)
+    }
+
+    add_row(edit columns, values[starts[y]..][..bordered])
+  }
+
   for y in 0..starts.size - 2 * radius {
+    invariant running[0] == 0
+    invariant every x in 0..bordered {
+      columns[x] == column_sum(values, starts, x, y, y + 2 * radius) % (1 << 32)
+    }
+
+    spec bottom = y + 2 * radius + 1
     add_row(edit columns, values[starts[y + 2 * radius]..][..bordered])
+    prove every x in 0..bordered {
+      columns[x] == column_sum(values, starts, x, y, bottom) % (1 << 32)
+    }
+
     sum_across(columns, edit running, edit sums)
+    prove every x in 0..bordered + 1 {
+      running[x] == box_sum(values, starts, 0, x, y, bottom) % (1 << 32)
+    }
+
+    prove every x in 0..width {
+      sums[x] == box_sum(values, starts, x, x + 2 * radius + 1, y, bottom) % (1 << 32)
+    } by {
+      right = x + 2 * radius + 1
+      prove sums[x] == running[right] -% running[x]
+      box_is_a_difference(values, starts, x, right, y, bottom)
+      wraps_cancel(
+        running[right],
+        running[x],
+        box_sum(values, starts, 0, right, y, bottom),
+        box_sum(values, starts, 0, x, y, bottom),
+      )
+    }
+
     visit(y, sums)
     remove_row(edit columns, values[starts[y]..][..bordered])
+    prove every x in 0..bordered {
+      columns[x] == column_sum(values, starts, x, y + 1, bottom) % (1 << 32)
+    } by {
+      column_loses_its_top(values, starts, x, y, bottom)
+    }
   }
 }
 
@@ -53,12 +154,14 @@ pub fn slide(values: [u16], starts: [Size], width: Size, radius: Radius, visit: 
 // operators only keep overflow tests out of the vector code.
 simd fn add_row(edit columns: [u32], row: [u16]) {
   require row.size == columns.size
+  claim every x in 0..columns.size { columns[x] == (old columns)[x] +% u32(row[x]) }
 
   for x in 0..columns.size { columns[x] = columns[x] +% u32(row[x]) }
 }
 
 simd fn remove_row(edit columns: [u32], row: [u16]) {
   require row.size == columns.size
+  claim every x in 0..columns.size { columns[x] == (old columns)[x] -% u32(row[x]) }
 
   for x in 0..columns.size { columns[x] = columns[x] -% u32(row[x]) }
 }
@@ -67,9 +170,18 @@ simd fn remove_row(edit columns: [u32], row: [u16]) {
 // their difference is still right. The first of them stays 0.
 simd fn sum_across(columns: [u32], edit running: [u32], edit sums: [u32]) {
   require sums.size <= columns.size, running.size == columns.size + 1
+  proved require running[0] == 0
+  claim running[0] == 0
+  claim every x in 1..running.size { running[x] == running[x - 1] +% columns[x - 1] }
+  claim every x in 0..sums.size {
+    sums[x] == running[x + running.size - sums.size] -% running[x]
+  }
 
   var total = u32(0)
   for x, column in columns {
+    invariant running[0] == 0 and total == running[x]
+    invariant every k in 1..x + 1 { running[k] == running[k - 1] +% columns[k - 1] }
+
     total = total +% column
     running[x + 1] = total
   }
