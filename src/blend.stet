@@ -5,15 +5,36 @@
 // the arithmetic is in whole numbers, its pixel comes out exactly.
 
 import cpu/simd512
-import ./block { Block }
+import ./block { Block, block_width }
 import ./chart { Chart }
 import ./contest { Shot }
-import ./picture { Layout }
+import ./mixing { Layer, Pixels, Site, sample_at, weighted_sum }
+import ./picture { Depth, Layout }
 import ./weighing { Weights }
 import ./window { Radius, span }
 
-// `totals` has the weighted sum for each sample of the block.
-pub type Blend { layout: Layout, block: Block, totals: List<u32> }
+// `totals` has the weighted sum for each sample of the block. `layers` is what's been added.
+pub type Blend {
+  pub readonly layout: Layout,
+  pub readonly block: Block,
+  pub readonly layers: ProofOnly<List<Layer>> = proof_only([]),
+  totals: List<u32>,
+}
+  claim @totals.size == @block.height * (@block.width * @layout.color.channels)
+  claim every y in 0..@block.height {
+    every at in 0..@block.width * @layout.color.channels {
+      total_at(@totals, @block.width * @layout.color.channels, y, at)
+        == weighted_sum(@layers, y, at) % (1 << 32)
+    }
+  }
+
+spec fn total_at(totals: [u32], row_size: Int, y: Int, at: Int) -> Int {
+  totals.get(y * row_size + at) else 0
+}
+
+pub spec fn Blend.site(self, chart: Chart) -> Site {
+  Site { layout: @layout, block: @block, chart }
+}
 
 pub fn Blend.new(layout: Layout, block: Block) -> Blend {
   Blend {
@@ -26,96 +47,291 @@ pub fn Blend.new(layout: Layout, block: Block) -> Blend {
 // Call this once for each shot that's named near the block, in any order. Each row of `pixels`
 // begins `stride` bytes after the one before it.
 pub simd fn Blend.add(edit self, chart: Chart, shot: Shot, pixels: [u8], stride: Size) {
+  claim identical(
+    @layers,
+    old @layers
+      + [Layer { site: @site(chart), shot, pixels: Pixels { bytes: pixels, start: 0, stride } }],
+  )
+
   simd512.enable()
   for y in 0..@block.height {
     for at in 0..=@block.width * @layout.pixel_bytes() by 64 { pixels.prefetch(y * stride + at) }
   }
 
   weights = weighing.weights_of(chart, @block, shot)
+  spec before = @totals
   match (@layout.color, @layout.depth) {
-    (:gray, :bits8) => @add_weighted<1, 1>(pixels, stride, weights)
-    (:gray_alpha, :bits8) => @add_weighted<2, 1>(pixels, stride, weights)
-    (:rgb, :bits8) => @add_weighted<3, 1>(pixels, stride, weights)
-    (:rgb_alpha, :bits8) => @add_weighted<4, 1>(pixels, stride, weights)
-    (:gray, :bits16) => @add_weighted<1, 2>(pixels, stride, weights)
-    (:gray_alpha, :bits16) => @add_weighted<2, 2>(pixels, stride, weights)
-    (:rgb, :bits16) => @add_weighted<3, 2>(pixels, stride, weights)
-    (:rgb_alpha, :bits16) => @add_weighted<4, 2>(pixels, stride, weights)
+    (:gray, :bits8) => add_weighted<1, 1>(@block, pixels, stride, weights, edit @totals)
+    (:gray_alpha, :bits8) => add_weighted<2, 1>(@block, pixels, stride, weights, edit @totals)
+    (:rgb, :bits8) => add_weighted<3, 1>(@block, pixels, stride, weights, edit @totals)
+    (:rgb_alpha, :bits8) => add_weighted<4, 1>(@block, pixels, stride, weights, edit @totals)
+    (:gray, :bits16) => add_weighted<1, 2>(@block, pixels, stride, weights, edit @totals)
+    (:gray_alpha, :bits16) => add_weighted<2, 2>(@block, pixels, stride, weights, edit @totals)
+    (:rgb, :bits16) => add_weighted<3, 2>(@block, pixels, stride, weights, edit @totals)
+    (:rgb_alpha, :bits16) => add_weighted<4, 2>(@block, pixels, stride, weights, edit @totals)
   }
+
+  spec layer = Layer {
+    site: Site { layout: @layout, block: @block, chart },
+    shot,
+    pixels: Pixels { bytes: pixels, start: 0, stride },
+  }
+
+  spec size = layer.site.row_samples()
+  prove every y in 0..@block.height {
+    every at in 0..size {
+      total_at(@totals, size, y, at) == weighted_sum(@layers + [layer], y, at) % (1 << 32)
+    }
+  } by {
+    prove at / @layout.color.channels < @block.width by { cases @layout.color }
+    prove weights[y][at / @layout.color.channels] == layer.site.weight([shot], y, at)
+    prove sample_at(pixels, y * stride, at, @layout.depth.bytes)
+      == layer.site.sample(layer.pixels, y, at)
+    prove total_at(@totals, size, y, at)
+      == (total_at(before, size, y, at) + layer.weighted(y, at)) % (1 << 32)
+    prove weighted_sum(@layers + [layer], y, at)
+      == weighted_sum(@layers, y, at) + layer.weighted(y, at)
+  }
+
+  @layers = proof_only(@layers + [layer])
 }
 
 // A pixel's weights add up to at most 129 * 129, so its totals stay below 2^31 and never really
 // wrap.
-inline fn Blend.add_weighted<channels, sample_bytes>(
-  edit self,
+inline fn add_weighted<channels, sample_bytes>(
+  block: Block,
   pixels: [u8],
   stride: Size,
   weights: Weights,
+  edit totals: [u32],
 ) {
-  Block { width, height, .. } = @block
-  for y in 0..height {
-    row = pixels[y * stride..][..width * channels * sample_bytes]
-    edit totals = @totals.chunk(y, width * channels)
-    for x in 0..width {
-      for channel in 0..channels {
-        at = x * channels + channel
-        sample = if sample_bytes == 1 {
-          u32(row[at])
-        } else {
-          u32(row[2 * at]) * 256 + row[2 * at + 1]
-        }
+  claim every y in 0..block.height {
+    every at in 0..block.width * channels {
+      total_at(totals, block.width * channels, y, at)
+        == (
+          total_at(old totals, block.width * channels, y, at)
+            + weights[y][at / channels] * sample_at(pixels, y * stride, at, sample_bytes)
+        ) % (1 << 32)
+    }
+  }
 
-        totals[at] = totals[at] +% u32(weights[y][x]) * sample
+  size = block.width * channels
+  for y in 0..block.height {
+    invariant every k in y * size..totals.size { totals[k] == (old totals)[k] }
+    invariant every j in 0..y {
+      every at in 0..size {
+        total_at(totals, size, j, at)
+          == (
+            total_at(old totals, size, j, at)
+              + weights[j][at / channels] * sample_at(pixels, j * stride, at, sample_bytes)
+          ) % (1 << 32)
       }
+    }
+
+    add_weighted_row<channels, sample_bytes>(
+      block.width,
+      pixels,
+      y * stride,
+      weights[y],
+      edit totals.chunk(y, size),
+    )
+  }
+}
+
+inline fn add_weighted_row<channels, sample_bytes>(
+  width: Size,
+  pixels: [u8],
+  start: Size,
+  weights: [u16; block_width],
+  edit totals: [u32],
+) {
+  require width <= block_width, totals.size == width * channels
+  claim every at in 0..totals.size {
+    totals[at]
+      == ((old totals)[at] + weights[at / channels] * sample_at(pixels, start, at, sample_bytes))
+        % (1 << 32)
+  }
+
+  row = pixels[start..][..width * channels * sample_bytes]
+  for x in 0..width {
+    invariant every k in x * channels..totals.size { totals[k] == (old totals)[k] }
+    invariant every k in 0..x * channels {
+      totals[k]
+        == ((old totals)[k] + weights[k / channels] * sample_at(pixels, start, k, sample_bytes))
+          % (1 << 32)
+    }
+
+    for channel in 0..channels {
+      invariant every k in x * channels + channel..totals.size { totals[k] == (old totals)[k] }
+      invariant every k in 0..x * channels + channel {
+        totals[k]
+          == ((old totals)[k] + weights[k / channels] * sample_at(pixels, start, k, sample_bytes))
+            % (1 << 32)
+      }
+
+      at = x * channels + channel
+      sample = if sample_bytes == 1 {
+        u32(row[at])
+      } else {
+        u32(row[2 * at]) * 256 + row[2 * at + 1]
+      }
+
+      prove at / channels == x and sample == sample_at(pixels, start, at, sample_bytes)
+      totals[at] = totals[at] +% u32(weights[x]) * sample
     }
   }
 }
 
 // Returns the block's pixels.
-pub simd fn Blend.finish(edit self, radius: Radius) -> List<u8> {
-  simd512.enable()
-  (layout, block) = (@layout, @block)
-  channels = Int(layout.color.channels)
-  is_clear_of_sides = block.left >= radius and block.left + block.width + radius <= layout.width
-  for y in 0..block.height {
-    edit totals = @totals.chunk(y, block.width * channels)
-    window_height = span(block.top + y, radius, layout.height)
+pub simd fn Blend.finish(take self, chart: Chart) -> List<u8> {
+  require @block.left + @block.width <= @layout.width, @block.top + @block.height <= @layout.height
+  spec site = (old self).site(chart)
+  spec stride = site.block.width * site.layout.pixel_bytes()
+  claim result.size == site.block.height * stride
 
-    // Vectors can only divide by a constant, so the usual window has a loop of its own.
-    if is_clear_of_sides and radius == 2 and window_height == 5 {
-      for edit total in totals { total = average(total, 25) }
-      continue
-    }
-
-    for x in 0..block.width {
-      area = u16(window_height * span(block.left + x, radius, layout.width))
-      for edit total in totals.chunk(x, channels) { total = average(total, area) }
-    }
+  // A join only mixes the shots that meet there.
+  claim if site.has_all(old @layers) {
+    site.is_mix_of(old @layers, Pixels { bytes: result, start: 0, stride })
   }
 
-  samples = @totals[..]
-  var bytes = List<u8>.filled(samples.size * layout.depth.bytes, 0)
-  match layout.depth {
-    :bits8 => for at in 0..samples.size { bytes[at] = u8(samples[at]) }
-    :bits16 => for at in 0..samples.size { bytes.store_be16(2 * at, u16(samples[at])) }
+  simd512.enable()
+  Blend { layout, block, layers, totals } = take self
+  var samples = totals
+  spec sums = samples
+  spec size = site.row_samples()
+  divide(layout, block, chart.radius, edit samples)
+  bytes = bytes_of(samples, layout.depth)
+  spec merged = Pixels { bytes, start: 0, stride }
+  prove every y in 0..block.height {
+    every at in 0..size { site.sample(merged, y, at) == total_at(samples, size, y, at) }
+  } by {
+    prove y * size + at < samples.size
+    prove y * stride == y * size * layout.depth.bytes
+    prove sample_at(bytes, 0, y * size + at, layout.depth.bytes) == samples[y * size + at]
+    cases layout.depth
+  }
+
+  prove every y in 0..block.height {
+    every at in 0..size {
+      every low: u16 {
+        every high: u16 {
+          if site.has_all(layers) and site.are_between(layers, y, at, low, high) {
+            low <= site.sample(merged, y, at) <= high
+          }
+        }
+      }
+    }
+  } by {
+    prove at / layout.color.channels < block.width by { cases layout.color }
+    mixing.sum_is_in_range(site, layers, y, at, low, high)
+    prove 1 <= site.area(y, at) <= 129 * 129
+    mean_is_in_range(weighted_sum(layers, y, at), site.area(y, at), low, high)
+    prove total_at(sums, size, y, at) == weighted_sum(layers, y, at) % (1 << 32)
+    prove total_at(samples, size, y, at) == mean(total_at(sums, size, y, at), site.area(y, at))
   }
 
   bytes
 }
 
-// Divides, and rounds to the nearest whole number.
-inline fn average(total: u32, weight: u16) -> u32 {
+// Divides each total by the area of its pixel's window.
+inline fn divide(layout: Layout, block: Block, radius: Radius, edit totals: [u32]) {
+  spec row_size = block.width * layout.color.channels
+  claim every y in 0..block.height {
+    every at in 0..row_size {
+      total_at(totals, row_size, y, at)
+        == mean(total_at(old totals, row_size, y, at), area_at(layout, block, radius, y, at))
+    }
+  }
+
+  size = block.width * layout.color.channels
+  for y in 0..block.height {
+    invariant every k in y * size..totals.size { totals[k] == (old totals)[k] }
+    invariant every j in 0..y {
+      every at in 0..size {
+        total_at(totals, size, j, at)
+          == mean(total_at(old totals, size, j, at), area_at(layout, block, radius, j, at))
+      }
+    }
+
+    divide_row(layout, block, radius, y, edit totals.chunk(y, size))
+  }
+}
+
+spec fn area_at(layout: Layout, block: Block, radius: Int, y: Int, at: Int) -> Int {
+  window.area(layout, block.left + at / layout.color.channels, block.top + y, radius)
+}
+
+inline fn divide_row(layout: Layout, block: Block, radius: Radius, y: Size, edit totals: [u32]) {
+  proved require totals.size == block.width * layout.color.channels
+  claim every at in 0..totals.size {
+    totals[at] == mean((old totals)[at], area_at(layout, block, radius, y, at))
+  }
+
+  channels = Int(layout.color.channels)
+  is_clear_of_sides = block.left >= radius and block.left + block.width + radius <= layout.width
+  window_height = span(block.top + y, radius, layout.height)
+
+  // Vectors can only divide by a constant, so the usual window has a loop of its own.
+  if is_clear_of_sides and radius == 2 and window_height == 5 {
+    prove every at in 0..totals.size { area_at(layout, block, radius, y, at) == 25 } by {
+      cases layout.color
+    }
+
+    return average(edit totals, 25)
+  }
+
+  for x in 0..block.width {
+    invariant every at in x * channels..totals.size { totals[at] == (old totals)[at] }
+    invariant every at in 0..x * channels {
+      totals[at] == mean((old totals)[at], area_at(layout, block, radius, y, at))
+    }
+
+    area = u16(window_height * span(block.left + x, radius, layout.width))
+    prove every at in x * channels..x * channels + channels {
+      area_at(layout, block, radius, y, at) == area
+    } by {
+      prove at / channels == x by { cases layout.color }
+    }
+
+    average(edit totals.chunk(x, channels), area)
+  }
+}
+
+inline fn average(edit totals: [u32], weight: u16) {
   require weight > 0
+  claim every at in 0..totals.size { totals[at] == mean((old totals)[at], weight) }
 
-  // Rounding never leaves the range of the samples, so samples that are all equal come back
-  // exactly.
-  claim every low: u16 {
-    if total >= Int(low) * weight { result >= low }
+  for edit total in totals { total = (total + weight / 2) / weight }
+}
+
+// Divides, and rounds to the nearest whole number.
+spec fn mean(total: Int, weight: Int) -> Int {
+  opaque
+
+  if weight > 0 { (total + weight / 2) / weight } else { 0 }
+}
+
+// The total doesn't wrap, and rounding never leaves the range of the samples.
+proof fn mean_is_in_range(total: Int, weight: Int, low: u16, high: u16) {
+  require 0 < weight <= 129 * 129, low * weight <= total <= high * weight
+  claim low <= mean(total % (1 << 32), weight) <= high
+
+  prove total % (1 << 32) == total
+}
+
+inline fn bytes_of(samples: [u32], depth: Depth) -> List<u8> {
+  claim result.size == samples.size * depth.bytes
+  claim every at in 0..samples.size { sample_at(result, 0, at, depth.bytes) == samples[at] }
+
+  var bytes = List<u8>.filled(samples.size * depth.bytes, 0)
+  match depth {
+    :bits8 => for at in 0..samples.size { bytes[at] = u8(samples[at]) }
+    :bits16 => for at in 0..samples.size {
+      invariant every k in 0..at { sample_at(bytes, 0, k, 2) == samples[k] }
+
+      bytes.store_be16(2 * at, u16(samples[at]))
+    }
   }
 
-  claim every high: u16 {
-    if total <= Int(high) * weight { result <= high }
-  }
-
-  (total + weight / 2) / weight
+  bytes
 }

@@ -1,7 +1,7 @@
 import random
-import ./block { block_height, block_width }
+import ./block { block_height }
 import ./model
-import ./picture { Color, Depth, Picture }
+import ./picture { Color, Picture }
 
 // The long side crosses several blocks.
 type Long = Int where 1 <= it <= 140
@@ -30,7 +30,7 @@ fn blend_of(shots: [Picture], map: [Shot], radius: Radius) -> Picture {
       )
     }
 
-    part.paste(layout, blend.finish(radius), part.width * layout.pixel_bytes(), edit bytes)
+    part.paste(layout, blend.finish(chart), part.width * layout.pixel_bytes(), edit bytes)
   }
 
   Picture { layout, bytes }

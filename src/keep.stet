@@ -70,7 +70,7 @@ fn from_block(job: Job, strip: Strip, nearby: Nearby, chart: Chart, block: Block
       blend.add(chart, slabs[k].shot, slabs[k].pixels[start..], layout.row_bytes())
     }
 
-    return :blended(blend.finish(chart.radius))
+    return :blended(blend.finish(chart))
   }
 
   for k in nearby.likely_winners(block).filter_map(shot => find(slabs, shot)) {

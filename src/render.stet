@@ -98,10 +98,9 @@ fn Canvas.supply(edit self, job: Job, at: Size, shot: Shot, pixels: [u8], stride
   block = waiting.block
   edit blend = waiting.blend else return block.paste(job.layout, pixels, stride, edit @pixels)
   blend.add(@chart, shot, pixels, stride)
-  if waiting.missing == 1 {
-    blended = blend.finish(job.soften)
+  if waiting.missing == 1 and waiting.blend.take() is some(whole) {
+    blended = whole.finish(@chart)
     block.paste(job.layout, blended, blended.size / block.height, edit @pixels)
-    waiting.blend = none
   }
 
   waiting.missing -= 1
