@@ -5,10 +5,10 @@
 // the arithmetic is in whole numbers, its pixel comes out exactly.
 
 import cpu/simd512
-import ./block { Block, block_width }
+import ./block { Block, Pixels, block_width }
 import ./chart { Chart }
 import ./contest { Shot }
-import ./mixing { Layer, Pixels, Site, sample_at, weighted_sum }
+import ./mixing { Layer, Site, sample_at, weighted_sum }
 import ./picture { Depth, Layout }
 import ./weighing { Weights }
 import ./window { Radius, span }

@@ -2,7 +2,7 @@
 
 import cpu/simd512
 import ./block { Block, block_height, block_width }
-import ./contest { Shot }
+import ./contest { Shot, is_in_order }
 import ./picture { Layout }
 import ./window { Radius, Rows }
 
@@ -132,25 +132,95 @@ pub fn Chart.from(self, x: Int, y: Int) -> [Shot] {
 // Returns the shots that are named within the radius of a block, in order. The last may be
 // `no_shot`.
 pub simd fn Chart.shots_near(self, block: Block) -> List<Shot> {
+  claim is_in_order(result)
+  claim every y in block.top - @radius..block.top + block_height + @radius {
+    every x in block.left - @radius..block.left + block_width + @radius { result.has(@at(x, y)) }
+  }
+
   simd512.enable()
   var found = List<Shot>(), least = Shot(0)
   loop {
-    // Subtracting wraps the shots that have been found round to the top.
-    var lows = [no_shot; 32], highs = [Shot(0); 32]
-    for y in 0..block_height + 2 * @radius {
-      line = @from(block.left - @radius, block.top - @radius + y)[..block_width + 2 * @radius]
-      for start in 0..line.size by 32 {
-        part = line[min(start, line.size - 32)..][..32]
-        for k in 0..32 {
-          (lows[k], highs[k]) = (min(lows[k], part[k] -% least), max(highs[k], part[k]))
-        }
+    invariant is_in_order(found) and every shot in found { shot < least }
+    invariant every y in block.top - @radius..block.top + block_height + @radius {
+      every x in block.left - @radius..block.left + block_width + @radius {
+        @at(x, y) >= least or found.has(@at(x, y))
       }
     }
 
-    var low = no_shot, high = Shot(0)
-    for k in 0..32 { (low, high) = (min(low, lows[k]), max(high, highs[k])) }
+    (low, high) = @extremes_near(block, least)
     found.push(least + low)
     if least + low == high { return found }
     least += low + 1
+  }
+}
+
+// The lowest is counted from `least`, which wraps the shots that have been found round to the top.
+spec fn is_within(shot: Shot, least: Shot, low: Shot, high: Shot) -> Bool {
+  low <= (shot -% least) and shot <= high
+}
+
+inline fn Chart.extremes_near(self, block: Block, least: Shot) -> (Shot, Shot) {
+  claim every y in block.top - @radius..block.top + block_height + @radius {
+    every x in block.left - @radius..block.left + block_width + @radius {
+      is_within(@at(x, y), least, result.0, result.1)
+    }
+  }
+
+  (left, top, width) = (block.left - @radius, block.top - @radius, block_width + 2 * @radius)
+  var lows = [no_shot; 32], highs = [Shot(0); 32]
+  for y in top..top + block_height + 2 * @radius {
+    invariant every j in top..y {
+      every x in left..left + width {
+        is_within(@at(x, j), least, lows[lane(x - left, width)], highs[lane(x - left, width)])
+      }
+    }
+
+    line = @from(left, y)[..width]
+    for start in 0..width by 32 {
+      invariant every j in top..y + 1 {
+        every x in left..left + width {
+          (j == y and x >= left + start)
+            or is_within(
+              @at(x, j),
+              least,
+              lows[lane(x - left, width)],
+              highs[lane(x - left, width)],
+            )
+        }
+      }
+
+      part = line[min(start, width - 32)..][..32]
+      prove every x in left + start..left + min(start + 32, width) {
+        @at(x, y) == part[lane(x - left, width)]
+      }
+
+      widen(part, least, edit lows, edit highs)
+    }
+  }
+
+  var low = no_shot, high = Shot(0)
+  for k in 0..32 {
+    invariant every j in 0..k { low <= lows[j] and highs[j] <= high }
+
+    (low, high) = (min(low, lows[k]), max(high, highs[k]))
+  }
+
+  (low, high)
+}
+
+// A line's last vector overlaps the one before it.
+spec fn lane(x: Int, width: Int) -> Int {
+  claim 0 <= result < 32
+
+  (x - min(x / 32 * 32, width - 32)).clamp(0, 31)
+}
+
+inline fn widen(part: [Shot], least: Shot, edit lows: [Shot; 32], edit highs: [Shot; 32]) {
+  require part.size == 32
+  claim every k in 0..32 { lows[k] == min((old lows)[k], part[k] -% least) }
+  claim every k in 0..32 { highs[k] == max((old highs)[k], part[k]) }
+
+  for k in 0..32 {
+    (lows[k], highs[k]) = (min(lows[k], part[k] -% least), max(highs[k], part[k]))
   }
 }

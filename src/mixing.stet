@@ -1,6 +1,6 @@
 // What a merged block has to be, and why a weighted average is that. It's only for proofs.
 
-import ./block { Block }
+import ./block { Block, Pixels }
 import ./chart { Chart }
 import ./contest { Shot }
 import ./picture { Layout }
@@ -9,9 +9,6 @@ import ./window
 
 // A block, with the map around it. A sample's place in it is a row `y` and a position `at` in that.
 pub spec data Site { layout: Layout, block: Block, chart: Chart }
-
-// A block's pixels. Each row begins `stride` bytes after the one before it.
-pub spec data Pixels { bytes: List<u8>, start: Int, stride: Int }
 
 // What a shot has at a site.
 pub spec data Layer { site: Site, shot: Shot, pixels: Pixels }
@@ -126,6 +123,41 @@ pub proof fn is_exact_where_shots_agree(
   claim site.sample(merged, y, at) == value
 
   prove site.are_between(layers, y, at, value, value)
+}
+
+pub proof fn a_copy_has_the_same_samples(site: Site, from: Pixels, to: Pixels) {
+  require site.block.is_copied(site.layout, site.block.height, from, to)
+  claim every y in 0..site.block.height {
+    every at in 0..site.row_samples() { site.sample(to, y, at) == site.sample(from, y, at) }
+  } by {
+    (first, last) = if site.layout.depth is :bits8 { (at, at) } else { (2 * at, 2 * at + 1) }
+    prove last < site.block.width * site.layout.pixel_bytes() by { cases site.layout.depth }
+    prove to.byte(y, first) == from.byte(y, first)
+    prove to.byte(y, last) == from.byte(y, last)
+  }
+}
+
+// A block that has only one shot near it needn't be blended.
+pub proof fn a_copy_is_a_mix(layer: Layer, merged: Pixels) {
+  spec site = layer.site
+
+  require site.has_all([layer]),
+    site.block.is_copied(site.layout, site.block.height, layer.pixels, merged)
+  require site.block.left + site.block.width <= site.layout.width
+  require site.block.top + site.block.height <= site.layout.height
+
+  claim site.is_mix_of([layer], merged)
+
+  a_copy_has_the_same_samples(site, layer.pixels, merged)
+  prove every y in 0..site.block.height {
+    every at in 0..site.row_samples() { site.is_near(layer.shot, y, at) }
+  } by {
+    prove site.block.left <= site.x_of(at) < site.block.left + site.block.width by {
+      cases site.layout.color
+    }
+
+    prove site.chart.at(site.x_of(at), site.block.top + y) == layer.shot
+  }
 }
 
 pub spec fn Layer.weighted(self, y: Int, at: Int) -> Int {

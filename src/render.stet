@@ -3,10 +3,11 @@
 
 import cpu/simd512
 import ./blend { Blend }
-import ./block { Block, block_height }
+import ./block { Block, Pixels, block_height }
 import ./chart { Chart, no_shot }
 import ./choices { Line, confident_choice }
 import ./contest { Shot }
+import ./mixing { Layer, Site }
 import ./picture { Layout }
 import ./source { Unusable }
 import ./stack { Job, Survey }
@@ -94,13 +95,40 @@ fn Canvas.start(edit self, job: Job, block: Block, patches: [keep.Patch]) {
 }
 
 fn Canvas.supply(edit self, job: Job, at: Size, shot: Shot, pixels: [u8], stride: Size) {
+  require at < @unfinished.size
+  spec was = (old @unfinished)[at]
+  spec site = Site { layout: job.layout, block: was.block, chart: old @chart }
+  spec layer = Layer { site, shot, pixels: Pixels { bytes: pixels, start: 0, stride } }
+
+  // The band gets an exact copy of a block's only shot, or else a mix once it has had them all.
+  claim if was.blend is none {
+    was.block.is_copied(
+      job.layout,
+      was.block.height,
+      layer.pixels,
+      was.block.in_strip(job.layout, @pixels),
+    )
+  }
+
+  claim if was.blend is some(begun)
+      and was.missing == 1
+      and identical(begun.site(site.chart), site)
+      and site.has_all(begun.layers + [layer]) {
+    site.is_mix_of(begun.layers + [layer], was.block.in_strip(job.layout, @pixels))
+  }
+
   edit waiting = @unfinished[at]
   block = waiting.block
   edit blend = waiting.blend else return block.paste(job.layout, pixels, stride, edit @pixels)
   blend.add(@chart, shot, pixels, stride)
   if waiting.missing == 1 and waiting.blend.take() is some(whole) {
     blended = whole.finish(@chart)
-    block.paste(job.layout, blended, blended.size / block.height, edit @pixels)
+    block.paste(job.layout, blended, block.width * job.layout.pixel_bytes(), edit @pixels)
+    proof mixing.a_copy_has_the_same_samples(
+      site,
+      block.packed(job.layout, blended),
+      block.in_strip(job.layout, @pixels),
+    )
   }
 
   waiting.missing -= 1
