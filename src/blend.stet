@@ -44,37 +44,49 @@ pub fn Blend.new(layout: Layout, block: Block) -> Blend {
   }
 }
 
-// Call this once for each shot that's named near the block, in any order. Each row of `pixels`
-// begins `stride` bytes after the one before it.
-pub simd fn Blend.add(edit self, chart: Chart, shot: Shot, pixels: [u8], stride: Size) {
+// Call this once for each shot that's named near the block, in any order. The block's first row
+// is at `start` in `pixels`, and the others follow `stride` bytes apart.
+pub simd fn Blend.add(
+  edit self,
+  chart: Chart,
+  shot: Shot,
+  pixels: [u8],
+  start: Size,
+  stride: Size,
+) {
   claim identical(
     @layers,
     old @layers
-      + [Layer { site: @site(chart), shot, pixels: Pixels { bytes: pixels, start: 0, stride } }],
+      + [Layer { site: @site(chart), shot, pixels: Pixels { bytes: pixels, start, stride } }],
   )
 
   simd512.enable()
   for y in 0..@block.height {
-    for at in 0..=@block.width * @layout.pixel_bytes() by 64 { pixels.prefetch(y * stride + at) }
+    for at in 0..=@block.width * @layout.pixel_bytes() by 64 {
+      pixels.prefetch(start + y * stride + at)
+    }
   }
 
   weights = weighing.weights_of(chart, @block, shot)
   spec before = @totals
   match (@layout.color, @layout.depth) {
-    (:gray, :bits8) => add_weighted<1, 1>(@block, pixels, stride, weights, edit @totals)
-    (:gray_alpha, :bits8) => add_weighted<2, 1>(@block, pixels, stride, weights, edit @totals)
-    (:rgb, :bits8) => add_weighted<3, 1>(@block, pixels, stride, weights, edit @totals)
-    (:rgb_alpha, :bits8) => add_weighted<4, 1>(@block, pixels, stride, weights, edit @totals)
-    (:gray, :bits16) => add_weighted<1, 2>(@block, pixels, stride, weights, edit @totals)
-    (:gray_alpha, :bits16) => add_weighted<2, 2>(@block, pixels, stride, weights, edit @totals)
-    (:rgb, :bits16) => add_weighted<3, 2>(@block, pixels, stride, weights, edit @totals)
-    (:rgb_alpha, :bits16) => add_weighted<4, 2>(@block, pixels, stride, weights, edit @totals)
+    (:gray, :bits8) => add_weighted<1, 1>(@block, pixels, start, stride, weights, edit @totals)
+    (:gray_alpha, :bits8) =>
+      add_weighted<2, 1>(@block, pixels, start, stride, weights, edit @totals)
+    (:rgb, :bits8) => add_weighted<3, 1>(@block, pixels, start, stride, weights, edit @totals)
+    (:rgb_alpha, :bits8) => add_weighted<4, 1>(@block, pixels, start, stride, weights, edit @totals)
+    (:gray, :bits16) => add_weighted<1, 2>(@block, pixels, start, stride, weights, edit @totals)
+    (:gray_alpha, :bits16) =>
+      add_weighted<2, 2>(@block, pixels, start, stride, weights, edit @totals)
+    (:rgb, :bits16) => add_weighted<3, 2>(@block, pixels, start, stride, weights, edit @totals)
+    (:rgb_alpha, :bits16) =>
+      add_weighted<4, 2>(@block, pixels, start, stride, weights, edit @totals)
   }
 
   spec layer = Layer {
     site: Site { layout: @layout, block: @block, chart },
     shot,
-    pixels: Pixels { bytes: pixels, start: 0, stride },
+    pixels: Pixels { bytes: pixels, start, stride },
   }
 
   spec size = layer.site.row_samples()
@@ -85,7 +97,7 @@ pub simd fn Blend.add(edit self, chart: Chart, shot: Shot, pixels: [u8], stride:
   } by {
     prove at / @layout.color.channels < @block.width by { cases @layout.color }
     prove weights[y][at / @layout.color.channels] == layer.site.weight([shot], y, at)
-    prove sample_at(pixels, y * stride, at, @layout.depth.bytes)
+    prove sample_at(pixels, start + y * stride, at, @layout.depth.bytes)
       == layer.site.sample(layer.pixels, y, at)
     prove total_at(@totals, size, y, at)
       == (total_at(before, size, y, at) + layer.weighted(y, at)) % (1 << 32)
@@ -101,6 +113,7 @@ pub simd fn Blend.add(edit self, chart: Chart, shot: Shot, pixels: [u8], stride:
 inline fn add_weighted<channels, sample_bytes>(
   block: Block,
   pixels: [u8],
+  start: Size,
   stride: Size,
   weights: Weights,
   edit totals: [u32],
@@ -110,7 +123,7 @@ inline fn add_weighted<channels, sample_bytes>(
       total_at(totals, block.width * channels, y, at)
         == (
           total_at(old totals, block.width * channels, y, at)
-            + weights[y][at / channels] * sample_at(pixels, y * stride, at, sample_bytes)
+            + weights[y][at / channels] * sample_at(pixels, start + y * stride, at, sample_bytes)
         ) % (1 << 32)
     }
   }
@@ -123,7 +136,7 @@ inline fn add_weighted<channels, sample_bytes>(
         total_at(totals, size, j, at)
           == (
             total_at(old totals, size, j, at)
-              + weights[j][at / channels] * sample_at(pixels, j * stride, at, sample_bytes)
+              + weights[j][at / channels] * sample_at(pixels, start + j * stride, at, sample_bytes)
           ) % (1 << 32)
       }
     }
@@ -131,7 +144,7 @@ inline fn add_weighted<channels, sample_bytes>(
     add_weighted_row<channels, sample_bytes>(
       block.width,
       pixels,
-      y * stride,
+      start + y * stride,
       weights[y],
       edit totals.chunk(y, size),
     )

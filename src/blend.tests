@@ -25,7 +25,8 @@ fn blend_of(shots: [Picture], map: [Shot], radius: Radius) -> Picture {
       blend.add(
         chart,
         Shot(shot),
-        picture.bytes[part.start_in(layout, bytes.size)..],
+        picture.bytes,
+        part.start_in(layout, bytes.size),
         layout.row_bytes(),
       )
     }

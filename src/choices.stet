@@ -25,6 +25,9 @@ pub type Choices {
   claim @leaders.is_empty()
     or @leaders.size == @width * @height
     or @leaders.size == 2 * @width * @height
+  claim every y in 0..block_height {
+    every x in 0..block_width { has_bit(@confident[y], x) == @is_confident(x, y) }
+  }
   claim @ballots.is_empty() == every y in 0..block_height { @confident[y] == 0 }
 
 pub spec fn has_bit(bits: u64, x: Int) -> Bool { 0 <= x < 64 and (bits >> x) & 1 == 1 }

@@ -7,10 +7,12 @@ import cpu/simd512
 import ./blend { Blend }
 import ./block { Block, block_height, block_width }
 import ./chart { Chart, no_shot }
-import ./choices { Line }
+import ./choices { Line, confident_choice }
 import ./contest { Shot }
+import ./mixing { Layer, Site }
+import ./picture { Layout }
 import ./stack { Job }
-import ./steps { Strip }
+import ./steps { Slab, Strip }
 import ./window { Rows }
 import ./vote
 
@@ -33,11 +35,15 @@ pub fn from_columns(job: Job, strip: Strip, nearby: Nearby, first: Size, end: Si
   rows = job.schedule.kept_rows(strip.number)
   var kept = List<Kept>()
   if rows.count() == 0 { return kept }
+  is_whole = rows.bottom % block_height == 0 or rows.bottom == job.layout.height
+  if rows.top % block_height != 0 or not is_whole { panic("a strip has whole blocks") }
 
+  strip_top = job.schedule.read_rows(strip.number).top
   chart = confident_chart(job, nearby, first, end, rows)
   for column in first..end {
     for row in rows.top / block_height..rows.bottom.ceil_div(block_height) {
-      kept.push(from_block(job, strip, nearby, chart, Block.at(job.layout, column, row)))
+      slabs = if row * block_height < strip_top { strip.earlier[..] } else { strip.slabs[..] }
+      kept.push(from_block(job, slabs, nearby, chart, Block.at(job.layout, column, row)))
     }
   }
 
@@ -45,46 +51,141 @@ pub fn from_columns(job: Job, strip: Strip, nearby: Nearby, first: Size, end: Si
 }
 
 simd fn confident_chart(job: Job, nearby: Nearby, first: Size, end: Size, rows: Rows) -> Chart {
+  claim result.radius == job.soften
+
+  // It only names confident choices, so the final map will agree with it.
+  claim every y in rows.top - job.soften..rows.bottom + job.soften {
+    every x in (first - 1) * block_width..(end + 1) * block_width {
+      result.at(x, y) == no_shot
+        or (job.layout.has(x, y)
+          and confident_choice(nearby.lines, x, y - nearby.top * block_height)
+            == Int(result.at(x, y)))
+    }
+  }
+
   simd512.enable()
-  Chart.filled_by(job.layout, first, end, rows, job.soften, (column, y) => {
-    found = nearby.lines[y / block_height - nearby.top][column]
-    vote.settle(found.row(y % block_height), found.confident[y % block_height], [no_shot; 8])
-  })
+  Chart.filled_by(
+    job.layout,
+    first,
+    end,
+    rows,
+    job.soften,
+    (column, y) => nearby.confident_at(column, y),
+  )
 }
 
-fn from_block(job: Job, strip: Strip, nearby: Nearby, chart: Chart, block: Block) -> Kept {
-  layout = job.layout
-  slabs = if block.top < job.schedule.read_rows(strip.number).top {
-    strip.earlier[..]
-  } else {
-    strip.slabs[..]
+inline fn Nearby.confident_at(self, column: Size, y: Size) -> [Shot; block_width] {
+  claim every x in 0..block_width {
+    result[x] == no_shot
+      or confident_choice(@lines, column * block_width + x, y - @top * block_height)
+        == Int(result[x])
   }
 
+  found = @lines[y / block_height - @top][column]
+  vote.settle(found.row(y % block_height), found.confident[y % block_height], [no_shot; 8])
+}
+
+fn from_block(job: Job, slabs: [Slab], nearby: Nearby, chart: Chart, block: Block) -> Kept {
+  spec site = Site { layout: job.layout, block, chart }
+  proved require every y in block.top - chart.radius..block.top + block.height + chart.radius {
+    every x in block.left - chart.radius..block.left + block.width + chart.radius {
+      job.layout.has(x, y) or chart.at(x, y) == no_shot
+    }
+  }
+
+  // A block that's finished here only mixes the shots that are named near each of its pixels.
+  claim if result is :blended(bytes) and (every slab in slabs { slab.shot != no_shot }) {
+    site.is_mix_of(slabs.map(slab => layer_of(site, slab)), block.packed(job.layout, bytes))
+  }
+
+  layout = job.layout
   shots = chart.shots_near(block)
-  var at_hand = shots.filter_map(shot => find(slabs, shot))
+  var at_hand = find_all(slabs, shots)
   if at_hand.size == shots.size {
-    if at_hand is [only] { return :blended(block.cut_from(layout, slabs[only].pixels)) }
-    var blend = Blend.new(layout, block)
-    start = block.start_in(layout, slabs[0].pixels.size)
-    for k in at_hand {
-      blend.add(chart, slabs[k].shot, slabs[k].pixels[start..], layout.row_bytes())
+    spec layers = layers_of(site, slabs, at_hand)
+    prove mixing.shots_of(layers) == shots
+    prove if (every slab in slabs { slab.shot != no_shot }) { site.has_all(layers) }
+    prove every k, at in at_hand {
+      identical(layers[k], slabs.map(slab => layer_of(site, slab))[at])
     }
 
-    return :blended(blend.finish(chart))
+    return :blended(merge_block(layout, chart, block, slabs, at_hand))
   }
 
-  for k in nearby.likely_winners(block).filter_map(shot => find(slabs, shot)) {
-    _ = at_hand.push_unique(k)
-  }
+  for k in find_all(slabs, nearby.likely_winners(block)) { _ = at_hand.push_unique(k) }
 
   :patches(at_hand.first_items(max_patches).map(k => {
     Patch { shot: slabs[k].shot, pixels: block.cut_from(layout, slabs[k].pixels) }
   }))
 }
 
-fn find(slabs: [steps.Slab], shot: Shot) -> Size? {
-  at = slabs.partition_point(slab => slab.shot < shot)
-  if slabs.get(at)?.shot == shot { at } else { none }
+spec fn layer_of(site: Site, slab: Slab) -> Layer {
+  Layer { site, shot: slab.shot, pixels: site.block.in_strip(site.layout, slab.pixels) }
+}
+
+spec fn layers_of(site: Site, slabs: [Slab], positions: [Size]) -> [Layer] {
+  positions.map(at => layer_of(site, slabs.get(at) else Slab {}))
+}
+
+// `named` has the positions of the slabs that are named near the block.
+fn merge_block(
+  layout: Layout,
+  chart: Chart,
+  block: Block,
+  slabs: [Slab],
+  named: [Size],
+) -> List<u8> {
+  require block.left + block.width <= layout.width, block.top + block.height <= layout.height
+  spec site = Site { layout, block, chart }
+  spec layers = layers_of(site, slabs, named)
+  claim if site.has_all(layers) { site.is_mix_of(layers, block.packed(layout, result)) }
+
+  if named is [only] {
+    pixels = block.cut_from(layout, slabs[only].pixels)
+    prove identical(layers, [layers[0]])
+    prove if site.has_all(layers) { site.is_mix_of(layers, block.packed(layout, pixels)) } by {
+      mixing.a_copy_is_a_mix(layers[0], block.packed(layout, pixels))
+    }
+
+    return pixels
+  }
+
+  var blend = Blend.new(layout, block)
+  for k, at in named {
+    invariant blend.layout == layout and blend.block == block
+    invariant identical(blend.layers[..], layers[..k])
+
+    slab = slabs[at]
+    blend.add(
+      chart,
+      slab.shot,
+      slab.pixels,
+      block.start_in(layout, slab.pixels.size),
+      layout.row_bytes(),
+    )
+  }
+
+  blend.finish(chart)
+}
+
+// Returns the position of each of these shots that has a slab.
+fn find_all(slabs: [Slab], shots: [Shot]) -> List<Size> {
+  claim if result.size == shots.size {
+    every k, at in result { at < slabs.size and slabs[at].shot == shots[k] }
+  }
+
+  var found = List<Size>()
+  for done, shot in shots {
+    invariant found.size <= done
+    invariant if found.size == done {
+      every k, at in found { at < slabs.size and slabs[at].shot == shots[k] }
+    }
+
+    at = slabs.partition_point(slab => slab.shot < shot)
+    if slabs.get(at)?.shot == shot { found.push(at) }
+  }
+
+  found
 }
 
 fn Nearby.likely_winners(self, block: Block) -> List<Shot> {

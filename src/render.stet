@@ -120,7 +120,7 @@ fn Canvas.supply(edit self, job: Job, at: Size, shot: Shot, pixels: [u8], stride
   edit waiting = @unfinished[at]
   block = waiting.block
   edit blend = waiting.blend else return block.paste(job.layout, pixels, stride, edit @pixels)
-  blend.add(@chart, shot, pixels, stride)
+  blend.add(@chart, shot, pixels, 0, stride)
   if waiting.missing == 1 and waiting.blend.take() is some(whole) {
     blended = whole.finish(@chart)
     block.paste(job.layout, blended, block.width * job.layout.pixel_bytes(), edit @pixels)

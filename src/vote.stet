@@ -159,7 +159,11 @@ pub inline fn settle(
 ) -> [Shot; block_width] {
   // A confident choice is never overruled.
   claim every x in 0..block_width {
-    if (confident >> x) & 1 == 1 { result[x] == leaders[x] }
+    if (confident >> x) & 1 == 1 {
+      result[x] == leaders[x]
+    } else {
+      result[x] == winners[x / cell_size]
+    }
   }
 
   var shots = [Shot(0); block_width]
