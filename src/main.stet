@@ -59,6 +59,10 @@ fn refuse(bad: BadShot) -> u8 {
 }
 
 fn main() -> u8 {
+  // Nothing is written until the shots have been read through, and none is one of the results.
+  claim before save(_, _, _, _) { refuse_overwriting returned _ and merge.make_plan returned _ }
+  claim never uses files except [files.read, save]
+
   cores.use_huge_pages()
   options = cli.read<Options>("focusstack") catch e { return cli.report(e) }
   plan = plan_merge(options) catch e {
