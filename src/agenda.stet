@@ -186,10 +186,34 @@ fn Agenda.end_keeping(edit self) {
 
 // The blocks come a column at a time, and are `height` pixels high in all.
 fn by_rows<T: Owned>(take blocks: List<T>, height: Size) -> List<List<T>> {
+  spec row_count = height.ceil_div(block_height)
+  claim result.size == row_count
+  claim every row in 0..row_count {
+    every column in 0..result[row].size {
+      column * row_count + row < old blocks.size
+        and identical(result[row][column], (old blocks)[column * row_count + row])
+    }
+  }
+
   var rows = List.filled_by(height.ceil_div(block_height), _ => List<T>())
   count = rows.size
   for edit row in rows { row.reserve(blocks.size / count) }
-  for k, item in take blocks { rows[k % count].push(item) }
+  for k, item in take blocks {
+    invariant rows.size == count
+    invariant every row in 0..count { k <= rows[row].size * count + row < k + count }
+    invariant every row in 0..count {
+      every column in 0..rows[row].size {
+        column * count + row < k
+          and identical(rows[row][column], (old blocks)[column * count + row])
+      }
+    }
+
+    next = k % count
+    prove rows[next].size == k / count
+    prove every row in 0..count { row == next or rows[row].size * count + row != k }
+    rows[next].push(item)
+  }
+
   rows
 }
 

@@ -6,7 +6,7 @@ import ./blend { Blend }
 import ./block { Block, Pixels, block_height }
 import ./chart { Chart, no_shot }
 import ./choices { Line, confident_choice }
-import ./contest { Shot }
+import ./contest { Shot, is_in_order }
 import ./mixing { Layer, Site }
 import ./picture { Layout }
 import ./source { Unusable }
@@ -80,8 +80,21 @@ simd fn final_chart(job: Job, survey: Survey, winners: Winners, rows: Rows) -> C
   })
 }
 
+fn shots_needed(chart: Chart, block: Block) -> List<Shot> {
+  claim is_in_order(result) and not result.has(no_shot)
+  claim every y in block.top - chart.radius..block.top + block.height + chart.radius {
+    every x in block.left - chart.radius..block.left + block.width + chart.radius {
+      chart.at(x, y) == no_shot or result.has(chart.at(x, y))
+    }
+  }
+
+  var shots = chart.shots_near(block)
+  if shots.last() == no_shot { _ = shots.pop() }
+  shots
+}
+
 fn Canvas.start(edit self, job: Job, block: Block, patches: [keep.Patch]) {
-  shots = @chart.shots_near(block).filter(shot => shot != no_shot)
+  shots = shots_needed(@chart, block)
   blend: Blend? = if shots.size > 1 { Blend.new(job.layout, block) } else { none }
   at = @unfinished.size
   @unfinished.push(Unfinished { block, blend, missing: shots.size })
