@@ -58,6 +58,19 @@ test "the options set the window and the softening" with scenarios {
   })
 }
 
+test "the bands are saved in order, whichever is finished first" with scenarios {
+  with_shots(() => {
+    shots = List.filled_by(2, k => model.noise(Layout { ..layout, width: 3, height: 200 }, k))
+    for k, picture in shots { write_file("{k}", concat(["P6 3 200 255\n", picture.bytes])) }
+    expect simulate(only: [], () => run_command("-o out --radius 1 0 1")).exit_code == 0
+
+    (leaders, is_confident) = model.choices(shots, 1)
+    map = model.vote(3, leaders, is_confident)
+    expect saved("out/map.pgm") == concat(["P5\n3 200\n2\n", map.map(named => u8(named + 1))])
+    expect png.decode(saved("out/merged.png")).picture == model.blend(shots, map, 2)
+  })
+}
+
 test "one shot, or the same shot again, comes back as it was" with scenarios {
   with_shots(() => {
     expect run_command("-o out {"near.png ".repeat(each(1, 9))}").exit_code == 0

@@ -41,3 +41,16 @@ test "a strip that's larger than a group is read whole" {
   picture = model.noise(Layout { width: 9000, height: 50, color: :gray, depth: :bits8 }, 1)
   expect read_in_strips(concat(["P5 9000 50 255\n", picture.bytes]), 24) == picture
 }
+
+test "the checksum of a strip covers each of its groups" {
+  (rows, blank) = (Rows { top: 0, bottom: 50 }, List<u8>.filled(9000 * 50, 0))
+  var file = concat(["P5 9000 50 255\n", blank]), checksums = Set<u32>()
+  for row in [0, 24, 49] {
+    file[100 + 9000 * row] = 1
+    shot = Source.of(:held(file))
+    var position = copy shot.start, strip = copy blank, scratch = Scratch.new()
+    checksums.add(shot.read(edit position, rows, edit strip, edit scratch, _ => {}))
+  }
+
+  expect checksums.size == 3
+}

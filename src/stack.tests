@@ -197,6 +197,12 @@ test "a shot that's only seen to be dark further down leaves no trace in a wide 
   expect_first_three_merged(shots, 4, each(16, 33, 64), Cuts { blocks_per_strip: 1 })
 }
 
+test "nor do two shots that are seen to be dark at different rows" {
+  layout = Shape.four_strips.layout(:gray, :bits8)
+  shots = late_failing_stack(layout, 10, 0) + [late_failing_stack(layout, 130, 1)[3]]
+  expect_first_three_merged(shots, 4, 2, Cuts {})
+}
+
 test "the whole merge agrees with the model at any radius and softening" (
   color: Color,
   depth: Depth,

@@ -1,5 +1,6 @@
 import random
 import ./model
+import ./wide_model
 
 type Extent = Int where 1 <= it <= 70
 type Voters = Int where 0 <= it <= 400
@@ -40,6 +41,17 @@ test "the vote agrees with the model" (width: Extent, height: Extent, voters: Vo
   for _ in 0..voters { is_confident[rng.below(leaders.size)] = true }
 
   expect settled(width, leaders, is_confident) == model.vote(width, leaders, is_confident)
+}
+
+test "voters are heard across the lines that are counted separately" {
+  (width, height) = (20, 2 * lines_at_once * cell_size + 20)
+  var rng = random.new(each(0..4)), leaders = List<Shot>(), is_confident = List<Bool>()
+  for _ in 0..width * height {
+    leaders.push(Shot(rng.below(5)))
+    is_confident.push(rng.below(3) == 0)
+  }
+
+  expect settled(width, leaders, is_confident) == wide_model.vote(width, leaders, is_confident)
 }
 
 test "a lone confident pixel stands against a majority, which takes the unsure ones" {
