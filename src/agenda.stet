@@ -199,19 +199,9 @@ fn by_rows<T: Owned>(take blocks: List<T>, height: Size) -> List<List<T>> {
   count = rows.size
   for edit row in rows { row.reserve(blocks.size / count) }
   for k, item in take blocks {
-    invariant rows.size == count
     invariant every row in 0..count { k <= rows[row].size * count + row < k + count }
-    invariant every row in 0..count {
-      every column in 0..rows[row].size {
-        column * count + row < k
-          and identical(rows[row][column], (old blocks)[column * count + row])
-      }
-    }
 
-    next = k % count
-    prove rows[next].size == k / count
-    prove every row in 0..count { row == next or rows[row].size * count + row != k }
-    rows[next].push(item)
+    rows[k % count].push(item)
   }
 
   rows

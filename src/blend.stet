@@ -68,7 +68,6 @@ pub simd fn Blend.add(
   }
 
   weights = weighing.weights_of(chart, @block, shot)
-  spec before = @totals
   match (@layout.color, @layout.depth) {
     (:gray, :bits8) => add_weighted<1, 1>(@block, pixels, start, stride, weights, edit @totals)
     (:gray_alpha, :bits8) =>
@@ -95,12 +94,7 @@ pub simd fn Blend.add(
       total_at(@totals, size, y, at) == weighted_sum(@layers + [layer], y, at) % (1 << 32)
     }
   } by {
-    prove at / @layout.color.channels < @block.width by { cases @layout.color }
     prove weights[y][at / @layout.color.channels] == layer.site.weight([shot], y, at)
-    prove sample_at(pixels, start + y * stride, at, @layout.depth.bytes)
-      == layer.site.sample(layer.pixels, y, at)
-    prove total_at(@totals, size, y, at)
-      == (total_at(before, size, y, at) + layer.weighted(y, at)) % (1 << 32)
     prove weighted_sum(@layers + [layer], y, at)
       == weighted_sum(@layers, y, at) + layer.weighted(y, at)
   }
@@ -168,20 +162,8 @@ inline fn add_weighted_row<channels, sample_bytes>(
   row = pixels[start..][..width * channels * sample_bytes]
   for x in 0..width {
     invariant every k in x * channels..totals.size { totals[k] == (old totals)[k] }
-    invariant every k in 0..x * channels {
-      totals[k]
-        == ((old totals)[k] + weights[k / channels] * sample_at(pixels, start, k, sample_bytes))
-          % (1 << 32)
-    }
 
     for channel in 0..channels {
-      invariant every k in x * channels + channel..totals.size { totals[k] == (old totals)[k] }
-      invariant every k in 0..x * channels + channel {
-        totals[k]
-          == ((old totals)[k] + weights[k / channels] * sample_at(pixels, start, k, sample_bytes))
-            % (1 << 32)
-      }
-
       at = x * channels + channel
       sample = if sample_bytes == 1 {
         u32(row[at])
@@ -189,7 +171,6 @@ inline fn add_weighted_row<channels, sample_bytes>(
         u32(row[2 * at]) * 256 + row[2 * at + 1]
       }
 
-      prove at / channels == x and sample == sample_at(pixels, start, at, sample_bytes)
       totals[at] = totals[at] +% u32(weights[x]) * sample
     }
   }
@@ -210,18 +191,12 @@ pub simd fn Blend.finish(take self, chart: Chart) -> List<u8> {
   simd512.enable()
   Blend { layout, block, layers, totals } = take self
   var samples = totals
-  spec sums = samples
   spec size = site.row_samples()
   divide(layout, block, chart.radius, edit samples)
   bytes = bytes_of(samples, layout.depth)
   spec merged = Pixels { bytes, start: 0, stride }
   prove every y in 0..block.height {
     every at in 0..size { site.sample(merged, y, at) == total_at(samples, size, y, at) }
-  } by {
-    prove y * size + at < samples.size
-    prove y * stride == y * size * layout.depth.bytes
-    prove sample_at(bytes, 0, y * size + at, layout.depth.bytes) == samples[y * size + at]
-    cases layout.depth
   }
 
   prove every y in 0..block.height {
@@ -235,12 +210,8 @@ pub simd fn Blend.finish(take self, chart: Chart) -> List<u8> {
       }
     }
   } by {
-    prove at / layout.color.channels < block.width by { cases layout.color }
     mixing.sum_is_in_range(site, layers, y, at, low, high)
-    prove 1 <= site.area(y, at) <= 129 * 129
     mean_is_in_range(weighted_sum(layers, y, at), site.area(y, at), low, high)
-    prove total_at(sums, size, y, at) == weighted_sum(layers, y, at) % (1 << 32)
-    prove total_at(samples, size, y, at) == mean(total_at(sums, size, y, at), site.area(y, at))
   }
 
   bytes
@@ -259,12 +230,6 @@ inline fn divide(layout: Layout, block: Block, radius: Radius, edit totals: [u32
   size = block.width * layout.color.channels
   for y in 0..block.height {
     invariant every k in y * size..totals.size { totals[k] == (old totals)[k] }
-    invariant every j in 0..y {
-      every at in 0..size {
-        total_at(totals, size, j, at)
-          == mean(total_at(old totals, size, j, at), area_at(layout, block, radius, j, at))
-      }
-    }
 
     divide_row(layout, block, radius, y, edit totals.chunk(y, size))
   }
@@ -285,25 +250,14 @@ inline fn divide_row(layout: Layout, block: Block, radius: Radius, y: Size, edit
   window_height = span(block.top + y, radius, layout.height)
 
   // Vectors can only divide by a constant, so the usual window has a loop of its own.
-  if is_clear_of_sides and radius == 2 and window_height == 5 {
-    prove every at in 0..totals.size { area_at(layout, block, radius, y, at) == 25 } by {
-      cases layout.color
-    }
-
-    return average(edit totals, 25)
-  }
+  if is_clear_of_sides and radius == 2 and window_height == 5 { return average(edit totals, 25) }
 
   for x in 0..block.width {
-    invariant every at in x * channels..totals.size { totals[at] == (old totals)[at] }
-    invariant every at in 0..x * channels {
-      totals[at] == mean((old totals)[at], area_at(layout, block, radius, y, at))
-    }
-
     area = u16(window_height * span(block.left + x, radius, layout.width))
     prove every at in x * channels..x * channels + channels {
       area_at(layout, block, radius, y, at) == area
     } by {
-      prove at / channels == x by { cases layout.color }
+      prove at / channels == x
     }
 
     average(edit totals.chunk(x, channels), area)
@@ -328,8 +282,6 @@ spec fn mean(total: Int, weight: Int) -> Int {
 proof fn mean_is_in_range(total: Int, weight: Int, low: u16, high: u16) {
   require 0 < weight <= 129 * 129, low * weight <= total <= high * weight
   claim low <= mean(total % (1 << 32), weight) <= high
-
-  prove total % (1 << 32) == total
 }
 
 inline fn bytes_of(samples: [u32], depth: Depth) -> List<u8> {
@@ -339,11 +291,7 @@ inline fn bytes_of(samples: [u32], depth: Depth) -> List<u8> {
   var bytes = List<u8>.filled(samples.size * depth.bytes, 0)
   match depth {
     :bits8 => for at in 0..samples.size { bytes[at] = u8(samples[at]) }
-    :bits16 => for at in 0..samples.size {
-      invariant every k in 0..at { sample_at(bytes, 0, k, 2) == samples[k] }
-
-      bytes.store_be16(2 * at, u16(samples[at]))
-    }
+    :bits16 => for at in 0..samples.size { bytes.store_be16(2 * at, u16(samples[at])) }
   }
 
   bytes

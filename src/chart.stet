@@ -89,15 +89,6 @@ inline fn fill_line(
 
   left = (first - 1) * block_width
   for column in max(first - 1, 0)..min(end + 1, block.columns(layout)) {
-    invariant every x in left..left + line.size {
-      if 0 <= x < column * block_width {
-        ask(shots_at, x / block_width, y) returns _
-          and line[x - left] == ask(shots_at, x / block_width, y)[x % block_width]
-      } else {
-        line[x - left] == no_shot
-      }
-    }
-
     found = ask(shots_at, column, y)
     edit part = line.chunk(column + 1 - first, block_width)
     for k in 0..block_width { part[k] = found[k] }

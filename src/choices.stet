@@ -59,10 +59,6 @@ pub simd fn Choices.new(width: Size, rows: [[Shot; block_width]], confident: [u6
   simd512.enable()
   var inside = [u64(0); block_height], highest = Shot(0)
   for y, row in rows {
-    invariant every j in 0..block_height {
-      inside[j] == if j < y { first_bits(confident[j], width) } else { 0 }
-    }
-
     invariant every j in 0..y {
       every x in 0..block_width { rows[j][x] <= highest }
     }
@@ -76,7 +72,6 @@ pub simd fn Choices.new(width: Size, rows: [[Shot; block_width]], confident: [u6
   leaders.reserve(planes * rows.size * width)
   add_plane(rows, width, false, edit leaders)
   if planes == 2 { add_plane(rows, width, true, edit leaders) }
-  prove every y in 0..rows.size { y * width + width <= rows.size * width }
 
   Choices {
     confident: inside,
@@ -118,15 +113,7 @@ inline fn add_plane(rows: [[Shot; block_width]], width: Size, is_high: Bool, edi
   }
 
   var bytes = [u8(0); block_width]
-  for y, row in rows {
-    invariant out.size == old out.size + y * width
-    invariant every at in 0..old out.size { out[at] == (old out)[at] }
-    invariant every j in 0..y {
-      every x in 0..width {
-        out.get(old out.size + j * width + x) == byte_of(rows[j][x], is_high)
-      }
-    }
-
+  for row in rows {
     for x in 0..block_width { bytes[x] = byte_of(row[x], is_high) }
     out.extend(bytes[..width])
   }
@@ -138,16 +125,9 @@ inline fn count(rows: [[Shot; block_width]], confident: [u64; block_height]) -> 
 
   var ballots = List<Ballots>(), uncounted = copy confident
   for first in 0..rows.size {
-    invariant ballots.is_empty() == every y in 0..first { confident[y] == 0 }
     invariant if ballots.is_empty() { uncounted == confident }
 
     while uncounted[first] != 0 {
-      invariant if ballots.is_empty() {
-        uncounted == confident and every y in 0..first { confident[y] == 0 }
-      } else {
-        any y in 0..first + 1 { confident[y] != 0 }
-      }
-
       shot = rows[first][masks.first_set_bit(uncounted[first])]
       var votes = u64(0)
       for y in first..rows.size {

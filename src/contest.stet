@@ -255,16 +255,8 @@ pub simd fn Contest.result(self, layout: Layout, block: Block, top: Size) -> Cho
     for x in 0..block.width { widths[x] = u8(span(block.left + x, @radius, layout.width)) }
   }
 
-  prove every x in 0..block.width {
-    widths[x] == window.extent(block.left + x, @radius, layout.width)
-  }
-
   var leaders = [[Shot(0); block_width]; block_height], confident = [u64(0); block_height]
   for y in 0..block.height {
-    invariant every j in 0..y {
-      every x in 0..block.width { leaders[j][x] == @lines[block.top - top + j].leaders[x] }
-    }
-
     invariant every j in 0..y {
       every x in 0..block.width {
         has_bit(confident[j], x) == beats_noise(

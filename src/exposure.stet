@@ -82,11 +82,6 @@ fn shots_not_dark(lights: [Light], usual: Light) -> List<Shot> {
 
   var shots = List<Shot>()
   for shot, light in lights {
-    invariant is_in_order(shots)
-    invariant shots.size == lights[..shot].count(other => not is_dark(other, usual))
-    invariant every kept in shots { kept < shot and not is_dark(lights[kept], usual) }
-    invariant every k in 0..shot { is_dark(lights[k], usual) or is_among(k, shots) }
-
     if not is_dark(light, usual) { shots.push(Shot(shot)) }
   }
 

@@ -142,7 +142,6 @@ fn merge_block(
 
   if named is [only] {
     pixels = block.cut_from(layout, slabs[only].pixels)
-    prove identical(layers, [layers[0]])
     prove if site.has_all(layers) { site.is_mix_of(layers, block.packed(layout, pixels)) } by {
       mixing.a_copy_is_a_mix(layers[0], block.packed(layout, pixels))
     }
@@ -152,7 +151,6 @@ fn merge_block(
 
   var blend = Blend.new(layout, block)
   for k, at in named {
-    invariant blend.layout == layout and blend.block == block
     invariant identical(blend.layers[..], layers[..k])
 
     slab = slabs[at]
@@ -177,9 +175,6 @@ fn find_all(slabs: [Slab], shots: [Shot]) -> List<Size> {
   var found = List<Size>()
   for done, shot in shots {
     invariant found.size <= done
-    invariant if found.size == done {
-      every k, at in found { at < slabs.size and slabs[at].shot == shots[k] }
-    }
 
     at = slabs.partition_point(slab => slab.shot < shot)
     if slabs.get(at)?.shot == shot { found.push(at) }

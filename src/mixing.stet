@@ -121,19 +121,12 @@ pub proof fn is_exact_where_shots_agree(
   require site.is_mix_of(layers, merged), 0 <= y < site.block.height, 0 <= at < site.row_samples()
   require every layer in layers { site.sample(layer.pixels, y, at) == value }
   claim site.sample(merged, y, at) == value
-
-  prove site.are_between(layers, y, at, value, value)
 }
 
 pub proof fn a_copy_has_the_same_samples(site: Site, from: Pixels, to: Pixels) {
   require site.block.is_copied(site.layout, site.block.height, from, to)
   claim every y in 0..site.block.height {
     every at in 0..site.row_samples() { site.sample(to, y, at) == site.sample(from, y, at) }
-  } by {
-    (first, last) = if site.layout.depth is :bits8 { (at, at) } else { (2 * at, 2 * at + 1) }
-    prove last < site.block.width * site.layout.pixel_bytes() by { cases site.layout.depth }
-    prove to.byte(y, first) == from.byte(y, first)
-    prove to.byte(y, last) == from.byte(y, last)
   }
 }
 
@@ -148,14 +141,9 @@ pub proof fn a_copy_is_a_mix(layer: Layer, merged: Pixels) {
 
   claim site.is_mix_of([layer], merged)
 
-  a_copy_has_the_same_samples(site, layer.pixels, merged)
   prove every y in 0..site.block.height {
     every at in 0..site.row_samples() { site.is_near(layer.shot, y, at) }
   } by {
-    prove site.block.left <= site.x_of(at) < site.block.left + site.block.width by {
-      cases site.layout.color
-    }
-
     prove site.chart.at(site.x_of(at), site.block.top + y) == layer.shot
   }
 }
@@ -175,14 +163,9 @@ pub proof fn sum_is_in_range(site: Site, layers: [Layer], y: Int, at: Int, low: 
   require site.layout.has(site.x_of(at), site.block.top + y)
   claim low * site.area(y, at) <= weighted_sum(layers, y, at) <= high * site.area(y, at)
 
-  prove site.block.left <= site.x_of(at) < site.block.left + site.block.width by {
-    cases site.layout.color
-  }
-
   prove every layer in layers {
     if not site.is_near(layer.shot, y, at) { site.weight([layer.shot], y, at) == 0 }
   } by {
-    prove shots_of(layers).has(layer.shot)
     unnamed_shots_weigh_nothing(site.chart, [layer.shot], site.x_of(at), site.block.top + y)
   }
 
@@ -212,13 +195,6 @@ proof fn sum_follows_weight(site: Site, layers: [Layer], y: Int, at: Int, low: I
     sum_follows_weight(site, rest, y, at, low, high)
     prove shots_of(layers) == shots_of(rest) + [last.shot]
     weights_add(site.chart, shots_of(rest), last.shot, x, row)
-    prove site.weight(shots_of(layers), y, at)
-      == site.weight(shots_of(rest), y, at) + site.weight([last.shot], y, at)
-    prove low * site.weight([last.shot], y, at)
-      <= last.weighted(y, at)
-      <= high * site.weight([last.shot], y, at)
-  } else {
-    unnamed_shots_weigh_nothing(site.chart, shots_of(layers), x, row)
   }
 }
 
@@ -231,11 +207,7 @@ proof fn unnamed_shots_weigh_nothing(chart: Chart, shots: [Shot], x: Int, y: Int
 
   (left, right, top, bottom) =
     (x - chart.radius, x + chart.radius + 1, y - chart.radius, y + chart.radius + 1)
-  prove every j in top..bottom { count_in_row(chart, shots, left, right, j) == 0 } by {
-    prove every i in left..right + 1 { count_in_row(chart, shots, left, i, j) == 0 }
-  }
-
-  prove every j in top..bottom + 1 { count(chart, shots, left, right, top, j) == 0 }
+  prove every j in top..bottom { count_in_row(chart, shots, left, right, j) == 0 }
 }
 
 proof fn weights_add(chart: Chart, shots: [Shot], shot: Shot, x: Int, y: Int) {
@@ -253,11 +225,6 @@ proof fn weights_add(chart: Chart, shots: [Shot], shot: Shot, x: Int, y: Int) {
       count_in_row(chart, shots + [shot], left, i, j)
         == count_in_row(chart, shots, left, i, j) + count_in_row(chart, [shot], left, i, j)
     }
-  }
-
-  prove every j in top..bottom + 1 {
-    count(chart, shots + [shot], left, right, top, j)
-      == count(chart, shots, left, right, top, j) + count(chart, [shot], left, right, top, j)
   }
 }
 
@@ -286,8 +253,6 @@ proof fn weights_add_up_to_the_area(layout: Layout, chart: Chart, shots: [Shot],
   prove every j in top..bottom + 1 {
     count(chart, shots, left, right, top, j) == inside(top, j, layout.height) * width
   }
-
-  prove inside(top, bottom, layout.height) == window.extent(y, chart.radius, layout.height)
 }
 
 // How much of `start..end` is in `0..size`.

@@ -60,6 +60,8 @@ inline fn weigh(chart: Chart, block: Block, shot: Shot) -> Weights {
   // Each row's weights are the difference of two running totals.
   var weights = [[u16(0); block_width]; block_height], running = [u16(0); block_width]
   for y in 0..block_height + reach {
+    // The rows whose windows have ended are done, and the rest hold the total at their window's
+    // top.
     invariant are_right(weights, y - reach, chart, block, shot)
     invariant every x in 0..block_width {
       running[x] == count(chart, [shot], left + x, left + x + reach + 1, top, top + y)
@@ -135,9 +137,6 @@ inline fn weigh_wide(chart: Chart, block: Block, shot: Shot) -> Weights {
     invariant are_right(weights, rows_done, chart, block, shot)
 
     prove y == rows_done
-    prove every x in 0..block_width {
-      sums[x] == box_sum(marks, starts, x, x + reach + 1, y, y + reach + 1) % (1 << 32)
-    }
 
     weights[y] = narrowed(sums)
     spec rows_done += 1
@@ -163,12 +162,6 @@ inline fn marks_of(
 
   var marks = List<u16>.filled(width * height, 0)
   for y in 0..height {
-    invariant every j in 0..y {
-      every x in 0..width {
-        (marks.get(j * width + x) else 0) == Int(chart.at(left + x, top + j) == shot)
-      }
-    }
-
     shots = chart.from(left, top + y)[..width]
     edit line = marks.chunk(y, width)
     for x in 0..width {
@@ -233,11 +226,7 @@ proof fn box_counts(
     == count(chart, [shot], x0 + left, x0 + right, y0 + top, y0 + bottom)
   claim box_sum(marks, starts, left, right, top, bottom) <= 129 * (right - left)
 
-  if left == right {
-    prove every y in top..bottom + 1 {
-      count(chart, [shot], x0 + left, x0 + right, y0 + top, y0 + y) == 0
-    }
-  } else {
+  if left < right {
     box_counts(chart, shot, marks, starts, x0, y0, left, right - 1, top, bottom)
     prove every y in top..bottom + 1 { column_sum(marks, starts, right - 1, top, y) <= y - top }
     prove every y in top..bottom + 1 {

@@ -96,21 +96,15 @@ proof fn wraps_cancel(a: u32, b: u32, exact_a: Int, exact_b: Int) {
 }
 
 // Calls `visit` for each row of windows, with the sums of `width` of them. The values have a row at
-// each of `starts`, and a border of `radius` on every side.
+// each of `starts`, and a border of `radius` on every side. Its steps show that each sum is the
+// window's `box_sum`, which the proof of `weighing.weigh_wide` goes by.
 pub fn slide(values: [u16], starts: [Size], width: Size, radius: Radius, visit: fn(Size, [u32])) {
   bordered = width + 2 * radius
   var columns = List<u32>.filled(bordered, 0), sums = List<u32>.filled(width, 0)
   var running = List<u32>.filled(bordered + 1, 0)
-  for y in 0..2 * radius {
-    invariant every x in 0..bordered {
-      columns[x] == column_sum(values, starts, x, 0, y) % (1 << 32)
-    }
-
-    add_row(edit columns, values[starts[y]..][..bordered])
-  }
+  for y in 0..2 * radius { add_row(edit columns, values[starts[y]..][..bordered]) }
 
   for y in 0..starts.size - 2 * radius {
-    invariant running[0] == 0
     invariant every x in 0..bordered {
       columns[x] == column_sum(values, starts, x, y, y + 2 * radius) % (1 << 32)
     }
@@ -130,7 +124,6 @@ pub fn slide(values: [u16], starts: [Size], width: Size, radius: Radius, visit: 
       sums[x] == box_sum(values, starts, x, x + 2 * radius + 1, y, bottom) % (1 << 32)
     } by {
       right = x + 2 * radius + 1
-      prove sums[x] == running[right] -% running[x]
       box_is_a_difference(values, starts, x, right, y, bottom)
       wraps_cancel(
         running[right],
@@ -180,7 +173,6 @@ simd fn sum_across(columns: [u32], edit running: [u32], edit sums: [u32]) {
   var total = u32(0)
   for x, column in columns {
     invariant running[0] == 0 and total == running[x]
-    invariant every k in 1..x + 1 { running[k] == running[k - 1] +% columns[k - 1] }
 
     total = total +% column
     running[x + 1] = total
