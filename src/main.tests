@@ -58,15 +58,26 @@ test "the options set the window and the softening" with scenarios {
   })
 }
 
-test "the bands are saved in order, whichever is finished first" with scenarios {
+// The first band names more shots than are kept for a block, so it has to read some again.
+test "a picture of several bands is saved as the model has it" with scenarios {
   with_shots(() => {
-    shots = List.filled_by(2, k => model.noise(Layout { ..layout, width: 3, height: 200 }, k))
-    for k, picture in shots { write_file("{k}", concat(["P6 3 200 255\n", picture.bytes])) }
-    expect simulate(only: [], () => run_command("-o out --radius 1 0 1")).exit_code == 0
+    shots = List.filled_by(20, k => {
+      var picture = model.noise(Layout { ..layout, width: 16, height: 100, color: :gray }, k)
+      picture.bytes[16 * 16..].fill(128)
+      picture
+    })
 
-    (leaders, is_confident) = model.choices(shots, 1)
-    map = model.vote(3, leaders, is_confident)
-    expect saved("out/map.pgm") == concat(["P5\n3 200\n2\n", map.map(named => u8(named + 1))])
+    names = List.filled_by(shots.size, k => "{k}")
+    for k, picture in shots {
+      write_file(names[k], concat(["P5 16 100 255\n", picture.bytes]))
+    }
+
+    expect simulate(only: [], () => run_command("-o out --radius 0 {names.join(" ")}")).exit_code
+      == 0
+
+    (leaders, is_confident) = model.choices(shots, 0)
+    map = model.vote(16, leaders, is_confident)
+    expect saved("out/map.pgm") == concat(["P5\n16 100\n20\n", map.map(named => u8(named + 1))])
     expect png.decode(saved("out/merged.png")).picture == model.blend(shots, map, 2)
   })
 }

@@ -199,7 +199,7 @@ test "a shot that's only seen to be dark further down leaves no trace in a wide 
 
 test "nor do two shots that are seen to be dark at different rows" {
   layout = Shape.four_strips.layout(:gray, :bits8)
-  shots = late_failing_stack(layout, 10, 0) + [late_failing_stack(layout, 130, 1)[3]]
+  shots = late_failing_stack(layout, 40, 0) + [late_failing_stack(layout, 130, 1)[3]]
   expect_first_three_merged(shots, 4, 2, Cuts {})
 }
 
