@@ -2,6 +2,7 @@
 
 ## Open questions
 - Is 80% the right limit for a dark shot (see README.md)? The owner asked for one simple rule that covers black to 60%. Like the gap advice's thresholds, it needs trying on real stacks, above all of a small shiny subject on black.
+- Is a guess good enough for rule 5? A narrow gap whose tiles all favor one shot, or a very wide one in a small picture, can be placed on the wrong side of a shot. The advice then says that it's a guess, and the tests accept that.
 
 ## Rules that must always hold
 1. Away from a join, every pixel is copied exactly from the shot that the map names.
@@ -24,7 +25,8 @@
 - One shot is a stack too. The most is 65,535, which is the largest number that a PGM map can hold.
 - A PGM or PPM shot's maximum has to be 255 or 65535.
 - merged.png also keeps the first good shot's print size, Exif data and transparent color. The other shots' profiles aren't compared with it.
-- A shot is refused if its size or time changes during the first pass, or a part that's read again is different, so a shot can't be a pipe. That saves no result, but may leave a new, empty folder.
+- Of several bad shots, the first in the list is the one named.
+- A shot, even a dark one, is refused if its size or time changes during the first pass, or a part that's read again is different, so a shot can't be a pipe. That saves no result, but may leave a new, empty folder.
 - A background that's still soft at an end of the stack counts as a gap there, even if it was meant to be soft. A few faint tiles of it that favor the next shot don't move that gap to between the two.
 - If the shots don't show which side of the best shot a gap is on, the advice says that it's a guess. With two shots, the guess is between them.
 - If nothing changes with focus, or the picture is under 32 pixels either way, the advice says that it can't check, and not that there's no gap.

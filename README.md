@@ -47,26 +47,36 @@ That's a guess from the whole frame, so it has limits:
 1. Vector filters measure the fine detail at each pixel (src/sharpness.stet), and a sliding window adds it up (src/window.stet).
 2. The sharpest shot leads at each pixel. That's a confident choice if it beats the dullest by more than noise would (src/contest.stet).
 3. Every other pixel takes the shot that most of the nearest confident pixels chose (src/vote.stet).
-4. Near a join, the shots are mixed by how much of the neighborhood each one has (src/blend.stet).
+4. Near a join, the shots are mixed by how much of the neighborhood each one has (src/weighing.stet, src/blend.stet).
 5. Patches that are soft even in their best shot (src/verdicts.stet) show where a shot is missing (src/gaps.stet).
 
 The shots are read side by side, a strip at a time (src/stack.stet), and only the parts that the vote needs are read again (src/render.stet). Step 1 also adds up each shot's light, which shows the dark shots (src/exposure.stet).
 
 ## What's proved, and what isn't
 Proved, for every input:
-- Settling a row by the vote never changes a choice that's marked confident. Which choices are marked, storing them until then, and who wins the vote, are only tested.
-- When a row of scores is compared with the best so far, a shot takes the lead exactly where it scores higher. Working out the scores is only tested.
-- The blend's last step, which divides and rounds, can't leave the range of what was averaged, so equal samples come back exactly. Adding up the weighted samples is only tested.
-- Given each shot's mean and root mean square brightness, a shot is left out if both are at most 60% of those of most shots, and those aren't 0. No shot is left out if by either measure the dimmest has 80% of the brightest, and never are all. Measuring the brightness, and merging just the shots that were kept, are only tested.
-- No file can crash the reading of a PGM or PPM header. Fetching the file's bytes and rows is only tested.
+- **A confident choice is never overruled.** When a row of scores is compared with the best so far, a shot takes the lead exactly where it scores higher. A pixel is marked confident just if its lead beats the noise. Marks and confident leaders are stored and fetched unchanged, and in the bytes of every band of map.pgm, each confident pixel has its leader's number.
+  - Only tested: working out the scores and entering each shot's, gathering the blocks from the cores in order, who wins the vote elsewhere, and writing the bands in order.
+- **Away from a join, a block's pixels are exact copies from the shot that the map names.** At a join, a sample is never brighter or darker than in all the shots that meet there. That holds at any softening, depth and number of channels, given each shot's pixels for the block (src/mixing.stet). It covers finding the shots near the block, weighing, adding up and rounding.
+  - For a block that waits for the vote, it's proved of what's pasted into the band, provided that each of its shots was supplied once. That they are is only tested.
+  - Also only tested: that the pixels are the right rows of the right shot, that a finished block reaches its place in the picture and stays there, and writing the PNG.
+- **Identical shots give back their own pixels,** in each block and whatever the map says. This stops where the last proof does.
+- **Dark shots are left out, and good ones are kept.** Given each shot's mean and root mean square brightness, a shot is left out if both are at most 60% of those of most shots, and those aren't 0. However many are dark, a shot is kept if it has 80% of the mean of most shots, or 80% of the brightest by either measure. There's always one left, and they're in order with no repeats.
+  - Only tested: measuring the brightness, and merging just the shots that were kept.
+- **No file can crash the PGM and PPM reader,** unless memory runs out. That covers fetching its bytes, its header and its rows, even if it changes meanwhile, and a PNG's header too.
+  - Checked at run time: that the merge only asks for rows that are in the picture, and has room for them. Measuring those rows, and the rest of the PNG reader, are only tested.
+- **Nothing is written until the first pass has succeeded,** along with the check that no shot would be overwritten.
+  - Only tested: that those two catch every bad shot.
 
 Tested on generated pictures, against slow and plain versions:
-- Away from a join, every pixel is copied exactly from the shot that the map names, and at a join it's within the range of the shots that meet there.
-- A stack of identical shots returns that same picture.
+- The whole merge, from the shots' bytes to the map and the picture, at radii and softenings from 0 to 64, and however the work is divided. That includes identical shots, and a shot that's only seen to be dark further down.
 - The filters, the sliding sums, each shot's light, the choices, the vote, the blend, and reading and writing PNG.
 
-Tested on generated stacks, through the whole command: shots at up to 60% brightness change nothing but the numbering, and no shot of a small bright subject on black is left out.
+Tested on generated stacks:
+- Through the whole command, shots at up to 60% brightness change nothing but the numbering, and no shot of a small bright subject on black is left out.
+- On a sloping subject, a stack whose shots overlap gets no warning. A skipped slice that's blurred by four pixels or more is named, or else the advice guesses at the other side of a shot beside it. A slice that's left off an end is named.
 
-Tested on examples: the gap advice, and that a bad shot is refused and no shot is overwritten. Indexes and sums that aren't proved are checked at run time, apart from the sliding, tile, light and weighted sums and the offsets in the PNG decompressor's vector lanes, which are only tested.
+Tested on examples: that a bad shot is refused, that the first of two is the one named, and that no shot is overwritten. A shot is also changed before each of a run's file operations in turn. A change that keeps a file's size and time is only noticed in a part that's read twice, by a 32-bit checksum.
 
-The gap advice is an estimate. It was tuned on simulated stacks, and hasn't been tried on a real camera's. It can miss a gap that blurs by less than about two pixels, or that's smaller than three tiles of 32x32 pixels, and it can take a smooth surface for a gap.
+Indexes and sums that aren't proved are checked at run time, apart from the sliding sums of detail, the tile and light sums and the offsets in the PNG decompressor's vector lanes, which are only tested.
+
+The gap advice is an estimate. It was tuned on simulated stacks, and hasn't been tried on a real camera's. It can miss a gap that blurs by less than about two pixels, or that's smaller than a clump of three tiles of 32x32 pixels. A tile doesn't count if it's so blurred that it looks the same in every shot. The advice can also take a smooth surface for a gap.
