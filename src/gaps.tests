@@ -48,6 +48,14 @@ test "one shot, or one focus, says nothing about gaps" {
   expect slots_of([3, 3, 3]) is none
 }
 
+test "a skipped slice is named in a small subject before a large, soft wall" {
+  focuses: List<Int> = [0, 64, 128, 320, 384, 448]
+  var shots = scenes.shoot_columns(focuses, 2, 96, 1)
+  scenes.add_wall(edit shots, focuses, 2, 560, 24)
+  found = merge.find_gaps(Survey.of(rig.job_of(shots, 4, 2)))
+  expect found.map(gaps => gaps.map(gap => gap.slot)) == some([3, 6])
+}
+
 // A stack of the slope, with its own texture and uneven steps of focus.
 data Session { noise: Noise, is_far_to_near: Bool, seed: u32 }
 type Noise = Int where 0 <= it <= 4

@@ -40,13 +40,33 @@ pub fn blur_at(column: Int, focus: Int) -> Int { max((column - focus).abs() - 20
 
 // Returns a shot focused on each of these columns. The seed chooses the texture and the noise.
 pub fn shoot_columns(focuses: [Int], noise: Int, height: Side, seed: Int) -> List<Picture> {
+  shoot_surface(focuses, noise, height, seed, column => column)
+}
+
+// Adds `strips` of 32 rows below each shot, which show a wall as far away as the column `distance`.
+pub fn add_wall(edit shots: [Picture], focuses: [Int], noise: Int, distance: Int, strips: Int) {
+  for k, wall in shoot_surface(focuses, noise, 32, 0, _ => distance) {
+    var bytes = shots[k].bytes
+    for _ in 0..strips { bytes.extend(wall.bytes) }
+    shots[k] = Picture { layout: Layout { ..slope, height: bytes.size / slope.width }, bytes }
+  }
+}
+
+// `distance` gives the focus that's best for a column.
+fn shoot_surface(
+  focuses: [Int],
+  noise: Int,
+  height: Side,
+  seed: Int,
+  distance: fn(Int) -> Int,
+) -> List<Picture> {
   (sums, stride) = (corner_sums(height, seed), slope.width + 1)
   var rng = random.new(seed + 1), shots = List<Picture>()
   for focus in focuses {
     var bytes = List<u8>()
     for at in 0..slope.width * height {
       (x, y) = (at % slope.width, at / slope.width)
-      blur = blur_at(x, focus)
+      blur = blur_at(distance(x), focus)
       (left, right) = (max(x - blur, 0), min(x + blur + 1, slope.width))
       (top, bottom) = (max(y - blur, 0), min(y + blur + 1, height))
       sum = sums[bottom * stride + right]
