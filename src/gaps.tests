@@ -60,6 +60,11 @@ test "a skipped slice is named in a small subject before a large, soft wall" {
 data Session { noise: Noise, is_far_to_near: Bool, seed: u32 }
 type Noise = Int where 0 <= it <= 4
 
+// It's `behind` the farthest focus, and `size` times as large in the frame as the subject.
+data Wall { behind: Behind, size: WallSize }
+type Behind = Int where 0 <= it <= 200
+type WallSize = Int where 1 <= it <= 8
+
 // A shot is sharp for 35 columns on each side of its focus, so with these steps, shots overlap.
 const least_step = 20
 const most_step = 70
@@ -77,9 +82,13 @@ fn Session.sweep(self, start: Int, direction: Int) -> List<Int> {
 }
 
 // The slots are counted from the near end, whichever way the shots are taken.
-fn Session.gaps(self, focuses: [Int]) -> List<Gap>? {
+fn Session.gaps(self, focuses: [Int], wall: Wall? = none) -> List<Gap>? {
   order = if @is_far_to_near { focuses.reversed() } else { copy focuses }
-  shots = scenes.shoot_columns(order, @noise, 192, @seed)
+  var shots = scenes.shoot_columns(order, @noise, 192, @seed)
+  if wall is some(Wall { behind, size }) {
+    scenes.add_wall(edit shots, order, @noise, focuses[focuses.size - 1] + behind, 6 * size)
+  }
+
   found = try merge.find_gaps(Survey.of(rig.job_of(shots, 4, 2)))
   if not @is_far_to_near { return found }
   found.reversed().map(gap => Gap { ..gap, slot: shots.size - gap.slot })
@@ -89,14 +98,16 @@ fn Session.slots(self, focuses: [Int]) -> List<Size>? {
   @gaps(focuses).map(gaps => gaps.map(gap => gap.slot))
 }
 
-// There has to be a warning, and each has to name this slot. One that says it's a guess may be on
-// the other side of a shot, as NOTES.md allows.
+// A gap that says it's a guess may be on the other side of a shot, as NOTES.md allows.
+fn Gap.may_be_at(self, slot: Size) -> Bool {
+  @slot == slot or (@is_guess and (@slot - slot).abs() == 1)
+}
+
+// There has to be a warning, and each has to name this slot.
 fn Session.expect_gap(self, focuses: [Int], slot: Size) {
   found = @gaps(focuses) else panic("the slope changes with focus")
   expect not found.is_empty()
-  for gap in found {
-    expect gap.slot == slot or (gap.is_guess and (gap.slot - slot).abs() == 1)
-  }
+  for gap in found { expect gap.may_be_at(slot) }
 }
 
 test "a stack whose shots overlap gets no warning" (session: Session) {
@@ -121,6 +132,21 @@ test "a slice that's left off an end is named, and nothing else is" (
 ) {
   set_time_limit(120s)
   expect session.slots(session.sweep(start, 1)) == some([0])
+}
+
+// This blurs a band that's at least a tile wide by 4 pixels or more.
+type WideSkip = Int where 200 <= it < 320
+
+test "a skipped slice is named however much of the frame a wall fills, and however soft that is" (
+  session: Session,
+  skip: WideSkip,
+  wall: Wall,
+) {
+  set_time_limit(120s)
+  start = random.new(session.seed).below(scenes.slope.width - skip)
+  (near, far) = (session.sweep(start, -1), session.sweep(start + skip, 1))
+  found = session.gaps(near + far, wall) else panic("the slope changes with focus")
+  expect found.any(gap => gap.may_be_at(near.size))
 }
 
 // Its soft tiles are in one column, and all favor the first shot.
