@@ -51,13 +51,28 @@ pub fn judge(take findings: List<Finding>) -> List<Verdict> {
     if not is_halo { verdicts.push(verdict) }
   }
 
-  // This still finds a sharp tile if most of the subject is soft.
-  ranked = verdicts.map(verdict => verdict.crispness).sorted_by(crispness => crispness)
-  sharp = ranked.get(ranked.size * 4 / 5) else return []
+  if verdicts.is_empty() { return [] }
+  sharp = sharp_crispness(verdicts)
   limit = edge_crispness.clamp(very_soft_share * sharp, soft_share * sharp)
   for edit verdict in verdicts { verdict.is_soft = verdict.crispness < limit }
 
   verdicts
+}
+
+// How crisp the stack's sharp parts are. A soft background can outnumber their tiles, but it's at
+// its best in only a shot or two. So the tiles are also ranked shot by shot.
+fn sharp_crispness(verdicts: [Verdict]) -> F64 {
+  by_shot = verdicts.group_by(verdict => verdict.best).map((_, tiles) => among_crispest(tiles))
+  max(among_crispest(verdicts), by_shot.sorted_by(crispness => crispness)[by_shot.size / 2])
+}
+
+// This still finds a sharp tile if most of them are soft.
+fn among_crispest(verdicts: [Verdict]) -> F64 {
+  require verdicts.size > 0
+
+  verdicts
+    .map(verdict => verdict.crispness)
+    .sorted_by(crispness => crispness)[verdicts.size * 4 / 5]
 }
 
 // The columns and rows of the tiles that touch this one, if there's no edge in the way.
