@@ -149,6 +149,12 @@ test "a skipped slice is named however much of the frame a wall fills, and howev
   expect found.any(gap => gap.may_be_at(near.size))
 }
 
+test "a soft wall isn't put between the last two shots because there's a gap before them" {
+  session = Session { noise: 2, is_far_to_near: each(false, true), seed: 189_547 }
+  found = session.gaps([21, 69, 355, 421], Wall { behind: 147, size: 1 })
+  expect found.map(gaps => gaps.map(gap => gap.slot)) == some([2, 4])
+}
+
 // Its soft tiles are in one column, and all favor the first shot.
 test "a narrow gap beside an end shot may be put on its other side, but only as a guess" {
   session = Session { noise: 0, is_far_to_near: false, seed: 9 }
