@@ -147,6 +147,9 @@ test "a skipped slice is named however much of the frame a wall fills, and howev
   (near, far) = (session.sweep(start, -1), session.sweep(start + skip, 1))
   found = session.gaps(near + far, wall) else panic("the slope changes with focus")
   expect found.any(gap => gap.may_be_at(near.size))
+
+  // The only other warning may be for the wall.
+  expect found.all(gap => gap.may_be_at(near.size) or gap.may_be_at(near.size + far.size))
 }
 
 test "a soft wall isn't put between the last two shots because there's a gap before them" {
