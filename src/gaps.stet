@@ -15,6 +15,9 @@ const midway_share = 0.9
 // With this share, a tile is taken to be between the two even if no other tile agrees.
 const tied_share = 0.95
 
+// Two shots may overlap if a tile that's crisp in one has this share of its detail in the other.
+const close_share = 0.65
+
 // It takes this many tiles to show anything, since one or two may just be odd.
 const min_tiles = 3
 
@@ -68,22 +71,38 @@ fn share(verdict: Verdict, shot: Size) -> F64 {
   verdict.strengths[shot] / verdict.strengths[verdict.best]
 }
 
+// How many tiles favor the shot on each side of a slot.
+data Sides { before: Int = 0, after: Int = 0 }
+
+fn Sides.add(edit self, verdict: Verdict, slot: Size) {
+  if verdict.best < slot { @before += 1 } else { @after += 1 }
+}
+
+fn Sides.fewer(self) -> Int { min(@before, @after) }
+
 fn examine(slot: Size, judged: [Verdict], soft_bests: Map<(Size, Size), Size>) -> Slot {
-  var crisp = 0, soft_before = 0, soft_after = 0
+  var crisp = 0, are_close = false, soft = Sides {}, soft_midway = Sides {}
   for verdict in judged {
     other = shot_across(verdict, slot) else continue
     is_midway = share(verdict, other) >= midway_share
     if not verdict.is_soft {
       crisp += Int(is_midway)
+      if share(verdict, other) >= close_share { are_close = true }
     } else if is_midway or soft_neighbors(verdict, soft_bests).has(other) {
-      if verdict.best < slot { soft_before += 1 } else { soft_after += 1 }
+      soft.add(verdict, slot)
+      if is_midway { soft_midway.add(verdict, slot) }
     }
   }
 
   // Something far outside the two shots is about equally blurred in both too, but apart from
   // strays, it favors the same one.
-  favors_both = soft_before > 0 and soft_after > 0 and not has_only_strays(slot, judged)
-  if favors_both and 3 * (soft_before + soft_after) >= crisp { return :open }
+  favors_both = soft.fewer() > 0 and not has_only_strays(slot, judged)
+  if favors_both and 3 * (soft.before + soft.after) >= crisp {
+    // Tiles also touch where a subject's outline crosses its background, and those may be on the
+    // outer sides of the two shots.
+    return if are_close and soft_midway.fewer() < min_tiles { :unknown } else { :open }
+  }
+
   if crisp >= min_tiles { :covered } else { :unknown }
 }
 
