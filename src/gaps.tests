@@ -41,6 +41,13 @@ test "a stack that starts late or stops early needs a shot at that end" {
   expect slots_of([0, 1, 2, 3, 4]) == some([5])
 }
 
+test "a stack that stops early needs a shot at that end, even if its last is there twice" {
+  (shots, is_retaken) = (scenes.shoot([0, 1, 2, 3, 4, 4], 2), each(false, true))
+  repeated = shots[..5] + [shots[4 + Int(is_retaken)]]
+  found = merge.find_gaps(Survey.of(rig.job_of(repeated, 4, 2)))
+  expect found.map(gaps => gaps.map(gap => gap.slot)) == some([6])
+}
+
 test "two shots that are far apart need one between them" { expect slots_of([0, 7]) == some([1]) }
 
 test "one shot, or one focus, says nothing about gaps" {
