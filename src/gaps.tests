@@ -1,13 +1,14 @@
 import random
 import ./merge
+import ./picture { Picture }
 import ./rig
 import ./scenes
 import ./stack { Survey }
 import ./tiles { Reading, Tile }
 
-fn gaps_of(depths: [Int], noise: Int) -> List<Gap>? {
-  merge.find_gaps(Survey.of(rig.job_of(scenes.shoot(depths, noise), 4, 2)))
-}
+fn gaps_in(shots: [Picture]) -> List<Gap>? { merge.find_gaps(Survey.of(rig.job_of(shots, 4, 2))) }
+
+fn gaps_of(depths: [Int], noise: Int) -> List<Gap>? { gaps_in(scenes.shoot(depths, noise)) }
 
 fn find_among(tiles: [Tile], shot_count: Size) -> List<Gap>? {
   find(verdicts.judge(tiles.map(verdicts.examine)), shot_count)
@@ -44,7 +45,7 @@ test "a stack that starts late or stops early needs a shot at that end" {
 test "a stack that stops early needs a shot at that end, even if its last is there twice" {
   (shots, is_retaken) = (scenes.shoot([0, 1, 2, 3, 4, 4], 2), each(false, true))
   repeated = shots[..5] + [shots[4 + Int(is_retaken)]]
-  found = merge.find_gaps(Survey.of(rig.job_of(repeated, 4, 2)))
+  found = gaps_in(repeated)
   expect found.map(gaps => gaps.map(gap => gap.slot)) == some([6])
 }
 
@@ -59,7 +60,7 @@ test "a skipped slice is named in a small subject before a large, soft wall" {
   focuses: List<Int> = [0, 64, 128, 320, 384, 448]
   var shots = scenes.shoot_columns(focuses, 2, 96, 1)
   scenes.add_wall(edit shots, focuses, 2, 560, 24)
-  found = merge.find_gaps(Survey.of(rig.job_of(shots, 4, 2)))
+  found = gaps_in(shots)
   expect found.map(gaps => gaps.map(gap => gap.slot)) == some([3, 6])
 }
 
@@ -88,15 +89,20 @@ fn Session.sweep(self, start: Int, direction: Int) -> List<Int> {
   focuses.sorted()
 }
 
-// The slots are counted from the near end, whichever way the shots are taken.
-fn Session.gaps(self, focuses: [Int], wall: Wall? = none) -> List<Gap>? {
+// The slots are counted from the near end, whichever way the shots are taken. A shot at the same
+// focus as the one before it has `retake_percent` of its brightness.
+fn Session.gaps(self, focuses: [Int], wall: Wall? = none, retake_percent: Int = 100) -> List<Gap>? {
   order = if @is_far_to_near { focuses.reversed() } else { copy focuses }
   var shots = scenes.shoot_columns(order, @noise, 192, @seed)
   if wall is some(Wall { behind, size }) {
     scenes.add_wall(edit shots, order, @noise, focuses[focuses.size - 1] + behind, 6 * size)
   }
 
-  found = try merge.find_gaps(Survey.of(rig.job_of(shots, 4, 2)))
+  for k in 1..shots.size {
+    if order[k] == order[k - 1] { shots[k] = scenes.dimmed(shots[k], retake_percent) }
+  }
+
+  found = try gaps_in(shots)
   if not @is_far_to_near { return found }
   found.reversed().map(gap => Gap { ..gap, slot: shots.size - gap.slot })
 }
@@ -163,6 +169,38 @@ test "a soft wall isn't put between the last two shots because there's a gap bef
   session = Session { noise: 2, is_far_to_near: each(false, true), seed: 189_547 }
   found = session.gaps([21, 69, 355, 421], Wall { behind: 147, size: 1 })
   expect found.map(gaps => gaps.map(gap => gap.slot)) == some([2, 4])
+}
+
+test "copies of the shots change nothing in the advice but the numbering" (
+  noise: Noise,
+  seed: u32,
+) {
+  set_time_limit(120s)
+  var rng = random.new(seed)
+  focuses = List.filled_by(1 + rng.below(6), _ => rng.below(scenes.slope.width)).sorted()
+  (shots, copies) =
+    (scenes.shoot_columns(focuses, noise, 96, seed), focuses.map(_ => 1 + rng.below(3)))
+  copied = List.filled_by(shots.size, k => List.filled(copies[k], shots[k])).flatten()
+  expected =
+    gaps_in(shots).map(gaps => gaps.map(gap => Gap { ..gap, slot: copies[..gap.slot].sum() }))
+  expect gaps_in(copied) == expected
+}
+
+// A retake that's much darker than this is left out.
+type RetakePercent = Int where 85 <= it <= 100
+
+test "a missing slice is named, and nothing else is, if the shots beside it were retaken" (
+  session: Session,
+  skip: WideSkip,
+  is_at_end: Bool,
+  percent: RetakePercent,
+) {
+  set_time_limit(120s)
+  start = 100 + random.new(session.seed).below(scenes.slope.width - 100 - skip)
+  near = session.sweep(start, -1) + [start]
+  far: List<Int> = if is_at_end { [] } else { session.sweep(start + skip, 1) + [start + skip] }
+  found = session.gaps(near + far.sorted(), retake_percent: percent)
+  expect found is some(gaps) and not gaps.is_empty() and gaps.all(gap => gap.may_be_at(near.size))
 }
 
 // Its soft tiles are in one column, and all favor the first shot.
