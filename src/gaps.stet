@@ -5,7 +5,7 @@
 // If those are crisp then the two shots overlap, and if they're soft then there's a gap.
 
 import ./tiles { tile_size }
-import ./verdicts { Verdict, neighbors }
+import ./verdicts { Verdict, min_tiles, neighbors }
 
 // A tile is midway between two shots if the weaker has this share of the stronger one's detail. In
 // a narrow gap no tile may be, so two soft tiles that touch also count, if each favors one of the
@@ -17,9 +17,6 @@ const tied_share = 0.95
 
 // Two shots may overlap if a tile that's crisp in one has this share of its detail in the other.
 const close_share = 0.65
-
-// It takes this many tiles to show anything, since one or two may just be odd.
-const min_tiles = 3
 
 // In pixels. `right` and `bottom` are the last ones inside.
 pub data Area { left: Int, top: Int, right: Int, bottom: Int }
@@ -67,10 +64,6 @@ fn shot_across(verdict: Verdict, slot: Size) -> Size? {
   if slot == verdict.best + 1 and slot < verdict.strengths.size { slot } else { none }
 }
 
-fn share(verdict: Verdict, shot: Size) -> F64 {
-  verdict.strengths[shot] / verdict.strengths[verdict.best]
-}
-
 // How many tiles favor the shot on each side of a slot.
 data Sides { before: Int = 0, after: Int = 0 }
 
@@ -84,10 +77,10 @@ fn examine(slot: Size, judged: [Verdict], soft_bests: Map<(Size, Size), Size>) -
   var crisp = 0, are_close = false, soft = Sides {}, soft_midway = Sides {}
   for verdict in judged {
     other = shot_across(verdict, slot) else continue
-    is_midway = share(verdict, other) >= midway_share
+    is_midway = verdict.share(other) >= midway_share
     if not verdict.is_soft {
       crisp += Int(is_midway)
-      if share(verdict, other) >= close_share { are_close = true }
+      if verdict.share(other) >= close_share { are_close = true }
     } else if is_midway or soft_neighbors(verdict, soft_bests).has(other) {
       soft.add(verdict, slot)
       if is_midway { soft_midway.add(verdict, slot) }
@@ -141,7 +134,7 @@ fn place(verdict: Verdict, slots: [Slot]) -> Placed? {
 // that has evidence for it, and above one that has none.
 fn likelihood(verdict: Verdict, slot: Size, slots: [Slot]) -> (Int, F64) {
   other = shot_across(verdict, slot) else return (1, 0.0)
-  closeness = share(verdict, other)
+  closeness = verdict.share(other)
   if slots[slot] is :open { return (3, closeness) }
 
   // With only two shots, a tile that's midway doesn't change with focus, so none is ever seen.

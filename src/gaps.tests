@@ -199,8 +199,15 @@ test "a missing slice is named, and nothing else is, if the shots beside it were
   start = 100 + random.new(session.seed).below(scenes.slope.width - 100 - skip)
   near = session.sweep(start, -1) + [start]
   far: List<Int> = if is_at_end { [] } else { session.sweep(start + skip, 1) + [start + skip] }
-  found = session.gaps(near + far.sorted(), retake_percent: percent)
-  expect found is some(gaps) and not gaps.is_empty() and gaps.all(gap => gap.may_be_at(near.size))
+  focuses = near + far.sorted()
+  found = session.gaps(focuses, retake_percent: percent) else panic("the slope changes with focus")
+  expect not found.is_empty()
+
+  // A guess may be on the other side of both tries at a focus, but no gap is between them.
+  for gap in found {
+    expect focuses.get(gap.slot - 1) != focuses.get(gap.slot)
+    expect Gap { ..gap, slot: Set.of(focuses[..gap.slot]).size }.may_be_at(Set.of(near).size)
+  }
 }
 
 // Its soft tiles are in one column, and all favor the first shot.

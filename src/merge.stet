@@ -6,10 +6,12 @@ import cores
 import file_changes { Writer }
 import parallel
 import ./choices { confident_choice }
+import ./contest { Shot }
 import ./frame_map
 import ./gaps { Gap }
 import ./png { Chunk, Joiner }
 import ./render
+import ./retakes
 import ./schedule { Schedule }
 import ./shot_files { BadShot }
 import ./source { Unusable }
@@ -17,7 +19,7 @@ import ./stack { Job, Survey }
 import ./tiles { Tile }
 import ./vote { Winners }
 import ./window { Radius, Rows }
-import ./verdicts
+import ./verdicts { Verdict }
 
 // The map numbers the shots among all the files, but a gap's slot counts only the good ones.
 pub data Plan { job: Job, survey: Survey, winners: Winners, display: List<Chunk>, gaps: List<Gap>? }
@@ -47,14 +49,24 @@ fn refusal(files: [cli.File], job: Job, fault: Unusable) -> BadShot {
   shot_files.changed(files[fault.shot])
 }
 
+// Only one shot at each focus counts, and a gap comes after all of them.
 pub fn find_gaps(survey: Survey) -> List<Gap>? {
-  columns = survey.tiles[0].columns
-  findings = parallel.filled_by(survey.tiles[0].count(), tile => {
-    readings = survey.good_shots.map(shot => survey.tiles[shot].reading(tile))
-    verdicts.examine(Tile { column: tile % columns, row: tile / columns, readings })
-  })
+  shots = survey.good_shots
+  judged = judge_tiles(survey, shots)
+  focuses = retakes.focuses(judged, shots.map(shot => F64(survey.lights[shot].sum)))
+  if focuses.size == shots.size { return gaps.find(judged, shots.size) }
 
-  gaps.find(verdicts.judge(findings), survey.good_shots.size)
+  chosen = focuses.map(focus => shots[focus.chosen])
+  found = try gaps.find(judge_tiles(survey, chosen), chosen.size)
+  found.map(gap => Gap { ..gap, slot: focuses.get(gap.slot)?.first else shots.size })
+}
+
+fn judge_tiles(survey: Survey, shots: [Shot]) -> List<Verdict> {
+  columns = survey.tiles[0].columns
+  verdicts.judge(parallel.filled_by(survey.tiles[0].count(), tile => {
+    readings = shots.map(shot => survey.tiles[shot].reading(tile))
+    verdicts.examine(Tile { column: tile % columns, row: tile / columns, readings })
+  }))
 }
 
 // A band of each file.

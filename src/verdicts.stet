@@ -16,6 +16,9 @@ const very_soft_share = 0.3
 // A tile with less than this share of a neighbor's coarse detail may only hold its blur.
 const halo_share = 0.4
 
+// It takes this many tiles to show anything, since one or two may just be odd.
+pub const min_tiles = 3
+
 // `strengths` has the tile's detail in each shot, at both scales together.
 pub data Verdict {
   column: Size,
@@ -25,6 +28,9 @@ pub data Verdict {
   crispness: F64,
   is_soft: Bool = false,
 }
+
+// The tile's detail in a shot, as a share of that in its best.
+pub fn Verdict.share(self, shot: Size) -> F64 { @strengths[shot] / @strengths[@best] }
 
 // What a tile shows by itself. `coarsest` is the most coarse detail that it has in any shot.
 pub type Finding { column: Size, row: Size, coarsest: F64, verdict: Verdict? }
