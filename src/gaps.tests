@@ -254,12 +254,25 @@ test "a smooth surface is only taken for a gap if the shots aren't seen to overl
     == some([Gap { slot: 2, is_guess: true, soft_pixels: 4096, bounds }])
 }
 
-// Two soft patches touch between each pair of shots. The last patch is crisp in one of those gaps.
+// Two soft patches touch between each pair of shots, and there's a crisp one at each shot.
+fn gaps_throughout() -> List<Tile> {
+  soft = List.filled_by(8, k => patch(2 * k, F64(k / 2) + [0.35, 0.65][k % 2], 0.1))
+  (soft + List.filled_by(5, k => patch(20 + 3 * k, F64(k), 0.5))).flatten()
+}
+
 test "a gap isn't lost among the gaps on either side, even if its shots may overlap" {
-  soft = List.filled_by(8, k => patch(2 * k, F64(k / 2) + [0.35, 0.65][k % 2], 0.1)).flatten()
-  crisp = List.filled_by(5, k => patch(20 + 3 * k, F64(k), 0.5)).flatten()
-  tiles = soft + crisp + patch(40, 1.3, 0.5)
-  expect find_among(tiles, 5).map(gaps => gaps.map(gap => gap.slot)) == some([1, 2, 3, 4])
+  found = find_among(gaps_throughout() + patch(40, 1.3, 0.5), 5)
+  expect found.map(gaps => gaps.map(gap => gap.slot)) == some([1, 2, 3, 4])
+}
+
+test "every step that's too wide is named, whichever of them have a crisp patch inside" {
+  var tiles = gaps_throughout()
+  for k in 0..4 {
+    if each(false, true) { tiles.append(patch(40 + 3 * k, F64(k) + 0.3, 0.5)) }
+  }
+
+  found = find_among(tiles, 5) else panic("the patches change with focus")
+  for slot in 1..=4 { expect found.any(gap => gap.slot == slot) }
 }
 
 test "a soft tile or two isn't a gap" {
