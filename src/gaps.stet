@@ -28,8 +28,9 @@ pub data Gap {
   bounds: Area,
 }
 
-// What the tiles that are midway across a slot show.
-type Slot = covered | open | unknown
+// What the tiles that are midway across a slot show. A doubtful one looks open, but its shots may
+// overlap.
+type Slot = covered | open | doubtful | unknown
 
 // A soft tile, and the slot that its focus lies in.
 data Placed { verdict: Verdict, slot: Size, is_sure: Bool }
@@ -93,7 +94,7 @@ fn examine(slot: Size, judged: [Verdict], soft_bests: Map<(Size, Size), Size>) -
   if favors_both and 3 * (soft.before + soft.after) >= crisp {
     // Tiles also touch where a subject's outline crosses its background, and those may be on the
     // outer sides of the two shots.
-    return if are_close and soft_midway.fewer() < min_tiles { :unknown } else { :open }
+    return if are_close and soft_midway.fewer() < min_tiles { :doubtful } else { :open }
   }
 
   if crisp >= min_tiles { :covered } else { :unknown }
@@ -135,7 +136,10 @@ fn place(verdict: Verdict, slots: [Slot]) -> Placed? {
 fn likelihood(verdict: Verdict, slot: Size, slots: [Slot]) -> (Int, F64) {
   other = shot_across(verdict, slot) else return (1, 0.0)
   closeness = verdict.share(other)
-  if slots[slot] is :open { return (3, closeness) }
+  has_end_beside = verdict.best == 0 or verdict.best == verdict.strengths.size - 1
+  if slots[slot] is :open or (slots[slot] is :doubtful and not has_end_beside) {
+    return (3, closeness)
+  }
 
   // With only two shots, a tile that's midway doesn't change with focus, so none is ever seen.
   is_between = closeness >= tied_share or verdict.strengths.size == 2
