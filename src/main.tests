@@ -385,6 +385,12 @@ test "failed shots change nothing but the numbering, wherever they are" (
   expect_no_harm(good, [first] + others)
 }
 
+test "a black shot doesn't bring a weakly lit one back in" with scenarios {
+  shots = scenes.shoot([0, 2, 4, 6], 2)
+  uneven = List.filled_by(4, k => scenes.dimmed(shots[k], [100, 90, 100, 75][k]))
+  expect_no_harm(uneven, [Misfire { source: 0, place: 4, percent: 0 }])
+}
+
 type SpotSide = Int where 3 <= it <= 12
 type Blur = Int where 0 <= it <= 8
 type Blurs = List<Blur> where 1 <= it.size <= 6
