@@ -50,6 +50,11 @@ pub fn good_shots(lights: [Light]) -> List<Shot> {
     2 * lights.count(other => outshines(other, lights[shot])) <= lights.size
   }
 
+  // However many were left out, no shot is used that's dark beside most of the others that are.
+  claim every shot in result {
+    2 * result.count(other => is_dark_beside(lights[shot], lights[other])) <= result.size
+  }
+
   // Blur lowers the squares of linear samples, so beside their median a sharp but dark shot could
   // pass.
   usual = Light {
@@ -120,6 +125,10 @@ spec fn is_evenly_lit(lights: [Light]) -> Bool {
 spec fn is_well_lit(light: Light, lights: [Light]) -> Bool {
   (every other in lights { 5 * light.sum >= 4 * other.sum })
     or (every other in lights { 25 * light.squares >= 16 * other.squares })
+}
+
+spec fn is_dark_beside(light: Light, other: Light) -> Bool {
+  5 * light.sum < 4 * other.sum and 25 * light.squares < 16 * other.squares
 }
 
 spec fn outshines(good: Light, failed: Light) -> Bool {

@@ -1,3 +1,5 @@
+import random
+
 // Shots that each have one shade all over.
 fn flat(shades: [u8]) -> List<Light> {
   shades.map(shade => Light { sum: shade, squares: u64(shade) * shade })
@@ -24,4 +26,24 @@ test "a shot whose light is only gathered in fewer pixels isn't dark" {
   spread = Light { sum: 400, squares: 10_000 }
   expect good_shots([spread, Light { sum: 100, squares: 6400 }, spread]) == [0, 1, 2]
   expect good_shots([spread, Light { sum: 100, squares: 6399 }, spread]) == [0, 2]
+}
+
+type Count = Int where 1 <= it <= 12
+
+test "taking a dark shot off the list doesn't change which others are kept" (
+  count: Count,
+  seed: u32,
+) {
+  var rng = random.new(seed)
+  lights = List.filled_by(count, _ => {
+    sum = rng.below(101)
+    Light { sum: u64(sum), squares: u64(sum * sum + rng.below(2000)) }
+  })
+
+  kept = good_shots(lights)
+  for dark in 0..count {
+    if kept.has(Shot(dark)) { continue }
+    rest = lights[..dark] + lights[dark + 1..]
+    expect good_shots(rest).map(shot => rest[shot]) == kept.map(shot => lights[shot])
+  }
 }
