@@ -23,8 +23,8 @@ pub fn Light.add(edit self, other: Light) {
 pub fn good_shots(lights: [Light]) -> List<Shot> {
   require lights.size > 0
 
-  // There's always something left to merge.
-  claim result.size > 0
+  // There's always something left to merge, and it's at least half of the shots.
+  claim result.size > 0 and 2 * result.size >= lights.size
 
   // An evenly lit stack keeps every shot, however dim it is.
   claim if is_evenly_lit(lights) { result.size == lights.size }
@@ -38,9 +38,9 @@ pub fn good_shots(lights: [Light]) -> List<Shot> {
     if is_well_lit(light, lights) { is_among(shot, result) }
   }
 
-  // So is one that has 80% of the mean of most of the shots, however bright the rest are.
+  // So is one that has 80% of the mean of most of the shots that are used.
   claim every shot, light in lights {
-    if 2 * lights.count(other => 5 * light.sum >= 4 * other.sum) > lights.size {
+    if 2 * lights_of(result, lights).count(other => 5 * light.sum >= 4 * other.sum) > result.size {
       is_among(shot, result)
     }
   }
@@ -50,38 +50,120 @@ pub fn good_shots(lights: [Light]) -> List<Shot> {
     2 * lights.count(other => outshines(other, lights[shot])) <= lights.size
   }
 
-  // However many were left out, no shot is used that's dark beside most of the others that are.
-  claim every shot in result {
-    2 * result.count(other => is_dark_beside(lights[shot], lights[other])) <= result.size
+  // If most shots are well lit, none is used that's dark beside most of the others that are used.
+  claim if is_mostly_lit(lights) {
+    every shot in result {
+      2 * lights_of(result, lights).count(other => is_dark_beside(lights[shot], other))
+        <= result.size
+    }
   }
 
   // Blur lowers the squares of linear samples, so beside their median a sharp but dark shot could
   // pass.
-  usual = Light {
+  overall = Light {
     sum: median(lights.map(light => light.sum)),
     squares: lights.map(light => light.squares).max() else panic("there's at least one shot"),
   }
 
   // Two majorities overlap, so if most shots outshine one, then so does one at or below the median.
-  prove 2 * lights.count(other => other.sum <= usual.sum) > lights.size
+  prove 2 * lights.count(other => other.sum <= overall.sum) > lights.size
   prove every light in lights {
-    if 2 * lights.count(other => outshines(other, light)) > lights.size { is_dark(light, usual) }
+    if 2 * lights.count(other => outshines(other, light)) > lights.size { is_dark(light, overall) }
   }
 
-  // Likewise, if it's nearly as bright as most, then one of those is at or above the median.
-  prove 2 * lights.count(other => other.sum >= usual.sum) >= lights.size
+  usual = among_good(lights, overall)
+  shots = shots_not_dark(lights, usual)
+
   prove every light in lights {
-    if 2 * lights.count(other => 5 * light.sum >= 4 * other.sum) > lights.size {
+    if is_well_lit(light, lights) { not is_dark(light, usual) }
+  }
+
+  prove if is_evenly_lit(lights) {
+    every light in lights { not is_dark(light, usual) }
+  }
+
+  // The same goes for the shots that are used.
+  spec used = lights_of(shots, lights)
+  prove 2 * used.count(other => other.sum >= usual.sum) >= shots.size
+  prove every light in lights {
+    if 2 * used.count(other => 5 * light.sum >= 4 * other.sum) > shots.size {
       not is_dark(light, usual)
     }
+  } by {
+    near_most_is_not_dark(light, used, usual)
   }
 
-  shots_not_dark(lights, usual)
+  prove every shot in shots {
+    if is_mostly_lit(lights) {
+      2 * used.count(other => is_dark_beside(lights[shot], other)) <= shots.size
+    }
+  } by {
+    prove every other in used { other.squares <= usual.squares }
+    dark_beside_most_is_dark(lights[shot], used, usual)
+  }
+
+  shots
+}
+
+proof fn near_most_is_not_dark(light: Light, used: [Light], usual: Light) {
+  require 2 * used.count(other => other.sum >= usual.sum) >= used.size
+  claim if 2 * used.count(other => 5 * light.sum >= 4 * other.sum) > used.size {
+    not is_dark(light, usual)
+  }
+}
+
+proof fn dark_beside_most_is_dark(light: Light, used: [Light], usual: Light) {
+  require every other in used { other.squares <= usual.squares }
+  claim if 2 * used.count(other => other.sum <= usual.sum) > used.size
+      and 2 * used.count(other => is_dark_beside(light, other)) > used.size {
+    is_dark(light, usual)
+  }
+}
+
+// Dark shots drag the median down. This raises it until it's that of the shots which it keeps, so
+// long as those are most of the stack.
+fn among_good(lights: [Light], overall: Light) -> Light {
+  proved require any light in lights { light.sum == overall.sum }
+  proved require 2 * lights.count(light => light.sum >= overall.sum) >= lights.size
+  claim result.sum >= overall.sum and result.squares == overall.squares
+  claim any light in lights { light.sum == result.sum }
+  claim 2 * kept_by(result, lights).size >= lights.size
+  claim 2 * kept_by(result, lights).count(light => light.sum >= result.sum)
+    >= kept_by(result, lights).size
+  claim if is_mostly_lit(lights) {
+    2 * kept_by(result, lights).count(light => light.sum <= result.sum)
+      > kept_by(result, lights).size
+  }
+
+  var usual = copy overall
+  loop {
+    invariant usual.sum >= overall.sum and usual.squares == overall.squares
+    invariant any light in lights { light.sum == usual.sum }
+    invariant 2 * lights.count(light => not is_dark(light, usual)) >= lights.size
+    invariant 2 * lights.count(light => light.sum >= usual.sum)
+      >= lights.count(light => not is_dark(light, usual))
+
+    good = lights.filter(light => not is_dark(light, usual))
+    raised = Light { ..usual, sum: median(good.map(light => light.sum)) }
+    if raised.sum <= usual.sum { return usual }
+
+    left = lights.count(light => not is_dark(light, raised))
+    prove any light in lights { light.sum == raised.sum }
+    prove lights.count(light => is_near_brightest(light, lights)) <= left
+    if 2 * left <= lights.size { return usual }
+
+    prove left <= good.size
+    prove 2 * good.count(light => light.sum >= raised.sum) >= good.size
+    prove good.count(light => light.sum >= raised.sum)
+      <= lights.count(light => light.sum >= raised.sum)
+    usual = raised
+  }
 }
 
 fn shots_not_dark(lights: [Light], usual: Light) -> List<Shot> {
   claim is_in_order(result)
   claim result.size == lights.count(light => not is_dark(light, usual))
+  claim lights_of(result, lights) == kept_by(usual, lights)
   claim every shot in result { shot < lights.size and not is_dark(lights[shot], usual) }
   claim every shot, light in lights { is_dark(light, usual) or is_among(shot, result) }
 
@@ -125,6 +207,22 @@ spec fn is_evenly_lit(lights: [Light]) -> Bool {
 spec fn is_well_lit(light: Light, lights: [Light]) -> Bool {
   (every other in lights { 5 * light.sum >= 4 * other.sum })
     or (every other in lights { 25 * light.squares >= 16 * other.squares })
+}
+
+spec fn is_near_brightest(light: Light, lights: [Light]) -> Bool {
+  every other in lights { 5 * light.sum >= 4 * other.sum }
+}
+
+spec fn is_mostly_lit(lights: [Light]) -> Bool {
+  2 * lights.count(light => is_near_brightest(light, lights)) > lights.size
+}
+
+spec fn lights_of(shots: [Shot], lights: [Light]) -> [Light] {
+  shots.map(shot => lights.get(shot) else Light {})
+}
+
+spec fn kept_by(usual: Light, lights: [Light]) -> [Light] {
+  lights.filter(light => not is_dark(light, usual))
 }
 
 spec fn is_dark_beside(light: Light, other: Light) -> Bool {

@@ -18,6 +18,11 @@ test "a few bright shots don't make the rest dark" {
   expect good_shots(flat([100, 250, 100, 0, 100])) == [0, 1, 2, 4]
 }
 
+test "the median isn't raised so far that most shots would be left out" {
+  expect good_shots(flat([100, 0, 75, 90, 100])) == [0, 3, 4]
+  expect good_shots(flat([100, 50, 50, 70, 70, 100, 100])) == [0, 3, 4, 5, 6]
+}
+
 test "a stack that's black throughout has no dark shot" {
   expect good_shots(flat([0, 0, 0])) == [0, 1, 2]
 }
@@ -30,13 +35,13 @@ test "a shot whose light is only gathered in fewer pixels isn't dark" {
 
 type Count = Int where 1 <= it <= 12
 
-test "taking a dark shot off the list doesn't change which others are kept" (
+test "if most shots are good, taking a dark one off the list leaves the same ones kept" (
   count: Count,
   seed: u32,
 ) {
   var rng = random.new(seed)
-  lights = List.filled_by(count, _ => {
-    sum = rng.below(101)
+  lights = List.filled_by(count, k => {
+    sum = if 2 * k <= count { 80 + rng.below(21) } else { rng.below(101) }
     Light { sum: u64(sum), squares: u64(sum * sum + rng.below(2000)) }
   })
 
