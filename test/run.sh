@@ -40,6 +40,13 @@ wait
 expect_text err 'it changed during the merge'
 test ! -e changed
 
+# This pipe is written once, as a converter would do.
+mkfifo once
+timeout 5 sh -c 'cat shot.pgm > once' &
+expect_exit 2 timeout 20 "$PROGRAM" -o piped once
+wait
+expect_text err 'a pipe'
+
 cat shot.pgm | expect_exit 2 "$PROGRAM" -o piped /dev/stdin
 expect_text err 'is a pipe'
 
