@@ -47,6 +47,15 @@ expect_exit 2 timeout 20 "$PROGRAM" -o piped once
 wait
 expect_text err 'a pipe'
 
+# Whatever isn't a file is refused by name, without waiting for it.
+mkfifo silent
+ln -s silent linked
+for name in silent linked /dev/null result; do
+  expect_exit 2 timeout 20 "$PROGRAM" -o piped shot.pgm "$name"
+  expect_text err "$name"
+done
+test ! -e piped
+
 cat shot.pgm | expect_exit 2 "$PROGRAM" -o piped /dev/stdin
 expect_text err 'is a pipe'
 
