@@ -172,8 +172,7 @@ fn merged_while_changing(shots: Str, name: Str, change: concurrent fn()) -> List
     if changed is none { break }
     picture = read_file_bytes("out{operation}/merged.png")
     if picture is none {
-      expect outcome
-        == refusal("{name}: it changed during the merge, or is a pipe, which can't be read twice")
+      expect outcome == refusal("{name}: it changed during the merge")
       expect read_file_bytes("out{operation}/map.pgm") is none
     } else {
       expect outcome.exit_code == 0

@@ -33,8 +33,8 @@ pub fn make_plan(files: [cli.File], radius: Radius, soften: Radius) -> Plan {
   has_png = sources.any(source => source.start is :in_png(_))
   schedule = Schedule.best(layout, radius, soften, files.size, has_png)
   job = Job { sources, layout, radius, soften, schedule }
-  survey = Survey.of(job) catch Unusable(fault) { fail refusal(files, job, fault) }
-  display = survey.display(job) catch Unusable(fault) { fail refusal(files, job, fault) }
+  survey = Survey.of(job) catch Unusable(fault) { fail refusal(files, fault) }
+  display = survey.display(job) catch Unusable(fault) { fail refusal(files, fault) }
 
   // Dark shots are checked too, since one may only have looked dark because it was changing.
   for shot, source in job.sources { shot_files.refuse_if_changed(files[shot], source.origin) }
@@ -44,8 +44,8 @@ pub fn make_plan(files: [cli.File], radius: Radius, soften: Radius) -> Plan {
 }
 
 // If no file is at fault now, the shot must have changed while it was read.
-fn refusal(files: [cli.File], job: Job, fault: Unusable) -> BadShot {
-  shot_files.refuse_first_bad(files, job.sources[..=fault.shot].map(source => source.origin))
+fn refusal(files: [cli.File], fault: Unusable) -> BadShot {
+  shot_files.refuse_first_bad(files[..=fault.shot])
   shot_files.changed(files[fault.shot])
 }
 
@@ -88,7 +88,7 @@ pub fn Plan.write(self, files: [cli.File], edit picture: Writer, edit map: Write
       add_and_sync(edit out.map, part.map)
     },
   ) catch Unusable(fault) {
-    fail refusal(files, @job, fault)
+    fail refusal(files, fault)
   }
 
   Outputs { picture: picture_out, map: map_out, joiner } = take outputs

@@ -5,8 +5,8 @@ import cli
 import io
 import ./picture { Unreadable }
 
-// A file is opened for each read, since a stack can have more shots than can be open at once. A
-// pipe has to be held, as it can't be read in parts.
+// A file is opened for each read, since a stack can have more shots than can be open at once. Tests
+// hold their shots in memory.
 pub type Origin = on_disk(file: cli.File, stat: io.Stat) | held(List<u8>)
 
 pub type Opened = file(io.File) | bytes([u8])

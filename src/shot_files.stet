@@ -17,7 +17,7 @@ pub fn open(files: [cli.File]) -> List<Source> {
   var sources = List<Source>()
   for file in files {
     origin = origin_of(file) catch error {
-      refuse_first_bad(files, sources.map(source => source.origin))
+      refuse_first_bad(files[..sources.size])
       fail error
     }
 
@@ -25,7 +25,7 @@ pub fn open(files: [cli.File]) -> List<Source> {
     if opened is some(source) and source.layout == (sources.first()?.layout else source.layout) {
       sources.push(source)
     } else {
-      refuse_first_bad(files, sources.map(source => source.origin) + [origin])
+      refuse_first_bad(files[..=sources.size])
       fail changed(file)
     }
   }
@@ -33,21 +33,26 @@ pub fn open(files: [cli.File]) -> List<Source> {
   sources
 }
 
+// It doesn't open the shot, since opening a pipe can wait for good.
 fn origin_of(file: cli.File) -> Origin {
-  if io.stat(file.path()) is some(stat) and stat.kind is :file {
-    :on_disk(file, stat)
-  } else {
-    :held(io.read(file.path()))
+  stat = io.stat(file.path()) else fail io.error(file.path(), :missing)
+  match stat.kind {
+    :file => :on_disk(file, stat)
+    :folder => fail io.error(file.path(), :is_folder)
+    else => fail BadShot {
+      name: file.text(),
+      problem: "it's a pipe or a device, which can't be read twice",
+    }
   }
 }
 
 // The merge reads the shots side by side, so the first fault that it meets may not be the first in
 // the stack, or even in its file. This reads the files whole and in order, and fails at that one.
-pub fn refuse_first_bad(files: [cli.File], origins: [Origin]) {
+pub fn refuse_first_bad(files: [cli.File]) {
   var first: Layout? = none
-  for batch in List.filled_by(origins.size, shot => shot).chunks(cores.count()) {
-    for k, checked in cores.map(batch, shot => check_whole(files[shot], origins[shot])) {
-      name = files[batch[k]].text()
+  for batch in files.chunks(cores.count()) {
+    for k, checked in cores.map(batch, file => check_whole(file)) {
+      name = batch[k].text()
       layout = match checked {
         :sound(found) => found
         :damaged(reason) => fail BadShot { name, problem: reason.message }
@@ -68,12 +73,8 @@ pub fn refuse_first_bad(files: [cli.File], origins: [Origin]) {
 type Checked = sound(Layout) | damaged(Unreadable) | unread(io.Error)
 
 // It mustn't fail, since that would cancel the reading of the earlier shots and hide their faults.
-fn check_whole(file: cli.File, origin: Origin) -> Checked {
-  bytes = match origin {
-    :held(held) => copy held
-    :on_disk(_, _) => io.read(file.path()) catch error { return :unread(error) }
-  }
-
+fn check_whole(file: cli.File) -> Checked {
+  bytes = io.read(file.path()) catch error { return :unread(error) }
   layout = layout_of(bytes) catch Unreadable(reason) { return :damaged(reason) }
   :sound(layout)
 }
@@ -86,19 +87,11 @@ fn layout_of(take bytes: List<u8>) -> Layout {
   }
 }
 
-// A pipe is read again, and a file has to have its old size and time.
+// The file has to have its old size and time.
 pub fn refuse_if_changed(file: cli.File, origin: Origin) {
-  is_same = match origin {
-    :on_disk(_, stat) => io.stat(file.path()) == stat
-    :held(bytes) => io.read(file.path()) == bytes
-  }
-
-  if not is_same { fail changed(file) }
+  if origin is :on_disk(_, stat) and io.stat(file.path()) != stat { fail changed(file) }
 }
 
 pub fn changed(file: cli.File) -> BadShot {
-  BadShot {
-    name: file.text(),
-    problem: "it changed during the merge, or is a pipe, which can't be read twice",
-  }
+  BadShot { name: file.text(), problem: "it changed during the merge" }
 }

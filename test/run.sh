@@ -27,19 +27,6 @@ ln -s result/nested/merged.png link.png
 expect_exit 2 "$PROGRAM" -o result/nested link.png
 expect_text err 'would overwrite'
 
-# This shot is a named pipe, which gives the second pass other pixels than the first. The writer waits
-# for the program to open the next pipe, since by then it has finished reading the first.
-mkfifo changing next
-timeout 60 sh -c "
-  cat shot.pgm > changing
-  cat shot.pgm > next
-  printf 'P5 2 1 255\\nzz' > changing
-" &
-expect_exit 2 env STET_CORES=1 "$PROGRAM" -o changed changing next
-wait
-expect_text err 'it changed during the merge'
-test ! -e changed
-
 # This pipe is written once, as a converter would do.
 mkfifo once
 timeout 5 sh -c 'cat shot.pgm > once' &
@@ -57,7 +44,7 @@ done
 test ! -e piped
 
 cat shot.pgm | expect_exit 2 "$PROGRAM" -o piped /dev/stdin
-expect_text err 'is a pipe'
+expect_text err 'a pipe'
 
 expect_exit 2 "$PROGRAM" -o result missing
 expect_text err 'no such file or folder'
