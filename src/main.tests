@@ -154,6 +154,14 @@ test "of two damaged shots, the first is named" with scenarios {
   })
 }
 
+test "a damaged shot is named before a later one that would be overwritten" with scenarios {
+  with_shots(() => {
+    write_damaged("first", :cut)
+    write_file("out/map.pgm", saved("near.png"))
+    expect run_command("-o out first out/map.pgm") == refusal("first: it's cut short")
+  })
+}
+
 // Runs a merge again and again, and changes the shot `name` just before each file operation in
 // turn. Returns the pictures that come out, with none for a refusal, and leaves out repeats.
 fn merged_while_changing(shots: Str, name: Str, change: concurrent fn()) -> List<List<u8>?> {
