@@ -125,16 +125,27 @@ test "a bad shot is refused by name, and nothing is written" with scenarios {
 // These are met at different times: on opening a shot, in its first rows, or after its last.
 table Damage | message: Str {
   missing    | "no such file or folder"
+  forbidden  | "access is denied"
+  a_result   | "the result would overwrite it"
   foreign    | "it isn't a PNG, or a binary PGM or PPM"
   mismatched | "it's 1x1, 8-bit gray, but the first shot is 40x4, 8-bit RGB"
   scrambled  | "its data is damaged"
   cut        | "it's cut short"
 }
 
+fn deny(path: Str) {
+  scenarios.main_host().edit_disk((edit disk) => disk.denied.push(path))
+}
+
 fn write_damaged(name: Str, damage: Damage) {
   good = saved("near.png")
   match damage {
     :missing => {}
+    :forbidden => {
+      write_file(name, good)
+      deny(name)
+    }
+    :a_result => write_file(name, good)
     :foreign => write_file(name, "hello")
     :mismatched => write_file(name, "P5 1 1 255\na")
     :scrambled => write_file(name, concat([good[..100], [~good[100]], good[101..]]))
@@ -144,11 +155,13 @@ fn write_damaged(name: Str, damage: Damage) {
 
 test "of two damaged shots, the first is named" with scenarios {
   with_shots(() => {
-    damage = each(Damage.all)
-    write_damaged("first", damage)
-    write_damaged("second", each(Damage.all))
-    name = if damage is :missing { "\"first\"" } else { "first" }
-    expect simulate(only: [], () => run_command("-o out near.png first second far.ppm"))
+    (damage, other) = (each(Damage.all), each(Damage.all))
+    first: Text = if damage is :a_result { "out/map.pgm" } else { "first" }
+    second: Text = if other is :a_result { "out/advice.txt" } else { "second" }
+    write_damaged(first, damage)
+    write_damaged(second, other)
+    name = if damage is :missing | :forbidden { "\"first\"" } else { first }
+    expect simulate(only: [], () => run_command("-o out near.png {first} {second} far.ppm"))
       == refusal("{name}: {damage.message}")
     expect read_file_bytes("out/merged.png") is none
   })
