@@ -26,20 +26,14 @@ const merged_name = "merged.png"
 const map_name = "map.pgm"
 const advice_name = "advice.txt"
 
-// A pattern such as *.png easily picks up an earlier run's result.
-fn refuse_overwriting(shots: [cli.File], folder: Path) {
-  for shot in shots {
-    for name in [merged_name, map_name, advice_name] {
-      if io.is_same_file(shot.path(), "{folder}/{name}") {
-        fail BadShot { name: shot.text(), problem: "the result would overwrite it" }
-      }
-    }
-  }
+// The files that saving would replace.
+fn earlier_results(folder: Path) -> List<io.Stat> {
+  [merged_name, map_name, advice_name].filter_map(name => io.stat("{folder}/{name}"))
 }
 
 fn plan_merge(options: Options) -> Plan {
-  refuse_overwriting(options.shots, options.out.path())
-  merge.make_plan(options.shots, options.radius, options.soften)
+  results = earlier_results(options.out.path())
+  merge.make_plan(options.shots, results, options.radius, options.soften)
 }
 
 fn save(folder: Path, plan: Plan, shots: [cli.File], advice: Str) {
@@ -60,7 +54,7 @@ fn refuse(bad: BadShot) -> u8 {
 
 fn main() -> u8 {
   // Nothing is written until the shots have been read through, and none is one of the results.
-  claim before save(_, _, _, _) { refuse_overwriting returned _ and merge.make_plan returned _ }
+  claim before save(_, _, _, _) { earlier_results returned _ and merge.make_plan returned _ }
   claim never uses files except [files.read, save]
 
   cores.use_huge_pages()

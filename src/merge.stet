@@ -4,6 +4,7 @@
 import cli
 import cores
 import file_changes { Writer }
+import io
 import parallel
 import ./choices { confident_choice }
 import ./contest { Shot }
@@ -24,11 +25,12 @@ import ./verdicts { Verdict }
 // The map numbers the shots among all the files, but a gap's slot counts only the good ones.
 pub data Plan { job: Job, survey: Survey, winners: Winners, display: List<Chunk>, gaps: List<Gap>? }
 
-// Reads and checks every shot.
-pub fn make_plan(files: [cli.File], radius: Radius, soften: Radius) -> Plan {
+// Reads and checks every shot. `results` has the files that saving would replace.
+pub fn make_plan(files: [cli.File], results: [io.Stat], radius: Radius, soften: Radius) -> Plan {
   require files.size > 0
+  claim if succeeds { shot_files.are_safe(result.job.sources, results) }
 
-  sources = shot_files.open(files)
+  sources = shot_files.open(files, results)
   layout = sources[0].layout
   has_png = sources.any(source => source.start is :in_png(_))
   schedule = Schedule.best(layout, radius, soften, files.size, has_png)

@@ -12,11 +12,20 @@ import ./source { Source }
 // Says which shot can't be used, and why.
 pub data BadShot { name: Text, problem: Text }
 
-// The sources all have the same layout.
-pub fn open(files: [cli.File]) -> List<Source> {
+// None of the shots is one of these files, under any name.
+pub spec fn are_safe(sources: [Source], results: [io.Stat]) -> Bool {
+  every source in sources {
+    source.origin is :on_disk(_, stat) and every other in results { not stat.is_same_file(other) }
+  }
+}
+
+// The sources all have the same layout. `results` has the files that saving would replace.
+pub fn open(files: [cli.File], results: [io.Stat]) -> List<Source> {
+  claim if succeeds { result.size == files.size and are_safe(result, results) }
+
   var sources = List<Source>()
   for file in files {
-    origin = origin_of(file) catch error {
+    origin = origin_of(file, results) catch error {
       refuse_first_bad(files[..sources.size])
       fail error
     }
@@ -34,8 +43,14 @@ pub fn open(files: [cli.File]) -> List<Source> {
 }
 
 // It doesn't open the shot, since opening a pipe can wait for good.
-fn origin_of(file: cli.File) -> Origin {
+fn origin_of(file: cli.File, results: [io.Stat]) -> Origin {
   stat = io.stat(file.path()) else fail io.error(file.path(), :missing)
+
+  // A pattern such as *.png easily picks up an earlier run's result.
+  if results.any(other => stat.is_same_file(other)) {
+    fail BadShot { name: file.text(), problem: "the result would overwrite it" }
+  }
+
   match stat.kind {
     :file => :on_disk(file, stat)
     :folder => fail io.error(file.path(), :is_folder)
