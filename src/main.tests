@@ -277,6 +277,14 @@ test "a result that can't be saved exits with 3" with scenarios {
   })
 }
 
+test "so does one that may not be looked at" with scenarios {
+  with_shots(() => {
+    write_file("out/map.pgm", "")
+    deny("out/map.pgm")
+    expect run_command("-o out near.png").exit_code == 3
+  })
+}
+
 // A subject above a plain backdrop. 1.pgm to 5.pgm are a complete stack, and dim.pgm is a failed
 // shot of it. near.pgm and far.pgm are another stack, which has a gap.
 const backdrop_shots = embed "../test/backdrop/"
