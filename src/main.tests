@@ -270,17 +270,21 @@ test "a wrong command line exits with 2" with scenarios {
   })
 }
 
-test "a result that can't be saved exits with 3" with scenarios {
+test "a result that can't be saved exits with 3, whatever is in the way" with scenarios {
   with_shots(() => {
-    write_file("out/merged.png/in-the-way", "")
-    expect run_command("-o out near.png").exit_code == 3
-  })
-}
+    path = "out/{each(merged_name, map_name, advice_name)}"
+    match each("folder", "forbidden file", "forbidden folder") {
+      "folder" => write_file("{path}/in-the-way", "")
+      "forbidden file" => {
+        write_file(path, "")
+        deny(path)
+      }
+      else => {
+        write_file(path, "")
+        deny("out")
+      }
+    }
 
-test "so does one that may not be looked at" with scenarios {
-  with_shots(() => {
-    write_file("out/map.pgm", "")
-    deny("out/map.pgm")
     expect run_command("-o out near.png").exit_code == 3
   })
 }
