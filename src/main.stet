@@ -31,11 +31,6 @@ fn earlier_results(folder: Path) -> List<io.Stat> {
   [merged_name, map_name, advice_name].filter_map(name => io.stat("{folder}/{name}"))
 }
 
-fn plan_merge(options: Options) -> Plan {
-  results = earlier_results(options.out.path())
-  merge.make_plan(options.shots, results, options.radius, options.soften)
-}
-
 fn save(folder: Path, plan: Plan, shots: [cli.File], advice: Str) {
   io.make_folders(folder)
   save_by_writer("{folder}/{map_name}", (edit map) => {
@@ -59,7 +54,8 @@ fn main() -> u8 {
 
   cores.use_huge_pages()
   options = cli.read<Options>("focusstack") catch e { return cli.report(e) }
-  plan = plan_merge(options) catch e {
+  results = earlier_results(options.out.path()) catch e { return io.report(3, "focusstack: {e}") }
+  plan = merge.make_plan(options.shots, results, options.radius, options.soften) catch e {
     return match e {
       BadShot(bad) => refuse(bad)
       io.Error(reason) => io.report(2, "focusstack: {reason}")
