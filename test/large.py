@@ -102,13 +102,17 @@ def check_first_damaged_shot_is_named():
     assert not os.path.exists("damaged")
 
 
-def check_video_is_not_read():
-    # A pattern such as shots/* can pick one up. This file is sparse, so it takes no room.
-    with open("clip.mov", "wb") as file:
-        file.write(b"\0\0\0\x14ftypqt  ")
-        file.truncate(1 << 30)
-    outcome = subprocess.run([os.environ["PROGRAM"], "-o", "video", "clip.mov"], capture_output=True)
-    assert outcome.returncode == 2 and b"clip.mov: it isn't a PNG" in outcome.stderr, outcome
+def check_other_files_are_not_read():
+    # A pattern such as shots/* can pick these up. They're sparse, so they take no room.
+    with open("tiny.pgm", "wb") as file:
+        file.write(b"P5 1 1 255\na")
+    for name, start in [("clip.mov", b"\0\0\0\x14ftypqt"), ("layers.tif", b"II*\0"), ("text.ppm", b"P3 ")]:
+        with open(name, "wb") as file:
+            file.write(start)
+            file.truncate(1 << 30)
+        for shots in [name], ["tiny.pgm", name]:
+            outcome = subprocess.run([os.environ["PROGRAM"], "-o", "other", *shots], capture_output=True)
+            assert outcome.returncode == 2 and f"{name}: it isn't a PNG".encode() in outcome.stderr, outcome
     peak_kb = resource.getrusage(resource.RUSAGE_CHILDREN).ru_maxrss
     assert peak_kb < 500_000, peak_kb
 
@@ -125,7 +129,7 @@ def check_most_shots():
     assert read("deep/map.pgm") == b"P5\n3 1\n65535\n" + b"\x80\x00" * 3
 
 
-check_video_is_not_read()  # first, since it goes by the most memory that any run has used
+check_other_files_are_not_read()  # first, since it goes by the most memory that any run has used
 check_large_shots()
 check_first_damaged_shot_is_named()
 check_most_shots()
