@@ -20,7 +20,7 @@ pub fn Reader.new(file: Opened, file_size: Size, take start: List<u8>) -> Reader
   // Comments can make the header any length.
   loop {
     (layout, header_size) = pnm.read_header(head, file_size) catch reason {
-      if head.size == file_size { fail reason }
+      if head.size == file_size or reason is :unknown_format { fail reason }
       head = file.first_bytes(min(16 * head.size + 256, file_size))
       continue
     }

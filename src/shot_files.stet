@@ -25,12 +25,11 @@ pub fn open(files: [cli.File], results: [io.Stat]) -> List<Source> {
 
   var sources = List<Source>()
   for file in files {
-    origin = origin_of(file, results) catch error {
+    opened = source_of(file, results) catch error {
       refuse_first_bad(files[..sources.size])
       fail error
     }
 
-    opened: Source? = some(Source.of(origin)) catch _ { none }
     if opened is some(source) and source.layout == (sources.first()?.layout else source.layout) {
       sources.push(source)
     } else {
@@ -40,6 +39,18 @@ pub fn open(files: [cli.File], results: [io.Stat]) -> List<Source> {
   }
 
   sources
+}
+
+// Returns none if it takes reading the whole file to say what's wrong.
+fn source_of(file: cli.File, results: [io.Stat]) -> Source? {
+  origin = origin_of(file, results)
+  some(Source.of(origin)) catch error {
+    if error is Unreadable(:unknown_format) {
+      fail BadShot { name: file.text(), problem: Unreadable.unknown_format.message }
+    }
+
+    none
+  }
 }
 
 // It doesn't open the shot, since opening a pipe can wait for good.
