@@ -1,8 +1,14 @@
 # Notes
 
 ## Open questions
-- Is 80% the right limit for a dark shot (see README.md)? The owner asked for one simple rule that covers black to 60%. Like the gap advice's thresholds, it needs trying on real stacks, above all of a small shiny subject on black.
-- Is a guess good enough for rule 5? A narrow gap whose tiles all favor one shot, or a very wide one in a small picture, can be placed on the wrong side of a shot. The advice then says that it's a guess, and the tests accept that.
+- **Should the command say which shots it left out as dark?** You asked for nothing new to be printed. But on a simulated shiny subject on black, with glints 20 times brighter than white, it left out the three sharpest of seven shots and said "No gap found." A message, or an option to keep every shot, would show that. Keeping any shot that has blown highlights would let some failed ones back in.
+- **Should dim 16-bit shots be scaled up before they're measured?** With 12-bit data in 16-bit files, over a third of a simulated picture came from the wrong shots, and a plain gap got "No gap found." Scaling would change the results for dim stacks, which you asked to keep.
+- **Should "No gap found." say how much was judged?** Tiles that look alike in every shot don't count, so it's also said of two close shots of a deep subject, and of a gap in a faint texture under heavy noise. Saying more would change the usual message.
+- Should shots with different color profiles or Exif orientations be refused? Today they're mixed without a word, under the first good shot's.
+- Should a transparent pixel lose to an opaque one? Today the edge of a transparent border that aligning left looks sharp, so the border gets into the picture even where another shot has the subject.
+- Should the three results be replaced together? Today a disk that fills up can leave a new picture beside the old map and advice, with exit code 3.
+- Is 80% the right limit for a dark shot (see README.md)? You asked for one simple rule that covers black to 60%. Like the gap advice's thresholds, it needs trying on real stacks.
+- Is a guess good enough for rule 5? A narrow gap whose tiles all favor one shot, a very wide one in a small picture, or one that touches a soft background can be placed on the wrong side of a shot. The advice then says that it's a guess, and the tests accept that.
 
 ## Rules that must always hold
 1. Away from a join, every pixel is copied exactly from the shot that the map names.
@@ -17,6 +23,7 @@
 ## Other rules
 - A gap is a patch whose sharpness changes with focus, but which even in its best shot is much softer than the sharp parts of the stack.
 - With an even number of shots, the median brightness is that of the brighter middle one. So of two shots, the darker can be left out.
+- Shots in a row at the same focus, or within about half a pixel of blur, count as one for the advice, so a gap is never between them. That takes three tiles that are sharp in them, unless they're exact copies.
 - A gap at an end of the stack is before the first good shot, or beyond the last.
 - A pixel is away from a join if the map names one shot for the whole square within `--soften` pixels of it.
 - The earlier shot wins a tie, in sharpness or in the vote.
@@ -26,7 +33,8 @@
 - A PGM or PPM shot's maximum has to be 255 or 65535.
 - merged.png also keeps the first good shot's print size, Exif data and transparent color. The other shots' profiles aren't compared with it.
 - Of several bad shots, the first in the list is the one named.
-- A shot, even a dark one, is refused if its size or time changes during the first pass, or a part that's read again is different, so a shot can't be a pipe. That saves no result, but may leave a new, empty folder.
+- A shot, even a dark one, is refused if its size or time changes during the first pass, or a part that's read again is different. That saves no result, but may leave a new, empty folder.
+- A shot can't be a pipe or a device, and one is refused without being opened.
 - A background that's still soft at an end of the stack counts as a gap there, even if it was meant to be soft. A few faint tiles of it that favor the next shot don't move that gap to between the two.
 - If the shots don't show which side of the best shot a gap is on, the advice says that it's a guess. With two shots, the guess is between them.
 - If nothing changes with focus, or the picture is under 32 pixels either way, the advice says that it can't check, and not that there's no gap.

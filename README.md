@@ -21,7 +21,7 @@ A shell sorts `10.png` before `2.png`, so pad longer numbers with zeros. It writ
 | `--radius N` | 4 | How far around a pixel its sharpness is measured. Raise it for noisy shots, and lower it for fine hairs |
 | `--soften N` | 2 | How far the blend reaches on each side of a join. With 0, every pixel is an exact copy |
 
-Shots are PNG (gray or RGB, with or without alpha, not interlaced) or binary PGM or PPM, at 8 or 16 bits. They all need the same size, channels and depth. Convert JPEG, TIFF and raw files first, and crop off any border that aligning left, since its edge looks sharp. The exit code is 0 even if there's a gap, 2 for a bad shot or command line, and 3 if the results can't be saved.
+Shots are PNG (gray or RGB, with or without alpha, not interlaced) or binary PGM or PPM, at 8 or 16 bits. They all need the same size, channels and depth. Convert JPEG, TIFF and raw files first, and crop off any border that aligning left, since its edge looks sharp. Scale 12-bit data up to fill a 16-bit file, or its detail is taken for noise. The exit code is 0 even if there's a gap, 2 for a bad shot or command line, and 3 if the results can't be saved.
 
 These are for 24-megapixel RGB shots, on four cores with AVX-512:
 
@@ -36,19 +36,19 @@ These are for 24-megapixel RGB shots, on four cores with AVX-512:
 ## Dark shots
 A shot whose flash failed can stay among the files, anywhere in the list, so long as most shots are good. It's left out without a message, and you get the picture, map and advice that you'd get without it. It still counts in the numbering, and the advice names the good shots on either side of it. It usually costs no extra time, but if its top rows don't show that it's dark, those are read again from the good shots.
 
-**A shot is dark if it has less than 80% of the stack's brightness, however that's averaged:** its mean is under 80% of the median shot's, and its root mean square is under 80% of the highest. It takes both because on a small bright subject, focus alone can change either. A stack that's dim throughout has no dark shot.
+**A shot is dark if it has less than 80% of the stack's brightness, however that's averaged:** its mean is under 80% of the median good shot's, and its root mean square is under 80% of the highest. It takes both because on a small bright subject, focus alone can change either. A stack that's dim throughout has no dark shot.
 
 That's a guess from the whole frame, so it has limits:
-- A shot at 80% or more is used like any other, as is one that's dark in only a small part of the frame. So are dark shots that make up most of the stack.
+- A shot at 80% or more is used like any other, as is one that's dark in only a small part of the frame. So are dark shots that make up most of the stack, since at least half of the shots are always kept.
 - With a small subject on black, a failed shot can be missed if most of the frame's light is noise or room light, or if the shot is badly blurred and only partly dark.
-- On black, a good shot can be left out if it loses over a fifth of the subject's light, to blown highlights or to blur that fades to pure black.
+- On black, a good shot can be left out if it loses over a fifth of the subject's light, to blown highlights or to blur that fades to pure black. With strong glints, that can be the sharpest shot.
 
 ## How it works
 1. Vector filters measure the fine detail at each pixel (src/sharpness.stet), and a sliding window adds it up (src/window.stet).
 2. The sharpest shot leads at each pixel. That's a confident choice if it beats the dullest by more than noise would (src/contest.stet).
 3. Every other pixel takes the shot that most of the nearest confident pixels chose (src/vote.stet).
 4. Near a join, the shots are mixed by how much of the neighborhood each one has (src/weighing.stet, src/blend.stet).
-5. Patches that are soft even in their best shot (src/verdicts.stet) show where a shot is missing (src/gaps.stet).
+5. Patches that are soft even in their best shot (src/verdicts.stet) show where a shot is missing (src/gaps.stet). Retakes at one focus count as one shot for that (src/retakes.stet).
 
 The shots are read side by side, a strip at a time (src/stack.stet), and only the parts that the vote needs are read again (src/render.stet). Step 1 also adds up each shot's light, which shows the dark shots (src/exposure.stet).
 
@@ -60,12 +60,12 @@ Proved, for every input:
   - For a block that waits for the vote, it's proved of what's pasted into the band, provided that each of its shots was supplied once. That they are is only tested.
   - Also only tested: that the pixels are the right rows of the right shot, that a finished block reaches its place in the picture and stays there, and writing the PNG.
 - **Identical shots give back their own pixels,** in each block and whatever the map says. This stops where the last proof does.
-- **Dark shots are left out, and good ones are kept.** Given each shot's mean and root mean square brightness, a shot is left out if both are at most 60% of those of most shots, and those aren't 0. However many are dark, a shot is kept if it has 80% of the mean of most shots, or 80% of the brightest by either measure. There's always one left, and they're in order with no repeats.
-  - Only tested: measuring the brightness, and merging just the shots that were kept.
+- **Dark shots are left out, and good ones are kept.** Given each shot's mean and root mean square brightness, a shot is left out if both are at most 60% of those of most shots, and those aren't 0. A shot is kept if it has 80% of the mean of most of the shots that are used, or 80% of the brightest by either measure. At least half are kept, in order and with no repeats. If most shots have 80% of the highest mean, none is used that's dark beside most of the others that are used.
+  - Only tested: measuring the brightness, merging just the shots that were kept, and that the same ones are kept with a dark shot as without it.
 - **No file can crash the PGM and PPM reader,** unless memory runs out. That covers fetching its bytes, its header and its rows, even if it changes meanwhile, and a PNG's header too.
   - Checked at run time: that the merge only asks for rows that are in the picture, and has room for them. Measuring those rows, and the rest of the PNG reader, are only tested.
-- **Nothing is written until the first pass has succeeded,** along with the check that no shot would be overwritten.
-  - Only tested: that those two catch every bad shot.
+- **Nothing is written until the first pass has succeeded,** and that refuses any shot that's the same file as one of the earlier results.
+  - Only tested: finding those results, and that the first pass catches every damaged or mismatched shot.
 
 Tested on generated pictures, against slow and plain versions:
 - The whole merge, from the shots' bytes to the map and the picture, at radii and softenings from 0 to 64, and however the work is divided. That includes identical shots, and a shot that's only seen to be dark further down.
@@ -74,9 +74,10 @@ Tested on generated pictures, against slow and plain versions:
 Tested on generated stacks:
 - Through the whole command, shots at up to 60% brightness change nothing but the numbering, and no shot of a small bright subject on black is left out.
 - On a sloping subject, a stack whose shots overlap gets no warning. A skipped slice that's blurred by four pixels or more is named, or else the advice guesses at the other side of a shot beside it. A slice that's left off an end is named.
+- A skipped slice is also named in front of a large, soft wall, and if the shots beside it were retaken. Exact copies of shots only change the advice's numbering.
 
 Tested on examples: that a bad shot is refused, that the first of two is the one named, and that no shot is overwritten. A shot is also changed before each of a run's file operations in turn. A change that keeps a file's size and time is only noticed in a part that's read twice, by a 32-bit checksum.
 
 Indexes and sums that aren't proved are checked at run time, apart from the sliding sums of detail, the tile and light sums and the offsets in the PNG decompressor's vector lanes, which are only tested.
 
-The gap advice is an estimate. It was tuned on simulated stacks, and hasn't been tried on a real camera's. It can miss a gap that blurs by less than about two pixels, or that's smaller than a clump of three tiles of 32x32 pixels. A tile doesn't count if it's so blurred that it looks the same in every shot. The advice can also take a smooth surface for a gap.
+The gap advice is an estimate. It was tuned on simulated stacks, and hasn't been tried on a real camera's. It can miss a gap that blurs by less than about four pixels, that's narrower than a tile of 32x32 pixels, or that's smaller than a clump of three tiles. A tile doesn't count if it looks the same in every shot, because it's so blurred, so noisy or so dim, or because the shots are close together. So "No gap found." only speaks for the other tiles. With a very soft lens, a wider gap can be missed too. The advice can also take a smooth surface for a gap.
