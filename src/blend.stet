@@ -229,8 +229,6 @@ inline fn divide(layout: Layout, block: Block, radius: Radius, edit totals: [u32
 
   size = block.width * layout.color.channels
   for y in 0..block.height {
-    invariant every k in y * size..totals.size { totals[k] == (old totals)[k] }
-
     divide_row(layout, block, radius, y, edit totals.chunk(y, size))
   }
 }

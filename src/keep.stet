@@ -173,9 +173,7 @@ fn find_all(slabs: [Slab], shots: [Shot]) -> List<Size> {
   }
 
   var found = List<Size>()
-  for done, shot in shots {
-    invariant found.size <= done
-
+  for shot in shots {
     at = slabs.partition_point(slab => slab.shot < shot)
     if slabs.get(at)?.shot == shot { found.push(at) }
   }

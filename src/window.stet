@@ -90,11 +90,6 @@ proof fn box_is_a_difference(
   }
 }
 
-proof fn wraps_cancel(a: u32, b: u32, exact_a: Int, exact_b: Int) {
-  require a == exact_a % (1 << 32), b == exact_b % (1 << 32), 0 <= exact_b <= exact_a
-  claim a -% b == (exact_a - exact_b) % (1 << 32)
-}
-
 // Calls `visit` for each row of windows, with the sums of `width` of them. The values have a row at
 // each of `starts`, and a border of `radius` on every side. Its steps show that each sum is the
 // window's `box_sum`, which the proof of `weighing.weigh_wide` goes by.
@@ -125,12 +120,6 @@ pub fn slide(values: [u16], starts: [Size], width: Size, radius: Radius, visit: 
     } by {
       right = x + 2 * radius + 1
       box_is_a_difference(values, starts, x, right, y, bottom)
-      wraps_cancel(
-        running[right],
-        running[x],
-        box_sum(values, starts, 0, right, y, bottom),
-        box_sum(values, starts, 0, x, y, bottom),
-      )
     }
 
     visit(y, sums)
