@@ -154,6 +154,7 @@ fn write_damaged(name: Str, damage: Damage) {
 }
 
 test "of two damaged shots, the first is named" with scenarios {
+  set_time_limit(120s)
   with_shots(() => {
     (damage, other) = (each(Damage.all), each(Damage.all))
     first: Text = if damage is :a_result { "out/map.pgm" } else { "first" }
