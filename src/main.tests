@@ -470,3 +470,31 @@ test "every shot counts in a stack that's dim throughout" with scenarios {
   percent = each(1, 2, 10, 40)
   expect_every_shot_counts(scenes.shoot([0, 2, 4, 6], 2).map(shot => scenes.dimmed(shot, percent)))
 }
+
+// A shiny subject on black. Its sharpest shots, s3.pgm to s5.pgm, lose light to blown highlights.
+const shiny_shots = embed "../test/shiny/"
+const shiny_names = "s1.pgm s2.pgm s3.pgm s4.pgm s5.pgm s6.pgm s7.pgm"
+
+const cant_check =
+  "Can't check for gaps: no part of the picture is clearly sharper in one shot than in another.\n"
+
+const hint = "  If the flash didn't fail, merge again with --keep-dark.\n"
+
+fn with_files(files: [(Str, [u8])], scene: fn()) {
+  scenarios.run(main, autostart: false, () => {
+    for (name, bytes) in files { write_file("{name}", bytes) }
+    scene()
+  })
+}
+
+test "the shots of a shiny subject that are taken for dark are named" with scenarios {
+  with_files(shiny_shots, () => {
+    advice = cant_check
+      + "Left out as dark: shot 3 (s3.pgm).\n"
+      + "Left out as dark: shot 4 (s4.pgm).\n"
+      + "Left out as dark: shot 5 (s5.pgm).\n"
+      + hint
+    expect run_command("--out shiny {shiny_names}") == CommandResult { stdout: advice }
+    expect saved("shiny/advice.txt") == advice.bytes
+  })
+}
