@@ -302,17 +302,23 @@ fn with_backdrop_shots(width: Int, scene: fn()) {
   })
 }
 
+fn dark_line(number: Int, name: Str) -> Text { "Left out as dark: shot {number} ({name}).\n" }
+
 test "dark shots raise no warning, and leave the picture as it was" with scenarios {
   with_backdrop_shots(160, () => {
     no_gap = CommandResult { stdout: "No gap found.\n" }
     expect run_command("--out good 1.pgm 2.pgm 3.pgm 4.pgm 5.pgm") == no_gap
 
-    shots = each(
-      "1.pgm 2.pgm black.pgm 3.pgm 4.pgm 5.pgm",
-      "1.pgm 2.pgm dim.pgm 3.pgm 4.pgm 5.pgm",
-      "black.pgm 1.pgm 2.pgm dim.pgm 3.pgm 4.pgm 5.pgm black.pgm",
+    (shots, dark) = each(
+      ("1.pgm 2.pgm black.pgm 3.pgm 4.pgm 5.pgm", dark_line(3, "black.pgm")),
+      ("1.pgm 2.pgm dim.pgm 3.pgm 4.pgm 5.pgm", dark_line(3, "dim.pgm")),
+      (
+        "black.pgm 1.pgm 2.pgm dim.pgm 3.pgm 4.pgm 5.pgm black.pgm",
+        dark_line(1, "black.pgm") + dark_line(4, "dim.pgm") + dark_line(8, "black.pgm"),
+      ),
     )
-    expect run_command("--out dark {shots}") == no_gap
+    expect run_command("--out dark {shots}")
+      == CommandResult { stdout: no_gap.stdout + dark + hint }
     expect saved("dark/merged.png") == saved("good/merged.png")
   })
 }
@@ -324,10 +330,11 @@ test "a dark shot hides no gap, and the good shots on either side are named" wit
     expect run_command("--out gap near.pgm far.pgm")
       == CommandResult { stdout: "{warning} 1 (near.pgm) and shot 2 (far.pgm).\n{area}" }
 
-    (shots, near, far) =
-      each(("black.pgm near.pgm far.pgm", 2, 3), ("near.pgm black.pgm far.pgm", 1, 3))
+    (shots, near, black) =
+      each(("black.pgm near.pgm far.pgm", 2, 1), ("near.pgm black.pgm far.pgm", 1, 2))
+    gap = "{warning} {near} (near.pgm) and shot 3 (far.pgm).\n{area}"
     expect run_command("--out dark {shots}")
-      == CommandResult { stdout: "{warning} {near} (near.pgm) and shot {far} (far.pgm).\n{area}" }
+      == CommandResult { stdout: gap + dark_line(black, "black.pgm") + hint }
     expect saved("dark/merged.png") == saved("gap/merged.png")
   })
 }
@@ -354,8 +361,9 @@ test "a dark shot that's damaged or mismatched is still refused" with scenarios 
   })
 }
 
-// `numbers` is the frame map.
-data Results { photo: Photo, numbers: List<u8>, advice: Text }
+// `numbers` is the frame map. `advice` is about gaps, and `dark` has the shots that are named after
+// it.
+data Results { photo: Photo, numbers: List<u8>, advice: Text, dark: List<Text> }
 
 // Merges the shots that have these names.
 fn results_of(names: [Text]) -> Results {
@@ -366,7 +374,20 @@ fn results_of(names: [Text]) -> Results {
   Layout { width, height, .. } = photo.picture.layout
   numbers = saved("out/map.pgm").strip_prefix("P5\n{width} {height}\n{names.size}\n")
     else panic("wrong header")
-  Results { photo, numbers, advice: outcome.stdout }
+  expect saved("out/advice.txt") == outcome.stdout.bytes
+
+  var dark = List<Text>(), ending = ""
+  for k, name in names {
+    if outcome.stdout.contains(dark_line(k + 1, name)) {
+      dark.push(name)
+      ending.add(dark_line(k + 1, name))
+    }
+  }
+
+  if not dark.is_empty() { ending.add(hint) }
+  advice = outcome.stdout.strip_suffix(ending) else panic("the dark shots come last, in order")
+  expect not advice.contains("--keep-dark")
+  Results { photo, numbers, advice, dark }
 }
 
 // Each file gets a profile of its own, so that the result shows whose it kept.
@@ -379,8 +400,8 @@ type FailedPercent = Int where 0 <= it <= 60
 // A failed try at one of the good shots, which may be anywhere in the list.
 data Misfire { source: u8, place: u8, percent: FailedPercent }
 
-// Only the numbering may show that the misfires were there. It leaves out as many of them as it
-// takes for most shots to be good.
+// The misfires have to be named, and otherwise only the numbering may show that they were there. It
+// leaves out as many of them as it takes for most shots to be good.
 fn expect_no_harm(good: [Picture], misfires: [Misfire]) {
   scenarios.run(main, autostart: false, () => {
     good_names = List.filled_by(good.size, k => "good{k}")
@@ -399,6 +420,7 @@ fn expect_no_harm(good: [Picture], misfires: [Misfire]) {
       expected.advice = expected.advice.replace("{k + 1} ({name})", "{numbers[k]} ({name})")
     }
 
+    expected.dark = names.filter(name => name.starts_with("dark") or expected.dark.has(name))
     expect results_of(names) == expected
   })
 }
@@ -496,5 +518,36 @@ test "the shots of a shiny subject that are taken for dark are named" with scena
       + hint
     expect run_command("--out shiny {shiny_names}") == CommandResult { stdout: advice }
     expect saved("shiny/advice.txt") == advice.bytes
+  })
+}
+
+type LitPercent = Int where 20 <= it <= 100
+type LitPercents = List<LitPercent> where 1 <= it.size <= 7
+
+// Each shot has a slice that no other shows, so the map names every shot that's used.
+fn write_slices(percents: [LitPercent]) -> List<Text> {
+  wide = Layout { width: 140, height: 4, color: :gray, depth: :bits8 }
+  var names = List<Text>()
+  for k, percent in percents {
+    var bytes = model.noise(wide, k).bytes
+    for at in 0..bytes.size {
+      if at % 140 / 20 != k { bytes[at] = 128 }
+    }
+
+    write_shot("slice{k}", scenes.dimmed(Picture { layout: wide, bytes }, percent))
+    names.push("slice{k}")
+  }
+
+  names
+}
+
+test "each shot is either used or named as dark, however they're lit" (percents: LitPercents)
+    with scenarios {
+  with_files([], () => {
+    names = write_slices(percents)
+    results = results_of(names)
+    for k, name in names {
+      expect results.dark.has(name) != results.numbers.has(u8(k + 1))
+    }
   })
 }
