@@ -1,7 +1,6 @@
 # Notes
 
 ## Open questions
-- **Should the command say which shots it left out as dark?** You asked for nothing new to be printed. But on a simulated shiny subject on black, with glints 20 times brighter than white, it left out the three sharpest of seven shots and said "No gap found." A message, or an option to keep every shot, would show that. Keeping any shot that has blown highlights would let some failed ones back in.
 - **Should dim 16-bit shots be scaled up before they're measured?** With 12-bit data in 16-bit files, over a third of a simulated picture came from the wrong shots, and a plain gap got "No gap found." Scaling would change the results for dim stacks, which you asked to keep.
 - **Should "No gap found." say how much was judged?** Tiles that look alike in every shot don't count, so it's also said of two close shots of a deep subject, and of a gap in a faint texture under heavy noise. Saying more would change the usual message.
 - Should shots with different color profiles or Exif orientations be refused? Today they're mixed without a word, under the first good shot's.
@@ -19,6 +18,7 @@
 6. My shots are never overwritten, and a damaged or mismatched shot is refused by name before anything is written, even if it's dark.
 7. A shot whose flash failed never raises a warning, hides one, or changes the picture, so long as most shots are good. README.md says which shots are taken to have failed.
 8. An evenly lit stack has no shot left out, even if it's dim throughout, or shows a small bright subject on black. README.md gives the limit of that too.
+9. No shot is left out as dark without my being told which.
 
 ## Other rules
 - A gap is a patch whose sharpness changes with focus, but which even in its best shot is much softer than the sharp parts of the stack.

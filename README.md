@@ -34,7 +34,12 @@ These are for 24-megapixel RGB shots, on four cores with AVX-512:
 | 300 8-bit PPM | 4.4 s | 550 MB |
 
 ## Dark shots
-A shot whose flash failed can stay among the files, anywhere in the list, so long as most shots are good. It's left out without a message, and you get the picture, map and advice that you'd get without it. It still counts in the numbering, and the advice names the good shots on either side of it. It usually costs no extra time, but if its top rows don't show that it's dark, those are read again from the good shots.
+A shot whose flash failed can stay among the files, anywhere in the list, so long as most shots are good. It's left out, and you get the picture, map and gap advice that you'd get without it. After that advice, a line names each such shot:
+
+    Left out as dark: shot 3 (shots/3.png).
+      If the flash didn't fail, merge again with --keep-dark.
+
+A dark shot still counts in the numbering, and the advice names the good shots on either side of it. It usually costs no extra time, but if its top rows don't show that it's dark, those are read again from the good shots.
 
 **A shot is dark if it has less than 80% of the stack's brightness, however that's averaged:** its mean is under 80% of the median good shot's, and its root mean square is under 80% of the highest. It takes both because on a small bright subject, focus alone can change either. A stack that's dim throughout has no dark shot.
 

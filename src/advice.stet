@@ -1,4 +1,5 @@
-// Puts the gaps into words. Shots are numbered from 1, as they are in the frame map.
+// Puts the gaps and the dark shots into words. Shots are numbered from 1, as they are in the frame
+// map.
 
 import printf
 import ./gaps { Area, Gap }
@@ -36,6 +37,13 @@ fn position(slot: Size, labels: [Text]) -> Text {
   if slot == 0 { return "before {labels[0]}" }
   if slot == labels.size { return "beyond {labels[slot - 1]}" }
   "between {labels[slot - 1]} and {labels[slot]}"
+}
+
+// `labels` has the `label` of each shot that was left out.
+pub fn tell_of_dark(labels: [Text]) -> Text {
+  if labels.is_empty() { return "" }
+  labels.map(shot => "Left out as dark: {shot}.\n").join("")
+    + "  If the flash didn't fail, merge again with --keep-dark.\n"
 }
 
 pub fn label(shot: Size, name: Str) -> Text {

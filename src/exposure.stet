@@ -105,6 +105,14 @@ pub fn good_shots(lights: [Light]) -> List<Shot> {
   shots
 }
 
+// Returns the rest of a stack of `count` shots.
+pub fn left_out(good: [Shot], count: Size) -> List<Shot> {
+  claim every shot: Shot { result.has(shot) == (shot < count and not good.has(shot)) }
+
+  used = Set.of(good)
+  List.filled_by(count, shot => Shot(shot)).filter(shot => not used.has(shot))
+}
+
 proof fn near_most_is_not_dark(light: Light, used: [Light], usual: Light) {
   require 2 * used.count(other => other.sum >= usual.sum) >= used.size
   claim if 2 * used.count(other => 5 * light.sum >= 4 * other.sum) > used.size {

@@ -4,7 +4,9 @@ import cores
 import file_changes { save_by_writer }
 import io
 import system
-import ./advice { advise, label }
+import ./advice { advise, label, tell_of_dark }
+import ./contest { Shot }
+import ./exposure
 import ./frame_map { max_shots }
 import ./merge { Plan }
 import ./shot_files { BadShot }
@@ -29,6 +31,16 @@ const advice_name = "advice.txt"
 // The files that saving would replace.
 fn earlier_results(folder: Path) -> List<io.Stat> {
   [merged_name, map_name, advice_name].filter_map(name => io.stat("{folder}/{name}"))
+}
+
+fn advice_for(plan: Plan, files: [cli.File]) -> Text {
+  good = plan.survey.good_shots
+  advise(plan.gaps, labels_of(good, files), plan.job.layout)
+    + tell_of_dark(labels_of(exposure.left_out(good, files.size), files))
+}
+
+fn labels_of(shots: [Shot], files: [cli.File]) -> List<Text> {
+  shots.map(shot => label(shot, files[shot].text()))
 }
 
 fn save(folder: Path, plan: Plan, shots: [cli.File], advice: Str) {
@@ -62,8 +74,7 @@ fn main() -> u8 {
     }
   }
 
-  labels = plan.survey.good_shots.map(shot => label(shot, options.shots[shot].text()))
-  advice = advise(plan.gaps, labels, plan.job.layout)
+  advice = advice_for(plan, options.shots)
   save(options.out.path(), plan, options.shots, advice) catch e {
     return match e {
       BadShot(bad) => refuse(bad)
