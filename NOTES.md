@@ -16,7 +16,7 @@
 4. A join only mixes the shots that meet there, so it's never brighter or darker than all of them.
 5. If I skip a slice of the subject and it's plainly blurred, I'm told between which shots, and a stack whose shots overlap gets no warning.
 6. My shots are never overwritten, and a damaged or mismatched shot is refused by name before anything is written, even if it's dark.
-7. A shot whose flash failed never raises a warning, hides one, or changes the picture, so long as most shots are good. README.md says which shots are taken to have failed.
+7. Without `--keep-dark`, a shot whose flash failed never raises a warning, hides one, or changes the picture, so long as most shots are good. README.md says which shots are taken to have failed.
 8. An evenly lit stack has no shot left out, even if it's dim throughout, or shows a small bright subject on black. README.md gives the limit of that too.
 9. No shot is left out as dark without my being told which.
 

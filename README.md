@@ -41,12 +41,14 @@ A shot whose flash failed can stay among the files, anywhere in the list, so lon
 
 A dark shot still counts in the numbering, and the advice names the good shots on either side of it. It usually costs no extra time, but if its top rows don't show that it's dark, those are read again from the good shots.
 
+With `--keep-dark`, every shot counts as good, for the picture, the map and the advice.
+
 **A shot is dark if it has less than 80% of the stack's brightness, however that's averaged:** its mean is under 80% of the median good shot's, and its root mean square is under 80% of the highest. It takes both because on a small bright subject, focus alone can change either. A stack that's dim throughout has no dark shot.
 
 That's a guess from the whole frame, so it has limits:
 - A shot at 80% or more is used like any other, as is one that's dark in only a small part of the frame. So are dark shots that make up most of the stack, since at least half of the shots are always kept.
 - With a small subject on black, a failed shot can be missed if most of the frame's light is noise or room light, or if the shot is badly blurred and only partly dark.
-- On black, a good shot can be left out if it loses over a fifth of the subject's light, to blown highlights or to blur that fades to pure black. With strong glints, that can be the sharpest shot.
+- On black, a good shot can be left out if it loses over a fifth of the subject's light, to blown highlights or to blur that fades to pure black. With strong glints, that can be the sharpest shot, so use `--keep-dark`.
 
 ## How it works
 1. Vector filters measure the fine detail at each pixel (src/sharpness.stet), and a sliding window adds it up (src/window.stet).

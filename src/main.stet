@@ -18,6 +18,7 @@ data Options {
   out: cli.File,       // where to write merged.png, map.pgm and advice.txt
   radius: Radius = 4,  // measure sharpness this many pixels around each pixel
   soften: Radius = 2,  // blend this many pixels on each side of a join
+  keep_dark: Bool,     // use every shot, even one that looks as if its flash failed
 }
 
 type Shots = List<cli.File> where 1 <= it.size <= max_shots, "give from 1 to 65,535 shots"
@@ -67,7 +68,9 @@ fn main() -> u8 {
   cores.use_huge_pages()
   options = cli.read<Options>("focusstack") catch e { return cli.report(e) }
   results = earlier_results(options.out.path()) catch e { return io.report(3, "focusstack: {e}") }
-  plan = merge.make_plan(options.shots, results, options.radius, options.soften) catch e {
+  plan = merge.make_plan(
+    options.shots, results, options.radius, options.soften, options.keep_dark,
+  ) catch e {
     return match e {
       BadShot(bad) => refuse(bad)
       io.Error(reason) => io.report(2, "focusstack: {reason}")

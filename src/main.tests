@@ -354,8 +354,9 @@ test "identical shots come back as they were, however dark" with scenarios {
 test "a dark shot that's damaged or mismatched is still refused" with scenarios {
   with_backdrop_shots(192, () => {
     write_file("cut.pgm", saved("dim.pgm")[..100])
-    expect run_command("-o out 1.pgm cut.pgm 2.pgm") == refusal("cut.pgm: it's cut short")
-    expect run_command("-o out 1.pgm black.pgm 2.pgm")
+    options = each("-o out", "-o out --keep-dark")
+    expect run_command("{options} 1.pgm cut.pgm 2.pgm") == refusal("cut.pgm: it's cut short")
+    expect run_command("{options} 1.pgm black.pgm 2.pgm")
       == refusal("black.pgm: it's 192x128, 8-bit gray, but the first shot is 160x128, 8-bit gray")
     expect read_file_bytes("out/merged.png") is none
   })
@@ -366,8 +367,8 @@ test "a dark shot that's damaged or mismatched is still refused" with scenarios 
 data Results { photo: Photo, numbers: List<u8>, advice: Text, dark: List<Text> }
 
 // Merges the shots that have these names.
-fn results_of(names: [Text]) -> Results {
-  outcome = run_command("-o out {names.join(" ")}")
+fn results_of(names: [Text], options: Str = "") -> Results {
+  outcome = run_command("-o out {options} {names.join(" ")}")
   expect (outcome.exit_code, outcome.stderr) == (0, "")
 
   photo = png.decode(saved("out/merged.png"))
@@ -521,6 +522,26 @@ test "the shots of a shiny subject that are taken for dark are named" with scena
   })
 }
 
+test "--keep-dark brings a shiny subject's sharpest shots back" with scenarios {
+  with_files(shiny_shots, () => {
+    results = results_of(shiny_names.words().map(name => "{name}"), "--keep-dark")
+    expect (results.advice, results.dark) == (cant_check, [])
+    expect results.numbers[15 * 30 + 15] == 3
+  })
+}
+
+test "with --keep-dark, a dark shot counts for the advice too" with scenarios {
+  with_files([], () => {
+    for depth, picture in scenes.shoot([0, 1, 2, 3, 4, 5, 6, 7], 2) {
+      write_shot("{depth}", scenes.dimmed(picture, if depth is 3 | 4 { 70 } else { 100 }))
+    }
+
+    names = List.filled_by(8, depth => "{depth}")
+    expect results_of(names).advice.contains("between shot 3 (2) and shot 6 (5)")
+    expect results_of(names, "--keep-dark").advice == "No gap found.\n"
+  })
+}
+
 type LitPercent = Int where 20 <= it <= 100
 type LitPercents = List<LitPercent> where 1 <= it.size <= 7
 
@@ -549,5 +570,19 @@ test "each shot is either used or named as dark, however they're lit" (percents:
     for k, name in names {
       expect results.dark.has(name) != results.numbers.has(u8(k + 1))
     }
+  })
+}
+
+test "with --keep-dark, every shot is used, however they're lit" (percents: LitPercents)
+    with scenarios {
+  with_files([], () => {
+    names = write_slices(percents)
+    results = results_of(names, "--keep-dark")
+    shots = names.map(name => png.decode(saved(name)).picture)
+    (leaders, is_confident) = model.choices(shots, 4)
+    map = model.vote(140, leaders, is_confident)
+    expect results.numbers == map.map(named => u8(named + 1))
+    expect results.photo.picture == model.blend(shots, map, 2)
+    expect results.dark == []
   })
 }

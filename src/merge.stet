@@ -26,7 +26,13 @@ import ./verdicts { Verdict }
 pub data Plan { job: Job, survey: Survey, winners: Winners, display: List<Chunk>, gaps: List<Gap>? }
 
 // Reads and checks every shot. `results` has the files that saving would replace.
-pub fn make_plan(files: [cli.File], results: [io.Stat], radius: Radius, soften: Radius) -> Plan {
+pub fn make_plan(
+  files: [cli.File],
+  results: [io.Stat],
+  radius: Radius,
+  soften: Radius,
+  keeps_dark: Bool,
+) -> Plan {
   require files.size > 0
   claim if succeeds { shot_files.are_safe(result.job.sources, results) }
 
@@ -34,7 +40,7 @@ pub fn make_plan(files: [cli.File], results: [io.Stat], radius: Radius, soften: 
   layout = sources[0].layout
   has_png = sources.any(source => source.start is :in_png(_))
   schedule = Schedule.best(layout, radius, soften, files.size, has_png)
-  job = Job { sources, layout, radius, soften, schedule }
+  job = Job { sources, layout, radius, soften, schedule, keeps_dark }
   survey = Survey.of(job) catch Unusable(fault) { fail refusal(files, fault) }
   display = survey.display(job) catch Unusable(fault) { fail refusal(files, fault) }
 

@@ -24,6 +24,7 @@ pub data Job {
   radius: Radius,
   soften: Radius,
   schedule: Schedule,
+  keeps_dark: Bool = false,
 }
 
 // `choices` and `kept` have each row of blocks. The last three have an item for each shot.
@@ -39,8 +40,8 @@ pub data Survey {
 pub fn Survey.of(job: Job) -> Survey {
   every_shot = List.filled_by(job.sources.size, shot => Shot(shot))
   var survey = Survey {}, again = Survey {}
-  guesses = survey.run(job, every_shot, job.layout.height, is_guessing: true)
-  survey.good_shots = exposure.good_shots(survey.lights)
+  guesses = survey.run(job, every_shot, job.layout.height, is_guessing: not job.keeps_dark)
+  survey.good_shots = if job.keeps_dark { every_shot } else { exposure.good_shots(survey.lights) }
 
   // Which shots are dark isn't known until the last row, so the pass went by the light so far. It's
   // made again as far as that was wrong, and as far as the blocks that were blended from there.
