@@ -586,3 +586,37 @@ test "with --keep-dark, every shot is used, however they're lit" (percents: LitP
     expect results.dark == []
   })
 }
+
+// Two shots with a gap between them, whose 16-bit samples are all under 4096.
+const twelve_bit_shots = embed "../test/twelve_bit/"
+const twelve_bit_header = "P5\n192 64\n65535\n"
+
+test "a gap is found in 12-bit data, even if a dark shot has a hot pixel" with scenarios {
+  with_files(twelve_bit_shots, () => {
+    warning = "Gap: take another shot focused between shot 1 (near12.pgm) and shot"
+    area = "  About 34% of the picture is soft, within x 64-127, y 0-63.\n"
+    gap = CommandResult { stdout: "{warning} 2 (far12.pgm).\n{area}" }
+    expect run_command("--out twelve near12.pgm far12.pgm") == gap
+    expect run_command("--out even --keep-dark near12.pgm far12.pgm") == gap
+
+    var black = List<u8>.filled(2 * 192 * 64, 0)
+    black[6000] = 127
+    write_file("black16.pgm", concat([twelve_bit_header, black]))
+    expect run_command("--out hot near12.pgm black16.pgm far12.pgm") == CommandResult {
+      stdout: "{warning} 3 (far12.pgm).\n{area}{dark_line(2, "black16.pgm")}{hint}",
+    }
+
+    picture = saved("twelve/merged.png")
+    expect saved("even/merged.png") == picture and saved("hot/merged.png") == picture
+    expect png.decode(picture).picture.bytes.chunks(2).all(sample => sample[0] < 16)
+  })
+}
+
+test "one sample of 4096 has a stack measured as 16-bit data" with scenarios {
+  with_files(twelve_bit_shots, () => {
+    rest = saved("far12.pgm")[twelve_bit_header.size + 2..].list()
+    write_file("over.pgm", concat([twelve_bit_header, [16, 0], rest]))
+    expect run_command("--out over near12.pgm over.pgm")
+      == CommandResult { stdout: "No gap found.\n" }
+  })
+}
