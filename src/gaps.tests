@@ -1,6 +1,7 @@
 import random
 import ./merge
-import ./picture { Picture }
+import ./model
+import ./picture { Color, Layout, Picture }
 import ./rig
 import ./scenes
 import ./stack { Survey }
@@ -186,6 +187,32 @@ test "copies of the shots change nothing in the advice but the numbering" (
   expected =
     gaps_in(shots).map(gaps => gaps.map(gap => Gap { ..gap, slot: copies[..gap.slot].sum() }))
   expect gaps_in(copied) == expected
+}
+
+// The same shot in a 16-bit file, with each sample `gain` times as large. It's opaque.
+fn deepened(shot: Picture, color: Color, gain: Int) -> Picture {
+  layout = Layout { ..shot.layout, color, depth: :bits16 }
+  model.painted(layout, (x, y, channel) => {
+    if model.is_alpha(layout, channel) { 65_535 } else { gain * model.sample(shot, x, y, 0) }
+  })
+}
+
+// These make 9-bit to 12-bit data.
+type Gain = Int where 2 <= it <= 16
+
+test "12-bit data gets the advice that it would if it were 16 times as bright" (
+  color: Color,
+  gain: Gain,
+  noise: Noise,
+  seed: u32,
+) {
+  set_time_limit(120s)
+  var rng = random.new(seed)
+  focuses = List.filled_by(2 + rng.below(4), _ => 64 * rng.below(8)).sorted()
+  shots = scenes.shoot_columns(focuses, noise, 64, seed)
+    .map(shot => scenes.dimmed(shot, 90 + rng.below(11)))
+  expect gaps_in(shots.map(shot => deepened(shot, color, gain)))
+    == gaps_in(shots.map(shot => deepened(shot, color, 16 * gain)))
 }
 
 // A retake that's much darker than this is left out.

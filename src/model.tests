@@ -18,6 +18,40 @@ pub fn sample(picture: Picture, x: Int, y: Int, channel: Int) -> Int {
   }
 }
 
+// `value` is given each pixel's position and a channel.
+pub fn painted(layout: Layout, value: fn(Int, Int, Int) -> Int) -> Picture {
+  var bytes = List<u8>()
+  for pixel in 0..layout.width * layout.height {
+    for channel in 0..Int(layout.color.channels) {
+      found = value(pixel % layout.width, pixel / layout.width, channel)
+      if layout.depth is :bits8 { bytes.push(u8(found)) } else { bytes.put_be16(u16(found)) }
+    }
+  }
+
+  Picture { layout, bytes }
+}
+
+pub fn is_alpha(layout: Layout, channel: Int) -> Bool {
+  (layout.color, channel) is (:gray_alpha, 1) | (:rgb_alpha, 3)
+}
+
+// Applies `change` to each gray or color sample.
+pub fn recolored(picture: Picture, change: fn(Int) -> Int) -> Picture {
+  painted(picture.layout, (x, y, channel) => {
+    value = sample(picture, x, y, channel)
+    if is_alpha(picture.layout, channel) { value } else { change(value) }
+  })
+}
+
+// What's measured in place of these good shots.
+pub fn scaled(shots: [Picture]) -> List<Picture> {
+  is_twelve_bit = shots.all(shot => {
+    shot.layout.depth is :bits16 and recolored(shot, value => min(value, 4095)) == shot
+  })
+
+  shots.map(shot => recolored(shot, value => if is_twelve_bit { 16 * value } else { value }))
+}
+
 // From 0 to 4095. Outside the picture, it's that of the nearest pixel inside.
 pub fn brightness(picture: Picture, x: Int, y: Int) -> Int {
   layout = picture.layout

@@ -37,7 +37,7 @@ fn Sample.shots(self, count: Int) -> List<Picture> {
 // The model's choices among the good shots, numbered among all of them.
 fn model_choices(shots: [Picture], radius: Radius) -> (List<Shot>, List<Bool>) {
   good = exposure.good_shots(shots.map(model_light))
-  (leaders, is_confident) = model.choices(good.map(shot => copy shots[shot]), radius)
+  (leaders, is_confident) = model.choices(model.scaled(good.map(shot => copy shots[shot])), radius)
   (leaders.map(leader => good[leader]), is_confident)
 }
 
@@ -89,8 +89,10 @@ test "identical shots return the same picture" (
   radius: Radius,
   soften: Radius,
   cuts: Cuts,
+  is_dim: Bool,
 ) {
-  picture = model.noise(sample.layout(), sample.seed)
+  noise = model.noise(sample.layout(), sample.seed)
+  picture = model.recolored(noise, value => if is_dim { value / 16 } else { value })
   merged = rig.merged(rig.job_of(List.filled(count, picture), radius, soften, cuts))
   expect merged.map.all(shot => shot == 0)
   expect merged.picture == picture
@@ -140,6 +142,33 @@ test "the whole merge agrees with the model, however the work is divided" (
   expect merged.good_shots == [0, 1, 2, 4]
   expect merged.map == model.vote(170, leaders, is_confident)
   expect merged.picture == model.blend(shots, merged.map, soften)
+}
+
+type Bits = Int where 4 <= it <= 12
+
+// One sample is set to `value`. It may be in any channel, and in a dark shot.
+data Stray { shot: u8, place: u32, value: StrayValue }
+type StrayValue = Int where 4095 <= it <= 4096
+
+test "12-bit data is measured 16 times as bright, and is copied as it is" (
+  color: Color,
+  bits: Bits,
+  stray: Stray,
+  cuts: Cuts,
+  seed: u16,
+) {
+  set_time_limit(120s)
+  var shots = sliced_stack(color, :bits16, seed)
+    .map(shot => model.recolored(shot, value => value >> (16 - bits)))
+  var bytes = shots[stray.shot % 5].bytes
+  bytes.store_be16(2 * random.new(stray.place).below(bytes.size / 2), u16(stray.value))
+  shots[stray.shot % 5] = Picture { layout: shots[0].layout, bytes }
+
+  merged = rig.merged(rig.job_of(shots, 4, 2, cuts))
+  (leaders, is_confident) = model_choices(shots, 4)
+  expect merged.good_shots == exposure.good_shots(shots.map(model_light))
+  expect merged.map == wide_model.vote(170, leaders, is_confident)
+  expect merged.picture == wide_model.blend(shots, merged.map, 2)
 }
 
 test "the wide model agrees with the plain one" (sample: Sample, count: ShotCount, radius: Radius) {
