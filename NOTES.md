@@ -1,7 +1,6 @@
 # Notes
 
 ## Open questions
-- **Should dim 16-bit shots be scaled up before they're measured?** With 12-bit data in 16-bit files, over a third of a simulated picture came from the wrong shots, and a plain gap got "No gap found." Scaling would change the results for dim stacks, which you asked to keep.
 - **Should "No gap found." say how much was judged?** Tiles that look alike in every shot don't count, so it's also said of two close shots of a deep subject, and of a gap in a faint texture under heavy noise. Saying more would change the usual message.
 - Should shots with different color profiles or Exif orientations be refused? Today they're mixed without a word, under the first good shot's.
 - Should a transparent pixel lose to an opaque one? Today the edge of a transparent border that aligning left looks sharp, so the border gets into the picture even where another shot has the subject.

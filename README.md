@@ -21,7 +21,7 @@ A shell sorts `10.png` before `2.png`, so pad longer numbers with zeros. It writ
 | `--radius N` | 4 | How far around a pixel its sharpness is measured. Raise it for noisy shots, and lower it for fine hairs |
 | `--soften N` | 2 | How far the blend reaches on each side of a join. With 0, every pixel is an exact copy |
 
-Shots are PNG (gray or RGB, with or without alpha, not interlaced) or binary PGM or PPM, at 8 or 16 bits. They all need the same size, channels and depth. Convert JPEG, TIFF and raw files first, and crop off any border that aligning left, since its edge looks sharp. Scale 12-bit data up to fill a 16-bit file, or its detail is taken for noise. The exit code is 0 even if there's a gap, 2 for a bad shot or command line, and 3 if the results can't be saved.
+Shots are PNG (gray or RGB, with or without alpha, not interlaced) or binary PGM or PPM, at 8 or 16 bits. They all need the same size, channels and depth. Convert JPEG, TIFF and raw files first, and crop off any border that aligning left, since its edge looks sharp. The exit code is 0 even if there's a gap, 2 for a bad shot or command line, and 3 if the results can't be saved.
 
 These are for 24-megapixel RGB shots, on four cores with AVX-512:
 
@@ -49,6 +49,15 @@ That's a guess from the whole frame, so it has limits:
 - A shot at 80% or more is used like any other, as is one that's dark in only a small part of the frame. So are dark shots that make up most of the stack, since at least half of the shots are always kept.
 - With a small subject on black, a failed shot can be missed if most of the frame's light is noise or room light, or if the shot is badly blurred and only partly dark.
 - On black, a good shot can be left out if it loses over a fifth of the subject's light, to blown highlights or to blur that fades to pure black. With strong glints, that can be the sharpest shot, so use `--keep-dark`.
+
+## 12-bit data
+Microscope cameras write 10-bit or 12-bit data in 16-bit files. **If no gray or color sample of a 16-bit stack's good shots is over 4095,** the map and the advice are what they'd be with those samples multiplied by 16. The picture is still made from your own samples, unscaled. Alpha doesn't count toward the limit, and dark shots are found before the scaling. Nothing is printed about it, and it takes about twice as long, since the shots are measured twice.
+
+That's the only scaling, so it has limits:
+- One sample of 4096 or more in a good shot turns it off for the whole stack, even if it's a hot pixel. With `--keep-dark`, that can be in any shot. So 14-bit data isn't scaled.
+- The factor is always 16, so 10-bit data is measured at a quarter of the range, and 8-bit data at a sixteenth.
+
+In those cases faint detail can still be taken for noise, so scale the samples up to fill the range first.
 
 ## How it works
 1. Vector filters measure the fine detail at each pixel (src/sharpness.stet), and a sliding window adds it up (src/window.stet).

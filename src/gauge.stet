@@ -9,6 +9,7 @@ import ./exposure { Light }
 import ./picture { Layout }
 import ./sharpness { Columns, Detail, Filter, Level, Levels, lanes, reach, shrink_factor }
 import ./tiles { TileSums, tile_size }
+import ./twelve_bit { Boost }
 import ./window { Radius, Rows }
 
 pub const group_height = 8
@@ -21,6 +22,7 @@ pub const overhang = 4
 // is 0.
 pub type Gauge {
   layout: Layout,
+  boost: Boost,
   first_group: Size = 0,
   groups_added: Size = 0,
   stripes: List<Stripe>,
@@ -28,6 +30,7 @@ pub type Gauge {
   coarse_detail: List<u16>,
   tiles: TileSums,
   pub readonly light: Light = Light {},
+  pub readonly is_twelve_bit: Bool = true,  // so far
 }
 
 // What a vector's width of the picture carries from one group to the next: its latest brightness,
@@ -38,11 +41,12 @@ data Stripe { levels: [Levels; 2 * reach], sums: [u32; 16] }
 // top, and `eights` has two rows of the brightness in blocks of 2x4 pixels.
 data Harvest { tile_sums: List<u32>, eights: List<u16>, light: Light = Light {} }
 
-pub fn Gauge.new(layout: Layout) -> Gauge {
+pub fn Gauge.new(layout: Layout, boost: Boost = 0) -> Gauge {
   Layout { width, height, .. } = layout
   has_tiles = min(width, height) >= tile_size
   Gauge {
     layout,
+    boost,
     stripes: List.filled(stripe_count(layout), Stripe {
       levels: [[0; lanes]; 2 * reach],
       sums: [0; 16],
@@ -95,7 +99,11 @@ fn line_start(layout: Layout, line: Size) -> Size {
   (line / group_height * stripe_count(layout) + 1) * group_height + line % group_height
 }
 
-pub fn Gauge.into_tiles(take self) -> TileSums { take @tiles }
+pub fn Gauge.into_tiles(take self) -> TileSums {
+  var tiles = take @tiles
+  tiles.brightness = F64(@light.sum)
+  tiles
+}
 
 // Until the picture's last, the rows have to come in whole groups.
 pub fn Gauge.add_rows(edit self, rows: [u8], edit detail: [Detail]) {
@@ -117,6 +125,7 @@ fn Gauge.add_group(edit self, rows: [u8], new_rows: Size, edit detail: [Detail])
   harvest = @measure(rows, new_rows, edit detail)
   @groups_added += 1
   @light.add(harvest.light)
+  @is_twelve_bit = @is_twelve_bit and twelve_bit.fits(@layout, rows)
   if 0 < top <= @layout.height and top % tile_size == 0 {
     @tiles.set_fine(top / tile_size - 1, harvest.tile_sums[16 + overhang / 2..])
   }
@@ -163,6 +172,7 @@ simd fn Gauge.measure(edit self, rows: [u8], new_rows: Size, edit strip: [Detail
       layout,
       pixels,
       if is_inside { layout.row_bytes() } else { lanes * layout.pixel_bytes() },
+      @boost,
     )
 
     stripes.prefetch(number + 3)

@@ -61,7 +61,7 @@ fn refusal(files: [cli.File], fault: Unusable) -> BadShot {
 pub fn find_gaps(survey: Survey) -> List<Gap>? {
   shots = survey.good_shots
   judged = judge_tiles(survey, shots)
-  focuses = retakes.focuses(judged, shots.map(shot => F64(survey.lights[shot].sum)))
+  focuses = retakes.focuses(judged, shots.map(shot => survey.tiles[shot].brightness))
   if focuses.size == shots.size { return gaps.find(judged, shots.size) }
 
   chosen = focuses.map(focus => shots[focus.chosen])

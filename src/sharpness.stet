@@ -5,6 +5,7 @@
 
 import cpu/simd512
 import ./picture { Layout }
+import ./twelve_bit { Boost }
 import ./window { slid }
 
 // Brightness has 12 bits, so that the filter's sums fit in 16-bit lanes.
@@ -23,20 +24,21 @@ pub type Detail = [u16; lanes]
 
 // Returns the brightness of the first pixels in eight rows, which are `stride` bytes apart. Each
 // layout gets code of its own, since a pixel's size has to be a constant for vector code.
-pub inline fn brightness(layout: Layout, pixels: [u8], stride: Size) -> [Levels; 8] {
+pub inline fn brightness(layout: Layout, pixels: [u8], stride: Size, boost: Boost) -> [Levels; 8] {
   match (layout.color, layout.depth) {
-    (:gray, :bits8) => convert<1, 1>(pixels, stride)
-    (:gray_alpha, :bits8) => convert<2, 1>(pixels, stride)
-    (:rgb, :bits8) => convert<3, 1>(pixels, stride)
-    (:rgb_alpha, :bits8) => convert<4, 1>(pixels, stride)
-    (:gray, :bits16) => convert<2, 2>(pixels, stride)
-    (:gray_alpha, :bits16) => convert<4, 2>(pixels, stride)
-    (:rgb, :bits16) => convert<6, 2>(pixels, stride)
-    (:rgb_alpha, :bits16) => convert<8, 2>(pixels, stride)
+    (:gray, :bits8) => convert<1, 1>(pixels, stride, 0)
+    (:gray_alpha, :bits8) => convert<2, 1>(pixels, stride, 0)
+    (:rgb, :bits8) => convert<3, 1>(pixels, stride, 0)
+    (:rgb_alpha, :bits8) => convert<4, 1>(pixels, stride, 0)
+    (:gray, :bits16) => convert<2, 2>(pixels, stride, boost)
+    (:gray_alpha, :bits16) => convert<4, 2>(pixels, stride, boost)
+    (:rgb, :bits16) => convert<6, 2>(pixels, stride, boost)
+    (:rgb_alpha, :bits16) => convert<8, 2>(pixels, stride, boost)
   }
 }
 
-inline fn convert<size, sample_bytes>(pixels: [u8], stride: Size) -> [Levels; 8] {
+// A boosted sample only wraps if its shot has changed since it was first read, which is refused.
+inline fn convert<size, sample_bytes>(pixels: [u8], stride: Size, boost: Boost) -> [Levels; 8] {
   require pixels.size >= 7 * stride + lanes * size
 
   var levels = [[Level(0); lanes]; 8]
@@ -49,7 +51,9 @@ inline fn convert<size, sample_bytes>(pixels: [u8], stride: Size) -> [Levels; 8]
       [u16(0); lanes]
     }
 
-    for k in 0..lanes { levels[y][k] = Level((high[k] + (low[k] >> 8)) >> 4) }
+    for k in 0..lanes {
+      levels[y][k] = Level(((high[k] + (low[k] >> 8)) <<% boost) >> 4)
+    }
   }
 
   levels

@@ -16,6 +16,7 @@ import ./schedule { Schedule }
 import ./source { Source, Unusable }
 import ./steps { Done, Track, Trail }
 import ./tiles { TileSums }
+import ./twelve_bit { Boost }
 import ./window { Radius }
 
 pub data Job {
@@ -25,9 +26,10 @@ pub data Job {
   soften: Radius,
   schedule: Schedule,
   keeps_dark: Bool = false,
+  boost: Boost = 0,
 }
 
-// `choices` and `kept` have each row of blocks. The last three have an item for each shot.
+// `choices` and `kept` have each row of blocks. The last four have an item for each shot.
 pub data Survey {
   good_shots: List<Shot> = [],
   choices: List<Line> = [],
@@ -35,28 +37,46 @@ pub data Survey {
   trails: List<Trail> = [],
   tiles: List<TileSums> = [],
   lights: List<Light> = [],
+  are_twelve_bit: List<Bool> = [],
 }
 
 pub fn Survey.of(job: Job) -> Survey {
   every_shot = List.filled_by(job.sources.size, shot => Shot(shot))
-  var survey = Survey {}, again = Survey {}
+  var survey = Survey {}
   guesses = survey.run(job, every_shot, job.layout.height, is_guessing: not job.keeps_dark)
   survey.good_shots = if job.keeps_dark { every_shot } else { exposure.good_shots(survey.lights) }
+  if survey.good_shots.all(shot => survey.are_twelve_bit[shot]) {
+    survey.redo(Job { ..job, boost: twelve_bit.boost }, job.layout.height)
+    return survey
+  }
 
   // Which shots are dark isn't known until the last row, so the pass went by the light so far. It's
   // made again as far as that was wrong, and as far as the blocks that were blended from there.
   wrong = guesses.filter(guess => not guess.is_right(survey.good_shots))
-  until = (wrong.map(guess => guess.until).max() else return survey) + job.soften
-  _ = again.run(job, survey.good_shots, until, is_guessing: false)
-  Survey { choices, kept, trails, .. } = take again
+  if wrong.map(guess => guess.until).max() is some(until) { survey.redo(job, until + job.soften) }
+  survey
+}
+
+// Makes the pass again with just the good shots, as far as the row `until`.
+fn Survey.redo(edit self, job: Job, until: Size) {
+  is_whole = until >= job.layout.height
+  if is_whole { (@choices, @kept) = ([], []) }  // This frees their memory first.
+
+  var again = Survey {}
+  _ = again.run(job, @good_shots, until, is_guessing: false)
+  Survey { choices, kept, trails, tiles, .. } = take again
   for k, trail in trails {
-    shot = survey.good_shots[k]
-    if not survey.trails[shot].checksums.starts_with(trail.checksums) { fail Unusable { shot } }
+    shot = @good_shots[k]
+    if not @trails[shot].checksums.starts_with(trail.checksums) { fail Unusable { shot } }
   }
 
-  for row, blocks in take choices { survey.choices[row] = blocks }
-  for row, blocks in take kept { survey.kept[row] = blocks }
-  survey
+  if is_whole {
+    (@choices, @kept) = (choices, kept)
+    for k, sums in take tiles { @tiles[@good_shots[k]] = sums }
+  } else {
+    for row, blocks in take choices { @choices[row] = blocks }
+    for row, blocks in take kept { @kept[row] = blocks }
+  }
 }
 
 // The first good shot's.
@@ -127,5 +147,6 @@ fn Survey.retire(edit self, take track: Track) {
   ended.bookmarks.push(position)
   @trails.push(ended)
   @lights.push(gauge.light)
+  @are_twelve_bit.push(gauge.is_twelve_bit)
   @tiles.push(gauge.into_tiles())
 }

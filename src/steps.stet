@@ -21,7 +21,7 @@ pub data Trail { bookmarks: List<Position> = [], checksums: List<u32> = [] }
 pub data Track { shot: Shot, position: Position, gauge: Gauge, trail: Trail = Trail {} }
 
 pub fn Track.new(job: Job, shot: Shot) -> Track {
-  Track { shot, position: job.sources[shot].start, gauge: Gauge.new(job.layout) }
+  Track { shot, position: job.sources[shot].start, gauge: Gauge.new(job.layout, job.boost) }
 }
 
 pub fn Track.strips_read(self) -> Size { @trail.checksums.size }

@@ -20,6 +20,7 @@ pub type TileSums {
   fine: List<u32>,
   coarse: List<u32>,
   coarse_lanes: List<u32>,
+  pub brightness: F64 = 0.0,  // It's the whole shot's, as it was measured.
 }
 
 pub fn TileSums.new(width: Size, height: Size) -> TileSums {
