@@ -58,22 +58,27 @@ test "the options set the window and the softening" with scenarios {
   })
 }
 
-// The first band names more shots than are kept for a block, so it has to read some again.
+// The first band names more of these shots than are kept for a block, so it has to read some again.
+const crowded_arguments = "--radius 0 {List.filled_by(20, k => "{k}").join(" ")}"
+
+fn write_crowded_shots() -> List<Picture> {
+  shots = List.filled_by(20, k => {
+    var picture = model.noise(Layout { ..layout, width: 16, height: 100, color: :gray }, k)
+    picture.bytes[16 * 16..].fill(128)
+    picture
+  })
+
+  for k, picture in shots {
+    write_file("{k}", concat(["P5 16 100 255\n", picture.bytes]))
+  }
+
+  shots
+}
+
 test "a picture of several bands is saved as the model has it" with scenarios {
   with_shots(() => {
-    shots = List.filled_by(20, k => {
-      var picture = model.noise(Layout { ..layout, width: 16, height: 100, color: :gray }, k)
-      picture.bytes[16 * 16..].fill(128)
-      picture
-    })
-
-    names = List.filled_by(shots.size, k => "{k}")
-    for k, picture in shots {
-      write_file(names[k], concat(["P5 16 100 255\n", picture.bytes]))
-    }
-
-    expect simulate(only: [], () => run_command("-o out --radius 0 {names.join(" ")}")).exit_code
-      == 0
+    shots = write_crowded_shots()
+    expect simulate(only: [], () => run_command("-o out {crowded_arguments}")).exit_code == 0
 
     (leaders, is_confident) = model.choices(shots, 0)
     map = model.vote(16, leaders, is_confident)
@@ -253,6 +258,30 @@ test "two versions of a shot aren't mixed when the first pass is made again" wit
       "sharp",
       () => write_keeping_time("sharp", after),
     ) == [retaken, none, original]
+  })
+}
+
+fn is_folder(path: Str) -> Bool {
+  scenarios.main_host().edit_disk((edit disk) => disk.is_folder(path))
+}
+
+test "a shot that changes during the second pass leaves no new folder" with scenarios {
+  with_shots(() => {
+    _ = write_crowded_shots()
+    original = saved("19")
+    for operation in 1..1000 {
+      write_file("19", original)
+      out = "out{operation}"
+      (outcome, changed) = sim.pause_at_file_operation(
+        operation,
+        1m,
+        () => run_command("-o {out} {crowded_arguments}"),
+        _ => write_file("19", saved("18")),
+      )
+
+      if changed is none { break }
+      if outcome.exit_code != 0 { expect not is_folder(out) }
+    }
   })
 }
 
