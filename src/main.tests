@@ -265,23 +265,44 @@ fn is_folder(path: Str) -> Bool {
   scenarios.main_host().edit_disk((edit disk) => disk.is_folder(path))
 }
 
-test "a shot that changes during the second pass leaves no new folder" with scenarios {
+// The first pass can't notice a change that keeps the time, so that refusal is the second's.
+test "a refused run leaves the folders as they were, at every level" with scenarios {
+  set_time_limit(120s)
   with_shots(() => {
     _ = write_crowded_shots()
-    original = saved("19")
-    for operation in 1..1000 {
+    (original, is_removed) = (saved("19"), each(false, true))
+    (old_levels, ending) = each((0, ""), (1, ""), (2, ""), (2, "/"), (2, "/."), (3, ""))
+    var refusals = 0
+    for operation in 1..1000 by 10 {
+      levels: List<Text> = ["a{operation}", "a{operation}/b", "a{operation}/b/c"]
       write_file("19", original)
-      out = "out{operation}"
+      for level in levels[..old_levels] {
+        scenarios.main_host().edit_disk((edit disk) => disk.folders[level] = true)
+      }
+
       (outcome, changed) = sim.pause_at_file_operation(
         operation,
         1m,
-        () => run_command("-o {out} {crowded_arguments}"),
-        _ => write_file("19", saved("18")),
+        () => run_command("-o {levels[2]}{ending} {crowded_arguments}"),
+        _ => if is_removed {
+          scenarios.main_host().edit_disk((edit disk) => _ = disk.files.swap_remove("19"))
+        } else {
+          write_keeping_time("19", saved("18"))
+        },
       )
 
       if changed is none { break }
-      if outcome.exit_code != 0 { expect not is_folder(out) }
+      if outcome.exit_code == 0 {
+        _ = png.decode(saved("{levels[2]}/merged.png"))
+        continue
+      }
+
+      refusals += 1
+      for k, level in levels { expect is_folder(level) == (k < old_levels) }
+      expect outcome.exit_code == 2 and outcome.stderr.contains("19")
     }
+
+    expect refusals > 0
   })
 }
 
