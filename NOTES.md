@@ -32,7 +32,8 @@
 - A PGM or PPM shot's maximum has to be 255 or 65535.
 - merged.png also keeps the first good shot's print size, Exif data and transparent color. The other shots' profiles aren't compared with it.
 - Of several bad shots, the first in the list is the one named.
-- A shot, even a dark one, is refused if its size or time changes during the first pass, or a part that's read again is different. That saves no result, but may leave a new, empty folder.
+- A shot, even a dark one, is refused if its size or time changes during the first pass, or a part that's read again is different or gone. That saves no result.
+- A refused run leaves no folder that it made, at any level, and removes none that was there.
 - A shot can't be a pipe or a device, and one is refused without being opened.
 - A background that's still soft at an end of the stack counts as a gap there, even if it was meant to be soft. A few faint tiles of it that favor the next shot don't move that gap to between the two.
 - If the shots don't show which side of the best shot a gap is on, the advice says that it's a guess. With two shots, the guess is between them.

@@ -33,6 +33,8 @@ These are for 24-megapixel RGB shots, on four cores with AVX-512:
 | 60 16-bit PNG | 5.2 s | 410 MB |
 | 300 8-bit PPM | 4.4 s | 550 MB |
 
+If the folder above `--out` is missing too, the picture and the map are held in memory until they're complete, so that a refusal leaves no new folder.
+
 ## Dark shots
 A shot whose flash failed can stay among the files, anywhere in the list, so long as most shots are good. It's left out, and you get the picture, map and gap advice that you'd get without it. After that advice, a line names each such shot:
 

@@ -2,13 +2,14 @@
 import cli
 import cores
 import file_changes { save_by_writer }
+import file_details
 import io
 import system
 import ./advice { advise, label, tell_of_dark }
 import ./contest { Shot }
 import ./exposure
 import ./frame_map { max_shots }
-import ./merge { Plan }
+import ./merge { Part, Plan }
 import ./shot_files { BadShot }
 import ./window { Radius }
 
@@ -44,12 +45,27 @@ fn labels_of(shots: [Shot], files: [cli.File]) -> List<Text> {
   shots.map(shot => label(shot, files[shot].text()))
 }
 
+// A shot can still be refused in the second pass, and that mustn't leave a new folder.
 fn save(folder: Path, plan: Plan, shots: [cli.File], advice: Str) {
+  file_details.make_folder(folder, 0o777, durable: false) catch e {
+    // This program may not remove the folders above its own, so those aren't made until the pass
+    // is over. Any other trouble is met again as the results are written.
+    ready: List<Part> = if e.reason is :missing { plan.all_parts(shots) } else { [] }
+    return write_results(folder, plan, shots, ready, advice)
+  }
+
+  write_results(folder, plan, shots, [], advice) catch BadShot(bad) {
+    _ = io.remove_folder_if_empty(folder)
+    fail bad
+  }
+}
+
+fn write_results(folder: Path, plan: Plan, shots: [cli.File], ready: [Part], advice: Str) {
   io.make_folders(folder)
   save_by_writer("{folder}/{map_name}", (edit map) => {
     save_by_writer(
       "{folder}/{merged_name}",
-      (edit picture) => plan.write(shots, edit picture, edit map),
+      (edit picture) => plan.write(shots, ready, edit picture, edit map),
     )
   })
 

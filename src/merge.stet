@@ -57,6 +57,11 @@ fn refusal(files: [cli.File], fault: Unusable) -> BadShot {
   shot_files.changed(files[fault.shot])
 }
 
+// The first pass read the shot, so if that can't be done now, it has changed.
+fn late_refusal(files: [cli.File], fault: Unusable) -> BadShot {
+  refusal(files, fault) catch io.Error(_) { shot_files.changed(files[fault.shot]) }
+}
+
 // Only one shot at each focus counts, and a gap comes after all of them.
 pub fn find_gaps(survey: Survey) -> List<Gap>? {
   shots = survey.good_shots
@@ -78,30 +83,42 @@ fn judge_tiles(survey: Survey, shots: [Shot]) -> List<Verdict> {
 }
 
 // A band of each file.
-data Part { picture: png.Band, map: List<u8> }
+pub type Part { picture: png.Band, map: List<u8> }
 data Outputs { picture: Writer, map: Writer, joiner: Joiner }
 
-pub fn Plan.write(self, files: [cli.File], edit picture: Writer, edit map: Writer) {
+// Makes the whole second pass in memory.
+pub fn Plan.all_parts(self, files: [cli.File]) -> List<Part> {
+  cores.map(@job.schedule.bands(), rows => @part(rows)) catch Unusable(fault) {
+    fail late_refusal(files, fault)
+  }
+}
+
+// `ready` has the first of the parts, if they've been made already.
+pub fn Plan.write(self, files: [cli.File], ready: [Part], edit picture: Writer, edit map: Writer) {
   layout = @job.layout
   picture.add(png.head(layout, @display))
   map.add(frame_map.header(layout, files.size))
+  var begun = Outputs { picture: picture.take(), map: map.take(), joiner: Joiner.new(layout) }
+  for part in ready { begun.add(part) }
   outputs = cores.fold(
-    @job.schedule.bands(),
+    @job.schedule.bands()[ready.size..],
     :in_order,
-    Outputs { picture: picture.take(), map: map.take(), joiner: Joiner.new(layout) },
+    begun,
     rows => @part(rows),
-    (edit out, take part) => {
-      out.picture.add(out.joiner.lead_in(part.picture))
-      add_and_sync(edit out.picture, part.picture.chunks)
-      add_and_sync(edit out.map, part.map)
-    },
+    (edit out, take part) => out.add(part),
   ) catch Unusable(fault) {
-    fail refusal(files, fault)
+    fail late_refusal(files, fault)
   }
 
   Outputs { picture: picture_out, map: map_out, joiner } = take outputs
   (picture, map) = (picture_out, map_out)
   picture.add(joiner.tail())
+}
+
+fn Outputs.add(edit self, part: Part) {
+  @picture.add(@joiner.lead_in(part.picture))
+  add_and_sync(edit @picture, part.picture.chunks)
+  add_and_sync(edit @map, part.map)
 }
 
 // Syncing this often lets the disk work while the other cores do, and not after them.

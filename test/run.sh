@@ -22,6 +22,13 @@ printf 'P5 2 1 255\nab' > shot.pgm
 expect_exit 0 "$PROGRAM" -o result/nested shot.pgm shot.pgm
 printf 'P5\n2 1\n2\n\001\001' | cmp - result/nested/map.pgm
 
+# The results are the same whether the folder, the one above it or neither was there.
+for folder in result/nested result/beside; do
+  cp result/nested/merged.png before.png
+  expect_exit 0 "$PROGRAM" -o "$folder" shot.pgm shot.pgm
+  cmp before.png "$folder/merged.png"
+done
+
 # A link doesn't hide that a shot is one of the results.
 ln -s result/nested/merged.png link.png
 expect_exit 2 "$PROGRAM" -o result/nested link.png
