@@ -670,3 +670,22 @@ test "one sample of 4096 has a stack measured as 16-bit data" with scenarios {
       == CommandResult { stdout: "No gap found.\n" }
   })
 }
+
+// Merges the complete stack, with empty black borders from 0 to 8 pixels wide.
+fn results_with_borders() -> Results {
+  names = List.filled_by(5, k => "{k + 1}.png")
+  for k, name in names {
+    write_shot(name, scenes.bordered(pnm.decode(saved("{k + 1}.pgm")), 2 * k, 0))
+  }
+
+  results_of(names)
+}
+
+test "the map names no shot in its empty border" with scenarios {
+  with_files(backdrop_shots, () => {
+    for pixel, number in results_with_borders().numbers {
+      (x, y) = (pixel % 160, pixel / 160)
+      expect min(min(x, 159 - x), min(y, 127 - y)) >= 2 * (number - 1)
+    }
+  })
+}

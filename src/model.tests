@@ -35,6 +35,12 @@ pub fn is_alpha(layout: Layout, channel: Int) -> Bool {
   (layout.color, channel) is (:gray_alpha, 1) | (:rgb_alpha, 3)
 }
 
+pub fn is_empty(picture: Picture, pixel: Int) -> Bool {
+  Layout { width, color, .. } = picture.layout
+  last = Int(color.channels) - 1
+  is_alpha(picture.layout, last) and sample(picture, pixel % width, pixel / width, last) == 0
+}
+
 // Applies `change` to each gray or color sample.
 pub fn recolored(picture: Picture, change: fn(Int) -> Int) -> Picture {
   painted(picture.layout, (x, y, channel) => {

@@ -1,6 +1,7 @@
 // A pretend camera, whose subject slopes away from it. The depth rises by 1 every 64 columns, from
 // 0 to 7, and a shot has a box blur that grows with the distance from its focus.
 import random
+import ./model
 import ./picture { Layout, Picture, Side }
 
 pub const slope = Layout { width: 448, height: 64, color: :gray, depth: :bits8 }
@@ -92,6 +93,15 @@ pub fn above_backdrop(picture: Picture, shade: Int, seed: Int) -> Picture {
 // The same 8-bit shot, with this much of its brightness.
 pub fn dimmed(picture: Picture, percent: Int) -> Picture {
   Picture { layout: picture.layout, bytes: picture.bytes.map(byte => u8(byte * percent / 100)) }
+}
+
+// The same gray shot with alpha, and an empty border that hides the shade `hidden`.
+pub fn bordered(shot: Picture, border: Int, hidden: Int) -> Picture {
+  Layout { width, height, .. } = shot.layout
+  model.painted(Layout { ..shot.layout, color: :gray_alpha }, (x, y, channel) => {
+    is_inside = border <= x < width - border and border <= y < height - border
+    if is_inside { [model.sample(shot, x, y, 0), 255][channel] } else { [hidden, 0][channel] }
+  })
 }
 
 // How a file's samples stand for light. A camera's curve is close to the square root.
