@@ -152,29 +152,52 @@ pub fn blend(shots: [Picture], map: [u16], radius: Int) -> Picture {
   Picture { layout, bytes }
 }
 
-// The sum of the detail in each pixel's window.
-pub fn scores(picture: Picture, radius: Int) -> List<Int> {
-  values = detail(picture)
+// Where the vote's winner is empty, a pixel keeps its leader, unless that's empty too.
+pub fn without_holes(shots: [Picture], leaders: [u16], voted: [u16]) -> List<u16> {
+  List.filled_by(voted.size, pixel => {
+    (leader, winner) = (leaders[pixel], voted[pixel])
+    if is_empty(shots[winner], pixel) and not is_empty(shots[leader], pixel) { leader } else { winner }
+  })
+}
+
+// It has 1 for each pixel whose detail is made without any empty one, and 0 for the rest.
+pub fn measurable(picture: Picture) -> List<Int> {
+  var marks = List.filled(picture.layout.width * picture.layout.height, 1)
+  for pixel in 0..marks.size {
+    if not is_empty(picture, pixel) { continue }
+    for neighbor in window_around(picture.layout, pixel, 2) { marks[neighbor] = 0 }
+  }
+
+  marks
+}
+
+// The detail in each pixel's window, going by the part that can be measured. It's none if no part
+// can. `window_sums` adds values up over each window.
+fn scores(picture: Picture, areas: [Int], window_sums: fn([Int]) -> List<Int>) -> List<Int?> {
+  (values, marks) = (detail(picture), measurable(picture))
+  sums = window_sums(List.filled_by(values.size, pixel => values[pixel] * marks[pixel]))
+  counts = window_sums(marks)
   List.filled_by(values.size, pixel => {
-    window_around(picture.layout, pixel, radius).sum(neighbor => values[neighbor])
+    if counts[pixel] > 0 { some(sums[pixel] * areas[pixel] / counts[pixel]) } else { none }
   })
 }
 
 // Returns each pixel's sharpest shot, and whether that's a confident choice.
 pub fn choices(shots: [Picture], radius: Int) -> (List<u16>, List<Bool>) {
-  by_shot = shots.map(shot => scores(shot, radius))
-  areas =
-    List.filled_by(by_shot[0].size, at => Int(window_around(shots[0].layout, at, radius).size))
-  choices_by(by_shot, areas)
+  choices_by(shots, values => List.filled_by(values.size, pixel => {
+    window_around(shots[0].layout, pixel, radius).sum(neighbor => values[neighbor])
+  }))
 }
 
-// `by_shot` has each shot's scores, and `areas` the size of each pixel's window.
-pub fn choices_by(by_shot: [List<Int>], areas: [Int]) -> (List<u16>, List<Bool>) {
+pub fn choices_by(shots: [Picture], window_sums: fn([Int]) -> List<Int>) -> (List<u16>, List<Bool>) {
+  areas = window_sums(List.filled(shots[0].layout.width * shots[0].layout.height, 1))
+  by_shot = shots.map(shot => scores(shot, areas, window_sums))
   var leaders = List<u16>(), is_confident = List<Bool>()
   for pixel, area in areas {
-    rivals = by_shot.map(shot => shot[pixel])
+    shown = List.filled_by(shots.size, k => k).filter(k => not is_empty(shots[k], pixel))
+    rivals = shown.filter_map(k => by_shot[k][pixel])
     (best, worst) = (rivals.max() else 0, rivals.min() else 0)
-    leaders.push(u16(rivals.find(best) else panic("the best score is one of the scores")))
+    leaders.push(u16(shown.first_where(k => (by_shot[k][pixel] else 0) == best) else 0))
     is_confident.push(best > 2 * worst + 32 * area or best > worst + worst / 4 + 288 * area)
   }
 

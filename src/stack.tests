@@ -3,6 +3,7 @@ import ./model
 import ./picture { Color, Depth, Picture, Side }
 import ./render
 import ./rig { Cuts }
+import ./scenes
 import ./vote { Winners }
 import ./wide_model
 
@@ -10,6 +11,7 @@ import ./wide_model
 type Long = Int where 1 <= it <= 80
 type Short = Int where 1 <= it <= 4
 type SmallRadius = Int where 0 <= it <= 4
+type SmallBorder = Int where 1 <= it <= 12
 type ShotCount = Int where 1 <= it <= 4
 
 data Sample { long: Long, short: Short, is_tall: Bool, color: Color, depth: Depth, seed: u32 }
@@ -60,7 +62,8 @@ test "confident pixels get their sharpest shot, and the rest get the vote's" (
     if is_confident[pixel] { expect shot == leaders[pixel] }
   }
 
-  expect map == model.vote(sample.layout().width, leaders, is_confident)
+  voted = model.vote(sample.layout().width, leaders, is_confident)
+  expect map == model.without_holes(shots, leaders, voted)
 }
 
 // Where only one shot is named nearby, this says that the pixel is an exact copy.
@@ -140,7 +143,7 @@ test "the whole merge agrees with the model, however the work is divided" (
   merged = rig.merged(rig.job_of(shots, 4, soften, cuts))
   (leaders, is_confident) = model_choices(shots, 4)
   expect merged.good_shots == [0, 1, 2, 4]
-  expect merged.map == model.vote(170, leaders, is_confident)
+  expect merged.map == model.without_holes(shots, leaders, model.vote(170, leaders, is_confident))
   expect merged.picture == model.blend(shots, merged.map, soften)
 }
 
@@ -167,7 +170,8 @@ test "12-bit data is measured 16 times as bright, and is copied as it is" (
   merged = rig.merged(rig.job_of(shots, 4, 2, cuts))
   (leaders, is_confident) = model_choices(shots, 4)
   expect merged.good_shots == exposure.good_shots(shots.map(model_light))
-  expect merged.map == wide_model.vote(170, leaders, is_confident)
+  expect merged.map
+    == model.without_holes(shots, leaders, wide_model.vote(170, leaders, is_confident))
   expect merged.picture == wide_model.blend(shots, merged.map, 2)
 }
 
@@ -204,7 +208,8 @@ fn expect_first_three_merged(shots: [Picture], radius: Radius, soften: Radius, c
   merged = rig.merged(rig.job_of(shots, radius, soften, cuts))
   (leaders, is_confident) = wide_model.choices(shots[..3], radius)
   expect merged.good_shots == [0, 1, 2]
-  expect merged.map == wide_model.vote(shots[0].layout.width, leaders, is_confident)
+  voted = wide_model.vote(shots[0].layout.width, leaders, is_confident)
+  expect merged.map == model.without_holes(shots, leaders, voted)
   expect merged.picture == wide_model.blend(shots[..3], merged.map, soften)
 }
 
@@ -253,6 +258,87 @@ test "the whole merge agrees with the model at the options' limits" {
   (radius, soften) = each((0, 64), (64, 0), (64, 64))
   shots = late_failing_stack(layout, layout.height / 3, 0)
   expect_first_three_merged(shots, radius, soften, Cuts { blocks_per_strip: 1 })
+}
+
+// Shots with alpha, each of which has an empty border, an empty patch and a few empty specks.
+data Ragged { is_rgb: Bool, depth: Depth, is_tall: Bool, cuts: Cuts, seed: u32 }
+
+// The shots show slanting slices of a faint subject. `hidden` chooses the colors of empty pixels.
+fn Ragged.shots(self, hidden: Int) -> List<Picture> {
+  var rng = random.new(@seed), colors = random.new(hidden), shots = List<Picture>()
+  (width, height) = if @is_tall { (24, 150) } else { (150, 24) }
+  layout = Layout {
+    width,
+    height,
+    color: if @is_rgb { :rgb_alpha } else { :gray_alpha },
+    depth: @depth,
+  }
+
+  unit = if @depth is :bits8 { 1 } else { 256 }
+  for shot in 0..1 + rng.below(4) {
+    (border, left, top, side) = (rng.below(10), rng.below(width), rng.below(height), rng.below(80))
+    var alpha = List<Int>()
+    for pixel in 0..width * height {
+      (x, y) = (pixel % width, pixel / width)
+      is_empty = min(min(x, width - 1 - x), min(y, height - 1 - y)) < border
+        or ((x - left).abs() < side / 2 and (y - top).abs() < side / 2)
+        or rng.below(500) == 0
+      alpha.push(if is_empty { 0 } else { [1, unit, 255 * unit][rng.below(3)] })
+    }
+
+    shots.push(model.painted(layout, (x, y, channel) => {
+      if model.is_alpha(layout, channel) { return alpha[y * width + x] }
+      if alpha[y * width + x] == 0 { return colors.below(256 * unit) }
+      if (x + y) / 30 % 5 == shot { 110 * unit + rng.below(30 * unit) } else { (124 + shot) * unit }
+    }))
+  }
+
+  shots
+}
+
+// The radius and the softening are small in most stacks.
+fn Ragged.job(self, shots: [Picture]) -> Job {
+  var rng = random.new(Int(@seed) + 1)
+  limit = [5, 5, 12, 65][rng.below(4)]
+  Job { ..rig.job_of(shots, rng.below(limit), rng.below(limit), @cuts), keeps_dark: true }
+}
+
+test "the map names a shot that isn't empty, wherever there is one" (stack: Ragged) {
+  shots = stack.shots(0)
+  for pixel, named in rig.merged(stack.job(shots)).map {
+    expect model.is_empty(shots[named], pixel) == shots.all(shot => model.is_empty(shot, pixel))
+  }
+}
+
+test "the colors that empty pixels hide don't change the map" (stack: Ragged) {
+  expect rig.merged(stack.job(stack.shots(0))).map == rig.merged(stack.job(stack.shots(1))).map
+}
+
+test "the merge of shots with empty pixels agrees with the model" (stack: Ragged) {
+  shots = stack.shots(0)
+  job = stack.job(shots)
+  (leaders, is_confident) = wide_model.choices(shots, job.radius)
+  voted = wide_model.vote(job.layout.width, leaders, is_confident)
+  merged = rig.merged(job)
+  expect merged.map == model.without_holes(shots, leaders, voted)
+  expect merged.picture == wide_model.blend(shots, merged.map, job.soften)
+}
+
+test "a sharp shot is chosen up to its rim, and a duller one's rim wins nothing" (
+  border: SmallBorder,
+  is_sharp_first: Bool,
+  is_sharp_bordered: Bool,
+  seed: u32,
+) {
+  layout = Layout { width: 70, height: 40, color: :gray, depth: :bits8 }
+  noise = model.noise(layout, seed)
+  (sharp_border, dull_border) = if is_sharp_bordered { (Int(border), 0) } else { (0, Int(border)) }
+  sharp = scenes.bordered(model.recolored(noise, value => 96 + value / 4), sharp_border, 255)
+  dull = scenes.bordered(model.recolored(noise, value => 124 + value / 32), dull_border, 255)
+  shots = if is_sharp_first { [sharp, dull] } else { [dull, sharp] }
+  for pixel, named in rig.merged(Job { ..rig.job_of(shots, 4, 2), keeps_dark: true }).map {
+    expect ((named == 0) == is_sharp_first) != model.is_empty(sharp, pixel)
+  }
 }
 
 test "a block is blended in the first pass if all around it is confident" {

@@ -26,11 +26,7 @@ fn window_areas(layout: Layout, radius: Int) -> List<Int> {
 }
 
 pub fn choices(shots: [Picture], radius: Int) -> (List<u16>, List<Bool>) {
-  layout = shots[0].layout
-  model.choices_by(
-    shots.map(shot => window_sums(layout, model.detail(shot), radius)),
-    window_areas(layout, radius),
-  )
+  model.choices_by(shots, values => window_sums(shots[0].layout, values, radius))
 }
 
 // The pixels of a cell all poll the same voters.
