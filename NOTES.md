@@ -3,14 +3,13 @@
 ## Open questions
 - **Should "No gap found." say how much was judged?** Tiles that look alike in every shot don't count, so it's also said of two close shots of a deep subject, and of a gap in a faint texture under heavy noise. Saying more would change the usual message.
 - Should shots with different color profiles or Exif orientations be refused? Today they're mixed without a word, under the first good shot's.
-- Should a transparent pixel lose to an opaque one? Today the edge of a transparent border that aligning left looks sharp, so the border gets into the picture even where another shot has the subject.
 - Should the three results be replaced together? Today a disk that fills up can leave a new picture beside the old map and advice, with exit code 3.
 - Is 80% the right limit for a dark shot (see README.md)? You asked for one simple rule that covers black to 60%. Like the gap advice's thresholds, it needs trying on real stacks.
 - Is a guess good enough for rule 5? A narrow gap whose tiles all favor one shot, a very wide one in a small picture, or one that touches a soft background can be placed on the wrong side of a shot. The advice then says that it's a guess, and the tests accept that.
 
 ## Rules that must always hold
 1. Away from a join, every pixel is copied exactly from the shot that the map names.
-2. A confident choice is the sharpest shot at that pixel, and the vote never overrules it.
+2. A confident choice is the sharpest shot that isn't empty at that pixel, and the vote never overrules it.
 3. A stack of identical shots returns that same picture, however dark.
 4. A join only mixes the shots that meet there, so it's never brighter or darker than all of them.
 5. If I skip a slice of the subject and it's plainly blurred, I'm told between which shots, and a stack whose shots overlap gets no warning.
@@ -27,6 +26,8 @@
 - A pixel is away from a join if the map names one shot for the whole square within `--soften` pixels of it.
 - The earlier shot wins a tie, in sharpness or in the vote.
 - A vote needs 64 confident pixels, and widens its neighborhood until it has them or covers the picture. If no pixel is confident, each keeps its sharpest shot.
+- A pixel is empty if its alpha is 0. Wherever some good shot isn't empty, the map names one that isn't. If the vote's winner is empty there, the pixel keeps the sharpest of those.
+- Detail within two pixels of an empty one doesn't count, and the rest of a window stands for the whole. A shot with nothing left of its window isn't compared with the others, and is only named where they're empty or have no detail, or by the vote.
 - Sharpness is measured on brightness alone. Alpha is copied and blended like any other channel.
 - One shot is a stack too. The most is 65,535, which is the largest number that a PGM map can hold.
 - A PGM or PPM shot's maximum has to be 255 or 65535.

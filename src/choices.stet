@@ -12,11 +12,15 @@ pub const cells_per_block = block_width / cell_size
 // How many confident pixels chose a shot, in each of a block's cells.
 pub data Ballots { shot: Shot, votes: [u8; cells_per_block] }
 
+// Where a shot is empty, with a bit for each pixel of each row.
+pub data Holes { shot: Shot, rows: List<u64> }
+
 // `confident` has a bit for each pixel of each row. `leaders` has the low byte of each pixel's
 // leader, and then the high bytes unless they're all 0.
 pub type Choices {
   pub readonly confident: [u64; block_height],
   pub readonly ballots: List<Ballots>,
+  pub readonly holes: List<Holes>,
   pub readonly width: u8,
   pub readonly height: u8,
   leaders: List<u8>,
@@ -43,7 +47,12 @@ pub spec fn Choices.leader(self, x: Int, y: Int) -> Int {
 }
 
 // `rows` and `confident` may have anything beyond the block's width.
-pub simd fn Choices.new(width: Size, rows: [[Shot; block_width]], confident: [u64]) -> Choices {
+pub simd fn Choices.new(
+  width: Size,
+  rows: [[Shot; block_width]],
+  confident: [u64],
+  take holes: List<Holes> = [],
+) -> Choices {
   require 0 < width <= block_width, rows.size <= block_height, confident.size == rows.size
 
   // Each pixel's leader and mark are stored as they're given.
@@ -76,6 +85,7 @@ pub simd fn Choices.new(width: Size, rows: [[Shot; block_width]], confident: [u6
   Choices {
     confident: inside,
     ballots: count(rows, inside),
+    holes,
     width: u8(width),
     height: u8(rows.size),
     leaders,
@@ -177,10 +187,10 @@ pub fn line_of(take found: List<Choices>) -> Line {
 
   var blocks = found
 
-  // Leaders that aren't confident only matter if no pixel of the picture is.
+  // Leaders that aren't confident only matter at holes, or if no pixel of the picture is.
   if blocks.any(choices => not choices.ballots.is_empty()) {
     for edit choices in blocks {
-      if choices.ballots.is_empty() { choices.leaders = [] }
+      if choices.ballots.is_empty() and choices.holes.is_empty() { choices.leaders = [] }
     }
   }
 

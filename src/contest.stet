@@ -1,14 +1,16 @@
 // Finds each pixel's sharpest shot, and decides whether that choice is confident. A pixel's score
-// in a shot is the sum of the detail in a window around it.
+// in a shot is the sum of the detail in a window around it. A shot doesn't compete where it's
+// empty.
 
 import masks
 import cpu/simd512
 import ./block { Block, block_height, block_width }
-import ./choices { Choices, has_bit }
+import ./choices { Choices, Holes, has_bit }
 import ./gauge { RowStart, group_height, overhang }
+import ./mask { Mask }
 import ./picture { Layout }
-import ./sharpness { Detail, lanes }
-import ./window { Radius, slid, span }
+import ./sharpness { Detail, lanes, reach }
+import ./window { Radius, Rows, slid, span }
 
 // A shot's position in the stack, from 0.
 pub type Shot = u16
@@ -50,21 +52,30 @@ data Line {
 }
 
 // The standings for some rows of one column of blocks, which is little enough to stay in the cache.
-pub type Contest { radius: Radius, lines: List<Line> }
+// `vacant` has a bit for each pixel that's been empty in every shot so far, and is empty if none
+// has.
+pub type Contest {
+  radius: Radius,
+  first: Shot,
+  top: Size,
+  lines: List<Line>,
+  vacant: List<u64> = [],
+  holes: List<Holes> = [],
+}
 
 // `first` is the first shot to enter, which leads even where it scores 0.
-pub fn Contest.new(first: Shot, height: Size, radius: Radius) -> Contest {
+pub fn Contest.new(first: Shot, rows: Rows, radius: Radius) -> Contest {
   line = Line {
     leaders: [first; block_width],
     sharpest: [0; block_width],
     dullest: [u32.max_value(); block_width],
   }
 
-  Contest { radius, lines: List.filled(height, line) }
+  Contest { radius, first, top: rows.top, lines: List.filled(rows.count(), line) }
 }
 
 // A shot's detail in the latest strip and in the one above it.
-pub data Entrant { shot: Shot, detail: [Detail], earlier: [Detail] }
+pub data Entrant { shot: Shot, detail: [Detail], earlier: [Detail], mask: read Mask }
 
 // Passes on the detail that has this row, and where the row is in it.
 inline fn Entrant.with_row(self, start: RowStart, visit: fn([Detail], Size)) {
@@ -75,9 +86,59 @@ inline fn Entrant.with_row(self, start: RowStart, visit: fn([Detail], Size)) {
   }
 }
 
+// Returns the detail within `radius` of a column of blocks, and where each row begins in that.
+inline fn Entrant.gather(
+  self,
+  starts: [RowStart],
+  layout: Layout,
+  column: Size,
+  radius: Radius,
+) -> (List<u16>, List<Size>) {
+  left = column * block_width - radius + overhang
+  (first, end) = (left.floor_div(lanes), (left + block_width + 2 * radius).ceil_div(lanes))
+  var values = List<u16>.filled(starts.size * (end - first) * lanes, 0)
+  for vector in max(first, 0)..min(end, (layout.width + overhang).ceil_div(lanes)) {
+    for y, start in starts {
+      edit part = values.chunk(y * (end - first) + vector - first, lanes)
+      @with_row(start, (detail, at) => {
+        detail.prefetch(at + (vector + 2) * group_height)
+        for k in 0..lanes { part[k] = detail[at + vector * group_height][k] }
+      })
+    }
+  }
+
+  rows = List.filled_by(starts.size, y => Size(y * (end - first) * lanes + left.floor_mod(lanes)))
+  (values, rows)
+}
+
 // The entrants have to be in order. `starts` has where each row begins in their detail, from the
 // radius above the contest's rows to the radius below.
 pub fn Contest.enter(
+  edit self,
+  entrants: [Entrant],
+  starts: [RowStart],
+  layout: Layout,
+  column: Size,
+) {
+  if @vacant.is_empty() and not entrants.any(entrant => @is_near_empty(entrant, layout, column)) {
+    return @enter_whole(entrants, starts, layout, column)
+  }
+
+  for k, entrant in entrants {
+    if @vacant.is_empty() and not @is_near_empty(entrant, layout, column) {
+      @enter_whole(entrants[k..=k], starts, layout, column)
+    } else {
+      @enter_partial(entrant, starts, layout, column)
+    }
+  }
+}
+
+fn Contest.is_near_empty(self, entrant: Entrant, layout: Layout, column: Size) -> Bool {
+  rows = Rows { top: @top, bottom: @top + @lines.size }
+  entrant.mask.has_any_near(layout, column, rows, @radius + reach)
+}
+
+fn Contest.enter_whole(
   edit self,
   entrants: [Entrant],
   starts: [RowStart],
@@ -103,20 +164,7 @@ simd fn Contest.enter_any(
   layout: Layout,
   column: Size,
 ) {
-  left = column * block_width - @radius + overhang
-  (first, end) = (left.floor_div(lanes), (left + block_width + 2 * @radius).ceil_div(lanes))
-  var values = List<u16>.filled(starts.size * (end - first) * lanes, 0)
-  for vector in max(first, 0)..min(end, (layout.width + overhang).ceil_div(lanes)) {
-    for y, start in starts {
-      edit part = values.chunk(y * (end - first) + vector - first, lanes)
-      entrant.with_row(start, (detail, at) => {
-        detail.prefetch(at + (vector + 2) * group_height)
-        for k in 0..lanes { part[k] = detail[at + vector * group_height][k] }
-      })
-    }
-  }
-
-  rows = List.filled_by(starts.size, y => Size(y * (end - first) * lanes + left.floor_mod(lanes)))
+  (values, rows) = entrant.gather(starts, layout, column, @radius)
   edit lines = @lines
   window.slide(
     values,
@@ -129,6 +177,70 @@ simd fn Contest.enter_any(
 
 simd fn enter_line(shot: Shot, scores: [u32], edit line: Line) {
   enter_row(shot, scores, edit line.leaders, edit line.sharpest, edit line.dullest)
+}
+
+// Near empty pixels only a part of each window can be measured, and that stands for the whole. So a
+// shot neither wins nor loses a pixel by its rim.
+simd fn Contest.enter_partial(
+  edit self,
+  entrant: Entrant,
+  starts: [RowStart],
+  layout: Layout,
+  column: Size,
+) {
+  simd512.enable()
+  (shot, radius, top) = (entrant.shot, @radius, @top)
+  empty = List.filled_by(@lines.size, y => entrant.mask.word(layout, column, top + y))
+  if empty.any(bits => bits != 0) { @holes.push(Holes { shot, rows: empty }) }
+
+  // Where all the earlier shots are empty, this one leads whatever it scores.
+  if shot == @first { @vacant = empty }
+  for y, edit bits in @vacant {
+    for x in 0..block_width {
+      if ((bits & ~empty[y]) >> x) & 1 == 1 { @lines[y].leaders[x] = shot }
+    }
+
+    bits &= empty[y]
+  }
+
+  if @vacant.all(bits => bits == 0) { @vacant = [] }
+
+  var (values, rows) = entrant.gather(starts, layout, column, radius)
+  var marks = List<u16>.filled(values.size, 0)
+  for y, start in rows {
+    entrant.mask.mark_measurable(
+      layout,
+      column,
+      top - radius + y,
+      edit marks[start..][..block_width + 2 * radius],
+    )
+  }
+
+  for at in 0..values.size {
+    values[at] = if marks[at] == 0 { 0 } else { values[at] }
+  }
+
+  var counts = List<u32>()
+  window.slide(marks, rows, block_width, radius, (_, sums) => counts.extend(sums))
+  edit lines = @lines
+  window.slide(values, rows, block_width, radius, (y, sums) => {
+    edit line = lines[y]
+    height = span(top + y, radius, layout.height)
+    for x in 0..min(block_width, layout.width - column * block_width) {
+      count = counts[y * block_width + x]
+      if count == 0 or (empty[y] >> x) & 1 == 1 { continue }
+
+      area = height * span(column * block_width + x, radius, layout.width)
+      score = [u32(Int(sums[x]) * area / count)]
+      enter_row(
+        shot,
+        score,
+        edit line.leaders[x..=x],
+        edit line.sharpest[x..=x],
+        edit line.dullest[x..=x],
+      )
+    }
+  })
 }
 
 // The usual window, 9 pixels each way, is added up in registers. Two shots share each trip to the
@@ -227,23 +339,23 @@ inline fn enter_row(
   }
 }
 
-// Returns the choices in one of the blocks. `top` is the first of the contest's rows.
-pub simd fn Contest.result(self, layout: Layout, block: Block, top: Size) -> Choices {
+// Returns the choices in one of the blocks.
+pub simd fn Contest.result(self, layout: Layout, block: Block) -> Choices {
   require block.left + block.width <= layout.width, block.top + block.height <= layout.height
-  require top <= block.top, block.top + block.height <= top + @lines.size
+  require @top <= block.top, block.top + block.height <= @top + @lines.size
 
   // Each pixel's leader is stored, and is marked as confident just if its lead beats the noise.
   claim every y in 0..block.height {
     every x in 0..block.width {
-      result.leader(x, y) == @lines[block.top - top + y].leaders[x]
+      result.leader(x, y) == @lines[block.top - @top + y].leaders[x]
     }
   }
 
   claim every y in 0..block.height {
     every x in 0..block.width {
       result.is_confident(x, y) == beats_noise(
-        @lines[block.top - top + y].sharpest[x],
-        @lines[block.top - top + y].dullest[x],
+        @lines[block.top - @top + y].sharpest[x],
+        @lines[block.top - @top + y].dullest[x],
         window.area(layout, block.left + x, block.top + y, @radius),
       )
     }
@@ -260,14 +372,14 @@ pub simd fn Contest.result(self, layout: Layout, block: Block, top: Size) -> Cho
     invariant every j in 0..y {
       every x in 0..block.width {
         has_bit(confident[j], x) == beats_noise(
-          @lines[block.top - top + j].sharpest[x],
-          @lines[block.top - top + j].dullest[x],
+          @lines[block.top - @top + j].sharpest[x],
+          @lines[block.top - @top + j].dullest[x],
           window.area(layout, block.left + x, block.top + j, @radius),
         )
       }
     }
 
-    line = @lines[block.top - top + y]
+    line = @lines[block.top - @top + y]
     height = u8(span(block.top + y, @radius, layout.height))
     leaders[y] = line.leaders
     confident[y] = masks.bitmask_x64(
@@ -275,5 +387,19 @@ pub simd fn Contest.result(self, layout: Layout, block: Block, top: Size) -> Cho
     )
   }
 
-  Choices.new(block.width, leaders[..block.height], confident[..block.height])
+  holes = @holes_in(block, confident)
+  Choices.new(block.width, leaders[..block.height], confident[..block.height], holes)
+}
+
+// They only matter where the vote decides, and some shot isn't empty.
+fn Contest.holes_in(self, block: Block, confident: [u64; block_height]) -> List<Holes> {
+  first = block.top - @top
+  @holes.filter_map(holes => {
+    rows = List.filled_by(block.height, y => {
+      vacant = if @vacant.is_empty() { 0 } else { @vacant[first + y] }
+      holes.rows[first + y] & ~confident[y] & ~vacant
+    })
+
+    if rows.any(bits => bits != 0) { Holes { shot: holes.shot, rows } } else { none }
+  })
 }

@@ -16,15 +16,17 @@ data Outcome { leaders: List<Shot>, is_confident: List<Bool> }
 fn contest_of(shots: [List<u16>], radius: Radius) -> Outcome {
   width = shots[0].size
   layout = Layout { width, height: 1, color: :gray, depth: :bits8 }
-  var contest = Contest.new(0, 1, radius), starts = List.filled(2 * radius + 1, RowStart.outside)
+  var contest = Contest.new(0, Rows { top: 0, bottom: 1 }, radius)
+  var starts = List.filled(2 * radius + 1, RowStart.outside)
   starts[radius] = :in_strip(0)
+  mask = Mask()
   for shot, values in shots {
     var detail = List<Detail>.filled(1, [0; lanes])
     detail[0][overhang..][..width].copy_from(values)
-    contest.enter([Entrant { shot: Shot(shot), detail, earlier: [] }], starts, layout, 0)
+    contest.enter([Entrant { shot: Shot(shot), detail, earlier: [], mask }], starts, layout, 0)
   }
 
-  found = contest.result(layout, Block.at(layout, 0, 0), 0)
+  found = contest.result(layout, Block.at(layout, 0, 0))
   Outcome {
     leaders: copy found.row(0)[..width],
     is_confident: List.filled_by(width, x => (found.confident[0] >> x) & 1 == 1),

@@ -6,6 +6,7 @@
 import cpu/simd512
 import ./block
 import ./exposure { Light }
+import ./mask { Mask }
 import ./picture { Layout }
 import ./sharpness { Columns, Detail, Filter, Level, Levels, lanes, reach, shrink_factor }
 import ./tiles { TileSums, tile_size }
@@ -29,6 +30,7 @@ pub type Gauge {
   coarse: Filter?,
   coarse_detail: List<u16>,
   tiles: TileSums,
+  pub readonly mask: Mask,
   pub readonly light: Light = Light {},
   pub readonly is_twelve_bit: Bool = true,  // so far
 }
@@ -58,6 +60,7 @@ pub fn Gauge.new(layout: Layout, boost: Boost = 0) -> Gauge {
     },
     coarse_detail: List.filled((width / shrink_factor).round_up(lanes), 0),
     tiles: TileSums.new(width, height),
+    mask: Mask(),
   }
 }
 
@@ -68,6 +71,9 @@ pub fn Gauge.start_strip(edit self, rows: Rows, edit detail: List<Detail>) {
   count = if rows.bottom == @layout.height { rows.count() + reach } else { rows.count() }
   size = count.round_up(group_height) * @stripes.size
   if detail.size < size { detail = List.filled(size, [0; lanes]) }
+
+  // This strip's contest may need the detail of the one above, and so the pixels that made that.
+  @mask.forget_above(@layout, @first_group * group_height - reach)
   @first_group = @groups_added
 }
 
@@ -112,6 +118,7 @@ pub fn Gauge.add_rows(edit self, rows: [u8], edit detail: [Detail]) {
   // Above and below the picture, its edge is repeated.
   if @groups_added == 0 { _ = @measure(rows[..size], 0, edit detail) }
   for group in rows.chunks(group_height * size) {
+    @mask.add_rows(@layout, group)
     @add_group(group, group.size / size, edit detail)
   }
 

@@ -156,7 +156,11 @@ pub fn blend(shots: [Picture], map: [u16], radius: Int) -> Picture {
 pub fn without_holes(shots: [Picture], leaders: [u16], voted: [u16]) -> List<u16> {
   List.filled_by(voted.size, pixel => {
     (leader, winner) = (leaders[pixel], voted[pixel])
-    if is_empty(shots[winner], pixel) and not is_empty(shots[leader], pixel) { leader } else { winner }
+    if is_empty(shots[winner], pixel) and not is_empty(shots[leader], pixel) {
+      leader
+    } else {
+      winner
+    }
   })
 }
 
@@ -189,7 +193,10 @@ pub fn choices(shots: [Picture], radius: Int) -> (List<u16>, List<Bool>) {
   }))
 }
 
-pub fn choices_by(shots: [Picture], window_sums: fn([Int]) -> List<Int>) -> (List<u16>, List<Bool>) {
+pub fn choices_by(
+  shots: [Picture],
+  window_sums: fn([Int]) -> List<Int>,
+) -> (List<u16>, List<Bool>) {
   areas = window_sums(List.filled(shots[0].layout.width * shots[0].layout.height, 1))
   by_shot = shots.map(shot => scores(shot, areas, window_sums))
   var leaders = List<u16>(), is_confident = List<Bool>()

@@ -8,6 +8,7 @@ import ./exposure { Light }
 import ./gauge { Gauge }
 import ./inflate { Scratch }
 import ./keep { Kept, Nearby }
+import ./mask { Mask }
 import ./picture { Layout }
 import ./sharpness { Detail }
 import ./source { Position, Unusable }
@@ -26,12 +27,14 @@ pub fn Track.new(job: Job, shot: Shot) -> Track {
 
 pub fn Track.strips_read(self) -> Size { @trail.checksums.size }
 
-// One shot's part of a strip. `light` includes that of the strips above.
+// One shot's part of a strip. `light` includes that of the strips above. `mask` covers the strip
+// above too.
 pub data Slab {
   shot: Shot = 0,
   pixels: List<u8> = [],
   detail: List<Detail> = [],
   light: Light = Light {},
+  mask: Mask = Mask(),
 }
 
 // `earlier` has the slabs of the strip above. `entrants` has the positions of those that aren't
@@ -93,6 +96,7 @@ fn read_slab(job: Job, take started: Track, take spare: Slab, edit scratch: Scra
 
   track.trail.checksums.push(checksum)
   (slab.shot, slab.light) = (track.shot, track.gauge.light)
+  slab.mask = if track.gauge.mask.has_any() { track.gauge.mask } else { Mask() }
   :read(track, slab)
 }
 
@@ -120,12 +124,11 @@ fn hold_contests(
     } else {
       strip.slabs[k].detail[..0]
     },
+    mask: strip.slabs[k].mask,
   })
 
   var contests = begun, results = List<Choices>()
-  while contests.size < end - first {
-    contests.push(Contest.new(field[0].shot, rows.count(), job.radius))
-  }
+  while contests.size < end - first { contests.push(Contest.new(field[0].shot, rows, job.radius)) }
 
   for few in field.chunks(shots_at_once) {
     for column in first..end { contests[column - first].enter(few, starts, layout, column) }
@@ -134,7 +137,7 @@ fn hold_contests(
   if not is_final { return :contested(part, contests, []) }
   for column in first..end {
     for row in rows.top / block_height..rows.bottom.ceil_div(block_height) {
-      results.push(contests[column - first].result(layout, Block.at(layout, column, row), rows.top))
+      results.push(contests[column - first].result(layout, Block.at(layout, column, row)))
     }
   }
 

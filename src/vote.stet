@@ -3,7 +3,7 @@
 // The picture is divided into square cells. The voters for a cell are the confident pixels in it
 // and in the eight cells around it. If there are too few, the cells are doubled in size until there
 // are enough, or until one cell is the whole picture. The shot with the most votes wins, and the
-// earlier one wins a tie.
+// earlier one wins a tie. A pixel keeps its own sharpest shot if the winner is empty there.
 
 import parallel
 import ./block { block_width }
@@ -149,7 +149,19 @@ pub inline fn Winners.shots_at(
     cells[..found.size].copy_from(found)
   }
 
-  settle(leaders, confident, cells)
+  var shots = settle(leaders, confident, cells)
+  for holes in choices.holes {
+    empty = holes.rows[y % cell_size]
+    for x in 0..block_width {
+      shots[x] = if (shots[x] == holes.shot) & ((empty >> x) & 1 == 1) {
+        leaders[x]
+      } else {
+        shots[x]
+      }
+    }
+  }
+
+  shots
 }
 
 pub inline fn settle(
