@@ -689,3 +689,9 @@ test "the map names no shot in its empty border" with scenarios {
     }
   })
 }
+
+test "empty borders leave no hole in the picture, even at a join" with scenarios {
+  with_files(backdrop_shots, () => {
+    expect results_with_borders().photo.picture.bytes.chunks(2).all(pixel => pixel[1] == 255)
+  })
+}
