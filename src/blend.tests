@@ -68,6 +68,16 @@ test "a join is a straight ramp, and the rest is copied" {
   expect blend_of(shots, map, 0).bytes == [0, 0, 0, 0, 0, 100, 100, 100, 100, 100]
 }
 
+test "a join mixes the shots that aren't empty in their usual proportions, or else all of them" {
+  layout = Layout { width: 4, height: 1, color: :gray_alpha, depth: :bits8 }
+  shots = [
+    Picture { layout, bytes: [10, 255, 10, 255, 10, 0, 10, 0] },
+    Picture { layout, bytes: [40, 255, 40, 0, 40, 0, 40, 0] },
+    Picture { layout, bytes: [100, 255, 100, 30, 100, 1, 100, 0] },
+  ]
+  expect blend_of(shots, [0, 0, 2, 1], 3).bytes == [40, 255, 40, 180, 100, 1, 40, 0]
+}
+
 test "16-bit white stays white in the widest join" {
   layout = Layout { width: 130, height: 130, color: :gray, depth: :bits16 }
   white = Picture { layout, bytes: List.filled(2 * 130 * 130, 255) }

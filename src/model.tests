@@ -136,12 +136,15 @@ pub fn window_around(layout: Layout, pixel: Int, radius: Int) -> List<Int> {
 }
 
 // Each neighbor of a pixel names a shot, and the pixel is the mean of what those shots have there.
+// Those that are empty there are left out, unless they all are.
 pub fn blend(shots: [Picture], map: [u16], radius: Int) -> Picture {
   layout = shots[0].layout
   var bytes = List<u8>()
   for pixel in 0..map.size {
     (x, y) = (pixel % layout.width, pixel / layout.width)
-    neighbors = window_around(layout, pixel, radius)
+    around = window_around(layout, pixel, radius)
+    shown = around.filter(neighbor => not is_empty(shots[map[neighbor]], pixel))
+    neighbors = if shown.is_empty() { around } else { shown }
     for channel in 0..Int(layout.color.channels) {
       sum = neighbors.sum(neighbor => sample(shots[map[neighbor]], x, y, channel))
       mean = (2 * sum + neighbors.size) / (2 * neighbors.size)

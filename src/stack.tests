@@ -314,6 +314,27 @@ test "the colors that empty pixels hide don't change the map" (stack: Ragged) {
   expect rig.merged(stack.job(stack.shots(0))).map == rig.merged(stack.job(stack.shots(1))).map
 }
 
+test "the picture is empty just where every shot is, and shows no hidden color" (stack: Ragged) {
+  (shots, others) = (stack.shots(0), stack.shots(1))
+  (picture, other) = (rig.merged(stack.job(shots)).picture, rig.merged(stack.job(others)).picture)
+  size = picture.layout.pixel_bytes()
+  for pixel in 0..picture.bytes.size / size {
+    is_empty = shots.all(shot => model.is_empty(shot, pixel))
+    expect model.is_empty(picture, pixel) == is_empty
+    if not is_empty {
+      expect picture.bytes.chunk(pixel, size) == other.bytes.chunk(pixel, size)
+    }
+  }
+}
+
+test "identical shots return the same picture, with the colors that it hides" (
+  stack: Ragged,
+  count: ShotCount,
+) {
+  picture = stack.shots(0)[0]
+  expect rig.merged(stack.job(List.filled(count, picture))).picture == picture
+}
+
 test "the merge of shots with empty pixels agrees with the model" (stack: Ragged) {
   shots = stack.shots(0)
   job = stack.job(shots)

@@ -21,10 +21,6 @@ fn window_sums(layout: Layout, values: [Int], radius: Int) -> List<Int> {
   })
 }
 
-fn window_areas(layout: Layout, radius: Int) -> List<Int> {
-  window_sums(layout, List.filled(layout.width * layout.height, 1), radius)
-}
-
 pub fn choices(shots: [Picture], radius: Int) -> (List<u16>, List<Bool>) {
   model.choices_by(shots, values => window_sums(shots[0].layout, values, radius))
 }
@@ -44,19 +40,20 @@ pub fn vote(width: Int, leaders: [u16], is_confident: [Bool]) -> List<u16> {
 
 pub fn blend(shots: [Picture], map: [u16], radius: Int) -> Picture {
   layout = shots[0].layout
-  areas = window_areas(layout, radius)
   weights = List.filled_by(shots.size, shot => {
     window_sums(layout, map.map(named => Int(named == shot)), radius)
   })
 
   var bytes = List<u8>()
-  for at, area in areas {
+  every_shot = List.filled_by(shots.size, k => k)
+  for at in 0..map.size {
+    shown = every_shot.filter(k => weights[k][at] > 0 and not model.is_empty(shots[k], at))
+    mixed = if shown.is_empty() { every_shot[..] } else { shown[..] }
+    area = mixed.sum(k => weights[k][at])
     for channel in 0..Int(layout.color.channels) {
-      var sum = 0
-      for k, shot in shots {
-        sum += weights[k][at] * model.sample(shot, at % layout.width, at / layout.width, channel)
-      }
-
+      sum = mixed.sum(
+        k => weights[k][at] * model.sample(shots[k], at % layout.width, at / layout.width, channel)
+      )
       mean = (2 * sum + area) / (2 * area)
       if layout.depth is :bits8 { bytes.push(u8(mean)) } else { bytes.put_be16(u16(mean)) }
     }
