@@ -10,13 +10,14 @@
 ## Rules that must always hold
 1. Away from a join, every pixel is copied exactly from the shot that the map names.
 2. A confident choice is the sharpest shot that isn't empty at that pixel, and the vote never overrules it.
-3. A stack of identical shots returns that same picture, however dark.
+3. A stack of identical shots returns that same picture, however dark, and even with empty pixels or 12-bit data.
 4. A join only mixes the shots that meet there, so it's never brighter or darker than all of them.
 5. If I skip a slice of the subject and it's plainly blurred, I'm told between which shots, and a stack whose shots overlap gets no warning.
 6. My shots are never overwritten, and a damaged or mismatched shot is refused by name before anything is written, even if it's dark.
 7. Without `--keep-dark`, a shot whose flash failed never raises a warning, hides one, or changes the picture, so long as most shots are good. README.md says which shots are taken to have failed.
 8. An evenly lit stack has no shot left out, even if it's dim throughout, or shows a small bright subject on black. README.md gives the limit of that too.
 9. No shot is left out as dark without my being told which.
+10. The picture has no hole where any good shot has something to show.
 
 ## Other rules
 - A gap is a patch whose sharpness changes with focus, but which even in its best shot is much softer than the sharp parts of the stack.
@@ -29,6 +30,7 @@
 - A pixel is empty if its alpha is 0. Wherever some good shot isn't empty, the map names one that isn't. If the vote's winner is empty there, the pixel keeps the sharpest of those.
 - Detail within two pixels of an empty one doesn't count, and the rest of a window stands for the whole. A shot with nothing left of its window isn't compared with the others, and is only named where they're empty or have no detail, or by the vote.
 - Sharpness is measured on brightness alone. Alpha is copied and blended like any other channel.
+- A join leaves empty pixels out, and mixes the rest in their usual proportions. Where every good shot is empty, so is the picture, and the hidden colors are mixed as usual.
 - One shot is a stack too. The most is 65,535, which is the largest number that a PGM map can hold.
 - A PGM or PPM shot's maximum has to be 255 or 65535.
 - merged.png also keeps the first good shot's print size, Exif data and transparent color. The other shots' profiles aren't compared with it.

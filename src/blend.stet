@@ -2,12 +2,14 @@
 //
 // Each pixel is an average of the shots, in which a shot's weight is the number of pixels within
 // the radius for which the map names it. Away from a join one shot has all of the weight, and since
-// the arithmetic is in whole numbers, its pixel comes out exactly.
+// the arithmetic is in whole numbers, its pixel comes out exactly. A shot is left out where it's
+// empty, unless they all are.
 
 import cpu/simd512
 import ./block { Block, Pixels, block_width }
 import ./chart { Chart }
 import ./contest { Shot }
+import ./hidden { Share }
 import ./mixing { Layer, Site, sample_at, weighted_sum }
 import ./picture { Depth, Layout }
 import ./weighing { Weights }
@@ -19,6 +21,7 @@ pub type Blend {
   pub readonly block: Block,
   pub readonly layers: ProofOnly<List<Layer>> = proof_only([]),
   totals: List<u32>,
+  shares: List<Share> = [],
 }
   claim @totals.size == @block.height * (@block.width * @layout.color.channels)
   claim every y in 0..@block.height {
@@ -81,6 +84,8 @@ pub simd fn Blend.add(
     (:rgb_alpha, :bits16) =>
       add_weighted<4, 2>(@block, pixels, start, stride, weights, edit @totals)
   }
+
+  hidden.add(@layout, @block, pixels, start, stride, weights, edit @shares)
 
   spec layer = Layer {
     site: Site { layout: @layout, block: @block, chart },
@@ -189,9 +194,10 @@ pub simd fn Blend.finish(take self, chart: Chart) -> List<u8> {
   }
 
   simd512.enable()
-  Blend { layout, block, layers, totals } = take self
+  Blend { layout, block, layers, totals, shares } = take self
   var samples = totals
   spec size = site.row_samples()
+  hidden.leave_out(layout, block, chart.radius, shares, edit samples)
   divide(layout, block, chart.radius, edit samples)
   bytes = bytes_of(samples, layout.depth)
   spec merged = Pixels { bytes, start: 0, stride }

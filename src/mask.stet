@@ -15,26 +15,30 @@ pub fn Mask.new() -> Mask { Mask {} }
 
 pub simd fn Mask.add_rows(edit self, layout: Layout, rows: [u8]) {
   simd512.enable()
+  if not layout.color.has_alpha { return }
   for row in rows.chunks(layout.row_bytes()) {
-    match (layout.color, layout.depth) {
-      (:gray | :rgb, _) => return
-      (:gray_alpha, :bits8) => add_row<2, 1>(row, edit @words)
-      (:rgb_alpha, :bits8) => add_row<4, 1>(row, edit @words)
-      (:gray_alpha, :bits16) => add_row<4, 2>(row, edit @words)
-      (:rgb_alpha, :bits16) => add_row<8, 2>(row, edit @words)
+    for pixels in row.chunks(block_width * layout.pixel_bytes()) {
+      @words.push(empty_bits(layout, pixels))
     }
   }
 }
 
-inline fn add_row<size, sample_bytes>(row: [u8], edit words: List<u64>) {
-  for pixels in row.chunks(block_width * size) {
-    words.push(
-      if pixels.size == block_width * size {
-        masks.bitmask_x64(x => is_empty<size, sample_bytes>(pixels, x))
-      } else {
-        masks.bitmask_x64(x => x < pixels.size / size and is_empty<size, sample_bytes>(pixels, x))
-      }
-    )
+// Returns a bit for each of these pixels that's empty. There can be up to a block's width of them.
+pub inline fn empty_bits(layout: Layout, pixels: [u8]) -> u64 {
+  match (layout.color, layout.depth) {
+    (:gray | :rgb, _) => 0
+    (:gray_alpha, :bits8) => bits_of<2, 1>(pixels)
+    (:rgb_alpha, :bits8) => bits_of<4, 1>(pixels)
+    (:gray_alpha, :bits16) => bits_of<4, 2>(pixels)
+    (:rgb_alpha, :bits16) => bits_of<8, 2>(pixels)
+  }
+}
+
+inline fn bits_of<size, sample_bytes>(pixels: [u8]) -> u64 {
+  if pixels.size == block_width * size {
+    masks.bitmask_x64(x => is_empty<size, sample_bytes>(pixels, x))
+  } else {
+    masks.bitmask_x64(x => x < pixels.size / size and is_empty<size, sample_bytes>(pixels, x))
   }
 }
 

@@ -3,11 +3,11 @@
 // This is the most that PNG allows.
 pub type Side = Int where 1 <= it < 1 << 31
 
-pub table Color | channels: u8 | label: Str {
-  gray          | 1            | "gray"
-  gray_alpha    | 2            | "gray with alpha"
-  rgb           | 3            | "RGB"
-  rgb_alpha     | 4            | "RGB with alpha"
+pub table Color | channels: u8 | has_alpha: Bool | label: Str {
+  gray          | 1            | false           | "gray"
+  gray_alpha    | 2            | true            | "gray with alpha"
+  rgb           | 3            | false           | "RGB"
+  rgb_alpha     | 4            | true            | "RGB with alpha"
 }
 
 pub table Depth | bytes: u8 {
