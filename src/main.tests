@@ -695,3 +695,22 @@ test "empty borders leave no hole in the picture, even at a join" with scenarios
     expect results_with_borders().photo.picture.bytes.chunks(2).all(pixel => pixel[1] == 255)
   })
 }
+
+test "empty borders raise no warning" with scenarios {
+  with_files(backdrop_shots, () => {
+    results = results_with_borders()
+    expect (results.advice, results.dark) == ("No gap found.\n", [])
+  })
+}
+
+test "empty borders hide no gap" with scenarios {
+  with_files(backdrop_shots, () => {
+    for name, border in Map.of_pairs([("near", each(0, 3)), ("far", 6)]) {
+      write_shot(name, scenes.bordered(pnm.decode(saved("{name}.pgm")), border, 0))
+    }
+
+    expect results_of(["near", "far"]).advice
+      == "Gap: take another shot focused between shot 1 (near) and shot 2 (far).\n"
+        + "  About 17% of the picture is soft, within x 64-127, y 0-63.\n"
+  })
+}
