@@ -7,7 +7,9 @@ import ./scenes
 import ./stack { Survey }
 import ./tiles { Reading, Tile }
 
-fn gaps_in(shots: [Picture]) -> List<Gap>? { merge.find_gaps(Survey.of(rig.job_of(shots, 4, 2))) }
+fn gaps_in(shots: [Picture], keeps_dark: Bool = false) -> List<Gap>? {
+  merge.find_gaps(Survey.of(stack.Job { ..rig.job_of(shots, 4, 2), keeps_dark }))
+}
 
 fn gaps_of(depths: [Int], noise: Int) -> List<Gap>? { gaps_in(scenes.shoot(depths, noise)) }
 
@@ -187,6 +189,81 @@ test "copies of the shots change nothing in the advice but the numbering" (
   expected =
     gaps_in(shots).map(gaps => gaps.map(gap => Gap { ..gap, slot: copies[..gap.slot].sum() }))
   expect gaps_in(copied) == expected
+}
+
+// Aligning leaves each shot an empty border of up to `widest` pixels, in which it hides a shade.
+data Borders { widest: Widest, hidden: u8 }
+type Widest = Int where 1 <= it <= 40
+
+// No shot is taken for dark, however much of it is hidden.
+fn Session.gaps_within(self, shots: [Picture], borders: Borders) -> List<Gap>? {
+  var rng = random.new(@seed)
+  aligned = shots.map(shot => scenes.bordered(shot, rng.below(borders.widest + 1), borders.hidden))
+  gaps_in(aligned, keeps_dark: true)
+}
+
+fn Session.shoot(self, focuses: [Int]) -> List<Picture> {
+  scenes.shoot_columns(focuses, @noise, 192, @seed)
+}
+
+test "a stack whose shots overlap gets no warning, whatever its borders" (
+  session: Session,
+  borders: Borders,
+) {
+  set_time_limit(120s)
+  expect session.gaps_within(session.shoot(session.sweep(session.seed % 36, 1)), borders)
+    == some([])
+}
+
+test "a skipped slice is named, and nothing else is, whatever the borders" (
+  session: Session,
+  skip: WideSkip,
+  borders: Borders,
+) {
+  set_time_limit(120s)
+  start = 40 + random.new(session.seed).below(scenes.slope.width - 80 - skip)
+  (near, far) = (session.sweep(start, -1), session.sweep(start + skip, 1))
+  found = session.gaps_within(session.shoot(near + far), borders)
+    else panic("the slope changes with focus")
+  expect not found.is_empty() and found.all(gap => gap.may_be_at(near.size))
+}
+
+test "shots that differ only in their borders say nothing about gaps" (
+  session: Session,
+  borders: Borders,
+) {
+  set_time_limit(120s)
+  shot = session.shoot([session.seed % scenes.slope.width])[0]
+  expect session.gaps_within([shot, shot, shot], borders) is none
+}
+
+test "the shade that borders hide doesn't change the advice, even with retakes" (
+  session: Session,
+  borders: Borders,
+) {
+  set_time_limit(120s)
+  var rng = random.new(session.seed)
+  shots = session.shoot(List.filled_by(2 + rng.below(4), _ => 64 * rng.below(8)).sorted())
+  expect session.gaps_within(shots, borders)
+    == session.gaps_within(shots, Borders { ..borders, hidden: ~borders.hidden })
+}
+
+test "a dark shot with an empty border doesn't change the advice for opaque ones" (
+  session: Session,
+) {
+  set_time_limit(120s)
+  var rng = random.new(session.seed)
+  shots = session.shoot(List.filled_by(2 + rng.below(4), _ => 64 * rng.below(8)).sorted())
+  dark = scenes.bordered(scenes.dimmed(shots[0], 30), 5, 0)
+  expect gaps_in(shots.map(shot => scenes.bordered(shot, 0, 0)) + [dark]) == gaps_in(shots)
+}
+
+test "a shot that's wholly empty neither fills a gap nor hides it" {
+  shots = scenes.shoot([0, 2, 4], 2).map(shot => scenes.bordered(shot, 0, 0))
+  sharp = scenes.shoot([2], 2)[0]
+  ghost =
+    model.painted(shots[0].layout, (x, y, channel) => [model.sample(sharp, x, y, 0), 0][channel])
+  expect gaps_in([shots[0], ghost, shots[2]]) == gaps_in([shots[0], shots[2]])
 }
 
 // The same shot in a 16-bit file, with each sample `gain` times as large. It's opaque.
