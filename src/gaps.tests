@@ -342,7 +342,7 @@ test "a gap beside the end shot is still named if the subject goes on beyond tha
 fn patch(column: Size, depth: F64, crispness: F64) -> List<Tile> {
   readings = List.filled_by(5, shot => {
     coarse = 1000.0 / (1.0 + (F64(shot) - depth).abs())
-    Reading { fine: crispness * coarse, coarse }
+    some(Reading { fine: crispness * coarse, coarse })
   })
 
   List.filled_by(4, k => Tile { column: column + k % 2, row: k / 2, readings })

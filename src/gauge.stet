@@ -9,7 +9,7 @@ import ./exposure { Light }
 import ./mask { Mask }
 import ./picture { Layout }
 import ./sharpness { Columns, Detail, Filter, Level, Levels, lanes, reach, shrink_factor }
-import ./tiles { TileSums, tile_size }
+import ./tiles { TileSums, cell_size, tile_size }
 import ./twelve_bit { Boost }
 import ./window { Radius, Rows }
 
@@ -30,10 +30,14 @@ pub type Gauge {
   coarse: Filter?,
   coarse_detail: List<u16>,
   tiles: TileSums,
+  spoiled: Spoiled = Spoiled {},
   pub readonly mask: Mask,
   pub readonly light: Light = Light {},
   pub readonly is_twelve_bit: Bool = true,  // so far
 }
+
+// The cells that have an empty pixel, and the sum of their brightness.
+data Spoiled { pixels: Size = 0, light: u64 = 0 }
 
 // What a vector's width of the picture carries from one group to the next: its latest brightness,
 // and the detail so far in this row of tiles, with two pixels to a lane.
@@ -43,7 +47,7 @@ data Stripe { levels: [Levels; 2 * reach], sums: [u32; 16] }
 // top, and `eights` has two rows of the brightness in blocks of 2x4 pixels.
 data Harvest { tile_sums: List<u32>, eights: List<u16>, light: Light = Light {} }
 
-pub fn Gauge.new(layout: Layout, boost: Boost = 0) -> Gauge {
+pub fn Gauge.new(layout: Layout, boost: Boost = 0, has_cells: Bool = false) -> Gauge {
   Layout { width, height, .. } = layout
   has_tiles = min(width, height) >= tile_size
   Gauge {
@@ -59,7 +63,7 @@ pub fn Gauge.new(layout: Layout, boost: Boost = 0) -> Gauge {
       none
     },
     coarse_detail: List.filled((width / shrink_factor).round_up(lanes), 0),
-    tiles: TileSums.new(width, height),
+    tiles: TileSums.new(width, height, has_cells),
     mask: Mask(),
   }
 }
@@ -107,7 +111,11 @@ fn line_start(layout: Layout, line: Size) -> Size {
 
 pub fn Gauge.into_tiles(take self) -> TileSums {
   var tiles = take @tiles
-  tiles.brightness = F64(@light.sum)
+  pixels = @layout.width * @layout.height - @spoiled.pixels
+  if pixels > 0 {
+    tiles.brightness = F64(@light.sum - @spoiled.light) / F64(pixels)
+  }
+
   tiles
 }
 
@@ -133,8 +141,12 @@ fn Gauge.add_group(edit self, rows: [u8], new_rows: Size, edit detail: [Detail])
   @groups_added += 1
   @light.add(harvest.light)
   @is_twelve_bit = @is_twelve_bit and twelve_bit.fits(@layout, rows)
-  if 0 < top <= @layout.height and top % tile_size == 0 {
-    @tiles.set_fine(top / tile_size - 1, harvest.tile_sums[16 + overhang / 2..])
+  if 0 < top <= @layout.height and top % @tiles.side == 0 {
+    @tiles.set_fine(top / @tiles.side - 1, harvest.tile_sums[16 + overhang / 2..])
+  }
+
+  if @tiles.side == cell_size {
+    @spoil_cells(Rows { top, bottom: top + new_rows }, harvest.eights)
   }
 
   edit coarse = @coarse else return
@@ -144,6 +156,28 @@ fn Gauge.add_group(edit self, rows: [u8], new_rows: Size, edit detail: [Detail])
     while coarse.next_ready() is some(ready) {
       coarse.write_detail(edit @coarse_detail)
       @tiles.add_coarse(ready, @coarse_detail)
+    }
+  }
+}
+
+// A group is one row of cells.
+fn Gauge.spoil_cells(edit self, rows: Rows, eights: [u16]) {
+  for column in 0..block.columns(@layout) {
+    var empty = u64(0)
+    for y in rows.top..rows.bottom { empty |= @mask.word(@layout, column, y) }
+    if empty == 0 { continue }
+
+    for k, byte in empty.le_bytes() {
+      if byte == 0 { continue }
+
+      left = column * block.block_width + k * cell_size
+      @tiles.spoil(left / cell_size, rows.top / cell_size)
+      @spoiled.pixels += min(cell_size, @layout.width - left) * rows.count()
+      for half in eights.chunks(16 * @stripes.size) {
+        @spoiled.light += half[(left + overhang + reach) / 2..][..cell_size / 2].sum(
+          sum => u64(sum)
+        )
+      }
     }
   }
 }
@@ -159,7 +193,7 @@ simd fn shrink(eights: [u16], edit out: [Level]) {
 simd fn Gauge.measure(edit self, rows: [u8], new_rows: Size, edit strip: [Detail]) -> Harvest {
   simd512.enable()
   (layout, count) = (@layout, @stripes.size)
-  starts_tiles = @groups_added * group_height % tile_size == 0
+  starts_tiles = @groups_added * group_height % @tiles.side == 0
   var harvest = Harvest {
     tile_sums: List.filled(if starts_tiles { 16 * count } else { 0 }, 0),
     eights: List.filled(32 * count, 0),

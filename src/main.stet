@@ -36,9 +36,9 @@ fn earlier_results(folder: Path) -> List<io.Stat> {
 }
 
 fn advice_for(plan: Plan, files: [cli.File]) -> Text {
-  good = plan.survey.good_shots
-  advise(plan.gaps, labels_of(good, files), plan.job.layout)
-    + tell_of_dark(labels_of(exposure.left_out(good, files.size), files))
+  dark = exposure.left_out(plan.survey.good_shots, files.size)
+  advise(plan.gaps, labels_of(plan.survey.shown_shots(), files), plan.job.layout)
+    + tell_of_dark(labels_of(dark, files))
 }
 
 fn labels_of(shots: [Shot], files: [cli.File]) -> List<Text> {

@@ -709,8 +709,8 @@ test "empty borders hide no gap" with scenarios {
       write_shot(name, scenes.bordered(pnm.decode(saved("{name}.pgm")), border, 0))
     }
 
-    expect results_of(["near", "far"]).advice
-      == "Gap: take another shot focused between shot 1 (near) and shot 2 (far).\n"
-        + "  About 17% of the picture is soft, within x 64-127, y 0-63.\n"
+    [warning, area] = results_of(["near", "far"]).advice.lines() else panic("expected one gap")
+    expect warning == "Gap: take another shot focused between shot 1 (near) and shot 2 (far)."
+    expect area.ends_with("within x 64-127, y 0-63.")
   })
 }

@@ -17,12 +17,12 @@ import ./schedule { Schedule }
 import ./shot_files { BadShot }
 import ./source { Unusable }
 import ./stack { Job, Survey }
-import ./tiles { Tile }
+import ./tiles { Tile, TileSums }
 import ./vote { Winners }
 import ./window { Radius, Rows }
 import ./verdicts { Verdict }
 
-// The map numbers the shots among all the files, but a gap's slot counts only the good ones.
+// The map numbers the shots among all the files, but a gap's slot counts only the `shown_shots`.
 pub data Plan { job: Job, survey: Survey, winners: Winners, display: List<Chunk>, gaps: List<Gap>? }
 
 // Reads and checks every shot. `results` has the files that saving would replace.
@@ -64,7 +64,9 @@ fn late_refusal(files: [cli.File], fault: Unusable) -> BadShot {
 
 // Only one shot at each focus counts, and a gap comes after all of them.
 pub fn find_gaps(survey: Survey) -> List<Gap>? {
-  shots = survey.good_shots
+  shots = survey.shown_shots()
+  if shots.is_empty() { return none }
+
   judged = judge_tiles(survey, shots)
   focuses = retakes.focuses(judged, shots.map(shot => survey.tiles[shot].brightness))
   if focuses.size == shots.size { return gaps.find(judged, shots.size) }
@@ -75,11 +77,9 @@ pub fn find_gaps(survey: Survey) -> List<Gap>? {
 }
 
 fn judge_tiles(survey: Survey, shots: [Shot]) -> List<Verdict> {
-  columns = survey.tiles[0].columns
-  verdicts.judge(parallel.filled_by(survey.tiles[0].count(), tile => {
-    readings = shots.map(shot => survey.tiles[shot].reading(tile))
-    verdicts.examine(Tile { column: tile % columns, row: tile / columns, readings })
-  }))
+  var sums = List<read TileSums>()
+  for shot in shots { sums.push(survey.tiles[shot]) }
+  verdicts.judge(parallel.filled_by(sums[0].count(), tile => verdicts.examine(Tile.of(sums, tile))))
 }
 
 // A band of each file.

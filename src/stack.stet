@@ -14,11 +14,12 @@ import ./picture { Layout }
 import ./png { Chunk }
 import ./schedule { Schedule }
 import ./source { Source, Unusable }
-import ./steps { Done, Track, Trail }
+import ./steps { Done, FoundEmpty, Track, Trail }
 import ./tiles { TileSums }
 import ./twelve_bit { Boost }
 import ./window { Radius }
 
+// `Survey.of` finds the last two out for itself.
 pub data Job {
   sources: List<Source>,
   layout: Layout,
@@ -27,6 +28,7 @@ pub data Job {
   schedule: Schedule,
   keeps_dark: Bool = false,
   boost: Boost = 0,
+  has_empty: Bool = false,
 }
 
 // `choices` and `kept` have each row of blocks. The last four have an item for each shot.
@@ -40,7 +42,15 @@ pub data Survey {
   are_twelve_bit: List<Bool> = [],
 }
 
+// With empty pixels, more has to be kept of every shot for the advice. So the pass starts again
+// when it meets one, which for a border is in the first row.
 pub fn Survey.of(job: Job) -> Survey {
+  first_pass(job) catch FoundEmpty(_) {
+    first_pass(Job { ..job, has_empty: true }) catch FoundEmpty(_) { panic("they were expected") }
+  }
+}
+
+fn first_pass(job: Job) -> Survey {
   every_shot = List.filled_by(job.sources.size, shot => Shot(shot))
   var survey = Survey {}
   guesses = survey.run(job, every_shot, job.layout.height, is_guessing: not job.keeps_dark)
@@ -77,6 +87,11 @@ fn Survey.redo(edit self, job: Job, until: Size) {
     for row, blocks in take choices { @choices[row] = blocks }
     for row, blocks in take kept { @kept[row] = blocks }
   }
+}
+
+// The good shots that gaps are looked for among. One that's empty throughout says nothing of them.
+pub fn Survey.shown_shots(self) -> List<Shot> {
+  @good_shots.filter(shot => @tiles[shot].shows_any())
 }
 
 // The first good shot's.

@@ -18,11 +18,18 @@ import ./stack { Job }
 // at the end, and the checksum of each strip.
 pub data Trail { bookmarks: List<Position> = [], checksums: List<u32> = [] }
 
+// A shot has an empty pixel, but the job said that none would.
+pub data FoundEmpty {}
+
 // A shot that's being read.
 pub data Track { shot: Shot, position: Position, gauge: Gauge, trail: Trail = Trail {} }
 
 pub fn Track.new(job: Job, shot: Shot) -> Track {
-  Track { shot, position: job.sources[shot].start, gauge: Gauge.new(job.layout, job.boost) }
+  Track {
+    shot,
+    position: job.sources[shot].start,
+    gauge: Gauge.new(job.layout, job.boost, job.has_empty),
+  }
 }
 
 pub fn Track.strips_read(self) -> Size { @trail.checksums.size }
@@ -96,7 +103,9 @@ fn read_slab(job: Job, take started: Track, take spare: Slab, edit scratch: Scra
 
   track.trail.checksums.push(checksum)
   (slab.shot, slab.light) = (track.shot, track.gauge.light)
-  slab.mask = if track.gauge.mask.has_any() { track.gauge.mask } else { Mask() }
+  has_empty = track.gauge.mask.has_any()
+  if has_empty and not job.has_empty { fail FoundEmpty {} }
+  slab.mask = if has_empty { track.gauge.mask } else { Mask() }
   :read(track, slab)
 }
 

@@ -1,52 +1,113 @@
 // Records how the detail in each square tile of the picture changes from shot to shot. Gaps are
 // found from this, so it's all that has to be kept of each shot.
+//
+// If a stack has empty pixels, each tile is added up in 16 cells. The shots are then compared on
+// just the cells that are clear of empty pixels in all of them.
 
 import ./sharpness { shrink_factor }
 
 // Part of a tile at the right or the bottom is left out.
 pub const tile_size = 32
-const shrunk_tile_size = tile_size / shrink_factor
+
+// The coarse detail reaches this far, so an empty pixel spoils its own cell and those that touch
+// it.
+pub const cell_size = sharpness.reach * shrink_factor
+const cells_across = tile_size / cell_size
+
+// A bit for each of a tile's cells, row by row.
+type Cells = u16
+const all_cells: Cells = 0xffff
+
+// It takes a quarter of a tile to judge it.
+fn is_enough(cells: Cells) -> Bool { cells.count_ones() >= 4 }
 
 // The mean detail at two scales. Blur takes away the fine detail well before the coarse.
 pub data Reading { fine: F64, coarse: F64 }
 
-// The position is counted in tiles. There's a reading for each shot.
-pub data Tile { column: Size, row: Size, readings: List<Reading> = [] }
+// The position is counted in tiles. Each shot has a reading, unless too little of it is clear.
+pub data Tile { column: Size, row: Size, readings: List<Reading?> = [] }
 
-// One shot's detail in each tile, row by row. The lanes have the row of tiles that's under way. A
-// tile has 1,024 values of 16 bits, so they never really wrap.
+// `shots` has the sums of each one.
+pub fn Tile.of(shots: [read TileSums], tile: Size) -> Tile {
+  var shared = all_cells
+  for sums in shots {
+    if is_enough(sums.clear[tile]) { shared &= sums.clear[tile] }
+  }
+
+  readings = shots.map(sums => {
+    if is_enough(sums.clear[tile] & shared) { some(sums.reading(tile, shared)) } else { none }
+  })
+
+  Tile { column: tile % shots[0].columns, row: tile / shots[0].columns, readings }
+}
+
+// One shot's detail, row by row, in squares that are either tiles or cells. The lanes have the row
+// of squares that's under way. A tile has 1,024 values of 16 bits, so they never really wrap.
 pub type TileSums {
-  pub readonly columns: Size,
+  columns: Size,
+  rows: Size,
+  pub readonly side: Size,
+  clear: List<Cells>,
   fine: List<u32>,
   coarse: List<u32>,
   coarse_lanes: List<u32>,
-  pub brightness: F64 = 0.0,  // It's the whole shot's, as it was measured.
+  pub brightness: F64 = 0.0,  // It's the mean of the cells that have no empty pixel.
 }
 
-pub fn TileSums.new(width: Size, height: Size) -> TileSums {
+pub fn TileSums.new(width: Size, height: Size, has_cells: Bool) -> TileSums {
   (columns, rows) = (width / tile_size, height / tile_size)
+  squares = columns * rows * if has_cells { cells_across * cells_across } else { 1 }
   TileSums {
     columns,
-    fine: List.filled(columns * rows, 0),
-    coarse: List.filled(columns * rows, 0),
-    coarse_lanes: List.filled(columns * shrunk_tile_size, 0),
+    rows,
+    side: if has_cells { cell_size } else { tile_size },
+    clear: List.filled(columns * rows, all_cells),
+    fine: List.filled(squares, 0),
+    coarse: List.filled(squares, 0),
+    coarse_lanes: List.filled(columns * tile_size / shrink_factor, 0),
   }
 }
 
-pub fn TileSums.count(self) -> Size { @fine.size }
+pub fn TileSums.count(self) -> Size { @clear.size }
 
-pub fn TileSums.reading(self, tile: Size) -> Reading {
+// Whether any tile is clear enough to be judged.
+pub fn TileSums.shows_any(self) -> Bool { @clear.any(is_enough) }
+
+// Notes that there's an empty pixel in this cell of the picture.
+pub fn TileSums.spoil(edit self, column: Size, row: Size) {
+  for y in max(row - 1, 0)..min(row + 2, @rows * cells_across) {
+    for x in max(column - 1, 0)..min(column + 2, @columns * cells_across) {
+      cell = y % cells_across * cells_across + x % cells_across
+      @clear[y / cells_across * @columns + x / cells_across] &= ~(u16(1) << cell)
+    }
+  }
+}
+
+fn TileSums.reading(self, tile: Size, cells: Cells) -> Reading {
+  require @side == cell_size or cells == all_cells
+
+  across = tile_size / @side
+  (left, top) = (tile % @columns * across, tile / @columns * across)
+  var fine = 0, coarse = 0, pixels = 0
+  for k in 0..across * across {
+    if (cells >> k) & 1 == 0 { continue }
+
+    square = (top + k / across) * @columns * across + left + k % across
+    (fine, coarse) = (fine + @fine[square], coarse + @coarse[square])
+    pixels += @side * @side
+  }
+
   Reading {
-    fine: F64(@fine[tile]) / F64(tile_size * tile_size),
-    coarse: F64(@coarse[tile]) / F64(shrunk_tile_size * shrunk_tile_size),
+    fine: F64(fine) / F64(pixels),
+    coarse: F64(coarse) / F64(pixels / (shrink_factor * shrink_factor)),
   }
 }
 
-// `pairs` has the detail in every two columns of this row of tiles.
+// `pairs` has the detail in every two columns of this row of squares.
 pub simd fn TileSums.set_fine(edit self, row: Size, pairs: [u32]) {
-  for column in 0..@columns {
-    @fine[row * @columns + column] = total<16>(pairs.chunk(column, 16))
-  }
+  count = @columns * tile_size / @side
+  if row >= @rows * tile_size / @side { return }
+  add_up(pairs, @side / 2, edit @fine.chunk(row, count))
 }
 
 // `y` counts the rows of the shrunk picture.
@@ -55,17 +116,14 @@ pub simd fn TileSums.add_coarse(edit self, y: Size, detail: [u16]) {
 
   edit lanes = @coarse_lanes[..]
   for x in 0..lanes.size { lanes[x] = lanes[x] +% u32(detail[x]) }
-  if y % shrunk_tile_size != shrunk_tile_size - 1 { return }
-  for column in 0..@columns {
-    @coarse[y / shrunk_tile_size * @columns + column] =
-      total<shrunk_tile_size>(lanes.chunk(column, shrunk_tile_size))
-  }
+  shrunk_side = @side / shrink_factor
+  if (y + 1) % shrunk_side != 0 or y >= @rows * tile_size / shrink_factor { return }
 
+  add_up(lanes, shrunk_side, edit @coarse.chunk(y / shrunk_side, lanes.size / shrunk_side))
   lanes.fill(0)
 }
 
-inline fn total<count>(lanes: [u32]) -> u32 {
-  var sum = u32(0)
-  for k in 0..count { sum += lanes[k] }
-  sum
+// Each sum is that of the next `count` lanes.
+inline fn add_up(lanes: [u32], count: Size, edit sums: [u32]) {
+  for k, edit sum in sums { sum = u32(lanes.chunk(k, count).sum()) }
 }

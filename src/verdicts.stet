@@ -19,7 +19,8 @@ const halo_share = 0.4
 // It takes this many tiles to show anything, since one or two may just be odd.
 pub const min_tiles = 3
 
-// `strengths` has the tile's detail in each shot, at both scales together.
+// `strengths` has the tile's detail in each shot, at both scales together. It's 0 in a shot that
+// has no reading.
 pub data Verdict {
   column: Size,
   row: Size,
@@ -95,20 +96,27 @@ pub fn neighbors(column: Size, row: Size) -> List<(Size, Size)> {
 
 fn coarsest(tile: Tile) -> F64 {
   var most = 0.0
-  for reading in tile.readings { most = max(most, reading.coarse) }
+  for reading in tile.readings { most = max(most, reading?.coarse else 0.0) }
   most
 }
 
+fn strength_of(reading: Reading) -> F64 { reading.fine + reading.coarse }
+
 // Returns none for a tile that doesn't change with focus, or that holds nothing but noise.
 fn first_verdict(tile: Tile) -> Verdict? {
-  strengths = tile.readings.map(reading => reading.fine + reading.coarse)
+  strengths = tile.readings.map(reading => reading.map(strength_of) else 0.0)
   best = try strengths.find_max_by(strength => strength)
-  weakest = try strengths.min_by(strength => strength)
+
+  // If a shot beside the best is empty here, that may be the one in which the tile is in focus.
+  if tile.readings[max(best - 1, 0)..min(best + 2, strengths.size)].has(none) { return none }
+
+  readings = tile.readings.filter_map(reading => reading)
+  weakest = strength_of(try readings.min_by(strength_of))
 
   // What's left in the most blurred shot is taken to be noise. Noise has a quarter as much coarse
   // detail as fine, and rounding to 8 bits accounts for about 32.
-  noise = (try tile.readings.min_by(reading => reading.fine)).fine
-  Reading { fine, coarse } = tile.readings[best]
+  noise = (try readings.min_by(reading => reading.fine)).fine
+  Reading { fine, coarse } = try tile.readings[best]
   if strengths[best] < 1.25 * weakest + 32.0 or coarse <= noise / 2.0 { return none }
 
   // Noise and detail are independent, so it's their squares that add.
