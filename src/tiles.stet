@@ -86,17 +86,23 @@ pub fn TileSums.spoil(edit self, column: Size, row: Size) {
 fn TileSums.reading(self, tile: Size, cells: Cells) -> Reading {
   require @side == cell_size or cells == all_cells
 
-  across = tile_size / @side
-  (left, top) = (tile % @columns * across, tile / @columns * across)
-  var fine = 0, coarse = 0, pixels = 0
-  for k in 0..across * across {
-    if (cells >> k) & 1 == 0 { continue }
-
-    square = (top + k / across) * @columns * across + left + k % across
-    (fine, coarse) = (fine + @fine[square], coarse + @coarse[square])
-    pixels += @side * @side
+  if @side == tile_size {
+    return mean_of(@fine[tile], @coarse[tile], tile_size * tile_size)
   }
 
+  (left, top) = (tile % @columns * cells_across, tile / @columns * cells_across)
+  var fine = u32(0), coarse = u32(0)
+  for k in 0..cells_across * cells_across {
+    if (cells >> k) & 1 == 0 { continue }
+
+    cell = (top + k / cells_across) * @columns * cells_across + left + k % cells_across
+    (fine, coarse) = (fine + @fine[cell], coarse + @coarse[cell])
+  }
+
+  mean_of(fine, coarse, cells.count_ones() * cell_size * cell_size)
+}
+
+fn mean_of(fine: u32, coarse: u32, pixels: Int) -> Reading {
   Reading {
     fine: F64(fine) / F64(pixels),
     coarse: F64(coarse) / F64(pixels / (shrink_factor * shrink_factor)),
@@ -105,9 +111,8 @@ fn TileSums.reading(self, tile: Size, cells: Cells) -> Reading {
 
 // `pairs` has the detail in every two columns of this row of squares.
 pub simd fn TileSums.set_fine(edit self, row: Size, pairs: [u32]) {
-  count = @columns * tile_size / @side
-  if row >= @rows * tile_size / @side { return }
-  add_up(pairs, @side / 2, edit @fine.chunk(row, count))
+  if row * @side >= @rows * tile_size { return }
+  add_up<2>(pairs, @side, edit @fine.chunk(row, @columns * tile_size / @side))
 }
 
 // `y` counts the rows of the shrunk picture.
@@ -119,11 +124,23 @@ pub simd fn TileSums.add_coarse(edit self, y: Size, detail: [u16]) {
   shrunk_side = @side / shrink_factor
   if (y + 1) % shrunk_side != 0 or y >= @rows * tile_size / shrink_factor { return }
 
-  add_up(lanes, shrunk_side, edit @coarse.chunk(y / shrunk_side, lanes.size / shrunk_side))
+  add_up<shrink_factor>(lanes, @side, edit @coarse.chunk(y / shrunk_side, lanes.size / shrunk_side))
   lanes.fill(0)
 }
 
-// Each sum is that of the next `count` lanes.
-inline fn add_up(lanes: [u32], count: Size, edit sums: [u32]) {
-  for k, edit sum in sums { sum = u32(lanes.chunk(k, count).sum()) }
+// Adds up the lanes of each square. A lane is `width` pixels wide.
+inline fn add_up<width>(lanes: [u32], side: Size, edit sums: [u32]) {
+  for k, edit sum in sums {
+    sum = if side == tile_size {
+      total(lanes.chunk(k, tile_size / width))
+    } else {
+      total(lanes.chunk(k, cell_size / width))
+    }
+  }
+}
+
+inline fn total(lanes: [u32]) -> u32 {
+  var sum = u32(0)
+  for lane in lanes { sum += lane }
+  sum
 }
