@@ -9,13 +9,14 @@ import cpu/simd512
 import ./block { Block, Pixels, block_width }
 import ./chart { Chart }
 import ./contest { Shot }
-import ./hidden { Share }
-import ./mixing { Layer, Site, sample_at, weighted_sum }
+import ./hidden { Share, share_at }
+import ./mixing { Layer, Site, hidden_sum, hidden_weight, sample_at, weighted_sum }
 import ./picture { Depth, Layout }
 import ./weighing { Weights }
 import ./window { Radius, span }
 
-// `totals` has the weighted sum for each sample of the block. `layers` is what's been added.
+// `totals` has the weighted sum for each sample of the block. `layers` is what's been added, and
+// `shares` is the part of that which was empty.
 pub type Blend {
   pub readonly layout: Layout,
   pub readonly block: Block,
@@ -30,6 +31,21 @@ pub type Blend {
         == weighted_sum(@layers, y, at) % (1 << 32)
     }
   }
+  claim @shares.is_empty() or @shares.size == @totals.size
+  claim every y in 0..@block.height {
+    every at in 0..@block.width * @layout.color.channels {
+      is_hidden_part(
+        share_at(@shares, @block.width * @layout.color.channels, y, at),
+        @layers,
+        y,
+        at,
+      )
+    }
+  }
+
+spec fn is_hidden_part(share: Share, layers: [Layer], y: Int, at: Int) -> Bool {
+  share.sum == hidden_sum(layers, y, at) and share.weight == hidden_weight(layers, y, at)
+}
 
 spec fn total_at(totals: [u32], row_size: Int, y: Int, at: Int) -> Int {
   totals.get(y * row_size + at) else 0
@@ -102,6 +118,19 @@ pub simd fn Blend.add(
     prove weights[y][at / @layout.color.channels] == layer.site.weight([shot], y, at)
     prove weighted_sum(@layers + [layer], y, at)
       == weighted_sum(@layers, y, at) + layer.weighted(y, at)
+  }
+
+  prove every y in 0..@block.height {
+    every at in 0..size {
+      is_hidden_part(share_at(@shares, size, y, at), @layers + [layer], y, at)
+    }
+  } by {
+    prove weights[y][at / @layout.color.channels] == layer.site.weight([shot], y, at)
+    prove hidden_weight(@layers + [layer], y, at)
+      == hidden_weight(@layers, y, at) + layer.hidden_weight(y, at)
+    prove hidden_sum(@layers + [layer], y, at)
+      == hidden_sum(@layers, y, at)
+        + layer.hidden_weight(y, at) * layer.site.sample(layer.pixels, y, at)
   }
 
   @layers = proof_only(@layers + [layer])
@@ -197,12 +226,19 @@ pub simd fn Blend.finish(take self, chart: Chart) -> List<u8> {
   Blend { layout, block, layers, totals, shares } = take self
   var samples = totals
   spec size = site.row_samples()
-  hidden.leave_out(layout, block, chart.radius, shares, edit samples)
+  if not shares.is_empty() { leave_out(layout, block, chart.radius, shares, edit samples) }
   divide(layout, block, chart.radius, edit samples)
   bytes = bytes_of(samples, layout.depth)
   spec merged = Pixels { bytes, start: 0, stride }
   prove every y in 0..block.height {
     every at in 0..size { site.sample(merged, y, at) == total_at(samples, size, y, at) }
+  }
+
+  prove every y in 0..block.height {
+    every at in 0..size {
+      total_at(samples, size, y, at)
+        == result_of(site, layers, share_at(shares, size, y, at), y, at)
+    }
   }
 
   prove every y in 0..block.height {
@@ -216,11 +252,99 @@ pub simd fn Blend.finish(take self, chart: Chart) -> List<u8> {
       }
     }
   } by {
-    mixing.sum_is_in_range(site, layers, y, at, low, high)
-    mean_is_in_range(weighted_sum(layers, y, at), site.area(y, at), low, high)
+    result_is_in_range(site, layers, share_at(shares, size, y, at), y, at, low, high)
   }
 
   bytes
+}
+
+// What a weighted sum would be if the shots that aren't empty had all of the weight, which is
+// `area`. If they're all empty, it stays as it is.
+spec fn without(total: Int, share: Share, area: Int) -> Int {
+  if share.weight == 0 or share.weight == area { return total }
+  mean(total - share.sum, area - share.weight) * area
+}
+
+fn leave_out(layout: Layout, block: Block, radius: Radius, shares: [Share], edit totals: [u32]) {
+  spec row_size = block.width * layout.color.channels
+  proved require shares.size == block.height * row_size, totals.size == shares.size
+  claim every y in 0..block.height {
+    every at in 0..row_size {
+      total_at(totals, row_size, y, at) == without(
+        total_at(old totals, row_size, y, at),
+        share_at(shares, row_size, y, at),
+        area_at(layout, block, radius, y, at),
+      )
+    }
+  }
+
+  size = block.width * layout.color.channels
+  for y in 0..block.height {
+    leave_out_of_row(layout, block, radius, y, shares.chunk(y, size), edit totals.chunk(y, size))
+  }
+}
+
+fn leave_out_of_row(
+  layout: Layout,
+  block: Block,
+  radius: Radius,
+  y: Size,
+  shares: [Share],
+  edit totals: [u32],
+) {
+  require totals.size == shares.size
+  claim every at in 0..totals.size {
+    totals[at] == without((old totals)[at], shares[at], area_at(layout, block, radius, y, at))
+  }
+
+  height = span(block.top + y, radius, layout.height)
+  for at, share in shares {
+    if share.weight == 0 { continue }
+
+    area = u32(height * span(block.left + at / layout.color.channels, radius, layout.width))
+    weight = area - share.weight
+    if weight > 0 { totals[at] = rounded(totals[at] - share.sum, weight) * area }
+  }
+}
+
+inline fn rounded(total: u32, weight: u32) -> u32 {
+  require weight > 0
+  claim result == mean(total, weight)
+
+  (total + weight / 2) / weight
+}
+
+spec fn result_of(site: Site, layers: [Layer], share: Share, y: Int, at: Int) -> Int {
+  mean(without(weighted_sum(layers, y, at) % (1 << 32), share, site.area(y, at)), site.area(y, at))
+}
+
+proof fn result_is_in_range(
+  site: Site,
+  layers: [Layer],
+  share: Share,
+  y: Int,
+  at: Int,
+  low: u16,
+  high: u16,
+) {
+  require site.has_all(layers), site.are_between(layers, y, at, low, high)
+  require 0 <= y < site.block.height, 0 <= at < site.row_samples()
+  require site.layout.has(site.x_of(at), site.block.top + y), is_hidden_part(share, layers, y, at)
+  claim low <= result_of(site, layers, share, y, at) <= high
+
+  (total, area) = (weighted_sum(layers, y, at), site.area(y, at))
+  prove 0 < area <= 129 * 129
+  mixing.sum_is_in_range(site, layers, y, at, 0, 65_535)
+  prove total % (1 << 32) == total
+  mixing.rest_is_in_range(site, layers, y, at, low, high)
+  if share.weight == area {
+    mixing.sum_is_in_range(site, layers, y, at, low, high)
+  } else if share.weight > 0 {
+    mean_is_in_range(total - share.sum, area - share.weight, low, high)
+  }
+
+  prove low * area <= without(total, share, area) <= high * area
+  mean_is_in_range(without(total, share, area), area, low, high)
 }
 
 // Divides each total by the area of its pixel's window.
@@ -272,7 +396,7 @@ inline fn average(edit totals: [u32], weight: u16) {
   require weight > 0
   claim every at in 0..totals.size { totals[at] == mean((old totals)[at], weight) }
 
-  for edit total in totals { total = (total + weight / 2) / weight }
+  for edit total in totals { total = rounded(total, weight) }
 }
 
 // Divides, and rounds to the nearest whole number.
@@ -282,10 +406,10 @@ spec fn mean(total: Int, weight: Int) -> Int {
   if weight > 0 { (total + weight / 2) / weight } else { 0 }
 }
 
-// The total doesn't wrap, and rounding never leaves the range of the samples.
+// Rounding never leaves the range of the samples.
 proof fn mean_is_in_range(total: Int, weight: Int, low: u16, high: u16) {
   require 0 < weight <= 129 * 129, low * weight <= total <= high * weight
-  claim low <= mean(total % (1 << 32), weight) <= high
+  claim low <= mean(total, weight) <= high
 }
 
 inline fn bytes_of(samples: [u32], depth: Depth) -> List<u8> {

@@ -2,13 +2,23 @@
 // have any, and the rest only pay for a look.
 
 import ./block { Block, block_width }
-import ./mask
+import ./choices { has_bit }
+import ./mask { is_empty_at }
+import ./mixing { sample_at }
 import ./picture { Layout }
 import ./weighing { Weights }
-import ./window { Radius, span }
 
 // The part of a sample's weighted sum, and of its weight, that came from empty pixels.
 pub data Share { sum: u32 = 0, weight: u32 = 0 }
+
+pub spec fn share_at(shares: [Share], row_size: Int, y: Int, at: Int) -> Share {
+  shares.get(y * row_size + at) else Share {}
+}
+
+// Whether `after` is `before` with one more sample, of this weight.
+pub spec fn has_gained(before: Share, after: Share, weight: Int, sample: Int) -> Bool {
+  after.sum == before.sum + weight * sample and after.weight == before.weight + weight
+}
 
 // `shares` has one for each sample of the block, or none at all until a pixel has been empty.
 pub inline fn add(
@@ -20,10 +30,48 @@ pub inline fn add(
   weights: Weights,
   edit shares: List<Share>,
 ) {
+  spec channels = Int(layout.color.channels)
+  spec row_size = block.width * channels
+  proved require shares.is_empty() or shares.size == block.height * row_size
+  claim shares.is_empty() or shares.size == block.height * row_size
+  claim every y in 0..block.height {
+    every at in 0..row_size {
+      has_gained(
+        share_at(old shares, row_size, y, at),
+        share_at(shares, row_size, y, at),
+        if is_empty_at(layout, pixels, start + y * stride, at / channels) {
+          weights[y][at / channels]
+        } else {
+          0
+        },
+        sample_at(pixels, start + y * stride, at, layout.depth.bytes),
+      )
+    }
+  }
+
   size = block.width * layout.color.channels
   for y in 0..block.height {
-    empty =
-      mask.empty_bits(layout, pixels[start + y * stride..][..block.width * layout.pixel_bytes()])
+    invariant shares.is_empty() or shares.size == block.height * size
+    invariant every k in y * size..block.height * size {
+      (shares.get(k) else Share {}) == ((old shares).get(k) else Share {})
+    }
+
+    invariant every j in 0..y {
+      every at in 0..size {
+        has_gained(
+          share_at(old shares, size, j, at),
+          share_at(shares, size, j, at),
+          if is_empty_at(layout, pixels, start + j * stride, at / channels) {
+            weights[j][at / channels]
+          } else {
+            0
+          },
+          sample_at(pixels, start + j * stride, at, layout.depth.bytes),
+        )
+      }
+    }
+
+    empty = mask.empty_bits(layout, pixels, start + y * stride, block.width)
     if empty == 0 { continue }
 
     shares.grow_to(block.height * size, Share {})
@@ -39,6 +87,20 @@ fn add_row(
   weights: [u16; block_width],
   edit shares: [Share],
 ) {
+  require shares.size <= block_width * layout.color.channels
+  claim every at in 0..shares.size {
+    has_gained(
+      (old shares)[at],
+      shares[at],
+      if has_bit(empty, at / layout.color.channels) {
+        weights[at / layout.color.channels]
+      } else {
+        0
+      },
+      sample_at(pixels, start, at, layout.depth.bytes),
+    )
+  }
+
   for at, edit share in shares {
     x = at / layout.color.channels
     if (empty >> x) & 1 == 0 { continue }
@@ -50,27 +112,5 @@ fn add_row(
     }
 
     share = Share { sum: share.sum + u32(weights[x]) * sample, weight: share.weight + weights[x] }
-  }
-}
-
-// Changes the weighted sums to what they'd be if the other shots had all of the weight. Where every
-// shot is empty, they stay as they are.
-pub fn leave_out(
-  layout: Layout,
-  block: Block,
-  radius: Radius,
-  shares: [Share],
-  edit totals: [u32],
-) {
-  size = block.width * layout.color.channels
-  for at, share in shares {
-    if share.weight == 0 { continue }
-
-    (x, y) = (block.left + at % size / layout.color.channels, block.top + at / size)
-    area = u32(span(y, radius, layout.height) * span(x, radius, layout.width))
-    weight = area - share.weight
-    if weight > 0 {
-      totals[at] = (totals[at] - share.sum + weight / 2) / weight * area
-    }
   }
 }

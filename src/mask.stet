@@ -3,6 +3,8 @@
 import masks
 import cpu/simd512
 import ./block { block_width }
+import ./choices { has_bit }
+import ./mixing { sample_at }
 import ./picture { Layout }
 import ./sharpness { reach }
 import ./window { Rows }
@@ -17,24 +19,39 @@ pub simd fn Mask.add_rows(edit self, layout: Layout, rows: [u8]) {
   simd512.enable()
   if not layout.color.has_alpha { return }
   for row in rows.chunks(layout.row_bytes()) {
-    for pixels in row.chunks(block_width * layout.pixel_bytes()) {
-      @words.push(empty_bits(layout, pixels))
+    for left in 0..layout.width by block_width {
+      width = min(block_width, layout.width - left)
+      @words.push(empty_bits(layout, row, left * layout.pixel_bytes(), width))
     }
   }
 }
 
-// Returns a bit for each of these pixels that's empty. There can be up to a block's width of them.
-pub inline fn empty_bits(layout: Layout, pixels: [u8]) -> u64 {
+// This is for the pixel `x` of the row that begins at the byte `start`.
+pub spec fn is_empty_at(layout: Layout, bytes: [u8], start: Int, x: Int) -> Bool {
+  layout.color.has_alpha
+    and sample_at(bytes, start, (x + 1) * layout.color.channels - 1, layout.depth.bytes) == 0
+}
+
+// Returns a bit for each empty pixel among the `width` from the byte `start`.
+pub inline fn empty_bits(layout: Layout, bytes: [u8], start: Size, width: Size) -> u64 {
+  require width <= block_width
+  claim every x in 0..width { has_bit(result, x) == is_empty_at(layout, bytes, start, x) }
+
   match (layout.color, layout.depth) {
     (:gray | :rgb, _) => 0
-    (:gray_alpha, :bits8) => bits_of<2, 1>(pixels)
-    (:rgb_alpha, :bits8) => bits_of<4, 1>(pixels)
-    (:gray_alpha, :bits16) => bits_of<4, 2>(pixels)
-    (:rgb_alpha, :bits16) => bits_of<8, 2>(pixels)
+    (:gray_alpha, :bits8) => bits_of<2, 1>(bytes[start..][..2 * width])
+    (:rgb_alpha, :bits8) => bits_of<4, 1>(bytes[start..][..4 * width])
+    (:gray_alpha, :bits16) => bits_of<4, 2>(bytes[start..][..4 * width])
+    (:rgb_alpha, :bits16) => bits_of<8, 2>(bytes[start..][..8 * width])
   }
 }
 
 inline fn bits_of<size, sample_bytes>(pixels: [u8]) -> u64 {
+  claim every x in 0..min(pixels.size / size, block_width) {
+    has_bit(result, x)
+      == (pixels[x * size + size - sample_bytes] == 0 and pixels[x * size + size - 1] == 0)
+  }
+
   if pixels.size == block_width * size {
     masks.bitmask_x64(x => is_empty<size, sample_bytes>(pixels, x))
   } else {

@@ -3,6 +3,7 @@
 import ./block { Block, Pixels }
 import ./chart { Chart }
 import ./contest { Shot }
+import ./mask
 import ./picture { Layout }
 import ./weighing { count, count_in_row, weight }
 import ./window
@@ -69,13 +70,35 @@ pub spec fn Site.has_all(self, layers: [Layer]) -> Bool {
     and every layer in layers { identical(layer.site, self) }
 }
 
-pub spec fn Site.are_between(self, layers: [Layer], y: Int, at: Int, low: Int, high: Int) -> Bool {
+// Whether the alpha of this sample's pixel is 0.
+pub spec fn Site.is_empty(self, pixels: Pixels, y: Int, at: Int) -> Bool {
+  mask.is_empty_at(
+    @layout,
+    pixels.bytes,
+    pixels.start + y * pixels.stride,
+    at / @layout.color.channels,
+  )
+}
+
+// The shot that the map names at this sample's pixel isn't empty there.
+pub spec fn Site.shows(self, layers: [Layer], y: Int, at: Int) -> Bool {
   every layer in layers {
-    if @is_near(layer.shot, y, at) { low <= @sample(layer.pixels, y, at) <= high }
+    if layer.shot == @chart.at(@x_of(at), @block.top + y) { not @is_empty(layer.pixels, y, at) }
   }
 }
 
-// No sample is brighter or darker than in all of the shots that are named near it.
+// If the named shot has something to show, the empty ones may have any sample.
+pub spec fn Site.are_between(self, layers: [Layer], y: Int, at: Int, low: Int, high: Int) -> Bool {
+  every layer in layers {
+    if @is_near(layer.shot, y, at)
+        and not (@is_empty(layer.pixels, y, at) and @shows(layers, y, at)) {
+      low <= @sample(layer.pixels, y, at) <= high
+    }
+  }
+}
+
+// No sample is brighter or darker than in all of the shots that are named near it. Those that are
+// empty there don't count, unless the one that's named is.
 pub spec fn Site.is_mix_of(self, layers: [Layer], merged: Pixels) -> Bool {
   every y in 0..@block.height {
     every at in 0..@row_samples() {
@@ -123,6 +146,18 @@ pub proof fn is_exact_where_shots_agree(
   claim site.sample(merged, y, at) == value
 }
 
+// The picture has no hole where the shot that the map names has something to show.
+pub proof fn has_no_hole(site: Site, layers: [Layer], merged: Pixels, y: Int, x: Int) {
+  spec alpha = (x + 1) * site.layout.color.channels - 1
+
+  require site.is_mix_of(layers, merged), 0 <= y < site.block.height, 0 <= x < site.block.width
+  require site.shows(layers, y, alpha)
+
+  claim not site.is_empty(merged, y, alpha)
+
+  if site.layout.color.has_alpha { prove site.are_between(layers, y, alpha, 1, 65_535) }
+}
+
 pub proof fn a_copy_has_the_same_samples(site: Site, from: Pixels, to: Pixels) {
   require site.block.is_copied(site.layout, site.block.height, from, to)
   claim every y in 0..site.block.height {
@@ -157,8 +192,93 @@ pub spec fn weighted_sum(layers: [Layer], y: Int, at: Int) -> Int {
   weighted_sum(layers[..layers.size - 1], y, at) + last.weighted(y, at)
 }
 
-pub proof fn sum_is_in_range(site: Site, layers: [Layer], y: Int, at: Int, low: Int, high: Int) {
+pub spec fn Layer.hidden_weight(self, y: Int, at: Int) -> Int {
+  if @site.is_empty(@pixels, y, at) { @site.weight([@shot], y, at) } else { 0 }
+}
+
+// These two are the parts of the weight and of the sum that come from empty pixels.
+pub spec fn hidden_weight(layers: [Layer], y: Int, at: Int) -> Int {
+  last = layers.last() else return 0
+  hidden_weight(layers[..layers.size - 1], y, at) + last.hidden_weight(y, at)
+}
+
+pub spec fn hidden_sum(layers: [Layer], y: Int, at: Int) -> Int {
+  last = layers.last() else return 0
+  hidden_sum(layers[..layers.size - 1], y, at)
+    + last.hidden_weight(y, at) * last.site.sample(last.pixels, y, at)
+}
+
+// What's left without the empty pixels is in range too, and includes the named shot if that shows.
+pub proof fn rest_is_in_range(site: Site, layers: [Layer], y: Int, at: Int, low: Int, high: Int) {
+  spec rest = site.area(y, at) - hidden_weight(layers, y, at)
+
   require site.has_all(layers), site.are_between(layers, y, at, low, high)
+  require 0 <= y < site.block.height, 0 <= at < site.row_samples()
+  require site.layout.has(site.x_of(at), site.block.top + y)
+
+  claim low * rest <= weighted_sum(layers, y, at) - hidden_sum(layers, y, at) <= high * rest
+  claim if hidden_weight(layers, y, at) == 0 { hidden_sum(layers, y, at) == 0 }
+  claim rest >= 0 and if site.shows(layers, y, at) { rest > 0 }
+
+  (x, row) = (site.x_of(at), site.block.top + y)
+  prove every layer in layers {
+    if not site.is_near(layer.shot, y, at) { site.weight([layer.shot], y, at) == 0 }
+  } by {
+    unnamed_shots_weigh_nothing(site.chart, [layer.shot], x, row)
+  }
+
+  rest_follows_weight(site, layers, y, at, low, high)
+  weights_add_up_to_the_area(site.layout, site.chart, shots_of(layers), x, row)
+  prove shots_of(layers).has(site.chart.at(x, row))
+  prove any layer in layers { layer.shot == site.chart.at(x, row) }
+  named_shot_has_weight(site.chart, x, row)
+}
+
+proof fn rest_follows_weight(site: Site, layers: [Layer], y: Int, at: Int, low: Int, high: Int) {
+  spec rest = site.weight(shots_of(layers), y, at) - hidden_weight(layers, y, at)
+
+  require has_no_repeat(layers), every layer in layers { identical(layer.site, site) }
+  require every layer in layers {
+    site.weight([layer.shot], y, at) == 0
+      or site.is_empty(layer.pixels, y, at)
+      or low <= site.sample(layer.pixels, y, at) <= high
+  }
+
+  decreases layers.size
+
+  claim low * rest <= weighted_sum(layers, y, at) - hidden_sum(layers, y, at) <= high * rest
+  claim rest >= 0 and hidden_weight(layers, y, at) >= 0
+  claim if hidden_weight(layers, y, at) == 0 { hidden_sum(layers, y, at) == 0 }
+  claim every layer in layers {
+    site.is_empty(layer.pixels, y, at) or site.weight([layer.shot], y, at) <= rest
+  }
+
+  (x, row) = (site.x_of(at), site.block.top + y)
+  if layers.last() is some(last) {
+    others = layers[..layers.size - 1]
+    rest_follows_weight(site, others, y, at, low, high)
+    prove shots_of(layers) == shots_of(others) + [last.shot]
+    weights_add(site.chart, shots_of(others), last.shot, x, row)
+  } else {
+    unnamed_shots_weigh_nothing(site.chart, shots_of(layers), x, row)
+  }
+}
+
+proof fn named_shot_has_weight(chart: Chart, x: Int, y: Int) {
+  claim weight(chart, [chart.at(x, y)], x, y) > 0
+
+  (left, right, top, bottom) =
+    (x - chart.radius, x + chart.radius + 1, y - chart.radius, y + chart.radius + 1)
+  prove every i in x + 1..right + 1 { count_in_row(chart, [chart.at(x, y)], left, i, y) > 0 }
+  prove every j in y + 1..bottom + 1 { count(chart, [chart.at(x, y)], left, right, top, j) > 0 }
+}
+
+pub proof fn sum_is_in_range(site: Site, layers: [Layer], y: Int, at: Int, low: Int, high: Int) {
+  require site.has_all(layers)
+  require every layer in layers {
+    if site.is_near(layer.shot, y, at) { low <= site.sample(layer.pixels, y, at) <= high }
+  }
+
   require 0 <= y < site.block.height, 0 <= at < site.row_samples()
   require site.layout.has(site.x_of(at), site.block.top + y)
   claim low * site.area(y, at) <= weighted_sum(layers, y, at) <= high * site.area(y, at)
