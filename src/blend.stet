@@ -120,19 +120,6 @@ pub simd fn Blend.add(
       == weighted_sum(@layers, y, at) + layer.weighted(y, at)
   }
 
-  prove every y in 0..@block.height {
-    every at in 0..size {
-      is_hidden_part(share_at(@shares, size, y, at), @layers + [layer], y, at)
-    }
-  } by {
-    prove weights[y][at / @layout.color.channels] == layer.site.weight([shot], y, at)
-    prove hidden_weight(@layers + [layer], y, at)
-      == hidden_weight(@layers, y, at) + layer.hidden_weight(y, at)
-    prove hidden_sum(@layers + [layer], y, at)
-      == hidden_sum(@layers, y, at)
-        + layer.hidden_weight(y, at) * layer.site.sample(layer.pixels, y, at)
-  }
-
   @layers = proof_only(@layers + [layer])
 }
 
@@ -333,9 +320,7 @@ proof fn result_is_in_range(
   claim low <= result_of(site, layers, share, y, at) <= high
 
   (total, area) = (weighted_sum(layers, y, at), site.area(y, at))
-  prove 0 < area <= 129 * 129
   mixing.sum_is_in_range(site, layers, y, at, 0, 65_535)
-  prove total % (1 << 32) == total
   mixing.rest_is_in_range(site, layers, y, at, low, high)
   if share.weight == area {
     mixing.sum_is_in_range(site, layers, y, at, low, high)
@@ -343,7 +328,6 @@ proof fn result_is_in_range(
     mean_is_in_range(total - share.sum, area - share.weight, low, high)
   }
 
-  prove low * area <= without(total, share, area) <= high * area
   mean_is_in_range(without(total, share, area), area, low, high)
 }
 

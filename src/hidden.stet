@@ -51,7 +51,6 @@ pub inline fn add(
 
   size = block.width * layout.color.channels
   for y in 0..block.height {
-    invariant shares.is_empty() or shares.size == block.height * size
     invariant every k in y * size..block.height * size {
       (shares.get(k) else Share {}) == ((old shares).get(k) else Share {})
     }

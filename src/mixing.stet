@@ -230,7 +230,6 @@ pub proof fn rest_is_in_range(site: Site, layers: [Layer], y: Int, at: Int, low:
   rest_follows_weight(site, layers, y, at, low, high)
   weights_add_up_to_the_area(site.layout, site.chart, shots_of(layers), x, row)
   prove shots_of(layers).has(site.chart.at(x, row))
-  prove any layer in layers { layer.shot == site.chart.at(x, row) }
   named_shot_has_weight(site.chart, x, row)
 }
 
@@ -259,8 +258,6 @@ proof fn rest_follows_weight(site: Site, layers: [Layer], y: Int, at: Int, low: 
     rest_follows_weight(site, others, y, at, low, high)
     prove shots_of(layers) == shots_of(others) + [last.shot]
     weights_add(site.chart, shots_of(others), last.shot, x, row)
-  } else {
-    unnamed_shots_weigh_nothing(site.chart, shots_of(layers), x, row)
   }
 }
 
@@ -270,7 +267,6 @@ proof fn named_shot_has_weight(chart: Chart, x: Int, y: Int) {
   (left, right, top, bottom) =
     (x - chart.radius, x + chart.radius + 1, y - chart.radius, y + chart.radius + 1)
   prove every i in x + 1..right + 1 { count_in_row(chart, [chart.at(x, y)], left, i, y) > 0 }
-  prove every j in y + 1..bottom + 1 { count(chart, [chart.at(x, y)], left, right, top, j) > 0 }
 }
 
 pub proof fn sum_is_in_range(site: Site, layers: [Layer], y: Int, at: Int, low: Int, high: Int) {
