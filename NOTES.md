@@ -21,7 +21,7 @@
 
 ## Other rules
 - A gap is a patch whose sharpness changes with focus, but which even in its best shot is much softer than the sharp parts of the stack.
-- For the advice, shots are compared on the part of each tile that's clear of empty pixels by 8 to 15 pixels. A shot with under a quarter of a tile clear is passed over there, and if it's beside the tile's best shot, the tile isn't judged. A shot with no such tile at all isn't named in the gap advice.
+- For the advice, shots are compared on the part of each tile that's clear of empty pixels by 8 to 15 pixels. A shot with under a quarter of a tile clear is passed over there, and if it's beside the tile's best shot, the tile isn't judged. A shot that's empty throughout doesn't count for the gap advice.
 - With an even number of shots, the median brightness is that of the brighter middle one. So of two shots, the darker can be left out.
 - Shots in a row at the same focus, or within about half a pixel of blur, count as one for the advice, so a gap is never between them. That takes three tiles that are sharp in them, unless they're exact copies.
 - A gap at an end of the stack is before the first good shot, or beyond the last.

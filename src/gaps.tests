@@ -266,6 +266,20 @@ test "a shot that's wholly empty neither fills a gap nor hides it" {
   expect gaps_in([shots[0], ghost, shots[2]]) == gaps_in([shots[0], shots[2]])
 }
 
+test "a shot that's too speckled with empty pixels to be judged doesn't count as missing" {
+  var shots = scenes.shoot_columns(List.filled_by(6, k => 24 + 80 * k), 2, 96, 1)
+    .map(shot => scenes.bordered(shot, 0, 0))
+  (speckled, spacing) = (each(0..6), each(4, 16))
+  expect gaps_in(shots) == some([])
+
+  whole = copy shots[speckled]
+  shots[speckled] = model.painted(whole.layout, (x, y, channel) => {
+    if x % spacing == 0 and y % spacing == 0 { 0 } else { model.sample(whole, x, y, channel) }
+  })
+
+  expect gaps_in(shots) == some([])
+}
+
 // The same shot in a 16-bit file, with each sample `gain` times as large. It's opaque.
 fn deepened(shot: Picture, color: Color, gain: Int) -> Picture {
   layout = Layout { ..shot.layout, color, depth: :bits16 }

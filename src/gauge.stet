@@ -36,8 +36,8 @@ pub type Gauge {
   pub readonly is_twelve_bit: Bool = true,  // so far
 }
 
-// The cells that have an empty pixel, and the sum of their brightness.
-data Spoiled { pixels: Size = 0, light: u64 = 0 }
+// The cells that have an empty pixel: their pixels, how many are empty, and their total brightness.
+data Spoiled { pixels: Size = 0, empty: Size = 0, light: u64 = 0 }
 
 // What a vector's width of the picture carries from one group to the next: its latest brightness,
 // and the detail so far in this row of tiles, with two pixels to a lane.
@@ -111,11 +111,12 @@ fn line_start(layout: Layout, line: Size) -> Size {
 
 pub fn Gauge.into_tiles(take self) -> TileSums {
   var tiles = take @tiles
-  pixels = @layout.width * @layout.height - @spoiled.pixels
-  if pixels > 0 {
-    tiles.brightness = F64(@light.sum - @spoiled.light) / F64(pixels)
-  }
+  pixels = @layout.width * @layout.height
+  tiles.is_all_empty = @spoiled.empty == pixels
 
+  // The mean leaves out the spoiled cells. If that's all of them, no tile will be judged anyway.
+  skipped = if @spoiled.pixels < pixels { @spoiled } else { Spoiled {} }
+  tiles.brightness = F64(@light.sum - skipped.light) / F64(pixels - skipped.pixels)
   tiles
 }
 
@@ -164,7 +165,12 @@ fn Gauge.add_group(edit self, rows: [u8], new_rows: Size, edit detail: [Detail])
 fn Gauge.spoil_cells(edit self, rows: Rows, eights: [u16]) {
   for column in 0..block.columns(@layout) {
     var empty = u64(0)
-    for y in rows.top..rows.bottom { empty |= @mask.word(@layout, column, y) }
+    for y in rows.top..rows.bottom {
+      word = @mask.word(@layout, column, y)
+      empty |= word
+      @spoiled.empty += word.count_ones()
+    }
+
     if empty == 0 { continue }
 
     for k, byte in empty.le_bytes() {

@@ -91,7 +91,7 @@ fn Survey.redo(edit self, job: Job, until: Size) {
 
 // The good shots that gaps are looked for among. One that's empty throughout says nothing of them.
 pub fn Survey.shown_shots(self) -> List<Shot> {
-  @good_shots.filter(shot => @tiles[shot].shows_any())
+  @good_shots.filter(shot => not @tiles[shot].is_all_empty)
 }
 
 // The first good shot's.

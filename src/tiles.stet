@@ -51,7 +51,8 @@ pub type TileSums {
   fine: List<u32>,
   coarse: List<u32>,
   coarse_lanes: List<u32>,
-  pub brightness: F64 = 0.0,  // It's the mean of the cells that have no empty pixel.
+  pub brightness: F64 = 0.0,
+  pub is_all_empty: Bool = false,
 }
 
 pub fn TileSums.new(width: Size, height: Size, has_cells: Bool) -> TileSums {
@@ -69,9 +70,6 @@ pub fn TileSums.new(width: Size, height: Size, has_cells: Bool) -> TileSums {
 }
 
 pub fn TileSums.count(self) -> Size { @clear.size }
-
-// Whether any tile is clear enough to be judged.
-pub fn TileSums.shows_any(self) -> Bool { @clear.any(is_enough) }
 
 // Notes that there's an empty pixel in this cell of the picture.
 pub fn TileSums.spoil(edit self, column: Size, row: Size) {
