@@ -21,13 +21,13 @@ def subject_row(y):
     return NOISE[97 * y : 97 * y + ROW_BYTES]
 
 
-def write_png(path, rows):
+def write_png(path, rows, bits=8, color=2):
     def chunk(name, body):
         return struct.pack(">I", len(body)) + name + body + struct.pack(">I", zlib.crc32(name + body))
 
     with open(path, "wb") as file:
         file.write(b"\x89PNG\r\n\x1a\n")
-        file.write(chunk(b"IHDR", struct.pack(">IIBBBBB", WIDTH, HEIGHT, 8, 2, 0, 0, 0)))
+        file.write(chunk(b"IHDR", struct.pack(">IIBBBBB", WIDTH, HEIGHT, bits, color, 0, 0, 0)))
         file.write(chunk(b"IDAT", zlib.compress(b"".join(b"\0" + row for row in rows), 1)))
         file.write(chunk(b"IEND", b""))
 
@@ -58,7 +58,7 @@ def paeth_filtered(above, row):
 
 
 def run(*arguments):
-    subprocess.run([os.environ["PROGRAM"], *arguments], check=True, stdout=subprocess.DEVNULL)
+    return subprocess.run([os.environ["PROGRAM"], *arguments], check=True, stdout=subprocess.PIPE).stdout
 
 
 def check_large_shots():
@@ -84,10 +84,30 @@ def check_large_shots():
     # A try at the first band, with 60% of the light, comes first and only changes the numbers.
     dim = bytes(level * 60 // 100 for level in range(256))
     write_png("dark.png", ((subject_row(y) if y < BAND else gray).translate(dim) for y in range(HEIGHT)))
-    run("-o", "retaken", "dark.png", *names)
+    assert b"Left out as dark: shot 1 (dark.png).\n" in run("-o", "retaken", "dark.png", *names)
     assert read("retaken/merged.png") == read("large/merged.png")
     numbers = frame_map[len(header) :].translate(bytes(range(1, 256)) + b"\0")
     assert read("retaken/map.pgm") == f"P5\n{WIDTH} {HEIGHT}\n{SHOTS + 1}\n".encode() + numbers
+
+
+def check_large_bordered_twelve_bit_shots():
+    # They're gray with alpha. The second has a faint texture and an empty border, and the first is flat.
+    border, opaque = 21, b"\xff\xff"
+    texture = b"".join(struct.pack(">H", 2000 + byte // 4) + opaque for byte in NOISE)
+    edge = bytes(4 * border)
+
+    def textured_row(y):
+        if not border <= y < HEIGHT - border:
+            return bytes(4 * WIDTH)
+        return edge + texture[4 * 97 * y :][: 4 * (WIDTH - 2 * border)] + edge
+
+    write_png("flat.png", [(struct.pack(">H", 2032) + opaque) * WIDTH] * HEIGHT, 16, 4)
+    write_png("textured.png", map(textured_row, range(HEIGHT)), 16, 4)
+    run("-o", "new/folders", "flat.png", "textured.png")
+
+    outside = b"\1" * WIDTH * border
+    inside = (b"\1" * border + b"\2" * (WIDTH - 2 * border) + b"\1" * border) * (HEIGHT - 2 * border)
+    assert read("new/folders/map.pgm") == f"P5\n{WIDTH} {HEIGHT}\n2\n".encode() + outside + inside + outside
 
 
 def check_first_damaged_shot_is_named():
@@ -125,11 +145,13 @@ def check_most_shots():
     assert read("deep/map.pgm") == b"P5\n3 1\n65535\n" + b"\xff\xff" * 3
 
     # The most black shots that leave most good. The first good one, number 32,768, wins the tie.
-    run("-o", "deep", *["c"] * 32767, *["a"] * 32768)
+    advice = run("-o", "deep", *["c"] * 32767, *["a"] * 32768)
+    assert advice.splitlines()[1:-1] == [b"Left out as dark: shot %d (c)." % k for k in range(1, 32768)]
     assert read("deep/map.pgm") == b"P5\n3 1\n65535\n" + b"\x80\x00" * 3
 
 
 check_other_files_are_not_read()  # first, since it goes by the most memory that any run has used
 check_large_shots()
+check_large_bordered_twelve_bit_shots()
 check_first_damaged_shot_is_named()
 check_most_shots()
