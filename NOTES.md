@@ -1,11 +1,9 @@
 # Notes
 
 ## Open questions
-- **Should "No gap found." say how much was judged?** Tiles that look alike in every shot don't count, so it's also said of two close shots of a deep subject, and of a gap in a faint texture under heavy noise. Saying more would change the usual message.
-- Should shots with different color profiles or Exif orientations be refused? Today they're mixed without a word, under the first good shot's.
-- Should the three results be replaced together? Today a disk that fills up can leave a new picture beside the old map and advice, with exit code 3.
+- **Should the color hidden in an empty pixel count toward the 12-bit limit?** It does today, since your rule names every gray or color sample. So a transparent border that hides 16-bit white turns the scaling off.
+- Should the advice warn where the picture is soft only because the sharp shot is empty there? It doesn't today, since no slice was skipped.
 - Is 80% the right limit for a dark shot (see README.md)? You asked for one simple rule that covers black to 60%. Like the gap advice's thresholds, it needs trying on real stacks.
-- Is a guess good enough for rule 5? A narrow gap whose tiles all favor one shot, a very wide one in a small picture, or one that touches a soft background can be placed on the wrong side of a shot. The advice then says that it's a guess, and the tests accept that.
 
 ## Rules that must always hold
 1. Away from a join, every pixel is copied exactly from the shot that the map names.
@@ -32,14 +30,15 @@
 - Detail within two pixels of an empty one doesn't count, and the rest of a window stands for the whole. A shot with nothing left of its window isn't compared with the others, and is only named where they're empty or have no detail, or by the vote.
 - Sharpness is measured on brightness alone. Alpha is copied and blended like any other channel.
 - A join leaves empty pixels out, and mixes the rest in their usual proportions. Where every good shot is empty, so is the picture, and the hidden colors are mixed as usual.
+- The lines about dark shots aren't gap warnings, so rule 7 allows them.
 - One shot is a stack too. The most is 65,535, which is the largest number that a PGM map can hold.
 - A PGM or PPM shot's maximum has to be 255 or 65535.
-- merged.png also keeps the first good shot's print size, Exif data and transparent color. The other shots' profiles aren't compared with it.
+- merged.png also keeps the first good shot's print size, Exif data and transparent color. The other shots' profiles and Exif orientations aren't compared with it.
 - Of several bad shots, the first in the list is the one named.
 - A shot, even a dark one, is refused if its size or time changes during the first pass, or a part that's read again is different or gone. That saves no result.
 - A refused run leaves no folder that it made, at any level, and removes none that was there.
 - A shot can't be a pipe or a device, and one is refused without being opened.
 - A background that's still soft at an end of the stack counts as a gap there, even if it was meant to be soft. A few faint tiles of it that favor the next shot don't move that gap to between the two.
-- If the shots don't show which side of the best shot a gap is on, the advice says that it's a guess. With two shots, the guess is between them.
+- If the shots don't show which side of the best shot a gap is on, the advice says that it's a guess, and it may then be on the wrong side. With two shots, the guess is between them.
 - If nothing changes with focus, or the picture is under 32 pixels either way, the advice says that it can't check, and not that there's no gap.
 - The folder is created if it's missing, and earlier results are replaced. Each file is saved whole or not at all, but a run that fails while saving may leave some old and some new.

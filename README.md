@@ -21,7 +21,7 @@ A shell sorts `10.png` before `2.png`, so pad longer numbers with zeros. It writ
 | `--radius N` | 4 | How far around a pixel its sharpness is measured. Raise it for noisy shots, and lower it for fine hairs |
 | `--soften N` | 2 | How far the blend reaches on each side of a join. With 0, every pixel is an exact copy |
 
-Shots are PNG (gray or RGB, with or without alpha, not interlaced) or binary PGM or PPM, at 8 or 16 bits. They all need the same size, channels and depth. Convert JPEG, TIFF and raw files first, and crop off any border that aligning left, since its edge looks sharp. The exit code is 0 even if there's a gap, 2 for a bad shot or command line, and 3 if the results can't be saved.
+Shots are PNG (gray or RGB, with or without alpha, not interlaced) or binary PGM or PPM, at 8 or 16 bits. They all need the same size, channels and depth. Convert JPEG, TIFF and raw files first. A border that aligning left can stay if it's transparent. Crop off any other, since its edge looks sharp. The exit code is 0 even if there's a gap, 2 for a bad shot or command line, and 3 if the results can't be saved.
 
 These are for 24-megapixel RGB shots, on four cores with AVX-512:
 
@@ -52,49 +52,59 @@ That's a guess from the whole frame, so it has limits:
 - With a small subject on black, a failed shot can be missed if most of the frame's light is noise or room light, or if the shot is badly blurred and only partly dark.
 - On black, a good shot can be left out if it loses over a fifth of the subject's light, to blown highlights or to blur that fades to pure black. With strong glints, that can be the sharpest shot, so use `--keep-dark`.
 
+## Empty pixels
+A pixel is empty if its alpha is 0. A shot is never chosen where it's empty, unless every good shot is, and a join mixes only the shots that have something to show. So the picture is only empty where all the good shots are. Neither the rim of an empty area nor the color hidden in it counts as detail. Such a stack takes up to twice as long, and about 4 MB more for each 24-megapixel shot.
+
+- A pixel with any other alpha counts in full, and a PNG's transparent color (tRNS) doesn't make a pixel empty.
+- Hidden colors do count toward a shot's brightness, so a wide black border can have it left out as dark.
+- The advice doesn't look within 8 to 15 pixels of an empty one, or where a shot that may be the sharpest is empty. So it can miss a gap in a wide border, or beside a shot that's mostly empty or speckled with empty pixels.
+
 ## 12-bit data
 Microscope cameras write 10-bit or 12-bit data in 16-bit files. **If no gray or color sample of a 16-bit stack's good shots is over 4095,** the map and the advice are what they'd be with those samples multiplied by 16. The picture is still made from your own samples, unscaled. Alpha doesn't count toward the limit, and dark shots are found before the scaling. Nothing is printed about it, and it takes about twice as long, since the shots are measured twice.
 
 That's the only scaling, so it has limits:
-- One sample of 4096 or more in a good shot turns it off for the whole stack, even if it's a hot pixel. With `--keep-dark`, that can be in any shot. So 14-bit data isn't scaled.
+- One sample of 4096 or more in a good shot turns it off for the whole stack, even if it's a hot pixel or the hidden color of an empty one. With `--keep-dark`, that can be in any shot. So 14-bit data isn't scaled.
 - The factor is always 16, so 10-bit data is measured at a quarter of the range, and 8-bit data at a sixteenth.
 
 In those cases faint detail can still be taken for noise, so scale the samples up to fill the range first.
 
 ## How it works
 1. Vector filters measure the fine detail at each pixel (src/sharpness.stet), and a sliding window adds it up (src/window.stet).
-2. The sharpest shot leads at each pixel. That's a confident choice if it beats the dullest by more than noise would (src/contest.stet).
-3. Every other pixel takes the shot that most of the nearest confident pixels chose (src/vote.stet).
-4. Near a join, the shots are mixed by how much of the neighborhood each one has (src/weighing.stet, src/blend.stet).
+2. The sharpest shot that isn't empty (src/mask.stet) leads at each pixel. That's a confident choice if it beats the dullest by more than noise would (src/contest.stet).
+3. Every other pixel takes the shot that most of the nearest confident pixels chose, unless that's empty there (src/vote.stet).
+4. Near a join, the shots are mixed by how much of the neighborhood each one has (src/weighing.stet, src/blend.stet), less the empty ones (src/hidden.stet).
 5. Patches that are soft even in their best shot (src/verdicts.stet) show where a shot is missing (src/gaps.stet). Retakes at one focus count as one shot for that (src/retakes.stet).
 
-The shots are read side by side, a strip at a time (src/stack.stet), and only the parts that the vote needs are read again (src/render.stet). Step 1 also adds up each shot's light, which shows the dark shots (src/exposure.stet).
+The shots are read side by side, a strip at a time (src/stack.stet), and only the parts that the vote needs are read again (src/render.stet). Step 1 also adds up each shot's light, which shows the dark shots (src/exposure.stet), and spots 12-bit data (src/twelve_bit.stet).
 
 ## What's proved, and what isn't
 Proved, for every input:
 - **A confident choice is never overruled.** When a row of scores is compared with the best so far, a shot takes the lead exactly where it scores higher. A pixel is marked confident just if its lead beats the noise. Marks and confident leaders are stored and fetched unchanged, and in the bytes of every band of map.pgm, each confident pixel has its leader's number.
-  - Only tested: working out the scores and entering each shot's, gathering the blocks from the cores in order, who wins the vote elsewhere, and writing the bands in order.
+  - Only tested: working out the scores and entering each shot's, passing over the shots that are empty, gathering the blocks from the cores in order, who wins the vote elsewhere, and writing the bands in order.
 - **Away from a join, a block's pixels are exact copies from the shot that the map names.** At a join, a sample is never brighter or darker than in all the shots that meet there. That holds at any softening, depth and number of channels, given each shot's pixels for the block (src/mixing.stet). It covers finding the shots near the block, weighing, adding up and rounding.
   - For a block that waits for the vote, it's proved of what's pasted into the band, provided that each of its shots was supplied once. That they are is only tested.
   - Also only tested: that the pixels are the right rows of the right shot, that a finished block reaches its place in the picture and stays there, and writing the PNG.
-- **Identical shots give back their own pixels,** in each block and whatever the map says. This stops where the last proof does.
-- **Dark shots are left out, and good ones are kept.** Given each shot's mean and root mean square brightness, a shot is left out if both are at most 60% of those of most shots, and those aren't 0. A shot is kept if it has 80% of the mean of most of the shots that are used, or 80% of the brightest by either measure. At least half are kept, in order and with no repeats. If most shots have 80% of the highest mean, none is used that's dark beside most of the others that are used.
-  - Only tested: measuring the brightness, merging just the shots that were kept, and that the same ones are kept with a dark shot as without it.
+- **A join makes no hole.** Where the shot that the map names isn't empty, nor is the block's pixel, and each sample is within the range of just the shots there that aren't empty. This stops where the last proof does.
+  - Only tested: that the map names a shot that isn't empty wherever there is one, and the proportions of the mix.
+- **Identical shots give back their own pixels,** in each block and whatever the map says, even where they're empty. This stops there too.
+- **Dark shots are left out, and good ones are kept.** Given each shot's mean and root mean square brightness, a shot is left out if both are at most 60% of those of most shots, and those aren't 0. A shot is kept if it has 80% of the mean of most of the shots that are used, or 80% of the brightest by either measure. At least half are kept, in order and with no repeats. If most shots have 80% of the highest mean, none is used that's dark beside most of the others that are used. The list of those that were left out has exactly the rest.
+  - Only tested: measuring the brightness, printing that list, `--keep-dark`, merging just the shots that were kept, and that the same ones are kept with a dark shot as without it.
 - **No file can crash the PGM and PPM reader,** unless memory runs out. That covers fetching its bytes, its header and its rows, even if it changes meanwhile, and a PNG's header too.
   - Checked at run time: that the merge only asks for rows that are in the picture, and has room for them. Measuring those rows, and the rest of the PNG reader, are only tested.
 - **Nothing is written until the first pass has succeeded,** and that refuses any shot that's the same file as one of the earlier results.
   - Only tested: finding those results, and that the first pass catches every damaged or mismatched shot.
 
 Tested on generated pictures, against slow and plain versions:
-- The whole merge, from the shots' bytes to the map and the picture, at radii and softenings from 0 to 64, and however the work is divided. That includes identical shots, and a shot that's only seen to be dark further down.
+- The whole merge, from the shots' bytes to the map and the picture, at radii and softenings from 0 to 64, and however the work is divided. That includes identical shots, empty borders, patches and specks, 12-bit data, and a shot that's only seen to be dark further down.
 - The filters, the sliding sums, each shot's light, the choices, the vote, the blend, and reading and writing PNG.
 
 Tested on generated stacks:
-- Through the whole command, shots at up to 60% brightness change nothing but the numbering, and no shot of a small bright subject on black is left out.
+- Through the whole command, each shot is either used or named as dark, shots at up to 60% brightness change nothing else but the numbering, and no shot of a small bright subject on black is left out.
 - On a sloping subject, a stack whose shots overlap gets no warning. A skipped slice that's blurred by four pixels or more is named, or else the advice guesses at the other side of a shot beside it. A slice that's left off an end is named.
 - A skipped slice is also named in front of a large, soft wall, and if the shots beside it were retaken. Exact copies of shots only change the advice's numbering.
+- With empty borders of up to 40 pixels, a stack whose shots overlap still gets no warning, and a skipped slice is still named. Hidden colors don't change the map, the advice or what the picture shows. 12-bit data gets the advice that it would if it were 16 times as bright.
 
-Tested on examples: that a bad shot is refused, that the first of two is the one named, and that no shot is overwritten. A shot is also changed before each of a run's file operations in turn. A change that keeps a file's size and time is only noticed in a part that's read twice, by a 32-bit checksum.
+Tested on examples: that a bad shot is refused, that the first of two is the one named, and that no shot is overwritten. A shot is also changed before each of a run's file operations in turn, and a refused run is checked for the folders that it leaves. A change that keeps a file's size and time is only noticed in a part that's read twice, by a 32-bit checksum.
 
 Indexes and sums that aren't proved are checked at run time, apart from the sliding sums of detail, the tile and light sums and the offsets in the PNG decompressor's vector lanes, which are only tested.
 
