@@ -43,7 +43,7 @@ A shot whose flash failed can stay among the files, anywhere in the list, so lon
 
 A dark shot still counts in the numbering, and the advice names the good shots on either side of it. It usually costs no extra time, but if its top rows don't show that it's dark, those are read again from the good shots.
 
-With `--keep-dark`, every shot counts as good, for the picture, the map and the advice.
+With `--keep-dark`, every shot counts as good, for the picture, the map and the advice. So take out any whose flash really failed, since it can then raise a warning or hide one.
 
 **A shot is dark if it has less than 80% of the stack's brightness, however that's averaged:** its mean is under 80% of the median good shot's, and its root mean square is under 80% of the highest. It takes both because on a small bright subject, focus alone can change either. A stack that's dim throughout has no dark shot.
 
