@@ -1,9 +1,7 @@
 # Notes
 
 ## Open questions
-- **Should the color hidden in an empty pixel count toward the 12-bit limit?** It does today, since your rule names every gray or color sample. So a transparent border that hides 16-bit white turns the scaling off.
-- Should the advice warn where the picture is soft only because the sharp shot is empty there? It doesn't today, since no slice was skipped.
-- Is 80% the right limit for a dark shot (see README.md)? You asked for one simple rule that covers black to 60%. Like the gap advice's thresholds, it needs trying on real stacks.
+None.
 
 ## Rules that must always hold
 1. Away from a join, every pixel is copied exactly from the shot that the map names.
@@ -16,6 +14,8 @@
 8. An evenly lit stack has no shot left out, even if it's dim throughout, or shows a small bright subject on black. README.md gives the limit of that too.
 9. No shot is left out as dark without my being told which.
 10. The picture has no hole where any good shot has something to show.
+11. With `--align`, the results are just what the moves in moves.txt give. The rules above then hold of the moved shots, except that dark shots and 12-bit data are found before any move. So a dark shot affects no move, and aligning makes no hole.
+12. No shot is left unaligned without my being told which.
 
 ## Other rules
 - A gap is a patch whose sharpness changes with focus, but which even in its best shot is much softer than the sharp parts of the stack.
@@ -31,6 +31,11 @@
 - Sharpness is measured on brightness alone. Alpha is copied and blended like any other channel.
 - A join leaves empty pixels out, and mixes the rest in their usual proportions. Where every good shot is empty, so is the picture, and the hidden colors are mixed as usual.
 - The lines about dark shots aren't gap warnings, so rule 7 allows them.
+- Softness that's due to empty pixels isn't a gap.
+- The reference is the middle good shot, or the earlier of two, and it stays as it is. A moved pixel is an exact copy of the nearest one, with halves rounded up, or is empty and all zero if that's outside the shot.
+- A shot that can't be matched takes the move of the next good shot toward the reference, and is named unless it's an exact copy of that one. Shots beyond it are still aligned if they can be.
+- Empty pixels, their rims and their hidden colors aren't detail to match, and 12-bit data is matched as if multiplied by 16.
+- Without `--align`, moves.txt is neither written nor removed, so a shot may have that name.
 - One shot is a stack too. The most is 65,535, which is the largest number that a PGM map can hold.
 - A PGM or PPM shot's maximum has to be 255 or 65535.
 - merged.png also keeps the first good shot's print size, Exif data and transparent color. The other shots' profiles and Exif orientations aren't compared with it.
