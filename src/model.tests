@@ -1,6 +1,7 @@
 // Slow and obvious versions of the merge's stages, for the tests to compare against. They share no
 // code with the real ones.
 import random
+import ./moves { Move }
 import ./picture { Layout, Picture }
 
 // Every sample is random.
@@ -56,6 +57,26 @@ pub fn scaled(shots: [Picture]) -> List<Picture> {
   })
 
   shots.map(shot => recolored(shot, value => if is_twelve_bit { 16 * value } else { value }))
+}
+
+// The shot's column or row that's nearest to c + S(at - c) + D. A half rounds up.
+pub fn nearest(at: Int, size: Int, hundredths: Int, scale: Int) -> Int {
+  center = 500_000 * (size - 1)
+  millionths = center + scale * (1_000_000 * at - center) / 100_000 + 10_000 * hundredths
+  millionths.floor_div(1_000_000) + Int(millionths.floor_mod(1_000_000) >= 500_000)
+}
+
+// The shot with this move. It has alpha, whether or not the shot does.
+pub fn moved(shot: Picture, move: Move) -> Picture {
+  Layout { width, height, color, depth } = shot.layout
+  layout = Layout { ..shot.layout, color: if color.channels < 3 { :gray_alpha } else { :rgb_alpha } }
+  painted(layout, (x, y, channel) => {
+    column = nearest(x, width, move.dx, move.scale)
+    row = nearest(y, height, move.dy, move.scale)
+    if not (0 <= column < width and 0 <= row < height) { return 0 }
+    if channel < color.channels { return sample(shot, column, row, channel) }
+    if depth is :bits8 { 255 } else { 65_535 }
+  })
 }
 
 // From 0 to 4095. Outside the picture, it's that of the nearest pixel inside.

@@ -39,8 +39,24 @@ pub fn Axis.source(self, at: Int) -> Int {
   // The reference stays as it is.
   claim if @shift == 0 and @scale == 100_000 { result == at }
 
-  from_center = @scale * (2 * at + 1 - @size)
-  (from_center + unscaled * @size + 2 * unscaled / 100 * @shift).floor_div(2 * unscaled)
+  @half_beyond(at).floor_div(2 * unscaled)
+}
+
+// Half a pixel beyond the exact position, in units that leave no fraction.
+fn Axis.half_beyond(self, at: Int) -> Int {
+  @scale * (2 * at + 1 - @size) + unscaled * @size + 2 * unscaled / 100 * @shift
+}
+
+// How many pixels from this one on come from consecutive pixels of the shot.
+pub fn Axis.run_from(self, at: Int) -> Int {
+  require 0 <= at < @size
+  claim 0 < result <= @size - at
+  claim every k in 0..result { @source(at + k) == @source(at) + k }
+
+  (drift, past) = (2 * (@scale - unscaled), @half_beyond(at).floor_mod(2 * unscaled))
+  if drift == 0 { return @size - at }
+  room = if drift > 0 { 2 * unscaled - 1 - past } else { past }
+  min(1 + room / drift.abs(), @size - at)
 }
 
 pub spec fn Axis.has(self, at: Int) -> Bool { -100_000 <= @exact(at) < 200_000 * @size - 100_000 }

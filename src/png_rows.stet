@@ -19,13 +19,13 @@ data Place { offset: Size, data_offset: Size = 0, inside: Inside? = none, is_at_
 // offset of each chunk that says how to show the pixels.
 data Walk { file_size: Size, place: Place, places: List<Place> = [], display: List<Size> = [] }
 
-// A copy carries on from the same row.
+// A copy carries on from the same row. `above` is the latest one that was read.
 pub type Reader {
   pub readonly layout: Layout,
   walk: Walk,
   mark: Bookmark,
-  above: List<u8>,
-  rows_read: Size = 0,
+  pub readonly above: List<u8>,
+  pub readonly rows_read: Size = 0,
 }
 
 pub fn Reader.new(head: [u8], file_size: Size) -> Reader {
