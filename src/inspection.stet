@@ -12,10 +12,12 @@ import ./window { Rows }
 // Aligning reads the rows again in other groups, so each has a checksum of its own.
 pub data Inspection { light: Light, is_twelve_bit: Bool, checksums: List<u32> }
 
-pub fn Inspection.of(source: Source, edit scratch: Scratch) -> Inspection {
+pub fn Inspection.of(source: Source) -> Inspection {
   layout = source.layout
   var position = copy source.start, gauge = Gauge.new(layout), checksums = List<u32>()
-  var pixels = List<u8>.filled(min(strip_height, layout.height) * layout.row_bytes(), 0), detail = List<Detail>()
+  var pixels = List<u8>.filled(min(strip_height, layout.height) * layout.row_bytes(), 0)
+  var detail = List<Detail>()
+  var scratch = Scratch.new()
   for top in 0..layout.height by strip_height {
     rows = Rows { top, bottom: min(top + strip_height, layout.height) }
     gauge.start_strip(rows, edit detail)

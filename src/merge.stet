@@ -95,7 +95,7 @@ pub fn Plan.all_parts(self, files: [cli.File]) -> List<Part> {
 
 // `ready` has the first of the parts, if they've been made already.
 pub fn Plan.write(self, files: [cli.File], ready: [Part], edit picture: Writer, edit map: Writer) {
-  layout = @job.layout
+  layout = @job.picture_layout()
   picture.add(png.head(layout, @display))
   map.add(frame_map.header(layout, files.size))
   var begun = Outputs { picture: picture.take(), map: map.take(), joiner: Joiner.new(layout) }
@@ -144,5 +144,5 @@ fn Plan.part(self, rows: Rows) -> Part {
 
   (rendered, layout) = (render.band(@job, @survey, @winners, rows), @job.layout)
   map = frame_map.samples_of(rendered.chart, layout.width, rows, @job.sources.size)
-  Part { picture: png.Band.of(layout, rendered.pixels), map }
+  Part { picture: png.Band.of(@job.picture_layout(), rendered.pixels), map }
 }

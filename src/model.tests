@@ -69,7 +69,11 @@ pub fn nearest(at: Int, size: Int, hundredths: Int, scale: Int) -> Int {
 // The shot with this move. It has alpha, whether or not the shot does.
 pub fn moved(shot: Picture, move: Move) -> Picture {
   Layout { width, height, color, depth } = shot.layout
-  layout = Layout { ..shot.layout, color: if color.channels < 3 { :gray_alpha } else { :rgb_alpha } }
+  layout = Layout {
+    ..shot.layout,
+    color: if color.channels < 3 { :gray_alpha } else { :rgb_alpha },
+  }
+
   painted(layout, (x, y, channel) => {
     column = nearest(x, width, move.dx, move.scale)
     row = nearest(y, height, move.dy, move.scale)
@@ -77,6 +81,11 @@ pub fn moved(shot: Picture, move: Move) -> Picture {
     if channel < color.channels { return sample(shot, column, row, channel) }
     if depth is :bits8 { 255 } else { 65_535 }
   })
+}
+
+// Drops the channels that this layout doesn't have.
+pub fn restored(picture: Picture, layout: Layout) -> Picture {
+  painted(layout, (x, y, channel) => sample(picture, x, y, channel))
 }
 
 // From 0 to 4095. Outside the picture, it's that of the nearest pixel inside.

@@ -24,14 +24,9 @@ fn source_of(shot: Picture, is_png: Bool) -> Source {
   rig.job_of([shot], 4, 2, Cuts { is_png }).sources[0]
 }
 
-fn inspect(source: Source) -> Inspection {
-  var scratch = Scratch.new()
-  Inspection.of(source, edit scratch)
-}
-
 fn expect_as_modeled(shot: Picture, move: Move, is_png: Bool, strip_height: Size) {
   source = source_of(shot, is_png)
-  expect read_all(source, inspect(source), move, strip_height) == model.moved(shot, move)
+  expect read_all(source, Inspection.of(source), move, strip_height) == model.moved(shot, move)
 }
 
 test "a moved shot is as the model has it, in any strips" (
@@ -72,5 +67,10 @@ test "a shot that has changed since it was inspected can't be read" {
   var bytes = shot.bytes
   bytes[each(0, 199)] ^= 1
   changed = source_of(Picture { layout, bytes }, is_png)
-  expect read_all(changed, inspect(source_of(shot, is_png)), Move {}, 8) fails Unreadable.damaged
+  expect read_all(
+    changed,
+    Inspection.of(source_of(shot, is_png)),
+    Move {},
+    8,
+  ) fails Unreadable.damaged
 }

@@ -8,6 +8,7 @@ import ./chart { Chart, no_shot }
 import ./choices { Line, confident_choice }
 import ./contest { Shot, is_in_order }
 import ./mixing { Layer, Site }
+import ./moved
 import ./picture { Layout }
 import ./source { Unusable }
 import ./stack { Job, Survey }
@@ -68,7 +69,8 @@ pub fn band(job: Job, survey: Survey, winners: Winners, rows: Rows) -> Rendered 
 
   canvas.pixels.truncate(rows.count() * layout.row_bytes())
   Canvas { chart, pixels, .. } = take canvas
-  Rendered { chart, pixels }
+  if job.lineup is none { return Rendered { chart, pixels } }
+  Rendered { chart, pixels: moved.restore(job.picture_layout(), pixels) }
 }
 
 simd fn final_chart(job: Job, survey: Survey, winners: Winners, rows: Rows) -> Chart {
@@ -165,7 +167,8 @@ fn Canvas.read_again(
     block = @unfinished[at].block
     if position is :in_pnm(_) { strip = max(strip, block.top / schedule.strip_height) }
     while strip * schedule.strip_height <= block.top {
-      checksum = job.sources[shot].read(
+      checksum = job.read(
+        shot,
         edit position,
         schedule.read_rows(strip),
         edit pixels,

@@ -1,5 +1,8 @@
 // Runs both passes on pictures that are in memory.
 import ./contest { Shot }
+import ./lineup { Lineup }
+import ./moved
+import ./moves { Move }
 import ./picture { Picture }
 import ./png
 import ./pnm_rows
@@ -44,6 +47,12 @@ pub fn job_of(shots: [Picture], radius: Radius, soften: Radius, cuts: Cuts = Cut
   Job { sources, layout, radius, soften, schedule }
 }
 
+// The same job, with a move for each shot.
+pub fn with_moves(job: Job, moves: [Move]) -> Job {
+  lineup = Lineup { ..Lineup.unmoved(job.sources, job.keeps_dark), moves }
+  Job { ..job, layout: moved.layout_of(job.layout), lineup }
+}
+
 pub data Merged { good_shots: List<Shot>, map: List<Shot>, picture: Picture }
 
 pub fn merged(job: Job) -> Merged {
@@ -56,5 +65,9 @@ pub fn merged(job: Job) -> Merged {
     for y in rows.top..rows.bottom { map.extend(band.chart.from(0, y)[..job.layout.width]) }
   }
 
-  Merged { good_shots: survey.good_shots, map, picture: Picture { layout: job.layout, bytes } }
+  Merged {
+    good_shots: survey.good_shots,
+    map,
+    picture: Picture { layout: job.picture_layout(), bytes },
+  }
 }

@@ -10,16 +10,19 @@ import ./contest { Shot }
 import ./exposure { Light }
 import ./inflate { Scratch }
 import ./keep { Kept }
+import ./lineup { Lineup }
+import ./moved
 import ./picture { Layout }
 import ./png { Chunk }
 import ./schedule { Schedule }
-import ./source { Source, Unusable }
+import ./source { Position, Source, Unusable }
 import ./steps { Done, FoundEmpty, Track, Trail }
 import ./tiles { TileSums }
 import ./twelve_bit { Boost }
-import ./window { Radius }
+import ./window { Radius, Rows }
 
-// `Survey.of` finds the last two out for itself.
+// With a lineup, `layout` is that of the moved shots. `Survey.of` finds the last two out for
+// itself.
 pub data Job {
   sources: List<Source>,
   layout: Layout,
@@ -27,11 +30,34 @@ pub data Job {
   soften: Radius,
   schedule: Schedule,
   keeps_dark: Bool = false,
+  lineup: Lineup? = none,
   boost: Boost = 0,
   has_empty: Bool = false,
 }
 
-// `choices` and `kept` have each row of blocks. The last four have an item for each shot.
+// The layout of the shots as they're given, and so of the merged picture.
+pub fn Job.picture_layout(self) -> Layout { @sources[0].layout }
+
+// Reads a shot as `Source.read` does, but with any move that it has.
+pub fn Job.read(
+  self,
+  shot: Shot,
+  edit position: Position,
+  rows: Rows,
+  edit into: [u8],
+  edit scratch: Scratch,
+  visit: fn([u8]),
+) -> u32 {
+  source = @sources[shot]
+  lineup = @lineup else return source.read(edit position, rows, edit into, edit scratch, visit)
+  (inspection, move) = (lineup.inspections[shot], lineup.moves[shot])
+  moved.read(source, inspection, move, edit position, rows, edit into, edit scratch)
+  visit(into[..rows.count() * @layout.row_bytes()])
+  0  // Each row has been checked against its own checksum already.
+}
+
+// `choices` and `kept` have each row of blocks. The last four have an item for each shot, but the
+// last two are empty if the job has a lineup.
 pub data Survey {
   good_shots: List<Shot> = [],
   choices: List<Line> = [],
@@ -50,7 +76,24 @@ pub fn Survey.of(job: Job) -> Survey {
   }
 }
 
+// The dark shots are known already, so they aren't read again.
+fn moved_pass(job: Job, good_shots: [Shot]) -> Survey {
+  var found = Survey {}
+  _ = found.run(job, good_shots, job.layout.height, is_guessing: false)
+  Survey { choices, kept, trails, tiles, .. } = take found
+  var survey = Survey { good_shots, choices, kept }
+  survey.trails.grow_to(job.sources.size, Trail {})
+  survey.tiles.grow_to(job.sources.size, TileSums.new(0, 0, false))
+  for k, trail in take trails { survey.trails[good_shots[k]] = trail }
+  for k, sums in take tiles { survey.tiles[good_shots[k]] = sums }
+  survey
+}
+
 fn first_pass(job: Job) -> Survey {
+  if job.lineup is some(lineup) {
+    return moved_pass(Job { ..job, boost: lineup.boost, has_empty: true }, lineup.good_shots)
+  }
+
   every_shot = List.filled_by(job.sources.size, shot => Shot(shot))
   var survey = Survey {}
   guesses = survey.run(job, every_shot, job.layout.height, is_guessing: not job.keeps_dark)

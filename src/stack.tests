@@ -1,5 +1,6 @@
 import random
 import ./model
+import ./moves { Move }
 import ./picture { Color, Depth, Picture, Side }
 import ./render
 import ./rig { Cuts }
@@ -343,6 +344,74 @@ test "the merge of shots with empty pixels agrees with the model" (stack: Ragged
   merged = rig.merged(job)
   expect merged.map == model.without_holes(shots, leaders, voted)
   expect merged.picture == wide_model.blend(shots, merged.map, job.soften)
+}
+
+// Some of these leave little of a shot in the picture. The shot `reference` stays as it is.
+fn some_moves(count: Size, reference: Size, seed: Int) -> List<Move> {
+  var rng = random.new(seed), moves = List<Move>()
+  for _ in 0..count {
+    most = [300, 1000, 5000][rng.below(3)]
+    (dx, dy) = (rng.below(2 * most) - most, rng.below(2 * most) - most)
+    moves.push(Move { dx, dy, scale: 100_000 + 10 * (rng.below(2 * most) - most) })
+  }
+
+  moves[reference] = Move {}
+  moves
+}
+
+// `good` has the shots that aren't dark.
+fn expect_moved_as_modeled(job: Job, shots: [Picture], good: [Shot], seed: Int) {
+  moves = some_moves(shots.size, good[(good.size - 1) / 2], seed)
+  merged = rig.merged(rig.with_moves(job, moves))
+  placed = List.filled_by(shots.size, k => model.moved(shots[k], moves[k]))
+  measured = model.scaled(good.map(shot => copy shots[shot]))
+  (best, is_confident) = wide_model.choices(
+    List.filled_by(good.size, k => model.moved(measured[k], moves[good[k]])),
+    job.radius,
+  )
+
+  leaders = best.map(leader => good[leader])
+  voted = wide_model.vote(job.layout.width, leaders, is_confident)
+  expect merged.good_shots == good
+  expect merged.map == model.without_holes(placed, leaders, voted)
+  expect merged.picture
+    == model.restored(wide_model.blend(placed, merged.map, job.soften), job.layout)
+
+  // Aligning makes no hole.
+  for pixel, named in merged.map {
+    expect model.is_empty(placed[named], pixel)
+      == good.all(shot => model.is_empty(placed[shot], pixel))
+  }
+}
+
+test "the merge of moved shots agrees with the model, and finds dark shots before the moves" (
+  color: Color,
+  depth: Depth,
+  soften: SmallRadius,
+  cuts: Cuts,
+  seed: u16,
+) {
+  set_time_limit(120s)
+  shots = sliced_stack(color, depth, seed)
+  expect_moved_as_modeled(rig.job_of(shots, 4, soften, cuts), shots, [0, 1, 2, 4], seed)
+}
+
+test "so does that of moved shots with empty pixels of their own" (stack: Ragged) {
+  set_time_limit(120s)
+  shots = stack.shots(0)
+  every_shot = List.filled_by(shots.size, k => Shot(k))
+  expect_moved_as_modeled(stack.job(shots), shots, every_shot, stack.seed)
+}
+
+// A sample in the corner is often moved out of the picture.
+test "12-bit data is found before the moves" (shot: u8, value: StrayValue, cuts: Cuts, seed: u16) {
+  set_time_limit(120s)
+  var shots = sliced_stack(:gray, :bits16, seed).map(it => model.recolored(it, level => level >> 8))
+  var bytes = shots[shot % 5].bytes
+  bytes.store_be16(0, u16(value))
+  shots[shot % 5] = Picture { layout: shots[0].layout, bytes }
+  good = exposure.good_shots(shots.map(model_light))
+  expect_moved_as_modeled(rig.job_of(shots, 4, 2, cuts), shots, good, seed)
 }
 
 test "a sharp shot is chosen up to its rim, and a duller one's rim wins nothing" (

@@ -91,7 +91,8 @@ fn read_slab(job: Job, take started: Track, take spare: Slab, edit scratch: Scra
 
   edit gauge = track.gauge
   edit detail = slab.detail
-  checksum = job.sources[track.shot].read(
+  checksum = job.read(
+    track.shot,
     edit track.position,
     rows,
     edit slab.pixels,

@@ -1,0 +1,35 @@
+// What's settled about a stack before its shots are moved, and then their moves.
+
+import cores
+import ./contest { Shot }
+import ./exposure
+import ./inspection { Inspection }
+import ./moves { Move }
+import ./source { Source, Unusable }
+import ./twelve_bit { Boost }
+
+// `inspections` and `moves` have an item for each shot, even a dark one.
+pub data Lineup {
+  inspections: List<Inspection>,
+  good_shots: List<Shot>,
+  boost: Boost,
+  moves: List<Move>,
+}
+
+// Reads and checks every shot, and moves none yet.
+pub fn Lineup.unmoved(sources: [Source], keeps_dark: Bool) -> Lineup {
+  every_shot = List.filled_by(sources.size, shot => Shot(shot))
+  inspections = cores.map(every_shot, shot => {
+    Inspection.of(sources[shot]) catch _ { fail Unusable { shot } }
+  })
+
+  lights = inspections.map(found => found.light)
+  good_shots = if keeps_dark { every_shot } else { exposure.good_shots(lights) }
+  is_twelve_bit = good_shots.all(shot => inspections[shot].is_twelve_bit)
+  Lineup {
+    inspections,
+    good_shots,
+    boost: if is_twelve_bit { twelve_bit.boost } else { 0 },
+    moves: List.filled(sources.size, Move {}),
+  }
+}
