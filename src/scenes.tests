@@ -1,6 +1,7 @@
 // A pretend camera, whose subject slopes away from it. The depth rises by 1 every 64 columns, from
 // 0 to 7, and a shot has a box blur that grows with the distance from its focus.
 import random
+import ./fit { Estimate }
 import ./model
 import ./picture { Layout, Picture, Side }
 
@@ -88,6 +89,39 @@ pub fn above_backdrop(picture: Picture, shade: Int, seed: Int) -> Picture {
   var rng = random.new(seed), bytes = picture.bytes
   for _ in 0..32 * slope.width { bytes.push(u8(shade + rng.below(5))) }
   Picture { layout: Layout { ..slope, height: slope.height + 32 }, bytes }
+}
+
+// What a camera that has moved like this would see of the middle of an 8-bit gray shot.
+pub fn framed(shot: Picture, width: Side, height: Side, moved: Estimate) -> Picture {
+  model.painted(Layout { ..shot.layout, width, height }, (x, y, _) => {
+    across = (F64(x) - F64(width - 1) / 2.0 - moved.dx) / moved.scale
+    down = (F64(y) - F64(height - 1) / 2.0 - moved.dy) / moved.scale
+    shade_at(shot, across + F64(shot.layout.width - 1) / 2.0, down + F64(shot.layout.height - 1) / 2.0)
+  })
+}
+
+// It mixes the four nearest pixels.
+fn shade_at(shot: Picture, x: F64, y: F64) -> Int {
+  var sum = 0.0
+  for corner in 0..4 {
+    (column, row) = (x.floor() + F64(corner % 2), y.floor() + F64(corner / 2))
+    shade = model.sample(
+      shot,
+      column.to_int_clamped(0, shot.layout.width - 1),
+      row.to_int_clamped(0, shot.layout.height - 1),
+      0,
+    )
+
+    sum += F64(shade) * (1.0 - (x - column).abs()) * (1.0 - (y - row).abs())
+  }
+
+  sum.round().to_int_clamped(0, 255)
+}
+
+// The most that two estimates differ by, within these distances of the center.
+pub fn disagreement(a: Estimate, b: Estimate, across: F64, down: F64) -> F64 {
+  growth = (a.scale - b.scale).abs()
+  max((a.dx - b.dx).abs() + growth * across, (a.dy - b.dy).abs() + growth * down)
 }
 
 // The same 8-bit shot, with this much of its brightness.
