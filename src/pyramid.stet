@@ -49,6 +49,8 @@ pub fn Builder.new(layout: Layout, boost: Boost, most_pixels: Size = max_pixels)
 }
 
 pub fn Builder.add(edit self, row: [u8]) {
+  require row.size == @layout.row_bytes()
+
   brightness(@layout, @boost, row, edit @latest.values.chunk(@latest.height, @layout.width))
   @latest.height += 1
   if @latest.height < @step { return }

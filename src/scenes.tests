@@ -124,6 +124,21 @@ pub fn disagreement(a: Estimate, b: Estimate, across: F64, down: F64) -> F64 {
   max((a.dx - b.dx).abs() + growth * across, (a.dy - b.dy).abs() + growth * down)
 }
 
+// A plain backdrop hides all of a gray shot but a square of it, which reaches this far from its center.
+pub fn cut_out(shot: Picture, reach: Int, shade: Int) -> Picture {
+  Layout { width, height, .. } = shot.layout
+  model.painted(shot.layout, (x, y, _) => {
+    is_subject = max((x - width / 2).abs(), (y - height / 2).abs()) < reach
+    if is_subject { model.sample(shot, x, y, 0) } else { shade }
+  })
+}
+
+// Adds up to two levels of noise to an 8-bit shot.
+pub fn grainy(shot: Picture, seed: Int) -> Picture {
+  var rng = random.new(seed)
+  model.recolored(shot, value => (value + rng.below(5) - 2).clamp(0, 255))
+}
+
 // The same 8-bit shot, with this much of its brightness.
 pub fn dimmed(picture: Picture, percent: Int) -> Picture {
   Picture { layout: picture.layout, bytes: picture.bytes.map(byte => u8(byte * percent / 100)) }
