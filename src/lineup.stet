@@ -8,12 +8,14 @@ import ./moves { Move }
 import ./source { Source, Unusable }
 import ./twelve_bit { Boost }
 
-// `inspections` and `moves` have an item for each shot, even a dark one.
+// `inspections` and `moves` have an item for each shot, even a dark one. `unmatched` has the shots
+// that only took their neighbor's move, in order.
 pub data Lineup {
   inspections: List<Inspection>,
   good_shots: List<Shot>,
   boost: Boost,
   moves: List<Move>,
+  unmatched: List<Shot> = [],
 }
 
 // Reads and checks every shot, and moves none yet.
@@ -32,4 +34,15 @@ pub fn Lineup.unmoved(sources: [Source], keeps_dark: Bool) -> Lineup {
     boost: if is_twelve_bit { twelve_bit.boost } else { 0 },
     moves: List.filled(sources.size, Move {}),
   }
+}
+
+// Groups each of these shots with the exact copies that follow it.
+pub fn Lineup.runs_of_copies(self, shots: [Shot]) -> List<List<Shot>> {
+  var runs = List<List<Shot>>()
+  for k, shot in shots {
+    if k == 0 or @inspections[shot] != @inspections[shots[k - 1]] { runs.push([]) }
+    runs[runs.size - 1].push(shot)
+  }
+
+  runs
 }

@@ -10,7 +10,7 @@ const shift_share = 0.06
 const scale_share = 0.03
 
 // The leeway adds up for shots that are further apart, as far as this.
-const most_apart = 4
+pub const most_apart = 4
 
 // `apart` is 1 for neighbors.
 pub fn leeway_of(layout: Layout, apart: Size) -> Leeway {
