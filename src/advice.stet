@@ -1,5 +1,5 @@
-// Puts the gaps and the dark shots into words. Shots are numbered from 1, as they are in the frame
-// map.
+// Puts the gaps, the aligning and the dark shots into words. Shots are numbered from 1, as they are
+// in the frame map.
 
 import printf
 import ./gaps { Area, Gap }
@@ -37,6 +37,18 @@ fn position(slot: Size, labels: [Text]) -> Text {
   if slot == 0 { return "before {labels[0]}" }
   if slot == labels.size { return "beyond {labels[slot - 1]}" }
   "between {labels[slot - 1]} and {labels[slot]}"
+}
+
+// `unmatched` has the `label` of each shot that couldn't be aligned. `covered` is what's inside
+// every shot, if anything is.
+pub fn tell_of_aligning(unmatched: [Text], covered: Area?, layout: Layout) -> Text {
+  named = unmatched.map(shot => "Couldn't align: {shot}.\n").join("")
+  Area { left, top, right, bottom } =
+    covered else return named + "No pixel is covered by every shot.\n"
+
+  if (left, top, right, bottom) == (0, 0, layout.width - 1, layout.height - 1) { return named }
+  named
+    + "Every shot covers x {left}-{right}, y {top}-{bottom}. Outside that, the picture may be soft.\n"
 }
 
 // `labels` has the `label` of each shot that was left out.

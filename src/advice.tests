@@ -28,3 +28,13 @@ test "a stack that couldn't be judged isn't called complete" {
   expect advise(some([]), labels, layout) == "No gap found.\n"
   expect advise(none, labels, layout).starts_with("Can't check for gaps")
 }
+
+test "the covered area comes after the shots that couldn't be aligned, unless it's everything" {
+  named = "Couldn't align: shot 1 (a.png).\nCouldn't align: shot 2 (b.png).\n"
+  whole = Area { left: 0, top: 0, right: 999, bottom: 999 }
+  expect tell_of_aligning(labels[..2], whole, layout) == named
+  expect tell_of_aligning(labels[..2], none, layout)
+    == named + "No pixel is covered by every shot.\n"
+  expect tell_of_aligning([], Area { ..whole, bottom: 998 }, layout)
+    == "Every shot covers x 0-999, y 0-998. Outside that, the picture may be soft.\n"
+}

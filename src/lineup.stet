@@ -36,6 +36,9 @@ pub fn Lineup.unmoved(sources: [Source], keeps_dark: Bool) -> Lineup {
   }
 }
 
+// What moves.txt holds.
+pub fn Lineup.listing(self) -> Text { @good_shots.map(shot => @moves[shot].line(shot)).join("") }
+
 // Groups each of these shots with the exact copies that follow it.
 pub fn Lineup.runs_of_copies(self, shots: [Shot]) -> List<List<Shot>> {
   var runs = List<List<Shot>>()

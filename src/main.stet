@@ -5,21 +5,23 @@ import file_changes { save_by_writer }
 import file_details
 import io
 import system
-import ./advice { advise, label, tell_of_dark }
+import ./advice { advise, label, tell_of_aligning, tell_of_dark }
 import ./contest { Shot }
 import ./exposure
 import ./frame_map { max_shots }
 import ./merge { Part, Plan }
+import ./moves
 import ./shot_files { BadShot }
 import ./window { Radius }
 
-// Merges aligned shots, given in focus order, into one sharp picture, and warns of gaps.
+// Merges shots, given in focus order, into one sharp picture, and warns of gaps.
 data Options {
   shots: Shots,        // a PNG, PGM or PPM file
   out: cli.File,       // where to write merged.png, map.pgm and advice.txt
   radius: Radius = 4,  // measure sharpness this many pixels around each pixel
   soften: Radius = 2,  // blend this many pixels on each side of a join
   keep_dark: Bool,     // use every shot, even one that looks as if its flash failed
+  align: Bool,         // line the shots up first, and write their moves to moves.txt
 }
 
 type Shots = List<cli.File> where 1 <= it.size <= max_shots, "give from 1 to 65,535 shots"
@@ -29,16 +31,26 @@ Options is cli.Cli { shots as "SHOT", out as "-o --out FOLDER" }
 const merged_name = "merged.png"
 const map_name = "map.pgm"
 const advice_name = "advice.txt"
+const moves_name = "moves.txt"
 
 // The files that saving would replace.
-fn earlier_results(folder: Path) -> List<io.Stat> {
-  [merged_name, map_name, advice_name].filter_map(name => io.stat("{folder}/{name}"))
+fn earlier_results(folder: Path, aligns: Bool) -> List<io.Stat> {
+  var names: List<Text> = [merged_name, map_name, advice_name]
+  if aligns { names.push(moves_name) }
+  names.filter_map(name => io.stat("{folder}/{name}"))
 }
 
 fn advice_for(plan: Plan, files: [cli.File]) -> Text {
   dark = exposure.left_out(plan.survey.good_shots, files.size)
   advise(plan.gaps, labels_of(plan.survey.shown_shots(), files), plan.job.layout)
+    + aligning_advice(plan, files)
     + tell_of_dark(labels_of(dark, files))
+}
+
+fn aligning_advice(plan: Plan, files: [cli.File]) -> Text {
+  lineup = plan.job.lineup else return ""
+  covered = moves.covered(lineup.good_shots.map(shot => lineup.moves[shot]), plan.job.layout)
+  tell_of_aligning(labels_of(lineup.unmatched, files), covered, plan.job.layout)
 }
 
 fn labels_of(shots: [Shot], files: [cli.File]) -> List<Text> {
@@ -69,6 +81,7 @@ fn write_results(folder: Path, plan: Plan, shots: [cli.File], ready: [Part], adv
     )
   })
 
+  if plan.job.lineup is some(lineup) { io.save("{folder}/{moves_name}", lineup.listing()) }
   io.save("{folder}/{advice_name}", advice)
 }
 
@@ -83,9 +96,12 @@ fn main() -> u8 {
 
   cores.use_huge_pages()
   options = cli.read<Options>("focusstack") catch e { return cli.report(e) }
-  results = earlier_results(options.out.path()) catch e { return io.report(3, "focusstack: {e}") }
+  results = earlier_results(options.out.path(), options.align) catch e {
+    return io.report(3, "focusstack: {e}")
+  }
+
   plan = merge.make_plan(
-    options.shots, results, options.radius, options.soften, options.keep_dark,
+    options.shots, results, options.radius, options.soften, options.keep_dark, options.align,
   ) catch e {
     return match e {
       BadShot(bad) => refuse(bad)

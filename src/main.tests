@@ -2,6 +2,7 @@
 import sim
 import server/scenarios { CommandResult, read_file_bytes, run_command, write_file }
 import ./model
+import ./moves { Move }
 import ./picture { Layout, Picture }
 import ./png { Chunk, Photo }
 import ./pnm
@@ -712,5 +713,139 @@ test "empty borders hide no gap" with scenarios {
     [warning, area] = results_of(["near", "far"]).advice.lines() else panic("expected one gap")
     expect warning == "Gap: take another shot focused between shot 1 (near) and shot 2 (far)."
     expect area.ends_with("within x 64-127, y 0-63.")
+  })
+}
+
+// a1.pgm to a5.pgm are a stack whose camera shook. In b1.pgm to b5.pgm the subject grows, and
+// b3.pgm is a3.pgm. near.pgm and jolted.pgm have a gap between them.
+const shaken_shots = embed "../test/shaken/"
+const shaken_names = "a1.pgm a2.pgm a3.pgm a4.pgm a5.pgm"
+const shaken_cover = "Every shot covers x 3-195, y 2-97. Outside that, the picture may be soft.\n"
+
+fn with_shaken_shots(scene: fn()) {
+  with_files(shaken_shots, () => {
+    write_file("b3.pgm", saved("a3.pgm"))
+    write_file("black.pgm", concat(["P5 200 100 255\n", List.filled(200 * 100, u8(0))]))
+    write_file("blank.pgm", concat(["P5 200 100 255\n", List.filled(200 * 100, u8(80))]))
+    scene()
+  })
+}
+
+// Each line's shot number and move.
+fn saved_moves(folder: Str) -> List<(Int, Move)> {
+  saved("{folder}/moves.txt").utf8_lossy().lines().map(line => {
+    [number, dx, dy, scale] = line.split(' ').list() else panic("a line has four numbers")
+    (digits(number, 0), Move { dx: digits(dx, 2), dy: digits(dy, 2), scale: digits(scale, 5) })
+  })
+}
+
+fn digits(number: Str, places: Int) -> Int {
+  expect (number.cut('.').1?.size else 0) == places
+  number.replace(".", "").to_int() else panic("it isn't a number")
+}
+
+// Each move has to be less than half a pixel from the true one, all over the picture.
+fn expect_moves(folder: Str, truths: [Move]) {
+  Layout { width, height, .. } = png.decode(saved("{folder}/merged.png")).picture.layout
+  found = saved_moves(folder)
+  expect found.size == truths.size
+  for k, (number, move) in found {
+    growth = (move.scale - truths[k].scale).abs()
+    expect 2000 * (move.dx - truths[k].dx).abs() + growth * (width - 1) < 100_000
+    expect 2000 * (move.dy - truths[k].dy).abs() + growth * (height - 1) < 100_000
+    expect number == k + 1 and (k != (found.size - 1) / 2 or move == Move {})
+  }
+}
+
+fn shifts(pixels: [(Int, Int)]) -> List<Move> {
+  pixels.map(((dx, dy)) => Move { dx: 100 * dx, dy: 100 * dy })
+}
+
+test "--align lines up a shaken stack, and says where to crop" with scenarios {
+  with_shaken_shots(() => {
+    advice = "No gap found.\n{shaken_cover}"
+    expect run_command("--out shaken --align {shaken_names}") == CommandResult { stdout: advice }
+    expect saved("shaken/advice.txt") == advice.bytes
+    expect saved("shaken/moves.txt").contains("\n3 0.00 0.00 1.00000\n")
+    expect_moves("shaken", shifts([(4, -1), (2, 1), (0, 0), (-3, 2), (-1, -2)]))
+  })
+}
+
+test "--align lines up a subject that grows" with scenarios {
+  with_shaken_shots(() => {
+    expect run_command("--out grown --align b1.pgm b2.pgm b3.pgm b4.pgm b5.pgm") == CommandResult {
+      stdout: "No gap found.\nEvery shot covers x 2-197, y 1-98. Outside that, the picture may be soft.\n",
+    }
+
+    expect_moves("grown", List.filled_by(5, k => Move { scale: 98_000 + 1000 * k }))
+  })
+}
+
+test "a gap is still named between shots that are aligned" with scenarios {
+  with_shaken_shots(() => {
+    expect run_command("--out gap --align near.pgm jolted.pgm") == CommandResult {
+      stdout: "Gap: take another shot focused between shot 1 (near.pgm) and shot 2 (jolted.pgm).\n"
+        + "  About 13% of the picture is soft, within x 64-127, y 0-63.\n"
+        + "Every shot covers x 0-188, y 2-127. Outside that, the picture may be soft.\n",
+    }
+
+    expect_moves("gap", shifts([(0, 0), (3, -2)]))
+  })
+}
+
+test "dark shots change no move, and their lines come last" with scenarios {
+  with_shaken_shots(() => {
+    expect run_command("--out shaken --align {shaken_names}").exit_code == 0
+
+    shots = "black.pgm black.pgm a1.pgm black.pgm a2.pgm a3.pgm a4.pgm a5.pgm"
+    dark = [1, 2, 4].map(number => dark_line(number, "black.pgm")).join("")
+    expect run_command("--out dark --align {shots}")
+      == CommandResult { stdout: "No gap found.\n{shaken_cover}{dark}{hint}" }
+    expect saved("dark/merged.png") == saved("shaken/merged.png")
+    expect saved_moves("dark")
+      == saved_moves("shaken").map(((number, move)) => ([3, 5, 6, 7, 8][number - 1], move))
+  })
+}
+
+test "a shot that can't be aligned is named, and takes its neighbor's move" with scenarios {
+  with_shaken_shots(() => {
+    expect run_command("--out blank --align {shaken_names} blank.pgm") == CommandResult {
+      stdout: "No gap found.\nCouldn't align: shot 6 (blank.pgm).\n{shaken_cover}",
+    }
+
+    found = saved_moves("blank")
+    expect found[5] == (6, found[4].1)
+  })
+}
+
+test "identical shots come back as they were with --align, even in two formats" with scenarios {
+  with_shaken_shots(() => {
+    name = each("a1.pgm", "blank.pgm", "black.pgm")
+    write_shot("copy.png", pnm.decode(saved(name)))
+    expect run_command("--out alike --align {name} {name} {each(name, "copy.png")}")
+      == CommandResult { stdout: cant_check }
+    expect png.decode(saved("alike/merged.png")).picture == pnm.decode(saved(name))
+    expect saved("alike/moves.txt")
+      == "1 0.00 0.00 1.00000\n2 0.00 0.00 1.00000\n3 0.00 0.00 1.00000\n".bytes
+  })
+}
+
+test "without --align, moves.txt is neither written nor removed" with scenarios {
+  with_shaken_shots(() => {
+    expect run_command("--out plain {shaken_names}") == CommandResult { stdout: "No gap found.\n" }
+    expect read_file_bytes("plain/moves.txt") is none
+
+    write_file("old/moves.txt", saved("a2.pgm"))
+    expect run_command("--out old a1.pgm old/moves.txt a3.pgm").exit_code == 0
+    expect saved("old/moves.txt") == saved("a2.pgm")
+  })
+}
+
+test "moves.txt is never saved over a shot" with scenarios {
+  with_shaken_shots(() => {
+    write_file("old/moves.txt", saved("a2.pgm"))
+    expect run_command("--out old --align a1.pgm old/moves.txt a3.pgm")
+      == refusal("old/moves.txt: the result would overwrite it")
+    expect saved("old/moves.txt") == saved("a2.pgm") and read_file_bytes("old/map.pgm") is none
   })
 }

@@ -6,10 +6,13 @@ import cores
 import file_changes { Writer }
 import io
 import parallel
+import ./align
 import ./choices { confident_choice }
 import ./contest { Shot }
 import ./frame_map
 import ./gaps { Gap }
+import ./lineup { Lineup }
+import ./moved
 import ./png { Chunk, Joiner }
 import ./render
 import ./retakes
@@ -32,15 +35,22 @@ pub fn make_plan(
   radius: Radius,
   soften: Radius,
   keeps_dark: Bool,
+  aligns: Bool,
 ) -> Plan {
   require files.size > 0
   claim if succeeds { shot_files.are_safe(result.job.sources, results) }
 
   sources = shot_files.open(files, results)
-  layout = sources[0].layout
+  lineup: Lineup? = if aligns {
+    align.line_up(sources, keeps_dark) catch Unusable(fault) { fail refusal(files, fault) }
+  } else {
+    none
+  }
+
+  layout = if aligns { moved.layout_of(sources[0].layout) } else { sources[0].layout }
   has_png = sources.any(source => source.start is :in_png(_))
   schedule = Schedule.best(layout, radius, soften, files.size, has_png)
-  job = Job { sources, layout, radius, soften, schedule, keeps_dark }
+  job = Job { sources, layout, radius, soften, schedule, keeps_dark, lineup }
   survey = Survey.of(job) catch Unusable(fault) { fail refusal(files, fault) }
   display = survey.display(job) catch Unusable(fault) { fail refusal(files, fault) }
 

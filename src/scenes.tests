@@ -96,7 +96,11 @@ pub fn framed(shot: Picture, width: Side, height: Side, moved: Estimate) -> Pict
   model.painted(Layout { ..shot.layout, width, height }, (x, y, _) => {
     across = (F64(x) - F64(width - 1) / 2.0 - moved.dx) / moved.scale
     down = (F64(y) - F64(height - 1) / 2.0 - moved.dy) / moved.scale
-    shade_at(shot, across + F64(shot.layout.width - 1) / 2.0, down + F64(shot.layout.height - 1) / 2.0)
+    shade_at(
+      shot,
+      across + F64(shot.layout.width - 1) / 2.0,
+      down + F64(shot.layout.height - 1) / 2.0,
+    )
   })
 }
 
@@ -124,7 +128,8 @@ pub fn disagreement(a: Estimate, b: Estimate, across: F64, down: F64) -> F64 {
   max((a.dx - b.dx).abs() + growth * across, (a.dy - b.dy).abs() + growth * down)
 }
 
-// A plain backdrop hides all of a gray shot but a square of it, which reaches this far from its center.
+// A plain backdrop hides all of a gray shot but a square of it, which reaches this far from its
+// center.
 pub fn cut_out(shot: Picture, reach: Int, shade: Int) -> Picture {
   Layout { width, height, .. } = shot.layout
   model.painted(shot.layout, (x, y, _) => {
