@@ -1,9 +1,11 @@
 // These tests run the real main on a simulated machine.
+import random
 import sim
 import server/scenarios { CommandResult, read_file_bytes, run_command, write_file }
+import ./fit { Estimate }
 import ./model
 import ./moves { Move }
-import ./picture { Layout, Picture }
+import ./picture { Color, Layout, Picture }
 import ./png { Chunk, Photo }
 import ./pnm
 import ./rig
@@ -847,5 +849,110 @@ test "moves.txt is never saved over a shot" with scenarios {
     expect run_command("--out old --align a1.pgm old/moves.txt a3.pgm")
       == refusal("old/moves.txt: the result would overwrite it")
     expect saved("old/moves.txt") == saved("a2.pgm") and read_file_bytes("old/map.pgm") is none
+  })
+}
+
+test "if moves.txt can't be saved, the run exits with 3" with scenarios {
+  with_shots(() => {
+    write_file("out/moves.txt/in-the-way", "")
+    expect run_command("-o out --align near.png").exit_code == 3
+  })
+}
+
+test "with --align too, the first damaged shot is named, and nothing is written" with scenarios {
+  with_shots(() => {
+    (damage, other) = (each(Damage.foreign, :mismatched, :scrambled, :cut), each(Damage.all))
+    write_damaged("first", damage)
+    write_damaged("second", other)
+    expect run_command("-o out --align near.png first second far.ppm")
+      == refusal("first: {damage.message}")
+    expect not is_folder("out")
+  })
+}
+
+test "two versions of a shot aren't mixed while it's aligned" with scenarios {
+  set_time_limit(120s)
+  with_shaken_shots(() => {
+    (shots, after) = ("--align a3.pgm a4.pgm", saved("a2.pgm"))
+    (original, retaken) = (merged_from(shots), merged_from("--align a3.pgm a2.pgm"))
+    pictures = merged_while_changing(shots, "a4.pgm", () => write_keeping_time("a4.pgm", after))
+    expect pictures == [retaken, none, original]
+  })
+}
+
+// Shots of the slope, from a camera that shakes by up to 4 pixels while the subject grows.
+fn shaken(focuses: [Int], seed: Int) -> List<Picture> {
+  var rng = random.new(seed), shots = scenes.shoot_columns(focuses, 2, 208, seed)
+  for k, edit shot in shots {
+    (dx, dy) = (8.0 * rng.float() - 4.0, 8.0 * rng.float() - 4.0)
+    shot = scenes.framed(shot, 432, 192, Estimate { dx, dy, scale: 1.0 + 0.004 * F64(k) })
+  }
+
+  shots
+}
+
+fn write_all(prefix: Str, shots: [Picture]) -> List<Text> {
+  names = List.filled_by(shots.size, k => "{prefix}{k}")
+  for k, picture in shots { write_shot(names[k], picture) }
+  names
+}
+
+test "a shaken stack whose shots overlap gets no warning once it's aligned" (seed: u32)
+    with scenarios {
+  set_time_limit(120s)
+  with_files([], () => {
+    names = write_all("", shaken(List.filled_by(8, k => 14 + 60 * k), seed))
+    expect results_of(names, "--align").advice.starts_with("No gap found.\nEvery shot covers ")
+  })
+}
+
+test "a skipped slice is still named in a shaken stack" (seed: u32) with scenarios {
+  set_time_limit(120s)
+  with_files([], () => {
+    before = 1 + Int(seed) % 3
+    focuses = List.filled_by(5, k => 14 + 60 * k + if k < before { 0 } else { 180 })
+    advice = results_of(write_all("", shaken(focuses, seed)), "--align").advice
+    between = "between shot {before} ({before - 1}) and shot {before + 1} ({before})"
+    expect advice.starts_with("Gap: take another shot focused {between}.\n")
+    expect advice.count("Gap:") == 1
+  })
+}
+
+test "the results are just what the moves in moves.txt give" (
+  color: Color,
+  is_deep: Bool,
+  seed: u32,
+) with scenarios {
+  set_time_limit(120s)
+  with_files([], () => {
+    shape = Layout { width: 240, height: 96, color, depth: if is_deep { :bits16 } else { :bits8 } }
+    unit = if is_deep { 250 } else { 1 }
+    shots = shaken([100, 160, 340], seed).map(shot => model.painted(shape, (x, y, channel) => {
+      if model.is_alpha(shape, channel) { return Int(x + y > 20) }
+      unit * (model.sample(shot, x + 96, y + 48, 0) + channel)
+    }))
+
+    aligned = results_of(write_all("shots/", shots), "--align")
+    placed = saved_moves("out").map(((number, move)) => model.moved(shots[number - 1], move))
+    plain = results_of(write_all("shots/", placed), "--keep-dark")
+    expect aligned.numbers == plain.numbers and aligned.advice.starts_with(plain.advice)
+    expect aligned.photo
+      == Photo { ..plain.photo, picture: model.restored(plain.photo.picture, shape) }
+  })
+}
+
+type TinySide = Int where 1 <= it <= 40
+
+test "shots of any size can be given --align" (width: TinySide, height: TinySide, seed: u32)
+    with scenarios {
+  with_files([], () => {
+    subject = scenes.shoot_columns([224], 0, 48, seed)[0]
+    shots = [0.0, 1.0].map(dx => scenes.framed(subject, width, height, Estimate { dx }))
+    advice = results_of(write_all("", shots.list()), "--align --keep-dark").advice
+    if advice.contains("Couldn't align") or shots[0] == shots[1] {
+      expect saved_moves("out") == [(1, Move {}), (2, Move {})]
+    } else {
+      expect_moves("out", shifts([(0, 0), (1, 0)]))
+    }
   })
 }
