@@ -24,6 +24,14 @@ pub type Kept = blended(List<u8>) | patches(List<Patch>)
 // This keeps a noisy stack from filling the memory.
 const max_patches = 12
 
+// Aligning has a limit on memory, so all the patches of moved shots have to fit in this too.
+const max_moved_patch_bytes = 400_000_000
+
+fn patches_per_block(job: Job) -> Size {
+  if job.lineup is none { return max_patches }
+  min(max_moved_patch_bytes / job.layout.row_bytes() / job.layout.height, max_patches)
+}
+
 // A shot with this many votes in a block may well win in the blocks around it.
 const likely_votes = 16
 
@@ -114,7 +122,7 @@ fn from_block(job: Job, slabs: [Slab], nearby: Nearby, chart: Chart, block: Bloc
 
   for k in find_all(slabs, nearby.likely_winners(block)) { _ = at_hand.push_unique(k) }
 
-  :patches(at_hand.first_items(max_patches).map(k => {
+  :patches(at_hand.first_items(patches_per_block(job)).map(k => {
     Patch { shot: slabs[k].shot, pixels: block.cut_from(layout, slabs[k].pixels) }
   }))
 }
