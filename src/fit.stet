@@ -3,6 +3,7 @@
 // It compares patches of their detail, from the coarse planes to the fine. A patch counts for more
 // the more alike it is in both, so most of the say goes to those that are equally in focus.
 
+import parallel
 import ./pyramid { Grid, Plane, patch_size }
 
 // What's at x, y from the center of one shot is at scale * x + dx, scale * y + dy in another.
@@ -242,7 +243,9 @@ fn compare_all(
   estimate: Estimate,
 ) -> List<Comparison> {
   least = least_energy(patches, faintest_share)
-  patches.filter_map(patch => compare(first, second, patch, estimate, least))
+  parallel
+    .map(patches, patch => compare(first, second, patch, estimate, least))
+    .filter_map(compared => compared)
 }
 
 const most_rounds = 8

@@ -1,5 +1,6 @@
 // Finds how two shots lie, by trying every shift and scale on a few patches.
 
+import parallel
 import ./fit { Estimate, Leeway, Patch, whole }
 import ./picture { Layout }
 import ./pyramid { Plane, or_zero, patch_size }
@@ -71,7 +72,8 @@ fn propose(first: Plane, second: Plane, leeway: Leeway) -> Proposal? {
 
   patches = fit.pick(first.energies, min(count, most_patches), patch => patch.energy)
   least = fit.least_energy(patches, faintest_share)
-  surfaces = patches.map(patch => likenesses(first, second, patch, reach_x, reach_y, F32(least)))
+  surfaces =
+    parallel.map(patches, patch => likenesses(first, second, patch, reach_x, reach_y, F32(least)))
   offsets =
     patches.map(patch => (patch.middle().0 - first.center_x, patch.middle().1 - first.center_y))
 
