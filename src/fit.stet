@@ -305,19 +305,15 @@ fn Leeway.allows(self, estimate: Estimate) -> Bool {
     and (estimate.scale - 1.0).abs() < 2.0 * @scale
 }
 
-// How much more alike two planes are than chance would make them, in standard deviations.
+// How much more alike two planes are than chance would make them, in standard deviations. Strong
+// patches count for more, or the grain of a backdrop could outvote a small subject.
 pub fn agreement(first: Plane, second: Plane, estimate: Estimate) -> F64 {
-  var all = compare_all(first, second, shared_patches(first, second, estimate), estimate)
-  all.sort_by(compared => -compared.energy)
-
-  // The fainter patches may all be backdrop, so the count can stop anywhere after the strong ones.
-  var sum = 0.0, best = 0.0
-  for k, compared in all {
-    sum += compared.likeness.clamp(-most_likeness, most_likeness).atanh() * compared.freedom.sqrt()
-    if 4.0 * (all.get(k + 1)?.energy else 0.0) < all[0].energy {
-      best = max(best, sum / F64(k + 1).sqrt())
-    }
+  var sum = 0.0, squares = 0.0
+  for compared in compare_all(first, second, shared_patches(first, second, estimate), estimate) {
+    likeness = compared.likeness.clamp(-most_likeness, most_likeness)
+    sum += compared.energy * likeness.atanh() * compared.freedom.sqrt()
+    squares += compared.energy * compared.energy
   }
 
-  best
+  if squares > 0.0 { sum / squares.sqrt() } else { 0.0 }
 }

@@ -22,8 +22,8 @@ pub fn leeway_of(layout: Layout, apart: Size) -> Leeway {
   }
 }
 
-// Chance gives less agreement than this in every plane.
-const least_agreement = 7.0
+// Unrelated shots seldom have this much agreement in any plane.
+const least_agreement = 6.0
 
 // Returns none if they can't be matched. Blur leaves only the coarse planes alike, and a small
 // subject only shows in the fine, so each plane gets to propose.

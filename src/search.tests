@@ -87,3 +87,13 @@ test "shots that are shrunk to be matched are still placed to half a pixel" (see
   found = find(first, second, leeway_of(layout, 1)) else panic("they share detail")
   expect first[0].step == 2 and scenes.disagreement(found, truth, 120.0, 60.0) < 0.5
 }
+
+test "a sensor's grain, which is the same in every shot, doesn't outvote a small subject" {
+  truth = Estimate { dx: 9.0, dy: -7.0 }
+  shots = scenes.shoot_columns([210, 290], 0, 224, 1)
+    .map(shot => scenes.cut_out(model.recolored(shot, value => 100 + value / 6), 30, 120))
+  first = scenes.grainy(scenes.framed(shots[0], 400, 200, Estimate {}), 1)
+  second = scenes.grainy(scenes.framed(shots[1], 400, 200, truth), 1)
+  found = found_between(first, second) else panic("they share detail")
+  expect scenes.disagreement(found, truth, 14.0, 14.0) < 0.5
+}
