@@ -45,7 +45,23 @@ pub fn read(
   })
 }
 
+// Byte `k` of the moved row's pixel `x`. A pixel has `size` bytes in the shot, and any more that it
+// has once it's moved are opaque alpha.
+spec fn moved_byte(across: Axis, row: [u8], size: Int, x: Int, k: Int) -> Int? {
+  if not (0 <= x < across.size and across.has(x)) { return 0 }
+  if k < size { Int(try row.get(across.source(x) * size + k)) } else { 255 }
+}
+
 fn move_row(layout: Layout, across: Axis, row: [u8], edit out: [u8]) {
+  spec moved_size = layout_of(layout).pixel_bytes()
+
+  // Each pixel is an exact copy of the nearest one, or is all zero if that's outside the shot.
+  claim every x in 0..across.size {
+    every k in 0..moved_size {
+      Int(out[x * moved_size + k]) == moved_byte(across, row, layout.pixel_bytes(), x, k)
+    }
+  }
+
   match (layout.color, layout.depth) {
     (:gray, :bits8) => move_pixels<1, 2>(across, row, edit out)
     (:gray_alpha, :bits8) => move_pixels<2, 2>(across, row, edit out)
@@ -57,37 +73,72 @@ fn move_row(layout: Layout, across: Axis, row: [u8], edit out: [u8]) {
   }
 }
 
-// A pixel has `size` bytes in the shot, and any more that it has once it's moved are opaque alpha.
 simd fn move_pixels<size, moved_size>(across: Axis, row: [u8], edit out: [u8]) {
   require row.size == across.size * size, out.size == across.size * moved_size
+  claim every x in 0..across.size {
+    every k in 0..moved_size {
+      Int(out[x * moved_size + k]) == moved_byte(across, row, size, x, k)
+    }
+  }
 
   shown = across.inside(Span { first: 0, end: across.size })
   out[..shown.first * moved_size].fill(0)
   out[shown.end * moved_size..].fill(0)
   var x = shown.first
   while x < shown.end {
-    count = min(across.run_from(x), shown.end - x)
-    widen<size, moved_size>(
-      row[across.source(x) * size..][..count * size],
-      edit out[x * moved_size..][..count * moved_size],
-    )
+    invariant shown.first <= x <= shown.end
+    invariant every done in 0..across.size {
+      every k in 0..moved_size {
+        x <= done < shown.end
+          or Int(out[done * moved_size + k]) == moved_byte(across, row, size, done, k)
+      }
+    }
 
+    count = min(across.run_from(x), shown.end - x)
+    copy_run<size, moved_size>(row, across.source(x) - x, x, x + count, edit out)
     x += count
   }
 }
 
-inline fn widen<size, moved_size>(pixels: [u8], edit out: [u8]) {
-  require pixels.size / size == out.size / moved_size
+// Fills the pixels from `first` up to `end` with those that are `offset` further along the row.
+inline fn copy_run<size, moved_size>(
+  row: [u8],
+  offset: Int,
+  first: Size,
+  end: Size,
+  edit out: [u8],
+) {
+  claim every x in 0..out.size / moved_size {
+    every k in 0..moved_size {
+      out[x * moved_size + k]
+        == if x < first or x >= end {
+          (old out)[x * moved_size + k]
+        } else if k < size {
+          row[(x + offset) * size + k]
+        } else {
+          255
+        }
+    }
+  }
 
-  for x in 0..pixels.size / size {
+  pixels = row[(first + offset) * size..][..(end - first) * size]
+  edit run = out[first * moved_size..][..(end - first) * moved_size]
+  for x in 0..end - first {
     for k in 0..moved_size {
-      out[x * moved_size + k] = if k < size { pixels[x * size + k] } else { 255 }
+      run[x * moved_size + k] = if k < size { pixels[x * size + k] } else { 255 }
     }
   }
 }
 
 // Takes the alpha off merged pixels again, if the shots had none.
 pub fn restore(shot: Layout, take pixels: List<u8>) -> List<u8> {
+  spec size = shot.pixel_bytes()
+  spec moved_size = layout_of(shot).pixel_bytes()
+  claim result.size / size == pixels.size / moved_size
+  claim every x in 0..pixels.size / moved_size {
+    every k in 0..size { result[x * size + k] == pixels[x * moved_size + k] }
+  }
+
   match (shot.color, shot.depth) {
     (:gray_alpha | :rgb_alpha, _) => pixels
     (:gray, :bits8) => narrow<1, 2>(pixels)
@@ -98,6 +149,11 @@ pub fn restore(shot: Layout, take pixels: List<u8>) -> List<u8> {
 }
 
 simd fn narrow<size, moved_size>(pixels: [u8]) -> List<u8> {
+  claim result.size == pixels.size / moved_size * size
+  claim every x in 0..pixels.size / moved_size {
+    every k in 0..size { result[x * size + k] == pixels[x * moved_size + k] }
+  }
+
   count = pixels.size / moved_size
   var out = List<u8>.filled(count * size, 0)
   for x in 0..count {

@@ -51,7 +51,7 @@ fn Axis.half_beyond(self, at: Int) -> Int {
 pub fn Axis.run_from(self, at: Int) -> Int {
   require 0 <= at < @size
   claim 0 < result <= @size - at
-  claim every k in 0..result { @source(at + k) == @source(at) + k }
+  claim every next in at..at + result { @source(next) - next == @source(at) - at }
 
   (drift, past) = (2 * (@scale - unscaled), @half_beyond(at).floor_mod(2 * unscaled))
   if drift == 0 { return @size - at }
