@@ -110,6 +110,38 @@ def check_large_bordered_twelve_bit_shots():
     assert read("new/folders/map.pgm") == f"P5\n{WIDTH} {HEIGHT}\n2\n".encode() + outside + inside + outside
 
 
+def check_twenty_shaken_shots():
+    # Three views of the subject take turns, to save room. They're up to 5% of the height apart.
+    shifts = [(0, 0), (200, -77), (13, 123)]
+    subject = random.Random(2).randbytes((ROW_BYTES + 1200) * (HEIGHT + 400))
+
+    def view_row(y, dx, dy):
+        start = (200 + y - dy) * (ROW_BYTES + 1200) + 3 * (200 - dx)
+        return subject[start : start + ROW_BYTES]
+
+    for view, shift in enumerate(shifts):
+        with open(f"view{view}", "wb") as file:
+            file.write(f"P6 {WIDTH} {HEIGHT} 255\n".encode())
+            file.writelines(view_row(y, *shift) for y in range(HEIGHT))
+    advice = run("-o", "aligned", "--align", *(f"view{shot % 3}" for shot in range(20)))
+    assert advice.splitlines()[1:] == [b"Every shot covers x 0-5799, y 77-3876. Outside that, the picture may be soft."]
+    peak_kb = resource.getrusage(resource.RUSAGE_CHILDREN).ru_maxrss
+    assert peak_kb < 1_000_000, peak_kb
+
+    lines = read("aligned/moves.txt").splitlines()
+    assert len(lines) == 20 and lines[9] == b"10 0.00 0.00 1.00000"
+    for shot, line in enumerate(lines):
+        (_, dx, dy, scale), (true_dx, true_dy) = map(float, line.split()), shifts[shot % 3]
+        assert max(abs(dx - true_dx), abs(dy - true_dy)) + abs(scale - 1) * WIDTH / 2 < 0.5, line
+
+    # Once they're lined up, every shot has the reference's pixels.
+    merged = filtered_rows("aligned/merged.png")
+    for y in range(1, HEIGHT, 31):
+        assert merged[y] == paeth_filtered(view_row(y - 1, 0, 0), view_row(y, 0, 0)), y
+    for view in range(3):
+        os.remove(f"view{view}")
+
+
 def check_first_damaged_shot_is_named():
     # The second is found out while the first is still being read.
     for name, contents in [("long.png", read("0.png")[:33] + bytes(30_000_000)), ("notes", b"hello")]:
@@ -149,9 +181,15 @@ def check_most_shots():
     assert advice.splitlines()[1:-1] == [b"Left out as dark: shot %d (c)." % k for k in range(1, 32768)]
     assert read("deep/map.pgm") == b"P5\n3 1\n65535\n" + b"\x80\x00" * 3
 
+    # These are too small to be matched. The reference is number 32,768.
+    advice = run("-o", "deep", "--align", *(["a", "b"] * 32768)[1:])
+    assert advice.count(b"Couldn't align: ") == 65534 and b"shot 32768 " not in advice
+    assert read("deep/moves.txt") == b"".join(b"%d 0.00 0.00 1.00000\n" % k for k in range(1, 65536))
+
 
 check_other_files_are_not_read()  # first, since it goes by the most memory that any run has used
 check_large_shots()
 check_large_bordered_twelve_bit_shots()
+check_twenty_shaken_shots()
 check_first_damaged_shot_is_named()
 check_most_shots()
