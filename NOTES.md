@@ -1,7 +1,8 @@
 # Notes
 
 ## Open questions
-None.
+- **If the reference is blank, should the two sides of the stack be lined up with each other?** They aren't today. By your rule, both of its neighbors take its move and are named, and each side is lined up within itself.
+- Is "aligning makes no hole" about the moved shots? It's read that way. If the reference is transparent at an edge and every other shot is moved away from there, the picture is empty there, since your formula leaves nothing to show.
 
 ## Rules that must always hold
 1. Away from a join, every pixel is copied exactly from the shot that the map names.
@@ -34,6 +35,8 @@ None.
 - Softness that's due to empty pixels isn't a gap.
 - The reference is the middle good shot, or the earlier of two, and it stays as it is. A moved pixel is an exact copy of the nearest one, with halves rounded up, or is empty and all zero if that's outside the shot.
 - A shot that can't be matched takes the move of the next good shot toward the reference, and is named unless it's an exact copy of that one. Shots beyond it are still aligned if they can be.
+- An exact copy has the same samples, hidden ones included, in any file format.
+- A shot is also named as unaligned if its move would add up to a scale under 0.00001 or over 1,000, or a shift of over 10 billion pixels.
 - Empty pixels, their rims and their hidden colors aren't detail to match, and 12-bit data is matched as if multiplied by 16.
 - Without `--align`, moves.txt is neither written nor removed, so a shot may have that name.
 - One shot is a stack too. The most is 65,535, which is the largest number that a PGM map can hold.

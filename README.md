@@ -2,26 +2,27 @@
 
 Combines close-up photos that are focused at different distances into one sharp picture, and warns where the stack has a gap.
 
-Build it with `stet release -o out/focusstack`, and give it aligned shots in focus order, near to far or far to near:
+Build it with `stet release -o out/focusstack`, and give it shots in focus order, near to far or far to near. Add `--align` unless they're lined up already:
 
     $ out/focusstack --out beetle shots/*.png
     Gap: take another shot focused between shot 4 (shots/4.png) and shot 5 (shots/5.png).
       About 8% of the picture is soft, within x 256-927, y 192-607.
 
-A shell sorts `10.png` before `2.png`, so pad longer numbers with zeros. It writes three files in the folder:
+A shell sorts `10.png` before `2.png`, so pad longer numbers with zeros. It writes these files in the folder:
 
 | File | What it holds |
 |-|-|
 | merged.png | The picture, with the shots' bit depth and channels, and the first good shot's color profile |
 | map.pgm | The frame map. Each sample is the number of that pixel's shot, from 1, so a viewer shows the stack from dark to white |
 | advice.txt | The advice that was printed. Positions are in pixels from the top left |
+| moves.txt | Only with `--align`: how each good shot was moved |
 
 | Option | Default | What it sets, from 0 to 64 pixels |
 |-|-|-|
 | `--radius N` | 4 | How far around a pixel its sharpness is measured. Raise it for noisy shots, and lower it for fine hairs |
 | `--soften N` | 2 | How far the blend reaches on each side of a join. With 0, every pixel is an exact copy |
 
-Shots are PNG (gray or RGB, with or without alpha, not interlaced) or binary PGM or PPM, at 8 or 16 bits. They all need the same size, channels and depth. Convert JPEG, TIFF and raw files first. A border that aligning left can stay if it's transparent. Crop off any other, since its edge looks sharp. The exit code is 0 even if there's a gap, 2 for a bad shot or command line, and 3 if the results can't be saved.
+Shots are PNG (gray or RGB, with or without alpha, not interlaced) or binary PGM or PPM, at 8 or 16 bits. They all need the same size, channels and depth. Convert JPEG, TIFF and raw files first. A border that another program's aligning left can stay if it's transparent. Crop off any other, since its edge looks sharp. The exit code is 0 even if there's a gap, 2 for a bad shot or command line, and 3 if the results can't be saved.
 
 These are for 24-megapixel RGB shots, on four cores with AVX-512:
 
@@ -32,8 +33,35 @@ These are for 24-megapixel RGB shots, on four cores with AVX-512:
 | 41 8-bit PNG, one dark | 2.7 s | 230 MB |
 | 60 16-bit PNG | 5.2 s | 410 MB |
 | 300 8-bit PPM | 4.4 s | 550 MB |
+| 20 8-bit PPM, with `--align` | 2 s | 420 MB |
+| 20 noisy 16-bit PNG, with `--align` | 10 s | 660 MB |
 
 If the folder above `--out` is missing too, the picture and the map are held in memory until they're complete, so that a refusal leaves no new folder.
+
+## Aligning
+With `--align`, the middle good shot is the reference, or the earlier of two. It stays as it is, and every other good shot gets a move that lines it up with the reference. Each line of moves.txt has a good shot's number, its shift DX and DY, and its scale S:
+
+    4 -3.00 2.00 1.00250
+
+Those very numbers are the ones used. The moved shot's pixel x, y is an exact copy of the shot's pixel nearest to
+
+    cx + S(x - cx) + DX,  cy + S(y - cy) + DY
+
+where cx is (width - 1)/2 and cy is (height - 1)/2, and halves round up. If that's outside the shot, the pixel is empty, even in a stack without alpha. The picture, the map and the gap advice then come from the moved shots, so what's said of empty pixels below holds along their edges. Dark shots and 12-bit data are found before any move. These lines can follow the gap advice:
+
+    Couldn't align: shot 6 (blank.pgm).
+    Every shot covers x 3-195, y 2-97. Outside that, the picture may be soft.
+
+A shot that can't be matched takes the move of the next good shot toward the reference, and is named unless it's an exact copy of that one. The second line says where to crop. It's left out if that's the whole picture, and is `No pixel is covered by every shot.` if there's nowhere.
+
+Neighboring good shots may differ by a shift of 5% of the shorter side each way, 2% in scale and 15% in brightness. **The moves are an estimate,** which was tuned on simulated shots and hasn't been tried on a real camera's. There, neighbors that share detail usually end up within a tenth of a pixel of each other. These are its limits:
+- Rotation isn't corrected, and nor is perspective or a part of the subject that moves by itself.
+- Each shot is matched with one near it, so small errors add up toward the ends of the stack. A shot that doesn't match its neighbor is tried with the three before that, and with the last that was linked to the reference. The search widens with the distance, but only as far as four steps' worth.
+- If no shot links the two sides of a named one, as with a blank reference, each side is only lined up within itself.
+- Across a skipped slice, shots may share only blur. They can then be a few pixels out without being named. So can a subject that has an outline but little texture, if its blur changes by several pixels from one shot to the next.
+- On a small subject, a change of scale is left out unless it's plain. The subject is lined up, but the far corners of the backdrop may not be.
+- Dust, hot pixels and a sensor's fixed grain don't move with the subject. If they're as strong as its detail, the shot can be left where it is without being named. A pattern that repeats can be matched a repeat out, and stripes can't show a shift along them.
+- Detail of under about one 8-bit level isn't matched, and nor is any within about five pixels of an empty one. Shots under 16 pixels either way can't be matched, and those under about 64 often aren't. Shots of over 8 megapixels are matched at half their size or less, so a subject needs to be about 30 pixels across at 24 megapixels.
 
 ## Dark shots
 A shot whose flash failed can stay among the files, anywhere in the list, so long as most shots are good. It's left out, and you get the picture, map and gap advice that you'd get without it. After that advice, a line names each such shot:
@@ -77,6 +105,8 @@ In those cases faint detail can still be taken for noise, so scale the samples u
 
 The shots are read side by side, a strip at a time (src/stack.stet), and only the parts that the vote needs are read again (src/render.stet). Step 1 also adds up each shot's light, which shows the dark shots (src/exposure.stet), and spots 12-bit data (src/twelve_bit.stet).
 
+With `--align`, the shots are first read for their light (src/lineup.stet), and then for their detail at several sizes (src/pyramid.stet). Working outward from the reference (src/align.stet), a search proposes how two shots lie (src/search.stet), and that's refined (src/fit.stet). The steps above then read each shot through its move (src/moved.stet).
+
 ## What's proved, and what isn't
 Proved, for every input:
 - **A confident choice is never overruled.** When a row of scores is compared with the best so far, a shot takes the lead exactly where it scores higher. A pixel is marked confident just if its lead beats the noise. Marks and confident leaders are stored and fetched unchanged, and in the bytes of every band of map.pgm, each confident pixel has its leader's number.
@@ -89,13 +119,15 @@ Proved, for every input:
 - **Identical shots give back their own pixels,** in each block and whatever the map says, even where they're empty. This stops there too.
 - **Dark shots are left out, and good ones are kept.** Given each shot's mean and root mean square brightness, a shot is left out if both are at most 60% of those of most shots, and those aren't 0. A shot is kept if it has 80% of the mean of most of the shots that are used, or 80% of the brightest by either measure. At least half are kept, in order and with no repeats. If most shots have 80% of the highest mean, none is used that's dark beside most of the others that are used. The list of those that were left out has exactly the rest.
   - Only tested: measuring the brightness, printing that list, `--keep-dark`, merging just the shots that were kept, and that the same ones are kept with a dark shot as without it.
+- **A moved row is an exact copy of the nearest pixels,** by the formula above, and is empty and all zero outside the shot. The reference's move changes no position, and taking the added alpha off the picture changes no other sample. The area to crop to has exactly the pixels that are inside every shot, given their moves.
+  - Only tested: finding the moves, fetching the row that the formula names, and printing the moves and the area.
 - **No file can crash the PGM and PPM reader,** unless memory runs out. That covers fetching its bytes, its header and its rows, even if it changes meanwhile, and a PNG's header too.
   - Checked at run time: that the merge only asks for rows that are in the picture, and has room for them. Measuring those rows, and the rest of the PNG reader, are only tested.
 - **Nothing is written until the first pass has succeeded,** and that refuses any shot that's the same file as one of the earlier results.
   - Only tested: finding those results, and that the first pass catches every damaged or mismatched shot.
 
 Tested on generated pictures, against slow and plain versions:
-- The whole merge, from the shots' bytes to the map and the picture, at radii and softenings from 0 to 64, and however the work is divided. That includes identical shots, empty borders, patches and specks, 12-bit data, and a shot that's only seen to be dark further down.
+- The whole merge, from the shots' bytes to the map and the picture, at radii and softenings from 0 to 64, and however the work is divided. That includes identical shots, empty borders, patches and specks, 12-bit data, moved shots, and a shot that's only seen to be dark further down.
 - The filters, the sliding sums, each shot's light, the choices, the vote, the blend, and reading and writing PNG.
 
 Tested on generated stacks:
@@ -103,8 +135,9 @@ Tested on generated stacks:
 - On a sloping subject, a stack whose shots overlap gets no warning. A skipped slice that's blurred by four pixels or more is named, or else the advice guesses at the other side of a shot beside it. A slice that's left off an end is named.
 - A skipped slice is also named in front of a large, soft wall, and if the shots beside it were retaken. Exact copies of shots only change the advice's numbering.
 - With empty borders of up to 40 pixels, a stack whose shots overlap still gets no warning, and a skipped slice is still named. Hidden colors don't change the map, the advice or what the picture shows. 12-bit data gets the advice that it would if it were 16 times as bright.
+- With `--align`, neighbors are matched to half a pixel at the limits of shift, scale and brightness, and on a plain backdrop. Blank and unrelated shots are named, and those beyond them are still aligned. Dark shots and hidden colors change no move, and identical shots come back as they were. The results equal those of merging shots that were moved as moves.txt says, and a skipped slice is still named.
 
-Tested on examples: that a bad shot is refused, that the first of two is the one named, and that no shot is overwritten. A shot is also changed before each of a run's file operations in turn, and a refused run is checked for the folders that it leaves. A change that keeps a file's size and time is only noticed in a part that's read twice, by a 32-bit checksum.
+Tested on examples: that a bad shot is refused, that the first of two is the one named, and that no shot is overwritten. A shot is also changed before each of a run's file operations in turn, and a refused run is checked for the folders that it leaves. A change that keeps a file's size and time is only noticed in a part that's read twice, by a 32-bit checksum. `--align` tells an exact copy by such a checksum of each row, and by its light.
 
 Indexes and sums that aren't proved are checked at run time, apart from the sliding sums of detail, the tile and light sums and the offsets in the PNG decompressor's vector lanes, which are only tested.
 
