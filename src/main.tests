@@ -906,16 +906,36 @@ test "a shaken stack whose shots overlap gets no warning once it's aligned" (see
   })
 }
 
+// The warning of a gap after `slot` shots, whose names count from 0.
+fn gap_line(slot: Int) -> Text {
+  place = if slot == 0 { "before" } else { "between shot {slot} ({slot - 1}) and" }
+  "Gap: take another shot focused {place} shot {slot + 1} ({slot})."
+}
+
+fn expect_skipped_slice_named(seed: u32) {
+  with_files([], () => {
+    slot = 1 + Int(seed) % 3
+    focuses = List.filled_by(5, k => 14 + 60 * k + if k < slot { 0 } else { 180 })
+    lines = results_of(write_all("", shaken(focuses, seed)), "--align").advice.lines()
+    expect lines.has(gap_line(slot))
+
+    // As NOTES.md allows, a part of the gap may be guessed to be on the other side of a shot.
+    for k, line in lines {
+      if line.starts_with("Gap:") and line != gap_line(slot) {
+        expect line == gap_line(slot - 1) or line == gap_line(slot + 1)
+        expect lines[k + 2].starts_with("  The direction is a guess.")
+      }
+    }
+  })
+}
+
 test "a skipped slice is still named in a shaken stack" (seed: u32) with scenarios {
   set_time_limit(120s)
-  with_files([], () => {
-    before = 1 + Int(seed) % 3
-    focuses = List.filled_by(5, k => 14 + 60 * k + if k < before { 0 } else { 180 })
-    advice = results_of(write_all("", shaken(focuses, seed)), "--align").advice
-    between = "between shot {before} ({before - 1}) and shot {before + 1} ({before})"
-    expect advice.starts_with("Gap: take another shot focused {between}.\n")
-    expect advice.count("Gap:") == 1
-  })
+  expect_skipped_slice_named(seed)
+}
+
+test "so is one beside the first shot, of which a part is guessed to be before it" with scenarios {
+  expect_skipped_slice_named(18)
 }
 
 test "the results are just what the moves in moves.txt give" (
