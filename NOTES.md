@@ -1,12 +1,12 @@
 # Notes
 
 ## Open questions
-- **If the reference is blank, should the two sides of the stack be lined up with each other?** They aren't today. By your rule, both of its neighbors take its move and are named, and each side is lined up within itself.
-- Is "aligning makes no hole" about the moved shots? It's read that way. If the reference is transparent at an edge and every other shot is moved away from there, the picture is empty there, since your formula leaves nothing to show.
+- **What should `--backdrop N` do if shot N is left out as dark?** Taking it would break rule 7, so the vote decides, as if the option weren't given. The run succeeds, and the usual line names the shot as dark. It could be refused instead.
+- **What should a pixel take where shot N is empty,** as along its edge with `--align`? Taking it would break rule 10, so the pixel gets the shot that it would without `--backdrop`. Such a strip can still be a patchwork.
 
 ## Rules that must always hold
 1. Away from a join, every pixel is copied exactly from the shot that the map names.
-2. A confident choice is the sharpest shot that isn't empty at that pixel, and the vote never overrules it.
+2. A confident choice is the sharpest shot that isn't empty at that pixel, and neither the vote nor `--backdrop` ever overrules it.
 3. A stack of identical shots returns that same picture, however dark, and even with empty pixels or 12-bit data.
 4. A join only mixes the shots that meet there, so it's never brighter or darker than all of them.
 5. If I skip a slice of the subject and it's plainly blurred, I'm told between which shots, and a stack whose shots overlap gets no warning.
@@ -17,6 +17,7 @@
 10. The picture has no hole where any good shot has something to show.
 11. With `--align`, the results are just what the moves in moves.txt give. The rules above then hold of the moved shots, except that dark shots and 12-bit data are found before any move. So a dark shot affects no move, and aligning makes no hole.
 12. No shot is left unaligned without my being told which.
+13. `--backdrop` changes no gap warning and no move.
 
 ## Other rules
 - A gap is a patch whose sharpness changes with focus, but which even in its best shot is much softer than the sharp parts of the stack.
@@ -27,13 +28,15 @@
 - A pixel is away from a join if the map names one shot for the whole square within `--soften` pixels of it.
 - The earlier shot wins a tie, in sharpness or in the vote.
 - A vote needs 64 confident pixels, and widens its neighborhood until it has them or covers the picture. If no pixel is confident, each keeps its sharpest shot.
+- With `--backdrop N`, every pixel that has no confident choice takes shot N, even if none at all is confident, and even where every good shot is empty. The open questions have the two exceptions. N counts dark shots too, and one that isn't from 1 to the number of shots is refused before any shot is read.
 - A pixel is empty if its alpha is 0. Wherever some good shot isn't empty, the map names one that isn't. If the vote's winner is empty there, the pixel keeps the sharpest of those.
-- Detail within two pixels of an empty one doesn't count, and the rest of a window stands for the whole. A shot with nothing left of its window isn't compared with the others, and is only named where they're empty or have no detail, or by the vote.
+- Detail within two pixels of an empty one doesn't count, and the rest of a window stands for the whole. A shot with nothing left of its window isn't compared with the others, and is only named where they're empty or have no detail, or by the vote or `--backdrop`.
 - Sharpness is measured on brightness alone. Alpha is copied and blended like any other channel.
 - A join leaves empty pixels out, and mixes the rest in their usual proportions. Where every good shot is empty, so is the picture, and the hidden colors are mixed as usual.
 - The lines about dark shots aren't gap warnings, so rule 7 allows them.
 - Softness that's due to empty pixels isn't a gap.
 - The reference is the middle good shot, or the earlier of two, and it stays as it is. A moved pixel is an exact copy of the nearest one, with halves rounded up, or is empty and all zero if that's outside the shot.
+- "Aligning makes no hole" is about the moved shots. If the reference is transparent at an edge and every other shot is moved away from there, the picture is empty there.
 - A shot that can't be matched takes the move of the next good shot toward the reference, and is named unless it's an exact copy of that one. Shots beyond it are still aligned if they can be.
 - An exact copy has the same samples, hidden ones included, in any file format.
 - A shot is also named as unaligned if its move would add up to a scale under 0.00001 or over 1,000, or a shift of over 10 billion pixels.
