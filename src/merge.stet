@@ -57,7 +57,7 @@ pub fn make_plan(
   // Dark shots are checked too, since one may only have looked dark because it was changing.
   for shot, source in job.sources { shot_files.refuse_if_changed(files[shot], source.origin) }
 
-  (winners, gaps) = (Winners.of(layout.width, survey.choices), find_gaps(survey))
+  (winners, gaps) = (survey.winners(job), find_gaps(survey))
   Plan { job, survey, winners, display, gaps }
 }
 

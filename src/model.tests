@@ -197,6 +197,20 @@ pub fn without_holes(shots: [Picture], leaders: [u16], voted: [u16]) -> List<u16
   })
 }
 
+// Every pixel that has no confident choice takes the backdrop shot in place of what's in `map`,
+// unless that would make a hole.
+pub fn with_backdrop(
+  shots: [Picture],
+  is_confident: [Bool],
+  map: [u16],
+  backdrop: u16,
+) -> List<u16> {
+  List.filled_by(map.size, pixel => {
+    is_hole = is_empty(shots[backdrop], pixel) and shots.any(shot => not is_empty(shot, pixel))
+    if is_confident[pixel] or is_hole { map[pixel] } else { backdrop }
+  })
+}
+
 // It has 1 for each pixel whose detail is made without any empty one, and 0 for the rest.
 pub fn measurable(picture: Picture) -> List<Int> {
   var marks = List.filled(picture.layout.width * picture.layout.height, 1)

@@ -10,7 +10,6 @@ import ./render
 import ./schedule { Schedule }
 import ./source { Source }
 import ./stack { Job, Survey }
-import ./vote { Winners }
 import ./window { Radius }
 
 type Few = Int where 1 <= it <= 4
@@ -57,7 +56,7 @@ pub data Merged { good_shots: List<Shot>, map: List<Shot>, picture: Picture }
 
 pub fn merged(job: Job) -> Merged {
   survey = Survey.of(job)
-  winners = Winners.of(job.layout.width, survey.choices)
+  winners = survey.winners(job)
   var map = List<Shot>(), bytes = List<u8>()
   for rows in job.schedule.bands() {
     band = render.band(job, survey, winners, rows)

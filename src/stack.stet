@@ -19,6 +19,7 @@ import ./source { Position, Source, Unusable }
 import ./steps { Done, FoundEmpty, Track, Trail }
 import ./tiles { TileSums }
 import ./twelve_bit { Boost }
+import ./vote { Winners }
 import ./window { Radius, Rows }
 
 // With a lineup, `layout` is that of the moved shots. `Survey.of` finds the last two out for
@@ -30,6 +31,7 @@ pub data Job {
   soften: Radius,
   schedule: Schedule,
   keeps_dark: Bool = false,
+  backdrop: Shot? = none,
   lineup: Lineup? = none,
   boost: Boost = 0,
   has_empty: Bool = false,
@@ -135,6 +137,12 @@ fn Survey.redo(edit self, job: Job, until: Size) {
 // The good shots that gaps are looked for among. One that's empty throughout says nothing of them.
 pub fn Survey.shown_shots(self) -> List<Shot> {
   @good_shots.filter(shot => not @tiles[shot].is_all_empty)
+}
+
+// A dark shot mustn't change the picture, so it can't be the backdrop.
+pub fn Survey.winners(self, job: Job) -> Winners {
+  backdrop = @good_shots.first_where(shot => shot == job.backdrop)
+  Winners.of(job.layout.width, @choices, backdrop)
 }
 
 // The first good shot's.

@@ -414,6 +414,77 @@ test "12-bit data is found before the moves" (shot: u8, value: StrayValue, cuts:
   expect_moved_as_modeled(rig.job_of(shots, 4, 2, cuts), shots, good, seed)
 }
 
+// The map is compared with the one that the job gives without a backdrop, which other tests check.
+// `shots` are as they're moved, and `is_confident` is the model's.
+fn expect_backdrop_taken(job: Job, shots: [Picture], is_confident: [Bool], backdrop: Shot) {
+  (usual, merged) = (rig.merged(job), rig.merged(Job { ..job, backdrop }))
+  expect merged.map == model.with_backdrop(shots, is_confident, usual.map, backdrop)
+  expect merged.picture
+    == model.restored(wide_model.blend(shots, merged.map, job.soften), job.picture_layout())
+}
+
+// The shots are lit differently, and in some stacks no pixel is confident.
+test "pixels that aren't confident take the backdrop, and joins are softened as usual" (
+  sample: Sample,
+  count: ShotCount,
+  backdrop: u8,
+  radius: SmallRadius,
+  soften: Radius,
+  cuts: Cuts,
+) {
+  shots = sample.shots(count)
+  job = Job { ..rig.job_of(shots, radius, soften, cuts), keeps_dark: true }
+  (_, is_confident) = model.choices(model.scaled(shots), radius)
+  expect_backdrop_taken(job, shots, is_confident, Shot(backdrop % count))
+}
+
+test "a shot that only starts dark can be the backdrop, and a dark one changes nothing" (
+  color: Color,
+  is_twelve_bit: Bool,
+  cuts: Cuts,
+  seed: u16,
+) {
+  set_time_limit(120s)
+  shots = if is_twelve_bit {
+    sliced_stack(color, :bits16, seed).map(shot => model.recolored(shot, value => value >> 4))
+  } else {
+    sliced_stack(color, :bits8, seed)
+  }
+
+  job = rig.job_of(shots, 4, 2, cuts)
+  expect_backdrop_taken(job, shots, model_choices(shots, 4).1, 4)
+  expect rig.merged(Job { ..job, backdrop: 3 }) == rig.merged(job)
+}
+
+test "the backdrop makes no hole, even if the shots are moved" (
+  stack: Ragged,
+  choice: u8,
+  is_moved: Bool,
+) {
+  set_time_limit(120s)
+  var shots = stack.shots(0)
+  var job = stack.job(shots)
+  if is_moved {
+    moves = some_moves(shots.size, (shots.size - 1) / 2, stack.seed)
+    job = rig.with_moves(job, moves)
+    for k, edit shot in shots { shot = model.moved(shot, moves[k]) }
+  }
+
+  backdrop = Shot(choice % shots.size)
+  expect_backdrop_taken(job, shots, wide_model.choices(shots, job.radius).1, backdrop)
+
+  picture = rig.merged(Job { ..job, backdrop }).picture
+  for pixel in 0..job.layout.width * job.layout.height {
+    expect model.is_empty(picture, pixel) == shots.all(shot => model.is_empty(shot, pixel))
+  }
+}
+
+test "identical shots return the same picture, whichever is the backdrop" (stack: Ragged) {
+  picture = stack.shots(0)[0]
+  merged = rig.merged(Job { ..stack.job(List.filled(3, picture)), backdrop: 2 })
+  expect merged.picture == picture and merged.map.all(shot => shot == 2)
+}
+
 test "a sharp shot is chosen up to its rim, and a duller one's rim wins nothing" (
   border: SmallBorder,
   is_sharp_first: Bool,

@@ -4,6 +4,8 @@
 // and in the eight cells around it. If there are too few, the cells are doubled in size until there
 // are enough, or until one cell is the whole picture. The shot with the most votes wins, and the
 // earlier one wins a tie. A pixel keeps its own sharpest shot if the winner is empty there.
+//
+// If a backdrop shot is given, it takes the place of all that, except where it's empty.
 
 import parallel
 import ./block { block_width }
@@ -68,16 +70,16 @@ fn Line.doubled(lines: [Line], columns: Size) -> Line {
   doubled
 }
 
-// Each cell's winner, row by row. It's empty if no pixel at all is confident.
-pub type Winners { rows: List<List<Shot>> }
+// `rows` has each cell's winner, row by row. It's empty if no pixel at all is confident.
+pub type Winners { rows: List<List<Shot>>, backdrop: Shot? }
 
 // The smallest cells are many, so their lines are made this many at a time and not kept.
 const lines_at_once = 16
 
 // `blocks` has each row of blocks.
-pub fn Winners.of(width: Size, blocks: [choices.Line]) -> Winners {
+pub fn Winners.of(width: Size, blocks: [choices.Line], backdrop: Shot? = none) -> Winners {
   if blocks.all(row => row.all(choices => choices.ballots.is_empty())) {
-    return Winners { rows: [] }
+    return Winners { rows: [], backdrop }
   }
 
   columns = width.ceil_div(cell_size)
@@ -96,7 +98,7 @@ pub fn Winners.of(width: Size, blocks: [choices.Line]) -> Winners {
     )
   })
 
-  Winners { rows: parts.flatten() }
+  Winners { rows: parts.flatten(), backdrop }
 }
 
 // `side` is a cell's, in pixels.
@@ -124,9 +126,27 @@ fn line_winners(lines: [Line], row: Size, side: Int, wider: [Shot]) -> List<Shot
   winners
 }
 
-// Returns the shot for each pixel in the row `y` of a column of blocks. If no pixel at all is
-// confident, each keeps its leader.
+// Returns the shot for each pixel in the row `y` of a column of blocks.
 pub inline fn Winners.shots_at(
+  self,
+  blocks: [choices.Line],
+  column: Size,
+  y: Size,
+) -> [Shot; block_width] {
+  // A confident choice is never overruled.
+  claim every x in 0..block_width {
+    if confident_choice(blocks, column * block_width + x, y) is some(leader) { result[x] == leader }
+  }
+
+  voted = @voted_at(blocks, column, y)
+  backdrop = @backdrop else return voted
+  (choices, row) = (blocks[y / cell_size][column], y % cell_size)
+  empty = choices.holes.first_where(holes => holes.shot == backdrop)?.rows[row] else 0
+  settle(voted, choices.confident[row] | empty, [backdrop; cells_per_block])
+}
+
+// If no pixel at all is confident, each keeps its leader.
+inline fn Winners.voted_at(
   self,
   blocks: [choices.Line],
   column: Size,
