@@ -22,7 +22,8 @@ data Options {
   soften: Radius = 2,  // blend this many pixels on each side of a join
   keep_dark: Bool,     // use every shot, even one that looks as if its flash failed
   align: Bool,         // line the shots up first, and write their moves to moves.txt
-}
+  backdrop: Int?,      // use this shot, counting from 1, wherever no choice is confident
+} where 1 <= (backdrop else 1) <= shots.size, "--backdrop has to be from 1 to the number of shots"
 
 type Shots = List<cli.File> where 1 <= it.size <= max_shots, "give from 1 to 65,535 shots"
 
@@ -101,7 +102,13 @@ fn main() -> u8 {
   }
 
   plan = merge.make_plan(
-    options.shots, results, options.radius, options.soften, options.keep_dark, options.align,
+    options.shots,
+    results,
+    options.radius,
+    options.soften,
+    options.keep_dark,
+    options.align,
+    options.backdrop.map(number => Shot(number - 1)),
   ) catch e {
     return match e {
       BadShot(bad) => refuse(bad)

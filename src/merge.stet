@@ -36,6 +36,7 @@ pub fn make_plan(
   soften: Radius,
   keeps_dark: Bool,
   aligns: Bool,
+  backdrop: Shot?,
 ) -> Plan {
   require files.size > 0
   claim if succeeds { shot_files.are_safe(result.job.sources, results) }
@@ -50,7 +51,7 @@ pub fn make_plan(
   layout = if aligns { moved.layout_of(sources[0].layout) } else { sources[0].layout }
   has_png = sources.any(source => source.start is :in_png(_))
   schedule = Schedule.best(layout, radius, soften, files.size, has_png)
-  job = Job { sources, layout, radius, soften, schedule, keeps_dark, lineup }
+  job = Job { sources, layout, radius, soften, schedule, keeps_dark, backdrop, lineup }
   survey = Survey.of(job) catch Unusable(fault) { fail refusal(files, fault) }
   display = survey.display(job) catch Unusable(fault) { fail refusal(files, fault) }
 
