@@ -170,6 +170,15 @@ pub spec fn confident_choice(lines: [Line], x: Int, y: Int) -> Int? {
   if found.is_confident(across, down) { found.leader(across, down) } else { none }
 }
 
+// Whether this pixel of the picture has no confident choice, and isn't noted as a hole in the shot.
+pub spec fn is_open_to(lines: [Line], shot: Shot, x: Int, y: Int) -> Bool {
+  if x < 0 or y < 0 or y / block_height >= lines.size { return false }
+  found = lines[y / block_height].get(x / block_width) else return false
+  confident_choice(lines, x, y) is none and every holes in found.holes {
+    holes.shot != shot or not has_bit(holes.rows.get(y % block_height) else 0, x % block_width)
+  }
+}
+
 pub fn line_of(take found: List<Choices>) -> Line {
   // No mark is lost, and nor is the leader of a confident pixel.
   claim result.size == found.size

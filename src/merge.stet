@@ -7,7 +7,7 @@ import file_changes { Writer }
 import io
 import parallel
 import ./align
-import ./choices { confident_choice }
+import ./choices { confident_choice, is_open_to }
 import ./contest { Shot }
 import ./frame_map
 import ./gaps { Gap }
@@ -148,6 +148,18 @@ fn Plan.part(self, rows: Rows) -> Part {
         if confident_choice(@survey.choices, x, y) is some(leader) {
           frame_map.number_at(result.map, @job.sources.size, (y - rows.top) * @job.layout.width + x)
             == leader + 1
+        }
+      }
+    }
+  }
+
+  // With a backdrop, every other pixel has its number, except at its holes.
+  claim if succeeds and @winners.backdrop is some(shot) {
+    every y in rows.top..min(rows.bottom, @job.layout.height) {
+      every x in 0..@job.layout.width {
+        if is_open_to(@survey.choices, shot, x, y) {
+          frame_map.number_at(result.map, @job.sources.size, (y - rows.top) * @job.layout.width + x)
+            == shot + 1
         }
       }
     }

@@ -5,7 +5,7 @@ import cpu/simd512
 import ./blend { Blend }
 import ./block { Block, Pixels, block_height }
 import ./chart { Chart, no_shot }
-import ./choices { Line, confident_choice }
+import ./choices { Line, confident_choice, is_open_to }
 import ./contest { Shot, is_in_order }
 import ./mixing { Layer, Site }
 import ./moved
@@ -39,9 +39,27 @@ pub spec fn upholds(chart: Chart, lines: [Line], layout: Layout, rows: Rows) -> 
   }
 }
 
+// Every other pixel has this shot, except at its holes.
+pub spec fn is_backed_by(
+  shot: Shot,
+  chart: Chart,
+  lines: [Line],
+  layout: Layout,
+  rows: Rows,
+) -> Bool {
+  every y in rows.top..min(rows.bottom, layout.height) {
+    every x in 0..layout.width {
+      if is_open_to(lines, shot, x, y) { chart.at(x, y) == shot }
+    }
+  }
+}
+
 // `rows` has to be one of the schedule's bands.
 pub fn band(job: Job, survey: Survey, winners: Winners, rows: Rows) -> Rendered {
   claim if succeeds { upholds(result.chart, survey.choices, job.layout, rows) }
+  claim if succeeds and winners.backdrop is some(shot) {
+    is_backed_by(shot, result.chart, survey.choices, job.layout, rows)
+  }
 
   layout = job.layout
   var canvas = Canvas {
@@ -75,6 +93,9 @@ pub fn band(job: Job, survey: Survey, winners: Winners, rows: Rows) -> Rendered 
 
 simd fn final_chart(job: Job, survey: Survey, winners: Winners, rows: Rows) -> Chart {
   claim upholds(result, survey.choices, job.layout, rows)
+  claim if winners.backdrop is some(shot) {
+    is_backed_by(shot, result, survey.choices, job.layout, rows)
+  }
 
   simd512.enable()
   Chart.filled_by(job.layout, 0, block.columns(job.layout), rows, job.soften, (column, y) => {

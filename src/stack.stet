@@ -141,6 +141,12 @@ pub fn Survey.shown_shots(self) -> List<Shot> {
 
 // A dark shot mustn't change the picture, so it can't be the backdrop.
 pub fn Survey.winners(self, job: Job) -> Winners {
+  claim if job.backdrop is some(shot) and @good_shots.has(shot) {
+    result.backdrop == shot
+  } else {
+    result.backdrop is none
+  }
+
   backdrop = @good_shots.first_where(shot => shot == job.backdrop)
   Winners.of(job.layout.width, @choices, backdrop)
 }

@@ -9,7 +9,7 @@
 
 import parallel
 import ./block { block_width }
-import ./choices { Choices, cell_size, cells_per_block, confident_choice }
+import ./choices { Choices, cell_size, cells_per_block, confident_choice, is_open_to }
 import ./contest { Shot }
 
 // Noise makes a few pixels confident by chance, and one of them mustn't win a whole blank area.
@@ -71,13 +71,15 @@ fn Line.doubled(lines: [Line], columns: Size) -> Line {
 }
 
 // `rows` has each cell's winner, row by row. It's empty if no pixel at all is confident.
-pub type Winners { rows: List<List<Shot>>, backdrop: Shot? }
+pub type Winners { rows: List<List<Shot>>, pub readonly backdrop: Shot? }
 
 // The smallest cells are many, so their lines are made this many at a time and not kept.
 const lines_at_once = 16
 
 // `blocks` has each row of blocks.
 pub fn Winners.of(width: Size, blocks: [choices.Line], backdrop: Shot? = none) -> Winners {
+  claim result.backdrop == backdrop
+
   if blocks.all(row => row.all(choices => choices.ballots.is_empty())) {
     return Winners { rows: [], backdrop }
   }
@@ -136,6 +138,12 @@ pub inline fn Winners.shots_at(
   // A confident choice is never overruled.
   claim every x in 0..block_width {
     if confident_choice(blocks, column * block_width + x, y) is some(leader) { result[x] == leader }
+  }
+
+  claim if @backdrop is some(shot) {
+    every x in 0..block_width {
+      if is_open_to(blocks, shot, column * block_width + x, y) { result[x] == shot }
+    }
   }
 
   voted = @voted_at(blocks, column, y)
