@@ -81,6 +81,13 @@ def check_large_shots():
             if y % 31 == 0:
                 assert merged[y] == paeth_filtered(subject_row(y - 1), subject_row(y)), y
 
+    # The first three shots show nothing below their bands, so all of that is backdrop.
+    run("-o", "backed", "--backdrop", "1", *names[:3])
+    backed = read("backed/map.pgm")[len(header) :]
+    subject, plain = (3 * BAND - JOIN) * WIDTH, (3 * BAND + JOIN) * WIDTH
+    assert backed[:subject] == frame_map[len(header) :][:subject]
+    assert backed[plain:] == b"\1" * (WIDTH * HEIGHT - plain)
+
     # A try at the first band, with 60% of the light, comes first and only changes the numbers.
     dim = bytes(level * 60 // 100 for level in range(256))
     write_png("dark.png", ((subject_row(y) if y < BAND else gray).translate(dim) for y in range(HEIGHT)))
@@ -174,6 +181,9 @@ def check_most_shots():
         with open(name, "wb") as file:
             file.write(b"P5 3 1 255\n" + samples)
     run("-o", "deep", *["a"] * 65534, "b")
+    assert read("deep/map.pgm") == b"P5\n3 1\n65535\n" + b"\xff\xff" * 3
+
+    run("-o", "deep", "--backdrop", "65535", *["a"] * 65535)
     assert read("deep/map.pgm") == b"P5\n3 1\n65535\n" + b"\xff\xff" * 3
 
     # The most black shots that leave most good. The first good one, number 32,768, wins the tie.
