@@ -38,6 +38,17 @@ These are for 24-megapixel RGB shots, on four cores with AVX-512:
 
 If the folder above `--out` is missing too, the picture and the map are held in memory until they're complete, so that a refusal leaves no new folder.
 
+## The backdrop
+A flash never gives quite the same light twice, so a plain backdrop that the vote takes from many shots can come out as a patchwork. With `--backdrop N`, every pixel that has no confident choice takes shot N instead, even if no pixel at all is confident. The map names N there, and joins are softened as usual. Confident choices, the advice and the moves stay as they are. It takes about as long: at worst, shot N is read once more.
+
+N is the shot's number as in the map and the advice, so it counts dark shots. Anything but a whole number from 1 to the number of shots is refused.
+
+**Pick a shot in which the subject's outline is sharp.** Faint hairs and the subject's surroundings aren't always confident choices, so a blurred one can lose hairs and leave a halo.
+
+- If shot N is left out as dark, the option has no effect, and the only sign is the usual line that names the shot. Pick another, or add `--keep-dark`.
+- Where shot N is empty and another good shot isn't, the pixel gets the shot that it would without the option. With `--align`, that's a strip along the edge of any shot that was moved, so crop as the advice says, or pick the reference.
+- A backdrop with grain or texture can have confident choices of its own, and those still come from their sharpest shots.
+
 ## Aligning
 With `--align`, the middle good shot is the reference, or the earlier of two. It stays as it is, and every other good shot gets a move that lines it up with the reference. Each line of moves.txt has a good shot's number, its shift DX and DY, and its scale S:
 
@@ -99,7 +110,7 @@ In those cases faint detail can still be taken for noise, so scale the samples u
 ## How it works
 1. Vector filters measure the fine detail at each pixel (src/sharpness.stet), and a sliding window adds it up (src/window.stet).
 2. The sharpest shot that isn't empty (src/mask.stet) leads at each pixel. That's a confident choice if it beats the dullest by more than noise would (src/contest.stet).
-3. Every other pixel takes the shot that most of the nearest confident pixels chose, unless that's empty there (src/vote.stet).
+3. Every other pixel takes the shot that most of the nearest confident pixels chose, or the `--backdrop` shot, unless that's empty there (src/vote.stet).
 4. Near a join, the shots are mixed by how much of the neighborhood each one has (src/weighing.stet, src/blend.stet), less the empty ones (src/hidden.stet).
 5. Patches that are soft even in their best shot (src/verdicts.stet) show where a shot is missing (src/gaps.stet). Retakes at one focus count as one shot for that (src/retakes.stet).
 
@@ -111,6 +122,8 @@ With `--align`, the shots are first read for their light (src/lineup.stet), and 
 Proved, for every input:
 - **A confident choice is never overruled.** When a row of scores is compared with the best so far, a shot takes the lead exactly where it scores higher. A pixel is marked confident just if its lead beats the noise. Marks and confident leaders are stored and fetched unchanged, and in the bytes of every band of map.pgm, each confident pixel has its leader's number.
   - Only tested: working out the scores and entering each shot's, passing over the shots that are empty, gathering the blocks from the cores in order, who wins the vote elsewhere, and writing the bands in order.
+- **With a backdrop shot, every other pixel has its number** in those bytes, unless the first pass noted that the shot is empty there. The shot that's asked for is the backdrop just if it's among the good ones.
+  - Only tested: reading `--backdrop` and passing it on, noting where a shot is empty, what those pixels take, and that the advice and the moves don't change.
 - **Away from a join, a block's pixels are exact copies from the shot that the map names.** At a join, a sample is never brighter or darker than in all the shots that meet there. That holds at any softening, depth and number of channels, given each shot's pixels for the block (src/mixing.stet). It covers finding the shots near the block, weighing, adding up and rounding.
   - For a block that waits for the vote, it's proved of what's pasted into the band, provided that each of its shots was supplied once. That they are is only tested.
   - Also only tested: that the pixels are the right rows of the right shot, that a finished block reaches its place in the picture and stays there, and writing the PNG.
@@ -127,7 +140,7 @@ Proved, for every input:
   - Only tested: finding those results, and that the first pass catches every damaged or mismatched shot.
 
 Tested on generated pictures, against slow and plain versions:
-- The whole merge, from the shots' bytes to the map and the picture, at radii and softenings from 0 to 64, and however the work is divided. That includes identical shots, empty borders, patches and specks, 12-bit data, moved shots, and a shot that's only seen to be dark further down.
+- The whole merge, from the shots' bytes to the map and the picture, at radii and softenings from 0 to 64, and however the work is divided. That includes identical shots, empty borders, patches and specks, 12-bit data, moved shots, a backdrop shot, and a shot that's only seen to be dark further down.
 - The filters, the sliding sums, each shot's light, the choices, the vote, the blend, and reading and writing PNG.
 
 Tested on generated stacks:
