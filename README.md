@@ -119,25 +119,34 @@ The shots are read side by side, a strip at a time (src/stack.stet), and only th
 With `--align`, the shots are first read for their light (src/lineup.stet), and then for their detail at several sizes (src/pyramid.stet). Working outward from the reference (src/align.stet), a search proposes how two shots lie (src/search.stet), and that's refined (src/fit.stet). The steps above then read each shot through its move (src/moved.stet).
 
 ## What's proved, and what isn't
-Proved, for every input:
-- **A confident choice is never overruled.** When a row of scores is compared with the best so far, a shot takes the lead exactly where it scores higher. A pixel is marked confident just if its lead beats the noise. Marks and confident leaders are stored and fetched unchanged, and in the bytes of every band of map.pgm, each confident pixel has its leader's number.
-  - Only tested: working out the scores and entering each shot's, passing over the shots that are empty, gathering the blocks from the cores in order, who wins the vote elsewhere, and writing the bands in order.
-- **With a backdrop shot, every other pixel has its number** in those bytes, unless the first pass noted that the shot is empty there. The shot that's asked for is the backdrop just if it's among the good ones.
-  - Only tested: reading `--backdrop` and passing it on, noting where a shot is empty, what those pixels take, and that the advice and the moves don't change.
-- **Away from a join, a block's pixels are exact copies from the shot that the map names.** At a join, a sample is never brighter or darker than in all the shots that meet there. That holds at any softening, depth and number of channels, given each shot's pixels for the block (src/mixing.stet). It covers finding the shots near the block, weighing, adding up and rounding.
-  - For a block that waits for the vote, it's proved of what's pasted into the band, provided that each of its shots was supplied once. That they are is only tested.
-  - Also only tested: that the pixels are the right rows of the right shot, that a finished block reaches its place in the picture and stays there, and writing the PNG.
-- **A join makes no hole.** Where the shot that the map names isn't empty, nor is the block's pixel, and each sample is within the range of just the shots there that aren't empty. This stops where the last proof does.
-  - Only tested: that the map names a shot that isn't empty wherever there is one, and the proportions of the mix.
-- **Identical shots give back their own pixels,** in each block and whatever the map says, even where they're empty. This stops there too.
-- **Dark shots are left out, and good ones are kept.** Given each shot's mean and root mean square brightness, a shot is left out if both are at most 60% of those of most shots, and those aren't 0. A shot is kept if it has 80% of the mean of most of the shots that are used, or 80% of the brightest by either measure. At least half are kept, in order and with no repeats. If most shots have 80% of the highest mean, none is used that's dark beside most of the others that are used. The list of those that were left out has exactly the rest.
-  - Only tested: measuring the brightness, printing that list, `--keep-dark`, merging just the shots that were kept, and that the same ones are kept with a dark shot as without it.
-- **A moved row is an exact copy of the nearest pixels,** by the formula above, and is empty and all zero outside the shot. The reference's move changes no position, and taking the added alpha off the picture changes no other sample. The area to crop to has exactly the pixels that are inside every shot, given their moves.
-  - Only tested: finding the moves, fetching the row that the formula names, and printing the moves and the area.
-- **No file can crash the PGM and PPM reader,** unless memory runs out. That covers fetching its bytes, its header and its rows, even if it changes meanwhile, and a PNG's header too.
-  - Checked at run time: that the merge only asks for rows that are in the picture, and has room for them. Measuring those rows, and the rest of the PNG reader, are only tested.
-- **Nothing is written until the first pass has succeeded,** and that refuses any shot that's the same file as one of the earlier results.
-  - Only tested: finding those results, and that the first pass catches every damaged or mismatched shot.
+Each proof holds for every input, but covers only some steps of the merge. **Passing the right data from one step to the next is only tested.** That includes reading the options, fetching the right rows of the right shot, putting the pieces together in order, and writing the files.
+
+Proved:
+- **A confident choice is never overruled.** Given the shots' sharpness scores, the highest leads at each pixel, and that's a confident choice just if its lead beats the noise. The map names that shot there, whatever the vote or `--backdrop` says.
+  - Only tested: measuring the sharpness, passing over shots that are empty, and who wins the vote.
+- **With `--backdrop N`, the map names N at every other pixel,** except where shot N was found to be empty. If shot N is left out as dark, it isn't the backdrop.
+  - Only tested: finding where it's empty, what those pixels take, and that the advice and the moves don't change.
+- **Softening keeps to the shots that the map names,** at any width, depth and number of channels. The picture is made in small blocks, and in each:
+  - Away from a join, a pixel is an exact copy from the shot that the map names.
+  - At a join, no channel is brighter or darker than in all the shots that meet there.
+  - If the named shot isn't empty at a pixel, the result isn't either, and stays within the range of the shots that aren't empty.
+  - Identical shots give back their own pixels, even empty ones.
+  - Only tested: the proportions of the mix, and that the map names a shot that isn't empty wherever there is one. For a block with a pixel that isn't confident in or near it, the copying and the mixing are proved, but choosing between them, and giving them the right shots and `--soften`, are only tested.
+- **A plainly dark shot is left out, and a well lit one is kept.** Brightness has two measures here, the mean and the root mean square.
+  - A shot is left out if by both measures it has at most 60% of the brightness of most shots, unless those are black.
+  - A shot is kept if by either measure it has 80% of the brightest, or if it has 80% of the mean of most of the shots that are kept.
+  - At least half are kept, in order and with no repeats, and the list of dark shots has exactly the rest.
+  - If most shots have 80% of the highest mean, a shot is also left out if by both measures it has under 80% of most of those that are kept.
+  - Only tested: what happens to any other shot, measuring the brightness, `--keep-dark`, and that a dark shot changes nothing else.
+- **Moving a row copies the nearest pixels exactly,** by the formula under Aligning, and leaves it empty and all zero outside the shot. With no shift and a scale of 1, no pixel moves. The alpha that aligning adds comes off without changing another sample. The area to crop to has exactly the pixels that are inside every moved shot.
+  - Only tested: finding the moves, that the reference gets none, and that moves.txt shows the ones that were used.
+- **No file can crash the PGM and PPM reader,** even if it changes meanwhile, unless memory runs out. The same goes for reading a PNG's header.
+  - Checked at run time: that the merge only asks for rows that are in the picture, and has room for them.
+  - Only tested: the rest of the PNG reader, and all that's done with the rows afterward.
+- **Nothing is written until the shots have been checked.** Given the earlier results, that check refuses any shot that's the same file as one of them, under any name.
+  - Only tested: finding those results, and that the check catches every damaged or mismatched shot.
+
+Nothing about the gap advice is proved.
 
 Tested on generated pictures, against slow and plain versions:
 - The whole merge, from the shots' bytes to the map and the picture, at radii and softenings from 0 to 64, and however the work is divided. That includes identical shots, empty borders, patches and specks, 12-bit data, moved shots, a backdrop shot, and a shot that's only seen to be dark further down.
