@@ -43,3 +43,74 @@ README.md or NOTES.md allows each of these, but they could hurt.
 - `--align` on about 150 shaken stacks, against the true moves. The worst error was about 4 pixels, in a stack with skipped slices, as README.md allows.
 
 No real camera's shots were tried.
+
+## 2027-01-07, at ad2f7c7
+The code hasn't changed since the review above, so its bug is still open. The two below are in evenly lit stacks of flat subjects, where that one had a slope.
+
+Save this as cards.py. It draws flat, textured cards side by side on a plain backdrop. Its arguments are the noise in 8-bit levels, each card's depth, and each shot's focus. As above, a step of 1 is a pixel of blur.
+
+    import sys
+    from math import erf, exp, hypot, sin
+    from random import Random
+    noise, rng = float(sys.argv[1]), Random(1)
+    depths = [float(d) for d in sys.argv[2].split(",")]
+    for n, focus in enumerate(sys.argv[3:], 1):
+        rows = [b""] * 256
+        for depth in depths:
+            s = hypot(.5, (depth - float(focus)) / 2)
+            edge = [(erf((i - 40) / s / 2**.5) - erf((i - 216) / s / 2**.5)) / 2 for i in range(256)]
+            wave = [sum(exp(-(w * s) ** 2 / 2) * sin(w * i) for w in (1.9, 1.3, .8, .5, .3, .2)) for i in range(256)]
+            for y in range(256):
+                rows[y] += bytes(round(200 + edge[x] * edge[y] * (6 * (wave[x] + wave[y]) - 100) + rng.gauss(0, noise)) for x in range(256))
+        open(f"{n:02}.pgm", "wb").write(b"P5 %d 256 255\n" % len(rows[0]) + b"".join(rows))
+
+In an empty folder, run `python3 cards.py ARGUMENTS`, and then `focusstack -o out ??.pgm`.
+
+### Bug 1: with some noise, a flat part in a skipped slice is missed, or put between the wrong shots
+Of three cards, the outer two are sharp, and no shot reaches the middle one.
+
+| ARGUMENTS | Its least blur | The right gap | What it said |
+|-|-|-|-|
+| `3 0,16,32 0 2 4 6 8 9 10 22 23 24 26 28 30 32` | 6 | 7-8 | 7-8, with 17% soft. This is the control |
+| `4 0,16,32 0 2 4 6 8 9 10 22 23 24 26 28 30 32` | 6 | 7-8 | **`No gap found.`** |
+| `4 0,16,32 0 2 4 6 8 25 26 28 30 32` | 8 | 5-6 | **4-5,** not as a guess |
+| `2 0,16,32 0 2 4 6 8 10 12 21 23 25 27 29 32` | 4 | 7-8 | **6-7,** not as a guess |
+
+Why that's wrong: rule 5 of NOTES.md says that I'm told between which shots a plainly blurred slice is, and NOTES.md only lets a guess be on the wrong side. In the second row's merged.png, the middle card is a smear between two sharp ones. README.md's excuse for tiles that are too noisy to count doesn't apply, since with only that row's first seven shots, it rightly says `beyond shot 7`, with 15% soft. If I do as the last row says, and add a shot at 11, I get `No gap found.` though the card is as blurred as before.
+
+It isn't just this texture or size. I drew 50 stacks at each level of noise, with a random texture at 1536x640, and the middle card 4.5 to 8 pixels from the shot on each side. At 6000x4000, with noise of 3 and 6 pixels of blur, it said `No gap found.` too.
+
+| Noise | Right pair named | Only wrong pairs, as guesses | Only wrong pairs, not as guesses | No warning |
+|-|-|-|-|-|
+| 1 | 36 | 14 | 0 | 0 |
+| 2 | 34 | 11 | 5 | 0 |
+| 3 | 22 | 6 | 12 | 10 |
+| 4 | 13 | 7 | 17 | 13 |
+
+### Bug 2: if the whole subject is in the skipped slice, it says "No gap found."
+A coin or a wing that faces the camera is all at one depth. These have no noise, and the card is blurred by 8 pixels at best.
+
+| ARGUMENTS | The right gap | What it said |
+|-|-|-|
+| `0 16 0 2 4 6 8 24 26 28 30 32` | 5-6 | **`No gap found.`** |
+| `0 16 0 2 4 6 8` | Beyond 5 | **`No gap found.`** |
+
+With `0,16` for `16`, which adds a sharp card, both name the right gap for the same blurred one. A random texture at 6000x4000 also got `No gap found.` for both.
+
+Why that's wrong: nothing in merged.png is sharp, and I'm told that no shot is missing, which breaks rule 5. In the second row the card is still getting sharper at the last shot. NOTES.md does define a gap as softer than "the sharp parts of the stack", and here there are none. But then the true answer is that it can't check, and README.md's limits don't mention the case. The lens isn't soft, since a shot at 16 is crisp.
+
+### For the owner to decide
+README.md or NOTES.md allows each of these, but they could hurt.
+- **A border that's transparent by tRNS makes holes and a false gap.** README.md says that a transparent border can stay, and only much later that this kind doesn't count. Five gray PNGs with such borders of 0 to 8 pixels gave a picture that's transparent where shot 3 had something to show, and a warning of a gap beyond shot 5. With an alpha channel, the same shots merged properly. Should tRNS count as empty, or be refused?
+- **`--align` can drift a long way in a deep stack, with no sign.** I gave it 100 shots at 1536x1024 that were lined up already. It shifted a small subject by up to 6 pixels, and scaled a cone by up to 1.5% and a faint dome by up to 2.7%, which is 21 pixels at the frame's edge. With 17 shots, the worst was under 2 pixels. README.md only says that "small errors add up".
+- **Two runs at once into one folder can leave some files from each,** and both succeed. That happened in 1 of 60 tries.
+
+### Tried, with nothing wrong found
+- 1,600 stacks of valid PNGs, with every zlib level and strategy, flushes, filters, tiny and empty chunks, and large private ones. Each gave the same files as plainly stored copies, and libpng read every result.
+- 400 stacks against a separate model of the whole map, including the vote's winner, without empty pixels.
+- Gaps in the middle, at an end and two at once, on slopes and cones, with JPEG artifacts, dust, hot pixels, fixed grain and a soft lens. Also steps of 0.15 to 4 pixels on a slope, in both orders. A dome's steep rim sometimes got a false warning, which may be my simulation's fault.
+- The same results on one to four cores, and under valgrind, which has no AVX-512.
+- Kills while saving, a limit on file size, 20 open files, names that aren't UTF-8, and `--out` through links and `..`. No shot was harmed, and the next run cleared up the temporary files.
+- Two shots of 4.5 GB each (14 s), and 999 shaken shots at 640x480 with `--align` (15 s).
+
+No real camera's shots were tried.
