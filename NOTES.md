@@ -1,8 +1,7 @@
 # Notes
 
 ## Open questions
-- **What should `--backdrop N` do if shot N is left out as dark?** Taking it would break rule 7, so the vote decides, as if the option weren't given. The run succeeds, and the usual line names the shot as dark. It could be refused instead.
-- **What should a pixel take where shot N is empty,** as along its edge with `--align`? Taking it would break rule 10, so the pixel gets the shot that it would without `--backdrop`. Such a strip can still be a patchwork.
+None.
 
 ## Rules that must always hold
 1. Away from a join, every pixel is copied exactly from the shot that the map names.
@@ -28,7 +27,9 @@
 - A pixel is away from a join if the map names one shot for the whole square within `--soften` pixels of it.
 - The earlier shot wins a tie, in sharpness or in the vote.
 - A vote needs 64 confident pixels, and widens its neighborhood until it has them or covers the picture. If no pixel is confident, each keeps its sharpest shot.
-- With `--backdrop N`, every pixel that has no confident choice takes shot N, even if none at all is confident, and even where every good shot is empty. The open questions have the two exceptions. N counts dark shots too, and one that isn't from 1 to the number of shots is refused before any shot is read.
+- With `--backdrop N`, every pixel that has no confident choice takes shot N, even if none at all is confident, and even where every good shot is empty. The next two rules are the exceptions. N counts dark shots too, and one that isn't from 1 to the number of shots is refused before any shot is read.
+- If the `--backdrop` shot is left out as dark, the vote decides, as if the option weren't given. The run succeeds, and the usual line names the shot as dark.
+- Where the `--backdrop` shot is empty and another good shot isn't, as along its edge with `--align`, a pixel gets the shot that it would without the option.
 - A pixel is empty if its alpha is 0. Wherever some good shot isn't empty, the map names one that isn't. If the vote's winner is empty there, the pixel keeps the sharpest of those.
 - Detail within two pixels of an empty one doesn't count, and the rest of a window stands for the whole. A shot with nothing left of its window isn't compared with the others, and is only named where they're empty or have no detail, or by the vote or `--backdrop`.
 - Sharpness is measured on brightness alone. Alpha is copied and blended like any other channel.

@@ -67,7 +67,8 @@ A shot that can't be matched takes the move of the next good shot toward the ref
 
 Neighboring good shots may differ by a shift of 5% of the shorter side each way, 2% in scale and 15% in brightness. **The moves are an estimate,** which was tuned on simulated shots and hasn't been tried on a real camera's. There, neighbors that share detail usually end up within a tenth of a pixel of each other. These are its limits:
 - Rotation isn't corrected, and nor is perspective or a part of the subject that moves by itself.
-- Each shot is matched with one near it, so small errors add up toward the ends of the stack. A shot that doesn't match its neighbor is tried with the three before that, and with the last that was linked to the reference. The search widens with the distance, but only as far as four steps' worth.
+- Each shot is matched with one near it, so small errors add up toward the ends of the stack. Over 100 shots, the scale can drift by a few percent with no sign, so **leave `--align` off for a steady stack.**
+- A shot that doesn't match its neighbor is tried with the three before that, and with the last that was linked to the reference. The search widens with the distance, but only as far as four steps' worth.
 - If no shot links the two sides of a named one, as with a blank reference, each side is only lined up within itself.
 - Across a skipped slice, shots may share only blur. They can then be a few pixels out without being named. So can a subject that has an outline but little texture, if its blur changes by several pixels from one shot to the next.
 - On a small subject, a change of scale is left out unless it's plain. The subject is lined up, but the far corners of the backdrop may not be.
