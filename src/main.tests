@@ -706,6 +706,23 @@ test "empty borders raise no warning" with scenarios {
   })
 }
 
+const transparent_color = Chunk { name: "tRNS".bytes, body: [0, 0] }
+const convert_it = "it has a transparent color (tRNS), so convert it to a PNG with an alpha channel"
+
+test "borders that are transparent by tRNS are refused" with scenarios {
+  with_files(backdrop_shots, () => {
+    for k in 0..5 {
+      gray = pnm.decode(saved("{k + 1}.pgm"))
+      bordered = scenes.bordered(gray, 2 * k, 0)
+      picture = model.painted(gray.layout, (x, y, _) => model.sample(bordered, x, y, 0))
+      write_file("{k + 1}.png", png.encode(picture, [transparent_color]))
+    }
+
+    expect run_command("-o out 1.png 2.png 3.png 4.png 5.png") == refusal("1.png: {convert_it}")
+    expect not is_folder("out")
+  })
+}
+
 test "empty borders hide no gap" with scenarios {
   with_files(backdrop_shots, () => {
     for name, border in Map.of_pairs([("near", each(0, 3)), ("far", 6)]) {
