@@ -1,4 +1,5 @@
 // These tests run the real main on a simulated machine.
+import crc
 import random
 import sim
 import server/scenarios { CommandResult, read_file_bytes, run_command, write_file }
@@ -720,6 +721,47 @@ test "borders that are transparent by tRNS are refused" with scenarios {
 
     expect run_command("-o out 1.png 2.png 3.png 4.png 5.png") == refusal("1.png: {convert_it}")
     expect not is_folder("out")
+  })
+}
+
+// Gives a PNG file the chunk, before its rows or after them.
+fn with_chunk(file: [u8], chunk: Chunk, is_late: Bool) -> List<u8> {
+  at = if is_late { file.size - 12 } else { png.head_size }
+  concat([file[..at], chunk_bytes(chunk), file[at..]])
+}
+
+fn chunk_bytes(chunk: Chunk) -> List<u8> {
+  contents = chunk.name + chunk.body
+  concat([u32(chunk.body.size).be_bytes(), contents, crc.crc32(0, contents).be_bytes()])
+}
+
+test "any shot that has a transparent color is refused, wherever that is, and even if it's dark" (
+  color: Color,
+  is_deep: Bool,
+  place: u8,
+  percent: LitPercent,
+  is_late: Bool,
+  aligns: Bool,
+) with scenarios {
+  with_files([], () => {
+    good = model.noise(Layout { ..layout, color, depth: if is_deep { :bits16 } else { :bits8 } }, 1)
+    names = write_all("shot", [good, good, good])
+    name = names[place % 3]
+    file = png.encode(scenes.dimmed(good, percent), [])
+    write_file(name, with_chunk(file, transparent_color, is_late))
+    expect run_command("-o out {if aligns { "--align" } else { "" }} {names.join(" ")}")
+      == refusal("{name}: {convert_it}")
+    expect not is_folder("out")
+  })
+}
+
+test "so is a kind of PNG that couldn't be read anyway, such as one with a palette" with scenarios {
+  with_shots(() => {
+    kind = each([u8(8), 3, 0, 0, 0], [4, 0, 0, 0, 0], [8, 2, 0, 0, 1])
+    header = Chunk { name: "IHDR".bytes, body: concat([[0, 0, 0, 40, 0, 0, 0, 4], kind]) }
+    file = concat([png.signature, chunk_bytes(header), saved("near.png")[png.head_size..]])
+    write_file("odd.png", with_chunk(file, transparent_color, false))
+    expect run_command("-o out near.png odd.png") == refusal("odd.png: {convert_it}")
   })
 }
 
