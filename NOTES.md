@@ -9,7 +9,7 @@ None.
 3. A stack of identical shots returns that same picture, however dark, and even with empty pixels or 12-bit data.
 4. A join only mixes the shots that meet there, so it's never brighter or darker than all of them.
 5. If I skip a slice of the subject and it's plainly blurred, I'm told between which shots, and a stack whose shots overlap gets no warning.
-6. My shots are never overwritten, and a damaged or mismatched shot is refused by name before anything is written, even if it's dark.
+6. My shots are never overwritten, and a shot that's damaged, mismatched or has a transparent color (tRNS) is refused by name before anything is written, even if it's dark.
 7. Without `--keep-dark`, a shot whose flash failed never raises a warning, hides one, or changes the picture, so long as most shots are good. README.md says which shots are taken to have failed.
 8. An evenly lit stack has no shot left out, even if it's dim throughout, or shows a small bright subject on black. README.md gives the limit of that too.
 9. No shot is left out as dark without my being told which.
@@ -45,7 +45,7 @@ None.
 - Without `--align`, moves.txt is neither written nor removed, so a shot may have that name.
 - One shot is a stack too. The most is 65,535, which is the largest number that a PGM map can hold.
 - A PGM or PPM shot's maximum has to be 255 or 65535.
-- merged.png also keeps the first good shot's print size, Exif data and transparent color. The other shots' profiles and Exif orientations aren't compared with it.
+- merged.png also keeps the first good shot's print size and Exif data. The other shots' profiles and Exif orientations aren't compared with it.
 - Of several bad shots, the first in the list is the one named.
 - A shot, even a dark one, is refused if its size or time changes during the first pass, or a part that's read again is different or gone. That saves no result.
 - A refused run leaves no folder that it made, at any level, and removes none that was there.

@@ -22,7 +22,7 @@ A shell sorts `10.png` before `2.png`, so pad longer numbers with zeros. It writ
 | `--radius N` | 4 | How far around a pixel its sharpness is measured. Raise it for noisy shots, and lower it for fine hairs |
 | `--soften N` | 2 | How far the blend reaches on each side of a join. With 0, every pixel is an exact copy |
 
-Shots are PNG (gray or RGB, with or without alpha, not interlaced) or binary PGM or PPM, at 8 or 16 bits. They all need the same size, channels and depth. Convert JPEG, TIFF and raw files first. A border that another program's aligning left can stay if it's transparent. Crop off any other, since its edge looks sharp. The exit code is 0 even if there's a gap, 2 for a bad shot or command line, and 3 if the results can't be saved.
+Shots are PNG (gray or RGB, with or without alpha, not interlaced) or binary PGM or PPM, at 8 or 16 bits. They all need the same size, channels and depth. Convert JPEG, TIFF and raw files first. A border that another program's aligning left can stay if it's transparent by an alpha channel. Crop off any other, since its edge looks sharp. A PNG that has a transparent color (a tRNS chunk) is refused, even if it's dark, so convert it to one with an alpha channel. The exit code is 0 even if there's a gap, 2 for a bad shot or command line, and 3 if the results can't be saved.
 
 These are for 24-megapixel RGB shots, on four cores with AVX-512:
 
@@ -95,7 +95,7 @@ That's a guess from the whole frame, so it has limits:
 ## Empty pixels
 A pixel is empty if its alpha is 0. A shot is never chosen where it's empty, unless every good shot is, and a join mixes only the shots that have something to show. So the picture is only empty where all the good shots are. Neither the rim of an empty area nor the color hidden in it counts as detail. Such a stack takes up to twice as long, and about 4 MB more for each 24-megapixel shot.
 
-- A pixel with any other alpha counts in full, and a PNG's transparent color (tRNS) doesn't make a pixel empty.
+- A pixel with any other alpha counts in full.
 - Hidden colors do count toward a shot's brightness, so a wide black border can have it left out as dark.
 - The advice doesn't look within 8 to 15 pixels of an empty one, or where a shot that may be the sharpest is empty. So it can miss a gap in a wide border, or beside a shot that's mostly empty or speckled with empty pixels.
 
@@ -160,7 +160,7 @@ Tested on generated stacks:
 - With empty borders of up to 40 pixels, a stack whose shots overlap still gets no warning, and a skipped slice is still named. Hidden colors don't change the map, the advice or what the picture shows. 12-bit data gets the advice that it would if it were 16 times as bright.
 - With `--align`, neighbors are matched to half a pixel at the limits of shift, scale and brightness, and on a plain backdrop. Blank and unrelated shots are named, and those beyond them are still aligned. Dark shots and hidden colors change no move, and identical shots come back as they were. The results equal those of merging shots that were moved as moves.txt says, and a skipped slice is still named.
 
-Tested on examples: that a bad shot is refused, that the first of two is the one named, and that no shot is overwritten. A shot is also changed before each of a run's file operations in turn, and a refused run is checked for the folders that it leaves. A change that keeps a file's size and time is only noticed in a part that's read twice, by a 32-bit checksum. `--align` tells an exact copy by such a checksum of each row, and by its light.
+Tested on examples: that a bad shot is refused, as is one with a transparent color, that the first of two is the one named, and that no shot is overwritten. A shot is also changed before each of a run's file operations in turn, and a refused run is checked for the folders that it leaves. A change that keeps a file's size and time is only noticed in a part that's read twice, by a 32-bit checksum. `--align` tells an exact copy by such a checksum of each row, and by its light.
 
 Indexes and sums that aren't proved are checked at run time, apart from the sliding sums of detail, the tile and light sums and the offsets in the PNG decompressor's vector lanes, which are only tested.
 

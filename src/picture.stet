@@ -44,6 +44,7 @@ pub table Unreadable | message: Str {
   truncated          | "it's cut short"
   damaged            | "its data is damaged"
   unsupported_png    | "a PNG has to be gray or RGB, 8 or 16 bits deep, and not interlaced"
+  transparent_color  | "it has a transparent color (tRNS), so convert it to a PNG with an alpha channel"
   extra_data         | "it has more data than its header says"
   odd_maximum        | "its largest sample value has to be 255 or 65535"
 }

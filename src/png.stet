@@ -16,7 +16,7 @@ pub const head_size = 33
 
 // These chunks say how to show the pixels, so a picture that lost them would change its colors,
 // its size in print or its orientation.
-const display_chunks: List<Text> = ["cHRM", "cICP", "eXIf", "gAMA", "iCCP", "pHYs", "sRGB", "tRNS"]
+const display_chunks: List<Text> = ["cHRM", "cICP", "eXIf", "gAMA", "iCCP", "pHYs", "sRGB"]
 
 pub data Chunk { name: List<u8>, body: List<u8> }
 
@@ -38,6 +38,9 @@ pub fn role_of(name: [u8]) -> Role {
   if name == "IEND".bytes { return :end }
   if display_chunks.any(kept => kept.bytes == name) { return :display }
 
+  // Only an alpha channel makes a pixel empty, so this color would leave holes in the picture.
+  if name == "tRNS".bytes { fail Unreadable.transparent_color }
+
   // A capital marks a chunk that can't be skipped. In an RGB file, a palette is only a hint.
   if name is ['A'..='Z', ..] and name != "PLTE".bytes { fail Unreadable.unsupported_png }
   :skipped
@@ -45,7 +48,12 @@ pub fn role_of(name: [u8]) -> Role {
 
 // This is the plain reader, which says what's wrong with a file. The merge uses png_rows.stet.
 pub fn decode(file: [u8]) -> Photo {
-  layout = read_layout(file)
+  layout = read_layout(file) catch Unreadable(reason) {
+    // The cure for a transparent color is also the cure for a palette, which often has one.
+    is_transparent = reason is :unsupported_png and has_chunk(file, "tRNS")
+    fail if is_transparent { Unreadable.transparent_color } else { reason }
+  }
+
   var chunks = cursor.new(file[head_size..]), compressed = List<u8>(), display = List<Chunk>()
   loop {
     (name, body) = read_chunk(edit chunks)
@@ -58,6 +66,16 @@ pub fn decode(file: [u8]) -> Photo {
   }
 
   Photo { picture: unpack(layout, compressed), display }
+}
+
+// It only looks as far as the file is sound.
+fn has_chunk(file: [u8], wanted: [u8]) -> Bool {
+  var chunks = cursor.new(file[signature.size..])
+  loop {
+    (name, _) = read_chunk(edit chunks) catch _ { return false }
+    if name == wanted { return true }
+    if name == "IEND".bytes { return false }
+  }
 }
 
 pub fn read_layout(file: [u8]) -> Layout {

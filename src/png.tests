@@ -119,6 +119,7 @@ test "refuses the kinds that it can't read" {
   expect by_both(png_file(1, 1, [4, 0, 0, 0, 0], [0, 7])) fails :unsupported_png  // 4 bits
   expect by_both(png_file(1, 1, [8, 0, 0, 0, 1], [0, 7])) fails :unsupported_png  // interlaced
   expect by_both(png_file(1, 1, gray8, [0, 7], "NEWS")) fails :unsupported_png
+  expect by_both(png_file(1, 1, gray8, [0, 7], "tRNS")) fails :transparent_color
 }
 
 test "refuses data that doesn't fit the header" {
