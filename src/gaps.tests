@@ -6,6 +6,7 @@ import ./rig
 import ./scenes
 import ./stack { Survey }
 import ./tiles { Reading, Tile }
+import ./waves { Camera, Subject, Take, takes }
 
 fn gaps_in(shots: [Picture], keeps_dark: Bool = false) -> List<Gap>? {
   merge.find_gaps(Survey.of(stack.Job { ..rig.job_of(shots, 4, 2), keeps_dark }))
@@ -397,4 +398,19 @@ test "every step that's too wide is named, whichever of them have a crisp patch 
 
 test "a soft tile or two isn't a gap" {
   expect find_among(patch(0, 1.5, 0.1)[..2].list() + patch(3, 0.0, 0.5), 5) == some([])
+}
+
+fn slots_in(shots: [Picture]) -> List<Size>? {
+  gaps_in(shots).map(gaps => gaps.map(gap => gap.slot))
+}
+
+test "an unevenly lit slope has just the gap that it has in even light" {
+  (stack, slot) = each(
+    ("0 2 4 6 8 9 10 22 23 24 26 28 30 32", 7),
+    ("0 2 4 6 8 9x1.08 10x.92 22x.92 23x1.08 24 26 28 30 32", 7),
+    ("0 2 4 6 8 9x1.06 10x.94 22x.94 23x1.06 24 26 28 30 32", 7),
+    ("0 2 4 6 8 9 9.5x1.03 10x.97 22x.97 22.5x1.03 23 24 26 28 30 32", 8),
+  )
+
+  expect slots_in(Camera {}.shoot(:slope, takes(stack))) == some([slot])
 }

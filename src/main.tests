@@ -1137,3 +1137,20 @@ test "a backdrop that isn't a shot's number is refused, and nothing is written" 
     expect outcome.stderr.lines()[0].contains("--backdrop") and not is_folder("out")
   })
 }
+
+// e1.pgm to e8.pgm have a gap. u3.pgm to u6.pgm are four of them, 8% brighter or darker.
+const uneven_shots = embed "../test/uneven/"
+
+test "an uneven flash doesn't move a gap, in either focus order" with scenarios {
+  with_files(uneven_shots, () => {
+    (shots, before, after) = each(
+      ("e1 e2 e3 e4 e5 e6 e7 e8", "e4", "e5"),
+      ("e1 e2 u3 u4 u5 u6 e7 e8", "u4", "u5"),
+      ("e8 e7 u6 u5 u4 u3 e2 e1", "u5", "u4"),
+    )
+
+    expect results_of(shots.words().map(name => "{name}.pgm")).advice
+      == "Gap: take another shot focused between shot 4 ({before}.pgm) and shot 5 ({after}.pgm).\n"
+        + "  About 50% of the picture is soft, within x 64-191, y 0-63.\n"
+  })
+}

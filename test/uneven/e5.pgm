@@ -1,0 +1,4 @@
+P5
+256 64
+255
+LKLLLMLLKLKMLLLLLLJJKKJKJKJKKKKKKJJKKKKKKKJKKLJKKKKLKLKKLKJLLLLKKLMMOPRSTUWYYZYYYYYXYVUUTQPOOONMLLMLLLKKJLKLLLMLKKJJKKKKKLLKLKKLLLMLLKMLLLLLLJJIGGGHIJKMOPRTVVXXYYXXWVTQQPNONOPRTTVVVVUTRQONMMMLLLLMMMMNOOPPPQOONNNONNOOOPQQRSTTSTSTSSQPOMJHHGGHGHHHHIJIJJLKMMMLKMLLLLKKKLLKLKKKKLKLKKKJKKKKJKJJLKLJLJLKKJLKKKJLKKLKKKJKKLKKLKKLLNLNOPQTSVXXXXYXYZYXWVUSRROONMLMLLLKLKLKKLLKLKMLKJKJIKJJKJLLLLLLLLKLLMLLLLMLLKKJHHFGHJKNPQTUVVWXZXYXXUSRPNMMMOOQQSTVUTTTQPONLMMLLLLMMNNNNPPPOOOOPNONONOOPPPRRSTTTUTTTRQPNMKJIIGGHHIIJJKJKKKLLKLLLLMLKMKLKKKKLJKKKKJKKKJKKJJKJKJKKKJKKKKKKKKKKKKKKKJKKKKJLKJKLKKLKMMMOOQTTVWWXXXYYYWWXVTTRQOMMLKJLJKLKKKKJLKLLLKKJJJIIIJJJJKKLKLLLLMKLLMMLMMMMKJIHHGGHJLMPRSUVVXXYXYWWUTPONLLMLNOQRSUTTSSROONMNLLKLLLLLNNNNOPOPOPPOOOONOOOPPQRRSUTUSTSRQONMKKJIHIIJIJJKLMLMMMMLLLLKLMLLKLLKKLKKKKKKKKJKJJKJJJJJKJKKLLKJJKKKLJKKKKIKJJLKKJJKKKKLKLKLLMNPQRTUVVXXXXWWVWVUTRQOMMLKJJJKJJJKKKKJKLKMLKKIIIIHIJIJJKKLLLKLLLLLLLMLMMLKJIHGGGHILMOQSTVVXXXXXXVTSQOMLLLMMOQRTSSSRQPOMMMMLLLLLLMLNNNNOOOOOOOONNOMONOOQQQRSTTUTUTSQPOMLKIJIJJJJKMLMMMMMMLLMLLKJLKLLLLLLJKKLLKKKJKJKJKJKJJJJJLJJJJKJJJKKKJKJJJKJJKJKJKJJKKKKLLLLMOOPRSTVVVXVWWVVVUTSQOMLLJJIIIIJJKJKKKKLLKKLKKKIJIIIIIKKLKLLKLKLLLLLMLMMMLKJIHGFGHJJLNQRSTUVWWXWVUSRQNMLLLMMNOQRSSRPQOONNLLMMMLLLLMMMMONOOOOOOOOONNNOONPPQQRSRTTTTRPPNMLKJIIJMKKMMMNNNMLLMLLMMLLLLKKKKKLLKJKKKJJJJKJKJKJJKJJJKJIKJJJJJKKJKIJJJJJKKJKKLKJKKJKKKLLMOOQPSTTUUUVUUUUSSSROOLJKJHHIIIJKKKLKLLMKLKLKKKKKJIJJJLKKKLLLKLLLLMMLLLMLKKJIHGFFGHJKMOQRTTTUUVWVTTRQONMMMNMONQQRPPPONMMMLLLKLLMLMLMNLNNOOPOOOONNNNONNNNNQPRSSRSRSQRPNNLLKJKLLLMMMNNNNMMMMMMLLLLKKKLKKKKLKKKLKJJKJJJJJKIJKJKJJKJJIJJIKJJJJJKKJJJJJKJJKKJJKKKKLMLLMNPPQRSSSTSSRRRRQPOMMKKIIGHIHJJKKKKKLKKLMLMLLKKKKKKJLKKLLLLLLMLKMLLMLLLLKKIIHFFFGGHJLMNORRSTUUUTTTSRPONNNNNOOOPPPOONMMMLLLLMLMLLLLLMMMNONNOOPNNMNNMMMMMNNOPQQRSQRQQONMLKLLKLKMMNOONOONNMLLLLKMKLLKKLLLKKKKKKKLJKJJJJJJIIJJJIIJJJJJJJJIKIKIJJKKJJIJKJJJJJKJKKKKLLMNNOQQRQSQQQPPPOONNLKJHHFGGHIIILLLLMLLLMMMMMMLMKMMKLLMMLLMLLLLLLLMLMMLKLKJJIGHFEFHIHKLLNOOQQRTSSSTSQQPPOOOQPPPPOOMNLMLMKLKLKLKLLLLMMMMNNMOOPOOMMMLMMLLMNMNPPPQQQQPPONLMLLKMMLMNOOPOOOOONMMLLKLKKKMLKLKKKLKJKJJKJKKKKJJJJJIJIJJJJKJJJJJIJJIJJJJJJJJKJJJKJKKKJKLLLMMNNOOPPQPNOMMNMMKJJIHGFFFGGIJKLMLMLMMLLMMMNNONONMNMMMLLLLKLMLMMLLKLLLLKKJJIHGHFGGHIIJKMMMNOQSRSTSSRRRRRQPPPPOOONLNLMLLLLLLLMLKLKLLLLMMNNOOONOMMLLKJKKKLNMLOOPOPOOONNMLLLKLMMNMONOOONNONNMMMKLMKKKKKKJLKKKJKKKJJKIJJIJJIJJKIJJIJJKJJJJJJJJJJJIJKIJJJJKKJJKKKKKLLKMMNNONNNMMLMKLKIIHHGGFEDFGGIJLLLMNNMMMLMNNNNPOPPPNONNMMNMLMLLMKMLMMLKMKIJIHHGGFGGHIIJIJJLMMOQQRSTUTTSTSSRQQQOPNMLLJLJKLKKLLMLMMLLMMLMMONOMMNMLMLKKKJJJJKLMMNNONONNNMLLLLLMLLNNOPOOOONNLNNLMLLKKLKJKKKLKKKKIKJKKJJJJJIJJKIIJJJJKIIJIJJIJJJJIIJIJJJJJJJJJKJJKLKLKLMLLNLMMLLJKJIIHHHGEFEEEEFEGIJLKNNNNMLMMLMNPPQRQQQPOONMNMLMLLMMMMMLLMKKLJIIIHHGGGGHHIIIJIJKLMOQQRTTTTUUTSSRPQOONLLLLLKKLKLKLMKMMLLLLLMMMNOMMMNLKKKJJJIIIJKKLMMLMNMMLMMKLKKLLMMONPOOPONNMNNMMKKLLKKKKKLJKKJKKJJKJJJJJJJIIJJJIIJJJJJIKJJJJJJIJIJJJIJJIJJJKJKKJKKJKLLLLLLKKLKJJHHFGGFEEDEEEFEGHIJLLMONMMMMLLNOOQRSSRRQQPPNMMMLLLLMLLLLLKKJKJIIIHGGHIHHHIIIHIIJLLMOSSSUUTUVUTSRQQPNMKLKJKKKKLLLLLLLKLLLMLLMNNNMMMLKKKJIJIIHIIJJKKMLMMMLNKLKLKKLMNMNOONOOOOMMMMMLKKLKLLKKLJKKKKJKJKJKJJJIKJJIJJIIIIJIJJIJJJIIIJIIJIJJJJIIJJKJJJKKLKKKLKLKKMLKJJHIGGFEEEEDDDEEEEFIIJKMMNMMLMLMNOOQQSTSRRRQPPONLMMLLKLKLLKMKJJJJIHHHIIJKJIIIIHHHHJJLMOPRRSTUUUUUTRQPOMMMLJJJKKLLMMLLLLLLMMMMMMMNNNLLLKJJIIHIHHGHHIIKKKMLLLJLKJJKJKLLMNNNOONONMMMMLMLKKKKLKKKJKKJKKJKJKJIIJJKJIJJJIJJIIIJJJIJIHJIJJHJJIJIHJJJKJIJJJKJKLJLKLKLKKJIHHGGFFEEDDDDEEEFFGHIJKLLMMMLKLMMNPQRSTTTTSRQOONLLMLMLKLLLKLKJJJIJJJJJKKKKLKJKJIIIJKLMNOPQSSSTTTTSQQONNMMLLLLKLLKMKLLLLMLLNMMNMMNNNMLKKKJIHHGGGHGIIIJKKLJKKJJJJIIJJKLLLMNONMNNNMMLKLKKLKLKKLKKKKJLJJJJJJIJJIJIJJIIJJIIIJIJJIIJJJIJHJJJJIJJJJIIIJJJJKLJKKKKKKLLKKIIHHFEEEDEDEFFEEFFHHHJKKLLMLMKLLMOPQRRUVTTSRQONNMMMMKLLLLLLKJJIJJJJJLLMLMNNLKKJJKKJLLMNOOPQQSSSRRRQPNONMNMMMLLKMLLKMLMKMMLMMMMMMNNMLKKJIIIHHHHHGGGHIIJJKJKJIIJHIIHIJJLKLMMNNNMMLLLLLLKKLKKKKLKLKKKKJJJIJJJJIIJJIJJIIIIIIIJIIIJJIIIIJJJIKIJJIJJJJKJKKKJKLLLLLLKLLKIJHHGFEEEEEFDEFFGHHHJIJJKKJJKLLMNOQRTUTTTTQQOONLNMKLLLLLKJKIKJJKJLMLMONOONNNMLKKLLLLNNNOOPQQQRQQQPPPNNONNMNMMMLMKLKLMLMMMNNNNNNNMLMLJKJHIHHHHGGHHGIJHJJJJIKIHGHGHIIJKLMMMMNNMMMLMLLLKLKKLKKKKLJKJKKJKIJJJJIIIIIIIIIIIHIIIIIJIIIIHJIIIIIJJJIJKJJKKJKKJKKKLLMMLLLLKIIGGFFFEEFFGGGGGHGHHHHIIJJIIJKLOOQRSTUTSSQPPONMLLLLLLKLKLKLJJJKKMNNOQQPQQOONMNLLKLLLMNNNNOPPPQQOOPOOOOOOOONNNLMMLLMMLMMMNNNNNNMLMLKKIIHGHGGGHGGHIJIIJIJIJHHGFFGGGHIJJLKLMLLLLLLMMLKKLKKKLKKJKKJJJKJIJJJJKIIJIJIIIJIJIIIJIJIJIIJHHIIIJJJJIJIIIJJJKIKKKLLMMNMNMMKKJIHGGGFFFFFGHGGGGHGGHFHGHHIIKLMMOQQSTUTSQQPOONMMLKKLJKLKKJKJKLLMNPPQRRRRRQPQNNMLLKLLLLLMNMOOOOPNONNPPPQPQPNNNNLMLLLLLMMNNNNOONMLLLLJJHHIGGHHHHIHHHIIIIIIHGGFFFFGGHHIJKKKLMMMLLLMLKLKKLLKJLKKKKJJJIIJJJJIJJIIIIJIJIIIIIIIJIIJIJJJJIIIIIJIJJJIJKJJJKKKKLMKMNNMNMMMKJIHHGHFGGGHHGGHFFFEFEFFGGIIJKKMNQQRTSSSRQPONMMLMMLLLLKKKKJKLLMNOQQRSTSSSQQQOPMMMLLLKLLLLMLMMNNNONOPPQQQPOPONMMNLMLLMNNNONNOONMMLKJHHHHHHGHGIHIIIIHIIIIHHHGFEEEFGGGHIJJKKLKLLLMMLLLLLKLLKLJKKKKIIIIKIJJIJJIHIIIIIJIIIIJIHHIJIIIIJIIJJIIKJIJJIKJKKKKKKKKMMMMNMMOMKKJJHGGGGGHHHGFGGFFEEDFFFHHIJKKMOPRRRSSRQQOONNMLLKMKLLKKJKJKKLNNPQQRTTTTTSRRQPOMMLKKLKKLLMLMMLMMMNOPQRRRQPPONMMKMMMNMMMNNOOONNOLLKJJIHHHHHHIHHIJJJIIJJIHHGGFFGFEEFFIIJJJJLLLLLLLLLLLLKKKKKJJJKJJJJJIIIIIIIIHIIJIIHIJIHIJIJIIJJIIJJIIJJIIJIJJJJJJKKKKKLLLMMMNNMMMLLKIIHHGHHGHHHGGFFEEEDDFFGIIJJLLNOQRRSRSQQPONMMMLLLKLLJKKJJJJKLNOPQRSSTTTTSRRPOMLLKJKJKKJKLLKLLLNNOPQRQRRQPONNMMLMLLMMNNOMONMNMMLJJIIIHGIHHIJJJKKJJJKIJHIIGHFEFFFGGGIIJKKKLLLLLLLLLKLKKLKKKKKJJKJKJIIJIIJIIIJIIJIIIJIIHIIIIIIJIHHIJIHIIIJIJIIJJJJKKKLMMLLMMMMNMLLKKJKIIHIHGGGGGGEEEDDEDEFHIIJKLNOPPRRSSQQQPNNNMLLLLLLMJKJIKKJLLMNPQQQRSTSSSRRPONLLKKJJKJKJKKJIKLLMOPPRQRPPPOONMMMLLMMMNNMNNNNNLLKJJIJIIJJIKJKJLKLKKKKKKJIHHGHGFGGHHHIIJKLKLLLLLKLLLKLLLLKKKKKKKJJKIJJJIJIJIJIHHIIIIJHJHIIIIIJIIIIIIIIIJJIJJJJJKKIKKKKKMLLLLLLMLLLLKKJIIIHHHGFGGEFEEEDEEFGGIJKKLNOPPSTSSRRROPNNMMKLLKKLLJJJJIKKLLLNOOPQSRSSTRRQONLLKKJJIJIJJJIKIKLMNNOPQPQPPNNMLKLMLLMMNMNNOONMLLKKJJIIIIIJKKKLLLLLLLKLKJKJJIIHHGGHHIIJJJKKKLLLLKMLLLLKLLJKKKJJKJJJJJIIHIIIJJIIIIIIHIIIJIIJJIIIIIJHIHJJJIIJJJJJJJKKJKLLKLKLLLLMLLLKKJJJJJIHGHGGFFEEFEEEFFGHJKKLNNPQRRSTSSSQQPNNNNLMKLLKKJKJIJJIJKLMMMNOPRRRSRRPNMMJKJJJJJJIIJIHIJKLMNOQQQPONNMLLMLKLMMMMNNNNNMNMLLJJJIJIJKLKLLLMNLNMMMLLKLLKKKJHIIIIIIJJKJKKKLLLKLLKLLKLLKKKKLKKJJIIIIJIIIJHJHIJIIJJJIJIIHJIIJIIJIIHIIIIIIJJJJKJKJKKKLKLJKKKKJIJJIKKKJJIIIIHGGGGFFEEEDFFGHIIJLMNOPQSSSTTTSQRONMNMMLLLKKLJJIIIIIIIIJKLMNOOQSRQRQQOLKJJIIIIIIHHHGIHJKLNNPOPOONMMNLKMKLLMMLNNNNMMMLKLJKKIJKKLLLMMNMNOOMONNNMMMMLKLKJIJIJJKJKKKLLKLLLLLMLLJLLKKKKKJKJJJIJJIIIIIIJIHIIIIIJHIIIIIHJIJIIIIIIIIIJJJJJJKJKJJKKKKKKKJJJIJKJKKLLLLKIJHIGFGFFFFFEEFFHHIJLLMOPQQSTTUTURRQPONMMMLMLKLKKJIIIHGGHGHIIKKMNOQQRQQOOMLKJJJIJIHHHGGGGJKKMNONNNMNMLMLMLLLLMNLNNNMLMMLKLLJKJLKMLMMNOPOOOPOOOONOOONNLMLKKLKLKKJKJKKKKLLLLKKMKLLJKJLKKKKKIJJIIJHIJIHJIJIIGHIIHIIIJIJIIJIJJIJJIJJJIJIJJKJKKJKKKKJJIIJIIIIJJJKLKKKKKJJHHGGGGGFFFFGHHIJKMNOPQRTUUTUUTSQPPNNMMLMLLLJKIIHHGGGFGGGHHKKMNPPRQPOOMLKJJJJIIHGFGFFGHIKLMMNNNNMMMLLLMLLKLLLMLMMMLMLJKKJJKLLLMMNONOPPPPPPPPOPOPPPPOONMMLLKKKJJKKKKLLKKMKLLKKJJKJJJKIKIJIJHHJIJIHIIHIIIIIIIIIIIIIJJJJIJJIJJIJJKJJKJJKJKLKKJJKJIIIIIHIJJKKMLLKKLLIIHHFFGFEFFFHHIJJLLMOPQRRUTVVUTRQPOOMMMLMKLKKKJIIHFFFEFDGFGIKLOOPRQPPNNLMKIJIHHHFGEFFGGHJKMMMMMLLLLLMLLLLMLMLLLMLLLMLLKKKLLLLMMNOOPPPPPQQQQRQQRQQQPQQOONNMMMLLKKKJLLMLKLLKKKLLKKKJKKJJJJJIJIIJIHIHIHIHIIIIIJIIIIJJIJIJIJJJJIJJJJKJJJKKJKKKJKJJIHHHHHIIKKLMMLMLKLKIIHGFGFFGFHGHIIILLOOPPSSUUUUUUTRPPNNMLMKLLLKKJHHHEEEEEEEGHIJMNOPQRQPOMMLKJJIIHGFFDEFFFHIILKLKLLLLLKKLMLLLKLMNLLLLMKLKKKKKLLLNNONOQOQQPRQQQRSSRSRSRQQQQPNMMLLMKKKLKMLKKLKLKLLKLJKJKJKJKJIJIIJIHIIIIJIIIIIHJIJIIJIIIIIJJIJIJJJJJKKKKKJKKKLLKKJJIIHIHHHIIKLNNMMNLLKKJIHGGGFGFGGHIIJLLMMOPRSUUUUUTSRPONNMMLLLLLKJIIHGGFFFDEFGGKKMNOPQQQQQONLLJJIHFGEEDCDFGGIIIKLKKJKJKKMKLKMMLLLLLLKLLKLKKKLKLLMMMNNOOPPPQQRQRRTSTTTTSTSRQPPNNMMMKKKKLLKKKLKKKLLLKKKKJJJJJJIJIIIIIIIIIHIIIIJIJJJIJIJIJIIJJJJKJJJJJJJJJJKKKKKKKKIJIIHHHGIHJLMMOOONNMMKIJIHGGGGGGGHIHJJKLLNOQRTTVUURSQQOMMNLLLKMKKKKJHIHEFEEFHGIJMOOPQRSQQQONMKJJIGFFDEDDCDEFGGHIIHIIJJKJKKLLLKMKLMLKLLKJKLKKLLLLNMNOOOPPPPPQQSSTTTUVVUUTTTSRQQOONMMMMKLLKLLLKKKKJKKKLKKJKJJJJIIJIJJHIIIIIIIIIHIJIIIJIIIIJKIKJIJJJKIKJJKJKJKLKJKJJJIGGFFHHHKKMMNONPONLKJIIHHHHGFGGGGHHHJKLNOPRSTUUTSSQOONNMLLKLLLLKKIJHGGGFGGIIJLNOPQSSRRSQQONKLJJHFEDCCCBDDDEFGGHGHIIJKJJLLKKKLLLLJJJKKKJLKKLLLLLNMNNNPOOQPQSRSTVUUVVWUVUTTSRRPPONNMNMLLLLMLLLKLKKLKKJKJJJJJIJJIIJIHHIIIIJIIIIJIIJIIJJIKHJIJIJJKJJJKKKJKLKLLLJKJIKIIFGGGGIIKLNNOOOONLLKJIHHIGGGGGHGGHIIJKMNOQSSSSSRQPOOMMMMLLLLLLKKJJIIHHIHIKKMOPQSSTTTSSQQONMLJIHFEDCAABCBDECFEFEGFHJJKJJKLMKKLLKKKKJJLKKJJKLMLLNMMNNNMNPPQRSTUVUWWXWVWUVTTSQRPOONNMMLMLLLLLLJKKKJJKKKKJJKIIIJJIIIJJIHIIIIIJIJJIIIIIJIIKJIJJJKKJKJKLJKJKKKLKKJKJJHIGGFGFGHKKMOOOPONMLKKJJHHHHHGHHIFHIIIJKMNQPQRRSQQQONNMMMLLMLKKMKKKIJIJJKJMMOQQSSTTUUSRRQQOMLJIHHEEBCAABBABCCCDEFFGHJKKJLLLLLLKKKKKKKKJKLLLLLMMMMLLMLNNOPQSRTUVVWWWXWWVUVUTTRQRPOONNMLMMLLKLKKLLLKLKKKKIJKIJIIIIHJIIIIJIJIIJJHIIJJJJIIJIJJKJJIKKKKKLLLKKKLKJKJJJIHHFFFGGIJLMOOPPPNMLJIIIHHHHHGHHGHGIGIJJKLMOPPRPPQONMMLMLLMLLLMLLKLLKKLLMLOPPRSTUVVVUUSRRPONLKIIHFDCBBBBACBBBCCDDFGHJKLLKLKLLKKLKKJKKKLKKLLLMMLMLMLLLNMNOPQRTUUXXXXWWWWUWVTUSSRRQPONMNLLKLMLKLLKKLJLJKJJJIJJKJJIIJIIHJIIIIIJHIIJJJJJIIIJIIJJJJJJKKKKKKLKJLLKKKJIHHGGEEFHHJKLNNOOOMMKKJIIHHHIHHGGFGGFFFGIJKMNOOOPOOPNMLNLLLMLKMMMMMNMNMMNNOQQQSTUUVVVUTTSQPNMLLJIHGDDCCBBABAAAABBDDFGJIKKKKLLLLLLKKKKKKJKLKLMLLMMLMLLMMNNOPPSSUVVWXYYXWVVWVTTUSRSQPPOMMMMLMLLKLLLLKKKJKKJKIKJIIIIIJIIIIJIIIIIIJJJJIJJIIJIKKJKJJJKKKKKLKLLKKKKLKJJIHGFFFFGGHJLNONONNMLKJHIHHHHHHIGGGFEFGHHIIKLNNNONNMMMMMLLLLMMLLMLMONOOOPORQQSSTUUUVUUTTQQQNONLKJHGGFEDCCCCB@@ABBCDFGHJJKLLLLKLLKKKKLKKLLLLMLLMLMMLKLLMMNNOQRSTVWWXXYXWXWWUUUTTSSQPOONNMMLMMLLKLLKLKLKKKJKJJJIJJIIIIIIIIIJJIIJJJIJIJJJJJKIIKKKKKKKKLKKKLLLLLKKJKIHHFFFFFFHIJKMMOMMMMKJJIIIIHHHHGHFEFEEEFFHIJLLLMNNNMLMMMKLLLLLMMMNNOOQPPPRQRRSRSTUTTUSSRROPNNMLLKIHHGHEEDDCCB@AACCDFFIJJLLKLLKKLLKLLJLLLLLLLLMMMMLLLLLLLNMOQRTTVWWWWWVWVVVUUUTTTRRRPPONMNMMMLLLLKLLJKKKKJKKJKIJIJJIIIHIIJJIHJJJJKJIJJJJJJJKJJKKKKKLKLLLLLLLLJKKLIIHHFFEFGFHJJLMLMLLKJIJIHHHGHHHGFGEDCDEEEFHIJKLLMMMLMLLLMLMMLMLMMNOPOPQQRRSRRSRSSSSSTRSRPOONMMLLJKJIIHIHGFDDCBBACDEGGIILKKLLLMLKLMKKKLMLLMNMNMMMMMMMKLKLLNOPRSTUVVVWXVVVVUUUUUTTSSQQPOMNMMLLKMMLLKLKKJLLKJKKJJJIIIIIHIIIIJHIIIIJJIJJJJJJJKJKKKKKKKKLLKKJLKMKLKKKJJHGGFFGFGHJKJLLMLKKJIIIHGIHHGGFFEDDCDDCDFFGHILKKKMLLLLLLMLLMLMMMOOOPQRSQSSRRQQRRRSSRRPPONNMMLKLKKLLKJKKIIFEDCBCCFDFGIJKLKMLLLMLLMLMMLLMNMMNONOONMMMLKKKLMNPRRTUUVWVVVUUUUUUTTTTSSRQPPNMNMMLLLLKKLLKLKKJKKJJJJJJIJIIIIJJIIIJHIIIIJJJIJJJKJKKKKJKLLKJKKKKKMLLLKKKJIIHHGGFFFHIIJJJKJJJJHIHHGGGHGFFFEDCBCCBCCEFGHJJJKLLLKLLLKMLLLMLMOOOPRSRRRRQQQPPQPPPQPOOMLLKLKLKKKMLNMMLLJIGFDDCCDEFHHJKKKLLLLLKLMLLLLLMMONNOOMONMMMLJLLLLNPPRSTUVUVUTUUTTTSTUUSSSQQPPNMMMLMLLLKLLLLKKKKJKJJJKKJJJJIIIIIJJIIIIJIJJJJJKKJKJKJKKKKLLKLLKLMLLMLKLKKKJHIIGFGGHHHIIKJJJJJIHHHGGGGFGFEEDBBBBBBBDDEGHIIJJJLLLKLMLKLLLLMOMOOPRRRSSRPPPONOOOONNNNMMLKKKKKLLMNPPPPPMKIFFEDCDDGHIKLKLMLKLLKMLLMMMNMNNOOPQPPPOMMLKLKLMNNQRRTUSUTUSSRSTSTSTTSSQRPPONNMMLLLLLKKKKLLLLKKKJJJKKJJJIIJJIKIIJIJIIJJJJJJKKJJKKLJKKKKKMLLLLLLLKLLKKKKIJHIGHHHHHIIIJJKJJIIIGHGIFGFFFECCCBBAAACBDDFGHIJJKJKLLKKLMLKLKMNNOOPQQQRQQPOONNMMNMMNLLKLJJIJJLLMMPRRSRPOMKIIEEDFFGHIJKLLLLLMLMMNMMNNNNPPOPPOPPPONMLKKJKKMOQRRSTTTSSSRSQRSRRRRRRRRPPONMMMLLKLMMLKKLKLLKKKJLKJJJJJJJJIKJJIJJIIJJJIJIKJJKKJKJKKLKLLLKLLLLLLKMLLKLKKJJJHIHIGIIIJJJJJIIIIIHHGGFFGEDDCCCAABAABCDFGGIIHJKKKLLKMLLLMLMNNOOPOPQQQONNNMLLKMKLLLMKJIJIIIJKMOPSSTSSQNKJHFEEDEGIIJKKLLLLLMMMMLMNMNOPPPPPPQQPONMLLKKLMNNPQRSSSSSRRRQQQRRRRRSRQQPOONNMLLMLLLMLMKKLLLKLKJKKJJJKKJIIIJIIJJJJKJJJJJJKKKJKKKLLKLKLLLLLLMLLLLLLLKKKKKJIIIHHIJIJKJJJJIKJIIIJIHGFFFEDDBCCBBBBBBDEFGHIJIJKKLLKLLLLLLMNMPOOPPQPPONMMKJKKKKKKKLJKJJIIIIKMQPSTUVURPMKIGFEFFHHIJKLKLKLLMLMMMNNNOPPPQQRQQQPPNMLLJJJLMNOPRRRRRSQQPPPQQPQQQRRQPPOONNMMLLKLMLLLKLLLLKLKKJKJLKKKJIJJJJJJJJIKJKJJKJJKKJKKKJKKLKMLMKLKKKLMKLMLLLKKLKIJIJJJJKJKKJKKJJKJJIIHHGGFDFFDCCCBAABBBCEFFGHIJJKKLKKKMLMMNMMNOPPPPPOPNNMMLJKJKKKKKJJJJKIHIJKLNPRTUTTRONKHGFEEGGHJKKKKMMMMLMMMNNOOPPQQQQSQQRPPNNLKJIJLMNPQPRRRQRPPOPOOPPPPPQPPPOONNMLLMLMKKLLLKKLLLKLJKKKKJKKJJJJIJJIJJKIJKJJJIJLJKJKLLJLLKMKKLMLMLLLLLLLLKLLKJJKKJJKKKLLLKLLLKLLKKJJJIGGFFFEEDDECCCCCDDEFFGHIIJJJLLKLMKLMLLMNNOPOOONOMMMKKKJJJJKKKLKIJIIHHIKLMPQQRSSRPMKJHFFFFHIJJLLLLLLMMMMMNNOOPQRSRSRRRQQPNMMKKKLLMNPPPRRRRQPPOOONNNOOPPOPOONNNMMMLLMLJLLLLKLKLKKKLJKKKKKJJJKKJJKKJJJJJKJJKKJKJKLKKKKLLLKKLMLLLLLMLMKKLLKKKLKJJKKKLMMMMMMMLMMLLKKKIIIHHGFFFEEDEDDDDDEEEGHHIJJKLKLLLLLLMMMMNONOOOOMNMLKJKKKIKKLKKKKJJIHHIIKLNPPPPQPNNLJHGFGGGIJKLMKLLLLMMNNNPOPPPQRRRSSRRQOONLLLLLLNOPQQRQPQPPNNMMMONNNOOOOONNNMMLLLKLMLLLLLLLLLKLLLLLLKKJKJJKJJKKJJKJJJJKKLJKKLLKKKLKMLLMLLKMLLLLMLLLLLLKLLLKKLLLMNNNNONONNMOONMMLKKIIGHGGGFFFEFDDCFEFFFHHIJJKKKLMLMKLLMMMNOOOONNNNLLKKKJKJKKKLKLJJIHHIHIJLMMOPOOONLKJHHGGGHIJIKKLKLLLNMMNOOPQRRRQSSSRRQQPPNMLMKLMNOOPRQRQOOONLMMMMMNMNOOONNOLMMLKLNLLLKLMLKKLLLLLKKLLKKKKKJJJJKJKKJJKKKKKKKKKKKKKLLKLLKLLLLLLLKKMLMLKKKMLKLKKLLMMONOPPQNPPPOOPONMLKJHIHHHHGHGFFFFDEFFFHHIJJJJKKKLLLLLMKLNMNNOONNNLLLKKKKKJKKKLKKKJIHHGHHIIJKLMMMMLKJJGHHGHHHJKLKJMLLMMNNNOOQQQRTRSRSRRRQPONMMLKLMMPPPQQRQPONMLLKKLLMMMMMMNMMMMMMMMMMLMLMLMLLLKMLLLKKKLKKKLJKJJKJJJKKJKJKJILLKLLLLKMLLKLLLKMLLLLLMKLMLLLLLMLLLLMMNOPPQQPQQQQPPPOONLLKJIIHIIJIIHIFEFFGHGGHIJIKLKKKLKLKKLLMMMMNNNNMNMNLMKKLJLLLMLLKJJJHGGGGHHJJKKKLKKKJJHHHIHIIJJLLLMLLMMNNNOPPPQSRSSSSSQRQOOOMLLMLMMOPRRQRQONNMLKKKJLMMMLMLMMMMMMMLMLLMMMMLLLLMMLLKLKKKKKKKKKKJJJKJJJLKKJJKKKKLLLKKKLLLLLLLLLLMLLLKNLMKLLMMLLMLMOOOPPRRSSRQRRRQQPONMLLJKIJIIJJJHGFFGGFGGHIIKKJKKKKLLLKLLLMMNMMNNNNLMLLKLKMKLLLLMLLLJIIHHGHHHIJJJKKKKJJJIHIIIJJKKKLMMMMMMMONNPQQQRSSSRRRSQQPONNMMMMNOPQQRQQRPONLKKJJIJKKLKLLMLLMMKLLMMLMMLLLMLMLMLLLLLKLLJLJKKJKKKLJKJJJJKKKKLKLKKLKLKLLLLLLMKLLLLLMMLLLMKMLLMMNOPPPQRSRRSRSSRRQQQPPNMLLKLKKKKKKJIHGHGHHHHIJJKKKKLLKLLKLLKMNMMMNNMMLMMLLLLLLMLMNMMMLKKIHHHHHIJJJJKKJKJKKKJIIJJKKKMLLLLMLMMNOOQQRRSRSSRSRRQQPNPNMMLNNOPQRRQQQONLLKJJJJIIJJKKLLKMKLLKMKMLLLMLLMMLMLLLLLKKKKKJKKKKKKJKKLKKJKLKLKKKLLMKLLLLKMLLKKLLLLLLLMMLMMMMMMMNNNPQPRSTTSSSSSRRRQQQPNONMMLLLKKKKJIIIIIHIJJJJLLLLLLLLKLLKLMLMLNNNNNMLMMLLKKKLMMNMNMMLLJKIIIIIIJKKJJKKLJLLKLKKKKLJLMMLLLMLMNOPPQQQRRSSSSRRQPQOOOONNMMOPQQRRRQQPMLKJIJIIIHIIKIKLKLLLMLLLMKLMMLMLLLMLLKLLKLKLKLKKJJJJJLKKKKKKKKKLLLKKKKMLMLLMKLLLLLLLLMLLNLMLMNNNNOOPQRRSSTTTTTSSSRSSRQQONNMLMLMMLKKKJIIIIJJKKKKLLLLMMMLMLMLMMNMNMONNNMLLKLJJJKKLMONONOMNLKKJJKKLLKKKKLMMMMMMLLLLLLLLLLLNLMMNNNNPOQPRSRSRRRQQOQOOONMMNNOORRRSQRQOMLKJHHHHGHHIJIIJKJJLLKLLMLMLMLMLLMLLLKKLKLKLJKKKKKKKJJKLJJLKKLKKLLKLKLLLLLLLLLLKLLLKLLKLLLMMMNOOPPPQRRSTTUUTSTTSSSSSRQQPPOOONLNMMLLKKJJJKKKLKLLLMMLMLLLLMKLNLMLNMMNNMMLLKJJJJIKLLNNOOOOONLMLMLKLLLMMNMNNONONONNNNNMMLMLLKLMLMMPOQRQPRSQRRQQPPOOONNNNNOPPRQSQRRPOOMKJIHGGFFHGHIJIJJKKKLLLLLLLLLMLLLLLKLKKKLKLLLKKKKKKKKJKKLKJLKKKLKKLLLKLLLMLKLKKLKKKLLMLLLMMMNOOQQRRSSTTUUTTUSSRSSSSRRQQOPOOONMMMMKLLLKKLMMMMNMMMMMLLMLLKLLLKLLNNNMNMMLLJIIIIIJKMMNPPPQQOPONNNNONOONNOOPQQQQQQPOONNMMMLLMMLLNNOPPPQQQRQQRPQOPPOONNNOOOQPRRSRRSPOMLKJHFGFFFGGGHIIIKJLKKLLLLLMLLLLLMLKLMLKKKLKKKKKKKJLJKLKLKKKLLLKKKLLLKLLKLLLLMKKLLMLMLLKLLLMNOOOQRTTTUUUUUUUTTSTSSSSSRRRPPQPOONOMNMLKLLLMMMNNNNMNNMMMNMMLMLLLMMNNNMMLKLKIIHHHHIJLNOPRRRRQRRQPPPOPOPOPPQRSTSTSRRQOMNMMMLLLNMMMONOOPQQQQQRPPOOOOOONMOOOPQRRSTSSQPPMMLHHGGFFEEEFGHHIHJKKKLKLKLLLLLMLMMLLLLLKKLKLKKKJJLKKKJJKJKKKKKKJLKLLKLKLLLLLLKLLMLLLLLLLLLNNNPQSRTVUUVVVVUUUTTTSRRSSSRQQQPPPNONMMMLLMLLMNNOOOOONNNMMLLLMKMMMLMLMMMMLKJJIHFHGGIKLNOQRRTTSTTSTRRQPPPPPQRSTTUUTTRQQPONMMMMMMMMNONOOOQQQRQOPPOONNMNONNOPPQRSSSSRRPONLKIGFFDDEEFFFGHHJJJJLLKLLMLLLKLLMLMKLLLLKKKKKKKKKKKKKKKJKKKKKKKKLKKKLLLLLLKLMLKLLLLKLLLMMMNNOQSSSUVVWWWWWVVUUTTRSRRRRQQQPPOONNNNMMLLLLLNMNOPONOONMMMMLMLLMMLLMMMNLLLKKIGGGFFHIJLMNQSRTUVTUUSSSRRRPQQRSUUVVWXUTTRRPNMMMLLMMMNNMNOPPPQQQPOONONNNNNNPPQQRRSSRTRSPOMLJHFGDDCDEDFGGHIJKJKKLKLLLLMLMMLKLLKMKLLKKKKKKKKIKKKLLJKJKKKKLKKKLKLKLMLLMLLKKKKKLKLLKLLLLMOPQSTUUWWXXWWWWVUUUTSSRRQQQRQQOONNMNMLLMLLLMMMNNOOOOONMNLMLKLLMLLMLMMLLKKKJHHEGFGIHJMNQQRUUVUWWVUUUTRRQQRRTUUVWWWVUTRQNOMMLLLLMNMNNOOOQPOOPPPNNNNNNOOOOPPQQSTSTSSRPONKJHGGEEDEEEFGGGHIJJJKKLKMLLLMLLMKLLKKLKKLJKKJKKKKKKKJJLKKJKKKKKKLLLLKJKKKKLLKLLLKKLLLKLLLLNNPPTTUVWYXXYXXWWVVUSRQSQPQQPPONMNMMMMMLMLMLMMMMNNNNONNMMMMLMLLLLMLLLMLMLKKIHGGFFGHIKMNPRTUUVWWXXWVUSQRQPQRSTVVXWXWVUSQOONMMMMLMLNNNNOOPPOPPOOONNMNNMOPPPQQSTTSTSSRQPNLJIGFEEEDEEGFGHIIKJLKLKLLLLKLLLLLKLLLKKJLKKKKKJKKJKLJKLKLKKKLLKKKKKKJLKLKLKLKKKKLKKKKLKLMMMNPQSTVWXYYYXYXYXWVUTSRRPQPPOONNNNMMMLLLKLMKLMMMLMNMMNNNLLMKLMKLMLMLMLLLKKKIIHGEGHIJLNOQRTUWWWXXYWVUSSPQQPQRSUVWXWXUUSRPNNMLMLLMMMMOONNPOPPOPOONNNNOOOOPPRRSTSTTTTSQONLJHGFFEFEFFHGHHIIJJJLKLLLKLLLLKLLLLKKLJLLKLLLKJJKKLKJJJKKLKLKJKKKKLLLKLKKKKKKKLKKKLLKLLLLMMOORTTVVXYYYYYXYXWVUTSRPPPPONNNNMLLLLLLLMLLLLLKLMLMLLLMMLMLMKLMLMLLMMLLMMKJIJHGGGGIJMNQQSVVVXWYXWXWUSQPOOOPRRTVUWVVVTSPPOMMLMLMMMMMNNNOOPPPOOOMONNNNNOPPPRSRTTTTTSRQPNLKHHGFGFGGGHHIIIJJKLLKL
