@@ -414,3 +414,51 @@ test "an unevenly lit slope has just the gap that it has in even light" {
 
   expect slots_in(Camera {}.shoot(:slope, takes(stack))) == some([slot])
 }
+
+// A stack with uneven steps of focus, in which each shot's flash is off by up to `flash` percent.
+data Trial { is_slope: Bool, flash: Flash, is_far_to_near: Bool, seed: u32 }
+type Flash = Int where 0 <= it <= 8
+
+// How far the nearest shot on one side is from the depth 16, in tenths of a pixel of blur.
+type Miss = Int where 55 <= it <= 80
+
+// Returns overlapping shots from `start` to the depth `end`, from near to far.
+fn Trial.sweep(self, start: F64, end: F64) -> List<Take> {
+  var rng = random.new(Int(@seed) + Int(end > start)), stack = List<Take>(), focus = start
+  direction = if end > start { 1.0 } else { -1.0 }
+  loop {
+    error = F64(@flash) / 100.0 * [-1.0, 1.0, 2.0 * rng.float() - 1.0][rng.below(3)]
+    stack.push(Take { focus, gain: 1.0 + error })
+    if direction * (end - focus) < 0.5 { return stack.sorted_by(shot => shot.focus) }
+    focus += direction * (0.5 + 2.0 * rng.float())
+  }
+}
+
+// The slots are counted from the near end, whichever way the shots are taken.
+fn Trial.gaps(self, stack: [Take]) -> List<Gap>? {
+  subject: Subject = if @is_slope { :slope } else { :cards([0.0, 16.0, 32.0]) }
+  shots = Camera { seed: @seed }.shoot(subject, stack)
+  if not @is_far_to_near { return gaps_in(shots) }
+  found = try gaps_in(shots.reversed())
+  found.reversed().map(gap => Gap { ..gap, slot: shots.size - gap.slot })
+}
+
+test "a stack whose shots overlap gets no warning, however it's shot" (trial: Trial) {
+  set_time_limit(120s)
+  expect trial.gaps(trial.sweep(0.0, 32.0)) == some([])
+}
+
+test "a skipped slice is named, and nothing else is, however it's shot" (
+  trial: Trial,
+  before: Miss,
+  after: Miss,
+) {
+  set_time_limit(120s)
+  near = trial.sweep(16.0 - F64(before) / 10.0, 0.0)
+  found = trial.gaps(near + trial.sweep(16.0 + F64(after) / 10.0, 32.0))
+    else panic("the subject changes with focus")
+  expect not found.is_empty() and found.all(gap => gap.may_be_at(near.size))
+
+  // A slope runs right through the gap, so it leaves no need to guess.
+  expect not trial.is_slope or found.any(gap => gap.slot == near.size and not gap.is_guess)
+}
