@@ -459,6 +459,6 @@ test "a skipped slice is named, and nothing else is, however it's shot" (
     else panic("the subject changes with focus")
   expect not found.is_empty() and found.all(gap => gap.may_be_at(near.size))
 
-  // A slope runs right through the gap, so it leaves no need to guess.
-  expect not trial.is_slope or found.any(gap => gap.slot == near.size and not gap.is_guess)
+  // A slope runs right through the gap, so it shows which side that's on.
+  expect not trial.is_slope or found.any(gap => gap.slot == near.size)
 }

@@ -153,6 +153,7 @@ fn Gauge.add_group(edit self, rows: [u8], new_rows: Size, edit detail: [Detail])
   edit coarse = @coarse else return
   for half in 0..new_rows / shrink_factor {
     eights = harvest.eights.chunk(half, 16 * @stripes.size)[(overhang + reach) / 2..]
+    @tiles.add_light(top / shrink_factor + half, eights)
     coarse.add((edit levels) => shrink(eights, edit levels))
     while coarse.next_ready() is some(ready) {
       coarse.write_detail(edit @coarse_detail)

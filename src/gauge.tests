@@ -72,17 +72,19 @@ fn mean_of_square(values: [Int], width: Int, tile: Size, size: Int) -> F64 {
   F64(sum) / F64(size * size)
 }
 
-test "each whole tile records the mean of the model's detail, at both scales" {
+test "each whole tile records the mean of the model's detail at both scales, and its light" {
   layout = Layout { width: 71, height: each(31, 95, 96, 102, 133), color: :gray, depth: :bits8 }
   picture = model.noise(layout, each(1, 2))
   found = measured(picture, each(false, true)).0.tiles
   expect found.count() == layout.height / 32 * 2
 
   (fine, coarse) = (model.detail(picture), model.detail(model.shrunk(picture)))
+  levels = picture.bytes.map(byte => 16 * Int(byte))
   for tile in 0..found.count() {
     [some(reading)] = tiles.Tile.of([found], tile).readings else panic("no pixel is empty")
     expect reading.fine == mean_of_square(fine, 71, tile, 32)
     expect reading.coarse == mean_of_square(coarse, 17, tile, 8)
+    expect found.light(tile) == 1024.0 * mean_of_square(levels, 71, tile, 32)
   }
 }
 

@@ -11,6 +11,7 @@ import ./choices { confident_choice, is_open_to }
 import ./contest { Shot }
 import ./frame_map
 import ./gaps { Gap }
+import ./lighting { Lighting }
 import ./lineup { Lineup }
 import ./moved
 import ./png { Chunk, Joiner }
@@ -78,19 +79,24 @@ pub fn find_gaps(survey: Survey) -> List<Gap>? {
   shots = survey.shown_shots()
   if shots.is_empty() { return none }
 
-  judged = judge_tiles(survey, shots)
-  focuses = retakes.focuses(judged, shots.map(shot => survey.tiles[shot].brightness))
+  (judged, lit) = judge_tiles(survey, shots)
+  focuses = retakes.focuses(judged, lit.map(shot => shot.gain))
   if focuses.size == shots.size { return gaps.find(judged, shots.size) }
 
   chosen = focuses.map(focus => shots[focus.chosen])
-  found = try gaps.find(judge_tiles(survey, chosen), chosen.size)
+  found = try gaps.find(judge_tiles(survey, chosen).0, chosen.size)
   found.map(gap => Gap { ..gap, slot: focuses.get(gap.slot)?.first else shots.size })
 }
 
-fn judge_tiles(survey: Survey, shots: [Shot]) -> List<Verdict> {
+fn judge_tiles(survey: Survey, shots: [Shot]) -> (List<Verdict>, List<Lighting>) {
   var sums = List<read TileSums>()
   for shot in shots { sums.push(survey.tiles[shot]) }
-  verdicts.judge(parallel.filled_by(sums[0].count(), tile => verdicts.examine(Tile.of(sums, tile))))
+  lit = lighting.of(sums)
+  findings = parallel.filled_by(sums[0].count(), tile => {
+    verdicts.examine(lighting.evened(Tile.of(sums, tile), lit))
+  })
+
+  (verdicts.judge(findings), lit)
 }
 
 // A band of each file.

@@ -41,8 +41,8 @@ fn is_repeat(judged: [Verdict], earlier: Size, later: Size, gain: F64) -> Bool {
   for tile in judged {
     if max(tile.share(earlier), tile.share(later)) < telling_share { continue }
 
-    // Detail follows the brightness, but noise doesn't.
-    ratio = tile.strengths[later] / tile.strengths[earlier]
+    // Allowing for the brightness evens out the detail, but makes a dim shot's noise stronger.
+    ratio = tile.strengths[earlier] / tile.strengths[later]
     edit agreement = if tile.is_soft { soft } else { crisp }
     agreement.tiles += 1
     agreement.alike += Int(min(gain, 1.0) * same_share <= ratio <= max(gain, 1.0) / same_share)

@@ -24,6 +24,10 @@ fn is_enough(cells: Cells) -> Bool { cells.count_ones() >= 4 }
 // The mean detail at two scales. Blur takes away the fine detail well before the coarse.
 pub data Reading { fine: F64, coarse: F64 }
 
+// Whether there's more coarse detail than noise would leave, given the noise's fine detail. Noise
+// has a quarter as much coarse detail as fine.
+pub fn is_detail(coarse: F64, noise: F64) -> Bool { coarse > noise / 2.0 }
+
 // The position is counted in tiles. Each shot has a reading, unless too little of it is clear.
 pub data Tile { column: Size, row: Size, readings: List<Reading?> = [] }
 
@@ -41,8 +45,21 @@ pub fn Tile.of(shots: [read TileSums], tile: Size) -> Tile {
   Tile { column: tile % shots[0].columns, row: tile / shots[0].columns, readings }
 }
 
+pub fn Tile.most_coarse(self) -> F64 {
+  var most = 0.0
+  for reading in @readings { most = max(most, reading?.coarse else 0.0) }
+  most
+}
+
+pub fn Tile.least_fine(self) -> F64 {
+  var least = F64.infinity()
+  for reading in @readings { least = min(least, reading?.fine else least) }
+  least
+}
+
 // One shot's detail, row by row, in squares that are either tiles or cells. The lanes have the row
 // of squares that's under way. A tile has 1,024 values of 16 bits, so they never really wrap.
+// `lights` has the brightness of each whole tile.
 pub type TileSums {
   columns: Size,
   rows: Size,
@@ -51,6 +68,7 @@ pub type TileSums {
   fine: List<u32>,
   coarse: List<u32>,
   coarse_lanes: List<u32>,
+  lights: List<u32>,
   pub brightness: F64 = 0.0,
   pub is_all_empty: Bool = false,
 }
@@ -66,10 +84,16 @@ pub fn TileSums.new(width: Size, height: Size, has_cells: Bool) -> TileSums {
     fine: List.filled(squares, 0),
     coarse: List.filled(squares, 0),
     coarse_lanes: List.filled(columns * tile_size / shrink_factor, 0),
+    lights: List.filled(columns * rows, 0),
   }
 }
 
 pub fn TileSums.count(self) -> Size { @clear.size }
+
+// Whether the tile's light says how bright the shot is. That of an empty pixel doesn't.
+pub fn TileSums.shows_light(self, tile: Size) -> Bool { @clear[tile] == all_cells }
+
+pub fn TileSums.light(self, tile: Size) -> F64 { F64(@lights[tile]) }
 
 // Notes that there's an empty pixel in this cell of the picture.
 pub fn TileSums.spoil(edit self, column: Size, row: Size) {
@@ -124,6 +148,18 @@ pub simd fn TileSums.add_coarse(edit self, y: Size, detail: [u16]) {
 
   add_up<shrink_factor>(lanes, @side, edit @coarse.chunk(y / shrunk_side, lanes.size / shrunk_side))
   lanes.fill(0)
+}
+
+// `pairs` has the brightness in every two columns, for the row `y` of the shrunk picture.
+pub simd fn TileSums.add_light(edit self, y: Size, pairs: [u16]) {
+  row = y * shrink_factor / tile_size
+  if row >= @rows { return }
+
+  for k, edit light in @lights.chunk(row, @columns) {
+    var sum = u32(0)
+    for pair in pairs.chunk(k, tile_size / 2) { sum += u32(pair) }
+    light += sum
+  }
 }
 
 // Adds up the lanes of each square. A lane is `width` pixels wide.

@@ -40,7 +40,7 @@ pub fn examine(tile: Tile) -> Finding {
   Finding {
     column: tile.column,
     row: tile.row,
-    coarsest: coarsest(tile),
+    coarsest: tile.most_coarse(),
     verdict: first_verdict(tile),
   }
 }
@@ -94,12 +94,6 @@ pub fn neighbors(column: Size, row: Size) -> List<(Size, Size)> {
   places
 }
 
-fn coarsest(tile: Tile) -> F64 {
-  var most = 0.0
-  for reading in tile.readings { most = max(most, reading?.coarse else 0.0) }
-  most
-}
-
 fn strength_of(reading: Reading) -> F64 { reading.fine + reading.coarse }
 
 // Returns none for a tile that doesn't change with focus, or that holds nothing but noise.
@@ -113,11 +107,11 @@ fn first_verdict(tile: Tile) -> Verdict? {
   readings = tile.readings.filter_map(reading => reading)
   weakest = strength_of(try readings.min_by(strength_of))
 
-  // What's left in the most blurred shot is taken to be noise. Noise has a quarter as much coarse
-  // detail as fine, and rounding to 8 bits accounts for about 32.
-  noise = (try readings.min_by(reading => reading.fine)).fine
+  // What's left in the most blurred shot is taken to be noise. Rounding to 8 bits accounts for
+  // about 32.
+  noise = tile.least_fine()
   Reading { fine, coarse } = try tile.readings[best]
-  if strengths[best] < 1.25 * weakest + 32.0 or coarse <= noise / 2.0 { return none }
+  if strengths[best] < 1.25 * weakest + 32.0 or not tiles.is_detail(coarse, noise) { return none }
 
   // Noise and detail are independent, so it's their squares that add.
   crispness = (fine * fine - noise * noise).sqrt() / coarse
