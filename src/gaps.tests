@@ -436,7 +436,7 @@ fn Trial.sweep(self, start: F64, end: F64) -> List<Take> {
 
 // The slots are counted from the near end, whichever way the shots are taken.
 fn Trial.gaps(self, stack: [Take]) -> List<Gap>? {
-  subject: Subject = if @is_slope { :slope } else { :cards([0.0, 16.0, 32.0]) }
+  subject: Subject = if @is_slope { :slope } else { three_cards }
   shots = Camera { seed: @seed }.shoot(subject, stack)
   if not @is_far_to_near { return gaps_in(shots) }
   found = try gaps_in(shots.reversed())
@@ -461,4 +461,15 @@ test "a skipped slice is named, and nothing else is, however it's shot" (
 
   // A slope runs right through the gap, so it shows which side that's on.
   expect not trial.is_slope or found.any(gap => gap.slot == near.size)
+}
+
+const three_cards = Subject.cards([0.0, 16.0, 32.0])
+
+test "a backdrop that burns out in one shot raises no gap, and hides none" {
+  (backdrop, gain) = each((250.0, 1.0), (250.0, 1.03), (200.0, 1.3))
+  camera = Camera { noise: 2.0, is_noise_lit: true, backdrop }
+  stack = List.filled_by(17, k => Take { focus: F64(2 * k), gain: if k == 8 { gain } else { 1.0 } })
+  shots = camera.shoot(three_cards, stack)
+  expect slots_in(shots) == some([])
+  expect slots_in(shots[..11]) == some([11])
 }

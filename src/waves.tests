@@ -20,7 +20,8 @@ fn number(text: Str) -> F64 { text.to_float() else panic("it isn't a number") }
 pub type Subject = slope | cards(List<F64>)
 
 // `noise` is a deviation in 8-bit levels. It may follow the flash, or be the same in every shot.
-pub data Camera { noise: F64 = 0.0, is_noise_lit: Bool = false, seed: Int = 1 }
+// `backdrop` is the shade of 256 plain rows below the subject.
+pub data Camera { noise: F64 = 0.0, is_noise_lit: Bool = false, backdrop: F64? = none, seed: Int = 1 }
 
 pub fn Camera.shoot(self, subject: Subject, stack: [Take]) -> List<Picture> {
   var rng = random.new(@seed), shots = List<Picture>()
@@ -31,7 +32,8 @@ pub fn Camera.shoot(self, subject: Subject, stack: [Take]) -> List<Picture> {
     }
 
     noise = if @is_noise_lit { gain * @noise } else { @noise }
-    bytes = shades.map(shade => {
+    below: List<F64> = if @backdrop is some(shade) { List.filled(256 * width, shade) } else { [] }
+    bytes = (shades + below).map(shade => {
       u8((gain * shade + noise * bell(edit rng)).round().to_int_clamped(0, 255))
     })
 
