@@ -1,7 +1,7 @@
 import random
 import ./merge
 import ./model
-import ./picture { Color, Layout, Picture }
+import ./picture { Color, Depth, Layout, Picture }
 import ./rig
 import ./scenes
 import ./stack { Survey }
@@ -416,8 +416,20 @@ test "an unevenly lit slope has just the gap that it has in even light" {
 }
 
 // A stack with uneven steps of focus, in which each shot's flash is off by up to `flash` percent.
-data Trial { is_slope: Bool, flash: Flash, is_far_to_near: Bool, seed: u32 }
+data Trial {
+  is_slope: Bool,
+  flash: Flash,
+  noise: FaintNoise,
+  backdrop: Bright?,
+  is_far_to_near: Bool,
+  seed: u32,
+}
+
 type Flash = Int where 0 <= it <= 8
+type FaintNoise = Int where 0 <= it <= 1
+
+// A backdrop of this shade may burn out in none of the shots, in some or in all.
+type Bright = Int where 230 <= it <= 280
 
 // How far the nearest shot on one side is from the depth 16, in tenths of a pixel of blur.
 type Miss = Int where 55 <= it <= 80
@@ -437,7 +449,14 @@ fn Trial.sweep(self, start: F64, end: F64) -> List<Take> {
 // The slots are counted from the near end, whichever way the shots are taken.
 fn Trial.gaps(self, stack: [Take]) -> List<Gap>? {
   subject: Subject = if @is_slope { :slope } else { three_cards }
-  shots = Camera { seed: @seed }.shoot(subject, stack)
+  camera = Camera {
+    noise: F64(@noise),
+    is_noise_lit: @seed % 2 == 0,
+    backdrop: @backdrop.map(shade => F64(shade)),
+    seed: @seed,
+  }
+
+  shots = camera.shoot(subject, stack)
   if not @is_far_to_near { return gaps_in(shots) }
   found = try gaps_in(shots.reversed())
   found.reversed().map(gap => Gap { ..gap, slot: shots.size - gap.slot })
@@ -472,4 +491,17 @@ test "a backdrop that burns out in one shot raises no gap, and hides none" {
   shots = camera.shoot(three_cards, stack)
   expect slots_in(shots) == some([])
   expect slots_in(shots[..11]) == some([11])
+}
+
+test "a backdrop raises no gap in any format, even if only its green burns out" {
+  camera = Camera { noise: 3.0, is_noise_lit: true, backdrop: 250.0 }
+  shots = camera.shoot(:cards([2.0]), takes("0 2 4x1.06 6 8"))
+  (color, (depth, unit)) = (each(Color.all), each((Depth.bits8, 1), (:bits16, 16), (:bits16, 257)))
+  layout = Layout { ..shots[0].layout, color, depth }
+  converted = shots.map(shot => model.painted(layout, (x, y, channel) => {
+    is_green = channel == Int(color is :rgb | :rgb_alpha)
+    unit * if is_green { model.sample(shot, x, y, 0) } else { 100 }
+  }))
+
+  expect slots_in(converted) == some([])
 }
