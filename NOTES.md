@@ -8,7 +8,7 @@ None.
 2. A confident choice is the sharpest shot that isn't empty at that pixel, and neither the vote nor `--backdrop` ever overrules it.
 3. A stack of identical shots returns that same picture, however dark, and even with empty pixels or 12-bit data.
 4. A join only mixes the shots that meet there, so it's never brighter or darker than all of them.
-5. If I skip a slice of the subject and it's plainly blurred, I'm told between which shots, and a stack whose shots overlap gets no warning. Both are also so with a flash that varies by 8% either way.
+5. If I skip a slice of the subject and it's plainly blurred, I'm told between which shots, and a stack whose shots overlap gets no warning. Both are also so with a flash that varies by 8% either way, or a backdrop that burns out.
 6. My shots are never overwritten, and a shot that's damaged, mismatched or has a transparent color (tRNS) is refused by name before anything is written, even if it's dark.
 7. Without `--keep-dark`, a shot whose flash failed never raises a warning, hides one, or changes the picture, so long as most shots are good. README.md says which shots are taken to have failed.
 8. An evenly lit stack has no shot left out, even if it's dim throughout, or shows a small bright subject on black. README.md gives the limit of that too.

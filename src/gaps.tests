@@ -1,4 +1,5 @@
 import random
+import ./lighting { Lighting }
 import ./merge
 import ./model
 import ./picture { Color, Depth, Layout, Picture }
@@ -15,7 +16,8 @@ fn gaps_in(shots: [Picture], keeps_dark: Bool = false) -> List<Gap>? {
 fn gaps_of(depths: [Int], noise: Int) -> List<Gap>? { gaps_in(scenes.shoot(depths, noise)) }
 
 fn find_among(tiles: [Tile], shot_count: Size) -> List<Gap>? {
-  find(verdicts.judge(tiles.map(verdicts.examine)), shot_count)
+  lit = List.filled(shot_count, Lighting {})
+  find(verdicts.judge(tiles.map(tile => verdicts.examine(tile, lit))), shot_count)
 }
 
 fn slots_of(depths: [Int]) -> List<Size>? {

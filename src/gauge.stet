@@ -150,6 +150,8 @@ fn Gauge.add_group(edit self, rows: [u8], new_rows: Size, edit detail: [Detail])
     @spoil_cells(Rows { top, bottom: top + new_rows }, harvest.eights)
   }
 
+  if new_rows > 0 { @burn_cells(top / cell_size, rows[..@layout.row_bytes()]) }
+
   edit coarse = @coarse else return
   for half in 0..new_rows / shrink_factor {
     eights = harvest.eights.chunk(half, 16 * @stripes.size)[(overhang + reach) / 2..]
@@ -185,6 +187,25 @@ fn Gauge.spoil_cells(edit self, rows: Rows, eights: [u16]) {
           sum => u64(sum)
         )
       }
+    }
+  }
+}
+
+// One pixel of its top row stands for each cell. It's burnt out if it isn't empty, and any of its
+// colors is at the top of the range.
+fn Gauge.burn_cells(edit self, row: Size, pixels: [u8]) {
+  (size, step) = (@layout.pixel_bytes(), Int(@layout.depth.bytes))
+  colors = size - step * Int(@layout.color.has_alpha)
+  white = 0xff00 >> if step == 2 { @boost } else { 0 }
+  for column in 0..@layout.width / cell_size {
+    pixel = pixels.chunk(column * cell_size + cell_size / 2, size)
+    var top = 0
+    for at in 0..colors by step {
+      top = max(top, 256 * Int(pixel[at]) + Int(pixel[at + step - 1]))
+    }
+
+    if top >= white and (colors == size or pixel[colors..].any(byte => byte != 0)) {
+      @tiles.burn(column, row)
     }
   }
 }

@@ -122,3 +122,13 @@ test "nothing that's recorded for the advice depends on what empty pixels hide" 
     expect tiles.Tile.of([black], tile) == tiles.Tile.of([white], tile)
   }
 }
+
+test "a white area burns the tiles that it's in or beside, unless it's empty" {
+  layout = Layout { width: 128, height: 32, color: :gray_alpha, depth: each(Depth.all) }
+  (white, alpha) = (if layout.depth is :bits8 { 255 } else { 65_535 }, each(0, 1))
+  picture =
+    model.painted(layout, (x, _, channel) => if x < 32 { [white, alpha][channel] } else { 254 })
+  found = measured(picture, true).0.tiles
+  expect List.filled_by(4, tile => tiles.Tile.of([found], tile).burns)
+    == [alpha > 0, alpha > 0, false, false]
+}

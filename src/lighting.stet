@@ -31,6 +31,11 @@ pub fn of(shots: [read TileSums]) -> List<Lighting> {
 
 fn has_detail(tile: Tile) -> Bool { tiles.is_detail(tile.most_coarse(), tile.least_fine()) }
 
+// Within this, two shots are lit alike.
+const same_light = 1.01
+
+pub fn Lighting.outshines(self, other: Lighting) -> Bool { @gain > same_light * other.gain }
+
 // Returns the tile as it would be if every shot were lit alike.
 pub fn evened(take tile: Tile, lighting: [Lighting]) -> Tile {
   for shot, edit reading in tile.readings {

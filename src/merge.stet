@@ -92,9 +92,8 @@ fn judge_tiles(survey: Survey, shots: [Shot]) -> (List<Verdict>, List<Lighting>)
   var sums = List<read TileSums>()
   for shot in shots { sums.push(survey.tiles[shot]) }
   lit = lighting.of(sums)
-  findings = parallel.filled_by(sums[0].count(), tile => {
-    verdicts.examine(lighting.evened(Tile.of(sums, tile), lit))
-  })
+  findings =
+    parallel.filled_by(sums[0].count(), tile => { verdicts.examine(Tile.of(sums, tile), lit) })
 
   (verdicts.judge(findings), lit)
 }

@@ -29,7 +29,8 @@ pub data Reading { fine: F64, coarse: F64 }
 pub fn is_detail(coarse: F64, noise: F64) -> Bool { coarse > noise / 2.0 }
 
 // The position is counted in tiles. Each shot has a reading, unless too little of it is clear.
-pub data Tile { column: Size, row: Size, readings: List<Reading?> = [] }
+// If it `burns`, then in some shot there's a burnt-out area in it or within reach of it.
+pub data Tile { column: Size, row: Size, readings: List<Reading?> = [], burns: Bool = false }
 
 // `shots` has the sums of each one.
 pub fn Tile.of(shots: [read TileSums], tile: Size) -> Tile {
@@ -42,7 +43,12 @@ pub fn Tile.of(shots: [read TileSums], tile: Size) -> Tile {
     if is_enough(sums.clear[tile] & shared) { some(sums.reading(tile, shared)) } else { none }
   })
 
-  Tile { column: tile % shots[0].columns, row: tile / shots[0].columns, readings }
+  Tile {
+    column: tile % shots[0].columns,
+    row: tile / shots[0].columns,
+    readings,
+    burns: shots.any(sums => sums.is_burnt(tile)),
+  }
 }
 
 pub fn Tile.most_coarse(self) -> F64 {
@@ -59,7 +65,7 @@ pub fn Tile.least_fine(self) -> F64 {
 
 // One shot's detail, row by row, in squares that are either tiles or cells. The lanes have the row
 // of squares that's under way. A tile has 1,024 values of 16 bits, so they never really wrap.
-// `lights` has the brightness of each whole tile.
+// `lights` has each tile's brightness, and `burnt` counts the burnt cells in it and around it.
 pub type TileSums {
   columns: Size,
   rows: Size,
@@ -69,6 +75,7 @@ pub type TileSums {
   coarse: List<u32>,
   coarse_lanes: List<u32>,
   lights: List<u32>,
+  burnt: List<u8>,
   pub brightness: F64 = 0.0,
   pub is_all_empty: Bool = false,
 }
@@ -85,15 +92,30 @@ pub fn TileSums.new(width: Size, height: Size, has_cells: Bool) -> TileSums {
     coarse: List.filled(squares, 0),
     coarse_lanes: List.filled(columns * tile_size / shrink_factor, 0),
     lights: List.filled(columns * rows, 0),
+    burnt: List.filled(columns * rows, 0),
   }
 }
 
 pub fn TileSums.count(self) -> Size { @clear.size }
 
-// Whether the tile's light says how bright the shot is. That of an empty pixel doesn't.
-pub fn TileSums.shows_light(self, tile: Size) -> Bool { @clear[tile] == all_cells }
+// Whether the tile's light says how bright the shot is. That of an empty or burnt pixel doesn't.
+pub fn TileSums.shows_light(self, tile: Size) -> Bool {
+  @clear[tile] == all_cells and not @is_burnt(tile)
+}
 
 pub fn TileSums.light(self, tile: Size) -> F64 { F64(@lights[tile]) }
+
+// One or two burnt cells may only be glints.
+fn TileSums.is_burnt(self, tile: Size) -> Bool { @burnt[tile] >= 3 }
+
+// Notes that this cell of the picture is burnt out.
+pub fn TileSums.burn(edit self, column: Size, row: Size) {
+  for y in max(row - 1, 0) / cells_across..min((row + 1) / cells_across + 1, @rows) {
+    for x in max(column - 1, 0) / cells_across..min((column + 1) / cells_across + 1, @columns) {
+      @burnt[y * @columns + x] += 1
+    }
+  }
+}
 
 // Notes that there's an empty pixel in this cell of the picture.
 pub fn TileSums.spoil(edit self, column: Size, row: Size) {

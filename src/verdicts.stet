@@ -3,6 +3,7 @@
 // The amount of detail can't say, since a faint texture has little even in focus. So a tile is
 // judged by its crispness, which is its fine detail as a share of its coarse detail.
 
+import ./lighting { Lighting }
 import ./tiles { Reading, Tile }
 
 // A tile is soft if it has less than this share of the crispness of the stack's sharp tiles.
@@ -36,12 +37,14 @@ pub fn Verdict.share(self, shot: Size) -> F64 { @strengths[shot] / @strengths[@b
 // What a tile shows by itself. `coarsest` is the most coarse detail that it has in any shot.
 pub type Finding { column: Size, row: Size, coarsest: F64, verdict: Verdict? }
 
-pub fn examine(tile: Tile) -> Finding {
+// `lit` has each shot's lighting.
+pub fn examine(take measured: Tile, lit: [Lighting]) -> Finding {
+  tile = lighting.evened(measured, lit)
   Finding {
     column: tile.column,
     row: tile.row,
     coarsest: tile.most_coarse(),
-    verdict: first_verdict(tile),
+    verdict: first_verdict(tile, lit),
   }
 }
 
@@ -97,23 +100,38 @@ pub fn neighbors(column: Size, row: Size) -> List<(Size, Size)> {
 fn strength_of(reading: Reading) -> F64 { reading.fine + reading.coarse }
 
 // Returns none for a tile that doesn't change with focus, or that holds nothing but noise.
-fn first_verdict(tile: Tile) -> Verdict? {
+fn first_verdict(tile: Tile, lit: [Lighting]) -> Verdict? {
   strengths = tile.readings.map(reading => reading.map(strength_of) else 0.0)
   best = try strengths.find_max_by(strength => strength)
 
   // If a shot beside the best is empty here, that may be the one in which the tile is in focus.
-  if tile.readings[max(best - 1, 0)..min(best + 2, strengths.size)].has(none) { return none }
+  (first, end) = (max(best - 1, 0), min(best + 2, strengths.size))
+  if tile.readings[first..end].has(none) { return none }
 
-  readings = tile.readings.filter_map(reading => reading)
-  weakest = strength_of(try readings.min_by(strength_of))
+  // A tile that burns can't show a change in its best shot if that's the dimmest.
+  if not [best, first, end - 1].any(shot => stands_out(tile, shot, lit)) { return none }
 
-  // What's left in the most blurred shot is taken to be noise. Rounding to 8 bits accounts for
-  // about 32.
+  // What's left in the most blurred shot is taken to be noise. But burning wipes out the noise too,
+  // so then there has to be detail even if all that's fine is noise.
   noise = tile.least_fine()
   Reading { fine, coarse } = try tile.readings[best]
-  if strengths[best] < 1.25 * weakest + 32.0 or not tiles.is_detail(coarse, noise) { return none }
+  if not tiles.is_detail(coarse, if tile.burns { fine } else { noise }) { return none }
 
   // Noise and detail are independent, so it's their squares that add.
   crispness = (fine * fine - noise * noise).sqrt() / coarse
   Verdict { column: tile.column, row: tile.row, best, strengths, crispness }
+}
+
+// Whether focus gives the tile clearly more detail in this shot than in some other. If it burns, a
+// brighter shot can't show that, since the light alone may have taken the detail away.
+fn stands_out(tile: Tile, shot: Size, lit: [Lighting]) -> Bool {
+  strength = strength_of(tile.readings[shot] else panic("the shot has a reading"))
+  for other, reading in tile.readings {
+    if tile.burns and lit[other].outshines(lit[shot]) { continue }
+
+    // Rounding to 8 bits accounts for about 32.
+    if reading is some(weaker) and strength >= 1.25 * strength_of(weaker) + 32.0 { return true }
+  }
+
+  false
 }

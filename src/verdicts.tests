@@ -7,7 +7,9 @@ fn tile(column: Size, fine: F64, coarse: F64) -> Tile {
   }
 }
 
-fn judged(tiles: [Tile]) -> List<Verdict> { judge(tiles.map(examine)) }
+fn judged(tiles: [Tile]) -> List<Verdict> {
+  judge(tiles.map(tile => examine(tile, [Lighting {}; 2])))
+}
 
 fn soft_columns(tiles: [Tile]) -> List<Size> {
   judged(tiles).filter(verdict => verdict.is_soft).map(verdict => verdict.column)

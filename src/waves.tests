@@ -21,7 +21,12 @@ pub type Subject = slope | cards(List<F64>)
 
 // `noise` is a deviation in 8-bit levels. It may follow the flash, or be the same in every shot.
 // `backdrop` is the shade of 256 plain rows below the subject.
-pub data Camera { noise: F64 = 0.0, is_noise_lit: Bool = false, backdrop: F64? = none, seed: Int = 1 }
+pub data Camera {
+  noise: F64 = 0.0,
+  is_noise_lit: Bool = false,
+  backdrop: F64? = none,
+  seed: Int = 1,
+}
 
 pub fn Camera.shoot(self, subject: Subject, stack: [Take]) -> List<Picture> {
   var rng = random.new(@seed), shots = List<Picture>()
