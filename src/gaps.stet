@@ -18,6 +18,9 @@ const tied_share = 0.95
 // Two shots may overlap if a tile that's crisp in one has this share of its detail in the other.
 const close_share = 0.65
 
+// Two shots are far apart if some tiles have less than this share of one's detail in the other.
+const apart_share = 0.6
+
 // In pixels. `right` and `bottom` are the last ones inside.
 pub data Area { left: Int, top: Int, right: Int, bottom: Int }
 
@@ -29,8 +32,8 @@ pub data Gap {
 }
 
 // What the tiles that are midway across a slot show. A doubtful one looks open, but its shots may
-// overlap.
-type Slot = covered | open | doubtful | unknown
+// overlap. If they show nothing, all that's known is whether the shots are far apart.
+type Slot = covered | open | doubtful | wide | unknown
 
 // A soft tile, and the slot that its focus lies in.
 data Placed { verdict: Verdict, slot: Size, is_sure: Bool }
@@ -88,16 +91,26 @@ fn examine(slot: Size, judged: [Verdict], soft_bests: Map<(Size, Size), Size>) -
     }
   }
 
-  // Something far outside the two shots is about equally blurred in both too, but apart from
-  // strays, it favors the same one.
+  // Something far outside the two shots is about equally blurred in both too. But apart from
+  // strays, it favors the same one, unless they're so close that noise or light can tip it.
   favors_both = soft.fewer() > 0 and not has_only_strays(slot, judged)
-  if favors_both and 3 * (soft.before + soft.after) >= crisp {
+  is_wide = are_far_apart(slot, judged)
+  if favors_both and is_wide and 3 * (soft.before + soft.after) >= crisp {
     // Tiles also touch where a subject's outline crosses its background, and those may be on the
     // outer sides of the two shots.
     return if are_close and soft_midway.fewer() < min_tiles { :doubtful } else { :open }
   }
 
-  if crisp >= min_tiles { :covered } else { :unknown }
+  if crisp >= min_tiles { :covered } else if is_wide { :wide } else { :unknown }
+}
+
+// Any tile can show this, wherever its own focus is.
+fn are_far_apart(slot: Size, judged: [Verdict]) -> Bool {
+  if slot == 0 or slot == judged[0].strengths.size { return false }
+  judged.count(verdict => {
+    (before, after) = (verdict.strengths[slot - 1], verdict.strengths[slot])
+    0.0 < min(before, after) < apart_share * max(before, after)
+  }) >= min_tiles
 }
 
 // Far beyond an end of the stack, a tile is so blurred that it may favor the next shot by chance.
@@ -131,19 +144,19 @@ fn place(verdict: Verdict, slots: [Slot]) -> Placed? {
   Placed { verdict, slot, is_sure: sides.size == 1 or slots[slot] is :open }
 }
 
-// Returns a rank, and then a share to break a tie. An end of the stack ranks below an inner slot
-// that has evidence for it, and above one that has none.
-fn likelihood(verdict: Verdict, slot: Size, slots: [Slot]) -> (Int, F64) {
-  other = shot_across(verdict, slot) else return (1, 0.0)
+// Returns a rank, and then what breaks a tie: whether the slot is wide, and last a share. An end of
+// the stack ranks below an inner slot that has evidence for it, and above one that has none.
+fn likelihood(verdict: Verdict, slot: Size, slots: [Slot]) -> (Int, Bool, F64) {
+  other = shot_across(verdict, slot) else return (1, false, 0.0)
   closeness = verdict.share(other)
   has_end_beside = verdict.best == 0 or verdict.best == verdict.strengths.size - 1
   if slots[slot] is :open or (slots[slot] is :doubtful and not has_end_beside) {
-    return (3, closeness)
+    return (3, true, closeness)
   }
 
   // With only two shots, a tile that's midway doesn't change with focus, so none is ever seen.
   is_between = closeness >= tied_share or verdict.strengths.size == 2
-  (if is_between { 2 } else { 0 }, closeness)
+  (if is_between { 2 } else { 0 }, slots[slot] is not :unknown, closeness)
 }
 
 fn gap_of(slot: Size, members: [Placed]) -> Gap {

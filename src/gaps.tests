@@ -495,6 +495,20 @@ test "a backdrop that burns out in one shot raises no gap, and hides none" {
   expect slots_in(shots[..11]) == some([11])
 }
 
+test "the tiles beside a burnt backdrop don't open a gap between two close shots" {
+  trial = Trial {
+    is_slope: true,
+    flash: 7,
+    noise: 0,
+    backdrop: 252,
+    is_far_to_near: false,
+    seed: 18,
+  }
+
+  found = trial.gaps(trial.sweep(10.5, 0.0) + trial.sweep(21.7, 32.0))
+  expect found.map(gaps => gaps.map(gap => gap.slot)) == some([10])
+}
+
 test "a backdrop raises no gap in any format, even if only its green burns out" {
   camera = Camera { noise: 3.0, is_noise_lit: true, backdrop: 250.0 }
   shots = camera.shoot(:cards([2.0]), takes("0 2 4x1.06 6 8"))
