@@ -495,18 +495,20 @@ test "a backdrop that burns out in one shot raises no gap, and hides none" {
   expect slots_in(shots[..11]) == some([11])
 }
 
-test "the tiles beside a burnt backdrop don't open a gap between two close shots" {
+test "the tiles beside a burnt backdrop don't raise a gap of their own near a real one" {
+  (backdrop, seed, start, end) = each((252, 18, 10.5, 21.7), (260, 19, 8.6, 21.5))
   trial = Trial {
     is_slope: true,
     flash: 7,
     noise: 0,
-    backdrop: 252,
+    backdrop: Bright(backdrop),
     is_far_to_near: false,
-    seed: 18,
+    seed: u32(seed),
   }
 
-  found = trial.gaps(trial.sweep(10.5, 0.0) + trial.sweep(21.7, 32.0))
-  expect found.map(gaps => gaps.map(gap => gap.slot)) == some([10])
+  near = trial.sweep(start, 0.0)
+  found = trial.gaps(near + trial.sweep(end, 32.0))
+  expect found.map(gaps => gaps.map(gap => gap.slot)) == some([near.size])
 }
 
 test "a backdrop raises no gap in any format, even if only its green burns out" {

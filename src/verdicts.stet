@@ -3,6 +3,7 @@
 // The amount of detail can't say, since a faint texture has little even in focus. So a tile is
 // judged by its crispness, which is its fine detail as a share of its coarse detail.
 
+import parallel
 import ./lighting { Lighting }
 import ./tiles { Reading, Tile }
 
@@ -21,13 +22,14 @@ const halo_share = 0.4
 pub const min_tiles = 3
 
 // `strengths` has the tile's detail in each shot, at both scales together. It's 0 in a shot that
-// has no reading.
+// has no reading. If it `is_skewed`, a brighter shot may only be weaker than the best by burning.
 pub data Verdict {
   column: Size,
   row: Size,
   best: Size,
   strengths: List<F64>,
   crispness: F64,
+  is_skewed: Bool = false,
   is_soft: Bool = false,
 }
 
@@ -66,7 +68,48 @@ pub fn judge(take findings: List<Finding>) -> List<Verdict> {
   limit = edge_crispness.clamp(very_soft_share * sharp, soft_share * sharp)
   for edit verdict in verdicts { verdict.is_soft = verdict.crispness < limit }
 
-  verdicts
+  soft = Nearby.of(verdicts, verdict => verdict.is_soft and not verdict.is_skewed)
+  parallel.filled_by(verdicts.size, k => {
+    verdict = verdicts[k]
+    if verdict.is_soft and verdict.is_skewed {
+      steadied(verdict, soft.around(verdict))
+    } else {
+      verdict
+    }
+  })
+}
+
+// Finds some of the verdicts by their position.
+type Nearby { verdicts: [Verdict], positions: Map<(Size, Size), Size> }
+
+fn Nearby.of(verdicts: [Verdict], is_wanted: fn(Verdict) -> Bool) -> Nearby {
+  var positions = Map<(Size, Size), Size>()
+  for k, verdict in verdicts {
+    if is_wanted(verdict) { positions[(verdict.column, verdict.row)] = k }
+  }
+
+  Nearby { verdicts, positions }
+}
+
+// Those at this tile, and at the ones that touch it.
+fn Nearby.around(self, tile: Verdict) -> List<read Verdict> {
+  var found = List<read Verdict>()
+  for place in neighbors(tile.column, tile.row) + [(tile.column, tile.row)] {
+    if @positions.get(place) is some(k) { found.push(@verdicts[k]) }
+  }
+
+  found
+}
+
+// Has a tile's strength rise and fall as that of its peers does.
+fn steadied(verdict: Verdict, peers: [read Verdict]) -> Verdict {
+  if peers.is_empty() { return verdict }
+
+  pooled = List.filled_by(verdict.strengths.size, shot => peers.sum(peer => peer.strengths[shot]))
+  scale = verdict.strengths.sum() / pooled.sum()
+  strengths = pooled.map(strength => scale * strength)
+  best = strengths.find_max_by(strength => strength) else panic("there's at least one shot")
+  Verdict { ..verdict, best, strengths }
 }
 
 // How crisp the stack's sharp parts are. A soft background can outnumber their tiles, but it's at
@@ -119,7 +162,8 @@ fn first_verdict(tile: Tile, lit: [Lighting]) -> Verdict? {
 
   // Noise and detail are independent, so it's their squares that add.
   crispness = (fine * fine - noise * noise).sqrt() / coarse
-  Verdict { column: tile.column, row: tile.row, best, strengths, crispness }
+  is_skewed = tile.burns and lit.any(shot => shot.outshines(lit[best]))
+  Verdict { column: tile.column, row: tile.row, best, strengths, crispness, is_skewed }
 }
 
 // Whether focus gives the tile clearly more detail in this shot than in some other. If it burns, a
