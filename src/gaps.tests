@@ -523,3 +523,14 @@ test "a backdrop raises no gap in any format, even if only its green burns out" 
 
   expect slots_in(converted) == some([])
 }
+
+test "noise neither hides a flat card's gap nor moves it" {
+  (noise, stack, slot) = each(
+    (4.0, "0 2 4 6 8 9 10 22 23 24 26 28 30 32", 7),
+    (4.0, "0 2 4 6 8 25 26 28 30 32", 5),
+    (2.0, "0 2 4 6 8 10 12 21 23 25 27 29 32", 7),
+  )
+
+  camera = Camera { noise, seed: each(1..=3) }
+  expect slots_in(camera.shoot(three_cards, takes(stack))) == some([slot])
+}

@@ -1154,3 +1154,12 @@ test "an uneven flash doesn't move a gap, in either focus order" with scenarios 
         + "  About 50% of the picture is soft, within x 64-191, y 0-63.\n"
   })
 }
+
+// n1.pgm to n9.pgm are a complete stack, with noise of 4 levels.
+const noisy_shots = embed "../test/noisy/"
+
+test "noise raises no warning" with scenarios {
+  with_files(noisy_shots, () => {
+    expect results_of(List.filled_by(9, k => "n{k + 1}.pgm")).advice == "No gap found.\n"
+  })
+}
