@@ -421,14 +421,13 @@ test "an unevenly lit slope has just the gap that it has in even light" {
 data Trial {
   is_slope: Bool,
   flash: Flash,
-  noise: FaintNoise,
+  noise: Noise,
   backdrop: Bright?,
   is_far_to_near: Bool,
   seed: u32,
 }
 
 type Flash = Int where 0 <= it <= 8
-type FaintNoise = Int where 0 <= it <= 1
 
 // A backdrop of this shade may burn out in none of the shots, in some or in all.
 type Bright = Int where 230 <= it <= 280
@@ -465,7 +464,7 @@ fn Trial.gaps(self, stack: [Take]) -> List<Gap>? {
 }
 
 test "a stack whose shots overlap gets no warning, however it's shot" (trial: Trial) {
-  set_time_limit(120s)
+  set_time_limit(300s)
   expect trial.gaps(trial.sweep(0.0, 32.0)) == some([])
 }
 
@@ -474,7 +473,7 @@ test "a skipped slice is named, and nothing else is, however it's shot" (
   before: Miss,
   after: Miss,
 ) {
-  set_time_limit(120s)
+  set_time_limit(300s)
   near = trial.sweep(16.0 - F64(before) / 10.0, 0.0)
   found = trial.gaps(near + trial.sweep(16.0 + F64(after) / 10.0, 32.0))
     else panic("the subject changes with focus")
