@@ -46,7 +46,7 @@ pub fn find(judged: [Verdict], shot_count: Size) -> List<Gap>? {
   soft_bests = Map.of(soft, verdict => ((verdict.column, verdict.row), verdict.best))
   slots = List.filled_by(shot_count + 1, slot => examine(slot, judged, soft_bests))
   in_patches = soft.filter(verdict => soft_neighbors(verdict, soft_bests).size >= min_tiles - 1)
-  placed = in_patches.filter_map(verdict => place(verdict, slots))
+  placed = with_majority(in_patches.filter_map(verdict => place(verdict, slots)))
   var gaps = List<Gap>()
   for slot in 0..=shot_count {
     members = placed.filter(member => member.slot == slot)
@@ -76,16 +76,17 @@ fn Sides.add(edit self, verdict: Verdict, slot: Size) {
 }
 
 fn Sides.fewer(self) -> Int { min(@before, @after) }
+fn Sides.total(self) -> Int { @before + @after }
 
 fn examine(slot: Size, judged: [Verdict], soft_bests: Map<(Size, Size), Size>) -> Slot {
   var crisp = 0, are_close = false, soft = Sides {}, soft_midway = Sides {}
   for verdict in judged {
     other = shot_across(verdict, slot) else continue
     is_midway = verdict.share(other) >= midway_share
-    if not verdict.is_soft {
+    if verdict.is_crisp {
       crisp += Int(is_midway)
       if verdict.share(other) >= close_share { are_close = true }
-    } else if is_midway or soft_neighbors(verdict, soft_bests).has(other) {
+    } else if verdict.is_soft and (is_midway or soft_neighbors(verdict, soft_bests).has(other)) {
       soft.add(verdict, slot)
       if is_midway { soft_midway.add(verdict, slot) }
     }
@@ -95,13 +96,15 @@ fn examine(slot: Size, judged: [Verdict], soft_bests: Map<(Size, Size), Size>) -
   // strays, it favors the same one, unless they're so close that noise or light can tip it.
   favors_both = soft.fewer() > 0 and not has_only_strays(slot, judged)
   is_wide = are_far_apart(slot, judged)
-  if favors_both and is_wide and 3 * (soft.before + soft.after) >= crisp {
+  if favors_both and is_wide and 3 * soft.total() >= crisp {
     // Tiles also touch where a subject's outline crosses its background, and those may be on the
     // outer sides of the two shots.
     return if are_close and soft_midway.fewer() < min_tiles { :doubtful } else { :open }
   }
 
-  if crisp >= min_tiles { :covered } else if is_wide { :wide } else { :unknown }
+  // In a large soft area, noise makes a few tiles look crisp.
+  if crisp >= min_tiles and crisp > soft_midway.total() { return :covered }
+  if is_wide { :wide } else { :unknown }
 }
 
 // Any tile can show this, wherever its own focus is.
@@ -109,7 +112,8 @@ fn are_far_apart(slot: Size, judged: [Verdict]) -> Bool {
   if slot == 0 or slot == judged[0].strengths.size { return false }
   judged.count(verdict => {
     (before, after) = (verdict.strengths[slot - 1], verdict.strengths[slot])
-    0.0 < min(before, after) < apart_share * max(before, after)
+    weaker = min(before, after)
+    weaker > 0.0 and weaker + 2.0 * verdict.swing() < apart_share * max(before, after)
   }) >= min_tiles
 }
 
@@ -157,6 +161,22 @@ fn likelihood(verdict: Verdict, slot: Size, slots: [Slot]) -> (Int, Bool, F64) {
   // With only two shots, a tile that's midway doesn't change with focus, so none is ever seen.
   is_between = closeness >= tied_share or verdict.strengths.size == 2
   (if is_between { 2 } else { 0 }, slots[slot] is not :unknown, closeness)
+}
+
+// Chance can split the guesses that have the same best shot between its two sides, so that they
+// look like two gaps, or are too few for one. So a small minority goes with the rest.
+fn with_majority(take placed: List<Placed>) -> List<Placed> {
+  var counts = Map<(Size, Size), Int>()
+  for member in placed { counts.increment((member.verdict.best, member.slot)) }
+  for edit member in placed {
+    best = member.verdict.best
+    other = if member.slot == best { best + 1 } else { best }
+    (here, there) = (counts.get((best, member.slot)) else 0, counts.get((best, other)) else 0)
+    is_outvoted = (here, member.slot) < (there, other) and (here < min_tiles or 4 * here <= there)
+    if is_outvoted and not member.is_sure { member.slot = other }
+  }
+
+  placed
 }
 
 fn gap_of(slot: Size, members: [Placed]) -> Gap {

@@ -22,7 +22,7 @@ pub fn focuses(judged: [Verdict], brightness: [F64]) -> List<Focus> {
   var found: List<Focus> = [Focus { first: 0, chosen: 0 }]
   for shot in 1..brightness.size {
     edit latest = found[found.size - 1]
-    if not is_repeat(judged, latest.first, shot, brightness[shot] / brightness[latest.first]) {
+    if not is_repeat(judged, latest.first, shot) {
       found.push(Focus { first: shot, chosen: shot })
     } else if brightness[shot] > clearly_brighter * brightness[latest.chosen] {
       latest.chosen = shot
@@ -33,19 +33,19 @@ pub fn focuses(judged: [Verdict], brightness: [F64]) -> List<Focus> {
 }
 
 // It takes crisp tiles to show this, since a soft one is also alike in two shots on either side of
-// it. `gain` is the later shot's brightness as a share of the earlier one's.
-fn is_repeat(judged: [Verdict], earlier: Size, later: Size, gain: F64) -> Bool {
+// it.
+fn is_repeat(judged: [Verdict], earlier: Size, later: Size) -> Bool {
   if judged.all(tile => tile.strengths[earlier] == tile.strengths[later]) { return true }
 
   var crisp = Agreement {}, soft = Agreement {}
   for tile in judged {
     if max(tile.share(earlier), tile.share(later)) < telling_share { continue }
+    if not (tile.is_soft or tile.is_crisp) { continue }
 
-    // Allowing for the brightness evens out the detail, but makes a dim shot's noise stronger.
-    ratio = tile.strengths[earlier] / tile.strengths[later]
+    (one, other) = (tile.strengths[earlier], tile.strengths[later])
     edit agreement = if tile.is_soft { soft } else { crisp }
     agreement.tiles += 1
-    agreement.alike += Int(min(gain, 1.0) * same_share <= ratio <= max(gain, 1.0) / same_share)
+    agreement.alike += Int(min(one, other) + tile.swing() >= same_share * max(one, other))
   }
 
   crisp.tiles >= min_tiles and crisp.is_broad() and soft.is_broad()

@@ -4,7 +4,7 @@
 // judged by its crispness, which is its fine detail as a share of its coarse detail.
 
 import parallel
-import ./lighting { Lighting }
+import ./lighting { Lighting, median }
 import ./tiles { Reading, Tile }
 
 // A tile is soft if it has less than this share of the crispness of the stack's sharp tiles.
@@ -21,17 +21,42 @@ const halo_share = 0.4
 // It takes this many tiles to show anything, since one or two may just be odd.
 pub const min_tiles = 3
 
-// `strengths` has the tile's detail in each shot, at both scales together. It's 0 in a shot that
-// has no reading. If it `is_skewed`, a brighter shot may only be weaker than the best by burning.
+// A tile is only known to be crisp if it's this far above the limit for a soft one.
+const crisp_margin = 1.15
+
+// Noise can change a tile's strength, or the square of its fine detail, by about this share of its
+// own fine detail, or of the square of that.
+const noise_swing = 0.1
+
+// In the shots that have at most this much of the least fine detail, that's all taken to be noise.
+const noise_spread = 1.15
+
+// `strengths` has the tile's detail in each shot, at both scales together, less the noise. It's 0
+// in a shot that has no reading. `noise` and `coarse` are the best shot's. If it `is_skewed`, a
+// brighter shot may only be weaker than the best by burning. A tile can be neither soft nor crisp.
 pub data Verdict {
   column: Size,
   row: Size,
   best: Size,
   strengths: List<F64>,
   crispness: F64,
+  noise: F64,
+  coarse: F64,
   is_skewed: Bool = false,
   is_soft: Bool = false,
+  is_crisp: Bool = false,
 }
+
+// How much noise can change a strength by.
+pub fn Verdict.swing(self) -> F64 { noise_swing * @noise }
+
+// What the crispness would be if the noise had swung this many times its usual amount.
+fn Verdict.crispness_after(self, swings: F64) -> F64 {
+  max(@crispness.powi(2) + swings * noise_swing * (@noise / @coarse).powi(2), 0.0).sqrt()
+}
+
+// Going by its neighbors leaves a third of the doubt.
+fn Verdict.least_crispness(self) -> F64 { @crispness_after(-1.0 / 3.0) }
 
 // The tile's detail in a shot, as a share of that in its best.
 pub fn Verdict.share(self, shot: Size) -> F64 { @strengths[shot] / @strengths[@best] }
@@ -64,19 +89,57 @@ pub fn judge(take findings: List<Finding>) -> List<Verdict> {
   }
 
   if verdicts.is_empty() { return [] }
+  pool_crispness(edit verdicts)
   sharp = sharp_crispness(verdicts)
   limit = edge_crispness.clamp(very_soft_share * sharp, soft_share * sharp)
-  for edit verdict in verdicts { verdict.is_soft = verdict.crispness < limit }
+  for edit verdict in verdicts {
+    verdict.is_soft = verdict.crispness < limit
+    verdict.is_crisp = verdict.least_crispness() >= crisp_margin * limit
+  }
 
-  soft = Nearby.of(verdicts, verdict => verdict.is_soft and not verdict.is_skewed)
-  parallel.filled_by(verdicts.size, k => {
-    verdict = verdicts[k]
-    if verdict.is_soft and verdict.is_skewed {
-      steadied(verdict, soft.around(verdict))
-    } else {
-      verdict
-    }
+  pool_strengths(edit verdicts)
+  verdicts
+}
+
+// As far as noise leaves it in doubt, a tile is as crisp as most of those around it.
+fn pool_crispness(edit verdicts: [Verdict]) {
+  nearby = Nearby.of(verdicts, _ => true)
+  pooled = parallel.map(verdicts, verdict => {
+    median(nearby.around(verdict).map(peer => peer.crispness))
+      .clamp(verdict.crispness_after(-1.0), verdict.crispness_after(1.0))
   })
+
+  for k, edit verdict in verdicts { verdict.crispness = pooled[k] }
+}
+
+// A soft tile changes little from shot to shot. So as far as noise or burning leaves it in doubt,
+// its strength rises and falls as that of the soft tiles around it does.
+fn pool_strengths(edit verdicts: [Verdict]) {
+  soft = Nearby.of(verdicts, verdict => verdict.is_soft and not verdict.is_skewed)
+  pooled = parallel.map(verdicts, verdict => {
+    if verdict.is_soft { strengths_among(verdict, soft.around(verdict)) } else { none }
+  })
+
+  for k, found in take pooled {
+    strengths = found else continue
+    verdicts[k].best = strongest_shot(strengths)
+    verdicts[k].strengths = strengths
+  }
+}
+
+fn strengths_among(verdict: Verdict, peers: [read Verdict]) -> List<F64>? {
+  if peers.is_empty() { return none }
+
+  totals = List.filled_by(verdict.strengths.size, shot => peers.sum(peer => peer.strengths[shot]))
+  scale = verdict.strengths.sum() / totals.sum()
+  doubt = if verdict.is_skewed { F64.infinity() } else { verdict.swing() }
+  List.filled_by(totals.size, shot => {
+    (scale * totals[shot]).clamp(verdict.strengths[shot] - doubt, verdict.strengths[shot] + doubt)
+  })
+}
+
+fn strongest_shot(strengths: [F64]) -> Size {
+  strengths.find_max_by(strength => strength) else panic("there's at least one shot")
 }
 
 // Finds some of the verdicts by their position.
@@ -101,22 +164,11 @@ fn Nearby.around(self, tile: Verdict) -> List<read Verdict> {
   found
 }
 
-// Has a tile's strength rise and fall as that of its peers does.
-fn steadied(verdict: Verdict, peers: [read Verdict]) -> Verdict {
-  if peers.is_empty() { return verdict }
-
-  pooled = List.filled_by(verdict.strengths.size, shot => peers.sum(peer => peer.strengths[shot]))
-  scale = verdict.strengths.sum() / pooled.sum()
-  strengths = pooled.map(strength => scale * strength)
-  best = strengths.find_max_by(strength => strength) else panic("there's at least one shot")
-  Verdict { ..verdict, best, strengths }
-}
-
 // How crisp the stack's sharp parts are. A soft background can outnumber their tiles, but it's at
 // its best in only a shot or two. So the tiles are also ranked shot by shot.
 fn sharp_crispness(verdicts: [Verdict]) -> F64 {
   by_shot = verdicts.group_by(verdict => verdict.best).map((_, tiles) => among_crispest(tiles))
-  max(among_crispest(verdicts), by_shot.sorted_by(crispness => crispness)[by_shot.size / 2])
+  max(among_crispest(verdicts), median(by_shot))
 }
 
 // This still finds a sharp tile if most of them are soft.
@@ -142,10 +194,32 @@ pub fn neighbors(column: Size, row: Size) -> List<(Size, Size)> {
 
 fn strength_of(reading: Reading) -> F64 { reading.fine + reading.coarse }
 
+// The square root of a small difference would swing wildly, so fine noise is just taken off.
+fn less_noise(reading: Reading, noise: F64) -> F64 {
+  max(reading.fine - noise, 0.0) + max(reading.coarse.powi(2) - (noise / 4.0).powi(2), 0.0).sqrt()
+}
+
+// What's left in the most blurred shots is taken to be noise. The very least would be too little,
+// so this is their mean. It's none if the tile has no reading.
+fn noise_floor(tile: Tile, lit: [Lighting]) -> F64? {
+  var levels = List<F64>()
+  for shot, reading in tile.readings {
+    if reading is some(detail) { levels.push(detail.fine / lit[shot].noise) }
+  }
+
+  lowest = try levels.min_by(level => level)
+  blurred = levels.filter(level => level <= noise_spread * lowest)
+  blurred.sum() / F64(blurred.size)
+}
+
 // Returns none for a tile that doesn't change with focus, or that holds nothing but noise.
 fn first_verdict(tile: Tile, lit: [Lighting]) -> Verdict? {
-  strengths = tile.readings.map(reading => reading.map(strength_of) else 0.0)
-  best = try strengths.find_max_by(strength => strength)
+  floor = try noise_floor(tile, lit)
+  strengths = List.filled_by(lit.size, shot => {
+    tile.readings[shot].map(reading => less_noise(reading, floor * lit[shot].noise)) else 0.0
+  })
+
+  best = strongest_shot(strengths)
 
   // If a shot beside the best is empty here, that may be the one in which the tile is in focus.
   (first, end) = (max(best - 1, 0), min(best + 2, strengths.size))
@@ -154,16 +228,25 @@ fn first_verdict(tile: Tile, lit: [Lighting]) -> Verdict? {
   // A tile that burns can't show a change in its best shot if that's the dimmest.
   if not [best, first, end - 1].any(shot => stands_out(tile, shot, lit)) { return none }
 
-  // What's left in the most blurred shot is taken to be noise. But burning wipes out the noise too,
-  // so then there has to be detail even if all that's fine is noise.
-  noise = tile.least_fine()
+  // Burning wipes out the noise too, so then there has to be detail even if all that's fine is
+  // noise.
+  noise = floor * lit[best].noise
   Reading { fine, coarse } = try tile.readings[best]
   if not tiles.is_detail(coarse, if tile.burns { fine } else { noise }) { return none }
 
   // Noise and detail are independent, so it's their squares that add.
-  crispness = (fine * fine - noise * noise).sqrt() / coarse
+  crispness = max(fine * fine - noise * noise, 0.0).sqrt() / coarse
   is_skewed = tile.burns and lit.any(shot => shot.outshines(lit[best]))
-  Verdict { column: tile.column, row: tile.row, best, strengths, crispness, is_skewed }
+  Verdict {
+    column: tile.column,
+    row: tile.row,
+    best,
+    strengths,
+    crispness,
+    noise,
+    coarse,
+    is_skewed,
+  }
 }
 
 // Whether focus gives the tile clearly more detail in this shot than in some other. If it burns, a

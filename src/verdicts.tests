@@ -16,8 +16,19 @@ fn soft_columns(tiles: [Tile]) -> List<Size> {
 }
 
 test "crispness is the fine detail, less the noise, as a share of the coarse" {
-  expect judged([tile(0, 200.0, 320.0)])
-    == [Verdict { column: 0, row: 0, best: 1, strengths: [150.0, 520.0], crispness: 0.5 }]
+  [verdict] = judged([tile(0, 200.0, 320.0)]) else panic("it changes with focus")
+  expect (verdict.best, verdict.crispness, verdict.is_soft) == (1, 0.5, false)
+}
+
+test "a strength is the detail at both scales, less the noise" {
+  expect judged([tile(0, 200.0, 78.0)]).map(verdict => verdict.strengths) == [[0.0, 80.0 + 72.0]]
+}
+
+test "a tile goes by its neighbors, but only as far as noise leaves it in doubt" {
+  sharp = [tile(4, 1400.0, 2000.0), tile(6, 1400.0, 2000.0)]
+  (left, right) = (tile(0, 120.0, 280.0), tile(2, 120.0, 280.0))
+  expect soft_columns([left, tile(1, 140.0, 280.0), right] + sharp) == [0, 1, 2]
+  expect soft_columns([left, tile(1, 200.0, 280.0), right] + sharp) == [0, 2]
 }
 
 test "a blurred tile is soft, but a faint one or a clean edge isn't" {
