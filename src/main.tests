@@ -1163,3 +1163,24 @@ test "noise raises no warning" with scenarios {
     expect results_of(List.filled_by(9, k => "n{k + 1}.pgm")).advice == "No gap found.\n"
   })
 }
+
+// A flat subject that's in focus in c16.pgm. dim.pgm is a failed try at that.
+const coin_shots = embed "../test/coin/"
+
+const nothing_sharp =
+  "Can't check for gaps: nothing is sharp in any shot. Check that the shots reach the subject.\n"
+
+test "a subject that no shot reaches isn't called complete" with scenarios {
+  with_files(coin_shots, () => {
+    (shots, advice) = each(
+      ("c00 c04 c08 c24 c28 c32", nothing_sharp),
+      ("c00 c04 c08", nothing_sharp),
+      ("c00 c04 c08 dim c24 c28 c32", nothing_sharp + dark_line(4, "dim.pgm") + hint),
+      ("c00 c04 c08 c12 c16 c20 c24 c28 c32", "No gap found.\n"),
+    )
+
+    names = shots.words().map(name => "{name}.pgm").join(" ")
+    expect run_command("--out coin {names}") == CommandResult { stdout: "{advice}" }
+    expect saved("coin/advice.txt") == advice.bytes
+  })
+}

@@ -1,0 +1,4 @@
+P5
+128 64
+255
+LKLKLLLLLLLMLLKKKJIIIIIHJIKKKLKLMMNNONOOPPPPPONMLKKIIIIIJJJKKKLMLMNNOQRSUVWXXYYYYXYWWVUSSRPPONMMMMMLLLKLLLLKLLLLLKKKKKKLKLLLLKLLLLLLLKKKKKKJJKKJKJJJJJKJKKLLLMMMNNMMMMNNOOPOONMMLJJIHHIIJJJKKLLLMMNNOQRSUVWXXYXXYYXWWVUTSQPNNMLMLKKKKKLKKKLLLKLKKKKJJJKKKKKLKLLLLLKKKKJJJJIIIIJJJJJKKKKLLLMMNNNONMMMMMMNNNNNONMLKKJIIHIIIJJKKKKLMMNOOPRSTUWWXXXXXXWWVUUSQPONMLKKLKKKKKKKKKLKKLLLKKJJIJJJJKKKLLLLLLLKKJJIIIHHHHHIIJJKKKLLMNNOOOOONMMLLLLLMMNMNMLLJJIHGHHIIIJKKLLLLLNNOPQSTUUVWWXXWXWVUUSRPONMLKKJJJKKLKKLKKLLLLKLKKJJJJJJJKKLKLLLKKKKKJIHHGHGHGGHIJJJKKMMMNOOPOONMMLLKKKKLLMMLLKKJIHHHGGHIIJJKKLLLMMMNPPSSTUVVVVVVVUUTRSQONMLJJIJJJJKKKKKKKKLLKLKKJJJJIJJJKKKLLKKKKKKJIIHGGGFFGGHIIJKKLMMNOOOOONNMLKKJJJKKKLLLLKJIHGGGGGHIIJKJLKLLMMNNOQQRTTUUUUUUTTSRRQONMKJJIIJIJJJKKKLKKKLLLLLKLJKKJJKJKKLKLLLKLKKJIHHFGGFFFGHIIJJKLLLNNNOOOMMLKJIIHIIJJKKKJJIHGGGGFGHHIJJKLLLLMMNNOPQRRSSSTSSRSQRPPOMLKJIIHHIIIKKKLLLLLLMLLMMLLKLLKLKLLLLLLLLLLKJJJIHGGFFFFGGHIJJJKLLMMNNNNMMKKIHGGHGIJKJJJJIHGFEFFGGHIJJKKLKLMMMNOOPPQRRQQQQPQOONNLLKJHHGGHHIJKKLMLLLKLLLMLMMMMMLMMLMLLLLLLLLLKKJJIIHHGFGGGHHIIJJJLLLMMMMMLKJIHGGGGHHIJJJIHHGFFEEEFGHHIJJKLLKLLMMNNOPPPPPPOONNMMLLKJIHGGGGGHIJJKLLMLLMLLMMMNNNNNMNNMMMMLLLLLLLKKKKJIIHGGHGHHHHIIJKJKJKKLLKKJIHGGFFGGHHIIIIIHGFEEEEFGGHIJKKLLLLMLMNNNNNOONNNMLLKKJIIHHGFFFFFGIJKLMLMMLLLMMMNOOOPPPONONNMMLLMLLKKLKKJJIHHHHHHHHIIIIIJJKJJJJJIHHGFFFFFGGHIIIIHGGFEEEEEGGHIJJKKKLLLLMMNMMNNMMMLKJJIHHHGGFFFFFFGHIJKMMMMMLLMMMNOPPPPQQPQPONNMMLLLLLLLKKKJIIIHIHIIIHIIIIIIIIIIHHGGGFEEFEFGGGHIIIHGFFEEEEEFFHHJKLKKLMKLMMMMNMLLLKJJIHHHGGFFFEEEFFGHIJKLMMMMLLLMMNOOPQRRRQQQPONMMMLMLLKKKKKKKJIJJIJIIIIIIHHHHGHHGGFGFFEEEFFGGHHHIHHGFEEDEEEFGHIIJKLLLLLLMLLLLLLLKJIHHGFFEFEEEEFEFGGHIJKLLMMMLLMMNNPPQSRRRRRQQPONMLMMLLLLLLLLLKKJJKJJJJIJJIHHHGFFFEFEEEEEEFFGHHHHIHHGGEEEEEEFGHIJJKKLLLLLLMMLMLKKJJIIHGFEEEEEEEEEFGHGIJKLLLMLLLLMNNPPQSSTSSRRQPONNMLLLLLLLLMLLLLLKKLKKJJJIIHFGFFEEEEDFEEEFGGGGHIIHHGGGFFEDEEFGHIJJKKLLLLLLLLMLLLKKJIIHGEFEEDEEEFFFGGHIIJKKLLKKLLMMOPQQSTTTSRRQPNNMMMLLLMLLMLMMMMMLLLKLKJJIIHFFEEDDDCDEEFFFGGHIHHHHHGGGFFEEEFGHHIJJKLLLLMMLLMMMMLKLKIIGGFFFFEEEFFFGGGHIIIJJKJJKKKLNNOPRRTTTSRRPPONNMMLLLLLMMMMMNNMMMMMLLKKJJHGFEDDDCDDEEFGHHHHIIIIHHGGGFFEFFGGHHIIJKLLLLMLLMMMMMMMKKIIHGGFFFFEFFFGFGGGHIIHIIIJJJKLLNOPQSSTSSRQQONNNMMLLLLLMMMNNNNONNMMMMKKJJHGEECCCCDDEFGHHHIIIIIHHHGGFFFGFFGGIIIJKKKLLLLLMMMMNMMMLLKJIHGFFFFGFGFGGHGGGGHFHHHIIJKKMNOPPRSTSSRQPONNMMLLLMMMMMNOOOONNNNMMLLKKIHHFEDCCDDEEFGHIJJJIIIIHHHHGFGFGFGHHIIJJKKLLLLLMMMMNNNMMLKJJHHGGGGGGGGGGGFGGFFFFGHHHIJKLNOPRRSRSRRQPONMMMMLLLMMMNNOOOOONOMMMMLKKIIGFEDCCDEEFGHJJKJJJJIIHHGHGGGGGGGGHIIJKKKLLLLLMMNNNMNNMMLKJIIHHHGGGGGGGGFFFEEFFFGHHIKKLNOPQRRRRRQPPONNMMLMLLMMNNOOPOOONNNNLMLKJJIGFEEEEEFFHHJJKLLKKJJIIHHHGGFFGGGHHIIJJKLLLLLLMMMNNNNNNMLKJJIIHHGGHGHGGGFFEEEEEFFGHIJKLNNPQRRRRRRQOONNMMLLLLLMNNNNOOOONNMMLLLKJJIHGFEEEFGHHJKLLMLLLKJIIIHGGGFGGGGGHIJJKKLLLMLMMMMMMMMMMLLKKKJIIHHHHGGGGFFFEEEDEFFGHIKLLMOPQRRRRRQQPONNMMMMLLLMMNNNOOOONNMLLKKJJIIHGGGFFGHIJKLMMNMMMKJJHHHHGGGFGGGGHIJJJKKKLLLLMMLLMMMLLLLKKKJJIIIHHGHGFGFFEDDFEEGHIIJLMNOPQRSSSRRQQPNNNLMLMLMMMMNNNNNMNLLKKJJIIIIHGGGGGIIJKLMNNONNMKKKIIHHGHFFGGGGGIIJKKLLKLLLLLMLLLLLLKKLKKJKJIIHHGGGFFFEDDEEFFGIJJLLMNPQRRSTTSRQQOONMMMLLLMMMMNNMNNMLLKJJIIHIHHHHHHHIIJKLNNOPOONNLKJIIHGGGGFGFFGHIJKKKLLLLLLKLLKLKKKKKKLKKKKJIIIHGHGFFEEEEEEFGHHJKKMNOOQRSTTTTRRQPONMMLLLLLLMMMMMMMLLKJIIHGHHGGGHHHHIJKLNOOPQPPONMKJIIHHGGFFFFGGHIJJKKLLLLLLKKKKKJKJJJKKKKLKJJJIIHHGGFFFFFFFGGHHKKLMNOPQSSTTTTSRQQONMMLLMLMLLLMLMLLKJJJIHGGGGFFGGHHIIJLLNOPQQQPONMLJIHGGGFGFFGGGHIJJKKKKLLLKKKKJJJJIJJJKKLKKKKKJIIHHGGFFFFFFFHHIJKLMNOQRSTUUUUTRQPOONMMLLLLMLLLLLLKKJIIHGFFEFFFFFGGIIKKMOOQQQQQONMLJIIHHGGGFFGGHHIJJKKLKLKKKKJJIIIIIIJJKLLLMLKKKJIHHHGGGFGFGGGHIKKLNNPQRSTUUUUSSQQOONMMLLLLLLLLLKKKJJIHGGFEEEEEFFFGGIJKLNPPQRQPOMMKJIHHGGFGGGGGHIIIJJKKLLLLKKKJIIIHIIIJKLLMMMLLKJJIIHGGGGGGGGHHIJKLMNOQQSTUUUUTSRQPOMMLLLLLLLLLLLKKJIHGGFEEDDDDEEEFGHJJLNOPQQQPPNMKJIHGGGGGGGHIHIJJJKKKLLLLKKJJIHHHHIIJKLMNNMMLLKJIIHHHGGGGGGHHIJJLMNOPRSSTUTTTRRPOONMMMLLLLLKKLLKJJIHHGFEDDDCCDDDEFGHJKMOOPPPOONMKIIHGGGGGGHHIIIJJJKKKLLKKKKJIJHHGHHIJKLNNNONNMLKJJIHHGGGGGGGHIIJKLMNOQRSSTUTSRQPONMMMLLLLKLLLKKKJJJIHGFFEDCCBCDDDEFHIKMNOOOOONMLJIIHGGGGGHGHIIIJKKLLKLLLKKJIIHHHGHHIJKLMNOOONMMKKJIHHHGGGGGHHHIIJKMNOPQRSTTSRRQPONMMMLLLLLLKLKKKJJJIHGFEDDCCCCBCDDFFHIKLNNNONNLKJIHHGGHHHHIIIJIKKKKKLLLKKKJIIHHGGGHIIKLMNOOONNMKKJIIHHGGGGHGHHHIJJKMNOPQRSSRRRPOOMMMLLLLLLLLLLKKJKIIHGFFECCCCCCCDDEFHIJLLMNNMLKKIIHHGHGHIHIIIJKJKKKLKLKKKKJJIHHGGFGHIJLMNOOOONMKKJIIHHHHHHGHGHGHIIJLMOOQRRRRQPPOOMMMMMLLLLLLKKKKKKIIIGGFEDDCCCBBBCDEGHIJKLMLLKKIIHGGGGHHIIIJJJKKLKLLKKKLKKKJIHGGGFFGIKLMNOOONMMKKJJIHHHHHHGGGHHHHIIJKMNOPQQQQOOONMMMMLLLLLLLKKKJKKKIIHGFEEDCCBCCCCDEFGHIJKLKKKJIHHGGGGGHIIJJKKKLLLLLLLLKKKJJIHHGFFFGHJKLMNNNONLKKJIIHHHIHHHGGGGGGHHIJLMNOOOPPONNMLMLMLLLLLLLKKJKKKKIIIHHFFEDDCCCBCDEFGHIJKKKJJIHHGGGGGHIIIJKKLKLLLLLLLLLKKKJIHGFFFFGIIJLMMNONMMLJJIIHHHHGHHGHFFFFFHGHJKLMNNONOMMNLLLKLLLLLLKKKJKKJJJIHGHGFFEDDCBCCCEFFHIIJJJIIHHGFFGGGHHJJKKLLLLLMLLLLLKKKKJJIGGFEFGHIKKLMMNNLLKJIIHHHHHHGHGGFEEEEFGGIJKLMMMMMMNLMLLLLLLLLLKKKKKKKKJIJIHHGGFEDCDCDCDEFGHIIIIIHHGFFFFFGIIJKLMMMMMMMMLLLLLLKKJIHHGFFFFGHJKKLLMMKKKJIHHHHHHHGHFFFEEDDDFGHIJKKLLLLMLLLLMLLLLLLKKKKKKJJJJJJJIHHGFEDDDCCDEEFGHHIIIIHGFFFFFGHIIKLLLNNNNMLLMLLLLLKJJIIHGGFFFGHIJKLLLLKKJIIHIHHGHHGFFEEDDCCDEFFGIJJKLLLMLLLLLLLLLLLLKKKKJJJKJKKJJIIHHFEEDDDDDEFGHHHIHHGGFFFFFFIIJLLMNNNNNMMMLMMLLLKKJJIHGGGGGGHIIJKLKKJJIIIHHGHHGGFFEEDDCCCCDEFFHHIKKLLKLLLLLLKMLLLLKKKKJJJJJKJKJJIHHGFFEEDEEEFGGHHIHGHFFFFFFGHJKLMNOOOONNNMMLLLLLLKKJIIHHGGGGHIJJJKKJJIIIIHHHGGGFFEDDCCBBBCCDDEFHIIJKKKKLLLLLLLLLLLKKLKKKKJKKKLKKJJIHGGFEEEEFFGHHIGHGGFFFFFGHIKLMNOOOOONNMMMLMKLLKKKJJIIHGHHHHIJJJJJJJIIIIHHHGGGFEEDDCCBBBBBCDEFGHIIJKKLLLLLLLLLLKLKKKKKKKLLLLLMLKKJIHGGFFFFFGGHHHHHGGGFFFFGHJKLNOPPPPONNNNLLLLLLLKKKJIIHHHIIIIIJJJJJJJJJIHIHHGGFFEDDCBBBBBBCCDEGGHIJJKKLLLLLLKMLKLKLLLLLLLMMMMNMMLKJIIGGFGGGGGHHHHHGGFFFFGHHJKMNOPPPPPOONMMLLLLLKKKKJJJIJJIJIJKJJJKKJJJJIIIHGHGFFEDDCCCBBBACCDEFGHIIJJKKKLKKKLLLLLLLLLMMMNNNNNNNNMMLJJIHGHGGGHHHIIIHGGGGGHIJKLMNOPQPPOOONMMLMLLLKLLKJKJJIJIJJJKKLKKKKKKJJJJIIHGGFEEDDCCCCBBCDDDEFHIIIJKKKLLLLLLLLLMLMMNMOOOOOOOPONMMLKIIHHHHHIIIIIIHHHGHGIIJKLNOPPPQPPONNMMMLLLLLKKKJKJJJJJKKLLLLLLLKLLKLKJJIHHGGFEEDDDDCCCDDDEFFGHHIJJKKKLLLLLLLLMMNNNNOOPPPPQPPPOMLLJJIIIIIIIIIIIHIHHHIIJKLMNOPPQPQPOONMMLLLLLLKKKKKKKKKKLLMNMMMNMMMMLLLLKJIIHGFFGEEEEDCDDDEEFGGHIIJKKKLLKLLLLLMMMNOOOPPPQQQQQQPPNNMLJJIIIIIIIIIIIIIIIJJKLMNOPPQQQPPONNNMLLLLMLLKKKKKKLLLMMNNNNNNONNMNNMLLKJJHHGGGGGFFEEEEEEEFGGHHJJJKKKLLLLLMMMMNNOPPQQRSRRRRQPPONMLKJJJJJIJIJJIIJJJJKKLLLNOPPPQPPONONMMMLLLLLLLLLLLLLLMMMOOPPOOPPPOOONMMMKJJIIHHHGGGFFEFEFEFGGHIJJJKKKLKKMLLMLMNOPPQQQRRRRRRQQPONMLKKKJJJJJJJJJJKKKLKLLMMOOPPQPPPPNNMMMLLLLLLLLLLKLLMMONOPQPPQQQPPPPPOONMMKJJIIIHIHHHGGFFFFFGGIIJJKKKKLLLLLMMMNNOOPQQRRSRRRRQPPONMLLKJJKJJJJKKLLLLLLMMMNNOOOPQPPOONNMNMMLLLLLLLLLLLMNNOOPQRQQRQQQQQQPPONNMLKJKJJJJIIHHHGFGGGHHIJJJKKKKLLLLLMMMNNOPQQQQRSRRRQPPONMLLKKJJJIJJJKKLLMMNNNNNNNOOOPPPPOOONNMMLLLLLLLLLLMMNOOOPQRRSSRSRRRRRQQPPNMMLKLLKKJJJIIHHHHHHIIIJKKKKKKLLLLMLMNNOOPQQQRRRRQQPPNNMLKJJIJIJJJJKKKLMNNNNOOOOOOOPOOOOOONMMMMLLLLLMMMMMNNOPPPQRSSSSSSSSRRRQQPOONMMLLLLKLLKJIIIIIIHIJJKKKKLKLLLLLLLMNNNOPQQRRRQQQPNNMLKJJIIIIIJIJKLLLMNOOOOOPOPOOOOONNNNMMMMLLMLLLMMMMMNOOOPQRSSSTSTSSSSRSSRQQPOONNMMLMLLLLKJJIIJIJKKKLLLLLLMLLLMMLMNNNOPPPQQQQPONMLKJJIHHHHHIIJJKKLMMOOPPPPPPOONNNNNMNMMMLLMLMLLLLMMNNOOPPQRSRSTTTUTTSSSSRRRQQPPOONMNMMLMKKKJKJKKKLLLLMLMMMLLLLLLMMNNOOPQQQQQPONMLKJIHGGFGFGHIJJKKLNNOPPPQPPOOONNMMMLMMLLLMLLLLMLMMNNOOPQRRSTTUUUUUTTTSSSSRRQQPPPOOONNMMLLLKLKKLLLMMMMNNMMMLLLLLLMNMNOOPQRRRQPONLKJIGGFFFFEGGHIJKMMNOPPPQQQQPONNMMMLLLKLLKLLLLLLLMMNNPPQRSSTUUUVUUUTTTSSSSRRRRQQPPOONMMMMLLKLKLLMMNNNNNNMMLLLLLMMMMNNOPQQQRQQONMLJHGGEEEEEFFGHIJKMNOPPQPQQPPONNNMLLKKKKLKKLLLLLLLMNOOPPRSTUVUVVWVVVUTSSSSSRRRRQPPPONNNNMLLLLLLMMMNNNOONNNNMMMLLMMLMNMOPQQQQPPONLJIHGFEEDDEEFFHIJLMOOPQQQRQQPONNLLKKKJKKKKKKKLKLLLMMNOPRSUTVVVWWVVWVUUTTSRRRRRQQQQPOOONNMLMLLLMLMMMOOOONOMMMMLLLMMMMMNNPPPPPPONMLJIHGFEEEEEEGGHIKLMNOPQQQQQPPONNLLKKJJJJJJKKLLLMLMMNOPQRSUUWWXXWXWWVUUTTTRRRQQQQPPOONNNNMMMLLLLMMMNNOOONNNNMMMLLLMMMMNNOOOPPOONLLJIHGGFEEEFFGHIJKLNNOPQQQQQPPOONLKKKIJIJJJKKKKLLMMMNOPRSTUVWXXXXXXWWVVTTTSRQQPPPOOONNNNMMMLLLLMMMMNNNNONNNNMMLLLLLMLMMNNOOOOONMLKJIHGGGFGGGGHIIKLLNNOOPPQQPPPPNMLKKIJIIJJJJKKKLLLMMNOPQSTVWWWXYXYXWWWVUSSSRQQPOOONNNNMMMLMMLLLLLMLMMMMMNMMMMMLLLLLLLMMMMMNMMMLLKJJIHIHHHHHHIIKKLLMMNNOPPPPQPOONMLKJJIIIJJJKKKLLLLMMNOPRSTVWXYYYXYYYXWVUTSRQQOONNNMNMMLMLLLLLKLLLMLLLLLLLLMMLLLLL
