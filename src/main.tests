@@ -11,6 +11,7 @@ import ./png { Chunk, Photo }
 import ./pnm
 import ./rig
 import ./scenes
+import ./waves { Camera, Take }
 
 const layout = Layout { width: 40, height: 4, color: :rgb, depth: :bits8 }
 const profile = Chunk { name: "iCCP".bytes, body: "wide gamut".bytes }
@@ -1182,5 +1183,46 @@ test "a subject that no shot reaches isn't called complete" with scenarios {
     names = shots.words().map(name => "{name}.pgm").join(" ")
     expect run_command("--out coin {names}") == CommandResult { stdout: "{advice}" }
     expect saved("coin/advice.txt") == advice.bytes
+  })
+}
+
+// How far from a card a shot is focused, in tenths of a pixel of blur.
+type Distance = Int where 60 <= it <= 100
+type Grain = Int where 0 <= it <= 4
+
+// The flash varies by 8% either way.
+fn advice_on_cards(depths: List<F64>, focuses: [F64], noise: Grain, seed: u32) -> Text {
+  var rng = random.new(seed)
+  stack = focuses.map(focus => Take { focus, gain: 0.92 + 0.16 * rng.float() })
+  camera = Camera { noise: F64(noise), is_noise_lit: seed % 2 == 0, seed }
+  results_of(write_all("", camera.shoot(:cards(depths), stack))).advice
+}
+
+test "if no shot reaches a flat subject, I'm told where it is or that nothing is sharp" (
+  before: Distance,
+  after: Distance?,
+  noise: Grain,
+  seed: u32,
+) with scenarios {
+  set_time_limit(120s)
+  with_files([], () => {
+    var focuses = List.filled_by(4, k => -F64(before) / 10.0 - F64(6 - 2 * k))
+    if after is some(tenths) {
+      focuses += List.filled_by(3, k => F64(tenths) / 10.0 + F64(2 * k))
+    }
+
+    advice = advice_on_cards([0.0], focuses, noise, seed)
+    expect advice == nothing_sharp or (advice.starts_with("Gap:") and advice.contains("shot 4 (3)"))
+
+    focuses.insert(4, 0.0)
+    expect advice_on_cards([0.0], focuses, noise, seed) == "No gap found.\n"
+  })
+}
+
+test "if a small part is sharp, the gap is named however much is blurred" with scenarios {
+  with_files([], () => {
+    depths = List.filled_by(each(2, 7), k => if k == 0 { 0.0 } else { 16.0 })
+    advice = advice_on_cards(depths, [0.0, 4.0, 8.0, 24.0, 28.0], 2, 1)
+    expect advice.lines().filter(line => not line.starts_with(" ")) == [gap_line(3)]
   })
 }
