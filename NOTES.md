@@ -8,7 +8,7 @@ None.
 2. A confident choice is the sharpest shot that isn't empty at that pixel, and neither the vote nor `--backdrop` ever overrules it.
 3. A stack of identical shots returns that same picture, however dark, and even with empty pixels or 12-bit data.
 4. A join only mixes the shots that meet there, so it's never brighter or darker than all of them.
-5. If I skip a slice of the subject and it's plainly blurred, I'm told between which shots, and a stack whose shots overlap gets no warning. Both are also so with a flash that varies by 8% either way, or a backdrop that burns out.
+5. If I skip a slice of the subject and it's plainly blurred, I'm told between which shots, or that nothing is sharp. A stack whose shots overlap gets no warning. Both are also so with a flash that varies by 8% either way, or a backdrop that burns out.
 6. My shots are never overwritten, and a shot that's damaged, mismatched or has a transparent color (tRNS) is refused by name before anything is written, even if it's dark.
 7. Without `--keep-dark`, a shot whose flash failed never raises a warning, hides one, or changes the picture, so long as most shots are good. README.md says which shots are taken to have failed.
 8. An evenly lit stack has no shot left out, even if it's dim throughout, or shows a small bright subject on black. README.md gives the limit of that too.
@@ -52,5 +52,6 @@ None.
 - A shot can't be a pipe or a device, and one is refused without being opened.
 - A background that's still soft at an end of the stack counts as a gap there, even if it was meant to be soft. A few faint tiles of it that favor the next shot don't move that gap to between the two.
 - If the shots don't show which side of the best shot a gap is on, the advice says that it's a guess, and it may then be on the wrong side. With two shots, the guess is between them.
+- If no gap is found, but even the stack's sharpest parts are plainly blurred, the advice says that nothing is sharp, in place of `No gap found.` A gap that's found in such a stack is still named, as a guess.
 - If nothing changes with focus, or the picture is under 32 pixels either way, the advice says that it can't check, and not that there's no gap.
 - The folder is created if it's missing, and earlier results are replaced. Each file is saved whole or not at all, but a run that fails while saving may leave some old and some new.

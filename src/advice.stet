@@ -2,14 +2,18 @@
 // in the frame map.
 
 import printf
-import ./gaps { Area, Gap }
+import ./gaps { Area, Check, Gap }
 import ./picture { Layout }
 
 // `found` is none if nothing could be judged. `labels` has the `label` of each shot that the gaps
 // were found among.
-pub fn advise(found: List<Gap>?, labels: [Text], layout: Layout) -> Text {
-  gaps = found
+pub fn advise(found: Check?, labels: [Text], layout: Layout) -> Text {
+  Check { gaps, is_nothing_sharp } = found
     else return "Can't check for gaps: no part of the picture is clearly sharper in one shot than in another.\n"
+
+  if gaps.is_empty() and is_nothing_sharp {
+    return "Can't check for gaps: nothing is sharp in any shot. Check that the shots reach the subject.\n"
+  }
 
   if gaps.is_empty() { return "No gap found.\n" }
   gaps.map(gap => describe(gap, labels, layout)).join("")

@@ -15,7 +15,7 @@ test "each gap says where to focus and what's soft, and admits to a guess" {
     Gap { slot: 3, is_guess: true, soft_pixels: 3072, bounds },
   ]
 
-  expect advise(gaps, labels, layout).lines() == [
+  expect advise(Check { gaps }, labels, layout).lines() == [
     "Gap: take another shot focused between shot 1 (a.png) and shot 2 (b.png).",
     "  About 12% of the picture is soft, within x 32-95, y 64-127.",
     "Gap: take another shot focused beyond shot 3 (c.png).",
@@ -25,8 +25,17 @@ test "each gap says where to focus and what's soft, and admits to a guess" {
 }
 
 test "a stack that couldn't be judged isn't called complete" {
-  expect advise(some([]), labels, layout) == "No gap found.\n"
+  expect advise(Check { gaps: [] }, labels, layout) == "No gap found.\n"
   expect advise(none, labels, layout).starts_with("Can't check for gaps")
+  expect advise(Check { gaps: [], is_nothing_sharp: true }, labels, layout)
+    .starts_with("Can't check for gaps")
+}
+
+test "a gap is still named if nothing is sharp" {
+  bounds = Area { left: 32, top: 64, right: 95, bottom: 127 }
+  check = Check { gaps: [Gap { slot: 1, is_guess: true, soft_pixels: 4096, bounds }] }
+  expect advise(Check { ..check, is_nothing_sharp: true }, labels, layout)
+    == advise(check, labels, layout)
 }
 
 test "the covered area comes after the shots that couldn't be aligned, unless it's everything" {

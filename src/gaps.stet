@@ -38,8 +38,11 @@ type Slot = covered | open | doubtful | wide | unknown
 // A soft tile, and the slot that its focus lies in.
 data Placed { verdict: Verdict, slot: Size, is_sure: Bool }
 
-// Returns the gaps in focus order, or none if no part of the picture changes with focus.
-pub fn find(judged: [Verdict], shot_count: Size) -> List<Gap>? {
+// `gaps` is in focus order. It may be empty just because there's nothing sharp to compare with.
+pub data Check { gaps: List<Gap>, is_nothing_sharp: Bool = false }
+
+// Returns none if no part of the picture changes with focus.
+pub fn find(judged: [Verdict], shot_count: Size) -> Check? {
   if judged.is_empty() { return none }
 
   soft = judged.filter(verdict => verdict.is_soft)
@@ -53,7 +56,10 @@ pub fn find(judged: [Verdict], shot_count: Size) -> List<Gap>? {
     if members.size >= min_tiles { gaps.push(gap_of(slot, members)) }
   }
 
-  gaps
+  // If nothing is sharp, no tile can really show that two shots overlap.
+  is_nothing_sharp = verdicts.is_nothing_sharp(judged)
+  for edit gap in gaps { gap.is_guess = gap.is_guess or is_nothing_sharp }
+  Check { gaps, is_nothing_sharp }
 }
 
 // Returns the best shot of each soft tile that touches this one.
@@ -170,7 +176,7 @@ fn with_majority(take placed: List<Placed>) -> List<Placed> {
   for member in placed { counts.increment((member.verdict.best, member.slot)) }
   for edit member in placed {
     best = member.verdict.best
-    other = if member.slot == best { best + 1 } else { best }
+    other = if member.slot == best { Size(best + 1) } else { best }
     (here, there) = (counts.get((best, member.slot)) else 0, counts.get((best, other)) else 0)
     is_outvoted = (here, member.slot) < (there, other) and (here < min_tiles or 4 * here <= there)
     if is_outvoted and not member.is_sure { member.slot = other }

@@ -9,15 +9,18 @@ import ./stack { Survey }
 import ./tiles { Reading, Tile }
 import ./waves { Camera, Subject, Take, takes }
 
+// Every stack here has a sharp part.
 fn gaps_in(shots: [Picture], keeps_dark: Bool = false) -> List<Gap>? {
-  merge.find_gaps(Survey.of(stack.Job { ..rig.job_of(shots, 4, 2), keeps_dark }))
+  found = try merge.find_gaps(Survey.of(stack.Job { ..rig.job_of(shots, 4, 2), keeps_dark }))
+  expect not found.is_nothing_sharp
+  found.gaps
 }
 
 fn gaps_of(depths: [Int], noise: Int) -> List<Gap>? { gaps_in(scenes.shoot(depths, noise)) }
 
 fn find_among(tiles: [Tile], shot_count: Size) -> List<Gap>? {
   lit = List.filled(shot_count, Lighting {})
-  find(verdicts.judge(tiles.map(tile => verdicts.examine(tile, lit))), shot_count)
+  find(verdicts.judge(tiles.map(tile => verdicts.examine(tile, lit))), shot_count)?.gaps
 }
 
 fn slots_of(depths: [Int]) -> List<Size>? {

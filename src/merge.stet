@@ -10,7 +10,7 @@ import ./align
 import ./choices { confident_choice, is_open_to }
 import ./contest { Shot }
 import ./frame_map
-import ./gaps { Gap }
+import ./gaps { Check }
 import ./lighting { Lighting }
 import ./lineup { Lineup }
 import ./moved
@@ -27,7 +27,7 @@ import ./window { Radius, Rows }
 import ./verdicts { Verdict }
 
 // The map numbers the shots among all the files, but a gap's slot counts only the `shown_shots`.
-pub data Plan { job: Job, survey: Survey, winners: Winners, display: List<Chunk>, gaps: List<Gap>? }
+pub data Plan { job: Job, survey: Survey, winners: Winners, display: List<Chunk>, gaps: Check? }
 
 // Reads and checks every shot. `results` has the files that saving would replace.
 pub fn make_plan(
@@ -75,7 +75,7 @@ fn late_refusal(files: [cli.File], fault: Unusable) -> BadShot {
 }
 
 // Only one shot at each focus counts, and a gap comes after all of them.
-pub fn find_gaps(survey: Survey) -> List<Gap>? {
+pub fn find_gaps(survey: Survey) -> Check? {
   shots = survey.shown_shots()
   if shots.is_empty() { return none }
 
@@ -84,8 +84,9 @@ pub fn find_gaps(survey: Survey) -> List<Gap>? {
   if focuses.size == shots.size { return gaps.find(judged, shots.size) }
 
   chosen = focuses.map(focus => shots[focus.chosen])
-  found = try gaps.find(judge_tiles(survey, chosen).0, chosen.size)
-  found.map(gap => Gap { ..gap, slot: focuses.get(gap.slot)?.first else shots.size })
+  var found = try gaps.find(judge_tiles(survey, chosen).0, chosen.size)
+  for edit gap in found.gaps { gap.slot = focuses.get(gap.slot)?.first else shots.size }
+  found
 }
 
 fn judge_tiles(survey: Survey, shots: [Shot]) -> (List<Verdict>, List<Lighting>) {

@@ -15,6 +15,11 @@ const soft_share = 0.6
 const edge_crispness = 0.25
 const very_soft_share = 0.3
 
+// If even a stack's sharp parts are less crisp than this, it's plainly blurred. But a few tiles
+// that are surely as crisp as the second number show that it isn't.
+const blurred_crispness = 0.2
+const sure_crispness = 0.4
+
 // A tile with less than this share of a neighbor's coarse detail may only hold its blur.
 const halo_share = 0.4
 
@@ -90,10 +95,12 @@ pub fn judge(take findings: List<Finding>) -> List<Verdict> {
 
   if verdicts.is_empty() { return [] }
   pool_crispness(edit verdicts)
-  sharp = sharp_crispness(verdicts)
+  found = sharp_crispness(verdicts)
+  sharp = found else usual_crispness(verdicts, verdict => verdict.crispness)
   limit = edge_crispness.clamp(very_soft_share * sharp, soft_share * sharp)
   for edit verdict in verdicts {
-    verdict.is_soft = verdict.crispness < limit
+    // If nothing is sharp, the limit is so low that noise alone could take a tile under it.
+    verdict.is_soft = verdict.crispness_after(if found is none { 1.0 } else { 0.0 }) < limit
     verdict.is_crisp = verdict.least_crispness() >= crisp_margin * limit
   }
 
@@ -164,20 +171,40 @@ fn Nearby.around(self, tile: Verdict) -> List<read Verdict> {
   found
 }
 
-// How crisp the stack's sharp parts are. A soft background can outnumber their tiles, but it's at
-// its best in only a shot or two. So the tiles are also ranked shot by shot.
-fn sharp_crispness(verdicts: [Verdict]) -> F64 {
-  by_shot = verdicts.group_by(verdict => verdict.best).map((_, tiles) => among_crispest(tiles))
-  max(among_crispest(verdicts), median(by_shot))
+pub fn is_nothing_sharp(verdicts: [Verdict]) -> Bool { sharp_crispness(verdicts) is none }
+
+// How crisp the stack's sharp parts are, if it has any.
+fn sharp_crispness(verdicts: [Verdict]) -> F64? {
+  if usual_crispness(verdicts, verdict => verdict.least_crispness()) >= blurred_crispness {
+    return usual_crispness(verdicts, verdict => verdict.crispness)
+  }
+
+  sure = verdicts.filter_map(verdict => {
+    if verdict.crispness_after(-2.0) >= sure_crispness { verdict.crispness } else { none }
+  })
+
+  if sure.size >= min_tiles { among_crispest(sure) } else { none }
+}
+
+// A soft background can outnumber the subject's tiles, but it's at its best in only a shot or two.
+// So the tiles are also ranked shot by shot.
+fn usual_crispness(verdicts: [Verdict], measure: fn(Verdict) -> F64) -> F64 {
+  var by_shot = Map<Size, List<F64>>()
+  for verdict in verdicts {
+    by_shot.get_or_insert(verdict.best, []).push(measure(verdict))
+  }
+
+  max(
+    among_crispest(verdicts.map(measure)),
+    median(by_shot.map((_, tiles) => among_crispest(tiles))),
+  )
 }
 
 // This still finds a sharp tile if most of them are soft.
-fn among_crispest(verdicts: [Verdict]) -> F64 {
-  require verdicts.size > 0
+fn among_crispest(tiles: [F64]) -> F64 {
+  require tiles.size > 0
 
-  verdicts
-    .map(verdict => verdict.crispness)
-    .sorted_by(crispness => crispness)[verdicts.size * 4 / 5]
+  tiles.sorted_by(crispness => crispness)[tiles.size * 4 / 5]
 }
 
 // The columns and rows of the tiles that touch this one, if there's no edge in the way.

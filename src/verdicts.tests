@@ -58,3 +58,8 @@ test "the blur that spills from a strong tile isn't judged" {
   expect soft_columns([tile(0, 2000.0, 2000.0), tile(1, 130.0, 600.0), tile(3, 130.0, 600.0)])
     == [3]
 }
+
+test "nothing is sharp in a blurred stack, but a clean edge is enough" {
+  expect is_nothing_sharp(judged([tile(0, 300.0, 2000.0), tile(2, 350.0, 2000.0)]))
+  expect not is_nothing_sharp(judged([tile(0, 300.0, 2000.0), tile(2, 480.0, 2000.0)]))
+}
