@@ -33,6 +33,9 @@ const crisp_margin = 1.15
 // own fine detail, or of the square of that.
 const noise_swing = 0.1
 
+// Going by its neighbors leaves a tile with this much of that.
+const pooled_swings = 1.0 / 3.0
+
 // In the shots that have at most this much of the least fine detail, that's all taken to be noise.
 const noise_spread = 1.15
 
@@ -55,13 +58,23 @@ pub data Verdict {
 // How much noise can change a strength by.
 pub fn Verdict.swing(self) -> F64 { noise_swing * @noise }
 
-// What the crispness would be if the noise had swung this many times its usual amount.
+// How much noise can change the square of the crispness by.
+fn Verdict.doubt(self) -> F64 { noise_swing * (@noise / @coarse).powi(2) }
+
+// What the crispness would be if the noise had swung this many times as much.
 fn Verdict.crispness_after(self, swings: F64) -> F64 {
-  max(@crispness.powi(2) + swings * noise_swing * (@noise / @coarse).powi(2), 0.0).sqrt()
+  max(@crispness.powi(2) + swings * @doubt(), 0.0).sqrt()
 }
 
-// Going by its neighbors leaves a third of the doubt.
-fn Verdict.least_crispness(self) -> F64 { @crispness_after(-1.0 / 3.0) }
+fn Verdict.least_crispness(self) -> F64 { @crispness_after(-pooled_swings) }
+
+fn Verdict.is_softer_than(self, limit: F64, is_any_sharp: Bool) -> Bool {
+  // A very faint tile can't show this, since noise could hide all the fine detail of a crisp one.
+  if pooled_swings * @doubt() >= limit * limit { return false }
+
+  // If nothing is sharp, the limit is so low that noise alone could take a tile under it.
+  @crispness_after(if is_any_sharp { 0.0 } else { 1.0 }) < limit
+}
 
 // The tile's detail in a shot, as a share of that in its best.
 pub fn Verdict.share(self, shot: Size) -> F64 { @strengths[shot] / @strengths[@best] }
@@ -99,8 +112,7 @@ pub fn judge(take findings: List<Finding>) -> List<Verdict> {
   sharp = found else usual_crispness(verdicts, verdict => verdict.crispness)
   limit = edge_crispness.clamp(very_soft_share * sharp, soft_share * sharp)
   for edit verdict in verdicts {
-    // If nothing is sharp, the limit is so low that noise alone could take a tile under it.
-    verdict.is_soft = verdict.crispness_after(if found is none { 1.0 } else { 0.0 }) < limit
+    verdict.is_soft = verdict.is_softer_than(limit, is_any_sharp: found is not none)
     verdict.is_crisp = verdict.least_crispness() >= crisp_margin * limit
   }
 

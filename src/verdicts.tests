@@ -63,3 +63,9 @@ test "nothing is sharp in a blurred stack, but a clean edge is enough" {
   expect is_nothing_sharp(judged([tile(0, 300.0, 2000.0), tile(2, 350.0, 2000.0)]))
   expect not is_nothing_sharp(judged([tile(0, 300.0, 2000.0), tile(2, 480.0, 2000.0)]))
 }
+
+test "a tile isn't soft if it's so faint that it would look the same in focus" {
+  sharp = [tile(4, 1400.0, 2000.0), tile(6, 1400.0, 2000.0)]
+  tiles = [Tile { column: 0, row: 0, readings: [Reading { fine: 400.0, coarse: 100.0 }, Reading { fine: 400.0, coarse: 280.0 }] }]
+  expect judged(tiles + sharp).size == 3 and soft_columns(tiles + sharp) == []
+}
