@@ -40,8 +40,8 @@ const pooled_swings = 1.0 / 3.0
 const noise_spread = 1.15
 
 // `strengths` has the tile's detail in each shot, at both scales together, less the noise. It's 0
-// in a shot that has no reading. `noise` and `coarse` are the best shot's. If it `is_skewed`, a
-// brighter shot may only be weaker than the best by burning. A tile can be neither soft nor crisp.
+// in a shot that has no reading. `noise` and `coarse` are the best shot's. If it `is_skewed`, it
+// burns in uneven light, which changes its strengths too. A tile can be neither soft nor crisp.
 pub data Verdict {
   column: Size,
   row: Size,
@@ -71,6 +71,10 @@ fn Verdict.least_crispness(self) -> F64 { @crispness_after(-pooled_swings) }
 fn Verdict.is_softer_than(self, limit: F64, is_any_sharp: Bool) -> Bool {
   // A very faint tile can't show this, since noise could hide all the fine detail of a crisp one.
   if pooled_swings * @doubt() >= limit * limit { return false }
+
+  // A burnt area's edge is only as crisp as any other edge, and the light changes it as focus
+  // would.
+  if @is_skewed and @crispness >= blurred_crispness { return false }
 
   // If nothing is sharp, the limit is so low that noise alone could take a tile under it.
   @crispness_after(if is_any_sharp { 0.0 } else { 1.0 }) < limit
@@ -275,7 +279,7 @@ fn first_verdict(tile: Tile, lit: [Lighting]) -> Verdict? {
 
   // Noise and detail are independent, so it's their squares that add.
   crispness = max(fine * fine - noise * noise, 0.0).sqrt() / coarse
-  is_skewed = tile.burns and lit.any(shot => shot.outshines(lit[best]))
+  is_skewed = tile.burns and lit.any(shot => shot.outshines(lit[best]) or lit[best].outshines(shot))
   Verdict {
     column: tile.column,
     row: tile.row,

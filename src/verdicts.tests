@@ -66,6 +66,23 @@ test "nothing is sharp in a blurred stack, but a clean edge is enough" {
 
 test "a tile isn't soft if it's so faint that it would look the same in focus" {
   sharp = [tile(4, 1400.0, 2000.0), tile(6, 1400.0, 2000.0)]
-  tiles = [Tile { column: 0, row: 0, readings: [Reading { fine: 400.0, coarse: 100.0 }, Reading { fine: 400.0, coarse: 280.0 }] }]
-  expect judged(tiles + sharp).size == 3 and soft_columns(tiles + sharp) == []
+  tiles = [
+    Tile {
+      column: 0,
+      row: 0,
+      readings: [Reading { fine: 400.0, coarse: 100.0 }, Reading { fine: 400.0, coarse: 280.0 }],
+    },
+  ]
+  expect judged(tiles[..] + sharp).size == 3 and soft_columns(tiles[..] + sharp) == []
+}
+
+test "in uneven light, a clean edge that burns isn't soft even beside a very crisp texture" {
+  tiles = [
+    tile(0, 3000.0, 2000.0),
+    Tile { ..tile(2, 600.0, 2000.0), burns: true },
+    Tile { ..tile(4, 300.0, 2000.0), burns: true },
+  ]
+  lit = [Lighting { gain: 0.92 }, Lighting {}]
+  expect judge(tiles.map(tile => examine(tile, lit))).map(verdict => verdict.is_soft)
+    == [false, false, true]
 }
