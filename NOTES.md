@@ -20,6 +20,7 @@ None.
 
 ## Other rules
 - A gap is a patch whose sharpness changes with focus, but which even in its best shot is much softer than the sharp parts of the stack.
+- For the advice, shots are compared as if they were lit alike, and detail that a brighter shot loses by burning out isn't a change of focus.
 - For the advice, shots are compared on the part of each tile that's clear of empty pixels by 8 to 15 pixels. A shot with under a quarter of a tile clear is passed over there, and if it's beside the tile's best shot, the tile isn't judged. A shot that's empty throughout doesn't count for the gap advice.
 - With an even number of shots, the median brightness is that of the brighter middle one. So of two shots, the darker can be left out.
 - Shots in a row at the same focus, or within about half a pixel of blur, count as one for the advice, so a gap is never between them. That takes three tiles that are sharp in them, unless they're exact copies.
@@ -51,7 +52,7 @@ None.
 - A refused run leaves no folder that it made, at any level, and removes none that was there.
 - A shot can't be a pipe or a device, and one is refused without being opened.
 - A background that's still soft at an end of the stack counts as a gap there, even if it was meant to be soft. A few faint tiles of it that favor the next shot don't move that gap to between the two.
-- If the shots don't show which side of the best shot a gap is on, the advice says that it's a guess, and it may then be on the wrong side. With two shots, the guess is between them.
+- If the shots don't show which side of the best shot a gap is on, the advice says that it's a guess, and it may then be on the wrong side. Soft tiles only show a side if its two shots are seen to be far apart. With two shots, the guess is between them.
 - If no gap is found, but even the stack's sharpest parts are plainly blurred, the advice says that nothing is sharp, in place of `No gap found.` A gap that's found in such a stack is still named, as a guess.
 - If nothing changes with focus, or the picture is under 32 pixels either way, the advice says that it can't check, and not that there's no gap.
 - The folder is created if it's missing, and earlier results are replaced. Each file is saved whole or not at all, but a run that fails while saving may leave some old and some new.

@@ -32,7 +32,7 @@ These are for 24-megapixel RGB shots, on four cores with AVX-512:
 | 31 16-bit PPM, one dark | 0.9 s | 200 MB |
 | 41 8-bit PNG, one dark | 2.7 s | 230 MB |
 | 60 16-bit PNG | 5.2 s | 410 MB |
-| 300 8-bit PPM | 4.4 s | 550 MB |
+| 300 8-bit PPM | 4.8 s | 590 MB |
 | 20 8-bit PPM, with `--align` | 2 s | 420 MB |
 | 20 noisy 16-bit PNG, with `--align` | 10 s | 660 MB |
 
@@ -47,6 +47,7 @@ N is the shot's number as in the map and the advice, so it counts dark shots. An
 
 - If shot N is left out as dark, the option has no effect, and the only sign is the usual line that names the shot. Pick another, or add `--keep-dark`.
 - Where shot N is empty and another good shot isn't, the pixel gets the shot that it would without the option. With `--align`, that's a strip along the edge of any shot that was moved, so crop as the advice says, or pick the reference.
+- **Keep the backdrop from burning out.** On a white card that clips in some shots, the noise in the others passes for detail, so `--backdrop N` takes only about a third of the card from shot N.
 - A backdrop with grain or texture can have confident choices of its own, and those still come from their sharpest shots.
 
 ## Aligning
@@ -113,7 +114,7 @@ In those cases faint detail can still be taken for noise, so scale the samples u
 2. The sharpest shot that isn't empty (src/mask.stet) leads at each pixel. That's a confident choice if it beats the dullest by more than noise would (src/contest.stet).
 3. Every other pixel takes the shot that most of the nearest confident pixels chose, or the `--backdrop` shot, unless that's empty there (src/vote.stet).
 4. Near a join, the shots are mixed by how much of the neighborhood each one has (src/weighing.stet, src/blend.stet), less the empty ones (src/hidden.stet).
-5. Patches that are soft even in their best shot (src/verdicts.stet) show where a shot is missing (src/gaps.stet). Retakes at one focus count as one shot for that (src/retakes.stet).
+5. Patches that are soft even in their best shot (src/verdicts.stet) show where a shot is missing (src/gaps.stet). Each shot's flash is allowed for first (src/lighting.stet), and retakes at one focus count as one shot (src/retakes.stet).
 
 The shots are read side by side, a strip at a time (src/stack.stet), and only the parts that the vote needs are read again (src/render.stet). Step 1 also adds up each shot's light, which shows the dark shots (src/exposure.stet), and spots 12-bit data (src/twelve_bit.stet).
 
@@ -156,6 +157,7 @@ Tested on generated pictures, against slow and plain versions:
 Tested on generated stacks:
 - Through the whole command, each shot is either used or named as dark, shots at up to 60% brightness change nothing else but the numbering, and no shot of a small bright subject on black is left out.
 - On a sloping subject, a stack whose shots overlap gets no warning. A skipped slice that's blurred by four pixels or more is named, or else the advice guesses at the other side of a shot beside it. A slice that's left off an end is named.
+- On a slope and on flat cards, the same holds of a slice that's blurred by five and a half pixels or more, with noise of up to 4 levels, a flash that varies by 8% either way, and a backdrop that burns out. A lone card that's blurred by six or more gets a gap, or the line that nothing is sharp.
 - A skipped slice is also named in front of a large, soft wall, and if the shots beside it were retaken. Exact copies of shots only change the advice's numbering.
 - With empty borders of up to 40 pixels, a stack whose shots overlap still gets no warning, and a skipped slice is still named. Hidden colors don't change the map, the advice or what the picture shows. 12-bit data gets the advice that it would if it were 16 times as bright.
 - With `--align`, neighbors are matched to half a pixel at the limits of shift, scale and brightness, and on a plain backdrop. Blank and unrelated shots are named, and those beyond them are still aligned. Dark shots and hidden colors change no move, and identical shots come back as they were. The results equal those of merging shots that were moved as moves.txt says, and a skipped slice is still named.
@@ -164,4 +166,16 @@ Tested on examples: that a bad shot is refused, as is one with a transparent col
 
 Indexes and sums that aren't proved are checked at run time, apart from the sliding sums of detail, the tile and light sums and the offsets in the PNG decompressor's vector lanes, which are only tested.
 
+## Limits of the gap advice
 The gap advice is an estimate. It was tuned on simulated stacks, and hasn't been tried on a real camera's. It can miss a gap that blurs by less than about four pixels, that's narrower than a tile of 32x32 pixels, or that's smaller than a clump of three tiles. A tile doesn't count if it looks the same in every shot, because it's so blurred, so noisy or so dim, or because the shots are close together. So "No gap found." only speaks for the other tiles. With a very soft lens, a wider gap can be missed too. The advice can also take a smooth surface for a gap.
+
+- **Noise** is allowed for up to a deviation of about 4 levels in 255, and about a quarter of the texture's own deviation. With more, or if the texture is all very fine, a gap can be missed or misplaced. Near that limit, it can take five or six pixels of blur to show one.
+- **The side** of a flat part's best shot that it lies on often can't be seen. The advice then says that the direction is a guess.
+- **The flash** may vary by 8% either way. It's taken to change the whole subject alike.
+- **A backdrop may burn out,** if it does so at the top of the range: 255, 65535, or 4095 in 12-bit data. Clipping at any other level, as in 10-bit or 14-bit data, can still raise a false gap. In uneven light, a part of the subject that burns out itself, or is beside an area that does, may not be judged.
+
+If no gap is found, but even the stack's sharpest parts are plainly blurred, you get this in place of "No gap found.":
+
+    Can't check for gaps: nothing is sharp in any shot. Check that the shots reach the subject.
+
+That's when they have less fine detail for their coarse than a clean edge does, by a fifth or more. It usually takes five or six pixels of blur, and more if the texture is all very fine, so a subject that's a little less blurred can still get "No gap found." A very soft lens, or a subject that's smooth all over, can get this line though no shot is missing.

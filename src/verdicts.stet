@@ -29,14 +29,13 @@ pub const min_tiles = 3
 // A tile is only known to be crisp if it's this far above the limit for a soft one.
 const crisp_margin = 1.15
 
-// Noise can change a tile's strength, or the square of its fine detail, by about this share of its
-// own fine detail, or of the square of that.
+// From shot to shot, what noise adds to a tile varies by up to about this share of its fine detail.
 const noise_swing = 0.1
 
-// Going by its neighbors leaves a tile with this much of that.
+// Going by its neighbors leaves a tile with this much of that swing.
 const pooled_swings = 1.0 / 3.0
 
-// In the shots that have at most this much of the least fine detail, that's all taken to be noise.
+// A tile's fine detail is taken to be all noise if it's at most this many times its least.
 const noise_spread = 1.15
 
 // `strengths` has the tile's detail in each shot, at both scales together, less the noise. It's 0
