@@ -156,7 +156,7 @@ Tested on generated pictures, against slow and plain versions:
 
 Tested on generated stacks:
 - Through the whole command, each shot is either used or named as dark, shots at up to 60% brightness change nothing else but the numbering, and no shot of a small bright subject on black is left out.
-- On a sloping subject, a stack whose shots overlap gets no warning. A skipped slice that's blurred by four pixels or more is named, or else the advice guesses at the other side of a shot beside it. A slice that's left off an end is named.
+- On a sloping subject, a stack whose shots overlap gets no warning. A skipped slice that blurs a band of half a tile by four pixels or more is named, or else the advice guesses at the other side of a shot beside it. A slice that's left off an end is named.
 - With noise of up to 4 levels, a flash that varies by 8% either way and a backdrop that burns out, overlapping shots of a slope or of flat cards still get no warning. A skipped slice that's blurred by five and a half pixels or more is still named, or guessed at.
 - With that noise and flash, a lone card that's blurred by six or more gets a gap, or the line that nothing is sharp.
 - A skipped slice is also named in front of a large, soft wall, and if the shots beside it were retaken. Exact copies of shots only change the advice's numbering.

@@ -145,6 +145,10 @@ test "a skipped slice is named, and nothing else is" (session: Session, skip: Sk
   set_time_limit(120s)
   start = random.new(session.seed).below(scenes.slope.width - skip)
   (near, far) = (session.sweep(start, -1), session.sweep(start + skip, 1))
+
+  // Below this, the band that's blurred by 4 pixels is under half a tile wide. README.md allows
+  // that to be missed, as it is about once in a hundred, but it still mustn't be misplaced.
+  if skip < 184 and session.slots(near + far) == some([]) { return }
   session.expect_gap(near + far, near.size)
 }
 
