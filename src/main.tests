@@ -24,13 +24,38 @@ fn shot(left: Int, right: Int) -> Picture {
   Picture { layout, bytes }
 }
 
-fn with_shots(scene: fn()) {
+const near_png = png.encode(shot(0, 20), [profile])
+const far_ppm = concat(["P6 40 4 255\n", shot(20, 40).bytes])
+const halves = [("near.png", near_png[..]), ("far.ppm", far_ppm[..])]
+
+fn with_files(files: [(Str, [u8])], scene: fn()) {
   scenarios.run(main, autostart: false, () => {
-    write_file("near.png", png.encode(shot(0, 20), [profile]))
-    write_file("far.ppm", concat(["P6 40 4 255\n", shot(20, 40).bytes]))
+    for (name, bytes) in files { write_file("{name}", bytes) }
     scene()
   })
 }
+
+// Each file gets a profile of its own, so that the result shows whose it kept.
+fn write_shot(name: Str, picture: Picture) {
+  write_file(name, png.encode(picture, [Chunk { name: "iCCP".bytes, body: name.bytes }]))
+}
+
+// Returns their names, which count from 0.
+fn write_all(prefix: Str, shots: [Picture]) -> List<Text> {
+  names = List.filled_by(shots.size, k => "{prefix}{k}")
+  for k, picture in shots { write_shot(names[k], picture) }
+  names
+}
+
+// An 8-bit PGM that's all one shade.
+fn write_plain(name: Str, width: Int, height: Int, shade: u8) {
+  write_file(name, concat(["P5 {width} {height} 255\n", List.filled(width * height, shade)]))
+}
+
+const cant_check =
+  "Can't check for gaps: no part of the picture is clearly sharper in one shot than in another.\n"
+
+const hint = "  If the flash didn't fail, merge again with --keep-dark.\n"
 
 fn saved(path: Str) -> List<u8> { read_file_bytes(path) else panic("the file wasn't written") }
 
@@ -39,7 +64,7 @@ fn refusal(message: Str) -> CommandResult {
 }
 
 test "merges two shots, and writes the map that it used" with scenarios {
-  with_shots(() => {
+  with_files(halves, () => {
     expect run_command("-o out near.png far.ppm").exit_code == 0
 
     numbers = saved("out/map.pgm").strip_prefix("P5\n40 4\n2\n") else panic("wrong header")
@@ -53,7 +78,7 @@ test "merges two shots, and writes the map that it used" with scenarios {
 }
 
 test "the options set the window and the softening" with scenarios {
-  with_shots(() => {
+  with_files(halves, () => {
     expect run_command("-o out --radius 1 --soften 5 near.png far.ppm").exit_code == 0
 
     shots = [shot(0, 20), shot(20, 40)]
@@ -81,7 +106,7 @@ fn write_crowded_shots() -> List<Picture> {
 }
 
 test "a picture of several bands is saved as the model has it" with scenarios {
-  with_shots(() => {
+  with_files(halves, () => {
     shots = write_crowded_shots()
     expect simulate(only: [], () => run_command("-o out {crowded_arguments}")).exit_code == 0
 
@@ -93,7 +118,7 @@ test "a picture of several bands is saved as the model has it" with scenarios {
 }
 
 test "one shot, or the same shot again, comes back as it was" with scenarios {
-  with_shots(() => {
+  with_files(halves, () => {
     expect run_command("-o out {"near.png ".repeat(each(1, 9))}").exit_code == 0
     expect saved("out/merged.png") == saved("near.png")
   })
@@ -101,11 +126,8 @@ test "one shot, or the same shot again, comes back as it was" with scenarios {
 
 test "a gap is a warning, which is printed and saved, and which goes once it's filled"
     with scenarios {
-  with_shots(() => {
-    for depth, picture in scenes.shoot([0, 1, 2, 3, 4, 5, 6, 7], 2) {
-      write_file("{depth}", png.encode(picture, []))
-    }
-
+  with_files([], () => {
+    _ = write_all("", scenes.shoot([0, 1, 2, 3, 4, 5, 6, 7], 2))
     warned = run_command("-o out 0 1 2 6 7")
     expect warned.exit_code == 0
     expect warned.stdout.starts_with(
@@ -119,7 +141,7 @@ test "a gap is a warning, which is printed and saved, and which goes once it's f
 }
 
 test "a bad shot is refused by name, and nothing is written" with scenarios {
-  with_shots(() => {
+  with_files(halves, () => {
     write_file("small.pgm", "P5 1 1 255\na")
     write_file("cut.png", saved("near.png")[..100])
     write_file("notes", "hello")
@@ -165,7 +187,7 @@ fn write_damaged(name: Str, damage: Damage) {
 
 test "of two damaged shots, the first is named" with scenarios {
   set_time_limit(120s)
-  with_shots(() => {
+  with_files(halves, () => {
     (damage, other) = (each(Damage.all), each(Damage.all))
     first: Text = if damage is :a_result { "out/map.pgm" } else { "first" }
     second: Text = if other is :a_result { "out/advice.txt" } else { "second" }
@@ -179,7 +201,7 @@ test "of two damaged shots, the first is named" with scenarios {
 }
 
 test "a damaged shot is named before a later one that would be overwritten" with scenarios {
-  with_shots(() => {
+  with_files(halves, () => {
     write_damaged("first", :cut)
     write_file("out/map.pgm", saved("near.png"))
     expect run_command("-o out first out/map.pgm") == refusal("first: it's cut short")
@@ -229,7 +251,7 @@ fn write_keeping_time(name: Str, bytes: [u8]) {
 // No pixel changes, so no checksum can notice.
 test "a shot is refused if its size or time changes during the first pass, even if it's dark"
     with scenarios {
-  with_shots(() => {
+  with_files(halves, () => {
     (name, is_longer) = (each("near.png", "dark.png"), each(false, true))
     write_file("dark.png", png.encode(scenes.dimmed(shot(0, 20), 30), []))
     shots = "near.png dark.png far.ppm"
@@ -247,7 +269,7 @@ test "a shot is refused if its size or time changes during the first pass, even 
 
 // The failed shot looks good throughout the first strip, so that strip's contest is held again.
 test "two versions of a shot aren't mixed when the first pass is made again" with scenarios {
-  with_shots(() => {
+  with_files(halves, () => {
     tall = Layout { width: 2, height: 2100, color: :gray, depth: :bits8 }
     (header, gray) = ("P5 2 2100 255\n", List<u8>.filled(2100, 128))
     (before, after) =
@@ -273,7 +295,7 @@ fn is_folder(path: Str) -> Bool {
 // The first pass can't notice a change that keeps the time, so that refusal is the second's.
 test "a refused run leaves the folders as they were, at every level" with scenarios {
   set_time_limit(120s)
-  with_shots(() => {
+  with_files(halves, () => {
     _ = write_crowded_shots()
     (original, is_removed) = (saved("19"), each(false, true))
     (old_levels, ending) = each((0, ""), (1, ""), (2, ""), (2, "/"), (2, "/."), (3, ""))
@@ -312,7 +334,7 @@ test "a refused run leaves the folders as they were, at every level" with scenar
 }
 
 test "a shot is never overwritten" with scenarios {
-  with_shots(() => {
+  with_files(halves, () => {
     name = each(merged_name, map_name, advice_name)
     write_file(name, saved("near.png"))
     expect run_command("-o . far.ppm {name}") == refusal("{name}: the result would overwrite it")
@@ -321,13 +343,13 @@ test "a shot is never overwritten" with scenarios {
 }
 
 test "a wrong command line exits with 2" with scenarios {
-  with_shots(() => {
+  with_files(halves, () => {
     expect run_command(each("near.png", "-o out", "-o out --soften 65 near.png")).exit_code == 2
   })
 }
 
 test "a result that can't be saved exits with 3, whatever is in the way" with scenarios {
-  with_shots(() => {
+  with_files(halves, () => {
     path = "out/{each(merged_name, map_name, advice_name)}"
     match each("folder", "forbidden file", "forbidden folder") {
       "folder" => write_file("{path}/in-the-way", "")
@@ -345,22 +367,18 @@ test "a result that can't be saved exits with 3, whatever is in the way" with sc
   })
 }
 
-// A subject above a plain backdrop. 1.pgm to 5.pgm are a complete stack, and dim.pgm is a failed
-// shot of it. near.pgm and far.pgm are another stack, which has a gap.
-const backdrop_shots = embed "../test/backdrop/"
+// 1.pgm to 5.pgm are a complete stack of a subject above a plain card, and dim.pgm is a failed shot
+// of it.
+const complete_shots = embed "../test/complete/"
 
-fn with_backdrop_shots(width: Int, scene: fn()) {
-  scenarios.run(main, autostart: false, () => {
-    for (name, bytes) in backdrop_shots { write_file("{name}", bytes) }
-    write_file("black.pgm", concat(["P5 {width} 128 255\n", List.filled(width * 128, u8(9))]))
-    scene()
-  })
-}
+// near.pgm and far.pgm have a gap between them, and a plain card below the subject.
+const gapped_shots = embed "../test/gapped/"
 
 fn dark_line(number: Int, name: Str) -> Text { "Left out as dark: shot {number} ({name}).\n" }
 
 test "dark shots raise no warning, and leave the picture as it was" with scenarios {
-  with_backdrop_shots(160, () => {
+  with_files(complete_shots, () => {
+    write_plain("black.pgm", 160, 128, 9)
     no_gap = CommandResult { stdout: "No gap found.\n" }
     expect run_command("--out good 1.pgm 2.pgm 3.pgm 4.pgm 5.pgm") == no_gap
 
@@ -379,7 +397,8 @@ test "dark shots raise no warning, and leave the picture as it was" with scenari
 }
 
 test "a dark shot hides no gap, and the good shots on either side are named" with scenarios {
-  with_backdrop_shots(192, () => {
+  with_files(gapped_shots, () => {
+    write_plain("black.pgm", 192, 128, 9)
     area = "  About 17% of the picture is soft, within x 64-127, y 0-63.\n"
     warning = "Gap: take another shot focused between shot"
     expect run_command("--out gap near.pgm far.pgm")
@@ -395,19 +414,18 @@ test "a dark shot hides no gap, and the good shots on either side are named" wit
 }
 
 test "identical shots come back as they were, however dark" with scenarios {
-  with_backdrop_shots(160, () => {
-    write_file("zero.pgm", concat(["P5 160 128 255\n", List.filled(160 * 128, u8(0))]))
+  with_files(complete_shots, () => {
+    write_plain("black.pgm", 160, 128, 9)
+    write_plain("zero.pgm", 160, 128, 0)
     name = each("dim.pgm", "black.pgm", "zero.pgm")
-    expect run_command("--out alike {name} {name} {name}") == CommandResult {
-      stdout: "Can't check for gaps: no part of the picture is clearly sharper in one shot than in another.\n",
-    }
-
+    expect run_command("--out alike {name} {name} {name}") == CommandResult { stdout: cant_check }
     expect png.decode(saved("alike/merged.png")).picture == pnm.decode(saved(name))
   })
 }
 
 test "a dark shot that's damaged or mismatched is still refused" with scenarios {
-  with_backdrop_shots(192, () => {
+  with_files(complete_shots, () => {
+    write_plain("black.pgm", 192, 128, 9)
     write_file("cut.pgm", saved("dim.pgm")[..100])
     options = each("-o out", "-o out --keep-dark")
     expect run_command("{options} 1.pgm cut.pgm 2.pgm") == refusal("cut.pgm: it's cut short")
@@ -446,11 +464,6 @@ fn results_of(names: [Text], options: Str = "") -> Results {
   Results { photo, numbers, advice, dark }
 }
 
-// Each file gets a profile of its own, so that the result shows whose it kept.
-fn write_shot(name: Str, picture: Picture) {
-  write_file(name, png.encode(picture, [Chunk { name: "iCCP".bytes, body: name.bytes }]))
-}
-
 type FailedPercent = Int where 0 <= it <= 60
 
 // A failed try at one of the good shots, which may be anywhere in the list.
@@ -459,10 +472,8 @@ data Misfire { source: u8, place: u8, percent: FailedPercent }
 // The misfires have to be named, and otherwise only the numbering may show that they were there. It
 // leaves out as many of them as it takes for most shots to be good.
 fn expect_no_harm(good: [Picture], misfires: [Misfire]) {
-  scenarios.run(main, autostart: false, () => {
-    good_names = List.filled_by(good.size, k => "good{k}")
-    for k, picture in good { write_shot(good_names[k], picture) }
-
+  with_files([], () => {
+    good_names = write_all("good", good)
     var names = copy good_names
     for k, misfire in misfires.first_items(good.size - 1) {
       write_shot("dark{k}", scenes.dimmed(good[misfire.source % good.size], misfire.percent))
@@ -526,10 +537,8 @@ test "with a camera's curve, nor does a black shot or a failed try at the sharpe
 }
 
 fn expect_every_shot_counts(shots: [Picture]) {
-  scenarios.run(main, autostart: false, () => {
-    names = List.filled_by(shots.size, k => "shot{k}")
-    for k, picture in shots { write_shot(names[k], picture) }
-
+  with_files([], () => {
+    names = write_all("shot", shots)
     merged = rig.merged(rig.job_of(shots, 4, 2))
     expect merged.good_shots.size == shots.size
     expect results_of(names).numbers == merged.map.map(shot => u8(shot + 1))
@@ -553,18 +562,6 @@ test "every shot counts in a stack that's dim throughout" with scenarios {
 const shiny_shots = embed "../test/shiny/"
 const shiny_names = "s1.pgm s2.pgm s3.pgm s4.pgm s5.pgm s6.pgm s7.pgm"
 
-const cant_check =
-  "Can't check for gaps: no part of the picture is clearly sharper in one shot than in another.\n"
-
-const hint = "  If the flash didn't fail, merge again with --keep-dark.\n"
-
-fn with_files(files: [(Str, [u8])], scene: fn()) {
-  scenarios.run(main, autostart: false, () => {
-    for (name, bytes) in files { write_file("{name}", bytes) }
-    scene()
-  })
-}
-
 test "the shots of a shiny subject that are taken for dark are named" with scenarios {
   with_files(shiny_shots, () => {
     advice = cant_check
@@ -587,11 +584,9 @@ test "--keep-dark brings a shiny subject's sharpest shots back" with scenarios {
 
 test "with --keep-dark, a dark shot counts for the advice too" with scenarios {
   with_files([], () => {
-    for depth, picture in scenes.shoot([0, 1, 2, 3, 4, 5, 6, 7], 2) {
-      write_shot("{depth}", scenes.dimmed(picture, if depth is 3 | 4 { 70 } else { 100 }))
-    }
-
-    names = List.filled_by(8, depth => "{depth}")
+    var shots = scenes.shoot([0, 1, 2, 3, 4, 5, 6, 7], 2)
+    for edit shot in shots[3..5] { shot = scenes.dimmed(shot, 70) }
+    names = write_all("", shots)
     expect results_of(names).advice.contains("between shot 3 (2) and shot 6 (5)")
     expect results_of(names, "--keep-dark").advice == "No gap found.\n"
   })
@@ -603,18 +598,14 @@ type LitPercents = List<LitPercent> where 1 <= it.size <= 7
 // Each shot has a slice that no other shows, so the map names every shot that's used.
 fn write_slices(percents: [LitPercent]) -> List<Text> {
   wide = Layout { width: 140, height: 4, color: :gray, depth: :bits8 }
-  var names = List<Text>()
-  for k, percent in percents {
+  write_all("slice", List.filled_by(percents.size, k => {
     var bytes = model.noise(wide, k).bytes
     for at in 0..bytes.size {
       if at % 140 / 20 != k { bytes[at] = 128 }
     }
 
-    write_shot("slice{k}", scenes.dimmed(Picture { layout: wide, bytes }, percent))
-    names.push("slice{k}")
-  }
-
-  names
+    scenes.dimmed(Picture { layout: wide, bytes }, percents[k])
+  }))
 }
 
 test "each shot is either used or named as dark, however they're lit" (percents: LitPercents)
@@ -678,16 +669,12 @@ test "one sample of 4096 has a stack measured as 16-bit data" with scenarios {
 
 // Merges the complete stack, with empty black borders from 0 to 8 pixels wide.
 fn results_with_borders() -> Results {
-  names = List.filled_by(5, k => "{k + 1}.png")
-  for k, name in names {
-    write_shot(name, scenes.bordered(pnm.decode(saved("{k + 1}.pgm")), 2 * k, 0))
-  }
-
-  results_of(names)
+  shots = List.filled_by(5, k => scenes.bordered(pnm.decode(saved("{k + 1}.pgm")), 2 * k, 0))
+  results_of(write_all("bordered", shots))
 }
 
 test "the map names no shot in its empty border" with scenarios {
-  with_files(backdrop_shots, () => {
+  with_files(complete_shots, () => {
     for pixel, number in results_with_borders().numbers {
       (x, y) = (pixel % 160, pixel / 160)
       expect min(min(x, 159 - x), min(y, 127 - y)) >= 2 * (number - 1)
@@ -696,13 +683,13 @@ test "the map names no shot in its empty border" with scenarios {
 }
 
 test "empty borders leave no hole in the picture, even at a join" with scenarios {
-  with_files(backdrop_shots, () => {
+  with_files(complete_shots, () => {
     expect results_with_borders().photo.picture.bytes.chunks(2).all(pixel => pixel[1] == 255)
   })
 }
 
 test "empty borders raise no warning" with scenarios {
-  with_files(backdrop_shots, () => {
+  with_files(complete_shots, () => {
     results = results_with_borders()
     expect (results.advice, results.dark) == ("No gap found.\n", [])
   })
@@ -712,7 +699,7 @@ const transparent_color = Chunk { name: "tRNS".bytes, body: [0, 0] }
 const convert_it = "it has a transparent color (tRNS), so convert it to a PNG with an alpha channel"
 
 test "borders that are transparent by tRNS are refused" with scenarios {
-  with_files(backdrop_shots, () => {
+  with_files(complete_shots, () => {
     for k in 0..5 {
       gray = pnm.decode(saved("{k + 1}.pgm"))
       bordered = scenes.bordered(gray, 2 * k, 0)
@@ -757,7 +744,7 @@ test "any shot that has a transparent color is refused, wherever that is, and ev
 }
 
 test "so is a kind of PNG that couldn't be read anyway, such as one with a palette" with scenarios {
-  with_shots(() => {
+  with_files(halves, () => {
     kind = each([u8(8), 3, 0, 0, 0], [4, 0, 0, 0, 0], [8, 2, 0, 0, 1])
     header = Chunk { name: "IHDR".bytes, body: concat([[0, 0, 0, 40, 0, 0, 0, 4], kind]) }
     file = concat([png.signature, chunk_bytes(header), saved("near.png")[png.head_size..]])
@@ -767,7 +754,7 @@ test "so is a kind of PNG that couldn't be read anyway, such as one with a palet
 }
 
 test "empty borders hide no gap" with scenarios {
-  with_files(backdrop_shots, () => {
+  with_files(gapped_shots, () => {
     for name, border in Map.of_pairs([("near", each(0, 3)), ("far", 6)]) {
       write_shot(name, scenes.bordered(pnm.decode(saved("{name}.pgm")), border, 0))
     }
@@ -783,15 +770,6 @@ test "empty borders hide no gap" with scenarios {
 const shaken_shots = embed "../test/shaken/"
 const shaken_names = "a1.pgm a2.pgm a3.pgm a4.pgm a5.pgm"
 const shaken_cover = "Every shot covers x 3-195, y 2-97. Outside that, the picture may be soft.\n"
-
-fn with_shaken_shots(scene: fn()) {
-  with_files(shaken_shots, () => {
-    write_file("b3.pgm", saved("a3.pgm"))
-    write_file("black.pgm", concat(["P5 200 100 255\n", List.filled(200 * 100, u8(0))]))
-    write_file("blank.pgm", concat(["P5 200 100 255\n", List.filled(200 * 100, u8(80))]))
-    scene()
-  })
-}
 
 // Each line's shot number and move.
 fn saved_moves(folder: Str) -> List<(Int, Move)> {
@@ -824,7 +802,7 @@ fn shifts(pixels: [(Int, Int)]) -> List<Move> {
 }
 
 test "--align lines up a shaken stack, and says where to crop" with scenarios {
-  with_shaken_shots(() => {
+  with_files(shaken_shots, () => {
     advice = "No gap found.\n{shaken_cover}"
     expect run_command("--out shaken --align {shaken_names}") == CommandResult { stdout: advice }
     expect saved("shaken/advice.txt") == advice.bytes
@@ -834,7 +812,8 @@ test "--align lines up a shaken stack, and says where to crop" with scenarios {
 }
 
 test "--align lines up a subject that grows" with scenarios {
-  with_shaken_shots(() => {
+  with_files(shaken_shots, () => {
+    write_file("b3.pgm", saved("a3.pgm"))
     expect run_command("--out grown --align b1.pgm b2.pgm b3.pgm b4.pgm b5.pgm") == CommandResult {
       stdout: "No gap found.\nEvery shot covers x 2-197, y 1-98. Outside that, the picture may be soft.\n",
     }
@@ -844,7 +823,7 @@ test "--align lines up a subject that grows" with scenarios {
 }
 
 test "a gap is still named between shots that are aligned" with scenarios {
-  with_shaken_shots(() => {
+  with_files(shaken_shots, () => {
     expect run_command("--out gap --align near.pgm jolted.pgm") == CommandResult {
       stdout: "Gap: take another shot focused between shot 1 (near.pgm) and shot 2 (jolted.pgm).\n"
         + "  About 13% of the picture is soft, within x 64-127, y 0-63.\n"
@@ -856,7 +835,8 @@ test "a gap is still named between shots that are aligned" with scenarios {
 }
 
 test "dark shots change no move, and their lines come last" with scenarios {
-  with_shaken_shots(() => {
+  with_files(shaken_shots, () => {
+    write_plain("black.pgm", 200, 100, 0)
     expect run_command("--out shaken --align {shaken_names}").exit_code == 0
 
     shots = "black.pgm black.pgm a1.pgm black.pgm a2.pgm a3.pgm a4.pgm a5.pgm"
@@ -870,7 +850,8 @@ test "dark shots change no move, and their lines come last" with scenarios {
 }
 
 test "a shot that can't be aligned is named, and takes its neighbor's move" with scenarios {
-  with_shaken_shots(() => {
+  with_files(shaken_shots, () => {
+    write_plain("blank.pgm", 200, 100, 80)
     expect run_command("--out blank --align {shaken_names} blank.pgm") == CommandResult {
       stdout: "No gap found.\nCouldn't align: shot 6 (blank.pgm).\n{shaken_cover}",
     }
@@ -881,7 +862,9 @@ test "a shot that can't be aligned is named, and takes its neighbor's move" with
 }
 
 test "identical shots come back as they were with --align, even in two formats" with scenarios {
-  with_shaken_shots(() => {
+  with_files(shaken_shots, () => {
+    write_plain("black.pgm", 200, 100, 0)
+    write_plain("blank.pgm", 200, 100, 80)
     name = each("a1.pgm", "blank.pgm", "black.pgm")
     write_shot("copy.png", pnm.decode(saved(name)))
     expect run_command("--out alike --align {name} {name} {each(name, "copy.png")}")
@@ -893,7 +876,7 @@ test "identical shots come back as they were with --align, even in two formats" 
 }
 
 test "without --align, moves.txt is neither written nor removed" with scenarios {
-  with_shaken_shots(() => {
+  with_files(shaken_shots, () => {
     expect run_command("--out plain {shaken_names}") == CommandResult { stdout: "No gap found.\n" }
     expect read_file_bytes("plain/moves.txt") is none
 
@@ -904,7 +887,7 @@ test "without --align, moves.txt is neither written nor removed" with scenarios 
 }
 
 test "moves.txt is never saved over a shot" with scenarios {
-  with_shaken_shots(() => {
+  with_files(shaken_shots, () => {
     write_file("old/moves.txt", saved("a2.pgm"))
     expect run_command("--out old --align a1.pgm old/moves.txt a3.pgm")
       == refusal("old/moves.txt: the result would overwrite it")
@@ -913,14 +896,14 @@ test "moves.txt is never saved over a shot" with scenarios {
 }
 
 test "if moves.txt can't be saved, the run exits with 3" with scenarios {
-  with_shots(() => {
+  with_files(halves, () => {
     write_file("out/moves.txt/in-the-way", "")
     expect run_command("-o out --align near.png").exit_code == 3
   })
 }
 
 test "with --align too, the first damaged shot is named, and nothing is written" with scenarios {
-  with_shots(() => {
+  with_files(halves, () => {
     (damage, other) = (each(Damage.foreign, :mismatched, :scrambled, :cut), each(Damage.all))
     write_damaged("first", damage)
     write_damaged("second", other)
@@ -932,7 +915,7 @@ test "with --align too, the first damaged shot is named, and nothing is written"
 
 test "two versions of a shot aren't mixed while it's aligned" with scenarios {
   set_time_limit(120s)
-  with_shaken_shots(() => {
+  with_files(shaken_shots, () => {
     (shots, after) = ("--align a3.pgm a4.pgm", saved("a2.pgm"))
     (original, retaken) = (merged_from(shots), merged_from("--align a3.pgm a2.pgm"))
     pictures = merged_while_changing(shots, "a4.pgm", () => write_keeping_time("a4.pgm", after))
@@ -949,12 +932,6 @@ fn shaken(focuses: [Int], seed: Int) -> List<Picture> {
   }
 
   shots
-}
-
-fn write_all(prefix: Str, shots: [Picture]) -> List<Text> {
-  names = List.filled_by(shots.size, k => "{prefix}{k}")
-  for k, picture in shots { write_shot(names[k], picture) }
-  names
 }
 
 test "a shaken stack whose shots overlap gets no warning once it's aligned" (seed: u32)
@@ -1041,16 +1018,9 @@ test "shots of any size can be given --align" (width: TinySide, height: TinySide
 const flashed_shots = embed "../test/flashed/"
 const flashed_names: List<Text> = ["f1.pgm", "f2.pgm", "f3.pgm", "f4.pgm", "f5.pgm"]
 
-fn with_flashed_shots(scene: fn()) {
-  with_files(flashed_shots, () => {
-    write_file("black.pgm", concat(["P5 160 96 255\n", List.filled(160 * 96, u8(1))]))
-    scene()
-  })
-}
-
 test "--backdrop takes the card from one shot, where the vote takes it from all five"
     with scenarios {
-  with_flashed_shots(() => {
+  with_files(flashed_shots, () => {
     (voted, even) = (results_of(flashed_names), results_of(flashed_names, "--backdrop 2"))
     expect Set.of(voted.numbers[67 * 160..]) == Set.of([1, 2, 3, 4, 5])
     expect even.numbers[67 * 160..].all(number => number == 2)
@@ -1062,7 +1032,7 @@ test "--backdrop takes the card from one shot, where the vote takes it from all 
 }
 
 test "--backdrop overrules no confident choice, whatever the other options" with scenarios {
-  with_flashed_shots(() => {
+  with_files(flashed_shots, () => {
     (number, (radius, soften)) = (each(1, 5), each((4, 2), (1, 0), (2, 5)))
     results = results_of(flashed_names, "--backdrop {number} --radius {radius} --soften {soften}")
     shots = flashed_names.map(name => pnm.decode(saved(name)))
@@ -1074,7 +1044,8 @@ test "--backdrop overrules no confident choice, whatever the other options" with
 }
 
 test "the backdrop's number counts the dark shots" with scenarios {
-  with_flashed_shots(() => {
+  with_files(flashed_shots, () => {
+    write_plain("black.pgm", 160, 96, 1)
     even = results_of(flashed_names, "--backdrop 2")
     expect results_of(["black.pgm"] + flashed_names, "--backdrop 3")
       == Results { ..even, numbers: even.numbers.map(number => number + 1), dark: ["black.pgm"] }
@@ -1082,7 +1053,8 @@ test "the backdrop's number counts the dark shots" with scenarios {
 }
 
 test "a dark backdrop is named as left out, and changes nothing" with scenarios {
-  with_flashed_shots(() => {
+  with_files(flashed_shots, () => {
+    write_plain("black.pgm", 160, 96, 1)
     (names, options) = (flashed_names + ["black.pgm"], each("", "--align"))
     results = results_of(names, "{options} --backdrop 6")
     expect results == results_of(names, options) and results.dark == ["black.pgm"]
@@ -1091,7 +1063,7 @@ test "a dark backdrop is named as left out, and changes nothing" with scenarios 
 
 // Beside a black shot, the card's noise is a confident choice, so only the dim one gets the card.
 test "with --keep-dark, a dark shot can be the backdrop" with scenarios {
-  with_flashed_shots(() => {
+  with_files(flashed_shots, () => {
     percent = each(0, 70)
     good = flashed_names.map(name => pnm.decode(saved(name)))
     shots = good + [scenes.dimmed(good[1], percent)]
@@ -1103,7 +1075,7 @@ test "with --keep-dark, a dark shot can be the backdrop" with scenarios {
 }
 
 test "--backdrop hides no gap" with scenarios {
-  with_files(backdrop_shots, () => {
+  with_files(gapped_shots, () => {
     results = results_of(["near.pgm", "far.pgm"], "--backdrop 2")
     expect results.advice
       == "Gap: take another shot focused between shot 1 (near.pgm) and shot 2 (far.pgm).\n"
@@ -1113,7 +1085,7 @@ test "--backdrop hides no gap" with scenarios {
 }
 
 test "--backdrop changes no move" with scenarios {
-  with_shaken_shots(() => {
+  with_files(shaken_shots, () => {
     expect run_command("--out usual --align {shaken_names}").exit_code == 0
     expect run_command("--out shaken --align --backdrop {each(1..=5)} {shaken_names}")
       == CommandResult { stdout: "No gap found.\n{shaken_cover}" }
@@ -1122,7 +1094,7 @@ test "--backdrop changes no move" with scenarios {
 }
 
 test "the backdrop is taken even if no pixel is confident" with scenarios {
-  with_flashed_shots(() => {
+  with_files(flashed_shots, () => {
     results = results_of(["f1.pgm", "f1.pgm", "f1.pgm"], "--backdrop 3")
     expect (results.advice, results.dark) == (cant_check, [])
     expect results.photo.picture == pnm.decode(saved("f1.pgm"))
@@ -1131,7 +1103,7 @@ test "the backdrop is taken even if no pixel is confident" with scenarios {
 }
 
 test "a backdrop that isn't a shot's number is refused, and nothing is written" with scenarios {
-  with_flashed_shots(() => {
+  with_files(flashed_shots, () => {
     number = each("0", "6", "-1", "65538", "99999999999999999999", "1.5", "two", "")
     outcome = run_command("--out out --backdrop {number} {flashed_names.join(" ")}")
     expect (outcome.exit_code, outcome.stdout) == (2, "")
