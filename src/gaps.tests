@@ -349,7 +349,7 @@ test "a narrow gap beside an end shot may be put on its other side, but only as 
   expect (gap.slot, gap.is_guess, gap.bounds.right - gap.bounds.left) == (0, true, 31)
 }
 
-test "nor is it lost if its few tiles guess at different sides" {
+test "a narrow gap isn't lost if its few tiles guess at different sides" {
   Session { noise: 0, is_far_to_near: false, seed: 2 }.expect_gap(
     [28, 198, 253, 305, 336, 383, 424],
     1,

@@ -526,7 +526,7 @@ test "failed shots do no harm to a small bright subject on black" (
 }
 
 // With this curve, blur makes a shot brighter on average, so a blurred one at 60% can pass as good.
-test "with a camera's curve, nor does a black shot or a failed try at the sharpest" (
+test "with a camera's curve, a black shot and a failed sharpest one do a small subject no harm" (
   side: SpotSide,
   blurs: Blurs,
   sharpest: Misfire,
@@ -743,7 +743,8 @@ test "any shot that has a transparent color is refused, wherever that is, and ev
   })
 }
 
-test "so is a kind of PNG that couldn't be read anyway, such as one with a palette" with scenarios {
+test "a transparent color is what's refused, even in a PNG that couldn't be read anyway"
+    with scenarios {
   with_files(halves, () => {
     kind = each([u8(8), 3, 0, 0, 0], [4, 0, 0, 0, 0], [8, 2, 0, 0, 1])
     header = Chunk { name: "IHDR".bytes, body: concat([[0, 0, 0, 40, 0, 0, 0, 4], kind]) }
@@ -902,7 +903,7 @@ test "if moves.txt can't be saved, the run exits with 3" with scenarios {
   })
 }
 
-test "with --align too, the first damaged shot is named, and nothing is written" with scenarios {
+test "with --align, the first damaged shot is named, and nothing is written" with scenarios {
   with_files(halves, () => {
     (damage, other) = (each(Damage.foreign, :mismatched, :scrambled, :cut), each(Damage.all))
     write_damaged("first", damage)
@@ -971,7 +972,8 @@ test "a skipped slice is still named in a shaken stack" (seed: u32) with scenari
   expect_skipped_slice_named(seed)
 }
 
-test "so is one beside the first shot, of which a part is guessed to be before it" with scenarios {
+test "a shaken stack's gap beside its first shot is named, though a part is guessed to be before it"
+    with scenarios {
   expect_skipped_slice_named(18)
 }
 

@@ -50,7 +50,11 @@ test "a moved shot is as the model has it, in any strips" (
   expect_as_modeled(shot, move, is_png, strip_height)
 }
 
-test "so is one with any move at all" (move: Move, is_png: Bool, strip_height: Length) {
+test "a shot with any move at all is as the model has it" (
+  move: Move,
+  is_png: Bool,
+  strip_height: Length,
+) {
   shot = model.noise(Layout { width: 5, height: 71, color: :rgb, depth: :bits8 }, 1)
   expect_as_modeled(shot, move, is_png, strip_height)
 }

@@ -38,7 +38,7 @@ test "neighbors are matched to half a pixel, up to the limits of shift, scale an
 
 type SubjectReach = Int where 8 <= it <= 40
 
-test "so is a small subject on a plain, grainy backdrop" (
+test "a small subject on a plain, grainy backdrop is matched to half a pixel" (
   reach: SubjectReach,
   shade: u8,
   seed: u32,

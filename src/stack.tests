@@ -232,7 +232,7 @@ test "a shot that's only seen to be dark further down leaves no trace in a wide 
   expect_first_three_merged(shots, 4, each(16, 33, 64), Cuts { blocks_per_strip: 1 })
 }
 
-test "nor do two shots that are seen to be dark at different rows" {
+test "two shots that are seen to be dark at different rows leave no trace" {
   layout = Shape.four_strips.layout(:gray, :bits8)
   shots = late_failing_stack(layout, 40, 0) + [late_failing_stack(layout, 130, 1)[3]]
   expect_first_three_merged(shots, 4, 2, Cuts {})
@@ -396,7 +396,9 @@ test "the merge of moved shots agrees with the model, and finds dark shots befor
   expect_moved_as_modeled(rig.job_of(shots, 4, soften, cuts), shots, [0, 1, 2, 4], seed)
 }
 
-test "so does that of moved shots with empty pixels of their own" (stack: Ragged) {
+test "the merge of moved shots with empty pixels of their own agrees with the model" (
+  stack: Ragged,
+) {
   set_time_limit(120s)
   shots = stack.shots(0)
   every_shot = List.filled_by(shots.size, k => Shot(k))
