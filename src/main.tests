@@ -3,6 +3,14 @@ import crc
 import random
 import sim
 import server/scenarios { CommandResult, read_file_bytes, run_command, write_file }
+import ./command/harness {
+  Results, cant_check, dark_line, deny, gap_line, hint, is_folder, refusal, results_of, saved,
+  with_files, write_all, write_plain, write_shot,
+}
+import ./command/stacks {
+  LitPercent, complete_shots, crowded_arguments, gapped_shots, half_sharp, halves, halves_layout,
+  profile, shaken_cover, shaken_names, shaken_shots, write_crowded_shots,
+}
 import ./fit { Estimate }
 import ./model
 import ./moves { Move }
@@ -13,56 +21,6 @@ import ./rig
 import ./scenes
 import ./waves { Camera, Take }
 
-const layout = Layout { width: 40, height: 4, color: :rgb, depth: :bits8 }
-const profile = Chunk { name: "iCCP".bytes, body: "wide gamut".bytes }
-
-// The same subject in every shot, but only these columns are sharp, and the rest are gray.
-fn shot(left: Int, right: Int) -> Picture {
-  subject = model.noise(layout, 1).bytes
-  bytes =
-    List.filled_by(subject.size, at => if left <= at / 3 % 40 < right { subject[at] } else { 128 })
-  Picture { layout, bytes }
-}
-
-const near_png = png.encode(shot(0, 20), [profile])
-const far_ppm = concat(["P6 40 4 255\n", shot(20, 40).bytes])
-const halves = [("near.png", near_png[..]), ("far.ppm", far_ppm[..])]
-
-fn with_files(files: [(Str, [u8])], scene: fn()) {
-  scenarios.run(main, autostart: false, () => {
-    for (name, bytes) in files { write_file("{name}", bytes) }
-    scene()
-  })
-}
-
-// Each file gets a profile of its own, so that the result shows whose it kept.
-fn write_shot(name: Str, picture: Picture) {
-  write_file(name, png.encode(picture, [Chunk { name: "iCCP".bytes, body: name.bytes }]))
-}
-
-// Returns their names, which count from 0.
-fn write_all(prefix: Str, shots: [Picture]) -> List<Text> {
-  names = List.filled_by(shots.size, k => "{prefix}{k}")
-  for k, picture in shots { write_shot(names[k], picture) }
-  names
-}
-
-// An 8-bit PGM that's all one shade.
-fn write_plain(name: Str, width: Int, height: Int, shade: u8) {
-  write_file(name, concat(["P5 {width} {height} 255\n", List.filled(width * height, shade)]))
-}
-
-const cant_check =
-  "Can't check for gaps: no part of the picture is clearly sharper in one shot than in another.\n"
-
-const hint = "  If the flash didn't fail, merge again with --keep-dark.\n"
-
-fn saved(path: Str) -> List<u8> { read_file_bytes(path) else panic("the file wasn't written") }
-
-fn refusal(message: Str) -> CommandResult {
-  CommandResult { exit_code: 2, stderr: "focusstack: {message}\n" }
-}
-
 test "merges two shots, and writes the map that it used" with scenarios {
   with_files(halves, () => {
     expect run_command("-o out near.png far.ppm").exit_code == 0
@@ -72,7 +30,11 @@ test "merges two shots, and writes the map that it used" with scenarios {
       expect row[..18].all(number => number == 1) and row[22..].all(number => number == 2)
     }
 
-    picture = model.blend([shot(0, 20), shot(20, 40)], numbers.map(number => u16(number - 1)), 2)
+    picture = model.blend(
+      [half_sharp(0, 20), half_sharp(20, 40)],
+      numbers.map(number => u16(number - 1)),
+      2,
+    )
     expect png.decode(saved("out/merged.png")) == Photo { picture, display: [profile] }
   })
 }
@@ -81,28 +43,11 @@ test "the options set the window and the softening" with scenarios {
   with_files(halves, () => {
     expect run_command("-o out --radius 1 --soften 5 near.png far.ppm").exit_code == 0
 
-    shots = [shot(0, 20), shot(20, 40)]
+    shots = [half_sharp(0, 20), half_sharp(20, 40)]
     (leaders, is_confident) = model.choices(shots, 1)
     expect png.decode(saved("out/merged.png")).picture
       == model.blend(shots, model.vote(40, leaders, is_confident), 5)
   })
-}
-
-// The first band names more of these shots than are kept for a block, so it has to read some again.
-const crowded_arguments = "--radius 0 {List.filled_by(20, k => "{k}").join(" ")}"
-
-fn write_crowded_shots() -> List<Picture> {
-  shots = List.filled_by(20, k => {
-    var picture = model.noise(Layout { ..layout, width: 16, height: 100, color: :gray }, k)
-    picture.bytes[16 * 16..].fill(128)
-    picture
-  })
-
-  for k, picture in shots {
-    write_file("{k}", concat(["P5 16 100 255\n", picture.bytes]))
-  }
-
-  shots
 }
 
 test "a picture of several bands is saved as the model has it" with scenarios {
@@ -163,10 +108,6 @@ table Damage | message: Str {
   mismatched | "it's 1x1, 8-bit gray, but the first shot is 40x4, 8-bit RGB"
   scrambled  | "its data is damaged"
   cut        | "it's cut short"
-}
-
-fn deny(path: Str) {
-  scenarios.main_host().edit_disk((edit disk) => disk.denied.push(path))
 }
 
 fn write_damaged(name: Str, damage: Damage) {
@@ -253,7 +194,7 @@ test "a shot is refused if its size or time changes during the first pass, even 
     with scenarios {
   with_files(halves, () => {
     (name, is_longer) = (each("near.png", "dark.png"), each(false, true))
-    write_file("dark.png", png.encode(scenes.dimmed(shot(0, 20), 30), []))
+    write_file("dark.png", png.encode(scenes.dimmed(half_sharp(0, 20), 30), []))
     shots = "near.png dark.png far.ppm"
     usual = merged_from(shots)
     pictures = merged_while_changing(shots, name, () => if is_longer {
@@ -286,10 +227,6 @@ test "two versions of a shot aren't mixed when the first pass is made again" wit
       () => write_keeping_time("sharp", after),
     ) == [retaken, none, original]
   })
-}
-
-fn is_folder(path: Str) -> Bool {
-  scenarios.main_host().edit_disk((edit disk) => disk.is_folder(path))
 }
 
 // The first pass can't notice a change that keeps the time, so that refusal is the second's.
@@ -367,15 +304,6 @@ test "a result that can't be saved exits with 3, whatever is in the way" with sc
   })
 }
 
-// 1.pgm to 5.pgm are a complete stack of a subject above a plain card, and dim.pgm is a failed shot
-// of it.
-const complete_shots = embed "../test/complete/"
-
-// near.pgm and far.pgm have a gap between them, and a plain card below the subject.
-const gapped_shots = embed "../test/gapped/"
-
-fn dark_line(number: Int, name: Str) -> Text { "Left out as dark: shot {number} ({name}).\n" }
-
 test "dark shots raise no warning, and leave the picture as it was" with scenarios {
   with_files(complete_shots, () => {
     write_plain("black.pgm", 160, 128, 9)
@@ -433,35 +361,6 @@ test "a dark shot that's damaged or mismatched is still refused" with scenarios 
       == refusal("black.pgm: it's 192x128, 8-bit gray, but the first shot is 160x128, 8-bit gray")
     expect read_file_bytes("out/merged.png") is none
   })
-}
-
-// `numbers` is the frame map. `advice` is about gaps, and `dark` has the shots that are named after
-// it.
-data Results { photo: Photo, numbers: List<u8>, advice: Text, dark: List<Text> }
-
-// Merges the shots that have these names.
-fn results_of(names: [Text], options: Str = "") -> Results {
-  outcome = run_command("-o out {options} {names.join(" ")}")
-  expect (outcome.exit_code, outcome.stderr) == (0, "")
-
-  photo = png.decode(saved("out/merged.png"))
-  Layout { width, height, .. } = photo.picture.layout
-  numbers = saved("out/map.pgm").strip_prefix("P5\n{width} {height}\n{names.size}\n")
-    else panic("wrong header")
-  expect saved("out/advice.txt") == outcome.stdout.bytes
-
-  var dark = List<Text>(), ending = ""
-  for k, name in names {
-    if outcome.stdout.contains(dark_line(k + 1, name)) {
-      dark.push(name)
-      ending.add(dark_line(k + 1, name))
-    }
-  }
-
-  if not dark.is_empty() { ending.add(hint) }
-  advice = outcome.stdout.strip_suffix(ending) else panic("the dark shots come last, in order")
-  expect not advice.contains("--keep-dark")
-  Results { photo, numbers, advice, dark }
 }
 
 type FailedPercent = Int where 0 <= it <= 60
@@ -592,7 +491,6 @@ test "with --keep-dark, a dark shot counts for the advice too" with scenarios {
   })
 }
 
-type LitPercent = Int where 20 <= it <= 100
 type LitPercents = List<LitPercent> where 1 <= it.size <= 7
 
 // Each shot has a slice that no other shows, so the map names every shot that's used.
@@ -732,7 +630,10 @@ test "any shot that has a transparent color is refused, wherever that is, and ev
   aligns: Bool,
 ) with scenarios {
   with_files([], () => {
-    good = model.noise(Layout { ..layout, color, depth: if is_deep { :bits16 } else { :bits8 } }, 1)
+    good = model.noise(
+      Layout { ..halves_layout, color, depth: if is_deep { :bits16 } else { :bits8 } },
+      1,
+    )
     names = write_all("shot", [good, good, good])
     name = names[place % 3]
     file = png.encode(scenes.dimmed(good, percent), [])
@@ -765,12 +666,6 @@ test "empty borders hide no gap" with scenarios {
     expect area.ends_with("within x 64-127, y 0-63.")
   })
 }
-
-// a1.pgm to a5.pgm are a stack whose camera shook. In b1.pgm to b5.pgm the subject grows, and
-// b3.pgm is a3.pgm. near.pgm and jolted.pgm have a gap between them.
-const shaken_shots = embed "../test/shaken/"
-const shaken_names = "a1.pgm a2.pgm a3.pgm a4.pgm a5.pgm"
-const shaken_cover = "Every shot covers x 3-195, y 2-97. Outside that, the picture may be soft.\n"
 
 // Each line's shot number and move.
 fn saved_moves(folder: Str) -> List<(Int, Move)> {
@@ -942,12 +837,6 @@ test "a shaken stack whose shots overlap gets no warning once it's aligned" (see
     names = write_all("", shaken(List.filled_by(8, k => 14 + 60 * k), seed))
     expect results_of(names, "--align").advice.starts_with("No gap found.\nEvery shot covers ")
   })
-}
-
-// The warning of a gap after `slot` shots, whose names count from 0.
-fn gap_line(slot: Int) -> Text {
-  place = if slot == 0 { "before" } else { "between shot {slot} ({slot - 1}) and" }
-  "Gap: take another shot focused {place} shot {slot + 1} ({slot})."
 }
 
 fn expect_skipped_slice_named(seed: u32) {
