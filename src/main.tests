@@ -1,9 +1,9 @@
 // These tests run the real main on a simulated machine, for a plain merge and its exit codes. Those
 // of each other subject have a file in command/.
-import server/scenarios { run_command, write_file }
+import server/scenarios { CommandResult, run_command, write_file }
 import ./model
 import ./png { Photo }
-import ./command/harness { deny, saved, with_files }
+import ./command/harness { cant_check, deny, is_folder, saved, with_files }
 import ./command/stacks { crowded_arguments, half_sharp, halves, profile, write_crowded_shots }
 
 test "merges two shots, and writes the map that it used" with scenarios {
@@ -51,6 +51,23 @@ test "one shot, or the same shot again, comes back as it was" with scenarios {
   with_files(halves, () => {
     expect run_command("-o out {"near.png ".repeat(each(1, 9))}").exit_code == 0
     expect saved("out/merged.png") == saved("near.png")
+  })
+}
+
+test "the folders above --out are made too" with scenarios {
+  with_files([], () => {
+    write_file("color.ppm", "P6\n# one shot\n2 1\n255\nabcdef")
+    expect run_command("--out a/b/c color.ppm") == CommandResult { stdout: cant_check }
+    expect png.decode(saved("a/b/c/merged.png")).picture.bytes == "abcdef".bytes
+    expect saved("a/b/c/map.pgm") == concat(["P5\n2 1\n1\n", [1, 1]])
+  })
+}
+
+test "an option that's out of range is named, and nothing is written" with scenarios {
+  with_files(halves, () => {
+    outcome = run_command("--out over --soften 65 near.png")
+    expect (outcome.exit_code, outcome.stdout) == (2, "")
+    expect outcome.stderr.lines()[0].contains("--soften") and not is_folder("over")
   })
 }
 

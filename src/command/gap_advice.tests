@@ -22,6 +22,42 @@ test "a gap is a warning, which is printed and saved, and which goes once it's f
   })
 }
 
+// Three cards side by side. Each shot is named for its focus, and none reaches the nearest card.
+const late_shots = embed "../../test/late/"
+
+test "a flat part beyond an end of the stack is a guess at that end, in either focus order"
+    with scenarios {
+  with_files(late_shots, () => {
+    (shots, place) = each(
+      ("e06.pgm e08.pgm e12.pgm e16.pgm", "before shot 1 (e06.pgm)"),
+      ("e16.pgm e12.pgm e08.pgm e06.pgm", "beyond shot 4 (e06.pgm)"),
+    )
+
+    expect run_command("--out late {shots}") == CommandResult {
+      stdout: "Gap: take another shot focused {place}.\n"
+        + "  About 34% of the picture is soft, within x 0-63, y 0-63.\n"
+        + "  The direction is a guess. If it doesn't help, try the other side of that area's best shot.\n",
+    }
+  })
+}
+
+// Three cards side by side, of which the middle one is 6 pixels of blur from k10.pgm and k22.pgm.
+const card_shots = embed "../../test/cards/"
+
+test "the options don't move a gap, and copies of the shots beside it only renumber it"
+    with scenarios {
+  with_files(card_shots, () => {
+    (options, shots, before) = each(
+      ("--radius 0 --soften 64", "k00 k04 k10 k22 k28 k32", 3),
+      ("", "k00 k04 k10 k10 k22 k22 k28 k32", 4),
+    )
+
+    expect results_of(shots.words().map(name => "{name}.pgm"), options).advice
+      == "Gap: take another shot focused between shot {before} (k10.pgm) and shot {before + 1} (k22.pgm).\n"
+        + "  About 34% of the picture is soft, within x 64-127, y 0-63.\n"
+  })
+}
+
 // e1.pgm to e8.pgm have a gap. u3.pgm to u6.pgm are four of them, 8% brighter or darker.
 const uneven_shots = embed "../../test/uneven/"
 

@@ -27,6 +27,20 @@ test "a bad shot is refused by name, and nothing is written" with scenarios {
   })
 }
 
+test "a PPM after a PGM, or a PGM with an odd maximum, is refused, and no folder is made"
+    with scenarios {
+  with_files([], () => {
+    write_plain("gray.pgm", 192, 64, 75)
+    write_file("color.ppm", "P6\n# one shot\n2 1\n255\nabcdef")
+    write_file("ten.pgm", concat(["P5\n1 1\n1023\n", [1, 'a']]))
+    expect run_command("--out out gray.pgm color.ppm")
+      == refusal("color.ppm: it's 2x1, 8-bit RGB, but the first shot is 192x64, 8-bit gray")
+    expect run_command("--out out ten.pgm")
+      == refusal("ten.pgm: its largest sample value has to be 255 or 65535")
+    expect not is_folder("out")
+  })
+}
+
 test "a dark shot that's damaged or mismatched is still refused" with scenarios {
   with_files(complete_shots, () => {
     write_plain("black.pgm", 192, 128, 9)
