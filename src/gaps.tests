@@ -96,18 +96,36 @@ test "a stack whose shots overlap gets no warning" (session: Session) {
 }
 
 // These blur the worst column by 4 to 8 pixels, and by 6 to 14.
-type Skip = Int where 168 <= it < 320
+type Skip = Int where least_skip <= it < 320
 type Shortfall = Int where 116 <= it <= 245
+
+// From the first of these up to the second, the band that's blurred by 4 pixels is under half a
+// tile wide.
+const least_skip = 168
+const least_sure_skip = 184
 
 test "a skipped slice is named, and nothing else is" (session: Session, skip: Skip) {
   set_time_limit(120s)
   (stack, slot) = session.skipping_columns(skip)
   found = stack.gaps()
 
-  // Below this, the band that's blurred by 4 pixels is under half a tile wide. README.md allows
-  // that to be missed, as it is about once in a hundred, but it still mustn't be misplaced.
-  if skip < 184 and found == some([]) { return }
+  // README.md allows a narrow one to be missed, but it still mustn't be misplaced.
+  if skip < least_sure_skip and found == some([]) { return }
   expect_only_gap(found, slot)
+}
+
+// About one in a hundred is missed. The stacks are fixed, so this can't fail by chance.
+test "nearly every narrow skipped slice is named" {
+  set_time_limit(300s)
+  var missed = 0
+  for k in 0..100 {
+    session = Session { noise: Noise(k % 5), is_far_to_near: k / 16 % 2 == 1, seed: u32(k) }
+    (stack, slot) = session.skipping_columns(least_skip + k % (least_sure_skip - least_skip))
+    found = stack.gaps()
+    if found == some([]) { missed += 1 } else { expect_only_gap(found, slot) }
+  }
+
+  expect missed <= 2
 }
 
 test "a slice that's left off an end is named, and nothing else is" (
