@@ -3,10 +3,10 @@
 // depend on the order in which steps finish.
 
 import ./block { block_height }
-import ./choices { Choices, Line }
+import ./choices { Choices, ChoiceLine }
 import ./contest { Contest, Shot }
 import ./exposure
-import ./keep { Kept, Nearby }
+import ./keep { Kept, RecentChoices }
 import ./schedule { Schedule }
 import ./steps { Done, Slab, Step, Strip, Track }
 
@@ -32,11 +32,15 @@ pub fn Guess.is_right(self, good_shots: [Shot]) -> Bool {
 pub data Progress {
   begun: Deque<List<Contest>> = Deque(),
   guesses: List<Guess> = [],
-  choices: List<Line> = [],
+  choices: List<ChoiceLine> = [],
   kept: List<List<Kept>> = [],
 }
 
-type Stage = reading | contesting(Frozen<Strip>) | keeping(Frozen<Strip>, Frozen<Nearby>) | over
+type Stage =
+  | reading
+  | contesting(Frozen<Strip>)
+  | keeping(Frozen<Strip>, Frozen<RecentChoices>)
+  | over
 
 // `slabs` has what's been read of the strip `number`, and `later` of the next. `tracks` has the
 // shots that wait to be read, with the furthest behind first, and `ahead` has those that have had
@@ -99,9 +103,9 @@ pub fn Agenda.next(edit self, take finished: Done?) -> Next {
     return :step(:contest(strip, part, begun, @orders.is_last_batch))
   }
 
-  if part < @orders.parts and @stage is :keeping(strip, nearby) {
+  if part < @orders.parts and @stage is :keeping(strip, recent) {
     @parts_handed += 1
-    return :step(:keep(strip, part, nearby))
+    return :step(:keep(strip, part, recent))
   }
 
   if @stage is :over { return :over }
@@ -172,8 +176,8 @@ fn Agenda.end_contest(edit self) {
   }
 
   top = max(@number - 2, 0) * @orders.schedule.strip_height / block_height
-  nearby = Frozen.of(Nearby { top, lines: copy lines[top..] })
-  if @stage is :contesting(strip) { (@stage, @parts_handed) = (:keeping(strip, nearby), 0) }
+  recent = Frozen.of(RecentChoices { top, lines: copy lines[top..] })
+  if @stage is :contesting(strip) { (@stage, @parts_handed) = (:keeping(strip, recent), 0) }
 }
 
 fn Agenda.end_keeping(edit self) {

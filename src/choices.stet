@@ -6,8 +6,8 @@ import ./block { block_height, block_width }
 import ./contest { Shot }
 
 // The vote divides a block into square cells.
-pub const cell_size = block_height
-pub const cells_per_block = block_width / cell_size
+pub const vote_cell_size = block_height
+pub const cells_per_block = block_width / vote_cell_size
 
 // How many confident pixels chose a shot, in each of a block's cells.
 pub data Ballots { shot: Shot, votes: [u8; cells_per_block] }
@@ -160,10 +160,10 @@ inline fn ones_in_each_byte(bits: u64) -> u64 {
 }
 
 // A row of blocks.
-pub type Line = Frozen<List<Choices>>
+pub type ChoiceLine = Frozen<List<Choices>>
 
 // The leader at this pixel of the picture, if it's a confident choice.
-pub spec fn confident_choice(lines: [Line], x: Int, y: Int) -> Int? {
+pub spec fn confident_choice(lines: [ChoiceLine], x: Int, y: Int) -> Int? {
   if x < 0 or y < 0 or y / block_height >= lines.size { return none }
   found = try lines[y / block_height].get(x / block_width)
   (across, down) = (x % block_width, y % block_height)
@@ -171,7 +171,7 @@ pub spec fn confident_choice(lines: [Line], x: Int, y: Int) -> Int? {
 }
 
 // Whether this pixel of the picture has no confident choice, and isn't noted as a hole in the shot.
-pub spec fn is_open_to(lines: [Line], shot: Shot, x: Int, y: Int) -> Bool {
+pub spec fn is_open_to(lines: [ChoiceLine], shot: Shot, x: Int, y: Int) -> Bool {
   if x < 0 or y < 0 or y / block_height >= lines.size { return false }
   found = lines[y / block_height].get(x / block_width) else return false
   confident_choice(lines, x, y) is none and every holes in found.holes {
@@ -179,7 +179,7 @@ pub spec fn is_open_to(lines: [Line], shot: Shot, x: Int, y: Int) -> Bool {
   }
 }
 
-pub fn line_of(take found: List<Choices>) -> Line {
+pub fn line_of(take found: List<Choices>) -> ChoiceLine {
   // No mark is lost, and nor is the leader of a confident pixel.
   claim result.size == found.size
   claim every k in 0..found.size {

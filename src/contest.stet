@@ -45,7 +45,7 @@ inline fn is_clear_lead(sharpest: u32, dullest: u32, area: u16) -> Bool {
 }
 
 // The standings in one row of a block.
-data Line {
+data Standings {
   leaders: [Shot; block_width],
   sharpest: [u32; block_width],
   dullest: [u32; block_width],
@@ -58,14 +58,14 @@ pub type Contest {
   radius: Radius,
   first: Shot,
   top: Size,
-  lines: List<Line>,
+  lines: List<Standings>,
   vacant: List<u64> = [],
   holes: List<Holes> = [],
 }
 
 // `first` is the first shot to enter, which leads even where it scores 0.
 pub fn Contest.new(first: Shot, rows: Rows, radius: Radius) -> Contest {
-  line = Line {
+  line = Standings {
     leaders: [first; block_width],
     sharpest: [0; block_width],
     dullest: [u32.max_value(); block_width],
@@ -175,7 +175,7 @@ simd fn Contest.enter_any(
   )
 }
 
-simd fn enter_line(shot: Shot, scores: [u32], edit line: Line) {
+simd fn enter_line(shot: Shot, scores: [u32], edit line: Standings) {
   enter_row(shot, scores, edit line.leaders, edit line.sharpest, edit line.dullest)
 }
 
@@ -250,7 +250,7 @@ simd fn enter_nines(
   second: Entrant,
   starts: [RowStart],
   offset: Size,
-  edit lines: [Line],
+  edit lines: [Standings],
 ) {
   require starts.size == lines.size + 8
 

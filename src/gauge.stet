@@ -8,7 +8,7 @@ import ./block
 import ./exposure { Light }
 import ./mask { Mask }
 import ./picture { Layout }
-import ./sharpness { Columns, Detail, Filter, Level, Levels, lanes, reach, shrink_factor }
+import ./sharpness { Columns, Detail, DetailFilter, Level, Levels, lanes, reach, shrink_factor }
 import ./tiles { TileSums, cell_size, tile_size }
 import ./twelve_bit { Boost }
 import ./window { Radius, Rows }
@@ -27,7 +27,7 @@ pub type Gauge {
   first_group: Size = 0,
   groups_added: Size = 0,
   stripes: List<Stripe>,
-  coarse: Filter?,
+  coarse: DetailFilter?,
   coarse_detail: List<u16>,
   tiles: TileSums,
   spoiled: Spoiled = Spoiled {},
@@ -58,7 +58,7 @@ pub fn Gauge.new(layout: Layout, boost: Boost = 0, has_cells: Bool = false) -> G
       sums: [0; 16],
     }),
     coarse: if has_tiles {
-      Filter.new(width / shrink_factor, height / shrink_factor)
+      DetailFilter.new(width / shrink_factor, height / shrink_factor)
     } else {
       none
     },

@@ -7,7 +7,7 @@ import cpu/simd512
 import ./blend { Blend }
 import ./block { Block, block_height, block_width }
 import ./chart { Chart, no_shot }
-import ./choices { Line, confident_choice }
+import ./choices { ChoiceLine, confident_choice }
 import ./contest { Shot }
 import ./mixing { Layer, Site }
 import ./picture { Layout }
@@ -17,29 +17,35 @@ import ./window { Rows }
 import ./vote
 
 // A block's pixels in one shot.
-pub data Patch { shot: Shot, pixels: List<u8> }
+pub data Cutout { shot: Shot, pixels: List<u8> }
 
-pub type Kept = blended(List<u8>) | patches(List<Patch>)
+pub type Kept = blended(List<u8>) | cutoutes(List<Cutout>)
 
 // This keeps a noisy stack from filling the memory.
-const max_patches = 12
+const max_cutoutes = 12
 
-// Aligning has a limit on memory, so all the patches of moved shots have to fit in this too.
-const max_moved_patch_bytes = 400_000_000
+// Aligning has a limit on memory, so all the cutoutes of moved shots have to fit in this too.
+const max_moved_cutout_bytes = 400_000_000
 
-fn patches_per_block(job: Job) -> Size {
-  if job.lineup is none { return max_patches }
-  min(max_moved_patch_bytes / job.layout.row_bytes() / job.layout.height, max_patches)
+fn cutoutes_per_block(job: Job) -> Size {
+  if job.lineup is none { return max_cutoutes }
+  min(max_moved_cutout_bytes / job.layout.row_bytes() / job.layout.height, max_cutoutes)
 }
 
 // A shot with this many votes in a block may well win in the blocks around it.
 const likely_votes = 16
 
 // The latest rows of blocks, of which the first is number `top`.
-pub data Nearby { top: Size, lines: List<Line> }
+pub data RecentChoices { top: Size, lines: List<ChoiceLine> }
 
 // Returns the blocks of these columns, a column at a time.
-pub fn from_columns(job: Job, strip: Strip, nearby: Nearby, first: Size, end: Size) -> List<Kept> {
+pub fn from_columns(
+  job: Job,
+  strip: Strip,
+  recent: RecentChoices,
+  first: Size,
+  end: Size,
+) -> List<Kept> {
   rows = job.schedule.kept_rows(strip.number)
   var kept = List<Kept>()
   if rows.count() == 0 { return kept }
@@ -47,18 +53,24 @@ pub fn from_columns(job: Job, strip: Strip, nearby: Nearby, first: Size, end: Si
   if rows.top % block_height != 0 or not is_whole { panic("a strip has whole blocks") }
 
   strip_top = job.schedule.read_rows(strip.number).top
-  chart = confident_chart(job, nearby, first, end, rows)
+  chart = confident_chart(job, recent, first, end, rows)
   for column in first..end {
     for row in rows.top / block_height..rows.bottom.ceil_div(block_height) {
       slabs = if row * block_height < strip_top { strip.earlier[..] } else { strip.slabs[..] }
-      kept.push(from_block(job, slabs, nearby, chart, Block.at(job.layout, column, row)))
+      kept.push(from_block(job, slabs, recent, chart, Block.at(job.layout, column, row)))
     }
   }
 
   kept
 }
 
-simd fn confident_chart(job: Job, nearby: Nearby, first: Size, end: Size, rows: Rows) -> Chart {
+simd fn confident_chart(
+  job: Job,
+  recent: RecentChoices,
+  first: Size,
+  end: Size,
+  rows: Rows,
+) -> Chart {
   claim result.radius == job.soften
 
   // It only names confident choices, so the final map will agree with it.
@@ -66,7 +78,7 @@ simd fn confident_chart(job: Job, nearby: Nearby, first: Size, end: Size, rows: 
     every x in (first - 1) * block_width..(end + 1) * block_width {
       result.at(x, y) == no_shot
         or (job.layout.has(x, y)
-          and confident_choice(nearby.lines, x, y - nearby.top * block_height)
+          and confident_choice(recent.lines, x, y - recent.top * block_height)
             == Int(result.at(x, y)))
     }
   }
@@ -78,11 +90,11 @@ simd fn confident_chart(job: Job, nearby: Nearby, first: Size, end: Size, rows: 
     end,
     rows,
     job.soften,
-    (column, y) => nearby.confident_at(column, y),
+    (column, y) => recent.confident_at(column, y),
   )
 }
 
-inline fn Nearby.confident_at(self, column: Size, y: Size) -> [Shot; block_width] {
+inline fn RecentChoices.confident_at(self, column: Size, y: Size) -> [Shot; block_width] {
   claim every x in 0..block_width {
     result[x] == no_shot
       or confident_choice(@lines, column * block_width + x, y - @top * block_height)
@@ -93,7 +105,7 @@ inline fn Nearby.confident_at(self, column: Size, y: Size) -> [Shot; block_width
   vote.settle(found.row(y % block_height), found.confident[y % block_height], [no_shot; 8])
 }
 
-fn from_block(job: Job, slabs: [Slab], nearby: Nearby, chart: Chart, block: Block) -> Kept {
+fn from_block(job: Job, slabs: [Slab], recent: RecentChoices, chart: Chart, block: Block) -> Kept {
   spec site = Site { layout: job.layout, block, chart }
   proved require every y in block.top - chart.radius..block.top + block.height + chart.radius {
     every x in block.left - chart.radius..block.left + block.width + chart.radius {
@@ -120,10 +132,10 @@ fn from_block(job: Job, slabs: [Slab], nearby: Nearby, chart: Chart, block: Bloc
     return :blended(merge_block(layout, chart, block, slabs, at_hand))
   }
 
-  for k in find_all(slabs, nearby.likely_winners(block)) { _ = at_hand.push_unique(k) }
+  for k in find_all(slabs, recent.likely_winners(block)) { _ = at_hand.push_unique(k) }
 
-  :patches(at_hand.first_items(patches_per_block(job)).map(k => {
-    Patch { shot: slabs[k].shot, pixels: block.cut_from(layout, slabs[k].pixels) }
+  :cutoutes(at_hand.first_items(cutoutes_per_block(job)).map(k => {
+    Cutout { shot: slabs[k].shot, pixels: block.cut_from(layout, slabs[k].pixels) }
   }))
 }
 
@@ -189,7 +201,7 @@ fn find_all(slabs: [Slab], shots: [Shot]) -> List<Size> {
   found
 }
 
-fn Nearby.likely_winners(self, block: Block) -> List<Shot> {
+fn RecentChoices.likely_winners(self, block: Block) -> List<Shot> {
   (column, row) = (block.left / block_width, block.top / block_height - @top)
   var shots = List<Shot>()
   for line in @lines[max(row - 1, 0)..min(row + 2, @lines.size)] {

@@ -30,7 +30,7 @@ pub fn Reader.new(file: Opened, file_size: Size, take start: List<u8>) -> Reader
 }
 
 // How much of some rows has been read.
-pub data Progress { bytes: Size = 0, checksum: u32 = 0 }
+pub data ReadSoFar { bytes: Size = 0, checksum: u32 = 0 }
 
 // Reads the next multiple of eight of the `count` rows from `top` to its place in `into`, and
 // returns where that starts and ends. Returns none once they've all been read.
@@ -40,7 +40,7 @@ pub fn Reader.next_group(
   top: Size,
   count: Size,
   edit into: [u8],
-  edit done: Progress,
+  edit done: ReadSoFar,
 ) -> (Size, Size)? {
   require top + count <= @layout.height, into.size >= i128(count) * @layout.row_bytes()
   claim if succeeds and result is some(group) { group.0 < group.1 <= into.size }
@@ -50,6 +50,6 @@ pub fn Reader.next_group(
   if end <= start { return none }
 
   file.read_at(@header_size + top * size + start, edit into[start..end])
-  done = Progress { bytes: end, checksum: crc.crc32(done.checksum, into[start..end]) }
+  done = ReadSoFar { bytes: end, checksum: crc.crc32(done.checksum, into[start..end]) }
   (start, end)
 }

@@ -5,7 +5,7 @@ import cpu/simd512
 import ./blend { Blend }
 import ./block { Block, Pixels, block_height }
 import ./chart { Chart, no_shot }
-import ./choices { Line, confident_choice, is_open_to }
+import ./choices { ChoiceLine, confident_choice, is_open_to }
 import ./contest { Shot, is_in_order }
 import ./mixing { Layer, Site }
 import ./moved
@@ -31,7 +31,7 @@ data Canvas {
 }
 
 // Every confident pixel in these rows has its leader.
-pub spec fn upholds(chart: Chart, lines: [Line], layout: Layout, rows: Rows) -> Bool {
+pub spec fn upholds(chart: Chart, lines: [ChoiceLine], layout: Layout, rows: Rows) -> Bool {
   every y in rows.top..min(rows.bottom, layout.height) {
     every x in 0..layout.width {
       if confident_choice(lines, x, y) is some(leader) { chart.at(x, y) == leader }
@@ -43,7 +43,7 @@ pub spec fn upholds(chart: Chart, lines: [Line], layout: Layout, rows: Rows) -> 
 pub spec fn is_backed_by(
   shot: Shot,
   chart: Chart,
-  lines: [Line],
+  lines: [ChoiceLine],
   layout: Layout,
   rows: Rows,
 ) -> Bool {
@@ -73,7 +73,7 @@ pub fn band(job: Job, survey: Survey, winners: Winners, rows: Rows) -> Rendered 
       match kept {
         :blended(pixels) =>
           block.paste(layout, pixels, pixels.size / block.height, edit canvas.pixels)
-        :patches(patches) => canvas.start(job, block, patches)
+        :cutoutes(cutoutes) => canvas.start(job, block, cutoutes)
       }
     }
   }
@@ -116,14 +116,14 @@ fn shots_needed(chart: Chart, block: Block) -> List<Shot> {
   shots
 }
 
-fn Canvas.start(edit self, job: Job, block: Block, patches: [keep.Patch]) {
+fn Canvas.start(edit self, job: Job, block: Block, cutoutes: [keep.Cutout]) {
   shots = shots_needed(@chart, block)
   blend: Blend? = if shots.size > 1 { Blend.new(job.layout, block) } else { none }
   at = @unfinished.size
   @unfinished.push(Unfinished { block, blend, missing: shots.size })
   for shot in shots {
-    if patches.first_where(patch => patch.shot == shot) is some(patch) {
-      @supply(job, at, shot, patch.pixels, patch.pixels.size / block.height)
+    if cutoutes.first_where(cutout => cutout.shot == shot) is some(cutout) {
+      @supply(job, at, shot, cutout.pixels, cutout.pixels.size / block.height)
     } else {
       @wants.push((shot, at))
     }

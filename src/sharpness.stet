@@ -139,7 +139,7 @@ pub inline fn Columns.detail(self, next: Columns) -> Detail {
 
 // Measures a picture whose rows are added in order. `levels` has the brightness of the latest ones,
 // each with a border of `reach` pixels in which its ends are repeated.
-pub type Filter {
+pub type DetailFilter {
   width: Size,
   height: Size,
   stride: Size,
@@ -150,13 +150,13 @@ pub type Filter {
 
 const rows_kept = 2 * reach + 1
 
-pub fn Filter.new(width: Size, height: Size) -> Filter {
+pub fn DetailFilter.new(width: Size, height: Size) -> DetailFilter {
   stride = width.round_up(32) + 32
-  Filter { width, height, stride, levels: List.filled(min(rows_kept, height) * stride, 0) }
+  DetailFilter { width, height, stride, levels: List.filled(min(rows_kept, height) * stride, 0) }
 }
 
 // Has `fill` write the next row's brightness.
-pub fn Filter.add(edit self, fill: fn(edit [Level])) {
+pub fn DetailFilter.add(edit self, fill: fn(edit [Level])) {
   edit line = @levels.chunk(@added % rows_kept, @stride)
   end = reach + @width
   fill(edit line[reach..end])
@@ -165,18 +165,18 @@ pub fn Filter.add(edit self, fill: fn(edit [Level])) {
 }
 
 // Above and below the picture, its edge is repeated.
-fn Filter.bordered_row(self, y: Int) -> [Level] {
+fn DetailFilter.bordered_row(self, y: Int) -> [Level] {
   @levels.chunk(y.clamp(0, @height - 1) % rows_kept, @stride)
 }
 
 // The next row to be measured, if all those that it needs are here.
-pub fn Filter.next_ready(self) -> Size? {
+pub fn DetailFilter.next_ready(self) -> Size? {
   ready = if @added == @height { @height } else { @added - reach }
   if @measured < ready { @measured } else { none }
 }
 
 // Measures that row. `out` has to have room for whole vectors.
-pub simd fn Filter.write_detail(edit self, edit out: [u16]) {
+pub simd fn DetailFilter.write_detail(edit self, edit out: [u16]) {
   simd512.enable()
   y = @measured
   (far_above, above, middle) = (@bordered_row(y - 2), @bordered_row(y - 1), @bordered_row(y))

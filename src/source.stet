@@ -59,7 +59,7 @@ pub fn Source.read(
       visit,
     )
     :in_pnm(reader) => {
-      var done = pnm_rows.Progress {}
+      var done = pnm_rows.ReadSoFar {}
       while reader.next_group(opened, rows.top, rows.count(), edit into, edit done)
           is some((start, end)) {
         visit(into[start..end])

@@ -5,7 +5,7 @@ import cores
 import parallel
 import tasks
 import ./agenda { Agenda, Guess, Progress }
-import ./choices { Line }
+import ./choices { ChoiceLine }
 import ./contest { Shot }
 import ./exposure { Light }
 import ./inflate { Scratch }
@@ -62,7 +62,7 @@ pub fn Job.read(
 // last two are empty if the job has a lineup.
 pub data Survey {
   good_shots: List<Shot> = [],
-  choices: List<Line> = [],
+  choices: List<ChoiceLine> = [],
   kept: List<List<Kept>> = [],
   trails: List<Trail> = [],
   tiles: List<TileSums> = [],

@@ -7,7 +7,7 @@ import ./contest { Contest, Entrant, Shot }
 import ./exposure { Light }
 import ./gauge { Gauge }
 import ./inflate { Scratch }
-import ./keep { Kept, Nearby }
+import ./keep { Kept, RecentChoices }
 import ./mask { Mask }
 import ./picture { Layout }
 import ./sharpness { Detail }
@@ -53,7 +53,7 @@ pub data Strip { number: Size, slabs: List<Slab>, earlier: List<Slab>, entrants:
 pub type Step =
   | read(Track, Slab)
   | contest(Frozen<Strip>, part: Size, begun: List<Contest>, is_final: Bool)
-  | keep(Frozen<Strip>, part: Size, Frozen<Nearby>)
+  | keep(Frozen<Strip>, part: Size, Frozen<RecentChoices>)
 
 // Blocks are listed a column at a time.
 pub type Done =
@@ -75,9 +75,9 @@ pub fn Step.run(take self, job: Job, edit scratch: Scratch) -> Done {
   match take self {
     :read(track, slab) => read_slab(job, track, slab, edit scratch)
     :contest(strip, part, begun, is_final) => hold_contests(job, strip, part, begun, is_final)
-    :keep(strip, part, nearby) => {
+    :keep(strip, part, recent) => {
       (first, end) = columns_of(job.layout, part)
-      :kept(part, keep.from_columns(job, strip, nearby, first, end))
+      :kept(part, keep.from_columns(job, strip, recent, first, end))
     }
   }
 }

@@ -9,7 +9,9 @@
 
 import parallel
 import ./block { block_width }
-import ./choices { Choices, cell_size, cells_per_block, confident_choice, is_open_to }
+import ./choices {
+  ChoiceLine, Choices, vote_cell_size, cells_per_block, confident_choice, is_open_to,
+}
 import ./contest { Shot }
 
 // Noise makes a few pixels confident by chance, and one of them mustn't win a whole blank area.
@@ -37,14 +39,14 @@ fn winner(counts: [Count]) -> Shot {
 }
 
 // The votes in a row of cells. Each cell's counts end where the next one's start.
-type Line { starts: List<Size> = [0], counts: List<Count> = [] }
+type VoteLine { starts: List<Size> = [0], counts: List<Count> = [] }
 
-fn Line.cells(self, first: Int, end: Int) -> [Count] {
+fn VoteLine.cells(self, first: Int, end: Int) -> [Count] {
   @counts[@starts[max(first, 0)]..@starts[min(end, @starts.size - 1)]]
 }
 
-fn Line.of(blocks: [Choices], columns: Size) -> Line {
-  var line = Line {}
+fn VoteLine.of(blocks: [Choices], columns: Size) -> VoteLine {
+  var line = VoteLine {}
   for column in 0..columns {
     for ballots in blocks[column / cells_per_block].ballots {
       votes = ballots.votes[column % cells_per_block]
@@ -58,8 +60,8 @@ fn Line.of(blocks: [Choices], columns: Size) -> Line {
 }
 
 // Joins one or two lines into one, whose cells are twice as large.
-fn Line.doubled(lines: [Line], columns: Size) -> Line {
-  var doubled = Line {}, tally = Tally {}
+fn VoteLine.doubled(lines: [VoteLine], columns: Size) -> VoteLine {
+  var doubled = VoteLine {}, tally = Tally {}
   for column in 0..columns by 2 {
     tally.counts.clear()
     for line in lines { tally.add(line.cells(column, column + 2)) }
@@ -77,26 +79,26 @@ pub type Winners { rows: List<List<Shot>>, pub readonly backdrop: Shot? }
 const lines_at_once = 16
 
 // `blocks` has each row of blocks.
-pub fn Winners.of(width: Size, blocks: [choices.Line], backdrop: Shot? = none) -> Winners {
+pub fn Winners.of(width: Size, blocks: [ChoiceLine], backdrop: Shot? = none) -> Winners {
   claim result.backdrop == backdrop
 
   if blocks.all(row => row.all(choices => choices.ballots.is_empty())) {
     return Winners { rows: [], backdrop }
   }
 
-  columns = width.ceil_div(cell_size)
+  columns = width.ceil_div(vote_cell_size)
   doubled = parallel.map(
     blocks.chunks(2).list(),
-    pair => Line.doubled(pair.map(row => Line.of(row, columns)), columns),
+    pair => VoteLine.doubled(pair.map(row => VoteLine.of(row, columns)), columns),
   )
-  wider = all_winners(doubled, columns.ceil_div(2), 2 * cell_size)
+  wider = all_winners(doubled, columns.ceil_div(2), 2 * vote_cell_size)
   parts = parallel.filled_by(blocks.size.ceil_div(lines_at_once), part => {
     (first, end) = (part * lines_at_once, min((part + 1) * lines_at_once, blocks.size))
     top = max(first - 1, 0)
-    lines = blocks[top..min(end + 1, blocks.size)].map(row => Line.of(row, columns))
+    lines = blocks[top..min(end + 1, blocks.size)].map(row => VoteLine.of(row, columns))
     List.filled_by(
       end - first,
-      k => line_winners(lines, first + k - top, cell_size, wider[(first + k) / 2]),
+      k => line_winners(lines, first + k - top, vote_cell_size, wider[(first + k) / 2]),
     )
   })
 
@@ -104,16 +106,16 @@ pub fn Winners.of(width: Size, blocks: [choices.Line], backdrop: Shot? = none) -
 }
 
 // `side` is a cell's, in pixels.
-fn all_winners(lines: [Line], columns: Size, side: Int) -> List<List<Shot>> {
+fn all_winners(lines: [VoteLine], columns: Size, side: Int) -> List<List<Shot>> {
   if lines.size == 1 and columns == 1 { return [[winner(lines[0].counts)]] }
 
-  doubled = parallel.map(lines.chunks(2).list(), pair => Line.doubled(pair, columns))
+  doubled = parallel.map(lines.chunks(2).list(), pair => VoteLine.doubled(pair, columns))
   wider = all_winners(doubled, columns.ceil_div(2), 2 * side)
   parallel.filled_by(lines.size, row => line_winners(lines, row, side, wider[row / 2]))
 }
 
 // `wider` has the winners of the doubled cells that the line is in.
-fn line_winners(lines: [Line], row: Size, side: Int, wider: [Shot]) -> List<Shot> {
+fn line_winners(lines: [VoteLine], row: Size, side: Int, wider: [Shot]) -> List<Shot> {
   nearby = lines[max(row - 1, 0)..min(row + 2, lines.size)]
   var winners = List.filled_by(lines[row].starts.size - 1, column => wider[column / 2])
   var tally = Tally {}
@@ -131,7 +133,7 @@ fn line_winners(lines: [Line], row: Size, side: Int, wider: [Shot]) -> List<Shot
 // Returns the shot for each pixel in the row `y` of a column of blocks.
 pub inline fn Winners.shots_at(
   self,
-  blocks: [choices.Line],
+  blocks: [ChoiceLine],
   column: Size,
   y: Size,
 ) -> [Shot; block_width] {
@@ -148,7 +150,7 @@ pub inline fn Winners.shots_at(
 
   voted = @voted_at(blocks, column, y)
   backdrop = @backdrop else return voted
-  (choices, row) = (blocks[y / cell_size][column], y % cell_size)
+  (choices, row) = (blocks[y / vote_cell_size][column], y % vote_cell_size)
   empty = choices.holes.first_where(holes => holes.shot == backdrop)?.rows[row] else 0
   settle(voted, choices.confident[row] | empty, [backdrop; cells_per_block])
 }
@@ -156,7 +158,7 @@ pub inline fn Winners.shots_at(
 // If no pixel at all is confident, each keeps its leader.
 inline fn Winners.voted_at(
   self,
-  blocks: [choices.Line],
+  blocks: [ChoiceLine],
   column: Size,
   y: Size,
 ) -> [Shot; block_width] {
@@ -165,12 +167,12 @@ inline fn Winners.voted_at(
     if confident_choice(blocks, column * block_width + x, y) is some(leader) { result[x] == leader }
   }
 
-  choices = blocks[y / cell_size][column]
-  (leaders, confident) = (choices.row(y % cell_size), choices.confident[y % cell_size])
+  choices = blocks[y / vote_cell_size][column]
+  (leaders, confident) = (choices.row(y % vote_cell_size), choices.confident[y % vote_cell_size])
   if @rows.is_empty() or confident == u64.max_value() { return leaders }
 
   var cells = [Shot(0); cells_per_block]
-  found = @rows[y / cell_size].chunk_up_to(column, cells_per_block)
+  found = @rows[y / vote_cell_size].chunk_up_to(column, cells_per_block)
   if found.size == cells_per_block {
     for k in 0..cells_per_block { cells[k] = found[k] }
   } else {
@@ -179,7 +181,7 @@ inline fn Winners.voted_at(
 
   var shots = settle(leaders, confident, cells)
   for holes in choices.holes {
-    empty = holes.rows[y % cell_size]
+    empty = holes.rows[y % vote_cell_size]
     for x in 0..block_width {
       shots[x] = if (shots[x] == holes.shot) & ((empty >> x) & 1 == 1) {
         leaders[x]
@@ -202,13 +204,13 @@ pub inline fn settle(
     if (confident >> x) & 1 == 1 {
       result[x] == leaders[x]
     } else {
-      result[x] == winners[x / cell_size]
+      result[x] == winners[x / vote_cell_size]
     }
   }
 
   var shots = [Shot(0); block_width]
   for x in 0..block_width {
-    shots[x] = if (confident >> x) & 1 == 1 { leaders[x] } else { winners[x / cell_size] }
+    shots[x] = if (confident >> x) & 1 == 1 { leaders[x] } else { winners[x / vote_cell_size] }
   }
 
   shots

@@ -7,10 +7,10 @@ type Voters = Int where 0 <= it <= 400
 
 fn settled(width: Size, leaders: [Shot], is_confident: [Bool]) -> List<Shot> {
   (height, columns) = (leaders.size / width, width.ceil_div(block_width))
-  blocks = List.filled_by(height.ceil_div(cell_size), row => {
+  blocks = List.filled_by(height.ceil_div(vote_cell_size), row => {
     line = List.filled_by(columns, column => {
-      (left, top) = (column * block_width, row * cell_size)
-      (across, down) = (min(block_width, width - left), min(cell_size, height - top))
+      (left, top) = (column * block_width, row * vote_cell_size)
+      (across, down) = (min(block_width, width - left), min(vote_cell_size, height - top))
       var rows = List.filled(down, [Shot(0); block_width]), confident = List<u64>.filled(down, 0)
       for k in 0..across * down {
         (x, y) = (k % across, k / across)
@@ -44,7 +44,7 @@ test "the vote agrees with the model" (width: Extent, height: Extent, voters: Vo
 }
 
 test "voters are heard across the lines that are counted separately" {
-  (width, height) = (20, 2 * lines_at_once * cell_size + 20)
+  (width, height) = (20, 2 * lines_at_once * vote_cell_size + 20)
   var rng = random.new(each(0..4)), leaders = List<Shot>(), is_confident = List<Bool>()
   for _ in 0..width * height {
     leaders.push(Shot(rng.below(5)))
