@@ -2,8 +2,8 @@
 // in the frame map.
 
 import printf
-import ./gaps { Area, Check, Gap }
-import ./picture { Layout }
+import ./gaps { Check, Gap }
+import ./picture { Area, Layout }
 
 // `found` is none if nothing could be judged. `labels` has the `label` of each shot that the gaps
 // were found among.

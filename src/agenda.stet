@@ -3,11 +3,12 @@
 // depend on the order in which steps finish.
 
 import ./block { block_height }
-import ./choices { Choices, ChoiceLine }
-import ./contest { Contest, Shot }
+import ./choices { ChoiceLine, Choices }
+import ./contest { Contest }
 import ./exposure
 import ./keep { Kept, RecentChoices }
 import ./schedule { Schedule }
+import ./shot { Shot }
 import ./steps { Done, Slab, Step, Strip, Track }
 
 // It stops once it has dealt with the blocks above the row `until`. If it's guessing, it leaves out

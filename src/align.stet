@@ -2,16 +2,15 @@
 // outward from the reference, and matches each shot with one that has its move already.
 
 import cores
-import ./contest { Shot }
 import ./fit { Estimate }
 import ./inflate { Scratch }
 import ./lineup { Lineup }
 import ./moves { Hundredths, Move, Scale, unscaled }
-import ./picture { Layout }
+import ./picture { Layout, Rows }
 import ./pyramid { Builder, Plane }
 import ./search
+import ./shot { Shot }
 import ./source { Source, Unusable }
-import ./window { Rows }
 
 // Reads and checks every shot.
 pub fn line_up(sources: [Source], keeps_dark: Bool) -> Lineup {

@@ -8,10 +8,10 @@
 import cpu/simd512
 import ./block { Block, Pixels, block_width }
 import ./chart { Chart }
-import ./contest { Shot }
 import ./hidden { Share, share_at }
 import ./mixing { Layer, Site, hidden_sum, hidden_weight, sample_at, weighted_sum }
 import ./picture { Depth, Layout }
+import ./shot { Shot }
 import ./weighing { Weights }
 import ./window { Radius, span }
 

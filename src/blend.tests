@@ -1,7 +1,7 @@
 import random
 import ./block { block_height }
 import ./model
-import ./picture { Color, Picture }
+import ./picture { Color, Picture, Rows }
 
 // The long side crosses several blocks.
 type Long = Int where 1 <= it <= 140
@@ -10,7 +10,7 @@ type SmallRadius = Int where 0 <= it <= 11
 
 fn blend_of(shots: [Picture], map: [Shot], radius: Radius) -> Picture {
   layout = shots[0].layout
-  (columns, rows) = (block.columns(layout), window.Rows { top: 0, bottom: layout.height })
+  (columns, rows) = (block.columns(layout), Rows { top: 0, bottom: layout.height })
   chart = Chart.filled_by(layout, 0, columns, rows, radius, (column, y) => {
     var named = [Shot(0); block_width]
     for x, shot in map.chunk(y, layout.width).chunk_up_to(column, block_width) { named[x] = shot }

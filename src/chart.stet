@@ -2,9 +2,9 @@
 
 import cpu/simd512
 import ./block { Block, block_height, block_width }
-import ./contest { Shot, is_in_order }
-import ./picture { Layout }
-import ./window { Radius, Rows }
+import ./picture { Layout, Rows }
+import ./shot { Shot, is_in_order }
+import ./window { Radius }
 
 // Stands for a pixel that's outside the picture, or isn't settled yet. No shot has this number.
 pub const no_shot: Shot = 65_535

@@ -3,7 +3,7 @@
 import masks
 import cpu/simd512
 import ./block { block_height, block_width }
-import ./contest { Shot }
+import ./shot { Shot }
 
 // The vote divides a block into square cells.
 pub const vote_cell_size = block_height

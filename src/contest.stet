@@ -8,19 +8,10 @@ import ./block { Block, block_height, block_width }
 import ./choices { Choices, Holes, has_bit }
 import ./gauge { RowStart, group_height, overhang }
 import ./mask { Mask }
-import ./picture { Layout }
+import ./picture { Layout, Rows }
 import ./sharpness { Detail, lanes, reach }
-import ./window { Radius, Rows, slid, span }
-
-// A shot's position in the stack, from 0.
-pub type Shot = u16
-
-// That leaves no room for a repeat.
-pub spec fn is_in_order(shots: [Shot]) -> Bool {
-  every later in 0..shots.size {
-    every earlier in 0..later { shots[earlier] < shots[later] }
-  }
-}
+import ./shot { Shot }
+import ./window { Radius, slid, span }
 
 // These are amounts of detail for each pixel of a window. Rounding to 8 bits gives about the first,
 // and the noise of a poor sensor varies from shot to shot by about the second.

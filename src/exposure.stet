@@ -5,7 +5,7 @@
 // curve. On a small bright subject it can change the other measure a lot, so a dark shot is one
 // that falls short in both.
 
-import ./contest { Shot, is_in_order }
+import ./shot { Shot, is_in_order }
 
 // The vote and the gap advice take a rise in detail of a quarter for a change of focus. So a shot
 // with less than this much of the others' brightness makes them all look sharper.

@@ -3,9 +3,8 @@
 // exact numbers.
 
 import ./chart { Chart }
-import ./contest { Shot }
-import ./picture { Layout }
-import ./window { Rows }
+import ./picture { Layout, Rows }
+import ./shot { Shot }
 
 // PGM can't hold a larger number.
 pub const max_shots = 65_535

@@ -4,6 +4,8 @@
 // so that's decided by the tiles that lie midway between two shots, and are about as good in both.
 // If those are crisp then the two shots overlap, and if they're soft then there's a gap.
 
+import ./picture { Area }
+import ./ranking { greatest }
 import ./tiles { tile_size }
 import ./verdicts { Verdict, min_tiles, neighbors }
 
@@ -20,9 +22,6 @@ const close_share = 0.65
 
 // Two shots are far apart if some tiles have less than this share of one's detail in the other.
 const apart_share = 0.6
-
-// In pixels. `right` and `bottom` are the last ones inside.
-pub data Area { left: Int, top: Int, right: Int, bottom: Int }
 
 pub data Gap {
   slot: Size,      // How many of the shots come before the missing one.
@@ -132,11 +131,7 @@ fn has_only_strays(slot: Size, judged: [Verdict]) -> Bool {
 }
 
 fn are_strays(inner: [F64], outer: [F64]) -> Bool {
-  4 * inner.size <= outer.size and 2.0 * strongest(inner) <= strongest(outer)
-}
-
-fn strongest(strengths: [F64]) -> F64 {
-  strengths.max_by(strength => strength) else panic("soft tiles favor both shots")
+  4 * inner.size <= outer.size and 2.0 * greatest(inner) <= greatest(outer)
 }
 
 // The strength of each soft tile that's best in this shot.
@@ -200,13 +195,4 @@ fn gap_of(slot: Size, members: [Placed]) -> Gap {
 fn area_of(verdict: Verdict) -> Area {
   (left, top) = (verdict.column * tile_size, verdict.row * tile_size)
   Area { left, top, right: left + tile_size - 1, bottom: top + tile_size - 1 }
-}
-
-fn Area.including(self, other: Area) -> Area {
-  Area {
-    left: min(@left, other.left),
-    top: min(@top, other.top),
-    right: max(@right, other.right),
-    bottom: max(@bottom, other.bottom),
-  }
 }

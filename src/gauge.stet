@@ -7,11 +7,11 @@ import cpu/simd512
 import ./block
 import ./exposure { Light }
 import ./mask { Mask }
-import ./picture { Layout }
+import ./picture { Layout, Rows }
 import ./sharpness { Columns, Detail, DetailFilter, Level, Levels, lanes, reach, shrink_factor }
 import ./tiles { TileSums, cell_size, tile_size }
 import ./twelve_bit { Boost }
-import ./window { Radius, Rows }
+import ./window { Radius }
 
 pub const group_height = 8
 

@@ -4,10 +4,9 @@ import crc
 import ./exposure { Light }
 import ./gauge { Gauge }
 import ./inflate { Scratch }
-import ./picture { Unreadable }
+import ./picture { Rows, Unreadable }
 import ./sharpness { Detail }
 import ./source { Position, Source }
-import ./window { Rows }
 
 // Aligning reads the rows again in other groups, so each has a checksum of its own.
 pub data Inspection { light: Light, is_twelve_bit: Bool, checksums: List<u32> }

@@ -8,12 +8,11 @@ import ./blend { Blend }
 import ./block { Block, block_height, block_width }
 import ./chart { Chart, no_shot }
 import ./choices { ChoiceLine, confident_choice }
-import ./contest { Shot }
 import ./mixing { Layer, Site }
-import ./picture { Layout }
+import ./picture { Layout, Rows }
+import ./shot { Shot }
 import ./stack { Job }
 import ./steps { Slab, Strip }
-import ./window { Rows }
 import ./vote
 
 // A block's pixels in one shot.

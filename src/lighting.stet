@@ -1,6 +1,7 @@
 // Works out how the flash lit each shot, so that the gap advice doesn't take that for focus.
 
 import parallel
+import ./ranking { least, median }
 import ./tiles { Tile, TileSums }
 
 // `gain` is the shot's brightness, as a share of the median shot's. Its detail follows that.
@@ -26,12 +27,6 @@ pub fn of(shots: [read TileSums]) -> List<Lighting> {
     noise: min(noises[shot] / quietest, gains[shot] / dimmest) / gains[shot],
   })
 }
-
-fn least(values: [F64]) -> F64 {
-  values.min_by(value => value) else panic("there's at least one shot")
-}
-
-pub fn median(values: [F64]) -> F64 { values.sorted_by(value => value)[values.size / 2] }
 
 // A plain backdrop may have a light of its own, or none, so this goes by the subject if it can.
 fn gains_of(shots: [read TileSums], lit_tiles: [Size]) -> List<F64> {

@@ -1,10 +1,10 @@
 // What's settled about a stack before its shots are moved, and then their moves.
 
 import cores
-import ./contest { Shot }
 import ./exposure
 import ./inspection { Inspection }
 import ./moves { Move }
+import ./shot { Shot }
 import ./source { Source, Unusable }
 import ./twelve_bit { Boost }
 

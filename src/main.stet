@@ -6,11 +6,11 @@ import file_details
 import io
 import system
 import ./advice { advise, label, tell_of_aligning, tell_of_dark }
-import ./contest { Shot }
 import ./exposure
 import ./frame_map { max_shots }
 import ./merge { Part, Plan }
 import ./moves
+import ./shot { Shot }
 import ./shot_files { BadShot }
 import ./window { Radius }
 

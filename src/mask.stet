@@ -5,9 +5,8 @@ import cpu/simd512
 import ./block { block_width }
 import ./choices { has_bit }
 import ./mixing { sample_at }
-import ./picture { Layout }
+import ./picture { Layout, Rows }
 import ./sharpness { reach }
-import ./window { Rows }
 
 // The latest rows, from `top` on. Each has a word for every column of blocks, with a bit for each
 // empty pixel. If it has no words at all, no pixel is empty.

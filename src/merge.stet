@@ -8,23 +8,24 @@ import io
 import parallel
 import ./align
 import ./choices { confident_choice, is_open_to }
-import ./contest { Shot }
 import ./frame_map
 import ./gaps { Check }
 import ./lighting { Lighting }
 import ./lineup { Lineup }
 import ./moved
+import ./picture { Rows }
 import ./png { Chunk, Joiner }
 import ./render
 import ./retakes
 import ./schedule { Schedule }
+import ./shot { Shot }
 import ./shot_files { BadShot }
 import ./source { Unusable }
 import ./stack { Job, Survey }
 import ./tiles { Tile, TileSums }
-import ./vote { Winners }
-import ./window { Radius, Rows }
 import ./verdicts { Verdict }
+import ./vote { Winners }
+import ./window { Radius }
 
 // The map numbers the shots among all the files, but a gap's slot counts only the `shown_shots`.
 pub data Plan { job: Job, survey: Survey, winners: Winners, display: List<Chunk>, gaps: Check? }

@@ -2,9 +2,9 @@
 
 import ./block { Block, Pixels }
 import ./chart { Chart }
-import ./contest { Shot }
 import ./mask
 import ./picture { Layout }
+import ./shot { Shot }
 import ./weighing { count, count_in_row, weight }
 import ./window
 

@@ -4,9 +4,8 @@
 import ./inflate { Scratch }
 import ./inspection { Inspection }
 import ./moves { Axis, Move, Span }
-import ./picture { Layout }
+import ./picture { Layout, Rows }
 import ./source { Position, Source }
-import ./window { Rows }
 
 // The layout that shots have once they're moved.
 pub fn layout_of(shot: Layout) -> Layout {

@@ -1,9 +1,8 @@
 // A move lines a shot up with the reference. It's held in the very digits that moves.txt shows, and
 // applied in whole numbers, so anyone can work out where a pixel came from.
 
-import ./contest { Shot }
-import ./gaps { Area }
-import ./picture { Layout, Side }
+import ./picture { Area, Layout, Side }
+import ./shot { Shot }
 
 // These ranges only keep the arithmetic in 64 bits. A shift can be 5 times the largest side, and a
 // scale can be 1,000.

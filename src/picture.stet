@@ -1,4 +1,4 @@
-// A picture in memory, whichever format it came from.
+// A picture in memory, whichever format it came from, and the ways to name a part of one.
 
 // This is the most that PNG allows.
 pub type Side = Int where 1 <= it < 1 << 31
@@ -24,6 +24,28 @@ pub spec fn Layout.has(self, x: Int, y: Int) -> Bool { 0 <= x < @width and 0 <= 
 
 pub fn Layout.describe(self) -> Text {
   "{@width}x{@height}, {8 * Int(@depth.bytes)}-bit {@color.label}"
+}
+
+// The rows from `top` up to `bottom`.
+pub data Rows { top: Size, bottom: Size } where top <= bottom
+
+pub fn Rows.count(self) -> Size { @bottom - @top }
+
+// Returns these rows and `margin` more on each side, as far as a picture of this height has them.
+pub fn Rows.widened(self, margin: Size, height: Size) -> Rows {
+  Rows { top: max(@top - margin, 0), bottom: min(@bottom + margin, height) }
+}
+
+// In pixels. `right` and `bottom` are the last ones inside.
+pub data Area { left: Int, top: Int, right: Int, bottom: Int }
+
+pub fn Area.including(self, other: Area) -> Area {
+  Area {
+    left: min(@left, other.left),
+    top: min(@top, other.top),
+    right: max(@right, other.right),
+    bottom: max(@bottom, other.bottom),
+  }
 }
 
 // The rows run from the top down, with no padding. A 16-bit sample has its high byte first, as it

@@ -1,8 +1,7 @@
 import ./inflate { Scratch }
 import ./model
-import ./picture { Depth, Picture }
+import ./picture { Depth, Picture, Rows }
 import ./source { Source }
-import ./window { Rows }
 
 type Few = Int where 1 <= it <= 20
 

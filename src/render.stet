@@ -6,16 +6,15 @@ import ./blend { Blend }
 import ./block { Block, Pixels, block_height }
 import ./chart { Chart, no_shot }
 import ./choices { ChoiceLine, confident_choice, is_open_to }
-import ./contest { Shot, is_in_order }
+import ./inflate { Scratch }
+import ./keep
 import ./mixing { Layer, Site }
 import ./moved
-import ./picture { Layout }
+import ./picture { Layout, Rows }
+import ./shot { Shot, is_in_order }
 import ./source { Unusable }
 import ./stack { Job, Survey }
 import ./vote { Winners }
-import ./window { Rows }
-import ./inflate { Scratch }
-import ./keep
 
 pub data Rendered { chart: Chart, pixels: List<u8> }
 

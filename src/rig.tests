@@ -1,5 +1,4 @@
 // Runs both passes on pictures that are in memory.
-import ./contest { Shot }
 import ./lineup { Lineup }
 import ./moved
 import ./moves { Move }
@@ -8,6 +7,7 @@ import ./png
 import ./pnm_rows
 import ./render
 import ./schedule { Schedule }
+import ./shot { Shot }
 import ./source { Source }
 import ./stack { Job, Survey }
 import ./window { Radius }

@@ -1,9 +1,9 @@
 // How the work is divided up. None of this changes the results.
 
 import ./block { block_height, block_width }
-import ./picture { Layout }
-import ./window { Radius, Rows }
+import ./picture { Layout, Rows }
 import ./sharpness
+import ./window { Radius }
 
 // The first pass reads `batch_size` shots side by side, a strip at a time. The second works on
 // bands, each of which is a whole number of strips.

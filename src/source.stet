@@ -2,11 +2,10 @@
 
 import ./inflate { Scratch }
 import ./origin { Origin }
-import ./picture { Layout }
+import ./picture { Layout, Rows }
 import ./png { Chunk }
 import ./png_rows
 import ./pnm_rows
-import ./window { Rows }
 
 // What it takes to carry on reading from some row. A copy reads the same rows again.
 pub type Position = in_png(Box<png_rows.Reader>) | in_pnm(pnm_rows.Reader)

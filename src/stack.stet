@@ -6,21 +6,21 @@ import parallel
 import tasks
 import ./agenda { Agenda, Guess, Progress }
 import ./choices { ChoiceLine }
-import ./contest { Shot }
 import ./exposure { Light }
 import ./inflate { Scratch }
 import ./keep { Kept }
 import ./lineup { Lineup }
 import ./moved
-import ./picture { Layout }
+import ./picture { Layout, Rows }
 import ./png { Chunk }
 import ./schedule { Schedule }
+import ./shot { Shot }
 import ./source { Position, Source, Unusable }
 import ./steps { Done, FoundEmpty, Track, Trail }
 import ./tiles { TileSums }
 import ./twelve_bit { Boost }
 import ./vote { Winners }
-import ./window { Radius, Rows }
+import ./window { Radius }
 
 // With a lineup, `layout` is that of the moved shots. `Survey.of` finds the last two out for
 // itself.

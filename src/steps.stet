@@ -3,7 +3,7 @@
 
 import ./block { Block, block_height }
 import ./choices { Choices }
-import ./contest { Contest, Entrant, Shot }
+import ./contest { Contest, Entrant }
 import ./exposure { Light }
 import ./gauge { Gauge }
 import ./inflate { Scratch }
@@ -11,6 +11,7 @@ import ./keep { Kept, RecentChoices }
 import ./mask { Mask }
 import ./picture { Layout }
 import ./sharpness { Detail }
+import ./shot { Shot }
 import ./source { Position, Unusable }
 import ./stack { Job }
 

@@ -4,7 +4,8 @@
 // judged by its crispness, which is its fine detail as a share of its coarse detail.
 
 import parallel
-import ./lighting { Lighting, median }
+import ./lighting { Lighting }
+import ./ranking { median }
 import ./tiles { Reading, Tile }
 
 // A tile is soft if it has less than this share of the crispness of the stack's sharp tiles.

@@ -10,9 +10,9 @@
 import parallel
 import ./block { block_width }
 import ./choices {
-  ChoiceLine, Choices, vote_cell_size, cells_per_block, confident_choice, is_open_to,
+  ChoiceLine, Choices, cells_per_block, confident_choice, is_open_to, vote_cell_size,
 }
-import ./contest { Shot }
+import ./shot { Shot }
 
 // Noise makes a few pixels confident by chance, and one of them mustn't win a whole blank area.
 const quorum = 64

@@ -2,7 +2,7 @@
 
 import ./block { Block, block_height, block_width }
 import ./chart { Chart }
-import ./contest { Shot }
+import ./shot { Shot }
 import ./window { box_sum, column_sum, value_at }
 
 pub type Weights = [[u16; block_width]; block_height]

@@ -6,16 +6,6 @@ import ./picture { Layout }
 // At the largest radius, a window of 16-bit values still adds up to less than 2^32.
 pub type Radius = Int where 0 <= it <= 64
 
-// The rows from `top` up to `bottom`.
-pub data Rows { top: Size, bottom: Size } where top <= bottom
-
-pub fn Rows.count(self) -> Size { @bottom - @top }
-
-// Returns these rows and `margin` more on each side, as far as a picture of this height has them.
-pub fn Rows.widened(self, margin: Size, height: Size) -> Rows {
-  Rows { top: max(@top - margin, 0), bottom: min(@bottom + margin, height) }
-}
-
 // How many of the positions in `0..size` are within `radius` of `at`.
 pub spec fn extent(at: Int, radius: Int, size: Int) -> Int {
   1 + min(radius, at) + min(radius, size - 1 - at)
