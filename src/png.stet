@@ -141,12 +141,6 @@ fn unpack(layout: Layout, compressed: [u8]) -> Picture {
   Picture { layout, bytes }
 }
 
-pub fn encode(picture: Picture, display: [Chunk]) -> List<u8> {
-  var joiner = Joiner.new(picture.layout)
-  band = Band.of(picture.layout, picture.bytes)
-  concat([head(picture.layout, display), joiner.lead_in(band), band.chunks, joiner.tail()])
-}
-
 // A file is its head, then each band after its lead-in, and then the tail.
 pub fn head(layout: Layout, display: [Chunk]) -> List<u8> {
   var header = List<u8>()

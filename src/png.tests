@@ -5,6 +5,13 @@ import ./png_rows { Reader }
 
 type Extent = Int where 1 <= it <= 12
 
+// Writes a whole picture as one band. Other modules' tests use this too.
+pub fn encode(picture: Picture, display: [Chunk]) -> List<u8> {
+  var joiner = Joiner.new(picture.layout)
+  band = Band.of(picture.layout, picture.bytes)
+  concat([head(picture.layout, display), joiner.lead_in(band), band.chunks, joiner.tail()])
+}
+
 // Filters the rows in the words of the PNG standard, each by a filter chosen at random.
 fn plainly_filtered(picture: Picture, seed: Int) -> List<u8> {
   var rng = random.new(seed), out = List<u8>()
