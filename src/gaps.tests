@@ -1,6 +1,5 @@
 import random
 import ./lighting { Lighting }
-import ./merge
 import ./model
 import ./picture { Color, Depth, Layout, Picture }
 import ./rig
@@ -12,7 +11,8 @@ import ./waves { Camera, Take, takes }
 
 // Every stack here has a sharp part.
 fn gaps_in(shots: [Picture], keeps_dark: Bool = false) -> List<Gap>? {
-  found = try merge.find_gaps(Survey.of(stack.Job { ..rig.job_of(shots, 4, 2), keeps_dark }))
+  survey = Survey.of(stack.Job { ..rig.job_of(shots, 4, 2), keeps_dark })
+  found = try find(survey.shown_tiles())
   expect not found.is_nothing_sharp
   found.gaps
 }
@@ -324,7 +324,7 @@ test "a gap beside the end shot is still named if the subject goes on beyond tha
 
 fn find_among(tiles: [Tile], shot_count: Size) -> List<Gap>? {
   lit = List.filled(shot_count, Lighting {})
-  find(verdicts.judge(tiles.map(tile => verdicts.examine(tile, lit))), shot_count)?.gaps
+  locate(verdicts.judge(tiles.map(tile => verdicts.examine(tile, lit))), shot_count)?.gaps
 }
 
 // A 2x2 patch of tiles at this depth, in shots at depths 0 to 4. Its fine detail is `crispness` of

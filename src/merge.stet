@@ -5,25 +5,20 @@ import cli
 import cores
 import file_changes { Writer }
 import io
-import parallel
 import ./align
 import ./choices { confident_choice, is_open_to }
 import ./frame_map
 import ./gaps { Check }
-import ./lighting { Lighting }
 import ./lineup { Lineup }
 import ./moved
 import ./picture { Rows }
 import ./png { Chunk, Joiner }
 import ./render
-import ./retakes
 import ./schedule { Schedule }
 import ./shot { Shot }
 import ./shot_files { BadShot }
 import ./source { Unusable }
 import ./stack { Job, Survey }
-import ./tiles { Tile, TileSums }
-import ./verdicts { Verdict }
 import ./vote { Winners }
 import ./window { Radius }
 
@@ -60,8 +55,8 @@ pub fn make_plan(
   // Dark shots are checked too, since one may only have looked dark because it was changing.
   for shot, source in job.sources { shot_files.refuse_if_changed(files[shot], source.origin) }
 
-  (winners, gaps) = (survey.winners(job), find_gaps(survey))
-  Plan { job, survey, winners, display, gaps }
+  (winners, found) = (survey.winners(job), gaps.find(survey.shown_tiles()))
+  Plan { job, survey, winners, display, gaps: found }
 }
 
 // If no file is at fault now, the shot must have changed while it was read.
@@ -73,31 +68,6 @@ fn refusal(files: [cli.File], fault: Unusable) -> BadShot {
 // The first pass read the shot, so if that can't be done now, it has changed.
 fn late_refusal(files: [cli.File], fault: Unusable) -> BadShot {
   refusal(files, fault) catch io.Error(_) { shot_files.changed(files[fault.shot]) }
-}
-
-// Only one shot at each focus counts, and a gap comes after all of them.
-pub fn find_gaps(survey: Survey) -> Check? {
-  shots = survey.shown_shots()
-  if shots.is_empty() { return none }
-
-  (judged, lit) = judge_tiles(survey, shots)
-  focuses = retakes.focuses(judged, lit.map(shot => shot.gain))
-  if focuses.size == shots.size { return gaps.find(judged, shots.size) }
-
-  chosen = focuses.map(focus => shots[focus.chosen])
-  var found = try gaps.find(judge_tiles(survey, chosen).0, chosen.size)
-  for edit gap in found.gaps { gap.slot = focuses.get(gap.slot)?.first else shots.size }
-  found
-}
-
-fn judge_tiles(survey: Survey, shots: [Shot]) -> (List<Verdict>, List<Lighting>) {
-  var sums = List<read TileSums>()
-  for shot in shots { sums.push(survey.tiles[shot]) }
-  lit = lighting.of(sums)
-  findings =
-    parallel.filled_by(sums[0].count(), tile => { verdicts.examine(Tile.of(sums, tile), lit) })
-
-  (verdicts.judge(findings), lit)
 }
 
 // A band of each file.

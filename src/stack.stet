@@ -139,6 +139,13 @@ pub fn Survey.shown_shots(self) -> List<Shot> {
   @good_shots.filter(shot => not @tiles[shot].is_all_empty)
 }
 
+// What was recorded of each of those, for the gap advice.
+pub fn Survey.shown_tiles(self) -> List<read TileSums> {
+  var shown = List<read TileSums>()
+  for shot in @shown_shots() { shown.push(@tiles[shot]) }
+  shown
+}
+
 // A dark shot mustn't change the picture, so it can't be the backdrop.
 pub fn Survey.winners(self, job: Job) -> Winners {
   claim if job.backdrop is some(shot) and @good_shots.has(shot) {
