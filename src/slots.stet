@@ -122,23 +122,34 @@ fn soft_strengths(shot: Size, judged: [Verdict]) -> List<F64> {
 // smooth there, and another shot wouldn't help.
 fn place(verdict: Verdict, slots: [Slot]) -> Placed? {
   sides = [verdict.best, verdict.best + 1].filter(slot => slots[slot] is not :covered)
-  slot = try sides.max_by(side => likelihood(verdict, side, slots))
+  slot = try sides.max_by(side => likelihood(verdict, side, slots).sort_key())
   Placed { verdict, slot, is_sure: sides.size == 1 or slots[slot] is :open }
 }
 
-// Returns a rank, and then what breaks a tie: whether the slot is wide, and last a share. An end of
+// Why a soft tile's focus may be in a slot, from the weakest reason to the strongest. So an end of
 // the stack ranks below an inner slot that has evidence for it, and above one that has none.
-fn likelihood(verdict: Verdict, slot: Size, slots: [Slot]) -> (Int, Bool, F64) {
-  other = shot_across(verdict, slot) else return (1, false, 0.0)
+type Reason = only_beside | at_an_end | tile_is_between | slot_is_open
+
+// `closeness` is the tile's detail in the shot across the slot, as a share of that in its best.
+data Likelihood { reason: Reason, is_wide: Bool = false, closeness: F64 = 0.0 }
+
+// The reason decides which slot is likelier, and the other fields break a tie in turn.
+fn Likelihood.sort_key(self) -> (Int, Bool, F64) { (Int(@reason), @is_wide, @closeness) }
+
+fn likelihood(verdict: Verdict, slot: Size, slots: [Slot]) -> Likelihood {
+  other = shot_across(verdict, slot) else return Likelihood { reason: :at_an_end }
   closeness = verdict.share(other)
   has_end_beside = verdict.best == 0 or verdict.best == verdict.strengths.size - 1
-  if slots[slot] is :open or (slots[slot] is :doubtful and not has_end_beside) {
-    return (3, true, closeness)
+  reason: Reason = if slots[slot] is :open or (slots[slot] is :doubtful and not has_end_beside) {
+    :slot_is_open
+  } else if closeness >= tied_share or verdict.strengths.size == 2 {
+    // With only two shots, a tile that's midway doesn't change with focus, so none is ever seen.
+    :tile_is_between
+  } else {
+    :only_beside
   }
 
-  // With only two shots, a tile that's midway doesn't change with focus, so none is ever seen.
-  is_between = closeness >= tied_share or verdict.strengths.size == 2
-  (if is_between { 2 } else { 0 }, slots[slot] is not :unknown, closeness)
+  Likelihood { reason, is_wide: slots[slot] is not :unknown, closeness }
 }
 
 // Chance can split the guesses that have the same best shot between its two sides, so that they
