@@ -86,3 +86,33 @@ test "in uneven light, a clean edge that burns isn't soft even beside a very cri
   expect judge(tiles.map(tile => examine(tile, lit))).map(verdict => verdict.is_soft)
     == [false, false, true]
 }
+
+// A tile with this fine and coarse detail in each of five shots.
+fn tile_with(column: Size, details: [(F64, F64)]) -> Tile {
+  Tile { column, row: 0, readings: details.map(((fine, coarse)) => Reading { fine, coarse }) }
+}
+
+// By themselves, two tiles of the wall favor the third and fourth shots. So of the five shots that
+// are some tile's best, only two would be sharp.
+test "a soft wall that noise scatters over the shots doesn't make nothing sharp" {
+  blur = (120.0, 30.0)
+  subject = [
+    tile_with(0, [(700.0, 2000.0), blur, blur, blur, blur]),
+    tile_with(2, [blur, (700.0, 2000.0), blur, blur, blur]),
+  ]
+
+  faint = (120.0, 900.0)
+  near = (120.0, 1998.0)
+  most = (120.0, 2000.0)
+  blurred = [
+    tile_with(4, [blur, blur, most, faint, near]),
+    tile_with(5, [blur, blur, faint, faint, most]),
+    tile_with(6, [blur, blur, faint, most, near]),
+  ]
+
+  wall = List.filled_by(8, k => tile_with(8 + k, [blur, blur, faint, faint, (240.0, 2000.0)]))
+  tiles = subject[..] + blurred + wall
+  found = judge(tiles.map(tile => examine(tile, [Lighting {}; 5])))
+  expect found.map(verdict => verdict.best) == [0, 1] + List.filled(11, 4)
+  expect not is_nothing_sharp(found)
+}
