@@ -40,10 +40,10 @@ fn is_repeat(judged: [Verdict], earlier: Size, later: Size) -> Bool {
   var crisp = Agreement {}, soft = Agreement {}
   for tile in judged {
     if max(tile.share(earlier), tile.share(later)) < telling_share { continue }
-    if not (tile.is_soft or tile.is_crisp) { continue }
+    if tile.grade is :unclear { continue }
 
     (one, other) = (tile.strengths[earlier], tile.strengths[later])
-    edit agreement = if tile.is_soft { soft } else { crisp }
+    edit agreement = if tile.grade is :soft { soft } else { crisp }
     agreement.tiles += 1
     agreement.alike += Int(min(one, other) + tile.swing() >= same_share * max(one, other))
   }

@@ -31,7 +31,7 @@ pub data Placed { verdict: Verdict, slot: Size, is_sure: Bool }
 
 // Leaves out the soft tiles that aren't in a clump, and those that another shot wouldn't help.
 pub fn place_soft_tiles(judged: [Verdict], shot_count: Size) -> List<Placed> {
-  soft = judged.filter(verdict => verdict.is_soft)
+  soft = judged.filter(verdict => verdict.grade is :soft)
   soft_bests = Map.of(soft, verdict => ((verdict.column, verdict.row), verdict.best))
   slots = List.filled_by(shot_count + 1, slot => examine(slot, judged, soft_bests))
   in_clumps = soft.filter(verdict => soft_neighbors(verdict, soft_bests).size >= min_tiles - 1)
@@ -65,10 +65,11 @@ fn examine(slot: Size, judged: [Verdict], soft_bests: Map<(Size, Size), Size>) -
   for verdict in judged {
     other = shot_across(verdict, slot) else continue
     is_midway = verdict.share(other) >= midway_share
-    if verdict.is_crisp {
+    if verdict.grade is :crisp {
       crisp += Int(is_midway)
       if verdict.share(other) >= close_share { are_close = true }
-    } else if verdict.is_soft and (is_midway or soft_neighbors(verdict, soft_bests).has(other)) {
+    } else if verdict.grade is :soft
+        and (is_midway or soft_neighbors(verdict, soft_bests).has(other)) {
       soft.add(verdict, slot)
       if is_midway { soft_midway.add(verdict, slot) }
     }
@@ -114,7 +115,7 @@ fn are_strays(inner: [F64], outer: [F64]) -> Bool {
 // The strength of each soft tile that's best in this shot.
 fn soft_strengths(shot: Size, judged: [Verdict]) -> List<F64> {
   judged.filter_map(verdict => {
-    if verdict.is_soft and verdict.best == shot { verdict.strengths[shot] } else { none }
+    if verdict.grade is :soft and verdict.best == shot { verdict.strengths[shot] } else { none }
   })
 }
 

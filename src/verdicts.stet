@@ -39,9 +39,12 @@ const pooled_swings = 1.0 / 3.0
 // A tile's fine detail is taken to be all noise if it's at most this many times its least.
 const noise_spread = 1.15
 
+// How sharp a tile is in its best shot.
+pub type Grade = soft | unclear | crisp
+
 // `strengths` has the tile's detail in each shot, at both scales together, less the noise. It's 0
 // in a shot that has no reading. `noise` and `coarse` are the best shot's. If it `is_skewed`, it
-// burns in uneven light, which changes its strengths too. A tile can be neither soft nor crisp.
+// burns in uneven light, which changes its strengths too.
 pub data Verdict {
   column: Size,
   row: Size,
@@ -51,8 +54,7 @@ pub data Verdict {
   noise: F64,
   coarse: F64,
   is_skewed: Bool = false,
-  is_soft: Bool = false,
-  is_crisp: Bool = false,
+  grade: Grade = :unclear,
 }
 
 // How much noise can change a strength by.
@@ -116,8 +118,11 @@ pub fn judge(take findings: List<Finding>) -> List<Verdict> {
   sharp = found else usual_crispness(verdicts, verdict => verdict.crispness)
   limit = edge_crispness.clamp(very_soft_share * sharp, soft_share * sharp)
   for edit verdict in verdicts {
-    verdict.is_soft = verdict.is_softer_than(limit, is_any_sharp: found is not none)
-    verdict.is_crisp = verdict.least_crispness() >= crisp_margin * limit
+    if verdict.is_softer_than(limit, is_any_sharp: found is not none) {
+      verdict.grade = :soft
+    } else if verdict.least_crispness() >= crisp_margin * limit {
+      verdict.grade = :crisp
+    }
   }
 
   pool_strengths(edit verdicts)
@@ -138,9 +143,9 @@ fn pool_crispness(edit verdicts: [Verdict]) {
 // A soft tile changes little from shot to shot. So as far as noise or burning leaves it in doubt,
 // its strength rises and falls as that of the soft tiles around it does.
 fn pool_strengths(edit verdicts: [Verdict]) {
-  soft = Nearby.of(verdicts, verdict => verdict.is_soft and not verdict.is_skewed)
+  soft = Nearby.of(verdicts, verdict => verdict.grade is :soft and not verdict.is_skewed)
   pooled = parallel.map(verdicts, verdict => {
-    if verdict.is_soft { strengths_among(verdict, soft.around(verdict)) } else { none }
+    if verdict.grade is :soft { strengths_among(verdict, soft.around(verdict)) } else { none }
   })
 
   for k, found in take pooled {

@@ -12,12 +12,12 @@ fn judged(tiles: [Tile]) -> List<Verdict> {
 }
 
 fn soft_columns(tiles: [Tile]) -> List<Size> {
-  judged(tiles).filter(verdict => verdict.is_soft).map(verdict => verdict.column)
+  judged(tiles).filter(verdict => verdict.grade is :soft).map(verdict => verdict.column)
 }
 
 test "crispness is the fine detail, less the noise, as a share of the coarse" {
   [verdict] = judged([tile(0, 200.0, 320.0)]) else panic("it changes with focus")
-  expect (verdict.best, verdict.crispness, verdict.is_soft) == (1, 0.5, false)
+  expect (verdict.best, verdict.crispness, verdict.grade) == (1, 0.5, :crisp)
 }
 
 test "a strength is the detail at both scales, less the noise" {
@@ -83,7 +83,7 @@ test "in uneven light, a clean edge that burns isn't soft even beside a very cri
     Tile { ..tile(4, 300.0, 2000.0), burns: true },
   ]
   lit = [Lighting { gain: 0.92 }, Lighting {}]
-  expect judge(tiles.map(tile => examine(tile, lit))).map(verdict => verdict.is_soft)
+  expect judge(tiles.map(tile => examine(tile, lit))).map(verdict => verdict.grade is :soft)
     == [false, false, true]
 }
 
