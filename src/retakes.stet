@@ -35,17 +35,18 @@ pub fn focuses(judged: [Verdict], brightness: [F64]) -> List<Focus> {
 // It takes crisp tiles to show this, since a soft one is also alike in two shots on either side of
 // it.
 fn is_repeat(judged: [Verdict], earlier: Size, later: Size) -> Bool {
-  if judged.all(tile => tile.strengths[earlier] == tile.strengths[later]) { return true }
+  if judged.all(tile => tile.strength(earlier) == tile.strength(later)) { return true }
 
   var crisp = Agreement {}, soft = Agreement {}
   for tile in judged {
     if max(tile.share(earlier), tile.share(later)) < telling_share { continue }
     if tile.grade is :unclear { continue }
 
-    (one, other) = (tile.strengths[earlier], tile.strengths[later])
+    (one, other) = (tile.strength(earlier), tile.strength(later))
     edit agreement = if tile.grade is :soft { soft } else { crisp }
     agreement.tiles += 1
-    agreement.alike += Int(min(one, other) + tile.swing() >= same_share * max(one, other))
+    doubt = tile.strengths.doubt(:usual)
+    agreement.alike += Int(min(one, other) + doubt >= same_share * max(one, other))
   }
 
   crisp.tiles >= min_tiles and crisp.is_broad() and soft.is_broad()

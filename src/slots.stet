@@ -32,7 +32,7 @@ pub data Placed { verdict: Verdict, slot: Size, is_sure: Bool }
 // Leaves out the soft tiles that aren't in a clump, and those that another shot wouldn't help.
 pub fn place_soft_tiles(judged: [Verdict], shot_count: Size) -> List<Placed> {
   soft = judged.filter(verdict => verdict.grade is :soft)
-  soft_bests = Map.of(soft, verdict => ((verdict.column, verdict.row), verdict.best))
+  soft_bests = Map.of(soft, verdict => ((verdict.column, verdict.row), verdict.best()))
   slots = List.filled_by(shot_count + 1, slot => examine(slot, judged, soft_bests))
   in_clumps = soft.filter(verdict => soft_neighbors(verdict, soft_bests).size >= min_tiles - 1)
   with_majority(in_clumps.filter_map(verdict => place(verdict, slots)))
@@ -46,15 +46,15 @@ fn soft_neighbors(verdict: Verdict, soft_bests: Map<(Size, Size), Size>) -> List
 // The shot on the far side of a slot from the tile's best. It's none if the slot isn't beside that
 // one, or is at an end of the stack.
 fn shot_across(verdict: Verdict, slot: Size) -> Size? {
-  if slot == verdict.best and slot > 0 { return slot - 1 }
-  if slot == verdict.best + 1 and slot < verdict.strengths.size { slot } else { none }
+  if slot == verdict.best() and slot > 0 { return slot - 1 }
+  if slot == verdict.best() + 1 and slot < verdict.shot_count() { slot } else { none }
 }
 
 // How many tiles favor the shot on each side of a slot.
 data Sides { before: Int = 0, after: Int = 0 }
 
 fn Sides.add(edit self, verdict: Verdict, slot: Size) {
-  if verdict.best < slot { @before += 1 } else { @after += 1 }
+  if verdict.best() < slot { @before += 1 } else { @after += 1 }
 }
 
 fn Sides.fewer(self) -> Int { min(@before, @after) }
@@ -92,18 +92,18 @@ fn examine(slot: Size, judged: [Verdict], soft_bests: Map<(Size, Size), Size>) -
 
 // Any tile can show this, wherever its own focus is.
 fn are_far_apart(slot: Size, judged: [Verdict]) -> Bool {
-  if slot == 0 or slot == judged[0].strengths.size { return false }
+  if slot == 0 or slot == judged[0].shot_count() { return false }
   judged.count(verdict => {
-    (before, after) = (verdict.strengths[slot - 1], verdict.strengths[slot])
+    (before, after) = (verdict.strength(slot - 1), verdict.strength(slot))
     weaker = min(before, after)
-    weaker > 0.0 and weaker + 2.0 * verdict.swing() < apart_share * max(before, after)
+    weaker > 0.0 and weaker + verdict.strengths.doubt(:strict) < apart_share * max(before, after)
   }) >= min_tiles
 }
 
 // Far beyond an end of the stack, a tile is so blurred that it may favor the next shot by chance.
 // Such strays are much fewer and fainter than the soft tiles that favor the end shot.
 fn has_only_strays(slot: Size, judged: [Verdict]) -> Bool {
-  last = judged[0].strengths.size - 1
+  last = judged[0].shot_count() - 1
   (slot == 1 and are_strays(soft_strengths(1, judged), soft_strengths(0, judged)))
     or (slot == last and are_strays(soft_strengths(last - 1, judged), soft_strengths(last, judged)))
 }
@@ -115,14 +115,14 @@ fn are_strays(inner: [F64], outer: [F64]) -> Bool {
 // The strength of each soft tile that's best in this shot.
 fn soft_strengths(shot: Size, judged: [Verdict]) -> List<F64> {
   judged.filter_map(verdict => {
-    if verdict.grade is :soft and verdict.best == shot { verdict.strengths[shot] } else { none }
+    if verdict.grade is :soft and verdict.best() == shot { verdict.strength(shot) } else { none }
   })
 }
 
 // Returns none if the shots overlap on both sides of the tile's best. The subject itself is then
 // smooth there, and another shot wouldn't help.
 fn place(verdict: Verdict, slots: [Slot]) -> Placed? {
-  sides = [verdict.best, verdict.best + 1].filter(slot => slots[slot] is not :covered)
+  sides = [verdict.best(), verdict.best() + 1].filter(slot => slots[slot] is not :covered)
   slot = try sides.max_by(side => likelihood(verdict, side, slots).sort_key())
   Placed { verdict, slot, is_sure: sides.size == 1 or slots[slot] is :open }
 }
@@ -140,10 +140,10 @@ fn Likelihood.sort_key(self) -> (Int, Bool, F64) { (Int(@reason), @is_wide, @clo
 fn likelihood(verdict: Verdict, slot: Size, slots: [Slot]) -> Likelihood {
   other = shot_across(verdict, slot) else return Likelihood { reason: :at_an_end }
   closeness = verdict.share(other)
-  has_end_beside = verdict.best == 0 or verdict.best == verdict.strengths.size - 1
+  has_end_beside = verdict.best() == 0 or verdict.best() == verdict.shot_count() - 1
   reason: Reason = if slots[slot] is :open or (slots[slot] is :doubtful and not has_end_beside) {
     :slot_is_open
-  } else if closeness >= tied_share or verdict.strengths.size == 2 {
+  } else if closeness >= tied_share or verdict.shot_count() == 2 {
     // With only two shots, a tile that's midway doesn't change with focus, so none is ever seen.
     :tile_is_between
   } else {
@@ -157,9 +157,9 @@ fn likelihood(verdict: Verdict, slot: Size, slots: [Slot]) -> Likelihood {
 // look like two gaps, or are too few for one. So a small minority goes with the rest.
 fn with_majority(take placed: List<Placed>) -> List<Placed> {
   var counts = Map<(Size, Size), Int>()
-  for member in placed { counts.increment((member.verdict.best, member.slot)) }
+  for member in placed { counts.increment((member.verdict.best(), member.slot)) }
   for edit member in placed {
-    best = member.verdict.best
+    best = member.verdict.best()
     other = if member.slot == best { Size(best + 1) } else { best }
     (here, there) = (counts.get((best, member.slot)) else 0, counts.get((best, other)) else 0)
     is_outvoted = (here, member.slot) < (there, other) and (here < min_tiles or 4 * here <= there)

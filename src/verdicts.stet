@@ -5,6 +5,7 @@
 
 import parallel
 import ./lighting { Lighting }
+import ./measures { Crispness, Strengths }
 import ./ranking { median }
 import ./tiles { Reading, Tile }
 
@@ -30,60 +31,40 @@ pub const min_tiles = 3
 // A tile is only known to be crisp if it's this far above the limit for a soft one.
 const crisp_margin = 1.15
 
-// From shot to shot, what noise adds to a tile varies by up to about this share of its fine detail.
-const noise_swing = 0.1
-
-// Going by its neighbors leaves a tile with this much of that swing.
-const pooled_swings = 1.0 / 3.0
-
 // A tile's fine detail is taken to be all noise if it's at most this many times its least.
 const noise_spread = 1.15
 
 // How sharp a tile is in its best shot.
 pub type Grade = soft | unclear | crisp
 
-// `strengths` has the tile's detail in each shot, at both scales together, less the noise. It's 0
-// in a shot that has no reading. `noise` and `coarse` are the best shot's. If it `is_skewed`, it
-// burns in uneven light, which changes its strengths too.
+// If it `is_skewed`, it burns in uneven light, which changes its strengths too.
 pub data Verdict {
   column: Size,
   row: Size,
-  best: Size,
-  strengths: List<F64>,
-  crispness: F64,
-  noise: F64,
-  coarse: F64,
+  strengths: Strengths,
+  crispness: Crispness,
   is_skewed: Bool = false,
   grade: Grade = :unclear,
 }
 
-// How much noise can change a strength by.
-pub fn Verdict.swing(self) -> F64 { noise_swing * @noise }
+pub fn Verdict.best(self) -> Size { @strengths.best }
+pub fn Verdict.shot_count(self) -> Size { @strengths.by_shot.size }
+pub fn Verdict.strength(self, shot: Size) -> F64 { @strengths.by_shot[shot] }
 
-// How much noise can change the square of the crispness by.
-fn Verdict.doubt(self) -> F64 { noise_swing * (@noise / @coarse).powi(2) }
-
-// What the crispness would be if the noise had swung this many times as much.
-fn Verdict.crispness_after(self, swings: F64) -> F64 {
-  max(@crispness.powi(2) + swings * @doubt(), 0.0).sqrt()
-}
-
-fn Verdict.least_crispness(self) -> F64 { @crispness_after(-pooled_swings) }
+// The tile's detail in a shot, as a share of that in its best.
+pub fn Verdict.share(self, shot: Size) -> F64 { @strength(shot) / @strength(@best()) }
 
 fn Verdict.is_softer_than(self, limit: F64, is_any_sharp: Bool) -> Bool {
   // A very faint tile can't show this, since noise could hide all the fine detail of a crisp one.
-  if pooled_swings * @doubt() >= limit * limit { return false }
+  if @crispness.could_hide(limit, :pooled) { return false }
 
   // A burnt area's edge is only as crisp as any other edge, and the light changes it as focus
   // would.
-  if @is_skewed and @crispness >= blurred_crispness { return false }
+  if @is_skewed and @crispness.value >= blurred_crispness { return false }
 
   // If nothing is sharp, the limit is so low that noise alone could take a tile under it.
-  @crispness_after(if is_any_sharp { 0.0 } else { 1.0 }) < limit
+  (if is_any_sharp { @crispness.value } else { @crispness.most(:usual) }) < limit
 }
-
-// The tile's detail in a shot, as a share of that in its best.
-pub fn Verdict.share(self, shot: Size) -> F64 { @strengths[shot] / @strengths[@best] }
 
 // What a tile shows by itself. `coarsest` is the most coarse detail that it has in any shot.
 pub type Finding { column: Size, row: Size, coarsest: F64, verdict: Verdict? }
@@ -115,12 +96,12 @@ pub fn judge(take findings: List<Finding>) -> List<Verdict> {
   if verdicts.is_empty() { return [] }
   pool_crispness(edit verdicts)
   found = sharp_crispness(verdicts)
-  sharp = found else usual_crispness(verdicts, verdict => verdict.crispness)
+  sharp = found else usual_crispness(verdicts, verdict => verdict.crispness.value)
   limit = edge_crispness.clamp(very_soft_share * sharp, soft_share * sharp)
   for edit verdict in verdicts {
     if verdict.is_softer_than(limit, is_any_sharp: found is not none) {
       verdict.grade = :soft
-    } else if verdict.least_crispness() >= crisp_margin * limit {
+    } else if verdict.crispness.least(:pooled) >= crisp_margin * limit {
       verdict.grade = :crisp
     }
   }
@@ -133,8 +114,7 @@ pub fn judge(take findings: List<Finding>) -> List<Verdict> {
 fn pool_crispness(edit verdicts: [Verdict]) {
   nearby = Nearby.of(verdicts, _ => true)
   pooled = parallel.map(verdicts, verdict => {
-    median(nearby.around(verdict).map(peer => peer.crispness))
-      .clamp(verdict.crispness_after(-1.0), verdict.crispness_after(1.0))
+    verdict.crispness.toward(median(nearby.around(verdict).map(peer => peer.crispness.value)))
   })
 
   for k, edit verdict in verdicts { verdict.crispness = pooled[k] }
@@ -148,26 +128,15 @@ fn pool_strengths(edit verdicts: [Verdict]) {
     if verdict.grade is :soft { strengths_among(verdict, soft.around(verdict)) } else { none }
   })
 
-  for k, found in take pooled {
-    strengths = found else continue
-    verdicts[k].best = strongest_shot(strengths)
-    verdicts[k].strengths = strengths
-  }
+  for k, found in take pooled { verdicts[k].strengths = found else continue }
 }
 
-fn strengths_among(verdict: Verdict, peers: [read Verdict]) -> List<F64>? {
+fn strengths_among(verdict: Verdict, peers: [read Verdict]) -> Strengths? {
   if peers.is_empty() { return none }
 
-  totals = List.filled_by(verdict.strengths.size, shot => peers.sum(peer => peer.strengths[shot]))
-  scale = verdict.strengths.sum() / totals.sum()
-  doubt = if verdict.is_skewed { F64.infinity() } else { verdict.swing() }
-  List.filled_by(totals.size, shot => {
-    (scale * totals[shot]).clamp(verdict.strengths[shot] - doubt, verdict.strengths[shot] + doubt)
-  })
-}
-
-fn strongest_shot(strengths: [F64]) -> Size {
-  strengths.find_max_by(strength => strength) else panic("there's at least one shot")
+  own = verdict.strengths
+  totals = List.filled_by(own.by_shot.size, shot => peers.sum(peer => peer.strengths.by_shot[shot]))
+  own.following(totals, if verdict.is_skewed { F64.infinity() } else { own.doubt(:usual) })
 }
 
 // Finds some of the verdicts by their position.
@@ -196,12 +165,12 @@ pub fn is_nothing_sharp(verdicts: [Verdict]) -> Bool { sharp_crispness(verdicts)
 
 // How crisp the stack's sharp parts are, if it has any.
 fn sharp_crispness(verdicts: [Verdict]) -> F64? {
-  if usual_crispness(verdicts, verdict => verdict.least_crispness()) >= blurred_crispness {
-    return usual_crispness(verdicts, verdict => verdict.crispness)
+  if usual_crispness(verdicts, verdict => verdict.crispness.least(:pooled)) >= blurred_crispness {
+    return usual_crispness(verdicts, verdict => verdict.crispness.value)
   }
 
   sure = verdicts.filter_map(verdict => {
-    if verdict.crispness_after(-2.0) >= sure_crispness { verdict.crispness } else { none }
+    if verdict.crispness.least(:strict) >= sure_crispness { verdict.crispness.value } else { none }
   })
 
   if sure.size >= min_tiles { among_crispest(sure) } else { none }
@@ -212,7 +181,7 @@ fn sharp_crispness(verdicts: [Verdict]) -> F64? {
 fn usual_crispness(verdicts: [Verdict], measure: fn(Verdict) -> F64) -> F64 {
   var by_shot = Map<Size, List<F64>>()
   for verdict in verdicts {
-    by_shot.get_or_insert(verdict.best, []).push(measure(verdict))
+    by_shot.get_or_insert(verdict.strengths.best, []).push(measure(verdict))
   }
 
   max(
@@ -263,14 +232,15 @@ fn noise_floor(tile: Tile, lit: [Lighting]) -> F64? {
 // Returns none for a tile that doesn't change with focus, or that holds nothing but noise.
 fn first_verdict(tile: Tile, lit: [Lighting]) -> Verdict? {
   floor = try noise_floor(tile, lit)
-  strengths = List.filled_by(lit.size, shot => {
+  by_shot = List.filled_by(lit.size, shot => {
     tile.readings[shot].map(reading => less_noise(reading, floor * lit[shot].noise)) else 0.0
   })
 
-  best = strongest_shot(strengths)
+  strengths = Strengths(by_shot, shot => floor * lit[shot].noise)
+  best = strengths.best
 
   // If a shot beside the best is empty here, that may be the one in which the tile is in focus.
-  (first, end) = (max(best - 1, 0), min(best + 2, strengths.size))
+  (first, end) = (max(best - 1, 0), min(best + 2, lit.size))
   if tile.readings[first..end].has(none) { return none }
 
   // A tile that burns can't show a change in its best shot if that's the dimmest.
@@ -279,20 +249,17 @@ fn first_verdict(tile: Tile, lit: [Lighting]) -> Verdict? {
   // Burning wipes out the noise too, so then there has to be detail even if all that's fine is
   // noise.
   noise = floor * lit[best].noise
-  Reading { fine, coarse } = try tile.readings[best]
-  if not tiles.is_detail(coarse, if tile.burns { fine } else { noise }) { return none }
+  reading = try tile.readings[best]
+  if not tiles.is_detail(reading.coarse, if tile.burns { reading.fine } else { noise }) {
+    return none
+  }
 
-  // Noise and detail are independent, so it's their squares that add.
-  crispness = max(fine * fine - noise * noise, 0.0).sqrt() / coarse
   is_skewed = tile.burns and lit.any(shot => shot.outshines(lit[best]) or lit[best].outshines(shot))
   Verdict {
     column: tile.column,
     row: tile.row,
-    best,
     strengths,
-    crispness,
-    noise,
-    coarse,
+    crispness: Crispness.of(reading, noise),
     is_skewed,
   }
 }

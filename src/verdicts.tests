@@ -17,11 +17,12 @@ fn soft_columns(tiles: [Tile]) -> List<Size> {
 
 test "crispness is the fine detail, less the noise, as a share of the coarse" {
   [verdict] = judged([tile(0, 200.0, 320.0)]) else panic("it changes with focus")
-  expect (verdict.best, verdict.crispness, verdict.grade) == (1, 0.5, :crisp)
+  expect (verdict.best(), verdict.crispness.value, verdict.grade) == (1, 0.5, :crisp)
 }
 
 test "a strength is the detail at both scales, less the noise" {
-  expect judged([tile(0, 200.0, 78.0)]).map(verdict => verdict.strengths) == [[0.0, 80.0 + 72.0]]
+  expect judged([tile(0, 200.0, 78.0)]).map(verdict => verdict.strengths.by_shot)
+    == [[0.0, 80.0 + 72.0]]
 }
 
 test "a tile goes by its neighbors, but only as far as noise leaves it in doubt" {
@@ -113,6 +114,6 @@ test "a soft wall that noise scatters over the shots doesn't make nothing sharp"
   wall = List.filled_by(8, k => tile_with(8 + k, [blur, blur, faint, faint, (240.0, 2000.0)]))
   tiles = subject[..] + blurred + wall
   found = judge(tiles.map(tile => examine(tile, [Lighting {}; 5])))
-  expect found.map(verdict => verdict.best) == [0, 1] + List.filled(11, 4)
+  expect found.map(verdict => verdict.best()) == [0, 1] + List.filled(11, 4)
   expect not is_nothing_sharp(found)
 }
