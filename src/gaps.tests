@@ -324,7 +324,7 @@ test "a gap beside the end shot is still named if the subject goes on beyond tha
 
 fn find_among(tiles: [Tile], shot_count: Size) -> List<Gap>? {
   lit = List.filled(shot_count, Lighting {})
-  locate(verdicts.judge(tiles.map(tile => verdicts.examine(tile, lit))), shot_count)?.gaps
+  locate(try verdicts.judge(findings.among(tiles.size, lit, k => tiles[k])), shot_count).gaps
 }
 
 // A 2x2 patch of tiles at this depth, in shots at depths 0 to 4. Its fine detail is `crispness` of

@@ -3,7 +3,8 @@
 // Every tile is about as good in both of those. To the search for gaps, that would look like proof
 // that a slice is covered, or that one is missing between the two.
 
-import ./verdicts { Verdict, min_tiles }
+import ./tiles { min_tiles }
+import ./verdicts { Verdict }
 
 // In a repeat, a tile has this share of its detail, once the shots' brightness is allowed for.
 const same_share = 0.92

@@ -6,7 +6,8 @@
 // If those are crisp then the two shots overlap, and if they're soft then there's a gap.
 
 import ./ranking { greatest }
-import ./verdicts { Verdict, min_tiles, neighbors }
+import ./tiles { min_tiles, neighbors }
+import ./verdicts { Verdict }
 
 // A tile is midway between two shots if the weaker has this share of the stronger one's detail. In
 // a narrow gap no tile may be, so two soft tiles that touch also count, if each favors one of the

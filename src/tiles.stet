@@ -21,6 +21,21 @@ const all_cells: Cells = 0xffff
 // It takes a quarter of a tile to judge it.
 fn is_enough(cells: Cells) -> Bool { cells.count_ones() >= 4 }
 
+// It takes this many tiles to show anything, since one or two may just be odd.
+pub const min_tiles = 3
+
+// The columns and rows of the tiles that touch this one, if there's no edge in the way.
+pub fn neighbors(column: Size, row: Size) -> List<(Size, Size)> {
+  var places = List<(Size, Size)>()
+  for y in max(row - 1, 0)..=row + 1 {
+    for x in max(column - 1, 0)..=column + 1 {
+      if (x, y) != (column, row) { places.push((x, y)) }
+    }
+  }
+
+  places
+}
+
 // The mean detail at two scales. Blur takes away the fine detail well before the coarse.
 pub data Reading { fine: F64, coarse: F64 }
 

@@ -1,3 +1,6 @@
+import ./lighting { Lighting }
+import ./tiles { Reading, Tile }
+
 // A tile that has these readings in its second shot, and only noise in its first.
 fn tile(column: Size, fine: F64, coarse: F64) -> Tile {
   Tile {
@@ -7,21 +10,28 @@ fn tile(column: Size, fine: F64, coarse: F64) -> Tile {
   }
 }
 
-fn judged(tiles: [Tile]) -> List<Verdict> {
-  judge(tiles.map(tile => examine(tile, [Lighting {}; 2])))
+const even_light: List<Lighting> = [Lighting {}, Lighting {}]
+
+fn findings_in(tiles: [Tile], lit: [Lighting] = even_light) -> List<Finding> {
+  findings.among(tiles.size, lit, k => tiles[k])
+}
+
+fn judged(tiles: [Tile], lit: [Lighting] = even_light) -> Judgment {
+  judge(findings_in(tiles, lit)) else panic("some tile changes with focus")
 }
 
 fn soft_columns(tiles: [Tile]) -> List<Size> {
-  judged(tiles).filter(verdict => verdict.grade is :soft).map(verdict => verdict.column)
+  judged(tiles).verdicts.filter(verdict => verdict.grade is :soft).map(verdict => verdict.column)
 }
 
 test "crispness is the fine detail, less the noise, as a share of the coarse" {
-  [verdict] = judged([tile(0, 200.0, 320.0)]) else panic("it changes with focus")
-  expect (verdict.best(), verdict.crispness.value, verdict.grade) == (1, 0.5, :crisp)
+  tiles = [tile(0, 200.0, 320.0)]
+  expect findings_in(tiles).map(found => found.crispness.value) == [0.5]
+  expect judged(tiles).verdicts.map(verdict => (verdict.best(), verdict.grade)) == [(1, :crisp)]
 }
 
 test "a strength is the detail at both scales, less the noise" {
-  expect judged([tile(0, 200.0, 78.0)]).map(verdict => verdict.strengths.by_shot)
+  expect judged([tile(0, 200.0, 78.0)]).verdicts.map(verdict => verdict.strengths.by_shot)
     == [[0.0, 80.0 + 72.0]]
 }
 
@@ -51,8 +61,8 @@ test "a soft lens doesn't make every tile soft" {
 }
 
 test "noise, and a tile that doesn't change with focus, aren't judged" {
-  expect judged([tile(0, 200.0, 50.0), tile(2, 130.0, 70.0)]) == []
-  expect judged([]) == []
+  expect findings_in([tile(0, 200.0, 50.0), tile(2, 130.0, 70.0)]) == []
+  expect judge(findings_in([])) is none
 }
 
 test "the blur that spills from a strong tile isn't judged" {
@@ -61,8 +71,8 @@ test "the blur that spills from a strong tile isn't judged" {
 }
 
 test "nothing is sharp in a blurred stack, but a clean edge is enough" {
-  expect is_nothing_sharp(judged([tile(0, 300.0, 2000.0), tile(2, 350.0, 2000.0)]))
-  expect not is_nothing_sharp(judged([tile(0, 300.0, 2000.0), tile(2, 480.0, 2000.0)]))
+  expect judged([tile(0, 300.0, 2000.0), tile(2, 350.0, 2000.0)]).is_nothing_sharp
+  expect not judged([tile(0, 300.0, 2000.0), tile(2, 480.0, 2000.0)]).is_nothing_sharp
 }
 
 test "a tile isn't soft if it's so faint that it would look the same in focus" {
@@ -74,7 +84,7 @@ test "a tile isn't soft if it's so faint that it would look the same in focus" {
       readings: [Reading { fine: 400.0, coarse: 100.0 }, Reading { fine: 400.0, coarse: 280.0 }],
     },
   ]
-  expect judged(tiles[..] + sharp).size == 3 and soft_columns(tiles[..] + sharp) == []
+  expect judged(tiles[..] + sharp).verdicts.size == 3 and soft_columns(tiles[..] + sharp) == []
 }
 
 test "in uneven light, a clean edge that burns isn't soft even beside a very crisp texture" {
@@ -84,8 +94,7 @@ test "in uneven light, a clean edge that burns isn't soft even beside a very cri
     Tile { ..tile(4, 300.0, 2000.0), burns: true },
   ]
   lit = [Lighting { gain: 0.92 }, Lighting {}]
-  expect judge(tiles.map(tile => examine(tile, lit))).map(verdict => verdict.grade is :soft)
-    == [false, false, true]
+  expect judged(tiles, lit).verdicts.map(verdict => verdict.grade is :soft) == [false, false, true]
 }
 
 // A tile with this fine and coarse detail in each of five shots.
@@ -113,7 +122,7 @@ test "a soft wall that noise scatters over the shots doesn't make nothing sharp"
 
   wall = List.filled_by(8, k => tile_with(8 + k, [blur, blur, faint, faint, (240.0, 2000.0)]))
   tiles = subject[..] + blurred + wall
-  found = judge(tiles.map(tile => examine(tile, [Lighting {}; 5])))
-  expect found.map(verdict => verdict.best()) == [0, 1] + List.filled(11, 4)
-  expect not is_nothing_sharp(found)
+  found = judged(tiles, [Lighting {}; 5])
+  expect found.verdicts.map(verdict => verdict.best()) == [0, 1] + List.filled(11, 4)
+  expect not found.is_nothing_sharp
 }
