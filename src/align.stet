@@ -15,7 +15,7 @@ import ./source { Source, Unusable }
 // Reads and checks every shot.
 pub fn line_up(sources: [Source], keeps_dark: Bool) -> Lineup {
   var lineup = Lineup.unmoved(sources, keeps_dark)
-  good = copy lineup.good_shots
+  good = copy lineup.screening.good_shots
   middle = (good.size - 1) / 2
   reference = Guide { planes: planes_of(sources, lineup, good[middle]) }
   walk(sources, reference, good[..=middle].reversed(), edit lineup)
@@ -42,7 +42,7 @@ fn walk(sources: [Source], reference: Guide, shots: [Shot], edit lineup: Lineup)
 
 fn planes_of(sources: [Source], lineup: Lineup, shot: Shot) -> Frozen<List<Plane>> {
   source = sources[shot]
-  var builder = Builder.new(source.layout, lineup.boost)
+  var builder = Builder.new(source.layout, lineup.screening.boost)
   var position = copy source.start, scratch = Scratch.new()
   lineup.inspections[shot].read_again(
     source,

@@ -104,7 +104,7 @@ test "dark shots affect no move, wherever they are" (seed: u32) {
   }
 
   lineup = lineup_of(shots)
-  expect lineup.good_shots.map(shot => lineup.moves[shot]) == lineup_of(good).moves
+  expect lineup.screening.good_shots.map(shot => lineup.moves[shot]) == lineup_of(good).moves
   expect lineup.unmatched == []
 }
 

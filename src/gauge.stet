@@ -8,6 +8,7 @@ import ./block
 import ./exposure { Light }
 import ./mask { Mask }
 import ./picture { Layout, Rows }
+import ./screening { Metering }
 import ./sharpness { Columns, Detail, DetailFilter, Level, Levels, lanes, reach, shrink_factor }
 import ./tiles { TileSums, cell_size, tile_size }
 import ./twelve_bit { Boost }
@@ -33,7 +34,7 @@ pub type Gauge {
   spoiled: Spoiled = Spoiled {},
   pub readonly mask: Mask,
   pub readonly light: Light = Light {},
-  pub readonly is_twelve_bit: Bool = true,  // so far
+  is_twelve_bit: Bool = true,  // so far
 }
 
 // The cells that have an empty pixel: their pixels, how many are empty, and their total brightness.
@@ -107,6 +108,10 @@ pub fn row_starts(
 
 fn line_start(layout: Layout, line: Size) -> Size {
   (line / group_height * stripe_count(layout) + 1) * group_height + line % group_height
+}
+
+pub fn Gauge.metering(self) -> Metering {
+  Metering { light: @light, is_twelve_bit: @is_twelve_bit }
 }
 
 pub fn Gauge.into_tiles(take self) -> TileSums {

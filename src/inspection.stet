@@ -1,15 +1,15 @@
 // Reads a shot through before it's aligned, for what has to be known before any move.
 
 import crc
-import ./exposure { Light }
 import ./gauge { Gauge }
 import ./inflate { Scratch }
 import ./picture { Rows, Unreadable }
+import ./screening { Metering }
 import ./sharpness { Detail }
 import ./source { Position, Source }
 
 // Aligning reads the rows again in other groups, so each has a checksum of its own.
-pub data Inspection { light: Light, is_twelve_bit: Bool, checksums: List<u32> }
+pub data Inspection { metering: Metering, checksums: List<u32> }
 
 pub fn Inspection.of(source: Source) -> Inspection {
   layout = source.layout
@@ -26,7 +26,7 @@ pub fn Inspection.of(source: Source) -> Inspection {
     })
   }
 
-  Inspection { light: gauge.light, is_twelve_bit: gauge.is_twelve_bit, checksums }
+  Inspection { metering: gauge.metering(), checksums }
 }
 
 const strip_height = 32

@@ -50,7 +50,8 @@ fn advice_for(plan: Plan, files: [cli.File]) -> Text {
 
 fn aligning_advice(plan: Plan, files: [cli.File]) -> Text {
   lineup = plan.job.lineup else return ""
-  covered = moves.covered(lineup.good_shots.map(shot => lineup.moves[shot]), plan.job.layout)
+  covered =
+    moves.covered(lineup.screening.good_shots.map(shot => lineup.moves[shot]), plan.job.layout)
   tell_of_aligning(labels_of(lineup.unmatched, files), covered, plan.job.layout)
 }
 

@@ -6,7 +6,7 @@ import parallel
 import tasks
 import ./agenda { Agenda, Guess, Progress }
 import ./choices { ChoiceLine }
-import ./exposure { Light }
+import ./exposure
 import ./inflate { Scratch }
 import ./keep { Kept }
 import ./lineup { Lineup }
@@ -14,7 +14,8 @@ import ./moved
 import ./picture { Layout, Rows }
 import ./png { Chunk }
 import ./schedule { Schedule }
-import ./shot { Shot }
+import ./screening { Metering, Screening }
+import ./shot { Shot, every_shot }
 import ./source { Position, Source, Unusable }
 import ./steps { Done, FoundEmpty, Track, Trail }
 import ./tiles { TileSums }
@@ -58,16 +59,15 @@ pub fn Job.read(
   0  // Each row has been checked against its own checksum already.
 }
 
-// `choices` and `kept` have each row of blocks. The last four have an item for each shot, but the
-// last two are empty if the job has a lineup.
+// `choices` and `kept` have each row of blocks. The last three have an item for each shot, but the
+// last is empty if the job has a lineup.
 pub data Survey {
   good_shots: List<Shot> = [],
   choices: List<ChoiceLine> = [],
   kept: List<List<Kept>> = [],
   trails: List<Trail> = [],
   tiles: List<TileSums> = [],
-  lights: List<Light> = [],
-  are_twelve_bit: List<Bool> = [],
+  meterings: List<Metering> = [],
 }
 
 // With empty pixels, more has to be kept of every shot for the advice. So the pass starts again
@@ -93,15 +93,23 @@ fn moved_pass(job: Job, good_shots: [Shot]) -> Survey {
 
 fn first_pass(job: Job) -> Survey {
   if job.lineup is some(lineup) {
-    return moved_pass(Job { ..job, boost: lineup.boost, has_empty: true }, lineup.good_shots)
+    return moved_pass(
+      Job { ..job, boost: lineup.screening.boost, has_empty: true },
+      lineup.screening.good_shots,
+    )
   }
 
-  every_shot = List.filled_by(job.sources.size, shot => Shot(shot))
   var survey = Survey {}
-  guesses = survey.run(job, every_shot, job.layout.height, is_guessing: not job.keeps_dark)
-  survey.good_shots = if job.keeps_dark { every_shot } else { exposure.good_shots(survey.lights) }
-  if survey.good_shots.all(shot => survey.are_twelve_bit[shot]) {
-    survey.redo(Job { ..job, boost: twelve_bit.boost }, job.layout.height)
+  guesses = survey.run(
+    job,
+    every_shot(job.sources.size),
+    job.layout.height,
+    is_guessing: not job.keeps_dark,
+  )
+  Screening { good_shots, boost } = Screening.of(survey.meterings, job.keeps_dark)
+  survey.good_shots = good_shots
+  if boost > 0 {
+    survey.redo(Job { ..job, boost }, job.layout.height)
     return survey
   }
 
@@ -225,7 +233,6 @@ fn Survey.retire(edit self, take track: Track) {
   var ended = trail
   ended.bookmarks.push(position)
   @trails.push(ended)
-  @lights.push(gauge.light)
-  @are_twelve_bit.push(gauge.is_twelve_bit)
+  @meterings.push(gauge.metering())
   @tiles.push(gauge.into_tiles())
 }

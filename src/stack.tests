@@ -114,7 +114,8 @@ test "a shot's light counts each pixel once" (
   cuts: Cuts,
 ) {
   shots = sample.shots(count)
-  expect Survey.of(rig.job_of(shots, radius, 2, cuts)).lights == shots.map(model_light)
+  expect Survey.of(rig.job_of(shots, radius, 2, cuts)).meterings.map(it => it.light)
+    == shots.map(model_light)
 }
 
 // Each shot shows its own slanting slices of a subject, which has a plain backdrop above it and to
@@ -401,8 +402,7 @@ test "the merge of moved shots with empty pixels of their own agrees with the mo
 ) {
   set_time_limit(120s)
   shots = stack.shots(0)
-  every_shot = List.filled_by(shots.size, k => Shot(k))
-  expect_moved_as_modeled(stack.job(shots), shots, every_shot, stack.seed)
+  expect_moved_as_modeled(stack.job(shots), shots, every_shot(shots.size), stack.seed)
 }
 
 // A sample in the corner is often moved out of the picture.
