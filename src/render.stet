@@ -180,7 +180,7 @@ fn Canvas.read_again(
   edit scratch: Scratch,
 ) {
   (shot, schedule) = (wants[0].0, job.schedule)
-  trail = survey.trails[shot]
+  trail = survey.trail_of(shot)
   var position = copy trail.bookmarks[rows.top / schedule.band_height]
   var strip = rows.top / schedule.strip_height
   for (_, at) in wants {

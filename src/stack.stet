@@ -1,12 +1,7 @@
-// The first pass over a stack. It reads the shots side by side, a strip of rows at a time, so that
-// each strip's contest is over while its pixels are still at hand.
+// The first pass over a stack. Unless the shots were screened to be aligned, it takes reading them
+// to learn which are good and how to measure them. So it may go over some of the stack again.
 
-import cores
-import parallel
-import tasks
-import ./agenda { Agenda, Guess, Progress }
 import ./choices { ChoiceLine }
-import ./exposure
 import ./inflate { Scratch }
 import ./keep { Kept }
 import ./lineup { Lineup }
@@ -14,17 +9,16 @@ import ./moved
 import ./picture { Layout, Rows }
 import ./png { Chunk }
 import ./schedule { Schedule }
-import ./screening { Metering, Screening }
+import ./screening { Screening }
 import ./shot { Shot, every_shot }
 import ./source { Position, Source, Unusable }
-import ./steps { Done, FoundEmpty, Track, Trail }
+import ./steps { FoundEmpty, Gauging, Record, Trail }
+import ./sweep { Sweep }
 import ./tiles { TileSums }
-import ./twelve_bit { Boost }
 import ./vote { Winners }
 import ./window { Radius }
 
-// With a lineup, `layout` is that of the moved shots. `Survey.of` finds the last two out for
-// itself.
+// With a lineup, `layout` is that of the moved shots.
 pub data Job {
   sources: List<Source>,
   layout: Layout,
@@ -34,8 +28,6 @@ pub data Job {
   keeps_dark: Bool = false,
   backdrop: Shot? = none,
   lineup: Lineup? = none,
-  boost: Boost = 0,
-  has_empty: Bool = false,
 }
 
 // The layout of the shots as they're given, and so of the merged picture.
@@ -59,98 +51,103 @@ pub fn Job.read(
   0  // Each row has been checked against its own checksum already.
 }
 
-// `choices` and `kept` have each row of blocks. The last three have an item for each shot, but the
-// last is empty if the job has a lineup.
+// `choices` and `kept` have each row of blocks. `trails` and `tiles` have each good shot's.
 pub data Survey {
-  good_shots: List<Shot> = [],
-  choices: List<ChoiceLine> = [],
-  kept: List<List<Kept>> = [],
-  trails: List<Trail> = [],
-  tiles: List<TileSums> = [],
-  meterings: List<Metering> = [],
+  good_shots: List<Shot>,
+  choices: List<ChoiceLine>,
+  kept: List<List<Kept>>,
+  trails: Map<Shot, Trail>,
+  tiles: Map<Shot, TileSums>,
 }
 
-// With empty pixels, more has to be kept of every shot for the advice. So the pass starts again
-// when it meets one, which for a border is in the first row.
 pub fn Survey.of(job: Job) -> Survey {
-  first_pass(job) catch FoundEmpty(_) {
-    first_pass(Job { ..job, has_empty: true }) catch FoundEmpty(_) { panic("they were expected") }
+  // With empty pixels, more has to be kept of every shot for the advice. So the pass starts again
+  // when it meets one, which for a border is in the first row. Moved shots are expected to have
+  // some.
+  first_pass(job, has_empty: job.lineup is not none) catch FoundEmpty(_) {
+    first_pass(job, has_empty: true) catch FoundEmpty(_) { panic("they were expected") }
   }
 }
 
-// The dark shots are known already, so they aren't read again.
-fn moved_pass(job: Job, good_shots: [Shot]) -> Survey {
-  var found = Survey {}
-  _ = found.run(job, good_shots, job.layout.height, is_guessing: false)
-  Survey { choices, kept, trails, tiles, .. } = take found
-  var survey = Survey { good_shots, choices, kept }
-  survey.trails.grow_to(job.sources.size, Trail {})
-  survey.tiles.grow_to(job.sources.size, TileSums.new(0, 0, false))
-  for k, trail in take trails { survey.trails[good_shots[k]] = trail }
-  for k, sums in take tiles { survey.tiles[good_shots[k]] = sums }
-  survey
+fn first_pass(job: Job, has_empty: Bool) -> Survey {
+  lineup = job.lineup else return screening_pass(job, has_empty)
+
+  // The dark shots are known already, so they aren't read again.
+  Screening { good_shots, boost } = lineup.screening
+  swept = Sweep.of(job, good_shots, Gauging { boost, has_empty }, job.layout.height)
+  Survey.from(swept, good_shots)
 }
 
-fn first_pass(job: Job) -> Survey {
-  if job.lineup is some(lineup) {
-    return moved_pass(
-      Job { ..job, boost: lineup.screening.boost, has_empty: true },
-      lineup.screening.good_shots,
-    )
-  }
-
-  var survey = Survey {}
-  guesses = survey.run(
-    job,
-    every_shot(job.sources.size),
-    job.layout.height,
-    is_guessing: not job.keeps_dark,
-  )
-  Screening { good_shots, boost } = Screening.of(survey.meterings, job.keeps_dark)
-  survey.good_shots = good_shots
+// Screens the shots while it measures them, and then mends whatever that shows to be wrong.
+fn screening_pass(job: Job, has_empty: Bool) -> Survey {
+  (shots, height) = (every_shot(job.sources.size), job.layout.height)
+  first = Sweep.of(job, shots, Gauging { has_empty }, height, is_guessing: not job.keeps_dark)
+  Screening { good_shots, boost } = Screening.of(first.meterings(), job.keeps_dark)
+  wrong = first.guesses.filter(guess => not guess.is_right(good_shots))
+  var survey = Survey.from(first, good_shots)
   if boost > 0 {
-    survey.redo(Job { ..job, boost }, job.layout.height)
-    return survey
+    survey.redo(job, Gauging { boost, has_empty }, height)
+  } else if wrong.map(guess => guess.until).max() is some(until) {
+    // Which shots are dark isn't known until the last row, so the sweep went by the light so far.
+    // It's made again as far as that was wrong, and as far as the blocks that were blended from it.
+    survey.redo(job, Gauging { has_empty }, until + job.soften)
   }
 
-  // Which shots are dark isn't known until the last row, so the pass went by the light so far. It's
-  // made again as far as that was wrong, and as far as the blocks that were blended from there.
-  wrong = guesses.filter(guess => not guess.is_right(survey.good_shots))
-  if wrong.map(guess => guess.until).max() is some(until) { survey.redo(job, until + job.soften) }
   survey
 }
 
-// Makes the pass again with just the good shots, as far as the row `until`.
-fn Survey.redo(edit self, job: Job, until: Size) {
+fn Survey.from(take sweep: Sweep, good_shots: [Shot]) -> Survey {
+  Sweep { choices, kept, records, .. } = take sweep
+  var trails = Map<Shot, Trail>(), tiles = Map<Shot, TileSums>()
+  good = Set.of(good_shots)
+  for record in take records {
+    Record { shot, trail, sums, .. } = take record
+    if not good.has(shot) { continue }
+
+    trails[shot] = trail
+    tiles[shot] = sums
+  }
+
+  Survey { good_shots, choices, kept, trails, tiles }
+}
+
+// Sweeps again with just the good shots, as far as the row `until`.
+fn Survey.redo(edit self, job: Job, gauging: Gauging, until: Size) {
   is_whole = until >= job.layout.height
   if is_whole { (@choices, @kept) = ([], []) }  // This frees their memory first.
 
-  var again = Survey {}
-  _ = again.run(job, @good_shots, until, is_guessing: false)
-  Survey { choices, kept, trails, tiles, .. } = take again
-  for k, trail in trails {
-    shot = @good_shots[k]
-    if not @trails[shot].checksums.starts_with(trail.checksums) { fail Unusable { shot } }
+  Sweep { choices, kept, records, .. } = Sweep.of(job, @good_shots, gauging, until)
+  for record in take records {
+    Record { shot, trail, sums, .. } = take record
+    if not @trail_of(shot).checksums.starts_with(trail.checksums) { fail Unusable { shot } }
+    if is_whole { @tiles[shot] = sums }
   }
 
   if is_whole {
     (@choices, @kept) = (choices, kept)
-    for k, sums in take tiles { @tiles[@good_shots[k]] = sums }
   } else {
     for row, blocks in take choices { @choices[row] = blocks }
     for row, blocks in take kept { @kept[row] = blocks }
   }
 }
 
+pub fn Survey.trail_of(self, shot: Shot) -> read Trail {
+  @trails.get(shot) else panic("only a good shot is read again")
+}
+
+fn Survey.tiles_of(self, shot: Shot) -> read TileSums {
+  @tiles.get(shot) else panic("only a good shot counts for the advice")
+}
+
 // The good shots that gaps are looked for among. One that's empty throughout says nothing of them.
 pub fn Survey.shown_shots(self) -> List<Shot> {
-  @good_shots.filter(shot => not @tiles[shot].is_all_empty)
+  @good_shots.filter(shot => not @tiles_of(shot).is_all_empty)
 }
 
 // What was recorded of each of those, for the gap advice.
 pub fn Survey.shown_tiles(self) -> List<read TileSums> {
   var shown = List<read TileSums>()
-  for shot in @shown_shots() { shown.push(@tiles[shot]) }
+  for shot in @shown_shots() { shown.push(@tiles_of(shot)) }
   shown
 }
 
@@ -169,70 +166,6 @@ pub fn Survey.winners(self, job: Job) -> Winners {
 // The first good shot's.
 pub fn Survey.display(self, job: Job) -> List<Chunk> {
   shot = @good_shots[0]
-  end = @trails[shot].bookmarks.last() else panic("a trail has an end")
+  end = @trail_of(shot).bookmarks.last() else panic("a trail has an end")
   job.sources[shot].display(end) catch _ { fail Unusable { shot } }
-}
-
-locked port Board = Agenda { next, changes, abandon, take_results }
-
-// Reads on until it has dealt with the blocks above the row `until`.
-fn Survey.run(edit self, job: Job, shots: [Shot], until: Size, is_guessing: Bool) -> List<Guess> {
-  var progress = Progress {}
-  workers = if job.schedule.is_small { 1 } else { cores.count() }
-  for batch in shots.chunks(job.schedule.batch_size) {
-    orders = agenda.Orders {
-      schedule: job.schedule,
-      parts: steps.part_count(job.layout),
-      until: min(until, job.layout.height),
-      is_guessing,
-      is_last_batch: batch.last() == shots.last(),
-      workers,
-    }
-
-    with Board = Agenda.new(orders, parallel.map(batch, shot => Track.new(job, shot)), progress) {
-      cores.each(workers, _ => work(job))
-      (ended, tracks) = Board.take_results()
-      progress = ended
-      for track in take tracks { @retire(track) }
-    }
-  }
-
-  Progress { choices, kept, guesses, .. } = take progress
-  (@choices, @kept) = (choices, kept)
-  guesses
-}
-
-fn work(job: Job) {
-  var done: Done? = none, scratch = Scratch.new()
-  loop {
-    match take Board.next(done.take()) {
-      :step(step) => done = step.run(job, edit scratch) catch fault {
-        Board.abandon()
-        fail fault
-      }
-      :wait(changes) => await_change(changes)
-      :over => return
-    }
-  }
-}
-
-// On a busy machine, waking a core takes longer than most waits last. So a core looks for a step
-// this many times before it sleeps.
-const eager_looks = 100_000
-
-fn await_change(seen: Size) {
-  for _ in 0..eager_looks {
-    if Board.changes() != seen { return }
-  }
-
-  while Board.changes() == seen and tasks.sleep(200us) is :woke {}
-}
-
-fn Survey.retire(edit self, take track: Track) {
-  Track { position, gauge, trail, .. } = take track
-  var ended = trail
-  ended.bookmarks.push(position)
-  @trails.push(ended)
-  @meterings.push(gauge.metering())
-  @tiles.push(gauge.into_tiles())
 }

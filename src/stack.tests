@@ -1,10 +1,13 @@
 import random
+import ./agenda { Agenda, Progress }
+import ./exposure
 import ./model
 import ./moves { Move }
 import ./picture { Color, Depth, Picture, Side }
 import ./render
 import ./rig { Cuts }
 import ./scenes
+import ./steps { Done, Track }
 import ./vote { Winners }
 import ./wide_model
 
@@ -114,8 +117,12 @@ test "a shot's light counts each pixel once" (
   cuts: Cuts,
 ) {
   shots = sample.shots(count)
-  expect Survey.of(rig.job_of(shots, radius, 2, cuts)).meterings.map(it => it.light)
-    == shots.map(model_light)
+  job = rig.job_of(shots, radius, 2, cuts)
+  pixels = List.filled_by(sample.long * sample.short, pixel => pixel)
+  has_empty = shots.any(shot => pixels.any(pixel => model.is_empty(shot, pixel)))
+  swept =
+    Sweep.of(job, every_shot(count), Gauging { has_empty }, job.layout.height, is_guessing: true)
+  expect swept.meterings().map(metering => metering.light) == shots.map(model_light)
 }
 
 // Each shot shows its own slanting slices of a subject, which has a plain backdrop above it and to
@@ -536,7 +543,7 @@ fn progress_of(job: Job, workers: Size, seed: Int) -> Progress {
 
   var board = Agenda.new(
     orders,
-    List.filled_by(job.sources.size, shot => Track.new(job, Shot(shot))),
+    List.filled_by(job.sources.size, shot => Track.new(job, Shot(shot), Gauging {})),
     Progress {},
   )
   var rng = random.new(seed), scratch = Scratch.new(), outcomes = List<Done?>.filled(workers, none)

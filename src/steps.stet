@@ -10,30 +10,54 @@ import ./inflate { Scratch }
 import ./keep { Kept, RecentChoices }
 import ./mask { Mask }
 import ./picture { Layout }
+import ./screening { Metering }
 import ./sharpness { Detail }
 import ./shot { Shot }
 import ./source { Position, Unusable }
 import ./stack { Job }
+import ./tiles { TileSums }
+import ./twelve_bit { Boost }
 
 // What's learned from reading a shot through. It has the position at the top of each band and then
 // at the end, and the checksum of each strip.
 pub data Trail { bookmarks: List<Position> = [], checksums: List<u32> = [] }
 
-// A shot has an empty pixel, but the job said that none would.
+// How the shots are to be measured. Unless it `has_empty`, none of them may have an empty pixel.
+pub data Gauging { boost: Boost = 0, has_empty: Bool = false }
+
+// A shot has an empty pixel, but the gauging said that none would.
 pub data FoundEmpty {}
 
 // A shot that's being read.
-pub data Track { shot: Shot, position: Position, gauge: Gauge, trail: Trail = Trail {} }
+pub data Track {
+  shot: Shot,
+  position: Position,
+  gauge: Gauge,
+  may_have_empty: Bool,
+  trail: Trail = Trail {},
+}
 
-pub fn Track.new(job: Job, shot: Shot) -> Track {
+pub fn Track.new(job: Job, shot: Shot, gauging: Gauging) -> Track {
   Track {
     shot,
     position: job.sources[shot].start,
-    gauge: Gauge.new(job.layout, job.boost, job.has_empty),
+    gauge: Gauge.new(job.layout, gauging.boost, gauging.has_empty),
+    may_have_empty: gauging.has_empty,
   }
 }
 
 pub fn Track.strips_read(self) -> Size { @trail.checksums.size }
+
+// What's left of a shot once it's been read.
+pub data Record { shot: Shot, trail: Trail, metering: Metering, sums: TileSums }
+
+pub fn Track.into_record(take self) -> Record {
+  Track { shot, position, gauge, trail, .. } = take self
+  var ended = trail
+  ended.bookmarks.push(position)
+  metering = gauge.metering()
+  Record { shot, trail: ended, metering, sums: gauge.into_tiles() }
+}
 
 // One shot's part of a strip. `light` includes that of the strips above. `mask` covers the strip
 // above too.
@@ -106,7 +130,7 @@ fn read_slab(job: Job, take started: Track, take spare: Slab, edit scratch: Scra
   track.trail.checksums.push(checksum)
   (slab.shot, slab.light) = (track.shot, track.gauge.light)
   has_empty = track.gauge.mask.has_any()
-  if has_empty and not job.has_empty { fail FoundEmpty {} }
+  if has_empty and not track.may_have_empty { fail FoundEmpty {} }
   slab.mask = if has_empty { track.gauge.mask } else { Mask() }
   :read(track, slab)
 }
