@@ -1,4 +1,4 @@
-// Measures one shot as its rows go by: the detail at each pixel, that of each tile, and the light.
+// Measures one shot as its rows go by: the detail at each pixel and in each tile, and the light.
 //
 // It takes a group of eight rows at a time, and goes down each vector's width of them with
 // everything in registers, since it's the trips to memory that take the time.
@@ -6,11 +6,8 @@
 import cpu/simd512
 import ./block
 import ./exposure { Light }
-import ./mask { Mask }
 import ./picture { Layout, Rows }
-import ./screening { Metering }
-import ./sharpness { Columns, Detail, DetailFilter, Level, Levels, lanes, reach, shrink_factor }
-import ./tiles { TileSums, cell_size, tile_size }
+import ./sharpness { Columns, Detail, Level, Levels, lanes, reach }
 import ./twelve_bit { Boost }
 import ./window { Radius }
 
@@ -21,24 +18,16 @@ pub const overhang = 4
 
 // It writes a strip's detail a group at a time, beginning `reach` rows above the strip. In a group,
 // each vector of a row is followed by the one below it. Whatever is outside the picture's width
-// is 0.
+// is 0. It also adds the detail up in squares of `square_side` pixels, which are tiles or cells.
 pub type Gauge {
   layout: Layout,
   boost: Boost,
+  square_side: Size,
   first_group: Size = 0,
   groups_added: Size = 0,
   stripes: List<Stripe>,
-  coarse: DetailFilter?,
-  coarse_detail: List<u16>,
-  tiles: TileSums,
-  spoiled: Spoiled = Spoiled {},
-  pub readonly mask: Mask,
   pub readonly light: Light = Light {},
-  is_twelve_bit: Bool = true,  // so far
 }
-
-// The cells that have an empty pixel: their pixels, how many are empty, and their total brightness.
-data Spoiled { pixels: Size = 0, empty: Size = 0, light: u64 = 0 }
 
 // What a vector's width of the picture carries from one group to the next: its latest brightness,
 // and the detail so far in this row of tiles, with two pixels to a lane.
@@ -46,27 +35,29 @@ data Stripe { levels: [Levels; 2 * reach], sums: [u32; 16] }
 
 // What a group leaves besides its detail. `tile_sums` is each stripe's sums as far as the group's
 // top, and `eights` has two rows of the brightness in blocks of 2x4 pixels.
-data Harvest { tile_sums: List<u32>, eights: List<u16>, light: Light = Light {} }
+pub type Harvest {
+  pub readonly rows: Rows,
+  tile_sums: List<u32>,
+  eights: List<u16>,
+  light: Light = Light {},
+}
 
-pub fn Gauge.new(layout: Layout, boost: Boost = 0, has_cells: Bool = false) -> Gauge {
-  Layout { width, height, .. } = layout
-  has_tiles = min(width, height) >= tile_size
-  Gauge {
-    layout,
-    boost,
-    stripes: List.filled(stripe_count(layout), Stripe {
-      levels: [[0; lanes]; 2 * reach],
-      sums: [0; 16],
-    }),
-    coarse: if has_tiles {
-      DetailFilter.new(width / shrink_factor, height / shrink_factor)
-    } else {
-      none
-    },
-    coarse_detail: List.filled((width / shrink_factor).round_up(lanes), 0),
-    tiles: TileSums.new(width, height, has_cells),
-    mask: Mask(),
-  }
+// The first stripe's pixels begin this far left of the picture. Its detail begins further left,
+// since that comes out a stripe late, less the filter's reach.
+const pixel_margin = overhang + reach
+const detail_margin = pixel_margin + lanes - reach
+
+// If the group begins a row of squares, this has the detail in every two columns of the row above.
+pub fn Harvest.detail_above(self) -> [u32] { @tile_sums[detail_margin / 2..] }
+
+// The brightness in every two columns, for the group's upper four rows (0) or its lower four (1).
+pub fn Harvest.brightness(self, half: Size) -> [u16] {
+  @eights.chunk(half, @eights.size / 2)[pixel_margin / 2..]
+}
+
+pub fn Gauge.new(layout: Layout, boost: Boost, square_side: Size) -> Gauge {
+  blank = Stripe { levels: [[0; lanes]; 2 * reach], sums: [0; 16] }
+  Gauge { layout, boost, square_side, stripes: List.filled(stripe_count(layout), blank) }
 }
 
 fn stripe_count(layout: Layout) -> Size { layout.width.round_up(block.block_width) / lanes + 2 }
@@ -76,9 +67,6 @@ pub fn Gauge.start_strip(edit self, rows: Rows, edit detail: List<Detail>) {
   count = if rows.bottom == @layout.height { rows.count() + reach } else { rows.count() }
   size = count.round_up(group_height) * @stripes.size
   if detail.size < size { detail = List.filled(size, [0; lanes]) }
-
-  // This strip's contest may need the detail of the one above, and so the pixels that made that.
-  @mask.forget_above(@layout, @first_group * group_height - reach)
   @first_group = @groups_added
 }
 
@@ -110,115 +98,26 @@ fn line_start(layout: Layout, line: Size) -> Size {
   (line / group_height * stripe_count(layout) + 1) * group_height + line % group_height
 }
 
-pub fn Gauge.metering(self) -> Metering {
-  Metering { light: @light, is_twelve_bit: @is_twelve_bit }
-}
-
-pub fn Gauge.into_tiles(take self) -> TileSums {
-  var tiles = take @tiles
-  pixels = @layout.width * @layout.height
-  tiles.is_all_empty = @spoiled.empty == pixels
-
-  // The mean leaves out the spoiled cells. If that's all of them, no tile will be judged anyway.
-  skipped = if @spoiled.pixels < pixels { @spoiled } else { Spoiled {} }
-  tiles.brightness = F64(@light.sum - skipped.light) / F64(pixels - skipped.pixels)
-  tiles
-}
-
-// Until the picture's last, the rows have to come in whole groups.
-pub fn Gauge.add_rows(edit self, rows: [u8], edit detail: [Detail]) {
+// Only the picture's last group may be short.
+pub fn Gauge.add_group(edit self, rows: [u8], edit detail: [Detail]) -> Harvest {
   size = @layout.row_bytes()
 
-  // Above and below the picture, its edge is repeated.
+  // Above the picture, its edge is repeated.
   if @groups_added == 0 { _ = @measure(rows[..size], 0, edit detail) }
-  for group in rows.chunks(group_height * size) {
-    @mask.add_rows(@layout, group)
-    @add_group(group, group.size / size, edit detail)
-  }
-
-  if 0 <= @groups_added * group_height - @layout.height < reach {
-    @add_group(rows.last_items(size), 0, edit detail)
-  }
-}
-
-fn Gauge.add_group(edit self, rows: [u8], new_rows: Size, edit detail: [Detail]) {
-  top = @groups_added * group_height
-  harvest = @measure(rows, new_rows, edit detail)
+  harvest = @measure(rows, rows.size / size, edit detail)
   @groups_added += 1
   @light.add(harvest.light)
-  @is_twelve_bit = @is_twelve_bit and twelve_bit.fits(@layout, rows)
-  if 0 < top <= @layout.height and top % @tiles.side == 0 {
-    @tiles.set_fine(top / @tiles.side - 1, harvest.tile_sums[16 + overhang / 2..])
-  }
-
-  if @tiles.side == cell_size {
-    @spoil_cells(Rows { top, bottom: top + new_rows }, harvest.eights)
-  }
-
-  if new_rows > 0 { @burn_cells(top / cell_size, rows[..@layout.row_bytes()]) }
-
-  edit coarse = @coarse else return
-  for half in 0..new_rows / shrink_factor {
-    eights = harvest.eights.chunk(half, 16 * @stripes.size)[(overhang + reach) / 2..]
-    @tiles.add_light(top / shrink_factor + half, eights)
-    coarse.add((edit levels) => shrink(eights, edit levels))
-    while coarse.next_ready() is some(ready) {
-      coarse.write_detail(edit @coarse_detail)
-      @tiles.add_coarse(ready, @coarse_detail)
-    }
-  }
+  harvest
 }
 
-// A group is one row of cells.
-fn Gauge.spoil_cells(edit self, rows: Rows, eights: [u16]) {
-  for column in 0..block.columns(@layout) {
-    var empty = u64(0)
-    for y in rows.top..rows.bottom {
-      word = @mask.word(@layout, column, y)
-      empty |= word
-      @spoiled.empty += word.count_ones()
-    }
+// The detail lags behind the rows. If these were the picture's last, and some of it is still to
+// come, this gets it by repeating the bottom edge. That harvest has no rows of its own.
+pub fn Gauge.flush(edit self, latest_rows: [u8], edit detail: [Detail]) -> Harvest? {
+  if not (0 <= @groups_added * group_height - @layout.height < reach) { return none }
 
-    if empty == 0 { continue }
-
-    for k, byte in empty.le_bytes() {
-      if byte == 0 { continue }
-
-      left = column * block.block_width + k * cell_size
-      @tiles.spoil(left / cell_size, rows.top / cell_size)
-      @spoiled.pixels += min(cell_size, @layout.width - left) * rows.count()
-      for half in eights.chunks(16 * @stripes.size) {
-        @spoiled.light += half[(left + overhang + reach) / 2..][..cell_size / 2].sum(
-          sum => u64(sum)
-        )
-      }
-    }
-  }
-}
-
-// One pixel of its top row stands for each cell. It's burnt out if it isn't empty, and any of its
-// colors is at the top of the range.
-fn Gauge.burn_cells(edit self, row: Size, pixels: [u8]) {
-  (size, step) = (@layout.pixel_bytes(), Int(@layout.depth.bytes))
-  colors = size - step * Int(@layout.color.has_alpha)
-  white = 0xff00 >> if step == 2 { @boost } else { 0 }
-  for column in 0..@layout.width / cell_size {
-    pixel = pixels.chunk(column * cell_size + cell_size / 2, size)
-    var top = 0
-    for at in 0..colors by step {
-      top = max(top, 256 * Int(pixel[at]) + Int(pixel[at + step - 1]))
-    }
-
-    if top >= white and (colors == size or pixel[colors..].any(byte => byte != 0)) {
-      @tiles.burn(column, row)
-    }
-  }
-}
-
-simd fn shrink(eights: [u16], edit out: [Level]) {
-  require eights.size >= 2 * out.size
-
-  for x in 0..out.size { out[x] = Level((eights[2 * x] + eights[2 * x + 1]) / 16) }
+  harvest = @measure(latest_rows.last_items(@layout.row_bytes()), 0, edit detail)
+  @groups_added += 1
+  harvest
 }
 
 // A short group has its last row repeated, and only `new_rows` count for light. The detail that
@@ -226,8 +125,10 @@ simd fn shrink(eights: [u16], edit out: [Level]) {
 simd fn Gauge.measure(edit self, rows: [u8], new_rows: Size, edit strip: [Detail]) -> Harvest {
   simd512.enable()
   (layout, count) = (@layout, @stripes.size)
-  starts_tiles = @groups_added * group_height % @tiles.side == 0
+  top = @groups_added * group_height
+  starts_tiles = top % @square_side == 0
   var harvest = Harvest {
+    rows: Rows { top, bottom: top + new_rows },
     tile_sums: List.filled(if starts_tiles { 16 * count } else { 0 }, 0),
     eights: List.filled(32 * count, 0),
   }
@@ -238,7 +139,7 @@ simd fn Gauge.measure(edit self, rows: [u8], new_rows: Size, edit strip: [Detail
   is_whole = rows.size == group_height * layout.row_bytes()
   var before = [Columns {}; group_height]
   for number in 0..count {
-    left = number * lanes - overhang - reach
+    left = number * lanes - pixel_margin
     is_inside = is_whole and left >= 0 and left + lanes <= layout.width
     if not is_inside { pad(layout, rows, left, edit padded) }
     pixels = if is_inside { rows[left * layout.pixel_bytes()..] } else { padded[..] }

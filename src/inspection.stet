@@ -1,8 +1,8 @@
 // Reads a shot through before it's aligned, for what has to be known before any move.
 
 import crc
-import ./gauge { Gauge }
 import ./inflate { Scratch }
+import ./observer { Observer }
 import ./picture { Rows, Unreadable }
 import ./screening { Metering }
 import ./sharpness { Detail }
@@ -13,20 +13,20 @@ pub data Inspection { metering: Metering, checksums: List<u32> }
 
 pub fn Inspection.of(source: Source) -> Inspection {
   layout = source.layout
-  var position = copy source.start, gauge = Gauge.new(layout), checksums = List<u32>()
+  var position = copy source.start, observer = Observer.new(layout), checksums = List<u32>()
   var pixels = List<u8>.filled(min(strip_height, layout.height) * layout.row_bytes(), 0)
   var detail = List<Detail>()
   var scratch = Scratch.new()
   for top in 0..layout.height by strip_height {
     rows = Rows { top, bottom: min(top + strip_height, layout.height) }
-    gauge.start_strip(rows, edit detail)
+    observer.start_strip(rows, edit detail)
     _ = source.read(edit position, rows, edit pixels, edit scratch, group => {
-      gauge.add_rows(group, edit detail)
+      observer.add_rows(group, edit detail)
       for row in group.chunks(layout.row_bytes()) { checksums.push(crc.crc32(0, row)) }
     })
   }
 
-  Inspection { metering: gauge.metering(), checksums }
+  Inspection { metering: observer.metering(), checksums }
 }
 
 const strip_height = 32

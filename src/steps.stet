@@ -5,10 +5,11 @@ import ./block { Block, block_height }
 import ./choices { Choices }
 import ./contest { Contest, Entrant }
 import ./exposure { Light }
-import ./gauge { Gauge }
+import ./gauge
 import ./inflate { Scratch }
 import ./keep { Kept, RecentChoices }
 import ./mask { Mask }
+import ./observer { Observer }
 import ./picture { Layout }
 import ./screening { Metering }
 import ./sharpness { Detail }
@@ -32,7 +33,7 @@ pub data FoundEmpty {}
 pub data Track {
   shot: Shot,
   position: Position,
-  gauge: Gauge,
+  observer: Observer,
   may_have_empty: Bool,
   trail: Trail = Trail {},
 }
@@ -41,7 +42,7 @@ pub fn Track.new(job: Job, shot: Shot, gauging: Gauging) -> Track {
   Track {
     shot,
     position: job.sources[shot].start,
-    gauge: Gauge.new(job.layout, gauging.boost, gauging.has_empty),
+    observer: Observer.new(job.layout, gauging.boost, gauging.has_empty),
     may_have_empty: gauging.has_empty,
   }
 }
@@ -52,11 +53,11 @@ pub fn Track.strips_read(self) -> Size { @trail.checksums.size }
 pub data Record { shot: Shot, trail: Trail, metering: Metering, sums: TileSums }
 
 pub fn Track.into_record(take self) -> Record {
-  Track { shot, position, gauge, trail, .. } = take self
+  Track { shot, position, observer, trail, .. } = take self
   var ended = trail
   ended.bookmarks.push(position)
-  metering = gauge.metering()
-  Record { shot, trail: ended, metering, sums: gauge.into_tiles() }
+  metering = observer.metering()
+  Record { shot, trail: ended, metering, sums: observer.into_tiles() }
 }
 
 // One shot's part of a strip. `light` includes that of the strips above. `mask` covers the strip
@@ -112,9 +113,9 @@ fn read_slab(job: Job, take started: Track, take spare: Slab, edit scratch: Scra
   rows = job.schedule.read_rows(track.strips_read())
   if rows.top % job.schedule.band_height == 0 { track.trail.bookmarks.push(track.position) }
   slab.pixels.grow_to(min(job.schedule.strip_height, job.layout.height) * job.layout.row_bytes(), 0)
-  track.gauge.start_strip(rows, edit slab.detail)
+  track.observer.start_strip(rows, edit slab.detail)
 
-  edit gauge = track.gauge
+  edit observer = track.observer
   edit detail = slab.detail
   checksum = job.read(
     track.shot,
@@ -122,16 +123,16 @@ fn read_slab(job: Job, take started: Track, take spare: Slab, edit scratch: Scra
     rows,
     edit slab.pixels,
     edit scratch,
-    group => { gauge.add_rows(group, edit detail) },
+    group => observer.add_rows(group, edit detail),
   ) catch _ {
     fail Unusable { shot: track.shot }
   }
 
   track.trail.checksums.push(checksum)
-  (slab.shot, slab.light) = (track.shot, track.gauge.light)
-  has_empty = track.gauge.mask.has_any()
+  (slab.shot, slab.light) = (track.shot, track.observer.metering().light)
+  has_empty = track.observer.mask.has_any()
   if has_empty and not track.may_have_empty { fail FoundEmpty {} }
-  slab.mask = if has_empty { track.gauge.mask } else { Mask() }
+  slab.mask = if has_empty { track.observer.mask } else { Mask() }
   :read(track, slab)
 }
 
