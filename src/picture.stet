@@ -33,6 +33,8 @@ pub fn Rows.count(self) -> Size { @bottom - @top }
 
 // Returns these rows and `margin` more on each side, as far as a picture of this height has them.
 pub fn Rows.widened(self, margin: Size, height: Size) -> Rows {
+  require @top <= height
+
   Rows { top: max(@top - margin, 0), bottom: min(@bottom + margin, height) }
 }
 
