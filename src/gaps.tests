@@ -27,7 +27,7 @@ fn Stack.gaps(self) -> List<Gap>? {
 
 fn slots_named(found: List<Gap>?) -> List<Size>? { found.map(gaps => gaps.map(gap => gap.slot)) }
 
-// A gap that says it's a guess may be on the other side of a shot, as NOTES.md allows.
+// A gap that says it's a guess may be on the other side of a shot, as README.md allows.
 fn Gap.may_be_at(self, slot: Size) -> Bool {
   @slot == slot or (@is_guess and (@slot - slot).abs() == 1)
 }

@@ -58,13 +58,13 @@ pub fn Session.at_a_few_depths(self) -> Stack {
 
 // A stack whose shots overlap from `start` to the far end of the subject.
 pub fn Session.from(self, start: F64, setup: Setup = :scenes) -> Stack {
-  Stack { session: self, setup, takes: @sweep(setup, start, 1) }
+  Stack { session: self, setup, takes: @overlapping(setup, start, 1) }
 }
 
 // Returns a stack whose shots overlap except from `near` to `far`, and the slot of that gap.
 pub fn Session.skipping(self, near: F64, far: F64, setup: Setup = :scenes) -> (Stack, Size) {
-  before = @sweep(setup, near, -1)
-  (Stack { session: self, setup, takes: before + @sweep(setup, far, 1) }, before.size)
+  before = @overlapping(setup, near, -1)
+  (Stack { session: self, setup, takes: before + @overlapping(setup, far, 1) }, before.size)
 }
 
 // Skips `skip` columns of the slope, anywhere but in the margins at its near and far ends.
@@ -74,7 +74,7 @@ pub fn Session.skipping_columns(self, skip: Int, margins: (Int, Int) = (0, 0)) -
 }
 
 // Returns overlapping shots from `start` to an end of the subject. `direction` is 1 or -1.
-fn Session.sweep(self, setup: Setup, start: F64, direction: Int) -> List<Take> {
+fn Session.overlapping(self, setup: Setup, start: F64, direction: Int) -> List<Take> {
   // Some tests name the seed of a stack that once failed, so neither camera's seeding can change.
   var rng = random.new(Int(@seed) + if setup is :scenes { direction } else { max(direction, 0) })
   var takes = List<Take>(), focus = start

@@ -195,7 +195,7 @@ fn expect_skipped_slice_named(seed: u32) {
     lines = results_of(write_all("", shaken(focuses, seed)), "--align").advice.lines()
     expect lines.has(gap_line(slot))
 
-    // As NOTES.md allows, a part of the gap may be guessed to be on the other side of a shot.
+    // As README.md allows, a part of the gap may be guessed to be on the other side of a shot.
     for k, line in lines {
       if line.starts_with("Gap:") and line != gap_line(slot) {
         expect line == gap_line(slot - 1) or line == gap_line(slot + 1)
